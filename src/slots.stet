@@ -1,0 +1,22 @@
+// The timeline that everyone shares, whatever their time zone.
+
+// One particular half hour, counted from the start of 1970 in UTC. The range covers every date.
+pub type Slot = Int where -200_000_000 <= it <= 200_000_000
+
+const slot_ms = 1_800_000
+
+pub const slots_in_a_day = 48
+
+// Nothing is planned more than two years ahead. That bounds the planner's work, and it also catches
+// a mistyped year.
+pub const horizon = 731 * slots_in_a_day
+
+pub fn slot_at(moment: Moment) -> Slot { moment.ms().floor_div(slot_ms) }
+pub fn start_of(slot: Slot) -> Moment { Moment.from_ms(slot * slot_ms) }
+
+// The first half hour that can still be planned. One that has begun can't, since counting it would
+// promise time that's partly gone.
+pub fn first_open(now: Moment) -> Slot { now.ms().ceil_div(slot_ms) }
+
+expect first_open(start_of(7)) == 7 and first_open(start_of(7) + 1s) == 8
+expect slot_at(start_of(7) + 29m) == 7
