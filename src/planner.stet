@@ -7,3 +7,66 @@ import ./slots { Slot }
 pub data Work { estimate: Halves, finished: Halves, due: Slot } where finished <= estimate
 
 pub fn Work.remaining(self) -> Halves { @estimate - @finished }
+
+// What became of one task's remaining time.
+pub data Placement { pieces: List<Slot>, unplaced: Halves }
+
+// Whether the first `used` of the free slots, which are in order, leave none before the deadline.
+spec fn is_full(free: [Slot], used: Int, due: Slot) -> Bool {
+  used == free.size or (0 <= used < free.size and free[used] >= due)
+}
+
+// Gives each task in turn the earliest slots that are left, and returns a placement for each. The
+// caller puts the earliest deadline first, and the free slots in order.
+pub fn lay_out(tasks: [Work], free: [Slot]) -> List<Placement> {
+  claim result.size == tasks.size
+
+  // Finished, scheduled and unplaced time adds up to the estimate.
+  claim every i, task in tasks {
+    task.finished + result[i].pieces.size + result[i].unplaced == task.estimate
+  }
+
+  // Work is only put in free time, before its deadline.
+  claim every i, task in tasks {
+    every slot in result[i].pieces { free.has(slot) and slot < task.due }
+  }
+
+  // The tasks come one after another, with no gap, and no slot is given out twice.
+  claim result.flat_map(it => it.pieces) == free[..result.sum(it => it.pieces.size)]
+
+  // Time is only left unplaced once every free slot before the deadline has been given out.
+  claim every i, task in tasks {
+    result[i].unplaced == 0 or is_full(free, result[..i + 1].sum(it => it.pieces.size), task.due)
+  }
+
+  var placements = List<Placement>(), used = 0
+  for done, task in tasks {
+    invariant placements.size == done and used == placements.sum(it => it.pieces.size)
+    invariant used <= free.size and placements.flat_map(it => it.pieces) == free[..used]
+    invariant every i in 0..done {
+      placements[i].unplaced == 0
+        or is_full(free, placements[..i + 1].sum(it => it.pieces.size), tasks[i].due)
+    }
+
+    count = room_for(task, free, used)
+    placements.push(Placement {
+      pieces: free[used..used + count],
+      unplaced: task.remaining() - count,
+    })
+
+    used += count
+  }
+
+  placements
+}
+
+// How many slots the task can use, once the first `used` of them have been given out.
+fn room_for(task: Work, free: [Slot], used: Size) -> Size {
+  require used <= free.size
+  claim result <= task.remaining() and used + result <= free.size
+  claim every k in used..used + result { free[k] < task.due }
+  claim result == task.remaining() or used + result == free.size or free[used + result] >= task.due
+
+  wanted = free[used..min(used + task.remaining(), free.size)]
+  wanted.find_where(slot => slot >= task.due) else wanted.size
+}
