@@ -20,3 +20,17 @@ pub fn first_open(now: Moment) -> Slot { now.ms().ceil_div(slot_ms) }
 
 expect first_open(start_of(7)) == 7 and first_open(start_of(7) + 1s) == 8
 expect slot_at(start_of(7) + 29m) == 7
+
+pub type Length = Int where 1 <= it <= 16, "A meeting lasts from 30 minutes to 8 hours."
+
+// The slots that a meeting takes.
+pub data Span { start: Slot, length: Length }
+
+pub fn Span.end(self) -> Int { @start + @length }
+pub fn Span.covers(self, slot: Int) -> Bool { @start <= slot < @end() }
+
+pub fn Span.overlaps(self, other: Span) -> Bool {
+  claim result == (@covers(other.start) or other.covers(@start))
+
+  @start < other.end() and other.start < @end()
+}

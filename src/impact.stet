@@ -1,0 +1,49 @@
+// What a meeting would do to one person's work. This is what decides whether it's accepted.
+import ../share/half_hours { Halves }
+import ./planner { lay_out, Work }
+import ./slots { Slot, Span }
+
+// How much of one task is unplaced without the meeting, and how much with it.
+pub data Impact { short_before: Halves, short_after: Halves }
+
+pub fn Impact.is_loss(self) -> Bool { @short_after > @short_before }
+
+fn outside(span: Span, free: [Slot]) -> List<Slot> { free.filter(slot => not span.covers(slot)) }
+
+// Returns the impact on each task, in the same order.
+pub fn of_meeting(span: Span, tasks: [Work], free: [Slot]) -> List<Impact> {
+  claim result.size == tasks.size
+  claim every i in 0..tasks.size {
+    result[i].short_before == lay_out(tasks, free)[i].unplaced
+      and result[i].short_after == lay_out(tasks, outside(span, free))[i].unplaced
+  }
+
+  (before, after) = (lay_out(tasks, free), lay_out(tasks, outside(span, free)))
+  List.filled_by(tasks.size, i => Impact {
+    short_before: before[i].unplaced,
+    short_after: after[i].unplaced,
+  })
+}
+
+// Whether the work can slide aside for the meeting.
+pub fn fits(span: Span, tasks: [Work], free: [Slot]) -> Bool {
+  spec before = lay_out(tasks, free)
+  spec after = lay_out(tasks, outside(span, free))
+
+  // A meeting fits exactly when no task loses any scheduled time.
+  claim result == (every i in 0..tasks.size { after[i].pieces.size >= before[i].pieces.size })
+
+  // This is the harm to rule out. A task that could be finished in time still has all the pieces
+  // that it needs, and each is in free time, clear of the meeting and before the deadline.
+  claim every i, task in tasks {
+    if result and before[i].unplaced == 0 {
+      after[i].pieces.size == task.estimate - task.finished and every slot in after[i].pieces {
+        free.has(slot)
+          and slot < task.due
+          and (slot < span.start or slot >= span.start + span.length)
+      }
+    }
+  }
+
+  not of_meeting(span, tasks, free).any(it => it.is_loss())
+}
