@@ -1,0 +1,22 @@
+// Converts between slots and what a person's clock shows.
+import time { Date, TimeOfDay }
+import zone { LocalTime, Zone }
+import ../share/wall_time { minutes_in_a_day, WallTime }
+import ./slots { Slot }
+
+pub fn wall_time(in_zone: Zone, moment: Moment) -> WallTime {
+  local = in_zone.to_local(moment)
+  WallTime { date: local.date, minute: local.time.hour * 60 + local.time.minute }
+}
+
+pub fn start_of(in_zone: Zone, slot: Slot) -> WallTime { wall_time(in_zone, slots.start_of(slot)) }
+
+// The slot that this time falls in. When the clocks change, a time that they repeat is taken the
+// first time, and one that they skip moves forward.
+pub fn slot_at(in_zone: Zone, wall: WallTime) -> Slot {
+  date = wall.date.plus_days(wall.minute / minutes_in_a_day) else wall.date
+  of_day = TimeOfDay.from_ms_since_midnight(wall.minute * 60_000)
+  match in_zone.to_moment(LocalTime { date, time: of_day }) {
+    :unique(moment) | :ambiguous(moment, _) | :skipped(_, moment) => slots.slot_at(moment)
+  }
+}
