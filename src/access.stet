@@ -3,6 +3,11 @@
 import server/backend { User }
 import server/private_rows { Private }
 import ./state { State, Task }
+import ./working_time { WorkingTime }
+
+// ## Working time
+
+pub fn hours(db: State, user: User) -> WorkingTime { db.working_time_of(user.id) }
 
 // ## Tasks
 

@@ -6,6 +6,7 @@ import server/saved_state
 import server/store
 import ./planner { Work }
 import ./roles { Role }
+import ./working_time { WorkingTime }
 
 // A form shows the message that follows each `where`.
 pub type UserName = Text
@@ -22,9 +23,16 @@ pub type State {
 
   // By the owner's id and then the task's, so each person's are together, oldest first.
   pub tasks: store.Table<(Text, Text), Private<Task>> = store.Table(),
+
+  // By user id. Someone who has no row works the usual hours.
+  pub working_times: store.Table<Text, WorkingTime> = store.Table(),
 }
 
 pub State is store.Tables
+
+pub fn State.working_time_of(self, person_id: Str) -> WorkingTime {
+  @working_times.get(person_id) else working_time.usual("UTC")
+}
 
 pub const database = saved_state.Database<State>.new()
 
@@ -48,7 +56,7 @@ pub State is saved_state.Stored {
   // nothing is saved.
   fn rules(before: State, after: State, edit tx: saved_state.Tx) {
     // A new table won't compile until it's listed here. Give it a rule, or write `name: _`.
-    State { names, tasks } = after
+    State { names, tasks, working_times } = after
 
     only_own_name = names.all_changes(before.names, (member_id, _, _) => member_id == tx.user_id)
     tx.guard_rule(
@@ -62,5 +70,9 @@ pub State is saved_state.Stored {
 
     kept_own_tasks = tx.keeps_rule("only its owner can change a task", only_own_tasks)
     proved require kept_own_tasks
+
+    only_own_hours = working_times.all_changes(before.working_times, (id, _, _) => id == tx.user_id)
+    kept_own_hours = tx.keeps_rule("nobody can change someone else's hours", only_own_hours)
+    proved require kept_own_hours
   }
 }

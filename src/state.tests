@@ -29,3 +29,9 @@ test "only its owner can change a task" {
   expect not is_allowed("bo", current => current.tasks.put(("ann", "2"), task_of("bo")))
   expect not is_allowed("bo", current => current.tasks.put(("bo", "2"), task_of("ann")))
 }
+
+test "nobody can change someone else's hours" {
+  hours = working_time.usual("Asia/Tokyo")
+  expect is_allowed("ann", current => current.working_times.put("ann", hours))
+  expect not is_allowed("bo", current => current.working_times.put("ann", hours))
+}

@@ -1,0 +1,58 @@
+// A person's own working hours and time off. These are theirs to change, even if work then no
+// longer fits.
+import calls { Edit }
+import tzdata
+import server/backend { Now, User }
+import ./access
+import ./state { State }
+import ./working_time { Routine, TimeOff }
+import ./zones
+
+// `time_off` leaves out what's over.
+pub data MyHours { routine: Routine, time_off: List<TimeOff> }
+
+export query get(user: User, db: State, now: Now) -> MyHours {
+  working = access.hours(db, user)
+  today = zones.wall_time(working.zone(), now).date
+  MyHours { routine: working.routine, time_off: working.time_off.filter(off => off.last >= today) }
+}
+
+export query zone_names(_user: User) -> List<Text> { tzdata.names() }
+
+// The page sends its device's zone on a person's first visit. It never replaces one that's saved.
+export mutation start_in(user: User, edit db: State, zone_name: Text) {
+  if db.working_times.has(user.id) or tzdata.load(zone_name) is none { return }
+  db.working_times.put(user.id, working_time.usual(zone_name))
+}
+
+export mutation set_routine(user: User, edit db: State, change: Edit<Routine>) -> Routine {
+  var working = access.hours(db, user)
+  working.routine = change.over(working.routine)
+  if tzdata.load(working.routine.zone_name) is none {
+    fail calls.invalid("Choose a time zone from the list.")
+  }
+
+  db.working_times.put(user.id, working)
+  working.routine
+}
+
+export mutation add_time_off(user: User, edit db: State, now: Now, time_off: TimeOff) {
+  var working = access.hours(db, user)
+  if time_off.last < zones.wall_time(working.zone(), now).date {
+    fail calls.invalid("Those days have already passed.")
+  }
+
+  if working.time_off.any(off => off.first <= time_off.last and time_off.first <= off.last) {
+    fail calls.invalid("You already have some of those days off.")
+  }
+
+  working.time_off.push(time_off)
+  working.time_off.sort_by(off => off.first)
+  db.working_times.put(user.id, working)
+}
+
+export mutation remove_time_off(user: User, edit db: State, time_off: TimeOff) {
+  var working = access.hours(db, user)
+  working.time_off.retain(off => off != time_off)
+  db.working_times.put(user.id, working)
+}
