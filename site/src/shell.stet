@@ -1,0 +1,47 @@
+// The frame around every screen that needs an account.
+import avatar { Avatar }
+import icons { Icon }
+import router
+import widgets/dialog
+import widgets/toasts
+import widgets/tooltips
+import ../../src/account
+import ./layout { Layout }
+
+pub view Shell(children: view()) in Layout {
+  live name = await Server.account.my_name()
+  live is_staff = await Server.account.is_staff()
+
+  task live { await Server.follow_changes() }
+
+  <div class="shell">
+    <header>
+      <a class="brand" href="/"><Icon name={icons.calendar_clock}/>"Leeway"</a>
+      <nav>
+        <NavLink screen=""><Icon name={icons.list_checks}/>"Tasks"</NavLink>
+        if @is_staff {
+          <NavLink screen="people"><Icon name={icons.contact}/>"People"</NavLink>
+        }
+      </nav>
+      <div class="row">
+        <a class="button ghost" href="/account" aria-label="Your account">
+          <Avatar name={@name}/>
+          <span class="wide-only">{@name}</span>
+        </a>
+        <button class="ghost" on.click={Server.sign_out("/")}>"Sign out"</button>
+      </div>
+    </header>
+    children()
+  </div>
+  <dialog.ConfirmDialog/>
+  <toasts.ToastList/>
+  <tooltips.Tooltips/>
+}
+
+view NavLink(screen: Str, children: view()) {
+  live is_current = (router.segments().first() else "") == screen
+
+  <a href="/{screen}" aria-current={if @is_current { "page" }}>
+    children()
+  </a>
+}
