@@ -17,6 +17,8 @@ export query get(user: User, db: State, now: Now) -> MyHours {
   MyHours { routine: working.routine, time_off: working.time_off.filter(off => off.last >= today) }
 }
 
+export query are_saved(user: User, db: State) -> Bool { db.working_times.has(user.id) }
+
 export query zone_names(_user: User) -> List<Text> { tzdata.names() }
 
 // The page sends its device's zone on a person's first visit. It never replaces one that's saved.

@@ -1,5 +1,6 @@
+import test_tabs { css, open_blank_tab }
 import server/scenarios
-import ./account { joined }
+import ./account { join_by_form, joined }
 import ./main { play }
 import ./working_time { march }
 
@@ -34,5 +35,50 @@ test "time off can't overlap, or be over already" {
       first: march(1),
       last: march(1),
     })) fails e and e.message == "Those days have already passed."
+  })
+}
+
+test "a person changes their zone and their week" with test_tabs {
+  play(() => {
+    ann = joined("ann")
+    tab = ann.open_tab("/hours")
+    tab.type("Time zone", "new york")
+    tab.click("America/New_York")
+    tab.click("Friday")
+    tab.type("Monday starts", "600")
+    tab.click("Save hours")
+
+    saved = ann.send(Server.my_hours.get()).routine
+    expect saved.zone_name == "America/New_York" and saved.days[0].hours.start == 600
+    expect saved.days.map(day => day.is_worked) == [true, true, true, true, false, false, false]
+
+    tab.type("Monday ends", "540")
+    tab.click("Save hours")
+    expect tab.is_visible("The end has to be after the start.")
+  })
+}
+
+test "a newcomer starts in their device's zone" with test_tabs {
+  play(() => {
+    tab = open_blank_tab()
+    tab.set_time_zone("Asia/Tokyo")
+    tab.visit("/hours")
+    join_by_form(tab, "ann")
+    expect tab.value("Time zone") == "Asia/Tokyo"
+  })
+}
+
+test "a person adds time off, and removes it" with test_tabs {
+  play(() => {
+    tab = joined("ann").open_tab("/hours")
+    tab.type("First day", "2027-03-05")
+    tab.type("Last day", "2027-03-04")
+    tab.click("Add time off")
+    expect tab.is_visible("The last day can't be before the first.")
+    tab.type("Last day", "2027-03-08")
+    tab.click("Add time off")
+    expect tab.texts(css(".list p")) == ["Fri, Mar 5 to Mon, Mar 8"]
+    tab.click("Remove Fri, Mar 5 to Mon, Mar 8")
+    expect tab.is_visible("You have no time off coming up.")
   })
 }

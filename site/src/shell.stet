@@ -1,24 +1,33 @@
 // The frame around every screen that needs an account.
 import avatar { Avatar }
 import icons { Icon }
+import locale
 import router
 import widgets/dialog
 import widgets/toasts
 import widgets/tooltips
 import ../../src/account
+import ../../src/my_hours
 import ./layout { Layout }
 
 pub view Shell(children: view()) in Layout {
   live name = await Server.account.my_name()
   live is_staff = await Server.account.is_staff()
+  live has_hours = await Server.my_hours.are_saved()
 
   task live { await Server.follow_changes() }
+
+  task offer_zone {
+    if @has_hours { return }
+    if locale.zone_name() is some(zone_name) { await Server.my_hours.start_in(zone_name) }
+  }
 
   <div class="shell">
     <header>
       <a class="brand" href="/"><Icon name={icons.calendar_clock}/>"Leeway"</a>
       <nav>
         <NavLink screen=""><Icon name={icons.list_checks}/>"Tasks"</NavLink>
+        <NavLink screen="hours"><Icon name={icons.clock}/>"Hours"</NavLink>
         if @is_staff {
           <NavLink screen="people"><Icon name={icons.contact}/>"People"</NavLink>
         }

@@ -1,0 +1,11 @@
+// How the page words dates and times.
+import locale
+import time { Date, TimeOfDay }
+
+pub fn clock_text(minute: Int) -> Text {
+  locale.time(TimeOfDay.from_ms_since_midnight(minute * 60_000))
+}
+
+pub fn day_text(date: Date) -> Text {
+  "{locale.date(date, :short_weekday)}, {locale.date(date, :month_and_day)}"
+}
