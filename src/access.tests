@@ -3,7 +3,9 @@ import server/scenarios { anonymous }
 import server/two_worlds
 import ./account { joined, signed_in }
 import ./main { play }
+import ./my_tasks { add_task }
 import ./people { invited }
+import ./working_time { wall }
 
 // This fails if a user can see or change what's another's, or use what's only for staff. It finds
 // each export by itself. What the app is meant to share is listed here.
@@ -44,6 +46,7 @@ fn set_up_users(name: Str) -> Customer {
   expect signed_out.post("/_calls/sign_out", "").status() == 204
   ((clerk, _), (leaver, leaver_id)) =
     (invited("clerk-{name}", :staff), invited("left-{name}", :staff))
+  _ = add_task(user, "Report for {name}", 2, wall(5, "17:00"))
   Customer {
     people: [user],
     staff: [copy admin, copy clerk],  // They may see every user's data.

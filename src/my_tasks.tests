@@ -1,13 +1,129 @@
-import test_tabs { open_tab }
-import server/scenarios { anonymous }
-import ./account { join_by_form }
+import time
+import server/scenarios { anonymous, kill, start, TestClient, wait }
+import ./account { joined, signed_in }
 import ./main { play }
+import ./my_hours
+import ./working_time { march, TimeOff, wall }
 
-test "a newcomer has no tasks, and a visitor can't ask" with scenarios, test_tabs {
+with scenarios
+
+// A scene begins just after 09:00, so its Monday has 2.5 hours left before lunch, and 4 after.
+pub fn add_task(owner: TestClient, title: Str, estimate: Hours, due: WallTime) -> Text {
+  owner.send(Server.my_tasks.add(Details { title, estimate, due }))
+}
+
+// Each task's finished, scheduled and unplaced half hours.
+pub fn figures(owner: TestClient) -> List<Text> {
+  owner.send(Server.my_tasks.list()).map(task => {
+    Progress { finished, scheduled, unplaced, .. } = task.progress
+    "{task.details.title} {finished}/{scheduled}/{unplaced}"
+  })
+}
+
+fn first_task(owner: TestClient) -> ListedTask { copy owner.send(Server.my_tasks.list())[0] }
+
+test "the earliest deadline goes first, and then the older task" {
   play(() => {
-    tab = open_tab("/")
-    join_by_form(tab, "ann")
-    expect tab.is_visible("No tasks yet.")
+    ann = joined("ann")
+    _ = add_task(ann, "Older", 4, wall(1, "17:00"))
+    _ = add_task(ann, "Newer", 2, wall(1, "17:00"))
+    _ = add_task(ann, "Urgent", 2, wall(1, "12:00"))
+    expect figures(ann) == ["Urgent 0/4/0", "Older 0/8/0", "Newer 0/1/3"]
+    expect ann.send(Server.my_tasks.list()).map(task => task.color) == [3, 1, 2]
+  })
+}
+
+test "work that isn't recorded slides on as time passes, until it's overdue" {
+  play(() => {
+    ann = joined("ann")
+    id = add_task(ann, "Report", 2, wall(1, "12:00"))
+    wait(1h)
+    expect figures(ann) == ["Report 0/3/1"] and first_task(ann).status is :short
+    ann.send(Server.my_tasks.record(id, 1))
+    expect figures(ann) == ["Report 1/3/0"] and first_task(ann).status is :on_track
+    wait(2h)
+    expect figures(ann) == ["Report 1/0/3"] and first_task(ann).status is :overdue
+
+    saved = first_task(ann).details
+    _ = ann.send(Server.my_tasks.update(id, Edit.of(saved, Details { ..saved, title: "Late" })))
+    expect ann.send(Server.my_tasks.record(id, 4)) fails e
+      and e.message == "That task has only 1h 30m left."
+    ann.send(Server.my_tasks.record(id, 3))
+    expect figures(ann) == ["Late 4/0/0"] and first_task(ann).status is :done
+  })
+}
+
+test "a deadline is by its owner's clock, and their time off isn't planned" {
+  play(() => {
+    ann = joined("ann")
+    ann.send(Server.my_hours.start_in("America/New_York"))
+    _ = add_task(ann, "Report", 12, wall(2, "12:00"))
+    expect figures(ann) == ["Report 0/20/4"]
+    ann.send(Server.my_hours.add_time_off(TimeOff { first: march(2), last: march(2) }))
+    expect figures(ann) == ["Report 0/14/10"]
+  })
+}
+
+test "a deadline is shown as it was typed" {
+  play(() => {
+    ann = joined("ann")
+    ann.send(Server.my_hours.start_in(each("UTC", "Asia/Kathmandu")))
+    due = WallTime { date: march(2), minute: each(1_020, 1_440) }
+    _ = add_task(ann, "Report", 1, due)
+    expect first_task(ann).details.due == due
+  })
+}
+
+test "a task needs some time, and a deadline that's neither past nor years away" {
+  play(() => {
+    ann = joined("ann")
+    distant = WallTime { date: time.Date.of(9999, 12, 31) else panic("a date"), minute: 1_440 }
+    expect add_task(ann, "A", 0, wall(2, "17:00")) fails e and e.message.contains("half an hour")
+    expect add_task(ann, "B", 1, wall(1, "09:00")) fails e and e.message.contains("already passed")
+    expect add_task(ann, "C", 1, distant) fails e and e.message.contains("two years")
+  })
+}
+
+test "a task is out of reach of a colleague, an admin and a visitor" {
+  play(() => {
+    ann = joined("ann")
+    id = add_task(ann, "Report", 2, wall(2, "17:00"))
+    details = first_task(ann).details
+    for other in [joined("bo"), signed_in("admin")] {
+      expect figures(other).is_empty()
+      expect other.send(Server.my_tasks.record(id, 1)) fails e and e.kind is :not_found
+      expect other.send(Server.my_tasks.update(id, Edit.of(details, details))) fails e
+        and e.kind is :not_found
+      expect other.send(Server.my_tasks.delete(Seen.of(OwnTask { id, details }))) fails e
+        and e.kind is :not_found
+    }
+
     expect anonymous().send(Server.my_tasks.list()) fails e and e.kind is :signed_out
+  })
+}
+
+test "time is recorded once, even if it's sent again after a restart" {
+  play(() => {
+    ann = joined("ann")
+    id = add_task(ann, "Report", 2, wall(2, "17:00"))
+    same_call = ann.with_header("idempotency-key", "k1")
+    same_call.send(Server.my_tasks.record(id, 1))
+    kill()
+    start([])
+    same_call.send(Server.my_tasks.record(id, 1))
+    expect figures(ann) == ["Report 1/3/0"]
+  })
+}
+
+test "a screen that's behind can't undo recorded time, or delete the task" {
+  play(() => {
+    ann = joined("ann")
+    id = add_task(ann, "Report", 2, wall(2, "17:00"))
+    details = first_task(ann).details
+    ann.send(Server.my_tasks.record(id, 1))
+    renamed = Edit.of(details, Details { ..details, title: "Memo" })
+    expect ann.send(Server.my_tasks.update(id, renamed)) fails e and e.code == "changed_elsewhere"
+    expect ann.send(Server.my_tasks.delete(Seen.of(OwnTask { id, details }))) fails e
+      and e.code == "changed_elsewhere"
   })
 }

@@ -15,7 +15,9 @@ pub type UserName = Text
 pub type Title = Text
   where not it.is_blank() and it.char_count() <= 120, "Enter a title of up to 120 characters."
 
-pub data Task { title: Title, work: Work }
+pub type Color = Int where 1 <= it <= 6
+
+pub data Task { title: Title, color: Color, work: Work }
 
 pub type State {
   // By user id. Show these to others, and not email addresses.

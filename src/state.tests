@@ -19,7 +19,11 @@ test "only staff can set someone else's name" {
 }
 
 fn task_of(owner: Str) -> Private<Task> {
-  Private(owner, Task { title: "Report", work: Work { estimate: 4, finished: 0, due: 24 } })
+  Private(owner, Task {
+    title: "Report",
+    color: 1,
+    work: Work { estimate: 4, finished: 0, due: 24 },
+  })
 }
 
 test "only its owner can change a task" {

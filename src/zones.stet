@@ -11,6 +11,20 @@ pub fn wall_time(in_zone: Zone, moment: Moment) -> WallTime {
 
 pub fn start_of(in_zone: Zone, slot: Slot) -> WallTime { wall_time(in_zone, slots.start_of(slot)) }
 
+// The same moment for something that ends then, so midnight belongs to the day before.
+pub fn ending_at(in_zone: Zone, slot: Slot) -> WallTime {
+  wall = start_of(in_zone, slot)
+  if wall.minute > 0 { return wall }
+  WallTime { date: wall.date.plus_days(-1) else wall.date, minute: minutes_in_a_day }
+}
+
+// A deadline as it was typed. In a zone such as Nepal's, its slot begins a quarter of an hour
+// earlier.
+pub fn deadline_at(in_zone: Zone, due: Slot) -> WallTime {
+  wall = ending_at(in_zone, due)
+  WallTime { ..wall, minute: wall.minute.ceil_div(30) * 30 }
+}
+
 // The slot that this time falls in. When the clocks change, a time that they repeat is taken the
 // first time, and one that they skip moves forward.
 pub fn slot_at(in_zone: Zone, wall: WallTime) -> Slot {

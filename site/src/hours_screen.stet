@@ -18,7 +18,9 @@ view HoursScreen() at "/hours" in Shell {
   <main class="flow">
     <hgroup>
       <h1>"Working hours"</h1>
-      <p>"Your tasks are laid into these hours. Outside them, colleagues have to ask before they can meet you."</p>
+      <p>
+        "Your tasks are laid into these hours. Outside them, colleagues have to ask before they can meet you."
+      </p>
     </hgroup>
     <div class="columns">
       <section><h2>"Your usual week"</h2><RoutineForm routine={@hours.routine}/></section>
@@ -41,7 +43,11 @@ view RoutineForm(routine: Routine) {
     <ZoneField zone_name={edit @draft.zone_name}/>
     <div class="periods">
       for day in 0..7 {
-        <PeriodRow label={locale.weekday_name(day + 1)} is_on={edit @draft.days[day].is_worked} period={edit @draft.days[day].hours}/>
+        <PeriodRow
+          label={locale.weekday_name(day + 1)}
+          is_on={edit @draft.days[day].is_worked}
+          period={edit @draft.days[day].hours}
+        />
       }
       <PeriodRow label="Lunch break" is_on={edit @draft.takes_lunch} period={edit @draft.lunch}/>
     </div>
@@ -83,10 +89,20 @@ view TimeOffList(time_off: [TimeOff]) {
   if time_off.is_empty() { <p class="muted">"You have no time off coming up."</p> }
   <ul class="list" tabindex="-1">
     for off in time_off key off.first {
-      days = if off.first == off.last { day_text(off.first) } else { "{day_text(off.first)} to {day_text(off.last)}" }
+      days = if off.first == off.last {
+        day_text(off.first)
+      } else {
+        "{day_text(off.first)} to {day_text(off.last)}"
+      }
       <li>
         <p>{days}</p>
-        <button class="ghost" aria-label="Remove {days}" on.click={await Server.my_hours.remove_time_off(off)}>"Remove"</button>
+        <button
+          class="ghost"
+          aria-label="Remove {days}"
+          on.click={await Server.my_hours.remove_time_off(off)}
+        >
+          "Remove"
+        </button>
       </li>
     }
   </ul>

@@ -9,6 +9,6 @@ view TasksScreen() at "/" in Layout {
   <button on.click={Server.sign_out("/")}>"Sign out"</button>
   if @listed.is_empty() { <p class="empty">"No tasks yet."</p> }
   <ul class="list">
-    for task in @listed { <li>{task.title}</li> }
+    for task in @listed { <li>{task.details.title}</li> }
   </ul>
 }
