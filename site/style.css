@@ -12,3 +12,12 @@
 fieldset[name=code] { display: contents }
 
 .field-pair { display: grid; grid-template-columns: repeat(2, minmax(0, 1fr)); align-items: start; gap: 1rem }
+footer > .apart { margin-inline-end: auto }
+
+/* Each task keeps one of these colors on every screen. */
+.color-1 { --tint: var(--tint-1); --ink: var(--ink-1) }
+.color-2 { --tint: var(--tint-2); --ink: var(--ink-2) }
+.color-3 { --tint: var(--tint-3); --ink: var(--ink-3) }
+.color-4 { --tint: var(--tint-4); --ink: var(--ink-4) }
+.color-5 { --tint: var(--tint-5); --ink: var(--ink-5) }
+.color-6 { --tint: var(--tint-6); --ink: var(--ink-6) }

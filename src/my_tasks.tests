@@ -1,6 +1,7 @@
+import test_tabs { BrowserTab, css, open_tab }
 import time
 import server/scenarios { anonymous, kill, start, TestClient, wait }
-import ./account { joined, signed_in }
+import ./account { join_by_form, joined, signed_in }
 import ./main { play }
 import ./my_hours
 import ./working_time { march, TimeOff, wall }
@@ -125,5 +126,61 @@ test "a screen that's behind can't undo recorded time, or delete the task" {
     expect ann.send(Server.my_tasks.update(id, renamed)) fails e and e.code == "changed_elsewhere"
     expect ann.send(Server.my_tasks.delete(Seen.of(OwnTask { id, details }))) fails e
       and e.code == "changed_elsewhere"
+  })
+}
+
+// ## Through the page
+
+fn table_rows(tab: BrowserTab) -> List<Text> {
+  tab.texts(css("tbody :is(th, td)")).chunks(8).map(cells => cells[..7].join(" | "))
+}
+
+test "the table shows where each task's time has gone" with test_tabs {
+  play(() => {
+    ann = joined("ann")
+    _ = add_task(ann, "Report", 8, wall(1, "17:00"))
+    _ = add_task(ann, "Memo", 1.5, wall(1, "12:00"))
+    tab = ann.open_tab("/")
+    tab.click("Record 30m on Report")
+    tab.click("Record 30m on Report")
+    expect table_rows(tab) == [
+      "Memo | Mon, Mar 1, 12:00 PM | 0h | 1h 30m | 0h | 1h 30m | On track",
+      "Report | Mon, Mar 1, 5:00 PM | 1h | 5h | 2h | 8h | 2h short",
+    ]
+
+    tab.click("Finish Memo")
+    expect table_rows(tab) == ["Report | Mon, Mar 1, 5:00 PM | 1h | 6h 30m | 30m | 8h | 30m short"]
+    tab.click("Completed")
+    expect table_rows(tab) == ["Memo | Mon, Mar 1, 12:00 PM | 1h 30m | 0h | 0h | 1h 30m | Done"]
+  })
+}
+
+test "a newcomer adds, edits and deletes a task, and is told of their mistakes" with test_tabs {
+  play(() => {
+    tab = open_tab("/")
+    join_by_form(tab, "ann")
+    expect tab.is_visible("There are no tasks here yet.")
+    tab.click("Add task")
+    tab.type("Title", "Report")
+    tab.type("Hours needed", "1.25")
+    tab.type("Due on", "2027-03-03")
+    tab.click("Plan it")
+    expect tab.is_visible("Enter whole or half hours, such as 2 or 2.5, up to 1,000.")
+    tab.type("Hours needed", "2.5")
+    tab.click("Plan it")
+
+    tab.click("Edit Report")
+    tab.type("Hours finished", "3")
+    tab.click("Save")
+    expect tab.is_visible("You can't have finished more hours than the task needs.")
+    tab.type("Hours finished", "1")
+    tab.click("Save")
+    expect table_rows(tab)
+      == ["Report | Wed, Mar 3, 5:00 PM | 1h | 1h 30m | 0h | 2h 30m | On track"]
+
+    tab.click("Edit Report")
+    tab.click("Delete task")
+    tab.click("Delete")
+    expect tab.is_visible("There are no tasks here yet.")
   })
 }

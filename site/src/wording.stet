@@ -1,6 +1,7 @@
 // How the page words dates and times.
 import locale
 import time { Date, TimeOfDay }
+import ../../share/wall_time { WallTime }
 
 pub fn clock_text(minute: Int) -> Text {
   locale.time(TimeOfDay.from_ms_since_midnight(minute * 60_000))
@@ -9,3 +10,5 @@ pub fn clock_text(minute: Int) -> Text {
 pub fn day_text(date: Date) -> Text {
   "{locale.date(date, :short_weekday)}, {locale.date(date, :month_and_day)}"
 }
+
+pub fn when_text(wall: WallTime) -> Text { "{day_text(wall.date)}, {clock_text(wall.minute)}" }
