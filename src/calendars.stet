@@ -2,7 +2,7 @@
 // whenever it's needed, so it can't be out of date.
 import ./access
 import ./planner { Placement, Work }
-import ./slots { Slot }
+import ./slots { Slot, Span }
 import ./state { State }
 import ./working_time { WorkingTime }
 
@@ -19,7 +19,7 @@ pub type Calendar {
 }
   claim @task_ids.size == @work.size
   claim every i in 1..@work.size { @work[i - 1].due <= @work[i].due }
-  claim every i in 1..@free.size { @free[i - 1] < @free[i] }
+  claim slots.are_in_order(@free)
   claim every slot in @free { slot >= @first_open }
 
 pub fn Calendar.new(db: State, person_id: Str, now: Moment) -> Calendar {
@@ -28,13 +28,32 @@ pub fn Calendar.new(db: State, person_id: Str, now: Moment) -> Calendar {
   // The sort is stable, so the older of two tasks with the same deadline goes first.
   tasks = access.unfinished_work(db, person_id).sorted_by(task => task.1.due)
   last_due = tasks.last()?.1.due else first_open
+  booked = booked_spans(db, person_id, first_open)
   Calendar {
     working,
     first_open,
     task_ids: tasks.map(task => task.0),
     work: tasks.map(task => task.1),
-    free: working.slots_between(first_open, last_due),
+    free: clear_of(booked, working.slots_between(first_open, last_due)),
   }
+}
+
+fn booked_spans(db: State, person_id: Str, first_open: Slot) -> List<Span> {
+  upcoming = db.meetings_of(person_id, ending_after: first_open)
+  upcoming.filter(((_, it)) => it.books(person_id)).map(((_, it)) => it.span)
+}
+
+fn clear_of(booked: [Span], worked: [Slot]) -> List<Slot> {
+  claim every slot in result {
+    every span in booked { not span.covers(slot) }
+  }
+
+  var taken = Set<Int>()
+  for span in booked {
+    for slot in span.start..span.end() { taken.add(slot) }
+  }
+
+  worked.filter(slot => not taken.has(slot))
 }
 
 // Where each unfinished task's time goes, by the task's id.

@@ -21,6 +21,12 @@ pub fn first_open(now: Moment) -> Slot { now.ms().ceil_div(slot_ms) }
 expect first_open(start_of(7)) == 7 and first_open(start_of(7) + 1s) == 8
 expect slot_at(start_of(7) + 29m) == 7
 
+pub spec fn are_in_order(listed: [Slot]) -> Bool {
+  every j in 0..listed.size {
+    every i in 0..j { listed[i] < listed[j] }
+  }
+}
+
 pub type Length = Int where 1 <= it <= 16, "A meeting lasts from 30 minutes to 8 hours."
 
 // The slots that a meeting takes.

@@ -4,6 +4,8 @@ import server/members
 import server/private_rows { Private }
 import server/saved_state
 import server/store
+import ./meeting { Meeting, MeetingIndexes }
+import ./meeting_rules { all_bookings, respects_answers, respects_organizer }
 import ./planner { Work }
 import ./roles { Role }
 import ./working_time { WorkingTime }
@@ -28,12 +30,19 @@ pub type State {
 
   // By user id. Someone who has no row works the usual hours.
   pub working_times: store.Table<Text, WorkingTime> = store.Table(),
+
+  pub meetings: store.Table<Text, Meeting, store.InMemory, MeetingIndexes> = store.Table(),
 }
 
 pub State is store.Tables
 
 pub fn State.working_time_of(self, person_id: Str) -> WorkingTime {
   @working_times.get(person_id) else working_time.usual("UTC")
+}
+
+// Includes those that are canceled, or that the person hasn't accepted.
+pub fn State.meetings_of(self, person_id: Str, ending_after: Int) -> List<(Text, Meeting)> {
+  @meetings.all_by(it => it.ending).under(person_id).from((person_id, ending_after + 1)).to_list()
 }
 
 pub const database = saved_state.Database<State>.new()
@@ -58,7 +67,7 @@ pub State is saved_state.Stored {
   // nothing is saved.
   fn rules(before: State, after: State, edit tx: saved_state.Tx) {
     // A new table won't compile until it's listed here. Give it a rule, or write `name: _`.
-    State { names, tasks, working_times } = after
+    State { names, tasks, working_times, meetings } = after
 
     only_own_name = names.all_changes(before.names, (member_id, _, _) => member_id == tx.user_id)
     tx.guard_rule(
@@ -76,5 +85,35 @@ pub State is saved_state.Stored {
     only_own_hours = working_times.all_changes(before.working_times, (id, _, _) => id == tx.user_id)
     kept_own_hours = tx.keeps_rule("nobody can change someone else's hours", only_own_hours)
     proved require kept_own_hours
+
+    by_organizer = meetings.all_changes(
+      before.meetings,
+      (_, was, changed) => respects_organizer(tx.user_id, was, changed),
+    )
+    kept_organizer = tx.keeps_rule("only its organizer can move or cancel a meeting", by_organizer)
+    proved require kept_organizer
+
+    own_answers = meetings.all_changes(
+      before.meetings,
+      (_, was, changed) => respects_answers(tx.user_id, was, changed),
+    )
+    kept_answers = tx.keeps_rule("nobody can force or change someone else's answer", own_answers)
+    proved require kept_answers
+
+    guard_bookings(before, after, edit tx)
   }
+}
+
+fn guard_bookings(before: State, after: State, edit tx: saved_state.Tx) {
+  spares_work = all_bookings(before, after, tx.user_id, it => it.spares_work(before, after, tx.now))
+  tx.guard_rule("unless its owner forces it, a meeting leaves no task further short", spares_work)
+
+  respects_hours = all_bookings(before, after, tx.user_id, it => it.respects_hours(after))
+  tx.guard_rule("nobody else can book someone outside their hours", respects_hours)
+
+  is_alone = all_bookings(before, after, tx.user_id, it => it.is_alone(after))
+  tx.guard_rule("nobody is in two meetings at once", is_alone)
+
+  is_ahead = all_bookings(before, after, tx.user_id, it => it.is_ahead(tx.now))
+  tx.guard_rule("no meeting is booked in the past", is_ahead)
 }

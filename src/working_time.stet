@@ -3,7 +3,7 @@ import time { Date }
 import tzdata
 import zone { Zone }
 import ../share/wall_time { Minute, WallTime }
-import ./slots { Slot }
+import ./slots { Slot, Span }
 import ./zones
 
 pub data Period { start: Minute, end: Minute }
@@ -50,7 +50,7 @@ pub fn WorkingTime.works_at(self, start: WallTime) -> Bool {
 // The slots that they work, from `first` up to but not including `end`.
 pub fn WorkingTime.slots_between(self, first: Slot, end: Slot) -> List<Slot> {
   claim every slot in result { first <= slot < end }
-  claim every i in 1..result.size { result[i - 1] < result[i] }
+  claim slots.are_in_order(result)
 
   in_zone = @zone()
   var worked = List<Slot>()
@@ -59,4 +59,8 @@ pub fn WorkingTime.slots_between(self, first: Slot, end: Slot) -> List<Slot> {
   }
 
   worked
+}
+
+pub fn WorkingTime.works_through(self, span: Span) -> Bool {
+  @slots_between(span.start, span.end()).size == span.length
 }

@@ -1,0 +1,32 @@
+// A meeting, as it's saved.
+import server/store
+import ./slots { Span }
+import ./state { Title }
+
+pub type Note = Text where it.char_count() <= 1_000, "Keep the note to 1,000 characters."
+
+// `forced` means that they accepted it although their work didn't fit.
+pub type Answer = waiting | accepted | forced | declined
+
+pub data Meeting {
+  organizer_id: Text,
+  title: Title,
+  note: Note,
+  span: Span,
+  answers: Map<Text, Answer>,  // By user id, including the organizer's.
+  is_canceled: Bool = false,
+}
+
+// Whether it takes this person's time. A request that they haven't answered holds nothing.
+pub fn Meeting.books(self, person_id: Str) -> Bool {
+  not @is_canceled and @answers.get(person_id) is some(:accepted | :forced)
+}
+
+// Finds a person's meetings by the slot at which they end, so that planning skips their history.
+pub data MeetingIndexes { ending: store.Index<(Text, Int)> }
+
+pub MeetingIndexes is store.Indexes<Text, Meeting> {
+  fn add_keys(edit self, _id: Text, meeting: Meeting) {
+    for person_id, _ in meeting.answers { @ending.add((person_id, meeting.span.end())) }
+  }
+}

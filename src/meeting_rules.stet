@@ -1,0 +1,68 @@
+// The tests behind the rules about meetings in `State.rules`. They judge a change by its outcome,
+// and never ask the code that decides on a meeting. A meeting is none before it's added, and after
+// it's removed.
+import ./calendars { Calendar }
+import ./meeting { Meeting }
+import ./slots { Span }
+import ./state { State }
+
+// Anyone but the organizer can only change the answers.
+pub fn respects_organizer(user_id: Str, before: Meeting?, after: Meeting?) -> Bool {
+  was = before else return after?.organizer_id == user_id
+  changed = after else return was.organizer_id == user_id
+  if was.organizer_id == user_id { return changed.organizer_id == user_id }
+
+  was.answers.has(user_id)
+    and was.answers.all((id, _) => changed.answers.has(id))
+    and changed.answers.all((id, _) => was.answers.has(id))
+    and Meeting { ..changed, answers: was.answers } == was
+}
+
+// Someone else's answer stays as they gave it. When they're asked about a new time, their calendar
+// may accept, but it can't force or decline.
+pub fn respects_answers(user_id: Str, before: Meeting?, after: Meeting?) -> Bool {
+  changed = after else return true
+  changed.answers.all((id, answer) => {
+    if id == user_id { return true }
+    if before is some(was) and was.span == changed.span and was.answers.get(id) is some(given) {
+      return answer == given
+    }
+
+    answer is :waiting | :accepted
+  })
+}
+
+// A change has put a meeting in this person's calendar, or moved one that was there.
+pub type Booking { person_id: Text, span: Span, is_own_choice: Bool, is_forced: Bool }
+
+pub fn all_bookings(before: State, after: State, user_id: Str, rule: fn(Booking) -> Bool) -> Bool {
+  after.meetings.all_changes(before.meetings, (_, old_meeting, new_meeting) => {
+    changed = new_meeting else return true
+    changed.answers.all((person_id, answer) => {
+      was_booked = old_meeting is some(was) and was.books(person_id) and was.span == changed.span
+      if was_booked or not changed.books(person_id) { return true }
+
+      is_own_choice = person_id == user_id
+      is_forced = is_own_choice and answer is :forced
+      rule(Booking { person_id, span: changed.span, is_own_choice, is_forced })
+    })
+  })
+}
+
+pub fn Booking.spares_work(self, before: State, after: State, now: Moment) -> Bool {
+  if @is_forced { return true }
+  old_plan = Calendar(before, @person_id, now).plan()
+  new_plan = Calendar(after, @person_id, now).plan()
+  new_plan.all((id, placement) => placement.unplaced <= (old_plan.get(id)?.unplaced else 0))
+}
+
+pub fn Booking.respects_hours(self, after: State) -> Bool {
+  @is_own_choice or after.working_time_of(@person_id).works_through(@span)
+}
+
+pub fn Booking.is_alone(self, after: State) -> Bool {
+  later = after.meetings_of(@person_id, ending_after: @span.start)
+  later.count(((_, other)) => other.books(@person_id) and other.span.start < @span.end()) == 1
+}
+
+pub fn Booking.is_ahead(self, now: Moment) -> Bool { slots.start_of(@span.start) >= now }

@@ -1,0 +1,78 @@
+// These tests break each rule about meetings on purpose, which no mutation does.
+import server/private_rows { Private }
+import server/saved_state
+import ./meeting { Answer }
+import ./planner { work }
+import ./state { Task }
+import ./working_time { utc }
+
+// Bo's meeting of an hour with Ann.
+fn meeting_at(day: Int, clock: Str, anns_answer: Answer) -> Meeting {
+  var answers = Map<Text, Answer>()
+  answers["bo"] = :accepted
+  answers["ann"] = anns_answer
+  Meeting {
+    organizer_id: "bo",
+    title: "Sync",
+    note: "",
+    span: Span { start: utc(day, clock), length: 2 },
+    answers,
+  }
+}
+
+// Returns the rule that's broken if this user replaces one meeting with the other, or else "". It's
+// 09:00 on Tuesday, and Ann needs all of the morning. She meets Bo at 14:00 on Wednesday.
+fn broken_by(user_id: Str, was: Meeting?, changed: Meeting) -> Text {
+  var before = State {}
+  task = Task { title: "Report", color: 1, work: work(6, utc(2, "12:00")) }
+  before.tasks.put(("ann", "1"), Private("ann", task))
+  before.meetings.put("fixed", meeting_at(3, "14:00", :accepted))
+  if was is some(saved) { before.meetings.put("m", saved) }
+
+  var after = copy before, tx = saved_state.fake_tx(user_id, slots.start_of(utc(2, "09:00")))
+  after.meetings.put("m", changed)
+  saved_state.run_rules(before, after, edit tx)
+  tx.broken_rule.map(rule => "{rule.text()}") else ""
+}
+
+test "a meeting that costs work has to be forced, and by the calendar's owner" {
+  asked = meeting_at(2, "10:00", :waiting)
+  expect broken_by("bo", none, asked) == ""
+  expect broken_by("bo", none, meeting_at(2, "13:00", :accepted)) == ""
+  expect broken_by("ann", asked, meeting_at(2, "10:00", :forced)) == ""
+  expect broken_by("bo", none, meeting_at(2, "10:00", :accepted)).contains("further short")
+  expect broken_by("ann", asked, meeting_at(2, "10:00", :accepted)).contains("further short")
+  expect broken_by("bo", none, meeting_at(2, "10:00", :forced)).contains("nobody can force")
+}
+
+test "an answer doesn't follow a meeting to a time that costs work" {
+  answer = each(Answer.accepted, Answer.forced)
+  rule = broken_by("bo", meeting_at(2, "13:00", answer), meeting_at(2, "10:00", answer))
+  expect rule.contains(if answer is :forced { "nobody can force" } else { "further short" })
+}
+
+test "the organizer can't overrule a guest" {
+  (declined, accepted) = (meeting_at(4, "10:00", :declined), meeting_at(4, "10:00", :accepted))
+  expect broken_by("ann", declined, accepted) == ""
+  expect broken_by("bo", declined, accepted).contains("someone else's answer")
+}
+
+test "only its organizer can add, move or cancel a meeting" {
+  saved = meeting_at(4, "10:00", :accepted)
+  changed = each(meeting_at(5, "10:00", :accepted), Meeting { ..saved, is_canceled: true })
+  expect broken_by("bo", saved, changed) == ""
+  expect broken_by("ann", saved, changed).contains("only its organizer")
+  expect broken_by("ann", none, saved).contains("only its organizer")
+}
+
+test "only Ann can book herself outside her hours" {
+  late = meeting_at(4, "16:30", :accepted)
+  expect broken_by("bo", none, late).contains("outside their hours")
+  expect broken_by("ann", meeting_at(4, "16:30", :waiting), late) == ""
+}
+
+test "a meeting may follow another at once, but not overlap it or be in the past" {
+  expect broken_by("bo", none, meeting_at(3, each("13:00", "15:00"), :accepted)) == ""
+  expect broken_by("bo", none, meeting_at(3, each("13:30", "14:30"), :accepted)).contains("at once")
+  expect broken_by("bo", none, meeting_at(1, "10:00", :accepted)).contains("in the past")
+}
