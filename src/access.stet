@@ -2,7 +2,9 @@
 // test the user themselves.
 import calls
 import server/backend { User }
+import server/members { Member }
 import server/private_rows { Private }
+import ./meeting { Meeting }
 import ./planner { Work }
 import ./state { State, Task }
 import ./working_time { WorkingTime }
@@ -50,4 +52,40 @@ pub fn work_in(stored: Private<Task>) -> Work {
 pub fn unfinished_work(db: State, person_id: Str) -> List<(Text, Work)> {
   all_work = db.tasks.all().under(person_id).map(row => (row.key().1, work_in(row.value())))
   all_work.filter(((_, work)) => work.remaining() > 0)
+}
+
+// ## Colleagues
+
+pub fn may_invite(user: User, member: Member) -> Bool {
+  member.id != user.id and not member.disabled and not member.invited
+}
+
+// The user and then their guests, each listed once.
+pub fn attendees(db: State, user: User, guest_ids: [Text]) -> List<Text> {
+  var ids: List<Text> = [user.id]
+  for id in guest_ids {
+    if not db.names.has(id) { fail calls.not_found("One of those people has no account.") }
+    if not ids.has(id) { ids.push(id) }
+  }
+
+  ids
+}
+
+// ## Meetings
+
+// Someone who isn't in a meeting can't tell that it exists.
+pub fn attended_meeting(db: State, user: User, id: Str) -> Meeting {
+  claim if succeeds { result.answers.has(user.id) }
+
+  if db.meetings.get(id) is some(found) and found.answers.has(user.id) { return found }
+  fail calls.not_found("There's no such meeting.")
+}
+
+pub fn organized_meeting(db: State, user: User, id: Str) -> Meeting {
+  found = attended_meeting(db, user, id)
+  if found.organizer_id != user.id {
+    fail calls.forbidden("Only its organizer can change this meeting.")
+  }
+
+  found
 }

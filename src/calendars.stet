@@ -1,6 +1,7 @@
 // One person's time, as it stands at one moment. A plan is never saved. It's worked out from this
 // whenever it's needed, so it can't be out of date.
 import ./access
+import ./impact
 import ./planner { Placement, Work }
 import ./slots { Slot, Span }
 import ./state { State }
@@ -15,6 +16,7 @@ pub type Calendar {
   task_ids: List<Text>,
   work: List<Work>,
 
+  booked: List<Span>,
   free: List<Slot>,  // This goes as far as the last deadline.
 }
   claim @task_ids.size == @work.size
@@ -22,25 +24,27 @@ pub type Calendar {
   claim slots.are_in_order(@free)
   claim every slot in @free { slot >= @first_open }
 
-pub fn Calendar.new(db: State, person_id: Str, now: Moment) -> Calendar {
+// `without` is the id of a meeting to leave out, because it's being moved.
+pub fn Calendar.new(db: State, person_id: Str, now: Moment, without: Text? = none) -> Calendar {
   (working, first_open) = (db.working_time_of(person_id), slots.first_open(now))
 
   // The sort is stable, so the older of two tasks with the same deadline goes first.
   tasks = access.unfinished_work(db, person_id).sorted_by(task => task.1.due)
   last_due = tasks.last()?.1.due else first_open
-  booked = booked_spans(db, person_id, first_open)
+  booked = booked_spans(db, person_id, first_open, without)
   Calendar {
     working,
     first_open,
     task_ids: tasks.map(task => task.0),
     work: tasks.map(task => task.1),
+    booked,
     free: clear_of(booked, working.slots_between(first_open, last_due)),
   }
 }
 
-fn booked_spans(db: State, person_id: Str, first_open: Slot) -> List<Span> {
+fn booked_spans(db: State, person_id: Str, first_open: Slot, without: Text?) -> List<Span> {
   upcoming = db.meetings_of(person_id, ending_after: first_open)
-  upcoming.filter(((_, it)) => it.books(person_id)).map(((_, it)) => it.span)
+  upcoming.filter(((id, it)) => id != without and it.books(person_id)).map(((_, it)) => it.span)
 }
 
 fn clear_of(booked: [Span], worked: [Slot]) -> List<Slot> {
@@ -61,4 +65,18 @@ pub fn Calendar.plan(self) -> Map<Text, Placement> {
   var plan = Map<Text, Placement>()
   for i, placement in planner.lay_out(@work, @free) { plan[@task_ids[i]] = placement }
   plan
+}
+
+// `tight` means that the time is free, but that the work wouldn't fit around a meeting.
+pub type Availability = possible | tight | off_hours | busy
+
+pub fn Calendar.availability(self, span: Span) -> Availability {
+  claim (result is :possible)
+    == ((every other in @booked { other.end() <= span.start or span.end() <= other.start })
+      and @working.works_through(span)
+      and impact.fits(span, @work, @free))
+
+  if @booked.any(other => other.overlaps(span)) { return :busy }
+  if not @working.works_through(span) { return :off_hours }
+  if impact.fits(span, @work, @free) { :possible } else { :tight }
 }

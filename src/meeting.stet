@@ -5,6 +5,8 @@ import ./state { Title }
 
 pub type Note = Text where it.char_count() <= 1_000, "Keep the note to 1,000 characters."
 
+pub type GuestIds = List<Text> where it.size <= 50, "Invite up to 50 people."
+
 // `forced` means that they accepted it although their work didn't fit.
 pub type Answer = waiting | accepted | forced | declined
 

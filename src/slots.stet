@@ -18,6 +18,10 @@ pub fn start_of(slot: Slot) -> Moment { Moment.from_ms(slot * slot_ms) }
 // promise time that's partly gone.
 pub fn first_open(now: Moment) -> Slot { now.ms().ceil_div(slot_ms) }
 
+pub fn is_bookable(slot: Slot, now: Moment) -> Bool {
+  first_open(now) <= slot <= first_open(now) + horizon
+}
+
 expect first_open(start_of(7)) == 7 and first_open(start_of(7) + 1s) == 8
 expect slot_at(start_of(7) + 29m) == 7
 

@@ -34,3 +34,16 @@ pub fn slot_at(in_zone: Zone, wall: WallTime) -> Slot {
     :unique(moment) | :ambiguous(moment, _) | :skipped(_, moment) => slots.slot_at(moment)
   }
 }
+
+// There are 46 or 50 of these on a day when the clocks change.
+pub fn slots_on(in_zone: Zone, date: Date) -> List<Slot> {
+  first = slots.first_open(in_zone.start_of_day(date))
+  end = slots.first_open(in_zone.start_of_day(date.plus_days(1) else date))
+  List.filled_by(end - first, i => first + i)
+}
+
+// Monday to Sunday.
+pub fn week_of(date: Date) -> List<Date> {
+  monday = date.monday()
+  monday.through(monday.plus_days(6) else date)
+}

@@ -1,0 +1,82 @@
+// Finds the times at which some people could meet.
+import time { Date }
+import zone { Zone }
+import server/backend { Now, User }
+import ../share/wall_time { WallTime }
+import ./access
+import ./account { name_of }
+import ./calendars { Availability, Calendar }
+import ./meeting { GuestIds }
+import ./slots { Length, Span }
+import ./state { database, State }
+import ./zones
+
+pub data Colleague { key id: Text, name: Text }
+
+export query colleagues(user: User) -> List<Colleague> {
+  others = database.members().list().items.filter(member => access.may_invite(user, member))
+  others.map(member => Colleague { id: member.id, name: name_of(database.state(), member.id) })
+}
+
+// `week` is any day in the week, or none for this one. `moving` is the id of a meeting that's being
+// moved, whose own time then counts as free.
+pub data Search {
+  guest_ids: GuestIds,
+  length: Length,
+  week: Date? = none,
+  any_hour: Bool = false,
+  moving: Text? = none,
+}
+
+// Why one person's calendar wouldn't accept a time. This is all that a colleague learns of it.
+pub data Obstacle { name: Text, is_you: Bool, reason: Availability }
+
+// The time is possible for everyone if there are no obstacles.
+pub data Choice { span: Span, start: WallTime, end: WallTime, obstacles: List<Obstacle> }
+
+pub data DayChoices { key date: Date, choices: List<Choice> }
+pub data WeekChoices { monday: Date, today: Date, zone_name: Text, days: List<DayChoices> }
+
+type Party { name: Text, is_you: Bool, calendar: Calendar }
+
+export query times(user: User, db: State, now: Now, search: Search) -> WeekChoices {
+  parties = load_parties(user, db, now, search)
+  working = access.hours(db, user)
+  in_zone = working.zone()
+  today = zones.wall_time(in_zone, now).date
+  dates = zones.week_of(search.week else today)
+  days = dates.map(date => {
+    spans = zones.slots_on(in_zone, date).map(start => Span { start, length: search.length })
+    offered = spans.filter(
+      span => slots.is_bookable(span.start, now)
+        and (search.any_hour or working.works_through(span))
+    )
+    DayChoices { date, choices: offered.map(span => choice_at(span, parties, in_zone)) }
+  })
+
+  WeekChoices { monday: dates[0], today, zone_name: working.routine.zone_name, days }
+}
+
+fn load_parties(user: User, db: State, now: Moment, search: Search) -> List<Party> {
+  if search.moving is some(id) { _ = access.organized_meeting(db, user, id) }
+  access.attendees(db, user, search.guest_ids).map(id => Party {
+    name: name_of(db, id),
+    is_you: id == user.id,
+    calendar: Calendar(db, id, now, without: search.moving),
+  })
+}
+
+fn choice_at(span: Span, parties: [Party], in_zone: Zone) -> Choice {
+  answers = parties.map(party => Obstacle {
+    name: party.name,
+    is_you: party.is_you,
+    reason: party.calendar.availability(span),
+  })
+
+  Choice {
+    span,
+    start: zones.start_of(in_zone, span.start),
+    end: zones.ending_at(in_zone, span.end()),
+    obstacles: answers.filter(answer => answer.reason is not :possible),
+  }
+}
