@@ -4,7 +4,7 @@ import calls
 import server/backend { User }
 import server/members { Member }
 import server/private_rows { Private }
-import ./meeting { Meeting }
+import ./meeting { Answer, Meeting }
 import ./planner { Work }
 import ./state { State, Task }
 import ./working_time { WorkingTime }
@@ -72,6 +72,15 @@ pub fn attendees(db: State, user: User, guest_ids: [Text]) -> List<Text> {
 }
 
 // ## Meetings
+
+pub fn meetings(db: State, user: User, ending_after: Int) -> List<(Text, Meeting)> {
+  db.meetings_of(user.id, ending_after)
+}
+
+// That someone forced a meeting would tell the others that they're going to miss a deadline.
+pub fn shown_answer(user: User, person_id: Str, answer: Answer) -> Answer {
+  if answer is :forced and person_id != user.id { :accepted } else { answer }
+}
 
 // Someone who isn't in a meeting can't tell that it exists.
 pub fn attended_meeting(db: State, user: User, id: Str) -> Meeting {

@@ -1,7 +1,7 @@
 // One person's time, as it stands at one moment. A plan is never saved. It's worked out from this
 // whenever it's needed, so it can't be out of date.
 import ./access
-import ./impact
+import ./impact { Impact }
 import ./planner { Placement, Work }
 import ./slots { Slot, Span }
 import ./state { State }
@@ -79,4 +79,16 @@ pub fn Calendar.availability(self, span: Span) -> Availability {
   if @booked.any(other => other.overlaps(span)) { return :busy }
   if not @working.works_through(span) { return :off_hours }
   if impact.fits(span, @work, @free) { :possible } else { :tight }
+}
+
+// The tasks that a meeting would leave further short, by id.
+pub fn Calendar.losses(self, span: Span) -> List<(Text, Impact)> {
+  claim result.is_empty() == impact.fits(span, @work, @free)
+
+  var lost = List<(Text, Impact)>()
+  for i, on_task in impact.of_meeting(span, @work, @free) {
+    if on_task.is_loss() { lost.push((@task_ids[i], on_task)) }
+  }
+
+  lost
 }

@@ -24,6 +24,14 @@ pub fn Meeting.books(self, person_id: Str) -> Bool {
   not @is_canceled and @answers.get(person_id) is some(:accepted | :forced)
 }
 
+pub type Stage = ahead | begun | over | canceled
+
+pub fn Meeting.stage(self, now: Moment) -> Stage {
+  if @is_canceled { return :canceled }
+  if @span.start >= slots.first_open(now) { return :ahead }
+  if @span.end() > slots.slot_at(now) { :begun } else { :over }
+}
+
 // Finds a person's meetings by the slot at which they end, so that planning skips their history.
 pub data MeetingIndexes { ending: store.Index<(Text, Int)> }
 

@@ -3,9 +3,12 @@ import server/backend
 import server/http
 import ./account
 import ./account_mail
+import ./costs
 import ./finder
 import ./my_hours
+import ./my_meetings
 import ./my_tasks
+import ./organizing
 import ./people
 import ./reset
 import ./state { database }
@@ -20,9 +23,12 @@ pub fn config() -> http.Config {
 // A file's add_routes serves its queries and mutations.
 pub fn add(edit router: backend.Router) {
   account.add_routes(edit router)
+  costs.add_routes(edit router)
   finder.add_routes(edit router)
   my_hours.add_routes(edit router)
+  my_meetings.add_routes(edit router)
   my_tasks.add_routes(edit router)
+  organizing.add_routes(edit router)
   people.add_routes(edit router)
   reset.add_routes(edit router)
   backend.add_sign_out(edit router, database)

@@ -1,0 +1,55 @@
+// What a meeting would cost the user. This names tasks, so it's only ever about their own.
+import calls
+import server/backend { Now, User }
+import ../share/half_hours { Halves }
+import ../share/wall_time { WallTime }
+import ./access
+import ./calendars { Availability, Calendar }
+import ./meeting { Answer }
+import ./slots { Span }
+import ./state { State }
+import ./zones
+
+pub data Shortfall {
+  key task_id: Text,
+  title: Text,
+  due: WallTime,
+  short_before: Halves,
+  short_after: Halves,
+}
+
+pub data Cost { availability: Availability, shortfalls: List<Shortfall> }
+
+export query of_time(user: User, db: State, now: Now, span: Span, moving: Text?) -> Cost {
+  check_bookable(span, now)
+  to_user(db, user, Calendar(db, user.id, now, without: moving), span)
+}
+
+pub fn check_bookable(span: Span, now: Moment) {
+  if span.start < slots.first_open(now) { fail calls.invalid("That time has already passed.") }
+  if not slots.is_bookable(span.start, now) {
+    fail calls.invalid("Choose a time in the next two years.")
+  }
+}
+
+pub fn to_user(db: State, user: User, calendar: Calendar, span: Span) -> Cost {
+  in_zone = calendar.working.zone()
+  shortfalls = calendar.losses(span).map(((task_id, loss)) => {
+    task = access.task(db, user, task_id)
+    Shortfall {
+      task_id,
+      title: task.title,
+      due: zones.deadline_at(in_zone, task.work.due),
+      short_before: loss.short_before,
+      short_after: loss.short_after,
+    }
+  })
+
+  Cost { availability: calendar.availability(span), shortfalls }
+}
+
+// The answer of someone who has seen this cost, and wants the meeting.
+pub fn Cost.agree(self) -> Answer {
+  if @availability is :busy { fail calls.invalid("You already have a meeting then.") }
+  if @shortfalls.is_empty() { :accepted } else { :forced }
+}

@@ -1,0 +1,67 @@
+// The meetings that a person is in.
+import server/backend { Now, User }
+import ../share/wall_time { WallTime }
+import ./access
+import ./account { name_of }
+import ./calendars { Calendar }
+import ./costs { Cost }
+import ./meeting { Answer, Meeting, Stage }
+import ./organizing { Agenda }
+import ./slots { Span }
+import ./state { State }
+import ./zones
+
+pub data Attendee { key id: Text, name: Text, is_you: Bool, answer: Answer }
+
+pub data ListedMeeting {
+  key id: Text,
+  agenda: Agenda,
+  span: Span,
+  start: WallTime,
+  end: WallTime,
+  stage: Stage,
+  organizer: Text,
+  is_organizer: Bool,
+  attendees: List<Attendee>,
+  my_answer: Answer,
+  cost: Cost?,  // This is there if the user hasn't accepted the meeting, and still could.
+}
+
+// Lists the meetings that haven't ended, soonest first.
+export query upcoming(user: User, db: State, now: Now) -> List<ListedMeeting> {
+  calendar = Calendar(db, user.id, now)
+  found = access.meetings(db, user, ending_after: slots.slot_at(now))
+  found
+    .map(((id, saved)) => describe(db, user, now, calendar, id, saved))
+    .sorted_by(it => it.span.start)
+}
+
+pub fn describe(
+  db: State,
+  user: User,
+  now: Moment,
+  calendar: Calendar,
+  id: Str,
+  saved: Meeting,
+) -> ListedMeeting {
+  (in_zone, stage) = (calendar.working.zone(), saved.stage(now))
+  is_open = stage is :ahead and not saved.books(user.id)
+  ListedMeeting {
+    id,
+    agenda: Agenda { title: saved.title, note: saved.note },
+    span: saved.span,
+    start: zones.start_of(in_zone, saved.span.start),
+    end: zones.ending_at(in_zone, saved.span.end()),
+    stage,
+    organizer: name_of(db, saved.organizer_id),
+    is_organizer: saved.organizer_id == user.id,
+    attendees: saved.answers.map((person_id, answer) => Attendee {
+      id: person_id,
+      name: name_of(db, person_id),
+      is_you: person_id == user.id,
+      answer: access.shown_answer(user, person_id, answer),
+    }),
+    my_answer: saved.answers.get(user.id) else panic("the user is in it"),
+    cost: if is_open { costs.to_user(db, user, calendar, saved.span) } else { none },
+  }
+}

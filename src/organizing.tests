@@ -1,0 +1,125 @@
+import tasks
+import server/scenarios { kill, start, TestClient }
+import ./account { joined, signed_in }
+import ./finder { ids_of, outlook, Search }
+import ./main { play }
+import ./my_meetings { ListedMeeting }
+import ./my_tasks { add_task, figures }
+import ./people
+import ./working_time { utc, wall }
+
+with scenarios
+
+pub fn hour_at(day: Int, clock: Str) -> Span { Span { start: utc(day, clock), length: 2 } }
+
+fn booking(guest_ids: GuestIds, span: Span, title: Str = "Sync") -> calls.ExportCall<Text> {
+  Server.organizing.book(guest_ids, span, Seen.of(List<Shortfall>()), Agenda { title })
+}
+
+pub fn ask(organizer: TestClient, guests: [Str], span: Span, title: Str = "Sync") -> Text {
+  organizer.send(booking(ids_of(organizer, guests), span, title))
+}
+
+pub fn listed(person: TestClient, id: Str) -> ListedMeeting {
+  person.send(Server.my_meetings.upcoming()).first_where(it => it.id == id) else panic("not listed")
+}
+
+// Everyone's answer, as this person sees it.
+pub fn answers(person: TestClient, id: Str) -> Text {
+  listed(person, id).attendees.map(it => "{it.name} {it.answer.name}").sorted().join(", ")
+}
+
+test "each guest's calendar accepts if their work fits, and otherwise asks them" {
+  play(() => {
+    (ann, bo, cy) = (joined("ann"), joined("bo"), joined("cy"))
+    _ = add_task(ann, "Report", 2, wall(1, "12:00"))
+    _ = add_task(cy, "Slides", 1.5, wall(1, "12:00"))
+    id = ask(bo, ["ann", "cy", "cy"], hour_at(1, "10:00"))
+    expect answers(bo, id) == "ann waiting, bo accepted, cy accepted"
+    expect figures(ann) == ["Report 0/4/0"] and figures(cy) == ["Slides 0/3/0"]
+    expect outlook(joined("di"), Search { guest_ids: ids_of(bo, ["cy"]), length: 1 }, 0)
+      == "tbbtt........"
+  })
+}
+
+test "a guest is asked about a time outside their hours" {
+  play(() => {
+    (_, bo) = (joined("ann"), joined("bo"))
+    span = each(hour_at(2, "11:30"), hour_at(2, "16:30"), hour_at(6, "10:00"))
+    expect answers(bo, ask(bo, ["ann"], span)) == "ann waiting, bo accepted"
+  })
+}
+
+test "an organizer's own work gives way only once they've seen the cost" {
+  play(() => {
+    (ann, bo, span) = (joined("ann"), joined("bo"), hour_at(1, "10:00"))
+    _ = add_task(ann, "Report", 2, wall(1, "12:00"))
+    expect ask(ann, ["bo"], span) fails e and e.message.contains("cost your tasks has changed")
+
+    cost = Seen.of(ann.send(Server.costs.of_time(span, none)).shortfalls)
+    id = ann.send(Server.organizing.book(ids_of(ann, ["bo"]), span, cost, Agenda { title: "Sync" }))
+    expect figures(ann) == ["Report 0/3/1"]
+    expect answers(ann, id) == "ann forced, bo accepted"
+    expect answers(bo, id) == "ann accepted, bo accepted"
+  })
+}
+
+test "a booking is refused if it clashes, is past or far off, or is with someone who has left" {
+  play(() => {
+    (ann, bo, cy) = (joined("ann"), joined("bo"), joined("cy"))
+    _ = ask(bo, ["ann"], hour_at(2, "10:00"))
+    expect ask(cy, ["ann"], hour_at(2, "10:30")) fails e
+      and e.message == "ann already has a meeting then."
+    expect ask(ann, [], hour_at(2, "09:30")) fails e
+      and e.message == "You already have a meeting then."
+    expect ask(ann, [], hour_at(1, "09:00")) fails e
+      and e.message == "That time has already passed."
+    expect ask(ann, [], Span { start: 200_000_000, length: 2 }) fails e
+      and e.message.contains("two years")
+    expect ann.send(booking(["nobody"], hour_at(3, "10:00"))) fails e and e.kind is :not_found
+
+    guest_ids = ids_of(ann, ["cy"])
+    signed_in("admin").send(Server.people.set_disabled(guest_ids[0], true))
+    expect ann.send(booking(guest_ids, hour_at(3, "10:00"))) fails e
+      and e.message.contains("isn't active")
+  })
+}
+
+test "a time that can't be booked has no cost to ask about" {
+  play(() => {
+    span = Span { start: 200_000_000, length: 16 }
+    expect joined("ann").send(Server.costs.of_time(span, none)) fails e
+      and e.message.contains("two years")
+  })
+}
+
+test "three people race for Ann's one spare hour, and only one gets it" {
+  play(() => {
+    ann = joined("ann")
+    _ = add_task(ann, "Report", 5.5, wall(1, "17:00"))
+    askers = ["bo", "cy", "di"].map(name => joined(name))
+    (guest_ids, clocks) = (ids_of(askers[0], ["ann"]), ["10:00", "13:00", "15:00"])
+    simulate(only: [], () => {
+      _ = tasks.map_index(3, i => askers[i].post_call(booking(guest_ids, hour_at(1, clocks[i]))))
+    })
+
+    given = ann.send(Server.my_meetings.upcoming()).map(it => Text(it.my_answer.name))
+    expect given.sorted() == ["accepted", "waiting", "waiting"]
+    expect figures(ann) == ["Report 0/11/0"]
+  })
+}
+
+test "a meeting is booked once, whether the server crashes, its disk fails or a reply is lost" {
+  play(() => {
+    (ann, bo) = (joined("ann"), joined("bo"))
+    call = booking(ids_of(bo, ["ann"]), hour_at(5, "10:00"))
+    same_call = bo.with_header("idempotency-key", "k1")
+    _ = simulate(() => same_call.post_call(call))
+    id = same_call.send(call)
+    kill()
+    start([])
+    expect ann.send(Server.my_meetings.upcoming()).map(it => it.id) == [id]
+    expect ask(ann, [], hour_at(5, "10:00")) fails e
+      and e.message.contains("already have a meeting")
+  })
+}
