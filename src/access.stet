@@ -98,3 +98,13 @@ pub fn organized_meeting(db: State, user: User, id: Str) -> Meeting {
 
   found
 }
+
+// A meeting at which the user is a guest.
+pub fn invitation(db: State, user: User, id: Str) -> Meeting {
+  found = attended_meeting(db, user, id)
+  if found.organizer_id == user.id {
+    fail calls.forbidden("You organized this meeting, so move it or cancel it instead.")
+  }
+
+  found
+}

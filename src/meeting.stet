@@ -1,4 +1,5 @@
 // A meeting, as it's saved.
+import calls
 import server/store
 import ./slots { Span }
 import ./state { Title }
@@ -30,6 +31,14 @@ pub fn Meeting.stage(self, now: Moment) -> Stage {
   if @is_canceled { return :canceled }
   if @span.start >= slots.first_open(now) { return :ahead }
   if @span.end() > slots.slot_at(now) { :begun } else { :over }
+}
+
+pub fn Meeting.check_still_on(self, now: Moment) {
+  match @stage(now) {
+    :canceled => fail calls.invalid("That meeting has been canceled.")
+    :over => fail calls.invalid("That meeting is over.")
+    :ahead | :begun => {}
+  }
 }
 
 // Finds a person's meetings by the slot at which they end, so that planning skips their history.

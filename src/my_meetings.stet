@@ -1,12 +1,13 @@
 // The meetings that a person is in.
+import calls { Seen }
 import server/backend { Now, User }
 import ../share/wall_time { WallTime }
 import ./access
 import ./account { name_of }
 import ./calendars { Calendar }
-import ./costs { Cost }
+import ./costs { Cost, Shortfall }
 import ./meeting { Answer, Meeting, Stage }
-import ./organizing { Agenda }
+import ./organizing { Agenda, Occasion }
 import ./slots { Span }
 import ./state { State }
 import ./zones
@@ -64,4 +65,34 @@ pub fn describe(
     my_answer: saved.answers.get(user.id) else panic("the user is in it"),
     cost: if is_open { costs.to_user(db, user, calendar, saved.span) } else { none },
   }
+}
+
+// What a guest agrees to: the meeting, its time, and what it costs them.
+pub data Terms { occasion: Occasion, shortfalls: List<Shortfall> }
+
+// This forces the meeting if the terms have any shortfalls.
+export mutation accept(user: User, edit db: State, now: Now, seen: Seen<Terms>) {
+  id = seen.value.occasion.id
+  var saved = access.attended_meeting(db, user, id)
+  if saved.books(user.id) { return }
+  saved.check_still_on(now)
+  if saved.stage(now) is :begun { fail calls.invalid("That meeting has already begun.") }
+
+  cost = costs.to_user(db, user, Calendar(db, user.id, now), saved.span)
+  terms = Terms { occasion: Occasion { id, span: saved.span }, shortfalls: cost.shortfalls }
+  seen.check_unchanged(
+    terms,
+    message: "The meeting's time or its cost has changed. Please look again.",
+  )
+  saved.answers[user.id] = cost.agree()
+  db.meetings.put(id, saved)
+}
+
+export mutation decline(user: User, edit db: State, now: Now, seen: Seen<Occasion>) {
+  id = seen.value.id
+  var saved = access.invitation(db, user, id)
+  saved.check_still_on(now)
+  organizing.check_not_moved(seen, saved)
+  saved.answers[user.id] = :declined
+  db.meetings.put(id, saved)
 }

@@ -1,6 +1,6 @@
 // What a meeting's organizer does.
-import calls { Seen }
-import server/backend { Tx, User }
+import calls { Edit, Seen }
+import server/backend { Now, Tx, User }
 import ./access
 import ./account { name_of }
 import ./calendars { Calendar }
@@ -10,6 +10,14 @@ import ./slots { Span }
 import ./state { State, Title }
 
 pub data Agenda { title: Title, note: Note = "" }
+
+// A meeting, at the time that a person's screen showed for it.
+pub data Occasion { key id: Text, span: Span }
+
+pub fn check_not_moved(seen: Seen<Occasion>, saved: Meeting) {
+  current = Occasion { id: seen.value.id, span: saved.span }
+  seen.check_unchanged(current, message: "The meeting has been moved. Please look again.")
+}
 
 // The organizer's own calendar is protected too. `seen` is what they were told that the meeting
 // would cost them, so sending a list that isn't empty is how they force it.

@@ -1,0 +1,93 @@
+import server/scenarios { TestClient, wait }
+import ./account { joined, signed_in }
+import ./main { play }
+import ./my_tasks { add_task, figures }
+import ./organizing { answers, ask, hour_at, listed }
+import ./working_time { wall }
+
+with scenarios
+
+pub fn occasion_for(person: TestClient, id: Str) -> Seen<Occasion> {
+  Seen.of(Occasion { id, span: listed(person, id).span })
+}
+
+pub fn terms_for(guest: TestClient, id: Str) -> Seen<Terms> {
+  shown = listed(guest, id)
+  Seen.of(Terms {
+    occasion: Occasion { id, span: shown.span },
+    shortfalls: shown.cost?.shortfalls else [],
+  })
+}
+
+test "forcing a meeting costs just what was shown, and declining it gives the time back" {
+  play(() => {
+    (ann, bo) = (joined("ann"), joined("bo"))
+    _ = add_task(ann, "Report", 2, wall(1, "12:00"))
+    id = ask(bo, ["ann"], hour_at(1, "10:00"))
+    terms = terms_for(ann, id)
+    expect terms.value.shortfalls.map(it => "{it.title} {it.short_before} {it.short_after}")
+      == ["Report 0 1"]
+    expect listed(bo, id).cost is none
+
+    ann.send(Server.my_meetings.accept(terms))
+    expect figures(ann) == ["Report 0/3/1"] and answers(ann, id) == "ann forced, bo accepted"
+    ann.send(Server.my_meetings.decline(occasion_for(ann, id)))
+    expect figures(ann) == ["Report 0/4/0"] and answers(bo, id) == "ann declined, bo accepted"
+  })
+}
+
+test "a screen that's behind can't force a meeting at a higher cost" {
+  play(() => {
+    (ann, bo) = (joined("ann"), joined("bo"))
+    _ = add_task(ann, "Report", 2, wall(1, "12:00"))
+    terms = terms_for(ann, ask(bo, ["ann"], hour_at(1, "11:00")))
+    if each(true, false) { wait(30m) } else { _ = add_task(ann, "Memo", 0.5, wall(1, "12:00")) }
+    expect ann.send(Server.my_meetings.accept(terms)) fails e
+      and e.message.contains("its cost has changed")
+  })
+}
+
+test "of two requests for the same time, only one can be accepted" {
+  play(() => {
+    (ann, evening) = (joined("ann"), hour_at(1, "19:00"))
+    ids = ["bo", "cy"].map(name => ask(joined(name), ["ann"], evening))
+    (first, second) = (terms_for(ann, ids[0]), terms_for(ann, ids[1]))
+    ann.send(Server.my_meetings.accept(first))
+    expect answers(ann, ids[0]) == "ann accepted, bo accepted"
+    expect ann.send(Server.my_meetings.accept(second)) fails e
+      and e.message == "You already have a meeting then."
+  })
+}
+
+test "a request lapses when the meeting begins" {
+  play(() => {
+    ann = joined("ann")
+    id = ask(joined("bo"), ["ann"], hour_at(1, "12:00"))
+    accepting = Server.my_meetings.accept(terms_for(ann, id))
+    wait(3h)
+    expect listed(ann, id).cost is none
+    expect ann.send(accepting) fails e and e.message == "That meeting has already begun."
+    wait(1h)
+    expect ann.send(accepting) fails e and e.message == "That meeting is over."
+    expect ann.send(Server.my_meetings.upcoming()).is_empty()
+  })
+}
+
+test "only a guest can answer, and only for themselves" {
+  play(() => {
+    (ann, bo) = (joined("ann"), joined("bo"))
+    _ = add_task(ann, "Report", 2, wall(1, "12:00"))
+    id = ask(bo, ["ann"], hour_at(1, "10:00"))
+    accepting = Server.my_meetings.accept(terms_for(ann, id))
+    declining = Server.my_meetings.decline(occasion_for(ann, id))
+    for outsider in [joined("cy"), signed_in("admin")] {
+      expect outsider.send(Server.my_meetings.upcoming()).is_empty()
+      expect outsider.send(accepting) fails e and e.kind is :not_found
+      expect outsider.send(declining) fails e and e.kind is :not_found
+    }
+
+    bo.send(accepting)
+    expect bo.send(declining) fails e and e.kind is :forbidden
+    expect answers(ann, id) == "ann waiting, bo accepted"
+  })
+}
