@@ -39,13 +39,58 @@ export mutation book(
 
   costs.check_bookable(span, tx.now)
   own_answer = answer_for_self(db, user, Calendar(db, user.id, tx.now), span, seen)
-  var answers = ask_calendars(db, tx.now, guests, span)
+  var answers = ask_guests(db, tx.now, Map.of(guests, id => (id, Answer.waiting)), span)
   answers[user.id] = own_answer
 
   id = tx.new_id()
   Agenda { title, note } = agenda
   db.meetings.insert(id, Meeting { organizer_id: user.id, title, note, span, answers })
   id
+}
+
+// Every calendar is asked afresh, so having forced the old time doesn't force the new one. A guest
+// who had declined is only invited to think again.
+export mutation move(
+  user: User,
+  edit db: State,
+  now: Now,
+  id: Text,
+  span: Span,
+  seen: Seen<List<Shortfall>>,
+) {
+  saved = access.organized_meeting(db, user, id)
+  saved.check_still_on(now)
+  if span == saved.span { fail calls.invalid("The meeting is already at that time.") }
+
+  costs.check_bookable(span, now)
+  own_answer = answer_for_self(db, user, Calendar(db, user.id, now, without: id), span, seen)
+  var guests = saved.answers
+  guests.retain((guest_id, _) => guest_id != user.id)
+  var answers = ask_guests(db, now, guests, span, without: id)
+  answers[user.id] = own_answer
+  db.meetings.put(id, Meeting { ..saved, span, answers })
+}
+
+export mutation set_agenda(
+  user: User,
+  edit db: State,
+  now: Now,
+  id: Text,
+  change: Edit<Agenda>,
+) -> Agenda {
+  saved = access.organized_meeting(db, user, id)
+  saved.check_still_on(now)
+  agenda = change.over(Agenda { title: saved.title, note: saved.note })
+  db.meetings.put(id, Meeting { ..saved, title: agenda.title, note: agenda.note })
+  agenda
+}
+
+// The row stays, so that the guests can see what became of the meeting.
+export mutation cancel(user: User, edit db: State, now: Now, seen: Seen<Occasion>) {
+  saved = access.organized_meeting(db, user, seen.value.id)
+  saved.check_still_on(now)
+  check_not_moved(seen, saved)
+  db.meetings.put(seen.value.id, Meeting { ..saved, is_canceled: true })
 }
 
 fn answer_for_self(
@@ -64,19 +109,32 @@ fn answer_for_self(
   answer
 }
 
-fn ask_calendars(db: State, now: Moment, guests: [Text], span: Span) -> Map<Text, Answer> {
+// Takes the guests' answers so far, and returns their calendars' answers for this time.
+fn ask_guests(
+  db: State,
+  now: Moment,
+  guests: Map<Text, Answer>,
+  span: Span,
+  without: Text? = none,
+) -> Map<Text, Answer> {
   claim if succeeds {
     every _, answer in result { answer is :waiting | :accepted }
   }
 
   var answers = Map<Text, Answer>()
-  for id in guests {
-    answers[id] = match Calendar(db, id, now).availability(span) {
-      :possible => :accepted
-      :tight | :off_hours => :waiting
-      :busy => fail calls.invalid("{name_of(db, id)} already has a meeting then.")
-    }
+  for id, given in guests {
+    is_accepted =
+      given is not :declined and calendar_accepts(db, id, Calendar(db, id, now, without), span)
+    answers[id] = if is_accepted { :accepted } else { :waiting }
   }
 
   answers
+}
+
+fn calendar_accepts(db: State, guest_id: Str, calendar: Calendar, span: Span) -> Bool {
+  match calendar.availability(span) {
+    :possible => true
+    :tight | :off_hours => false
+    :busy => fail calls.invalid("{name_of(db, guest_id)} already has a meeting then.")
+  }
 }

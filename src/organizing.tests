@@ -3,7 +3,7 @@ import server/scenarios { kill, start, TestClient }
 import ./account { joined, signed_in }
 import ./finder { ids_of, outlook, Search }
 import ./main { play }
-import ./my_meetings { ListedMeeting }
+import ./my_meetings { ListedMeeting, occasion_for, terms_for }
 import ./my_tasks { add_task, figures }
 import ./people
 import ./working_time { utc, wall }
@@ -121,5 +121,75 @@ test "a meeting is booked once, whether the server crashes, its disk fails or a 
     expect ann.send(Server.my_meetings.upcoming()).map(it => it.id) == [id]
     expect ask(ann, [], hour_at(5, "10:00")) fails e
       and e.message.contains("already have a meeting")
+  })
+}
+
+// ## Moving and canceling
+
+fn moving(id: Str, span: Span) -> calls.ExportCall<()> {
+  Server.organizing.move(id, span, Seen.of(List<Shortfall>()))
+}
+
+test "a meeting that's moved can reuse its own time, and the slack that it took" {
+  play(() => {
+    (ann, bo) = (joined("ann"), joined("bo"))
+    _ = add_task(ann, "Report", 1.5, wall(1, "12:00"))
+    id = ask(bo, ["ann"], hour_at(1, "10:00"))
+    search = Search { guest_ids: ids_of(bo, ["ann"]), length: 2 }
+    expect outlook(bo, search, 0) == "bbbt......."
+    expect outlook(bo, Search { ..search, moving: id }, 0) == "..........."
+    bo.send(moving(id, hour_at(1, "10:30")))
+    expect answers(bo, id) == "ann accepted, bo accepted" and figures(ann) == ["Report 0/3/0"]
+  })
+}
+
+test "a guest who forced or declined a meeting is asked again when it moves" {
+  play(() => {
+    (ann, bo, cy) = (joined("ann"), joined("bo"), joined("cy"))
+    _ = add_task(ann, "Report", 2, wall(1, "12:00"))
+    id = ask(bo, ["ann", "cy"], hour_at(1, "10:00"))
+    accepting = Server.my_meetings.accept(terms_for(ann, id))
+    declining = Server.my_meetings.decline(occasion_for(cy, id))
+    ann.send(accepting)
+    cy.send(declining)
+    expect bo.send(moving(id, hour_at(1, "10:00"))) fails e and e.message.contains("already at")
+
+    bo.send(moving(id, hour_at(1, "11:00")))
+    expect answers(bo, id) == "ann waiting, bo accepted, cy waiting"
+    expect figures(ann) == ["Report 0/4/0"]
+    expect ann.send(accepting) fails e and e.code == "changed_elsewhere"
+    expect cy.send(declining) fails e and e.code == "changed_elsewhere"
+  })
+}
+
+test "canceling a meeting frees its time, and it can't be brought back" {
+  play(() => {
+    (ann, bo) = (joined("ann"), joined("bo"))
+    id = ask(bo, ["ann"], hour_at(1, "10:00"))
+    _ = add_task(ann, "Report", 2, wall(1, "12:00"))
+    expect figures(ann) == ["Report 0/3/1"]
+    bo.send(Server.organizing.cancel(occasion_for(bo, id)))
+    expect figures(ann) == ["Report 0/4/0"]
+    expect ann.send(Server.my_meetings.accept(terms_for(ann, id))) fails e
+      and e.message.contains("canceled")
+    expect bo.send(moving(id, hour_at(2, "10:00"))) fails e and e.message.contains("canceled")
+  })
+}
+
+test "neither a guest nor an outsider can move, rename or cancel a meeting" {
+  play(() => {
+    (ann, bo, cy) = (joined("ann"), joined("bo"), joined("cy"))
+    id = ask(bo, ["ann"], hour_at(1, "10:00"))
+    renaming =
+      Server.organizing.set_agenda(id, Edit.of(Agenda { title: "Sync" }, Agenda { title: "Mine" }))
+    canceling = Server.organizing.cancel(occasion_for(ann, id))
+    for (person, refusal) in [(ann, "forbidden"), (copy cy, "not_found")] {
+      expect person.send(moving(id, hour_at(2, "10:00"))) fails e and e.kind.name == refusal
+      expect person.send(renaming) fails e and e.kind.name == refusal
+      expect person.send(canceling) fails e and e.kind.name == refusal
+    }
+
+    expect outlook(cy, Search { guest_ids: [], length: 2, moving: id }, 0) fails e
+      and e.kind is :not_found
   })
 }
