@@ -8,6 +8,7 @@ import ./finder
 import ./my_hours
 import ./my_meetings
 import ./my_tasks
+import ./my_week
 import ./organizing
 import ./people
 import ./reset
@@ -28,6 +29,7 @@ pub fn add(edit router: backend.Router) {
   my_hours.add_routes(edit router)
   my_meetings.add_routes(edit router)
   my_tasks.add_routes(edit router)
+  my_week.add_routes(edit router)
   organizing.add_routes(edit router)
   people.add_routes(edit router)
   reset.add_routes(edit router)

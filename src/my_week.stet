@@ -1,0 +1,135 @@
+// One week of a person's own calendar, ready to draw.
+import time { Date }
+import zone { Zone }
+import server/backend { Now, User }
+import ../share/wall_time { Minute, WallTime }
+import ./access
+import ./calendars { Calendar }
+import ./my_meetings { ListedMeeting }
+import ./my_tasks { ListedTask }
+import ./planner { Placement }
+import ./slots { Slot }
+import ./state { State }
+import ./zones
+
+// Some half hours in a row, within one day.
+pub data Stretch { start: Minute, length: Int }
+
+// A request is a meeting that's waiting for the user's answer, so it may lie over other entries.
+pub type Kind = focus | meeting | request
+
+pub data Entry { kind: Kind, id: Text, stretch: Stretch }  // `id` is a task's or a meeting's.
+
+// `spare` counts the half hours of working time that are still ahead, and have nothing in them.
+pub data Day {
+  key date: Date,
+  is_off: Bool,
+  working: List<Stretch>,
+  entries: List<Entry>,
+  spare: Int,
+}
+
+pub data Week {
+  monday: Date,
+  now: WallTime,
+  zone_name: Text,
+  days: List<Day>,
+  tasks: List<ListedTask>,  // These are all the unfinished ones, whenever they're due.
+  meetings: List<ListedMeeting>,
+}
+
+// `week` is any day in the week, or none for this one.
+export query get(user: User, db: State, now: Now, week: Date?) -> Week {
+  calendar = Calendar(db, user.id, now)
+  (plan, local_now) = (calendar.plan(), zones.wall_time(calendar.working.zone(), now))
+  dates = zones.week_of(week else local_now.date)
+  meetings = meetings_on(db, user, now, calendar, dates)
+  Week {
+    monday: dates[0],
+    now: local_now,
+    zone_name: calendar.working.routine.zone_name,
+    days: dates.map(date => day_of(calendar, plan, meetings, date)),
+    tasks: my_tasks.list(user, db, now).filter(task => task.status is not :done),
+    meetings,
+  }
+}
+
+fn meetings_on(
+  db: State,
+  user: User,
+  now: Moment,
+  calendar: Calendar,
+  dates: [Date],
+) -> List<ListedMeeting> {
+  in_zone = calendar.working.zone()
+  shown = dates.flat_map(date => zones.slots_on(in_zone, date))
+  [first, .., last] = shown else return []
+  access.meetings(db, user, ending_after: first)
+    .filter(((_, saved)) => saved.span.start <= last and not saved.is_canceled)
+    .map(((id, saved)) => my_meetings.describe(db, user, now, calendar, id, saved))
+}
+
+fn day_of(
+  calendar: Calendar,
+  plan: Map<Text, Placement>,
+  meetings: [ListedMeeting],
+  date: Date,
+) -> Day {
+  in_zone = calendar.working.zone()
+  all_day = zones.slots_on(in_zone, date)
+  worked = all_day.filter(slot => calendar.working.works_at(zones.start_of(in_zone, slot)))
+  var entries = List<Entry>(), spare = worked.filter(slot => slot >= calendar.first_open)
+  for (kind, id, held) in contents_of(all_day, plan, meetings) {
+    for stretch in stretches(in_zone, held) { entries.push(Entry { kind, id, stretch }) }
+    if kind is not :request { spare.retain(slot => not held.has(slot)) }
+  }
+
+  Day {
+    date,
+    is_off: calendar.working.is_off_on(date),
+    working: stretches(in_zone, worked),
+    entries: entries.sorted_by(entry => entry.stretch.start),
+    spare: spare.size,
+  }
+}
+
+// Which of a day's slots each task and meeting has.
+fn contents_of(
+  all_day: [Slot],
+  plan: Map<Text, Placement>,
+  meetings: [ListedMeeting],
+) -> List<(Kind, Text, List<Slot>)> {
+  var contents = List<(Kind, Text, List<Slot>)>()
+  for id, placement in plan {
+    contents.push((:focus, id, placement.pieces.filter(slot => all_day.has(slot))))
+  }
+
+  for meeting in meetings {
+    kind = kind_of(meeting) else continue
+    contents.push((kind, meeting.id, all_day.filter(slot => meeting.span.covers(slot))))
+  }
+
+  contents
+}
+
+fn kind_of(meeting: ListedMeeting) -> Kind? {
+  match meeting.my_answer {
+    :accepted | :forced => :meeting
+    :waiting if meeting.stage is :ahead => :request
+    else => none
+  }
+}
+
+// Joins the slots that follow one another.
+fn stretches(in_zone: Zone, in_order: [Slot]) -> List<Stretch> {
+  var joined = List<Stretch>()
+  for i, slot in in_order {
+    if i > 0 and in_order[i - 1] == slot - 1 {
+      joined[joined.size - 1].length += 1
+    } else {
+      joined.push(Stretch { start: zones.start_of(in_zone, slot).minute, length: 1 })
+    }
+  }
+
+  joined
+}
