@@ -1,4 +1,5 @@
-import server/scenarios { TestClient, wait }
+import test_tabs { css }
+import server/scenarios { becomes_true, TestClient, wait }
 import ./account { joined, signed_in }
 import ./main { play }
 import ./my_tasks { add_task, figures }
@@ -89,5 +90,59 @@ test "only a guest can answer, and only for themselves" {
     bo.send(accepting)
     expect bo.send(declining) fails e and e.kind is :forbidden
     expect answers(ann, id) == "ann waiting, bo accepted"
+  })
+}
+
+// ## Through the page
+
+test "a request arrives with each task that would fall short, and its owner forces it"
+    with test_tabs {
+  play(() => {
+    (ann, bo) = (joined("ann"), joined("bo"))
+    _ = add_task(ann, "Memo", 1.5, wall(1, "10:30"))
+    _ = add_task(ann, "Report", 5, wall(1, "17:00"))
+    _ = add_task(ann, "Slides", 1, wall(3, "17:00"))
+    tab = ann.open_tab("/meetings")
+    expect tab.is_visible("You have no meetings coming up.")
+    _ = ask(bo, ["ann"], Span { ..hour_at(1, "10:00"), length: 4 })
+    expect becomes_true(5s, () => tab.texts(css("nav .badge")) == ["1"])
+    expect tab.texts(css(".shortfalls li > *")).chunks(4).map(it => it.join(" | ")) == [
+      "Memo | 1h short | Due Mon, Mar 1, 10:30 AM | 30m short without it",
+      "Report | 1h short | Due Mon, Mar 1, 5:00 PM | Fits without it",
+    ]
+
+    wait(1s)
+    tab.set_network(each(:ok, :lost_reply(1)))
+    tab.click("Force it in")
+    wait(10s)
+    expect figures(ann) == ["Memo 0/1/2", "Report 0/8/2", "Slides 0/2/0"]
+    expect tab.texts(css(".list small, .list .badge"))
+      == ["Mon, Mar 1, 10:00 AM – 12:00 PM · With bo", "Forced in"]
+    expect tab.count(css("nav .badge")) == 0
+  })
+}
+
+test "an organizer sees a guest decline, renames the meeting, and cancels it" with test_tabs {
+  play(() => {
+    (ann, bo) = (joined("ann"), joined("bo"))
+    _ = add_task(ann, "Secret", 2, wall(1, "12:00"))
+    _ = ask(bo, ["ann"], hour_at(2, "10:00"), "Later")
+    _ = ask(bo, ["ann"], hour_at(1, "10:00"))
+    (anns, bos) = (ann.open_tab("/meetings"), bo.open_tab("/meetings"))
+    summaries = css(".list strong, .list .badge")
+    expect bos.texts(summaries) == ["Sync", "Waiting for 1", "Later", "Confirmed"]
+    anns.click("Decline")
+    wait(5s)
+    expect anns.texts(summaries)[1] == "You declined" and bos.texts(summaries)[1] == "1 declined"
+
+    bos.click("Open Sync")
+    expect bos.texts(css(".attendees :is(.name, .badge)")) == ["ann", "Declined", "You", "Going"]
+    bos.click("Edit")
+    bos.type("Title", "Catch-up")
+    bos.click("Save")
+    bos.click("Cancel meeting")
+    bos.click("Cancel it")
+    expect becomes_true(5s, () => anns.texts(summaries)[..2] == ["Catch-up", "Canceled"])
+    expect not bos.received_text().contains("Secret")
   })
 }

@@ -5,6 +5,7 @@ import site
 import ./account_screen
 import ./hours_screen
 import ./layout { Layout }
+import ./meetings_screen
 import ./people_screen
 import ./reset_screens
 import ./tasks_screen

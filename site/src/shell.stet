@@ -8,11 +8,15 @@ import widgets/toasts
 import widgets/tooltips
 import ../../src/account
 import ../../src/my_hours
+import ../../src/my_meetings
 import ./layout { Layout }
+import ./meeting_card { needs_answer }
 
 pub view Shell(children: view()) in Layout {
   live name = await Server.account.my_name()
   live is_staff = await Server.account.is_staff()
+  live meetings = await Server.my_meetings.upcoming()
+  live request_count = @meetings.count(needs_answer)
   live has_hours = await Server.my_hours.are_saved()
 
   task live { await Server.follow_changes() }
@@ -27,6 +31,11 @@ pub view Shell(children: view()) in Layout {
       <a class="brand" href="/"><Icon name={icons.calendar_clock}/>"Leeway"</a>
       <nav>
         <NavLink screen=""><Icon name={icons.list_checks}/>"Tasks"</NavLink>
+        <NavLink screen="meetings">
+          <Icon name={icons.users}/>
+          "Meetings"
+          if @request_count > 0 { <span class="badge warning">{@request_count}</span> }
+        </NavLink>
         <NavLink screen="hours"><Icon name={icons.clock}/>"Hours"</NavLink>
         if @is_staff {
           <NavLink screen="people"><Icon name={icons.contact}/>"People"</NavLink>

@@ -12,3 +12,9 @@ pub fn day_text(date: Date) -> Text {
 }
 
 pub fn when_text(wall: WallTime) -> Text { "{day_text(wall.date)}, {clock_text(wall.minute)}" }
+
+pub fn hours_text(start: Int, end: Int) -> Text { "{clock_text(start)} – {clock_text(end)}" }
+
+pub fn span_text(start: WallTime, end: WallTime) -> Text {
+  "{day_text(start.date)}, {hours_text(start.minute, end.minute)}"
+}

@@ -1,0 +1,37 @@
+import ../../share/half_hours { length_text }
+import ../../src/costs { Cost, Shortfall }
+import ./wording { when_text }
+
+// Tells a person what a meeting would cost them, before they agree to it.
+pub view CostNotice(cost: Cost) {
+  if cost.availability is :busy {
+    <p class="alert warning">"You already have a meeting then."</p>
+  } else {
+    if cost.availability is :off_hours {
+      <p class="alert warning">"This is outside your working hours."</p>
+    }
+    if not cost.shortfalls.is_empty() { <Shortfalls shortfalls={cost.shortfalls}/> }
+  }
+}
+
+view Shortfalls(shortfalls: [Shortfall]) {
+  <div class="shortfalls">
+    <p>"With this meeting, your work would fall short:"</p>
+    <ul>
+      for shortfall in shortfalls {
+        <li>
+          <strong>{shortfall.title}</strong>
+          <strong class="danger">"{length_text(shortfall.short_after)} short"</strong>
+          <small>"Due {when_text(shortfall.due)}"</small>
+          <small>
+            if shortfall.short_before == 0 {
+              "Fits without it"
+            } else {
+              "{length_text(shortfall.short_before)} short without it"
+            }
+          </small>
+        </li>
+      }
+    </ul>
+  </div>
+}

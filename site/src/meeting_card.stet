@@ -1,0 +1,88 @@
+// One meeting, with whatever this person can do about it.
+import avatar { Avatar }
+import calls
+import icons { Icon }
+import widgets/dialog
+import ../../src/meeting { Answer }
+import ../../src/my_meetings { Attendee, ListedMeeting, Terms }
+import ../../src/organizing { Occasion }
+import ./cost_notice { CostNotice }
+import ./organizer_tools { OrganizerTools }
+import ./wording { span_text }
+
+pub fn needs_answer(meeting: ListedMeeting) -> Bool {
+  meeting.my_answer is :waiting and meeting.stage is :ahead
+}
+
+pub view MeetingDialog(meeting: ListedMeeting, on.close) {
+  <dialog.Dialog aria-label="Meeting" on.close={on.close()}>
+    <button class="ghost icon close" aria-label="Close" on.click={on.close()}>
+      <Icon name={icons.x}/>
+    </button>
+    <MeetingCard meeting={meeting}/>
+  </dialog.Dialog>
+}
+
+pub view MeetingCard(meeting: ListedMeeting) {
+  <div class="stack meeting">
+    <hgroup>
+      <h3>{meeting.agenda.title}</h3>
+      <p>"{span_text(meeting.start, meeting.end)} · Organized by {meeting.organizer}"</p>
+    </hgroup>
+    if not meeting.agenda.note.is_blank() { <p class="note">{meeting.agenda.note}</p> }
+    <ul class="attendees">
+      for attendee in meeting.attendees { <AttendeeRow attendee={attendee}/> }
+    </ul>
+    if meeting.cost is some(cost) { <CostNotice cost={cost}/> }
+    match meeting.stage {
+      :canceled => <p class="alert">"This meeting has been canceled."</p>
+      :over => <p class="alert">"This meeting is over."</p>
+      else => if meeting.is_organizer {
+        <OrganizerTools meeting={meeting}/>
+      } else {
+        <GuestButtons meeting={meeting}/>
+      }
+    }
+  </div>
+}
+
+view AttendeeRow(attendee: Attendee) {
+  <li>
+    <Avatar name={attendee.name}/>
+    <span class="name">
+      {if attendee.is_you { "You" } else { attendee.name }}
+    </span>
+    <AnswerBadge answer={attendee.answer}/>
+  </li>
+}
+
+view AnswerBadge(answer: Answer) {
+  match answer {
+    :waiting => <span class="badge warning">"Hasn't answered"</span>
+    :accepted => <span class="badge success">"Going"</span>
+    :forced => <span class="badge danger">"Forced in"</span>
+    :declined => <span class="badge">"Declined"</span>
+  }
+}
+
+// Each button sends back what the person saw, so they can't agree to a time or a cost unseen.
+view GuestButtons(meeting: ListedMeeting) {
+  live shortfalls = meeting.cost?.shortfalls else []
+  live occasion = Occasion { id: meeting.id, span: meeting.span }
+  live declining = calls.deciding_on(@occasion)
+  live accepting = calls.deciding_on(Terms { occasion: @occasion, shortfalls: @shortfalls })
+
+  <div class="row">
+    if meeting.cost is some(cost) and cost.availability is not :busy {
+      <button
+        class={if @shortfalls.is_empty() { "primary" } else { "danger" }}
+        on.click={await Server.my_meetings.accept(@accepting.seen)}
+      >
+        if @shortfalls.is_empty() { "Accept" } else { "Force it in" }
+      </button>
+    }
+    if meeting.my_answer is not :declined {
+      <button on.click={await Server.my_meetings.decline(@declining.seen)}>"Decline"</button>
+    }
+  </div>
+}
