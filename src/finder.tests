@@ -1,8 +1,10 @@
+import test_tabs { BrowserTab, css }
 import server/scenarios { TestClient }
 import ./account { joined, signed_in }
 import ./main { play }
 import ./my_hours
-import ./my_tasks { add_task }
+import ./my_tasks { add_task, figures }
+import ./organizing { ask, hour_at }
 import ./people
 import ./working_time { march, wall }
 
@@ -57,5 +59,59 @@ test "someone who has left, or hasn't joined yet, isn't a colleague" {
     admin.send(Server.people.invite("cy", "cy@example.com", :member))
     admin.send(Server.people.set_disabled(ids_of(ann, ["bo"])[0], true))
     expect ann.send(Server.finder.colleagues()).map(it => it.name) == ["Admin"]
+  })
+}
+
+// ## Through the page
+
+fn monday_times(tab: BrowserTab, class: Str) -> List<Text> {
+  tab.texts(css(".day:first-child .time.{class} span"))
+}
+
+test "Bo sees which times are possible for Ann, and asks for one that isn't" with test_tabs {
+  play(() => {
+    (ann, bo) = (joined("ann"), joined("bo"))
+    _ = add_task(ann, "Secret task", 2, wall(1, "12:00"))
+    _ = ask(ann, [], hour_at(1, "14:00"), "Secret dentist")
+    tab = bo.open_tab("/meet")
+    tab.type("With", "an")
+    tab.click("ann")
+    expect monday_times(tab, "ask") == ["9:30 AM", "10:00 AM", "10:30 AM", "11:00 AM"]
+    expect monday_times(tab, "busy") == ["1:30 PM", "2:00 PM", "2:30 PM"]
+    expect monday_times(tab, "possible") == ["1:00 PM", "3:00 PM", "3:30 PM", "4:00 PM"]
+
+    tab.click("Mon, Mar 1, 10:00 AM. ann's work wouldn't fit.")
+    expect tab.is_visible("ann's work wouldn't fit. They'll be asked, and may decline.")
+    tab.type("Title", "Sync")
+    tab.click("Book it")
+    expect tab.address() == "/meetings" and tab.is_visible("Waiting for 1")
+    expect not tab.received_text().contains("Secret")
+  })
+}
+
+test "an organizer is shown their own cost, and forces the meeting" with test_tabs {
+  play(() => {
+    ann = joined("ann")
+    _ = add_task(ann, "Report", 2, wall(1, "12:00"))
+    tab = ann.open_tab("/meet")
+    tab.type("Length", "3")
+    tab.click("Mon, Mar 1, 10:00 AM. Your work wouldn't fit.")
+    expect tab.texts(css(".shortfalls strong")) == ["Report", "1h short"]
+    tab.type("Title", "Dentist")
+    tab.click("Force it in")
+    expect figures(ann) == ["Report 0/2/2"]
+  })
+}
+
+test "a time that's taken while the form is open is refused, and the typing stays" with test_tabs {
+  play(() => {
+    (ann, bo) = (joined("ann"), joined("bo"))
+    tab = bo.open_tab("/meet?guests={ids_of(bo, ["ann"])[0]}")
+    tab.click("Next week")
+    tab.click("Tue, Mar 9, 10:00 AM")
+    tab.type("Title", "Sync")
+    _ = ask(ann, [], hour_at(9, "10:30"))
+    tab.click("Book it")
+    expect tab.is_visible("ann already has a meeting then.") and tab.value("Title") == "Sync"
   })
 }

@@ -3,6 +3,7 @@
 import calls { CallError }
 import site
 import ./account_screen
+import ./finder_screens
 import ./hours_screen
 import ./layout { Layout }
 import ./meetings_screen

@@ -13,7 +13,7 @@ view MeetingsScreen() at "/meetings" in Shell {
 
   <title>"Meetings"</title>
   <main class="flow">
-    <header><h1>"Meetings"</h1></header>
+    <header><h1>"Meetings"</h1><a class="button" href="/meet">"New meeting"</a></header>
     <div class="columns">
       <section>
         <h2>"Waiting for your answer"</h2>

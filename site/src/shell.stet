@@ -36,6 +36,7 @@ pub view Shell(children: view()) in Layout {
           "Meetings"
           if @request_count > 0 { <span class="badge warning">{@request_count}</span> }
         </NavLink>
+        <NavLink screen="meet"><Icon name={icons.calendar_search}/>"Find a time"</NavLink>
         <NavLink screen="hours"><Icon name={icons.clock}/>"Hours"</NavLink>
         if @is_staff {
           <NavLink screen="people"><Icon name={icons.contact}/>"People"</NavLink>

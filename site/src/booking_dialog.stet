@@ -1,0 +1,63 @@
+// The last look at a time, before a meeting is booked there or moved there.
+import calls
+import router
+import widgets/dialog
+import widgets/toasts
+import ../../src/costs { Cost, Shortfall }
+import ../../src/finder { Choice }
+import ../../src/meeting { GuestIds }
+import ../../src/organizing
+import ./cost_notice { CostNotice }
+import ./layout { Field }
+import ./time_picker { obstacle_text }
+import ./wording { span_text }
+
+pub view BookingDialog(choice: Choice, guest_ids: GuestIds, on.close) {
+  live cost = Server.costs.of_time(choice.span, none)
+  live decision = calls.deciding_on(@cost?.shortfalls else List<Shortfall>())
+
+  <dialog.Dialog aria-label="New meeting" on.close={on.close()}>
+    <form
+      on.submit={
+        _ = await Server.organizing.book(guest_ids, choice.span, @decision.seen, form)
+        finish("The meeting is in your calendar.")
+      }
+    >
+      <hgroup><h2>"New meeting"</h2><p>{span_text(choice.start, choice.end)}</p></hgroup>
+      <Field label="Title" name="title" required autofocus/>
+      <label>
+        "Note" <textarea name="note" placeholder="An agenda, a room or a link"></textarea>
+      </label>
+      <Consequences
+        choice={choice}
+        cost={@cost}
+        problem={@cost.failure?.message}
+        verb="Book it"
+        on.close={on.close()}
+      />
+    </form>
+  </dialog.Dialog>
+}
+
+fn finish(message: Str) {
+  toasts.show(message, kind: :success)
+  router.push("/meetings")
+}
+
+// The end of the form: who will have to be asked, what it costs the organizer, and the buttons.
+view Consequences(choice: Choice, cost: Cost?, problem: Text?, verb: Str, on.close) {
+  live obstacles = choice.obstacles.filter(it => not it.is_you).map(obstacle_text)
+  live is_forcing = cost is some(known) and not known.shortfalls.is_empty()
+
+  if not @obstacles.is_empty() {
+    <p class="alert warning">"{@obstacles.join(" ")} They'll be asked, and may decline."</p>
+  }
+  if cost is some(known) { <CostNotice cost={known}/> }
+  if problem is some(message) { <p class="alert danger">{message}</p> }
+  <footer>
+    <button type="button" on.click={on.close()}>"Back"</button>
+    <button class={if @is_forcing { "danger" } else { "primary" }} disabled={cost is none}>
+      if @is_forcing { "Force it in" } else { {verb} }
+    </button>
+  </footer>
+}

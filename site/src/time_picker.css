@@ -1,0 +1,19 @@
+.possible { --fill: var(--success-soft); --text: var(--success) }
+.ask { --fill: var(--warning-soft); --text: var(--warning) }
+.busy { --fill: var(--secondary); --text: var(--muted-foreground) }
+
+.legend { gap: 0.25rem 1.25rem; font-size: 0.8rem }
+.swatch { display: inline-block; width: 0.75rem; height: 0.75rem; margin-inline-end: 0.4rem; border: 1px solid var(--text); border-radius: 3px; background: var(--fill); vertical-align: -1px }
+
+.times { display: grid; gap: 0.75rem }
+.day { display: grid; grid-template-columns: repeat(3, 1fr); grid-auto-rows: 2.5rem; gap: 4px }
+.day h3 { grid-column: 1 / -1; align-self: center; margin: 0; font-size: 0.9rem }
+.time { display: flex; align-items: center; justify-content: space-between; min-height: 0; padding: 0 0.6rem; border-radius: 6px; background: var(--fill); color: var(--text); font-weight: 600; white-space: nowrap }
+.time small { color: inherit; font-weight: 400 }
+.time:not(.busy):hover { box-shadow: inset 0 0 0 2px var(--text) }
+
+@media (min-width: 56rem) {
+  .times { grid-auto-flow: column; grid-auto-columns: minmax(0, 16rem) }
+  .day { grid-template-columns: 1fr; grid-auto-rows: 2rem }
+  .time { grid-row: var(--row) }
+}

@@ -1,0 +1,124 @@
+// A week of times at which some people could meet.
+import calls
+import time { Date }
+import ../../share/half_hours { length_text }
+import ../../src/finder { Choice, DayChoices, Obstacle, Search }
+import ../../src/meeting { GuestIds }
+import ../../src/slots { Length }
+import ./week_stepper { week_text, WeekStepper }
+import ./wording { clock_text, day_text, when_text }
+
+table Outlook | word: Str | meaning: Str {
+  possible    | ""        | "Everyone's work still fits"
+  ask         | "Ask"     | "Someone has to agree first"
+  busy        | "Busy"    | "Someone has another meeting"
+}
+
+fn outlook_of(choice: Choice) -> Outlook {
+  if choice.obstacles.any(it => it.reason is :busy) { return :busy }
+  if choice.obstacles.is_empty() { :possible } else { :ask }
+}
+
+pub fn obstacle_text(obstacle: Obstacle) -> Text {
+  match (obstacle.reason, obstacle.is_you) {
+    (:busy, true) => "You have another meeting."
+    (:busy, false) => "{obstacle.name} has another meeting."
+    (:off_hours, true) => "It's outside your hours."
+    (:off_hours, false) => "It's outside {obstacle.name}'s hours."
+    (_, true) => "Your work wouldn't fit."
+    (_, false) => "{obstacle.name}'s work wouldn't fit."
+  }
+}
+
+pub view LengthField(edit length: Length) {
+  <label>
+    "Length"
+    <select value={edit @length}>
+      for halves in 1..=16 { <option value={halves}>{length_text(halves)}</option> }
+    </select>
+  </label>
+}
+
+pub view TimePicker(
+  guest_ids: GuestIds,
+  length: Length,
+  edit week: Date?,
+  moving: Text? = none,
+  on.pick: Choice,
+) {
+  var any_hour = false
+  live latest =
+    Server.finder.times(Search { guest_ids, length, week: @week, any_hour: @any_hour, moving })
+  live shown = calls.keep_previous(@latest)
+
+  if @latest.failure is some(failure) {
+    <p class="alert danger">{failure.message}</p>
+  } else if @shown.value is some(found) {
+    <section class="stack" aria-busy={@shown.is_stale}>
+      <div class="row">
+        <h2>{week_text(found.monday)}</h2>
+        <WeekStepper monday={found.monday} week={edit @week}/>
+        <label class="end">
+          <input type="checkbox" role="switch" checked={edit @any_hour}/>"Outside my hours too"
+        </label>
+      </div>
+      <Legend zone_name={found.zone_name}/>
+      <TimeGrid
+        days={found.days.filter(day => not day.choices.is_empty())}
+        on.pick={if not @shown.is_stale { on.pick(value) }}
+      />
+    </section>
+  }
+}
+
+view Legend(zone_name: Str) {
+  <div class="row legend muted">
+    for outlook in Outlook.all {
+      <span><i class="swatch {outlook.name}"></i>{outlook.meaning}</span>
+    }
+    <span class="end">"Times are in {zone_name}"</span>
+  </div>
+}
+
+view TimeGrid(days: [DayChoices], on.pick: Choice) {
+  // Each time of day has a row, so that the days line up.
+  live rows =
+    Set.of(days.flat_map(day => day.choices.map(it => it.start.minute))).into_list().sorted()
+
+  if days.is_empty() {
+    <p class="empty">
+      "This week has no such time left. Try another week or length, or look outside your hours."
+    </p>
+  }
+  <div class="times">
+    for day in days {
+      <div class="day" role="group" aria-label={day_text(day.date)}>
+        <h3>{day_text(day.date)}</h3>
+        for choice in day.choices key choice.span.start {
+          <TimeButton
+            choice={choice}
+            row={(@rows.find(choice.start.minute) else 0) + 2}
+            on.pick={on.pick(choice)}
+          />
+        }
+      </div>
+    }
+  </div>
+}
+
+view TimeButton(choice: Choice, row: Int, on.pick) {
+  live outlook = outlook_of(choice)
+  live reasons = choice.obstacles.map(obstacle_text)
+
+  <button
+    class="plain time {@outlook.name}"
+    style.--row={row}
+    aria-label={([when_text(choice.start)] + @reasons).join(". ")}
+    aria-disabled={@outlook is :busy}
+    data-tip={if not @reasons.is_empty() { @reasons.join(" ") }}
+    on.click={if @outlook is not :busy { on.pick() }}
+  >
+    <span>{clock_text(choice.start.minute)}</span>
+    <small>{@outlook.word}</small>
+  </button>
+}
