@@ -115,3 +115,20 @@ test "a time that's taken while the form is open is refused, and the typing stay
     expect tab.is_visible("ann already has a meeting then.") and tab.value("Title") == "Sync"
   })
 }
+
+test "an organizer moves a meeting by half an hour, and makes it longer" with test_tabs {
+  play(() => {
+    (ann, bo) = (joined("ann"), joined("bo"))
+    _ = ask(bo, ["ann"], hour_at(8, "10:00"))
+    _ = ask(ann, [], hour_at(8, "16:00"))
+    tab = bo.open_tab("/meetings")
+    tab.click("Open Sync")
+    tab.click("Move")
+    expect monday_times(tab, "busy") == ["3:30 PM", "4:00 PM"]
+    tab.type("Length", "3")
+    tab.click("Mon, Mar 8, 10:30 AM")
+    tab.click("Move it")
+    expect tab.is_visible("Mon, Mar 8, 10:30 AM – 12:00 PM · With ann")
+      and tab.is_visible("Confirmed")
+  })
+}

@@ -37,6 +37,12 @@ export query upcoming(user: User, db: State, now: Now) -> List<ListedMeeting> {
     .sorted_by(it => it.span.start)
 }
 
+export query to_move(user: User, db: State, now: Now, id: Text) -> ListedMeeting {
+  saved = access.organized_meeting(db, user, id)
+  saved.check_still_on(now)
+  describe(db, user, now, Calendar(db, user.id, now), id, saved)
+}
+
 pub fn describe(
   db: State,
   user: User,

@@ -39,6 +39,29 @@ pub view BookingDialog(choice: Choice, guest_ids: GuestIds, on.close) {
   </dialog.Dialog>
 }
 
+pub view MoveDialog(choice: Choice, id: Text, on.close) {
+  live cost = Server.costs.of_time(choice.span, id)
+  live decision = calls.deciding_on(@cost?.shortfalls else List<Shortfall>())
+
+  <dialog.Dialog aria-label="Move meeting" on.close={on.close()}>
+    <form
+      on.submit={
+        await Server.organizing.move(id, choice.span, @decision.seen)
+        finish("The meeting has been moved.")
+      }
+    >
+      <hgroup><h2>"Move it here?"</h2><p>{span_text(choice.start, choice.end)}</p></hgroup>
+      <Consequences
+        choice={choice}
+        cost={@cost}
+        problem={@cost.failure?.message}
+        verb="Move it"
+        on.close={on.close()}
+      />
+    </form>
+  </dialog.Dialog>
+}
+
 fn finish(message: Str) {
   toasts.show(message, kind: :success)
   router.push("/meetings")

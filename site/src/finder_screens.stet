@@ -4,10 +4,12 @@ import time { Date }
 import widgets/combobox { MultiSelect, Option }
 import ../../src/finder { Choice, Colleague }
 import ../../src/meeting { GuestIds }
+import ../../src/my_meetings
 import ../../src/slots { Length }
-import ./booking_dialog { BookingDialog }
+import ./booking_dialog { BookingDialog, MoveDialog }
 import ./shell { Shell }
 import ./time_picker { LengthField, TimePicker }
+import ./wording { span_text }
 
 view FinderScreen(
   edit guests: List<Text> = [],
@@ -60,4 +62,35 @@ view GuestField(colleagues: [Colleague], edit guest_ids: List<Text>) {
       on.change={@guest_ids = value.map(it => it.value)}
     />
   </div>
+}
+
+view MoveScreen(id: Text) at "/meetings/{id}/move" in Shell {
+  live moved = await Server.my_meetings.to_move(id)
+  live guests = @moved.attendees.filter(it => not it.is_you and it.answer is not :declined)
+  var length: Length = @moved.span.length
+  var week: Date? = @moved.start.date
+  var picked: Choice? = none
+
+  <title>"Move a meeting"</title>
+  <main class="flow">
+    <header>
+      <hgroup>
+        <h1>"Move “{@moved.agenda.title}”"</h1>
+        <p>
+          "It's now on {span_text(@moved.start, @moved.end)}. Everyone's calendar will be asked again."
+        </p>
+      </hgroup>
+      <LengthField length={edit @length}/>
+    </header>
+    <TimePicker
+      guest_ids={@guests.map(it => it.id)}
+      length={@length}
+      week={edit @week}
+      moving={id}
+      on.pick={@picked = value}
+    />
+    if @picked is some(choice) {
+      <MoveDialog choice={choice} id={id} on.close={@picked = none}/>
+    }
+  </main>
 }

@@ -14,6 +14,7 @@ pub view OrganizerTools(meeting: ListedMeeting) {
     <AgendaForm meeting={meeting} on.close={@is_editing = false}/>
   } else {
     <div class="row">
+      <a class="button" href="/meetings/{meeting.id}/move">"Move"</a>
       <button on.click={@is_editing = true}>"Edit"</button>
       <button
         class="ghost danger end"
