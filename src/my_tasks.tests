@@ -140,7 +140,7 @@ test "the table shows where each task's time has gone" with test_tabs {
     ann = joined("ann")
     _ = add_task(ann, "Report", 8, wall(1, "17:00"))
     _ = add_task(ann, "Memo", 1.5, wall(1, "12:00"))
-    tab = ann.open_tab("/")
+    tab = ann.open_tab("/tasks")
     tab.click("Record 30m on Report")
     tab.click("Record 30m on Report")
     expect table_rows(tab) == [
@@ -157,7 +157,7 @@ test "the table shows where each task's time has gone" with test_tabs {
 
 test "a newcomer adds, edits and deletes a task, and is told of their mistakes" with test_tabs {
   play(() => {
-    tab = open_tab("/")
+    tab = open_tab("/tasks")
     join_by_form(tab, "ann")
     expect tab.is_visible("There are no tasks here yet.")
     tab.click("Add task")

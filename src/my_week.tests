@@ -1,4 +1,5 @@
-import server/scenarios { TestClient }
+import test_tabs { BrowserTab, css }
+import server/scenarios { becomes_true, TestClient, wait }
 import ./account { joined }
 import ./main { play }
 import ./my_hours
@@ -40,5 +41,87 @@ test "the first and last weeks that there are can be shown" {
   play(() => {
     week = joined("ann").send(Server.my_week.get(Date.parse(each("0000-01-01", "9999-12-31"))))
     expect week.days.all(day => day.entries.is_empty())
+  })
+}
+
+// ## Through the page
+
+fn blocks_on(tab: BrowserTab, day: Str) -> List<Text> {
+  tab.texts(css(".day[aria-label='{day}'] .block > *")).chunks(2).map(it => it.join(" "))
+}
+
+test "blocks slide aside as a colleague's meeting comes in, and back when it's declined"
+    with test_tabs {
+  play(() => {
+    (ann, bo) = (joined("ann"), joined("bo"))
+    _ = add_task(ann, "Slides", 2, wall(3, "17:00"))
+    _ = add_task(ann, "Report", 2, wall(2, "12:00"))
+    tab = ann.open_tab("/")
+    at_first = blocks_on(tab, "Mon, Mar 1")
+    expect at_first
+      == ["Report 9:30 AM – 11:30 AM", "Slides 11:30 AM – 12:00 PM", "Slides 1:00 PM – 2:30 PM"]
+    expect tab.texts(css(".day[aria-label='Tue, Mar 2'] .deadline")) == ["Report"]
+
+    _ = ask(bo, ["ann"], hour_at(1, "10:00"))
+    wait(5s)
+    expect blocks_on(tab, "Mon, Mar 1") == [
+      "Report 9:30 AM – 10:00 AM",
+      "Sync 10:00 AM – 11:00 AM",
+      "Report 11:00 AM – 12:00 PM",
+      "Report 1:00 PM – 1:30 PM",
+      "Slides 1:30 PM – 3:30 PM",
+    ]
+    expect tab.attribute(css(".entry.meeting"), "style") == "--start: 600; --length: 2;"
+    expect tab.texts(css(".totals span")) == ["4h of focus", "1h of meetings", "29h 30m to spare"]
+
+    tab.click(css(".block.accepted"))
+    tab.click("Decline")
+    tab.click("Close")
+    expect blocks_on(tab, "Mon, Mar 1") == at_first
+  })
+}
+
+test "a request holds no time until it's forced, and then the shortfall shows" with test_tabs {
+  play(() => {
+    ann = joined("ann")
+    _ = add_task(ann, "Report", 2, wall(1, "12:00"))
+    _ = ask(joined("bo"), ["ann"], hour_at(1, "11:00"))
+    tab = ann.open_tab("/")
+    expect blocks_on(tab, "Mon, Mar 1") == ["Report 9:30 AM – 11:30 AM", "Sync bo asks"]
+    expect tab.texts(css(".totals b")) == ["2h", "0h", "32h 30m"]
+
+    tab.click(css(".block.waiting"))
+    tab.click("Force it in")
+    tab.click("Close")
+    expect tab.is_visible("30m of your work has no room before its deadline.")
+    expect tab.texts(css(".figures")) == ["1h 30m scheduled · 30m unplaced"]
+
+    tab.click(css(".block.focus"))
+    tab.click("Record 1h 30m as finished")
+    expect tab.texts(css(".figures")) == ["1h 30m finished · 30m scheduled"]
+  })
+}
+
+test "a screen that's left open follows the clock" with test_tabs {
+  play(() => {
+    ann = joined("ann")
+    _ = add_task(ann, "Report", 1, wall(2, "12:00"))
+    wait(29m)
+    tab = ann.open_tab("/")
+    expect blocks_on(tab, "Mon, Mar 1") == ["Report 9:30 AM – 10:30 AM"]
+    expect becomes_true(2m, () => blocks_on(tab, "Mon, Mar 1") == ["Report 10:00 AM – 11:00 AM"])
+  })
+}
+
+test "a weekend and an evening are only drawn in a week that uses them" with test_tabs {
+  play(() => {
+    ann = joined("ann")
+    _ = ask(ann, [], hour_at(13, "18:30"))
+    tab = ann.open_tab("/")
+    expect tab.count(css(".day")) == 5 and tab.texts(css(".hours span")).last() == "4:00 PM"
+    tab.click("Next week")
+    expect tab.texts(css("h1")) == ["Mar 8 – Mar 14, 2027"]
+    expect tab.count(css(".day")) == 6 and tab.texts(css(".hours span")).last() == "7:00 PM"
+    expect blocks_on(tab, "Sat, Mar 13") == ["Sync 6:30 PM – 7:30 PM"]
   })
 }

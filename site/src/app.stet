@@ -10,6 +10,7 @@ import ./meetings_screen
 import ./people_screen
 import ./reset_screens
 import ./tasks_screen
+import ./week_screen
 import ./welcome { Welcome }
 
 // The page's settings, which an ordinary app leaves as they are.

@@ -30,7 +30,8 @@ pub view Shell(children: view()) in Layout {
     <header>
       <a class="brand" href="/"><Icon name={icons.calendar_clock}/>"Leeway"</a>
       <nav>
-        <NavLink screen=""><Icon name={icons.list_checks}/>"Tasks"</NavLink>
+        <NavLink screen=""><Icon name={icons.calendar_days}/>"Week"</NavLink>
+        <NavLink screen="tasks"><Icon name={icons.list_checks}/>"Tasks"</NavLink>
         <NavLink screen="meetings">
           <Icon name={icons.users}/>
           "Meetings"

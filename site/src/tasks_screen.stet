@@ -10,7 +10,7 @@ import ./task_dialogs { EditTaskDialog, NewTaskDialog }
 import ./task_parts { ProgressBar, RecordButton, StatusBadge }
 import ./wording { when_text }
 
-view TasksScreen(edit done: Bool = false) at "/" in Shell {
+view TasksScreen(edit done: Bool = false) at "/tasks" in Shell {
   live listed = await Server.my_tasks.list()
   var is_adding = false
   var edited_id: Text? = none

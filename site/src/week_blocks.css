@@ -1,0 +1,14 @@
+.block { display: flex; flex-direction: column; align-items: stretch; justify-content: start; gap: 0; overflow: hidden; width: 100%; height: 100%; min-height: 0; padding: 0.5rem 0.7rem; border-radius: 5px; line-height: 1.2; text-align: start }
+.block:hover { filter: brightness(0.96) }
+b, small { flex: none; overflow: hidden; text-overflow: ellipsis; white-space: nowrap }
+small { font-weight: 400; color: inherit }
+
+.focus { background: var(--tint); color: var(--ink) }
+.accepted, .forced { background: var(--primary); color: var(--primary-foreground) }
+.waiting { border: 1.5px dashed var(--warning-mark); background: var(--warning-soft); color: var(--warning) }
+
+@media (min-width: 44rem) {
+  .block { padding: 2px 0.45rem; font-size: 0.78rem }
+  small { font-size: 0.68rem }
+  .roomy { max-height: 2.4em; margin-block: 2px; white-space: normal }
+}

@@ -1,0 +1,47 @@
+// What's drawn for one entry in the calendar.
+import widgets/menus
+import ../../share/half_hours { length_text }
+import ../../src/my_meetings { ListedMeeting }
+import ../../src/my_tasks { ListedTask }
+import ../../src/my_week { Entry, Stretch, Week }
+import ./wording { hours_text }
+
+pub view Block(week: Week, entry: Entry, on.open) {
+  if week.tasks.first_where(it => it.id == entry.id) is some(task) {
+    <FocusBlock task={task} stretch={entry.stretch} on.open={on.open()}/>
+  } else if week.meetings.first_where(it => it.id == entry.id) is some(meeting) {
+    <MeetingBlock meeting={meeting} stretch={entry.stretch} on.open={on.open()}/>
+  }
+}
+
+view FocusBlock(task: ListedTask, stretch: Stretch, on.open) {
+  <menus.Menu class="plain block focus color-{task.color}">
+    view label() {
+      <BlockText title={task.details.title} stretch={stretch}/>
+    }
+    <menus.MenuItem on.click={await Server.my_tasks.record(task.id, stretch.length)}>
+      "Record {length_text(stretch.length)} as finished"
+    </menus.MenuItem>
+    <menus.MenuItem on.click={on.open()}>"Edit task"</menus.MenuItem>
+  </menus.Menu>
+}
+
+view MeetingBlock(meeting: ListedMeeting, stretch: Stretch, on.open) {
+  <button
+    class="plain block {meeting.my_answer.name}"
+    data-tip={meeting.agenda.title}
+    on.click={on.open()}
+  >
+    if meeting.my_answer is :waiting {
+      <b>{meeting.agenda.title}</b>
+      <small>"{meeting.organizer} asks"</small>
+    } else {
+      <BlockText title={meeting.agenda.title} stretch={stretch}/>
+    }
+  </button>
+}
+
+view BlockText(title: Str, stretch: Stretch) {
+  <b class.roomy={stretch.length > 1}>{title}</b>
+  <small>{hours_text(stretch.start, stretch.start + stretch.length * 30)}</small>
+}
