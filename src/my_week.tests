@@ -87,7 +87,8 @@ test "a request holds no time until it's forced, and then the shortfall shows" w
     _ = add_task(ann, "Report", 2, wall(1, "12:00"))
     _ = ask(joined("bo"), ["ann"], hour_at(1, "11:00"))
     tab = ann.open_tab("/")
-    expect blocks_on(tab, "Mon, Mar 1") == ["Report 9:30 AM – 11:30 AM", "Sync bo asks"]
+    expect blocks_on(tab, "Mon, Mar 1")
+      == ["Report 9:30 AM – 11:30 AM", "Sync bo asks for 11:00 AM"]
     expect tab.texts(css(".totals b")) == ["2h", "0h", "32h 30m"]
 
     tab.click(css(".block.waiting"))

@@ -36,7 +36,7 @@ view TasksScreen(edit done: Bool = false) at "/tasks" in Shell {
         if is_done { "Completed" } else { "To do" }
       }
     </tabs.Tabs>
-    <tabs.Panel id="tasks">
+    <tabs.Panel id="tasks" class="stack">
       <TaskTable
         tasks={@listed.filter(task => (task.status is :done) == @done)}
         on.open={@edited_id = value}

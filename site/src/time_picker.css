@@ -1,6 +1,6 @@
 .possible { --fill: var(--success-soft); --text: var(--success) }
 .ask { --fill: var(--warning-soft); --text: var(--warning) }
-.busy { --fill: var(--secondary); --text: var(--muted-foreground) }
+.busy { opacity: 0.8; --fill: var(--secondary); --text: var(--muted-foreground) }
 
 .legend { gap: 0.25rem 1.25rem; font-size: 0.8rem }
 .swatch { display: inline-block; width: 0.75rem; height: 0.75rem; margin-inline-end: 0.4rem; border: 1px solid var(--text); border-radius: 3px; background: var(--fill); vertical-align: -1px }

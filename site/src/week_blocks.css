@@ -6,9 +6,10 @@ small { font-weight: 400; color: inherit }
 .focus { background: var(--tint); color: var(--ink) }
 .accepted, .forced { background: var(--primary); color: var(--primary-foreground) }
 .waiting { border: 1.5px dashed var(--warning-mark); background: var(--warning-soft); color: var(--warning) }
+.waiting small { white-space: normal }
 
 @media (min-width: 44rem) {
   .block { padding: 2px 0.45rem; font-size: 0.78rem }
   small { font-size: 0.68rem }
-  .roomy { max-height: 2.4em; margin-block: 2px; white-space: normal }
+  .roomy { display: -webkit-box; -webkit-box-orient: vertical; -webkit-line-clamp: 2; margin-block: 2px; white-space: normal }
 }

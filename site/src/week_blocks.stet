@@ -4,7 +4,7 @@ import ../../share/half_hours { length_text }
 import ../../src/my_meetings { ListedMeeting }
 import ../../src/my_tasks { ListedTask }
 import ../../src/my_week { Entry, Stretch, Week }
-import ./wording { hours_text }
+import ./wording { clock_text, hours_text }
 
 pub view Block(week: Week, entry: Entry, on.open) {
   if week.tasks.first_where(it => it.id == entry.id) is some(task) {
@@ -33,8 +33,8 @@ view MeetingBlock(meeting: ListedMeeting, stretch: Stretch, on.open) {
     on.click={on.open()}
   >
     if meeting.my_answer is :waiting {
-      <b>{meeting.agenda.title}</b>
-      <small>"{meeting.organizer} asks"</small>
+      <b class.roomy={stretch.length > 1}>{meeting.agenda.title}</b>
+      <small>"{meeting.organizer} asks for {clock_text(stretch.start)}"</small>
     } else {
       <BlockText title={meeting.agenda.title} stretch={stretch}/>
     }

@@ -5,6 +5,8 @@ h2 { margin: 0 }
 .totals b { color: var(--foreground) }
 
 aside { display: grid; align-content: start; gap: 1rem }
+aside > p { margin: 0 }
+.figures { font-size: 0.72rem; color: var(--muted-foreground) }
 .tasks { display: grid; gap: 0.6rem; margin: 0; padding: 0; list-style: none }
 .tasks li { display: grid; gap: 0.35rem; margin: 0; padding: 0.7rem 0.8rem; border: 1px solid var(--border); border-radius: var(--radius); background: var(--card) }
 .line { display: flex; align-items: center; justify-content: space-between; gap: 0.5rem }
