@@ -2,11 +2,6 @@
 import server/scenarios
 
 // These are imported so that stet eval has them.
-import ./account { joined }
-import ./my_tasks { add_task }
-import ./organizing { ask, hour_at }
-import ./slots
-import ./working_time { wall }
 
 // Starts the server and runs a scene. Put any settings that the server needs here, as in "LIMIT=5".
 pub fn play(scene: fn()) {

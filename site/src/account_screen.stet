@@ -1,14 +1,17 @@
 // A user's own account.
+import editing { Draft }
 import ../../src/account
 import ./layout { Field }
 import ./shell { Shell }
 
 view AccountScreen() at "/account" in Shell {
+  live name = await Server.account.my_name()
   var is_changed = false
 
   <title>"Your account"</title>
   <main class="flow narrow">
     <h1>"Your account"</h1>
+    <NameForm name={@name}/>
     <form
       class="card"
       on.submit={
@@ -38,4 +41,13 @@ view AccountScreen() at "/account" in Shell {
       </p>
     </form>
   </main>
+}
+
+view NameForm(name: account.UserName) {
+  var draft = Draft.of(name)
+
+  <form class="card" edits={edit @draft} key={1} on.submit={await Server.account.rename(form)}>
+    <Field label="The name that colleagues see" value={edit @draft} required autocomplete="name"/>
+    <button>"Change name"</button>
+  </form>
 }
