@@ -1,16 +1,21 @@
+import calls { Seen }
 import server/access_test { Customer }
-import server/scenarios { anonymous }
+import server/scenarios { anonymous, TestClient }
 import server/two_worlds
 import ./account { joined, signed_in }
+import ./costs { Shortfall }
+import ./finder { ids_of, Search }
 import ./main { play }
-import ./my_tasks { add_task }
+import ./my_meetings { occasion_for, terms_for }
+import ./my_tasks { Details, OwnTask }
+import ./organizing { Agenda, ask, hour_at }
 import ./people { invited }
 import ./working_time { wall }
 
 // This fails if a user can see or change what's another's, or use what's only for staff. It finds
 // each export by itself. What the app is meant to share is listed here.
 test "each route keeps users apart" with scenarios {
-  set_time_limit(5m)
+  set_time_limit(15m)
   access_test.run(play, set_up_users, [
     :shared("/_calls/account/join"),
     :shared("/_calls/reset/*"),
@@ -19,10 +24,9 @@ test "each route keeps users apart" with scenarios {
 }
 
 // The test above lets a `:shared` route send anything. This one plays a scene twice, changing only
-// a secret, and fails if any route then sends an outsider something different. Copy it for each
-// thing that your app hides, such as a private title or a bid.
+// a secret, and fails if any route then sends an outsider something different.
 test "only staff can tell what a member's email address is" with scenarios {
-  set_time_limit(5m)
+  set_time_limit(15m)
   two_worlds.run(play, worlds => {
     (admin, (bo, _)) = (signed_in("admin"), invited("bo"))
     _ = worlds.secretly_either(
@@ -31,6 +35,47 @@ test "only staff can tell what a member's email address is" with scenarios {
       () => admin.post_call(Server.people.invite("Ann", "ann@example.com", :member)),
       () => admin.post_call(Server.people.invite("Ann", "amy@example.com", :member)),
     )
+  })
+}
+
+test "nothing tells a colleague or an admin what Ann's task is called" with scenarios {
+  set_time_limit(15m)
+  two_worlds.run(play, worlds => {
+    (ann, bo) = (joined("ann"), joined("bo"))
+    task = Details { title: "Resignation letter", estimate: 2, due: wall(1, "12:00") }
+    _ = worlds.secretly_either(
+      owner: ann,
+      outsiders: [bo, signed_in("admin")],
+      () => ann.post_call(Server.my_tasks.add(task)),
+      () => ann.post_call(Server.my_tasks.add(Details { ..task, title: "Budget" })),
+    )
+
+    _ = bo.send(Server.finder.times(Search { guest_ids: ids_of(bo, ["ann"]), length: 2 }))
+    _ = bo.send(Server.costs.of_time(hour_at(1, "10:00"), none))
+    forced = ask(bo, ["ann"], hour_at(1, "10:00"))
+    ann.send(Server.my_meetings.accept(terms_for(ann, forced)))
+    _ = ask(bo, ["ann"], hour_at(1, "11:00"))
+  })
+}
+
+test "nothing tells an outsider what a meeting is about" with scenarios {
+  set_time_limit(15m)
+  two_worlds.run(play, worlds => {
+    (ann, bo) = (joined("ann"), joined("bo"))
+    (span, no_cost) = (hour_at(2, "10:00"), Seen.of(List<Shortfall>()))
+    _ = worlds.secretly_either(
+      owner: ann,
+      outsiders: [bo],
+      () => ann.post_call(Server.organizing.book([], span, no_cost, Agenda {
+        title: "Interview",
+        note: "Rival Ltd",
+      })),
+      () => ann.post_call(Server.organizing.book([], span, no_cost, Agenda { title: "Dentist" })),
+    )
+
+    _ = bo.send(Server.finder.times(Search { guest_ids: ids_of(bo, ["ann"]), length: 2 }))
+    _ = bo.send(Server.costs.of_time(hour_at(1, "10:00"), none))
+    expect ask(bo, ["ann"], span) fails e and e.message == "ann already has a meeting then."
   })
 }
 
@@ -47,7 +92,8 @@ fn set_up_users(name: Str) -> Customer {
   expect signed_out.post("/_calls/sign_out", "").status() == 204
   ((clerk, _), (leaver, leaver_id)) =
     (invited("clerk-{name}", :staff), invited("left-{name}", :staff))
-  _ = add_task(user, "Report for {name}", 2, wall(5, "17:00"))
+  use_tasks(user, name)
+  use_meetings(user, leaver, name)
   Customer {
     people: [user],
     staff: [copy admin, copy clerk],  // They may see every user's data.
@@ -55,4 +101,24 @@ fn set_up_users(name: Str) -> Customer {
     refused: [(signed_out, "/_calls/account/my_name"), (clerk, only_for_admins)],
     leavers: [(leaver, admin.new_call(Server.people.set_disabled(leaver_id, true)))],
   }
+}
+
+// The test copies these calls, since it can't make up what a screen would have shown.
+fn use_tasks(user: TestClient, name: Str) {
+  details = Details { title: "Report for {name}", estimate: 2, due: wall(5, "17:00") }
+  id = user.send(Server.my_tasks.add(details))
+  user.send(Server.my_tasks.delete(Seen.of(OwnTask { id, details })))
+  _ = user.send(Server.my_tasks.add(details))
+}
+
+fn use_meetings(user: TestClient, colleague: TestClient, name: Str) {
+  invitation = ask(colleague, [name], hour_at(2, "19:00"), "Call with {name}")
+  user.send(Server.my_meetings.accept(terms_for(user, invitation)))
+  user.send(Server.my_meetings.decline(occasion_for(user, invitation)))
+
+  _ = ask(user, [], hour_at(3, "10:00"), "Errand for {name}")
+  dropped = ask(user, [], hour_at(4, "10:00"), "Visit for {name}")
+  _ = user.send(Server.costs.of_time(hour_at(4, "14:00"), dropped))
+  user.send(Server.organizing.move(dropped, hour_at(4, "14:00"), Seen.of(List<Shortfall>())))
+  user.send(Server.organizing.cancel(occasion_for(user, dropped)))
 }
