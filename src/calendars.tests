@@ -1,0 +1,81 @@
+// Three colleagues take generated steps, and the brief's promises are checked after each one
+// against what their own screens would show.
+import calls { Seen }
+import server/scenarios { TestClient, wait }
+import ../share/half_hours { hours_in }
+import ./account { joined }
+import ./costs { Shortfall }
+import ./main { play }
+import ./my_meetings { occasion_for, terms_for }
+import ./my_tasks { add_task }
+import ./my_week
+import ./organizing { ask }
+import ./working_time { utc }
+import ./zones
+
+const names: [Str] = ["ann", "bo", "cy"]
+
+type Person = Int where 0 <= it <= 2
+type Amount = Int where 1 <= it <= 6
+
+// Everything falls on Monday, so that tasks and meetings compete.
+type MondaySlot = Int where 0 <= it <= 15
+
+type Action = add_task | ask_for_meeting | force | decline | move | let_time_pass
+data Step { action: Action, actor: Person, guest: Person, slot: MondaySlot, amount: Amount }
+
+fn take_step(actor: TestClient, step: Step) {
+  span = Span { start: utc(1, "09:30") + step.slot, length: step.amount }
+  latest_id = actor.send(Server.my_meetings.upcoming()).max_by(it => it.id[..])?.id
+  match (step.action, latest_id) {
+    (:add_task, _) => {
+      due = zones.start_of(working_time.usual("UTC").zone(), span.end())
+      _ = add_task(actor, "Task", hours_in(step.amount * 2), due)
+    }
+    (:ask_for_meeting, _) if step.guest != step.actor => _ = ask(actor, [names[step.guest]], span)
+    (:force, some(id)) => actor.send(Server.my_meetings.accept(terms_for(actor, id)))
+    (:decline, some(id)) => actor.send(Server.my_meetings.decline(occasion_for(actor, id)))
+    (:move, some(id)) => actor.send(Server.organizing.move(id, span, Seen.of(List<Shortfall>())))
+    (:let_time_pass, _) => wait(20m)
+    else => {}
+  }
+}
+
+fn unplaced(person: TestClient) -> List<Int> {
+  person.send(Server.my_tasks.list()).map(task => Int(task.progress.unplaced))
+}
+
+fn check_week(person: TestClient) {
+  week = person.send(Server.my_week.get(none))
+  entries = week.days[0].entries.filter(it => it.kind is not :request)
+  for i in 1..entries.size {
+    earlier = entries[i - 1].stretch
+    expect earlier.start + earlier.length * 30 <= entries[i].stretch.start
+  }
+
+  for task in week.tasks {
+    drawn = entries.filter(it => it.id == task.id).sum(it => it.stretch.length)
+    expect task.progress.finished + drawn + task.progress.unplaced == task.progress.estimate
+  }
+}
+
+test "no meeting costs a task any time, unless its owner forces it" (steps: [Step; 24])
+    with scenarios {
+  set_time_limit(5m)
+  play(() => {
+    people = names.map(name => joined(name))
+    for step in steps {
+      before = people.map(unplaced)
+      take_step(people[step.actor], step) catch refusal {
+        expect refusal.kind is :invalid | :forbidden or refusal.code == "changed_elsewhere"
+      }
+
+      for i, person in people {
+        check_week(person)
+        is_own_doing = i == step.actor and step.action is :add_task | :force
+        if is_own_doing or step.action is :let_time_pass { continue }
+        for position, short in unplaced(person) { expect short <= before[i][position] }
+      }
+    }
+  })
+}
