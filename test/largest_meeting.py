@@ -1,0 +1,78 @@
+#!/usr/bin/env python3
+# Finds a time for the largest meeting that's allowed, among people whose work reaches two years
+# ahead, and books it. It fails if the built server refuses, or takes too long to answer.
+import datetime
+import json
+import os
+import re
+import subprocess
+import time
+import urllib.request
+
+GUESTS, TASKS_EACH = 50, 40
+URL = os.environ["URL"]
+
+
+def post(person, route, **arguments):
+    headers = {"Content-Type": "application/json", "Origin": URL, **person}
+    request = urllib.request.Request(f"{URL}/_calls/{route}", json.dumps(arguments).encode(), headers)
+    return urllib.request.urlopen(request, timeout=20)
+
+
+def eventually(attempt):
+    for _ in range(400):
+        try:
+            return attempt()
+        except (OSError, IndexError):
+            time.sleep(0.05)
+    return attempt()
+
+
+# With SMTP=log, the server prints each mail in its log.
+def mailed_code(number):
+    with open("server.log") as log:
+        return re.findall(r"mail: +(\w{4}-\w{4}-\w{4})", log.read())[number]
+
+
+def join(number):
+    account = {"name": f"Person {number}", "email": f"p{number}@example.com", "password": "a-password"}
+    post({}, "account/join", **account)
+    reply = post({}, "account/join", **account, code=eventually(lambda: mailed_code(number)))
+    return {"Cookie": "; ".join(it.split(";")[0] for it in reply.headers.get_all("Set-Cookie"))}
+
+
+def days_ahead(count):
+    return str(datetime.date.today() + datetime.timedelta(days=count))
+
+
+def find_and_book():
+    people = [join(number) for number in range(GUESTS + 1)]
+    for person in people:
+        for number in range(TASKS_EACH):
+            due = {"date": days_ahead(720 - 15 * number), "minute": 1020}
+            post(person, "my_tasks/add", details={"title": "Task", "estimate": 60, "due": due})
+
+    organizer = people[0]
+    guest_ids = [it["id"] for it in json.load(post(organizer, "finder/colleagues"))]
+    search = {"guest_ids": guest_ids, "length": 1, "week": days_ahead(14), "any_hour": True}
+    began = time.monotonic()
+    days = json.load(post(organizer, "finder/times", search=search))["days"]
+    possible = [it["span"] for day in days for it in day["choices"] if not it["obstacles"]]
+    assert len(possible) == 5 * 14, len(possible)
+
+    agenda = {"title": "All hands"}
+    post(organizer, "organizing/book", guest_ids=guest_ids, span=possible[0], seen=[], agenda=agenda)
+    print(f"Finding and booking took {time.monotonic() - began:.2f} s.")
+    [meeting] = json.load(post(organizer, "my_meetings/upcoming"))
+    assert [it["answer"] for it in meeting["attendees"]] == ["accepted"] * (GUESTS + 1)
+
+
+with open("server.log", "w") as output:
+    settings = {**os.environ, "SMTP": "log"}
+    server = subprocess.Popen([os.environ["PROGRAM"]], env=settings, stdout=output, stderr=output)
+    try:
+        eventually(lambda: urllib.request.urlopen(f"{URL}/healthz"))
+        find_and_book()
+    finally:
+        server.terminate()
+        server.wait()
