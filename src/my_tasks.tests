@@ -144,14 +144,16 @@ test "the table shows where each task's time has gone" with test_tabs {
     tab.click("Record 30m on Report")
     tab.click("Record 30m on Report")
     expect table_rows(tab) == [
-      "Memo | Mon, Mar 1, 12:00 PM | 0h | 1h 30m | 0h | 1h 30m | On track",
-      "Report | Mon, Mar 1, 5:00 PM | 1h | 5h | 2h | 8h | 2h short",
+      "Memo | Mon, Mar 1, 2027, 12:00 PM | 0h | 1h 30m | 0h | 1h 30m | On track",
+      "Report | Mon, Mar 1, 2027, 5:00 PM | 1h | 5h | 2h | 8h | 2h short",
     ]
 
     tab.click("Finish Memo")
-    expect table_rows(tab) == ["Report | Mon, Mar 1, 5:00 PM | 1h | 6h 30m | 30m | 8h | 30m short"]
+    expect table_rows(tab)
+      == ["Report | Mon, Mar 1, 2027, 5:00 PM | 1h | 6h 30m | 30m | 8h | 30m short"]
     tab.click("Completed")
-    expect table_rows(tab) == ["Memo | Mon, Mar 1, 12:00 PM | 1h 30m | 0h | 0h | 1h 30m | Done"]
+    expect table_rows(tab)
+      == ["Memo | Mon, Mar 1, 2027, 12:00 PM | 1h 30m | 0h | 0h | 1h 30m | Done"]
   })
 }
 
@@ -174,9 +176,10 @@ test "a newcomer adds, edits and deletes a task, and is told of their mistakes" 
     tab.click("Save")
     expect tab.is_visible("You can't have finished more hours than the task needs.")
     tab.type("Hours finished", "1")
+    tab.type("Due at", "1440")
     tab.click("Save")
     expect table_rows(tab)
-      == ["Report | Wed, Mar 3, 5:00 PM | 1h | 1h 30m | 0h | 2h 30m | On track"]
+      == ["Report | Wed, Mar 3, 2027, midnight | 1h | 1h 30m | 0h | 2h 30m | On track"]
 
     tab.click("Edit Report")
     tab.click("Delete task")

@@ -1,9 +1,11 @@
 // How the page words dates and times.
 import locale
 import time { Date, TimeOfDay }
-import ../../share/wall_time { WallTime }
+import ../../share/wall_time { minutes_in_a_day, WallTime }
 
 pub fn clock_text(minute: Int) -> Text {
+  // "12:00 AM" would read as the start of the day.
+  if minute == minutes_in_a_day { return "midnight" }
   locale.time(TimeOfDay.from_ms_since_midnight(minute * 60_000))
 }
 
@@ -17,4 +19,8 @@ pub fn hours_text(start: Int, end: Int) -> Text { "{clock_text(start)} – {cloc
 
 pub fn span_text(start: WallTime, end: WallTime) -> Text {
   "{day_text(start.date)}, {hours_text(start.minute, end.minute)}"
+}
+
+pub fn when_with_year(wall: WallTime) -> Text {
+  "{day_text(wall.date)}, {wall.date.year}, {clock_text(wall.minute)}"
 }
