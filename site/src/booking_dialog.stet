@@ -20,6 +20,7 @@ pub view BookingDialog(choice: Choice, guest_ids: GuestIds, on.close) {
     <form
       on.submit={
         _ = await Server.organizing.book(guest_ids, choice.span, @decision.seen, form)
+        await on.close()
         finish("The meeting is in your calendar.")
       }
     >
@@ -47,6 +48,7 @@ pub view MoveDialog(choice: Choice, id: Text, on.close) {
     <form
       on.submit={
         await Server.organizing.move(id, choice.span, @decision.seen)
+        await on.close()
         finish("The meeting has been moved.")
       }
     >

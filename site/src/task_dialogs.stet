@@ -52,7 +52,7 @@ pub view EditTaskDialog(task: ListedTask, on.close) {
       key={task.id}
       on.submit={
         await Server.my_tasks.update(task.id, form)
-        on.close()
+        await on.close()
       }
     >
       <hgroup><h2>"Edit task"</h2><p>{progress_text(task.progress)}</p></hgroup>

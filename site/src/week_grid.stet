@@ -51,7 +51,7 @@ view DayColumn(week: Week, day: Day, on.open: Text) {
       for task in due_on(week, day) { <Deadline task={task} on.open={on.open(task.id)}/> }
     </div>
     <div class="track">
-      for stretch in day.working key stretch.start {
+      for i, stretch in day.working key i {
         <Placed class="working" stretch={stretch}></Placed>
       }
       // A block's key is its task and its turn in the day, so that it slides when its time changes.
