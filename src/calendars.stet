@@ -23,6 +23,9 @@ pub type Calendar {
   claim every i in 1..@work.size { @work[i - 1].due <= @work[i].due }
   claim slots.are_in_order(@free)
   claim every slot in @free { slot >= @first_open }
+  claim every slot in @free {
+    every span in @booked { not span.covers(slot) }
+  }
 
 // `without` is the id of a meeting to leave out, because it's being moved.
 pub fn Calendar.new(db: State, person_id: Str, now: Moment, without: Text? = none) -> Calendar {

@@ -8,7 +8,14 @@ pub data Impact { short_before: Halves, short_after: Halves }
 
 pub fn Impact.is_loss(self) -> Bool { @short_after > @short_before }
 
-fn outside(span: Span, free: [Slot]) -> List<Slot> { free.filter(slot => not span.covers(slot)) }
+fn outside(span: Span, free: [Slot]) -> List<Slot> {
+  // The claims below call this too, so they wouldn't notice if it took away too much.
+  claim every slot in free {
+    result.has(slot) or span.start <= slot < span.start + span.length
+  }
+
+  free.filter(slot => not span.covers(slot))
+}
 
 // Returns the impact on each task, in the same order.
 pub fn of_meeting(span: Span, tasks: [Work], free: [Slot]) -> List<Impact> {
