@@ -1,6 +1,7 @@
 // Three colleagues take generated steps, and the brief's promises are checked after each one
 // against what their own screens would show.
 import calls { Seen }
+import random
 import server/scenarios { TestClient, wait }
 import ../share/half_hours { hours_in }
 import ./account { joined }
@@ -10,13 +11,13 @@ import ./my_meetings { occasion_for, terms_for }
 import ./my_tasks { add_task }
 import ./my_week
 import ./organizing { ask }
-import ./working_time { utc }
+import ./working_time { utc, wall }
 import ./zones
 
 const names: [Str] = ["ann", "bo", "cy"]
 
 type Person = Int where 0 <= it <= 2
-type Amount = Int where 1 <= it <= 6
+type Amount = Int where 1 <= it <= 4
 
 // Everything falls on Monday, so that tasks and meetings compete.
 type MondaySlot = Int where 0 <= it <= 15
@@ -59,12 +60,23 @@ fn check_week(person: TestClient) {
   }
 }
 
-test "no meeting costs a task any time, unless its owner forces it" (steps: [Step; 24])
-    with scenarios {
+test "no meeting costs a task any time, unless its owner forces it" (seed: u32) with scenarios {
   set_time_limit(5m)
   play(() => {
     people = names.map(name => joined(name))
-    for step in steps {
+
+    // Each begins with an hour to spare, so that few meetings fit.
+    for person in people { _ = add_task(person, "Report", 5.5, wall(1, "17:00")) }
+    var rng = random.new(seed)
+    for _ in 0..40 {
+      step = Step {
+        action: Action.all[rng.below(6)],
+        actor: rng.below(3),
+        guest: rng.below(3),
+        slot: rng.below(16),
+        amount: 1 + rng.below(4),
+      }
+
       before = people.map(unplaced)
       take_step(people[step.actor], step) catch refusal {
         expect refusal.kind is :invalid | :forbidden or refusal.code == "changed_elsewhere"

@@ -3,9 +3,10 @@ import server/scenarios { becomes_true, TestClient, wait }
 import ./account { joined }
 import ./main { play }
 import ./my_hours
+import ./my_meetings { occasion_for }
 import ./my_tasks { add_task }
 import ./organizing { ask, hour_at }
-import ./working_time { march, wall }
+import ./working_time { march, TimeOff, wall }
 
 with scenarios
 
@@ -48,6 +49,13 @@ test "the first and last weeks that there are can be shown" {
 
 fn blocks_on(tab: BrowserTab, day: Str) -> List<Text> {
   tab.texts(css(".day[aria-label='{day}'] .block > *")).chunks(2).map(it => it.join(" "))
+}
+
+fn bar_widths(tab: BrowserTab) -> List<Text> {
+  tab.reload()  // The simulated browser can only read a style as it was first drawn.
+  ["finished", "scheduled", "unplaced"].map(
+    part => tab.attribute(css(".progress .{part}"), "style") else ""
+  )
 }
 
 test "blocks slide aside as a colleague's meeting comes in, and back when it's declined"
@@ -96,10 +104,14 @@ test "a request holds no time until it's forced, and then the shortfall shows" w
     tab.click("Close")
     expect tab.is_visible("30m of your work has no room before its deadline.")
     expect tab.texts(css(".figures")) == ["1h 30m scheduled · 30m unplaced"]
+    expect bar_widths(tab) == ["flex-grow: 0;", "flex-grow: 3;", "flex-grow: 1;"]
+    expect tab.count(css(".deadline.missed")) == 1
 
     tab.click(css(".block.focus"))
     tab.click("Record 1h 30m as finished")
     expect tab.texts(css(".figures")) == ["1h 30m finished · 30m scheduled"]
+    expect bar_widths(tab) == ["flex-grow: 3;", "flex-grow: 1;", "flex-grow: 0;"]
+    expect tab.count(css(".deadline.missed")) == 0
   })
 }
 
@@ -124,5 +136,18 @@ test "a weekend and an evening are only drawn in a week that uses them" with tes
     expect tab.texts(css("h1")) == ["Mar 8 – Mar 14, 2027"]
     expect tab.count(css(".day")) == 6 and tab.texts(css(".hours span")).last() == "7:00 PM"
     expect blocks_on(tab, "Sat, Mar 13") == ["Sync 6:30 PM – 7:30 PM"]
+  })
+}
+
+test "the week shows today, working hours and time off, but no canceled meeting" with test_tabs {
+  play(() => {
+    ann = joined("ann")
+    ann.send(Server.my_hours.add_time_off(TimeOff { first: march(2), last: march(5) }))
+    ann.send(Server.organizing.cancel(occasion_for(ann, ask(ann, [], hour_at(1, "10:00")))))
+    tab = ann.open_tab("/")
+    expect tab.texts(css(".today h3")) == ["Mon 1"] and tab.count(css(".block")) == 0
+    expect tab.count(css(".day .badge")) == 4 and tab.count(css(".working")) == 2
+    expect tab.attribute(css(".working:first-child"), "style") == "--start: 540; --length: 6;"
+    expect tab.texts(css(".totals b")) == ["0h", "0h", "6h 30m"]
   })
 }
