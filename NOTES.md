@@ -23,7 +23,26 @@
 **Who sees and does what**
 
 10. Only I can see the names of my tasks, or change my tasks and my working hours.
-11. A colleague sees my name, and at which times I could meet, would have to be asked, or am busy.
+11. A colleague sees my name, and at which times I could meet, am in another meeting, am not working, or have too much work.
 12. Only the people in a meeting see its title, its note and who's in it.
 13. A visitor sees nothing, and can only join or sign in.
 14. Staff also invite and disable people, and admins give roles. Neither sees more of anyone's calendar.
+
+## Other rules that you'd notice
+- A half hour that has begun can't be planned or booked, so the plan starts at the next one.
+- Time only counts as finished once you record it. Work that you haven't recorded slides forward.
+- Of two tasks with the same deadline, the older goes first.
+- A task that can't be finished in time still gets what time there is. Once it's overdue, the rest is unplaced and stops no meeting.
+- You can always add work, shorten your hours or take time off. Your meetings stay, and tasks may then fall short.
+- A task takes from half an hour to 1,000 hours. A new deadline or meeting is within the next two years.
+- You start with 9 to 5 on weekdays and lunch at noon, in the time zone of the first device that you use. Until then it's UTC.
+- Changing your time zone moves your working hours, but not the moments of your deadlines and meetings.
+- Half hours are the same for everyone. In a zone such as Nepal's they begin at a quarter past and a quarter to, and only whole ones count as working time.
+- A meeting lasts up to 8 hours, and has up to 50 guests. One with no guests sets time aside for you.
+- Each guest's calendar answers for itself, so a meeting can be accepted by some while it waits for others. An organizer whose own work doesn't fit has to force it too.
+- A request holds none of your time. It waits for your answer even if it comes to fit, and lapses when the meeting begins.
+- You can decline a meeting until it ends, and accept it again until it begins.
+- Others see a meeting that you forced as simply accepted.
+- Moving a meeting asks every calendar afresh. A guest who had declined gets a request.
+- A canceled meeting stays in Meetings until its time has passed. No mail is sent about meetings.
+- Someone who's disabled, or hasn't accepted their invitation, can't be invited to a meeting.
