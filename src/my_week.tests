@@ -52,7 +52,6 @@ fn blocks_on(tab: BrowserTab, day: Str) -> List<Text> {
 }
 
 fn bar_widths(tab: BrowserTab) -> List<Text> {
-  tab.reload()  // The simulated browser can only read a style as it was first drawn.
   ["finished", "scheduled", "unplaced"].map(
     part => tab.attribute(css(".progress .{part}"), "style") else ""
   )
@@ -104,13 +103,13 @@ test "a request holds no time until it's forced, and then the shortfall shows" w
     tab.click("Close")
     expect tab.is_visible("30m of your work has no room before its deadline.")
     expect tab.texts(css(".figures")) == ["1h 30m scheduled · 30m unplaced"]
-    expect bar_widths(tab) == ["flex-grow: 0;", "flex-grow: 3;", "flex-grow: 1;"]
+    expect bar_widths(tab) == ["--halves: 0;", "--halves: 3;", "--halves: 1;"]
     expect tab.count(css(".deadline.missed")) == 1
 
     tab.click(css(".block.focus"))
     tab.click("Record 1h 30m as finished")
     expect tab.texts(css(".figures")) == ["1h 30m finished · 30m scheduled"]
-    expect bar_widths(tab) == ["flex-grow: 3;", "flex-grow: 1;", "flex-grow: 0;"]
+    expect bar_widths(tab) == ["--halves: 3;", "--halves: 1;", "--halves: 0;"]
     expect tab.count(css(".deadline.missed")) == 0
   })
 }

@@ -23,9 +23,9 @@ pub fn progress_text(progress: Progress) -> Text {
 // The whole bar is the estimate.
 pub view ProgressBar(task: ListedTask) {
   <span class="progress color-{task.color}" role="img" aria-label={progress_text(task.progress)}>
-    <span class="finished" style.flex-grow={task.progress.finished}></span>
-    <span class="scheduled" style.flex-grow={task.progress.scheduled}></span>
-    <span class="unplaced" style.flex-grow={task.progress.unplaced}></span>
+    <span class="finished" style.--halves={task.progress.finished}></span>
+    <span class="scheduled" style.--halves={task.progress.scheduled}></span>
+    <span class="unplaced" style.--halves={task.progress.unplaced}></span>
   </span>
 }
 
