@@ -35,6 +35,11 @@ pub fn tasks(db: State, user: User) -> List<(Text, Task)> {
   found.sorted_by(((_, task)) => task.work.due)
 }
 
+pub spec fn title_of(db: State, user: User, id: Str) -> Text? {
+  stored = try db.tasks.row((user.id, id))
+  own_task(user, stored)?.title
+}
+
 pub fn task(db: State, user: User, id: Str) -> Task {
   if db.tasks.get((user.id, id)) is some(stored) and own_task(user, stored) is some(found) {
     return found
@@ -48,9 +53,29 @@ pub fn work_in(stored: Private<Task>) -> Work {
   stored.read(private_rows.read_as(stored.owner))?.work else panic("its owner can read a row")
 }
 
+// What's saved about one of a person's tasks, or none if it's finished or there's no such task.
+pub spec fn work_left(db: State, person_id: Str, id: Str) -> Work? {
+  work = work_in(try db.tasks.row((person_id, id)))
+  if work.finished < work.estimate { work } else { none }
+}
+
 // A person's unfinished work by task id, oldest first.
 pub fn unfinished_work(db: State, person_id: Str) -> List<(Text, Work)> {
-  all_work = db.tasks.all().under(person_id).map(row => (row.key().1, work_in(row.value())))
+  claim every (id, work) in result { work_left(db, person_id, id) == some(work) }
+  claim every id: Text {
+    work_left(db, person_id, id) is none or any found in result { found.0 == id }
+  }
+
+  claim result.all_distinct(found => found.0)
+
+  rows = db.tasks.all().under(person_id).to_list()
+  prove every row in rows { row.0.0 == person_id }
+  prove every j in 0..rows.size {
+    every i in 0..j { rows[i].0 != rows[j].0 }
+  }
+
+  all_work = rows.map(((key, stored)) => (key.1, work_in(stored)))
+  prove all_work.all_distinct(found => found.0)
   all_work.filter(((_, work)) => work.remaining() > 0)
 }
 

@@ -19,7 +19,7 @@ pub type Calendar {
   booked: List<Span>,
   free: List<Slot>,  // This goes as far as the last deadline.
 }
-  claim @task_ids.size == @work.size
+  claim @task_ids.size == @work.size and @task_ids.all_distinct(id => id)
   claim every i in 1..@work.size { @work[i - 1].due <= @work[i].due }
   claim slots.are_in_order(@free)
   claim every slot in @free { slot >= @first_open }
@@ -27,8 +27,55 @@ pub type Calendar {
     every span in @booked { not span.covers(slot) }
   }
 
+// It has each of the person's unfinished tasks, under the right id, and no others.
+spec fn Calendar.has_tasks_of(self, db: State, person_id: Str) -> Bool {
+  (every i, id in @task_ids { access.work_left(db, person_id, id) == some(@work[i]) })
+    and every id: Text {
+      access.work_left(db, person_id, id) is none or @task_ids.has(id)
+    }
+}
+
+// From now on, it's booked exactly when a saved meeting takes the person's time.
+spec fn Calendar.has_meetings_of(self, db: State, person_id: Str, without: Text?) -> Bool {
+  every slot: Int {
+    slot < @first_open or is_covered(@booked, slot) == is_in_meeting(db, person_id, slot, without)
+  }
+}
+
+// From now until the last deadline, its free time is exactly its working time less its meetings.
+spec fn Calendar.has_free_time(self) -> Bool {
+  last_due = @work.last()?.due else @first_open
+  every slot: Slot {
+    @free.has(slot)
+      == (@first_open <= slot < last_due
+        and @working.works_in(slot)
+        and not is_covered(@booked, slot))
+  }
+}
+
+spec fn is_covered(spans: [Span], slot: Int) -> Bool {
+  any span in spans { span.start <= slot < span.start + span.length }
+}
+
+// This doesn't call `Meeting.books`, so that a slip there can't change the claims too.
+pub spec fn is_in_meeting(db: State, person_id: Str, slot: Int, without: Text?) -> Bool {
+  any id: Text {
+    id != without
+      and db.meetings.row(id) is some(saved)
+      and not saved.is_canceled
+      and saved.answers.get(person_id) is some(:accepted | :forced)
+      and saved.span.start <= slot < saved.span.end()
+  }
+}
+
 // `without` is the id of a meeting to leave out, because it's being moved.
 pub fn Calendar.new(db: State, person_id: Str, now: Moment, without: Text? = none) -> Calendar {
+  claim result.has_tasks_of(db, person_id)
+  claim result.has_meetings_of(db, person_id, without)
+  claim result.has_free_time()
+  claim identical(result.working, db.working_time_of(person_id))
+  claim result.first_open == slots.first_open(now)
+
   (working, first_open) = (db.working_time_of(person_id), slots.first_open(now))
 
   // The sort is stable, so the older of two tasks with the same deadline goes first.
@@ -46,6 +93,10 @@ pub fn Calendar.new(db: State, person_id: Str, now: Moment, without: Text? = non
 }
 
 fn booked_spans(db: State, person_id: Str, first_open: Slot, without: Text?) -> List<Span> {
+  claim every slot: Int {
+    slot < first_open or is_covered(result, slot) == is_in_meeting(db, person_id, slot, without)
+  }
+
   upcoming = db.meetings_of(person_id, ending_after: first_open)
   upcoming.filter(((id, it)) => id != without and it.books(person_id)).map(((_, it)) => it.span)
 }
@@ -54,6 +105,12 @@ fn clear_of(booked: [Span], worked: [Slot]) -> List<Slot> {
   claim every slot in result {
     every span in booked { not span.covers(slot) }
   }
+
+  claim every slot: Slot {
+    result.has(slot) == (worked.has(slot) and not is_covered(booked, slot))
+  }
+
+  claim if slots.are_in_order(worked) { slots.are_in_order(result) }
 
   var taken = Set<Int>()
   for span in booked {
@@ -65,6 +122,9 @@ fn clear_of(booked: [Span], worked: [Slot]) -> List<Slot> {
 
 // Where each unfinished task's time goes, by the task's id.
 pub fn Calendar.plan(self) -> Map<Text, Placement> {
+  claim every i, id in @task_ids { result.get(id) == some(planner.lay_out(@work, @free)[i]) }
+  claim every id, _ in result { @task_ids.has(id) }
+
   var plan = Map<Text, Placement>()
   for i, placement in planner.lay_out(@work, @free) { plan[@task_ids[i]] = placement }
   plan
@@ -87,6 +147,18 @@ pub fn Calendar.availability(self, span: Span) -> Availability {
 // The tasks that a meeting would leave further short, by id.
 pub fn Calendar.losses(self, span: Span) -> List<(Text, Impact)> {
   claim result.is_empty() == impact.fits(span, @work, @free)
+
+  // It lists just the tasks that lose time, each once and with its own figures.
+  spec impacts = impact.of_meeting(span, @work, @free)
+  claim every i, id in @task_ids {
+    result.has((id, impacts[i])) == (impacts[i].short_after > impacts[i].short_before)
+  }
+
+  claim every loss in result {
+    any i, id in @task_ids { loss == (id, impacts[i]) }
+  }
+
+  claim result.all_distinct(loss => loss.0)
 
   var lost = List<(Text, Impact)>()
   for i, on_task in impact.of_meeting(span, @work, @free) {

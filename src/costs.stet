@@ -33,6 +33,19 @@ pub fn check_bookable(span: Span, now: Moment) {
 }
 
 pub fn to_user(db: State, user: User, calendar: Calendar, span: Span) -> Cost {
+  // The user is shown each loss, under that task's name.
+  spec losses = calendar.losses(span)
+  claim if succeeds {
+    result.shortfalls.size == losses.size and every i, shown in result.shortfalls {
+      shown.task_id == losses[i].0
+        and access.title_of(db, user, shown.task_id) == some(shown.title)
+        and shown.short_before == losses[i].1.short_before
+        and shown.short_after == losses[i].1.short_after
+    }
+  }
+
+  claim if succeeds { result.availability == calendar.availability(span) }
+
   in_zone = calendar.working.zone()
   shortfalls = calendar.losses(span).map(((task_id, loss)) => {
     task = access.task(db, user, task_id)

@@ -46,6 +46,8 @@ pub data MeetingIndexes { ending: store.Index<(Text, Int)> }
 
 pub MeetingIndexes is store.Indexes<Text, Meeting> {
   fn add_keys(edit self, _id: Text, meeting: Meeting) {
+    claim every person_id, _ in meeting.answers { @ending.has((person_id, meeting.span.end())) }
+
     for person_id, _ in meeting.answers { @ending.add((person_id, meeting.span.end())) }
   }
 }

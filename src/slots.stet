@@ -16,7 +16,11 @@ pub fn start_of(slot: Slot) -> Moment { Moment.from_ms(slot * slot_ms) }
 
 // The first half hour that can still be planned. One that has begun can't, since counting it would
 // promise time that's partly gone.
-pub fn first_open(now: Moment) -> Slot { now.ms().ceil_div(slot_ms) }
+pub fn first_open(now: Moment) -> Slot {
+  claim (result - 1) * slot_ms < now.ms() <= result * slot_ms
+
+  now.ms().ceil_div(slot_ms)
+}
 
 pub fn is_bookable(slot: Slot, now: Moment) -> Bool {
   first_open(now) <= slot <= first_open(now) + horizon

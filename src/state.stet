@@ -42,7 +42,16 @@ pub fn State.working_time_of(self, person_id: Str) -> WorkingTime {
 
 // Includes those that are canceled, or that the person hasn't accepted.
 pub fn State.meetings_of(self, person_id: Str, ending_after: Int) -> List<(Text, Meeting)> {
-  @meetings.all_by(it => it.ending).under(person_id).from((person_id, ending_after + 1)).to_list()
+  claim every (id, found) in result { identical(@meetings.row(id), some(found)) }
+  claim every id: Text {
+    if @meetings.row(id) is some(saved)
+        and saved.answers.has(person_id)
+        and saved.span.end() > ending_after {
+      result.map(found => found.0).has(id)
+    }
+  }
+
+  @meetings.all_by(it => it.ending).under(person_id).after((person_id, ending_after)).to_list()
 }
 
 pub const database = saved_state.Database<State>.new()
