@@ -1,4 +1,6 @@
 // Lays one person's work into their free time.
+part proofs/planner
+
 import ../share/half_hours { Halves }
 import ./slots { Slot }
 
@@ -14,6 +16,26 @@ pub data Placement { pieces: List<Slot>, unplaced: Halves }
 // Whether the first `used` of the free slots, which are in order, leave none before the deadline.
 spec fn is_full(free: [Slot], used: Int, due: Slot) -> Bool {
   used == free.size or (0 <= used < free.size and free[used] >= due)
+}
+
+pub spec fn are_by_deadline(tasks: [Work]) -> Bool {
+  every i in 1..tasks.size { tasks[i - 1].due <= tasks[i].due }
+}
+
+// How much free time there is before a deadline.
+spec fn room(free: [Slot], due: Slot) -> Int { free.count(slot => slot < due) }
+
+// How much time the first `count` tasks get between them.
+spec fn placed(tasks: [Work], free: [Slot], count: Int) -> Int {
+  if count <= 0 or count > tasks.size { return 0 }
+  task = tasks[count - 1]
+  min(placed(tasks, free, count - 1) + task.estimate - task.finished, room(free, task.due))
+}
+
+// How far a task falls short: what it needs, less the room that the tasks before it have left.
+pub spec fn shortfall(tasks: [Work], free: [Slot], i: Int) -> Int {
+  task = tasks.get(i) else return 0
+  max(task.estimate - task.finished - (room(free, task.due) - placed(tasks, free, i)), 0)
 }
 
 // Gives each task in turn the earliest slots that are left, and returns a placement for each. The
@@ -39,6 +61,12 @@ pub fn lay_out(tasks: [Work], free: [Slot]) -> List<Placement> {
     result[i].unplaced == 0 or is_full(free, result[..i + 1].sum(it => it.pieces.size), task.due)
   }
 
+  // This says just how much is left unplaced.
+  spec is_ordered = are_by_deadline(tasks) and slots.are_in_order(free)
+  claim if is_ordered {
+    every i in 0..tasks.size { result[i].unplaced == shortfall(tasks, free, i) }
+  }
+
   var placements = List<Placement>(), used = 0
   for done, task in tasks {
     invariant placements.size == done and used == placements.sum(it => it.pieces.size)
@@ -48,7 +76,19 @@ pub fn lay_out(tasks: [Work], free: [Slot]) -> List<Placement> {
         or is_full(free, placements[..i + 1].sum(it => it.pieces.size), tasks[i].due)
     }
 
+    invariant if is_ordered {
+      used == placed(tasks, free, done)
+        and every i in 0..done { placements[i].unplaced == shortfall(tasks, free, i) }
+    }
+
     count = room_for(task, free, used)
+    prove if is_ordered {
+      used + count == min(used + task.remaining(), room(free, task.due))
+    } by {
+      room_comes_first(free, task.due)
+      if done > 0 { room_grows(free, tasks[done - 1].due, task.due) }
+    }
+
     placements.push(Placement {
       pieces: free[used..used + count],
       unplaced: task.remaining() - count,
