@@ -1,8 +1,10 @@
 // One person's time, as it stands at one moment. A plan is never saved. It's worked out from this
 // whenever it's needed, so it can't be out of date.
+part proofs/calendars
+
 import ./access
 import ./impact { Impact }
-import ./planner { Placement, Work }
+import ./planner { Placement, shortfall, Work }
 import ./slots { Slot, Span }
 import ./state { State }
 import ./working_time { WorkingTime }
@@ -73,13 +75,14 @@ pub fn Calendar.new(db: State, person_id: Str, now: Moment, without: Text? = non
   claim result.has_tasks_of(db, person_id)
   claim result.has_meetings_of(db, person_id, without)
   claim result.has_free_time()
+  spec by_deadline = work_by_deadline(db, person_id)
+  claim identical(result.task_ids, by_deadline.map(task => task.0))
+    and identical(result.work, by_deadline.map(task => task.1))
   claim identical(result.working, db.working_time_of(person_id))
   claim result.first_open == slots.first_open(now)
 
   (working, first_open) = (db.working_time_of(person_id), slots.first_open(now))
-
-  // The sort is stable, so the older of two tasks with the same deadline goes first.
-  tasks = access.unfinished_work(db, person_id).sorted_by(task => task.1.due)
+  tasks = work_by_deadline(db, person_id)
   last_due = tasks.last()?.1.due else first_open
   booked = booked_spans(db, person_id, first_open, without)
   Calendar {
@@ -90,6 +93,11 @@ pub fn Calendar.new(db: State, person_id: Str, now: Moment, without: Text? = non
     booked,
     free: clear_of(booked, working.slots_between(first_open, last_due)),
   }
+}
+
+// The sort is stable, so the older of two tasks with the same deadline goes first.
+fn work_by_deadline(db: State, person_id: Str) -> List<(Text, Work)> {
+  access.unfinished_work(db, person_id).sorted_by(task => task.1.due)
 }
 
 fn booked_spans(db: State, person_id: Str, first_open: Slot, without: Text?) -> List<Span> {
@@ -123,6 +131,10 @@ fn clear_of(booked: [Span], worked: [Slot]) -> List<Slot> {
 // Where each unfinished task's time goes, by the task's id.
 pub fn Calendar.plan(self) -> Map<Text, Placement> {
   claim every i, id in @task_ids { result.get(id) == some(planner.lay_out(@work, @free)[i]) }
+  claim every i, id in @task_ids {
+    result.get(id) is some(it) and it.unplaced == shortfall(@work, @free, i)
+  }
+
   claim every id, _ in result { @task_ids.has(id) }
 
   var plan = Map<Text, Placement>()
@@ -138,6 +150,13 @@ pub fn Calendar.availability(self, span: Span) -> Availability {
     == ((every other in @booked { other.end() <= span.start or span.end() <= other.start })
       and @working.works_through(span)
       and impact.fits(span, @work, @free))
+  claim if result is :possible | :tight { (result is :possible) == @fits(span) }
+  claim result is :busy or (result is :off_hours) == (not @working.works_through(span))
+  claim (result is :busy) == any slot in span.start..span.end() { is_covered(@booked, slot) }
+
+  prove every other in @booked {
+    if other.overlaps(span) { is_covered(@booked, max(other.start, span.start)) }
+  }
 
   if @booked.any(other => other.overlaps(span)) { return :busy }
   if not @working.works_through(span) { return :off_hours }
@@ -147,6 +166,7 @@ pub fn Calendar.availability(self, span: Span) -> Availability {
 // The tasks that a meeting would leave further short, by id.
 pub fn Calendar.losses(self, span: Span) -> List<(Text, Impact)> {
   claim result.is_empty() == impact.fits(span, @work, @free)
+  claim result.is_empty() == @fits(span)
 
   // It lists just the tasks that lose time, each once and with its own figures.
   spec impacts = impact.of_meeting(span, @work, @free)
@@ -166,4 +186,39 @@ pub fn Calendar.losses(self, span: Span) -> List<(Text, Impact)> {
   }
 
   lost
+}
+
+// ## The words that claims about meetings use
+
+// No task would fall further short if the meeting took its time.
+pub spec fn Calendar.fits(self, span: Span) -> Bool {
+  opaque
+  every i in 0..@work.size {
+    shortfall(@work, impact.left_by(span, @free), i) <= shortfall(@work, @free, i)
+  }
+}
+
+pub spec fn Calendar.is_no_shorter_than(self, earlier: Calendar) -> Bool {
+  identical(@task_ids, earlier.task_ids) and every i in 0..@work.size {
+    shortfall(@work, @free, i) <= shortfall(earlier.work, earlier.free, i)
+  }
+}
+
+// The person's saved work can slide aside.
+pub spec fn has_room(db: State, person_id: Str, now: Moment, span: Span, without: Text?) -> Bool {
+  Calendar(db, person_id, now, without) returns _
+    and Calendar(db, person_id, now, without).fits(span)
+}
+
+// None of their saved meetings is in the way.
+pub spec fn is_clear(db: State, person_id: Str, span: Span, without: Text?) -> Bool {
+  opaque
+  every slot in span.start..span.end() { not is_in_meeting(db, person_id, slot, without) }
+}
+
+// The time is free and in the person's hours, and their work can slide aside.
+pub spec fn can_meet(db: State, person_id: Str, now: Moment, span: Span, without: Text?) -> Bool {
+  is_clear(db, person_id, span, without)
+    and db.working_time_of(person_id).works_through(span)
+    and has_room(db, person_id, now, span, without)
 }

@@ -4,7 +4,7 @@ import server/backend { Now, User }
 import ../share/half_hours { Halves }
 import ../share/wall_time { WallTime }
 import ./access
-import ./calendars { Availability, Calendar }
+import ./calendars { Availability, Calendar, has_room, is_clear }
 import ./meeting { Answer }
 import ./slots { Span }
 import ./state { State }
@@ -22,7 +22,7 @@ pub data Cost { availability: Availability, shortfalls: List<Shortfall> }
 
 export query of_time(user: User, db: State, now: Now, span: Span, moving: Text?) -> Cost {
   check_bookable(span, now)
-  to_user(db, user, Calendar(db, user.id, now, without: moving), span)
+  of_booking(db, user, now, span, without: moving)
 }
 
 pub fn check_bookable(span: Span, now: Moment) {
@@ -30,6 +30,17 @@ pub fn check_bookable(span: Span, now: Moment) {
   if not slots.is_bookable(span.start, now) {
     fail calls.invalid("Choose a time in the next two years.")
   }
+}
+
+// `without` is the id of a meeting to leave out, because it's being moved.
+pub fn of_booking(db: State, user: User, now: Moment, span: Span, without: Text? = none) -> Cost {
+  proved require span.start >= slots.first_open(now)
+  claim if succeeds {
+    (result.availability is not :busy) == is_clear(db, user.id, span, without)
+      and result.shortfalls.is_empty() == has_room(db, user.id, now, span, without)
+  }
+
+  to_user(db, user, Calendar(db, user.id, now, without), span)
 }
 
 pub fn to_user(db: State, user: User, calendar: Calendar, span: Span) -> Cost {

@@ -1,6 +1,6 @@
 // What a meeting would do to one person's work. This is what decides whether it's accepted.
 import ../share/half_hours { Halves }
-import ./planner { lay_out, Work }
+import ./planner { lay_out, shortfall, Work }
 import ./slots { Slot, Span }
 
 // How much of one task is unplaced without the meeting, and how much with it.
@@ -14,7 +14,16 @@ fn outside(span: Span, free: [Slot]) -> List<Slot> {
     result.has(slot) or span.start <= slot < span.start + span.length
   }
 
+  claim identical(result, left_by(span, free))
+
   free.filter(slot => not span.covers(slot))
+}
+
+// The free time that a meeting leaves.
+pub spec fn left_by(span: Span, free: [Slot]) -> [Slot] {
+  claim if slots.are_in_order(free) { slots.are_in_order(result) }
+
+  free.filter(slot => slot < span.start or slot >= span.start + span.length)
 }
 
 // Returns the impact on each task, in the same order.
@@ -23,6 +32,13 @@ pub fn of_meeting(span: Span, tasks: [Work], free: [Slot]) -> List<Impact> {
   claim every i in 0..tasks.size {
     result[i].short_before == lay_out(tasks, free)[i].unplaced
       and result[i].short_after == lay_out(tasks, outside(span, free))[i].unplaced
+  }
+
+  claim if planner.are_by_deadline(tasks) and slots.are_in_order(free) {
+    every i in 0..tasks.size {
+      result[i].short_before == shortfall(tasks, free, i)
+        and result[i].short_after == shortfall(tasks, left_by(span, free), i)
+    }
   }
 
   (before, after) = (lay_out(tasks, free), lay_out(tasks, outside(span, free)))

@@ -1,7 +1,7 @@
 // The tests behind the rules about meetings in `State.rules`. They judge a change by its outcome,
 // and never ask the code that decides on a meeting. A meeting is none before it's added, and after
 // it's removed.
-import ./calendars { Calendar }
+import ./calendars { Calendar, has_room, is_clear }
 import ./meeting { Meeting }
 import ./slots { Span }
 import ./state { State }
@@ -33,10 +33,16 @@ pub fn respects_answers(user_id: Str, before: Meeting?, after: Meeting?) -> Bool
 }
 
 // A change has put a meeting in this person's calendar, or moved one that was there.
-pub type Booking { person_id: Text, span: Span, is_own_choice: Bool, is_forced: Bool }
+pub type Booking {
+  meeting_id: Text,
+  person_id: Text,
+  span: Span,
+  is_own_choice: Bool,
+  is_forced: Bool,
+}
 
 pub fn all_bookings(before: State, after: State, user_id: Str, rule: fn(Booking) -> Bool) -> Bool {
-  after.meetings.all_changes(before.meetings, (_, old_meeting, new_meeting) => {
+  after.meetings.all_changes(before.meetings, (meeting_id, old_meeting, new_meeting) => {
     changed = new_meeting else return true
     changed.answers.all((person_id, answer) => {
       was_booked = old_meeting is some(was) and was.books(person_id) and was.span == changed.span
@@ -44,15 +50,37 @@ pub fn all_bookings(before: State, after: State, user_id: Str, rule: fn(Booking)
 
       is_own_choice = person_id == user_id
       is_forced = is_own_choice and answer is :forced
-      rule(Booking { person_id, span: changed.span, is_own_choice, is_forced })
+      rule(Booking { meeting_id, person_id, span: changed.span, is_own_choice, is_forced })
     })
   })
 }
 
 pub fn Booking.spares_work(self, before: State, after: State, now: Moment) -> Bool {
+  claim if @is_forced { result }
+  claim if after.only_sets_meeting(before, @meeting_id, @span)
+      and (has_room(before, @person_id, now, @span, none)
+        or has_room(before, @person_id, now, @span, @meeting_id)) {
+    result
+  }
+
   if @is_forced { return true }
-  old_plan = Calendar(before, @person_id, now).plan()
-  new_plan = Calendar(after, @person_id, now).plan()
+  (old_calendar, new_calendar) =
+    (Calendar(before, @person_id, now), Calendar(after, @person_id, now))
+  prove if after.only_sets_meeting(before, @meeting_id, @span)
+      and has_room(before, @person_id, now, @span, none) {
+    new_calendar.is_no_shorter_than(old_calendar)
+  } by {
+    calendars.saving_spares_work(before, after, @person_id, now, @meeting_id, @span, none)
+  }
+
+  prove if after.only_sets_meeting(before, @meeting_id, @span)
+      and has_room(before, @person_id, now, @span, @meeting_id) {
+    new_calendar.is_no_shorter_than(old_calendar)
+  } by {
+    calendars.saving_spares_work(before, after, @person_id, now, @meeting_id, @span, @meeting_id)
+  }
+
+  (old_plan, new_plan) = (old_calendar.plan(), new_calendar.plan())
   new_plan.all((id, placement) => placement.unplaced <= (old_plan.get(id)?.unplaced else 0))
 }
 
@@ -61,8 +89,19 @@ pub fn Booking.respects_hours(self, after: State) -> Bool {
 }
 
 pub fn Booking.is_alone(self, after: State) -> Bool {
+  claim result == is_clear(after, @person_id, @span, @meeting_id)
+
   later = after.meetings_of(@person_id, ending_after: @span.start)
-  later.count(((_, other)) => other.books(@person_id) and other.span.start < @span.end()) == 1
+  prove every (id, other) in later {
+    if id != @meeting_id and other.books(@person_id) and other.span.overlaps(@span) {
+      calendars.is_in_meeting(after, @person_id, max(other.span.start, @span.start), @meeting_id)
+    }
+  }
+
+  later.all(
+    ((id, other)) => id == @meeting_id
+      or not (other.books(@person_id) and other.span.overlaps(@span))
+  )
 }
 
 pub fn Booking.is_ahead(self, now: Moment) -> Bool { slots.start_of(@span.start) >= now }

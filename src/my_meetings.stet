@@ -84,7 +84,7 @@ export mutation accept(user: User, edit db: State, now: Now, seen: Seen<Terms>) 
   saved.check_still_on(now)
   if saved.stage(now) is :begun { fail calls.invalid("That meeting has already begun.") }
 
-  cost = costs.to_user(db, user, Calendar(db, user.id, now), saved.span)
+  cost = costs.of_booking(db, user, now, saved.span)
   terms = Terms { occasion: Occasion { id, span: saved.span }, shortfalls: cost.shortfalls }
   seen.check_unchanged(
     terms,

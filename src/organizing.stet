@@ -3,7 +3,7 @@ import calls { Edit, Seen }
 import server/backend { Now, Tx, User }
 import ./access
 import ./account { name_of }
-import ./calendars { Calendar }
+import ./calendars { Calendar, can_meet, has_room, is_clear }
 import ./costs { Shortfall }
 import ./meeting { Answer, GuestIds, Meeting, Note }
 import ./slots { Span }
@@ -38,7 +38,7 @@ export mutation book(
   }
 
   costs.check_bookable(span, tx.now)
-  own_answer = answer_for_self(db, user, Calendar(db, user.id, tx.now), span, seen)
+  own_answer = answer_for_self(db, user, tx.now, span, seen)
   var answers = ask_guests(db, tx.now, Map.of(guests, id => (id, Answer.waiting)), span)
   answers[user.id] = own_answer
 
@@ -63,7 +63,7 @@ export mutation move(
   if span == saved.span { fail calls.invalid("The meeting is already at that time.") }
 
   costs.check_bookable(span, now)
-  own_answer = answer_for_self(db, user, Calendar(db, user.id, now, without: id), span, seen)
+  own_answer = answer_for_self(db, user, now, span, seen, without: id)
   var guests = saved.answers
   guests.retain((guest_id, _) => guest_id != user.id)
   var answers = ask_guests(db, now, guests, span, without: id)
@@ -96,11 +96,14 @@ export mutation cancel(user: User, edit db: State, now: Now, seen: Seen<Occasion
 fn answer_for_self(
   db: State,
   user: User,
-  calendar: Calendar,
+  now: Moment,
   span: Span,
   seen: Seen<List<Shortfall>>,
+  without: Text? = none,
 ) -> Answer {
-  cost = costs.to_user(db, user, calendar, span)
+  proved require span.start >= slots.first_open(now)
+
+  cost = costs.of_booking(db, user, now, span, without)
   answer = cost.agree()
   seen.check_unchanged(
     cost.shortfalls,
@@ -117,22 +120,30 @@ fn ask_guests(
   span: Span,
   without: Text? = none,
 ) -> Map<Text, Answer> {
+  proved require span.start >= slots.first_open(now)
   claim if succeeds {
     every _, answer in result { answer is :waiting | :accepted }
   }
 
+  claim if succeeds {
+    every id, answer in result { answer is :waiting or can_meet(db, id, now, span, without) }
+  }
+
   var answers = Map<Text, Answer>()
   for id, given in guests {
-    is_accepted =
-      given is not :declined and calendar_accepts(db, id, Calendar(db, id, now, without), span)
+    is_accepted = given is not :declined and calendar_accepts(db, id, now, span, without)
     answers[id] = if is_accepted { :accepted } else { :waiting }
   }
 
   answers
 }
 
-fn calendar_accepts(db: State, guest_id: Str, calendar: Calendar, span: Span) -> Bool {
-  match calendar.availability(span) {
+fn calendar_accepts(db: State, guest_id: Str, now: Moment, span: Span, without: Text?) -> Bool {
+  proved require span.start >= slots.first_open(now)
+  claim succeeds == is_clear(db, guest_id, span, without)
+  claim if succeeds { result == can_meet(db, guest_id, now, span, without) }
+
+  match Calendar(db, guest_id, now, without).availability(span) {
     :possible => true
     :tight | :off_hours => false
     :busy => fail calls.invalid("{name_of(db, guest_id)} already has a meeting then.")

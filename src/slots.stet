@@ -4,6 +4,7 @@
 pub type Slot = Int where -200_000_000 <= it <= 200_000_000
 
 const slot_ms = 1_800_000
+const slot_micros = slot_ms * 1_000
 
 pub const slots_in_a_day = 48
 
@@ -17,9 +18,9 @@ pub fn start_of(slot: Slot) -> Moment { Moment.from_ms(slot * slot_ms) }
 // The first half hour that can still be planned. One that has begun can't, since counting it would
 // promise time that's partly gone.
 pub fn first_open(now: Moment) -> Slot {
-  claim (result - 1) * slot_ms < now.ms() <= result * slot_ms
+  claim (result - 1) * slot_micros < now.micros() <= result * slot_micros
 
-  now.ms().ceil_div(slot_ms)
+  now.micros().ceil_div(slot_micros)
 }
 
 pub fn is_bookable(slot: Slot, now: Moment) -> Bool {

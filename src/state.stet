@@ -9,6 +9,7 @@ import ./meeting_rules { all_bookings, respects_answers, respects_organizer }
 import ./planner { Work }
 import ./roles { Role }
 import ./working_time { WorkingTime }
+import ./slots
 
 // A form shows the message that follows each `where`.
 pub type UserName = Text
@@ -52,6 +53,15 @@ pub fn State.meetings_of(self, person_id: Str, ending_after: Int) -> List<(Text,
   }
 
   @meetings.all_by(it => it.ending).under(person_id).after((person_id, ending_after)).to_list()
+}
+
+// Since `before`, one meeting has been saved at this time, and nothing else in a calendar has
+// changed.
+pub spec fn State.only_sets_meeting(self, before: State, id: Text, span: slots.Span) -> Bool {
+  identical(@tasks, before.tasks)
+    and identical(@working_times, before.working_times)
+    and @meetings.differs_only_at(before.meetings, id)
+    and @meetings.row(id)?.span == span
 }
 
 pub const database = saved_state.Database<State>.new()
@@ -109,20 +119,25 @@ pub State is saved_state.Stored {
     kept_answers = tx.keeps_rule("nobody can force or change someone else's answer", own_answers)
     proved require kept_answers
 
-    guard_bookings(before, after, edit tx)
+    keep_booking_rules(before, after, edit tx)
   }
 }
 
-fn guard_bookings(before: State, after: State, edit tx: saved_state.Tx) {
+fn keep_booking_rules(before: State, after: State, edit tx: saved_state.Tx) {
   spares_work = all_bookings(before, after, tx.user_id, it => it.spares_work(before, after, tx.now))
-  tx.guard_rule("unless its owner forces it, a meeting leaves no task further short", spares_work)
+  kept_work =
+    tx.keeps_rule("unless its owner forces it, a meeting leaves no task further short", spares_work)
+  proved require kept_work
 
   respects_hours = all_bookings(before, after, tx.user_id, it => it.respects_hours(after))
-  tx.guard_rule("nobody else can book someone outside their hours", respects_hours)
+  kept_hours = tx.keeps_rule("nobody else can book someone outside their hours", respects_hours)
+  proved require kept_hours
 
   is_alone = all_bookings(before, after, tx.user_id, it => it.is_alone(after))
-  tx.guard_rule("nobody is in two meetings at once", is_alone)
+  kept_alone = tx.keeps_rule("nobody is in two meetings at once", is_alone)
+  proved require kept_alone
 
   is_ahead = all_bookings(before, after, tx.user_id, it => it.is_ahead(tx.now))
-  tx.guard_rule("no meeting is booked in the past", is_ahead)
+  kept_ahead = tx.keeps_rule("no meeting is booked in the past", is_ahead)
+  proved require kept_ahead
 }
