@@ -87,6 +87,11 @@ pub fn may_invite(user: User, member: Member) -> Bool {
 
 // The user and then their guests, each listed once.
 pub fn attendees(db: State, user: User, guest_ids: [Text]) -> List<Text> {
+  claim succeeds == every id in guest_ids { db.names.has(id) }
+  claim if succeeds {
+    every id: Text { result.has(id) == (id == user.id or guest_ids.has(id)) }
+  }
+
   var ids: List<Text> = [user.id]
   for id in guest_ids {
     if not db.names.has(id) { fail calls.not_found("One of those people has no account.") }

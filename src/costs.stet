@@ -40,6 +40,8 @@ pub fn of_booking(db: State, user: User, now: Moment, span: Span, without: Text?
       and result.shortfalls.is_empty() == has_room(db, user.id, now, span, without)
   }
 
+  claim if has_room(db, user.id, now, span, without) { succeeds }
+
   to_user(db, user, Calendar(db, user.id, now, without), span)
 }
 

@@ -78,6 +78,18 @@ pub data Terms { occasion: Occasion, shortfalls: List<Shortfall> }
 
 // This forces the meeting if the terms have any shortfalls.
 export mutation accept(user: User, edit db: State, now: Now, seen: Seen<Terms>) {
+  // If this books the user, it's at the time and the cost that they saw.
+  claim if succeeds
+      and (old db).meetings.row(seen.value.occasion.id) is some(was)
+      and not was.books(user.id) {
+    was.span == seen.value.occasion.span
+      and costs.of_booking(old db, user, now, was.span).shortfalls == seen.value.shortfalls
+  }
+
+  claim if succeeds {
+    db.meetings.row(seen.value.occasion.id) is some(saved) and saved.books(user.id)
+  }
+
   id = seen.value.occasion.id
   var saved = access.attended_meeting(db, user, id)
   if saved.books(user.id) { return }

@@ -1,6 +1,7 @@
 // What a meeting's organizer does.
 import calls { Edit, Seen }
 import server/backend { Now, Tx, User }
+import server/members { Members }
 import ./access
 import ./account { name_of }
 import ./calendars { Calendar, can_meet, has_room, is_clear }
@@ -30,16 +31,38 @@ export mutation book(
   seen: Seen<List<Shortfall>>,
   agenda: Agenda,
 ) -> Text {
-  guests = access.attendees(db, user, guest_ids).filter(id => id != user.id)
-  for id in guests {
-    if not (tx.members.get(id) is some(member) and access.may_invite(user, member)) {
-      fail calls.invalid("{name_of(db, id)} can't be invited, since their account isn't active.")
-    }
+  claim if succeeds {
+    costs.of_booking(old db, user, old tx.now, span).shortfalls == seen.value
   }
 
+  // It's accepted for just those guests who can meet then, and the rest are asked.
+  claim if succeeds {
+    db.meetings.row(result) is some(saved)
+      and saved.span == span
+      and saved.books(user.id)
+      and every id in guest_ids {
+        id == user.id
+          or saved.answers.get(id) == answer_for_guest(old db, id, old tx.now, span, none, :waiting)
+      }
+  }
+
+  // It's never refused if it costs the organizer nothing, and everyone is free and can be invited.
+  spec is_valid = slots.is_bookable(span.start, old tx.now)
+    and seen.value.is_empty()
+    and has_room(old db, user.id, old tx.now, span, none)
+    and is_clear(old db, user.id, span, none)
+    and every id in guest_ids {
+      (old db).names.has(id)
+        and is_active(old tx.members, user, id)
+        and is_clear(old db, id, span, none)
+    }
+
+  claim if is_valid { succeeds }
+
+  guests = invite(db, tx.members, user, guest_ids)
   costs.check_bookable(span, tx.now)
   own_answer = answer_for_self(db, user, tx.now, span, seen)
-  var answers = ask_guests(db, tx.now, Map.of(guests, id => (id, Answer.waiting)), span)
+  var answers = ask_guests(db, tx.now, guests, span)
   answers[user.id] = own_answer
 
   id = tx.new_id()
@@ -58,6 +81,33 @@ export mutation move(
   span: Span,
   seen: Seen<List<Shortfall>>,
 ) {
+  claim if succeeds {
+    costs.of_booking(old db, user, now, span, id).shortfalls == seen.value
+  }
+
+  claim if succeeds {
+    (old db).meetings.row(id) is some(was)
+      and db.meetings.row(id) is some(moved)
+      and moved.span == span
+      and moved.books(user.id)
+      and every guest_id, given in was.answers {
+        guest_id == user.id
+          or moved.answers.get(guest_id) == answer_for_guest(old db, guest_id, now, span, id, given)
+      }
+  }
+
+  // Its organizer can always move it to a time that costs them nothing, if everyone is free.
+  spec is_valid = (old db).meetings.row(id) is some(was)
+    and was.organizer_id == user.id
+    and was.answers.has(user.id)
+    and was.stage(now) is :ahead | :begun
+    and was.span != span
+    and slots.is_bookable(span.start, now)
+    and seen.value.is_empty()
+    and has_room(old db, user.id, now, span, id)
+    and every person_id, _ in was.answers { is_clear(old db, person_id, span, id) }
+  claim if is_valid { succeeds }
+
   saved = access.organized_meeting(db, user, id)
   saved.check_still_on(now)
   if span == saved.span { fail calls.invalid("The meeting is already at that time.") }
@@ -93,6 +143,34 @@ export mutation cancel(user: User, edit db: State, now: Now, seen: Seen<Occasion
   db.meetings.put(seen.value.id, Meeting { ..saved, is_canceled: true })
 }
 
+// Lists each guest once, with no answer yet.
+fn invite(db: State, everyone: Members, user: User, guest_ids: [Text]) -> Map<Text, Answer> {
+  claim succeeds == every id in guest_ids {
+    db.names.has(id) and (id == user.id or is_active(everyone, user, id))
+  }
+
+  claim if succeeds {
+    every id in guest_ids { id == user.id or result.get(id) is some(:waiting) }
+  }
+
+  claim if succeeds {
+    every id, _ in result { guest_ids.has(id) }
+  }
+
+  guests = access.attendees(db, user, guest_ids).filter(id => id != user.id)
+  for id in guests {
+    if not is_active(everyone, user, id) {
+      fail calls.invalid("{name_of(db, id)} can't be invited, since their account isn't active.")
+    }
+  }
+
+  Map.of(guests, id => (id, Answer.waiting))
+}
+
+fn is_active(everyone: Members, user: User, guest_id: Str) -> Bool {
+  everyone.get(guest_id) is some(member) and access.may_invite(user, member)
+}
+
 fn answer_for_self(
   db: State,
   user: User,
@@ -112,6 +190,22 @@ fn answer_for_self(
   answer
 }
 
+// What a guest's calendar should answer, if `given` is their answer so far.
+spec fn answer_for_guest(
+  db: State,
+  guest_id: Str,
+  now: Moment,
+  span: Span,
+  without: Text?,
+  given: Answer,
+) -> Answer {
+  if given is not :declined and can_meet(db, guest_id, now, span, without) {
+    :accepted
+  } else {
+    :waiting
+  }
+}
+
 // Takes the guests' answers so far, and returns their calendars' answers for this time.
 fn ask_guests(
   db: State,
@@ -127,6 +221,14 @@ fn ask_guests(
 
   claim if succeeds {
     every id, answer in result { answer is :waiting or can_meet(db, id, now, span, without) }
+  }
+
+  claim succeeds
+    == every id, given in guests { given is :declined or is_clear(db, id, span, without) }
+  claim if succeeds {
+    every id, given in guests {
+      result.get(id) == answer_for_guest(db, id, now, span, without, given)
+    }
   }
 
   var answers = Map<Text, Answer>()
