@@ -24,28 +24,42 @@ pub fn own_task(user: User, stored: Private<Task>) -> read Task? {
   stored.read(private_rows.read_as(user.id))
 }
 
+// A person's rows by task id, oldest first.
+pub fn stored_tasks(db: State, person_id: Str) -> List<(Text, Private<Task>)> {
+  claim every (id, stored) in result { identical(db.tasks.row((person_id, id)), some(stored)) }
+  claim every id: Text {
+    db.tasks.row((person_id, id)) is none or any found in result { found.0 == id }
+  }
+
+  claim result.strictly_sorted((x, y) => x.0 < y.0)
+
+  keys = db.tasks.keys_in(:under(person_id))
+  prove every key in keys { key.0 == person_id }
+  prove every i in 1..keys.size { keys[i - 1].1 < keys[i].1 }
+  keys.map(key => (key.1, db.tasks.get(key) else panic("the key was just listed")))
+}
+
 // The user's tasks and their ids, in the order in which they're planned.
 pub fn tasks(db: State, user: User) -> List<(Text, Task)> {
+  own_by_deadline(user, stored_tasks(db, user.id))
+}
+
+fn own_by_deadline(user: User, rows: [(Text, Private<Task>)]) -> List<(Text, Task)> {
   var found = List<(Text, Task)>()
-  for row in db.tasks.all().under(user.id) {
-    stored = row.value()
-    if own_task(user, stored) is some(task) { found.push((row.key().1, task)) }
+  for (id, stored) in rows {
+    if own_task(user, stored) is some(task) { found.push((id, task)) }
   }
 
   found.sorted_by(((_, task)) => task.work.due)
 }
 
-pub spec fn title_of(db: State, user: User, id: Str) -> Text? {
-  stored = try db.tasks.row((user.id, id))
-  own_task(user, stored)?.title
+pub fn find_task(db: State, user: User, id: Str) -> Task? {
+  stored = try db.tasks.get((user.id, id))
+  try own_task(user, stored)
 }
 
 pub fn task(db: State, user: User, id: Str) -> Task {
-  if db.tasks.get((user.id, id)) is some(stored) and own_task(user, stored) is some(found) {
-    return found
-  }
-
-  fail calls.not_found("That task has been deleted.")
+  find_task(db, user, id) else fail calls.not_found("That task has been deleted.")
 }
 
 // Deciding on a meeting takes the size and the deadline of each guest's tasks, and nothing more.
@@ -67,14 +81,10 @@ pub fn unfinished_work(db: State, person_id: Str) -> List<(Text, Work)> {
   }
 
   claim result.all_distinct(found => found.0)
+  claim result.strictly_sorted((x, y) => x.0 < y.0)
 
-  rows = db.tasks.all().under(person_id).to_list()
-  prove every row in rows { row.0.0 == person_id }
-  prove every j in 0..rows.size {
-    every i in 0..j { rows[i].0 != rows[j].0 }
-  }
-
-  all_work = rows.map(((key, stored)) => (key.1, work_in(stored)))
+  all_work = stored_tasks(db, person_id).map(((id, stored)) => (id, work_in(stored)))
+  prove all_work.strictly_sorted((x, y) => x.0 < y.0)
   prove all_work.all_distinct(found => found.0)
   all_work.filter(((_, work)) => work.remaining() > 0)
 }
@@ -92,9 +102,16 @@ pub fn attendees(db: State, user: User, guest_ids: [Text]) -> List<Text> {
     every id: Text { result.has(id) == (id == user.id or guest_ids.has(id)) }
   }
 
+  if not guest_ids.all(id => db.names.has(id)) {
+    fail calls.not_found("One of those people has no account.")
+  }
+
+  listed_once(user, guest_ids)
+}
+
+fn listed_once(user: User, guest_ids: [Text]) -> List<Text> {
   var ids: List<Text> = [user.id]
   for id in guest_ids {
-    if not db.names.has(id) { fail calls.not_found("One of those people has no account.") }
     if not ids.has(id) { ids.push(id) }
   }
 

@@ -35,12 +35,8 @@ pub fn check_bookable(span: Span, now: Moment) {
 // `without` is the id of a meeting to leave out, because it's being moved.
 pub fn of_booking(db: State, user: User, now: Moment, span: Span, without: Text? = none) -> Cost {
   proved require span.start >= slots.first_open(now)
-  claim if succeeds {
-    (result.availability is not :busy) == is_clear(db, user.id, span, without)
-      and result.shortfalls.is_empty() == has_room(db, user.id, now, span, without)
-  }
-
-  claim if has_room(db, user.id, now, span, without) { succeeds }
+  claim (result.availability is not :busy) == is_clear(db, user.id, span, without)
+  claim result.shortfalls.is_empty() == has_room(db, user.id, now, span, without)
 
   to_user(db, user, Calendar(db, user.id, now, without), span)
 }
@@ -48,20 +44,19 @@ pub fn of_booking(db: State, user: User, now: Moment, span: Span, without: Text?
 pub fn to_user(db: State, user: User, calendar: Calendar, span: Span) -> Cost {
   // The user is shown each loss, under that task's name.
   spec losses = calendar.losses(span)
-  claim if succeeds {
-    result.shortfalls.size == losses.size and every i, shown in result.shortfalls {
-      shown.task_id == losses[i].0
-        and access.title_of(db, user, shown.task_id) == some(shown.title)
-        and shown.short_before == losses[i].1.short_before
-        and shown.short_after == losses[i].1.short_after
-    }
+  claim result.shortfalls.size == losses.size
+  claim every i, shown in result.shortfalls {
+    shown.task_id == losses[i].0
+      and access.find_task(db, user, shown.task_id)?.title == shown.title
+      and shown.short_before == losses[i].1.short_before
+      and shown.short_after == losses[i].1.short_after
   }
 
-  claim if succeeds { result.availability == calendar.availability(span) }
+  claim result.availability == calendar.availability(span)
 
   in_zone = calendar.working.zone()
   shortfalls = calendar.losses(span).map(((task_id, loss)) => {
-    task = access.task(db, user, task_id)
+    task = access.find_task(db, user, task_id) else panic("the calendar is the user's own")
     Shortfall {
       task_id,
       title: task.title,

@@ -37,10 +37,11 @@ pub data Choice { span: Span, start: WallTime, end: WallTime, obstacles: List<Ob
 pub data DayChoices { key date: Date, choices: List<Choice> }
 pub data WeekChoices { monday: Date, today: Date, zone_name: Text, days: List<DayChoices> }
 
-type Party { name: Text, is_you: Bool, calendar: Calendar }
+pub type Party { name: Text, is_you: Bool, calendar: Calendar }
 
 export query times(user: User, db: State, now: Now, search: Search) -> WeekChoices {
-  parties = load_parties(user, db, now, search)
+  if search.moving is some(id) { _ = access.organized_meeting(db, user, id) }
+  parties = load_parties(db, user, now, access.attendees(db, user, search.guest_ids), search.moving)
   working = access.hours(db, user)
   in_zone = working.zone()
   today = zones.wall_time(in_zone, now).date
@@ -57,12 +58,17 @@ export query times(user: User, db: State, now: Now, search: Search) -> WeekChoic
   WeekChoices { monday: dates[0], today, zone_name: working.routine.zone_name, days }
 }
 
-fn load_parties(user: User, db: State, now: Moment, search: Search) -> List<Party> {
-  if search.moving is some(id) { _ = access.organized_meeting(db, user, id) }
-  access.attendees(db, user, search.guest_ids).map(id => Party {
+pub fn load_parties(
+  db: State,
+  user: User,
+  now: Moment,
+  ids: [Text],
+  without: Text?,
+) -> List<Party> {
+  ids.map(id => Party {
     name: name_of(db, id),
     is_you: id == user.id,
-    calendar: Calendar(db, id, now, without: search.moving),
+    calendar: Calendar(db, id, now, without),
   })
 }
 

@@ -32,15 +32,23 @@ pub data ListedMeeting {
 export query upcoming(user: User, db: State, now: Now) -> List<ListedMeeting> {
   calendar = Calendar(db, user.id, now)
   found = access.meetings(db, user, ending_after: slots.slot_at(now))
-  found
-    .map(((id, saved)) => describe(db, user, now, calendar, id, saved))
-    .sorted_by(it => it.span.start)
+  describe_all(db, user, now, calendar, found).sorted_by(it => it.span.start)
 }
 
 export query to_move(user: User, db: State, now: Now, id: Text) -> ListedMeeting {
   saved = access.organized_meeting(db, user, id)
   saved.check_still_on(now)
   describe(db, user, now, Calendar(db, user.id, now), id, saved)
+}
+
+pub fn describe_all(
+  db: State,
+  user: User,
+  now: Moment,
+  calendar: Calendar,
+  found: [(Text, Meeting)],
+) -> List<ListedMeeting> {
+  found.map(((id, saved)) => describe(db, user, now, calendar, id, saved))
 }
 
 pub fn describe(

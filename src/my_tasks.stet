@@ -32,6 +32,10 @@ pub data ListedTask {
 
 // Lists the earliest deadline first.
 export query list(user: User, db: State, now: Now) -> List<ListedTask> {
+  describe_all(db, user, now)
+}
+
+pub fn describe_all(db: State, user: User, now: Moment) -> List<ListedTask> {
   calendar = Calendar(db, user.id, now)
   (plan, in_zone) = (calendar.plan(), calendar.working.zone())
   access.tasks(db, user).map(((id, task)) => {

@@ -49,7 +49,7 @@ export query get(user: User, db: State, now: Now, week: Date?) -> Week {
     now: local_now,
     zone_name: calendar.working.routine.zone_name,
     days: dates.map(date => day_of(calendar, plan, meetings, date)),
-    tasks: my_tasks.list(user, db, now).filter(task => task.status is not :done),
+    tasks: my_tasks.describe_all(db, user, now).filter(task => task.status is not :done),
     meetings,
   }
 }
@@ -64,9 +64,9 @@ fn meetings_on(
   in_zone = calendar.working.zone()
   shown = dates.flat_map(date => zones.slots_on(in_zone, date))
   [first, .., last] = shown else return []
-  access.meetings(db, user, ending_after: first)
+  found = access.meetings(db, user, ending_after: first)
     .filter(((_, saved)) => saved.span.start <= last and not saved.is_canceled)
-    .map(((id, saved)) => my_meetings.describe(db, user, now, calendar, id, saved))
+  my_meetings.describe_all(db, user, now, calendar, found)
 }
 
 fn day_of(

@@ -4,7 +4,7 @@ import server/backend { Now, Tx, User }
 import server/members { Members }
 import ./access
 import ./account { name_of }
-import ./calendars { Calendar, can_meet, has_room, is_clear }
+import ./calendars { Availability, Calendar, can_meet, has_room, is_clear }
 import ./costs { Shortfall }
 import ./meeting { Answer, GuestIds, Meeting, Note }
 import ./slots { Span }
@@ -59,12 +59,7 @@ export mutation book(
 
   claim if is_valid { succeeds }
 
-  guests = invite(db, tx.members, user, guest_ids)
-  costs.check_bookable(span, tx.now)
-  own_answer = answer_for_self(db, user, tx.now, span, seen)
-  var answers = ask_guests(db, tx.now, guests, span)
-  answers[user.id] = own_answer
-
+  answers = first_answers(db, tx.members, user, tx.now, guest_ids, span, seen)
   id = tx.new_id()
   Agenda { title, note } = agenda
   db.meetings.insert(id, Meeting { organizer_id: user.id, title, note, span, answers })
@@ -114,9 +109,7 @@ export mutation move(
 
   costs.check_bookable(span, now)
   own_answer = answer_for_self(db, user, now, span, seen, without: id)
-  var guests = saved.answers
-  guests.retain((guest_id, _) => guest_id != user.id)
-  var answers = ask_guests(db, now, guests, span, without: id)
+  var answers = ask_guests(db, now, saved.guests_answers(), span, without: id)
   answers[user.id] = own_answer
   db.meetings.put(id, Meeting { ..saved, span, answers })
 }
@@ -143,28 +136,41 @@ export mutation cancel(user: User, edit db: State, now: Now, seen: Seen<Occasion
   db.meetings.put(seen.value.id, Meeting { ..saved, is_canceled: true })
 }
 
+// Decides on a new meeting. This is all that `book` reads.
+pub fn first_answers(
+  db: State,
+  everyone: Members,
+  user: User,
+  now: Moment,
+  guest_ids: GuestIds,
+  span: Span,
+  seen: Seen<List<Shortfall>>,
+) -> Map<Text, Answer> {
+  if first_inactive(everyone, user, access.attendees(db, user, guest_ids)) is some(inactive_id) {
+    fail calls.invalid(
+      "{name_of(db, inactive_id)} can't be invited, since their account isn't active."
+    )
+  }
+
+  costs.check_bookable(span, now)
+  own_answer = answer_for_self(db, user, now, span, seen)
+  var answers = ask_guests(db, now, unasked(user, guest_ids), span)
+  answers[user.id] = own_answer
+  answers
+}
+
+fn first_inactive(everyone: Members, user: User, ids: [Text]) -> Text? {
+  claim (result is none) == every id in ids { id == user.id or is_active(everyone, user, id) }
+
+  try ids.first_where(id => id != user.id and not is_active(everyone, user, id))
+}
+
 // Lists each guest once, with no answer yet.
-fn invite(db: State, everyone: Members, user: User, guest_ids: [Text]) -> Map<Text, Answer> {
-  claim succeeds == every id in guest_ids {
-    db.names.has(id) and (id == user.id or is_active(everyone, user, id))
-  }
+pub fn unasked(user: User, guest_ids: [Text]) -> Map<Text, Answer> {
+  claim every id in guest_ids { id == user.id or result.get(id) is some(:waiting) }
+  claim every id, _ in result { guest_ids.has(id) }
 
-  claim if succeeds {
-    every id in guest_ids { id == user.id or result.get(id) is some(:waiting) }
-  }
-
-  claim if succeeds {
-    every id, _ in result { guest_ids.has(id) }
-  }
-
-  guests = access.attendees(db, user, guest_ids).filter(id => id != user.id)
-  for id in guests {
-    if not is_active(everyone, user, id) {
-      fail calls.invalid("{name_of(db, id)} can't be invited, since their account isn't active.")
-    }
-  }
-
-  Map.of(guests, id => (id, Answer.waiting))
+  Map.of(guest_ids.filter(id => id != user.id), id => (id, Answer.waiting))
 }
 
 fn is_active(everyone: Members, user: User, guest_id: Str) -> Bool {
@@ -231,23 +237,85 @@ fn ask_guests(
     }
   }
 
+  answers_from(look_up_guests(db, now, guests, span, without))
+}
+
+// All that an organizer's request learns about one guest.
+pub type Guest { id: Text, name: Text, given: Answer, availability: Availability }
+
+pub fn look_up_guests(
+  db: State,
+  now: Moment,
+  guests: Map<Text, Answer>,
+  span: Span,
+  without: Text?,
+) -> List<Guest> {
+  claim every guest in result { guests.get(guest.id) == guest.given }
+  claim every id, _ in guests {
+    any guest in result { guest.id == id }
+  }
+
+  claim result.all_distinct(guest => guest.id)
+  claim if span.start >= slots.first_open(now) {
+    every guest in result {
+      (guest.availability is not :busy) == is_clear(db, guest.id, span, without)
+        and (guest.availability is :possible) == can_meet(db, guest.id, now, span, without)
+    }
+  }
+
+  guests.map((id, given) => Guest {
+    id,
+    name: name_of(db, id),
+    given,
+    availability: availability_of(db, id, now, span, without),
+  })
+}
+
+fn availability_of(
+  db: State,
+  guest_id: Str,
+  now: Moment,
+  span: Span,
+  without: Text?,
+) -> Availability {
+  claim if span.start >= slots.first_open(now) {
+    (result is not :busy) == is_clear(db, guest_id, span, without)
+      and (result is :possible) == can_meet(db, guest_id, now, span, without)
+  }
+
+  Calendar(db, guest_id, now, without).availability(span)
+}
+
+fn answers_from(guests: [Guest]) -> Map<Text, Answer> {
+  proved require guests.all_distinct(guest => guest.id)
+  claim fails
+    == any guest in guests { guest.given is not :declined and guest.availability is :busy }
+  claim if succeeds {
+    every guest in guests {
+      result.get(guest.id)
+        == if guest.given is not :declined and guest.availability is :possible {
+          Answer.accepted
+        } else {
+          Answer.waiting
+        }
+    }
+  }
+
+  claim if succeeds {
+    every id, _ in result {
+      any guest in guests { guest.id == id }
+    }
+  }
+
   var answers = Map<Text, Answer>()
-  for id, given in guests {
-    is_accepted = given is not :declined and calendar_accepts(db, id, now, span, without)
-    answers[id] = if is_accepted { :accepted } else { :waiting }
+  for guest in guests {
+    answers[guest.id] = match guest.availability {
+      _ if guest.given is :declined => :waiting
+      :possible => :accepted
+      :tight | :off_hours => :waiting
+      :busy => fail calls.invalid("{guest.name} already has a meeting then.")
+    }
   }
 
   answers
-}
-
-fn calendar_accepts(db: State, guest_id: Str, now: Moment, span: Span, without: Text?) -> Bool {
-  proved require span.start >= slots.first_open(now)
-  claim succeeds == is_clear(db, guest_id, span, without)
-  claim if succeeds { result == can_meet(db, guest_id, now, span, without) }
-
-  match Calendar(db, guest_id, now, without).availability(span) {
-    :possible => true
-    :tight | :off_hours => false
-    :busy => fail calls.invalid("{name_of(db, guest_id)} already has a meeting then.")
-  }
 }

@@ -1,0 +1,196 @@
+// Proves that no reply depends on the names of other people's tasks. Each function here calls an
+// export in two states that differ only in those, and claims that the outcomes are the same. Nothing
+// calls this code. Add a function for each new export that reads a calendar.
+part proofs/privacy
+
+import calls { Seen }
+import time { Date }
+import server/backend { Now, User }
+import server/members { Members }
+import ./access { stored_tasks, unfinished_work, work_in, work_left }
+import ./calendars { Calendar }
+import ./costs { Shortfall }
+import ./finder { Search }
+import ./meeting { Answer, GuestIds, Meeting }
+import ./my_meetings { describe, describe_all, Terms }
+import ./my_tasks
+import ./my_week
+import ./organizing
+import ./slots { Span }
+import ./state { State }
+
+// Two states differ only in the names and colors of tasks that aren't this user's.
+pub spec fn look_alike(a: State, b: State, user: User) -> Bool {
+  opaque
+
+  claim if result {
+    identical(a.names, b.names)
+      and identical(a.working_times, b.working_times)
+      and identical(a.meetings, b.meetings)
+  }
+
+  identical(a, State { ..b, tasks: a.tasks }) and every key: (Text, Text) {
+    match (a.tasks.row(key), b.tasks.row(key)) {
+      (some(in_a), some(in_b)) if key.0 != user.id =>
+        in_a.owner == in_b.owner and work_in(in_a) == work_in(in_b)
+      (in_a, in_b) => identical(in_a, in_b)
+    }
+  }
+}
+
+// A refusal could give a name away too.
+type Outcome<T, E> = replied(T) | refused(E)
+
+inline fn outcome<T, E>(call: fn() -> T fails E) -> Outcome<T, E> {
+  :replied(call() catch refusal { return :refused(refusal) })
+}
+
+pub fn task_list_agrees(a: State, b: State, user: User, now: Now) -> ProofOnly<Bool> fails nothing {
+  proved require look_alike(a, b, user)
+  claim result
+
+  in_a = outcome(() => my_tasks.list(user, a, now))
+  in_b = outcome(() => my_tasks.list(user, b, now))
+  proof_only(identical(in_a, in_b))
+}
+
+pub fn cost_agrees(
+  a: State,
+  b: State,
+  user: User,
+  now: Now,
+  span: Span,
+  moving: Text?,
+) -> ProofOnly<Bool> fails nothing {
+  proved require look_alike(a, b, user)
+  claim result
+
+  proof bookings_look_alike(a, b, user, now, span, moving)
+  in_a = outcome(() => costs.of_time(user, a, now, span, moving))
+  in_b = outcome(() => costs.of_time(user, b, now, span, moving))
+  proof_only(identical(in_a, in_b))
+}
+
+pub fn times_agree(a: State, b: State, user: User, now: Now, search: Search) -> ProofOnly<Bool>
+    fails nothing {
+  proved require look_alike(a, b, user)
+  claim result
+
+  in_a = outcome(() => finder.times(user, a, now, search))
+  in_b = outcome(() => finder.times(user, b, now, search))
+  proof_only(identical(in_a, in_b))
+}
+
+pub fn meetings_agree(a: State, b: State, user: User, now: Now) -> ProofOnly<Bool> fails nothing {
+  proved require look_alike(a, b, user)
+  claim result
+
+  in_a = outcome(() => my_meetings.upcoming(user, a, now))
+  in_b = outcome(() => my_meetings.upcoming(user, b, now))
+  proof_only(identical(in_a, in_b))
+}
+
+pub fn meeting_to_move_agrees(a: State, b: State, user: User, now: Now, id: Text) -> ProofOnly<Bool>
+    fails nothing {
+  proved require look_alike(a, b, user)
+  claim result
+
+  in_a = outcome(() => my_meetings.to_move(user, a, now, id))
+  in_b = outcome(() => my_meetings.to_move(user, b, now, id))
+  proof_only(identical(in_a, in_b))
+}
+
+pub fn week_agrees(a: State, b: State, user: User, now: Now, week: Date?) -> ProofOnly<Bool>
+    fails nothing {
+  proved require look_alike(a, b, user)
+  claim result
+
+  proof task_lists_look_alike(a, b, user, now)
+  proof calendars_look_alike(a, b, user, user.id, now, none)
+  in_a = outcome(() => my_week.get(user, a, now, week))
+  in_b = outcome(() => my_week.get(user, b, now, week))
+  proof_only(identical(in_a, in_b))
+}
+
+// allow(lost-edit): this is a dry run.
+fn accepted(take db: State, user: User, now: Now, seen: Seen<Terms>) -> Meeting? {
+  my_meetings.accept(user, edit db, now, seen)
+  db.meetings.get(seen.value.occasion.id)
+}
+
+pub fn accepting_agrees(
+  a: State,
+  b: State,
+  user: User,
+  now: Now,
+  seen: Seen<Terms>,
+) -> ProofOnly<Bool> fails nothing {
+  proved require look_alike(a, b, user)
+  claim result
+
+  if a.meetings.get(seen.value.occasion.id) is some(saved) {
+    proof bookings_look_alike(a, b, user, now, saved.span, none)
+  }
+
+  in_a = outcome(() => accepted(copy a, user, now, seen))
+  in_b = outcome(() => accepted(copy b, user, now, seen))
+  proof_only(identical(in_a, in_b))
+}
+
+// allow(lost-edit): this is a dry run.
+fn moved(
+  take db: State,
+  user: User,
+  now: Now,
+  id: Text,
+  span: Span,
+  seen: Seen<List<Shortfall>>,
+) -> Meeting? {
+  organizing.move(user, edit db, now, id, span, seen)
+  db.meetings.get(id)
+}
+
+pub fn moving_agrees(
+  a: State,
+  b: State,
+  user: User,
+  now: Now,
+  id: Text,
+  span: Span,
+  seen: Seen<List<Shortfall>>,
+) -> ProofOnly<Bool> fails nothing {
+  proved require look_alike(a, b, user)
+  claim result
+
+  proof bookings_look_alike(a, b, user, now, span, id)
+  if a.meetings.get(id) is some(saved) {
+    guests = saved.guests_answers()
+    proof guests_look_alike(a, b, user, now, guests, span, id)
+  }
+
+  in_a = outcome(() => moved(copy a, user, now, id, span, seen))
+  in_b = outcome(() => moved(copy b, user, now, id, span, seen))
+  proof_only(identical(in_a, in_b))
+}
+
+// This leaves out the last lines of `book`, which save these answers under a new id.
+pub fn booking_agrees(
+  a: State,
+  b: State,
+  everyone: Members,
+  user: User,
+  now: Now,
+  guest_ids: GuestIds,
+  span: Span,
+  seen: Seen<List<Shortfall>>,
+) -> ProofOnly<Bool> fails nothing {
+  proved require look_alike(a, b, user)
+  claim result
+
+  guests = organizing.unasked(user, guest_ids)
+  proof bookings_look_alike(a, b, user, now, span, none)
+  proof guests_look_alike(a, b, user, now, guests, span, none)
+  in_a = outcome(() => organizing.first_answers(a, everyone, user, now, guest_ids, span, seen))
+  in_b = outcome(() => organizing.first_answers(b, everyone, user, now, guest_ids, span, seen))
+  proof_only(identical(in_a, in_b))
+}

@@ -1,0 +1,155 @@
+// Each way of reading tasks gives the same result in two states that look alike.
+part of privacy
+
+proof fn work_looks_alike(a: State, b: State, user: User, person_id: Str) {
+  require look_alike(a, b, user)
+  claim if unfinished_work(a, person_id) returns in_a
+      and unfinished_work(b, person_id) returns in_b {
+    identical(in_a, in_b)
+  }
+
+  if unfinished_work(a, person_id) returns in_a and unfinished_work(b, person_id) returns in_b {
+    prove every id: Text { work_left(a, person_id, id) == work_left(b, person_id, id) }
+    same_members_sorted(in_a, in_b, (x, y) => x.0 < y.0)
+  }
+}
+
+proof fn own_tasks_look_alike(a: State, b: State, user: User) {
+  about look_alike(a, b, user), access.tasks(a, user)
+  claim if look_alike(a, b, user)
+      and access.tasks(a, user) returns in_a
+      and access.tasks(b, user) returns in_b {
+    identical(in_a, in_b)
+  }
+
+  if look_alike(a, b, user)
+      and stored_tasks(a, user.id) returns in_a
+      and stored_tasks(b, user.id) returns in_b {
+    same_members_sorted(in_a, in_b, (x, y) => x.0 < y.0)
+  }
+}
+
+// Nobody's calendar depends on what a task is called.
+proof fn calendars_look_alike(
+  a: State,
+  b: State,
+  user: User,
+  person_id: Str,
+  now: Moment,
+  without: Text?,
+) {
+  about look_alike(a, b, user), Calendar(a, person_id, now, without)
+  claim if look_alike(a, b, user)
+      and Calendar(a, person_id, now, without) returns in_a
+      and Calendar(b, person_id, now, without) returns in_b {
+    identical(in_a, in_b)
+  }
+
+  if look_alike(a, b, user) { work_looks_alike(a, b, user, person_id) }
+}
+
+proof fn costs_look_alike(a: State, b: State, user: User, calendar: Calendar, span: Span) {
+  about look_alike(a, b, user), costs.to_user(a, user, calendar, span)
+  claim if look_alike(a, b, user)
+      and costs.to_user(a, user, calendar, span) returns in_a
+      and costs.to_user(b, user, calendar, span) returns in_b {
+    identical(in_a, in_b)
+  }
+
+  if look_alike(a, b, user) {
+    prove every id: Text {
+      identical(access.find_task(a, user, id), access.find_task(b, user, id))
+    }
+  }
+}
+
+proof fn meetings_look_alike(
+  a: State,
+  b: State,
+  user: User,
+  now: Moment,
+  calendar: Calendar,
+  id: Str,
+  saved: Meeting,
+) {
+  about look_alike(a, b, user), describe(a, user, now, calendar, id, saved)
+  claim if look_alike(a, b, user)
+      and describe(a, user, now, calendar, id, saved) returns in_a
+      and describe(b, user, now, calendar, id, saved) returns in_b {
+    identical(in_a, in_b)
+  }
+}
+
+proof fn bookings_look_alike(
+  a: State,
+  b: State,
+  user: User,
+  now: Moment,
+  span: Span,
+  without: Text?,
+) {
+  about look_alike(a, b, user), costs.of_booking(a, user, now, span, without)
+  claim if look_alike(a, b, user)
+      and span.start >= slots.first_open(now)
+      and costs.of_booking(a, user, now, span, without) returns in_a
+      and costs.of_booking(b, user, now, span, without) returns in_b {
+    identical(in_a, in_b)
+  }
+}
+
+proof fn meeting_lists_look_alike(
+  a: State,
+  b: State,
+  user: User,
+  now: Moment,
+  calendar: Calendar,
+  found: [(Text, Meeting)],
+) {
+  about look_alike(a, b, user), describe_all(a, user, now, calendar, found)
+  claim if look_alike(a, b, user)
+      and describe_all(a, user, now, calendar, found) returns in_a
+      and describe_all(b, user, now, calendar, found) returns in_b {
+    identical(in_a, in_b)
+  }
+}
+
+proof fn parties_look_alike(
+  a: State,
+  b: State,
+  user: User,
+  now: Moment,
+  ids: [Text],
+  without: Text?,
+) {
+  about look_alike(a, b, user), finder.load_parties(a, user, now, ids, without)
+  claim if look_alike(a, b, user)
+      and finder.load_parties(a, user, now, ids, without) returns in_a
+      and finder.load_parties(b, user, now, ids, without) returns in_b {
+    identical(in_a, in_b)
+  }
+}
+
+proof fn guests_look_alike(
+  a: State,
+  b: State,
+  user: User,
+  now: Moment,
+  guests: Map<Text, Answer>,
+  span: Span,
+  without: Text?,
+) {
+  about look_alike(a, b, user), organizing.look_up_guests(a, now, guests, span, without)
+  claim if look_alike(a, b, user)
+      and organizing.look_up_guests(a, now, guests, span, without) returns in_a
+      and organizing.look_up_guests(b, now, guests, span, without) returns in_b {
+    identical(in_a, in_b)
+  }
+}
+
+proof fn task_lists_look_alike(a: State, b: State, user: User, now: Moment) {
+  claim if look_alike(a, b, user)
+      and my_tasks.describe_all(a, user, now) returns in_a
+      and my_tasks.describe_all(b, user, now) returns in_b {
+    identical(in_a, in_b)
+  }
+}
