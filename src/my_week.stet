@@ -10,10 +10,10 @@ import ./my_tasks { ListedTask }
 import ./planner { Placement }
 import ./slots { Slot }
 import ./state { State }
-import ./zones
+import ./zones { Turn }
 
-// Some half hours in a row, within one day.
-pub data Stretch { start: Minute, length: Int }
+// Some half hours in a row, within one day, during which the clocks don't change.
+pub data Stretch { first: Slot, start: Minute, length: Int, turn: Turn }
 
 // A request is a meeting that's waiting for the user's answer, so it may lie over other entries.
 pub type Kind = focus | meeting | request
@@ -88,7 +88,7 @@ fn day_of(
     date,
     is_off: calendar.working.is_off_on(date),
     working: stretches(in_zone, worked),
-    entries: entries.sorted_by(entry => entry.stretch.start),
+    entries: entries.sorted_by(entry => entry.stretch.first),
     spare: spare.size,
   }
 }
@@ -123,13 +123,19 @@ fn kind_of(meeting: ListedMeeting) -> Kind? {
 // Joins the slots that follow one another.
 fn stretches(in_zone: Zone, in_order: [Slot]) -> List<Stretch> {
   var joined = List<Stretch>()
-  for i, slot in in_order {
-    if i > 0 and in_order[i - 1] == slot - 1 {
+  for slot in in_order {
+    (start, turn) = (zones.start_of(in_zone, slot).minute, zones.turn_of(in_zone, slot))
+    next = Stretch { first: slot, start, length: 1, turn }
+    if joined.last() is some(last) and last.runs_into(next) {
       joined[joined.size - 1].length += 1
     } else {
-      joined.push(Stretch { start: zones.start_of(in_zone, slot).minute, length: 1 })
+      joined.push(next)
     }
   }
 
   joined
+}
+
+fn Stretch.runs_into(self, next: Stretch) -> Bool {
+  next.first == @first + @length and next.start == @start + @length * 30 and next.turn == @turn
 }

@@ -47,7 +47,7 @@ test "the first and last weeks that there are can be shown" {
 
 // ## Through the page
 
-fn blocks_on(tab: BrowserTab, day: Str) -> List<Text> {
+pub fn blocks_on(tab: BrowserTab, day: Str) -> List<Text> {
   tab.texts(css(".day[aria-label='{day}'] .block > *")).chunks(2).map(it => it.join(" "))
 }
 

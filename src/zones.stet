@@ -35,6 +35,15 @@ pub fn slot_at(in_zone: Zone, wall: WallTime) -> Slot {
   }
 }
 
+// When the clocks go back, they show some times twice.
+pub type Turn = only_time | first_time | second_time
+
+pub fn turn_of(in_zone: Zone, slot: Slot) -> Turn {
+  start = slots.start_of(slot)
+  :ambiguous(first, _) = in_zone.to_moment(in_zone.to_local(start)) else return :only_time
+  if start == first { :first_time } else { :second_time }
+}
+
 // There are 46 or 50 of these on a day when the clocks change.
 pub fn slots_on(in_zone: Zone, date: Date) -> List<Slot> {
   first = slots.first_open(in_zone.start_of_day(date))

@@ -57,7 +57,7 @@ view DayColumn(week: Week, day: Day, on.open: Text) {
       // A block's key is its task and its turn in the day, so that it slides when its time changes.
       for i, entry in day.entries
           key "{entry.id} {day.entries[..i].count(it => it.id == entry.id)}" {
-        <Placed class="entry {entry.kind.name}" stretch={entry.stretch}>
+        <Placed class="entry {entry.kind.name} {entry.stretch.turn.name}" stretch={entry.stretch}>
           <Block week={week} entry={entry} on.open={on.open(entry.id)}/>
         </Placed>
       }
