@@ -1,0 +1,240 @@
+// Three colleagues take generated steps, on the server and in model.tests. The model says whether
+// each step is refused and why, and what everyone's screens should then show.
+import calls { Edit, ExportCall, Seen }
+import random
+import time { Date }
+import server/scenarios { move_clock, TestClient, wait }
+import ../share/half_hours { hours_in }
+import ../share/wall_time { WallTime }
+import ./account { joined }
+import ./costs { Shortfall }
+import ./finder { ids_of, Search }
+import ./main { play }
+import ./meeting { Answer }
+import ./model { clocks_go_back, clocks_go_forward, Meeting, Office, Person, Place, Shift, Task }
+import ./my_hours
+import ./my_meetings { Terms }
+import ./my_tasks { Details, OwnTask }
+import ./my_week
+import ./organizing { Agenda, Occasion }
+import ./slots { Span }
+import ./working_time { Period, Routine, TimeOff, WorkDay }
+
+data Run { office: Office, clients: List<TestClient>, rng: random.Rng, actor: Int = 0 }
+
+// Expects the first refusal whose condition is true, or success if there's none.
+fn Run.attempt<T: Owned>(self, call: ExportCall<T>, refusals: [(Bool, Text)] = []) -> T? {
+  expected = refusals.first_where(it => it.0)?.1
+  reply = @clients[@actor].send(call) catch refusal {
+    expect some(refusal.message) == expected
+    return none
+  }
+
+  expect expected is none
+  reply
+}
+
+// Most times are in the next few hours, so that tasks and meetings compete. Some have passed.
+fn Run.any_slot(edit self) -> Int {
+  reach = if @rng.below(5) == 0 { 120 } else { 18 }
+  @office.now + @rng.below(reach)
+}
+
+fn Run.any_span(edit self) -> Span { Span { start: @any_slot(), length: 1 + @rng.below(3) } }
+
+fn slots_from(first: Int, count: Int) -> List<Int> { List.filled_by(count, i => first + i) }
+fn date_of(day: Int) -> Date { time.date(Moment.epoch() + 24h * day) }
+
+// ## Tasks
+
+// Returns a deadline as it's typed, on the hour or the half hour, and the half hour that it means.
+fn Run.any_deadline(edit self) -> (WallTime, Int) {
+  slot = @any_slot()
+  person = @office.people[@actor]
+  typed = WallTime {
+    date: date_of(person.day(slot)),
+    minute: (person.clock(slot) % 1_440).ceil_div(30) * 30,
+  }
+
+  (typed, if person.clock(slot - 2) == person.clock(slot) { slot - 2 } else { slot })
+}
+
+fn Run.add_task(edit self) {
+  (typed, due) = @any_deadline()
+  (title, estimate) = ("Task {@rng.below(1_000)}", 1 + @rng.below(8))
+  adding = Server.my_tasks.add(Details { title, estimate: hours_in(estimate), due: typed })
+  id = @attempt(adding, [(due <= @office.now, "That deadline has already passed.")]) else return
+  @office.people[@actor].tasks.push(Task { id, title, estimate, due })
+}
+
+fn Run.change_task(edit self) {
+  tasks = copy @office.people[@actor].tasks
+  if tasks.is_empty() { return }
+  position = @rng.below(tasks.size)
+  id = tasks[position].id
+  listed = @clients[@actor].send(Server.my_tasks.list())
+  details = listed.first_where(it => it.id == id)?.details else panic("not listed")
+  match @rng.below(3) {
+    0 => @record(position)
+    1 => @update_task(position, details)
+    else => {
+      _ = @attempt(Server.my_tasks.delete(Seen.of(OwnTask { id, details })))
+      @office.people[@actor].tasks.remove(position)
+    }
+  }
+}
+
+fn Run.record(edit self, position: Int) {
+  halves = 1 + @rng.below(3)
+  task = @office.people[@actor].tasks[position]
+  left = task.estimate - task.finished
+  _ = @attempt(Server.my_tasks.record(task.id, halves), [
+    (left == 0, "That task is already finished."),
+    (halves > left, "That task has only {if left == 1 { "30m" } else { "1h" }} left."),
+  ]) else return
+  @office.people[@actor].tasks[position].finished += halves
+}
+
+fn Run.update_task(edit self, position: Int, shown: Details) {
+  var task = @office.people[@actor].tasks[position]
+  task.estimate = 1 + @rng.below(8)
+  task.finished = @rng.below(3)
+  (typed, due) = if @rng.below(2) == 0 { @any_deadline() } else { (shown.due, task.due) }
+  if typed != shown.due { task.due = due }
+  details = Details {
+    ..shown,
+    estimate: hours_in(task.estimate),
+    finished: hours_in(task.finished),
+    due: typed,
+  }
+
+  _ = @attempt(Server.my_tasks.update(task.id, Edit.of(shown, details)), [
+    (typed != shown.due and due <= @office.now, "That deadline has already passed."),
+    (task.finished > task.estimate, "You can't have finished more hours than the task needs."),
+  ]) else return
+  @office.people[@actor].tasks[position] = task
+}
+
+// ## Hours
+
+// Shifts are long, so that people in different zones have some hours in common.
+fn Run.change_hours(edit self) {
+  var person = @office.people[@actor]
+  person.place = Place.all[@rng.below(3)]
+  person.lunch = if @rng.below(2) == 0 { 30 * @rng.below(46) } else { none }
+  for edit shift in person.shifts {
+    shift = Shift {
+      is_worked: @rng.below(8) > 0,
+      start: 30 * @rng.below(4),
+      end: 1_440 - 30 * @rng.below(6),
+    }
+  }
+
+  lunch = person.lunch else 720
+  routine = Routine {
+    zone_name: person.place.zone_name,
+    days: person.shifts.map(it => WorkDay {
+      is_worked: it.is_worked,
+      hours: Period { start: it.start, end: it.end },
+    }),
+    takes_lunch: person.lunch is not none,
+    lunch: Period { start: lunch, end: lunch + 60 },
+  }
+
+  shown = @clients[@actor].send(Server.my_hours.get()).routine
+  _ = @attempt(Server.my_hours.set_routine(Edit.of(shown, routine)))
+  @office.people[@actor] = person
+}
+
+// Takes a day off, or gives back the one that was taken.
+fn Run.change_time_off(edit self) {
+  taken = @office.people[@actor].days_off.pop()
+  day = taken else (@office.people[@actor].day(@office.now) + @rng.below(3))
+  time_off = TimeOff { first: date_of(day), last: date_of(day) }
+  if taken is none {
+    _ = @attempt(Server.my_hours.add_time_off(time_off))
+    @office.people[@actor].days_off.push(day)
+  } else {
+    _ = @attempt(Server.my_hours.remove_time_off(time_off))
+  }
+}
+
+// ## What people see
+
+fn Run.check_tasks(self, who: Int) {
+  (person, plan) = (@office.people[who], @office.plan(who))
+  listed = @clients[who].send(Server.my_tasks.list())
+  expect listed.map(
+    it => (it.id, Int(it.progress.finished), Int(it.progress.scheduled), Int(it.progress.unplaced))
+  )
+    == person.tasks.sorted_by(it => it.due).map(it => {
+      scheduled = Int(plan[it.id].size)
+      (it.id, it.finished, scheduled, it.estimate - it.finished - scheduled)
+    })
+
+  entries = @clients[who].send(Server.my_week.get(none)).days.flat_map(day => day.entries)
+  var drawn = Map<Int, Text>(), expected = Map<Int, Text>()
+  for entry in entries.filter(it => it.kind is not :request) {
+    for i, slot in slots_from(entry.stretch.first, entry.stretch.length) {
+      expect not drawn.has(slot) and entry.stretch.start + 30 * i == person.clock(slot) % 1_440
+      drawn[slot] = entry.id
+    }
+  }
+
+  for id, pieces in plan {
+    for slot in pieces { expected[slot] = id }
+  }
+
+  for held in @office.meetings.filter(it => it.holds(who)) {
+    for slot in held.slots { expected[slot] = held.id }
+  }
+
+  expected.retain((slot, _) => person.week(slot) == person.week(@office.now))
+  expect drawn == expected
+}
+
+// ## The test
+
+fn Run.let_time_pass(edit self) {
+  halves = 1 + @rng.below(2)
+  wait(30m * halves)
+  @office.now += halves
+}
+
+fn Run.take_step(edit self) {
+  @actor = @rng.below(3)
+  match @rng.below(9) {
+    0..=2 => @add_task()
+    3..=5 => @change_task()
+    6 => @change_hours()
+    7 => @change_time_off()
+    else => @let_time_pass()
+  }
+}
+
+// Scenes begin at 09:00 on Monday, March 1.
+const monday_morning = 20_878 * 48 + 18
+const sunday_evening = monday_morning + 6 * 48 + 20
+
+const names: [Str] = ["ann", "bo", "cy"]
+
+test "the server agrees with a plain model of an office" (seed: u32) with scenarios {
+  set_time_limit(5m)
+  var rng = random.new(seed)
+  now = [monday_morning, sunday_evening, clocks_go_forward - 8, clocks_go_back - 8][rng.below(4)]
+  play(() => {
+    move_clock(30m * (now - monday_morning) + 1m)
+    office = Office { now, people: names.map(name => Person { name }) }
+    var run = Run { office, clients: names.map(name => joined(name)), rng }
+    for who in 0..3 {
+      run.actor = who
+      if now != monday_morning { run.change_hours() }
+      run.add_task()
+    }
+
+    for _ in 0..50 {
+      run.take_step()
+      for who in 0..3 { run.check_tasks(who) }
+    }
+  })
+}
