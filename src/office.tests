@@ -159,7 +159,192 @@ fn Run.change_time_off(edit self) {
   }
 }
 
+// ## Meetings
+
+fn figures(shown: [Shortfall]) -> List<(Text, Int, Int)> {
+  shown.map(it => (Text(it.title), Int(it.short_before), Int(it.short_after)))
+}
+
+fn occasion_of(held: Meeting) -> Occasion {
+  Occasion { id: held.id, span: Span { start: held.slots[0], length: held.slots.size } }
+}
+
+fn Run.guest_ids(self, guests: [Int]) -> List<Text> {
+  ids_of(@clients[@actor], guests.map(who => names[who]))
+}
+
+// What should come of asking for a meeting at a new time.
+data Proposal { seen: Seen<List<Shortfall>>, refusals: List<(Bool, Text)>, meeting: Meeting }
+
+fn Run.propose(edit self, was: Meeting, span: Span, moving: Text?) -> Proposal {
+  (office, wanted) = (@office.without(was.id), slots_from(span.start, span.length))
+  cost = office.cost(@actor, wanted)
+
+  // Sometimes the organizer hasn't looked at the cost.
+  var seen = List<Shortfall>()
+  if span.start > office.now and @rng.below(4) > 0 {
+    seen = @clients[@actor].send(Server.costs.of_time(span, moving)).shortfalls
+    expect figures(seen) == cost
+  }
+
+  var answers = was.answers
+  var refusals: List<(Bool, Text)> = [
+    (span.start <= office.now, "That time has already passed."),
+    (office.is_busy(@actor, wanted), "You already have a meeting then."),
+    (figures(seen) != cost, "What this would cost your tasks has changed. Please look again."),
+  ]
+
+  answers[@actor] = if cost.is_empty() { :accepted } else { :forced }
+  for who, given in was.answers {
+    if who == @actor or given is none { continue }
+    outlook = if given is some(:declined) { "declined" } else { office.outlook(who, wanted) }
+    refusals.push((outlook == "busy", "{names[who]} already has a meeting then."))
+    answers[who] = if outlook == "possible" { :accepted } else { :waiting }
+  }
+
+  Proposal { seen: Seen.of(seen), refusals, meeting: Meeting { ..was, slots: wanted, answers } }
+}
+
+fn Run.book(edit self) {
+  var answers: List<Answer?> = [none, none, none], guests = List<Int>()
+  for who in 0..3 {
+    if who == @actor or @rng.below(3) == 0 { continue }
+    answers[who] = :waiting
+    guests.push(who)
+  }
+
+  span = @any_span()
+  proposal = @propose(Meeting { id: "", organizer: @actor, slots: [], answers }, span, none)
+  booking =
+    Server.organizing.book(@guest_ids(guests), span, proposal.seen, Agenda { title: "Sync" })
+  id = @attempt(booking, proposal.refusals) else return
+  @office.meetings.push(Meeting { ..proposal.meeting, id })
+}
+
+// Picks one of the latest meetings. It's usually someone with the right part in it who then acts.
+fn Run.any_meeting(edit self, as_organizer: Bool) -> Int? {
+  count = @office.meetings.size
+  if count == 0 { return none }
+  position = count - 1 - @rng.below(min(count, 4))
+  offset = if @rng.below(5) == 0 {
+    @rng.below(3)
+  } else if as_organizer {
+    0
+  } else {
+    1 + @rng.below(2)
+  }
+
+  @actor = (@office.meetings[position].organizer + offset) % 3
+  position
+}
+
+fn Run.if_outsider(self, held: Meeting) -> List<(Bool, Text)> {
+  [(held.answers[@actor] is none, "There's no such meeting.")]
+}
+
+fn Run.if_closed(self, held: Meeting) -> List<(Bool, Text)> {
+  [
+    (held.is_canceled, "That meeting has been canceled."),
+    (held.slots.all(slot => slot < @office.now), "That meeting is over."),
+  ]
+}
+
+fn Run.refusals_to_organize(self, held: Meeting) -> List<(Bool, Text)> {
+  var refusals = @if_outsider(held)
+  refusals.push((held.organizer != @actor, "Only its organizer can change this meeting."))
+  refusals + @if_closed(held)
+}
+
+fn Run.move(edit self) {
+  position = @any_meeting(as_organizer: true) else return
+  held = copy @office.meetings[position]
+  var span = @any_span(), refusals = @refusals_to_organize(held)
+  if @rng.below(3) == 0 { span.start = held.slots[0] + @rng.below(2) }
+  proposal = @propose(held, span, held.id)
+  refusals.push((proposal.meeting.slots == held.slots, "The meeting is already at that time."))
+  moving = Server.organizing.move(held.id, span, proposal.seen)
+  _ = @attempt(moving, refusals + proposal.refusals) else return
+  @office.meetings[position] = proposal.meeting
+}
+
+fn Run.cancel(edit self) {
+  position = @any_meeting(as_organizer: true) else return
+  held = @office.meetings[position]
+  canceling = Server.organizing.cancel(Seen.of(occasion_of(held)))
+  _ = @attempt(canceling, @refusals_to_organize(held)) else return
+  @office.meetings[position].is_canceled = true
+}
+
+fn Run.accept(edit self) {
+  position = @any_meeting(as_organizer: false) else return
+  held = copy @office.meetings[position]
+  listed = @clients[@actor].send(Server.my_meetings.upcoming())
+  shortfalls = listed.first_where(it => it.id == held.id)?.cost?.shortfalls else []
+  accepting = Server.my_meetings.accept(Seen.of(Terms { occasion: occasion_of(held), shortfalls }))
+  if held.holds(@actor) {
+    _ = @attempt(accepting)
+    return
+  }
+
+  var refusals = @if_outsider(held) + @if_closed(held)
+  refusals.push((held.slots[0] <= @office.now, "That meeting has already begun."))
+  refusals.push((@office.is_busy(@actor, held.slots), "You already have a meeting then."))
+  _ = @attempt(accepting, refusals) else return
+  is_free = @office.cost(@actor, held.slots).is_empty()
+  @office.meetings[position].answers[@actor] = if is_free { :accepted } else { :forced }
+}
+
+fn Run.decline(edit self) {
+  position = @any_meeting(as_organizer: false) else return
+  held = @office.meetings[position]
+  var refusals = @if_outsider(held)
+  refusals.push(
+    (held.organizer == @actor, "You organized this meeting, so move it or cancel it instead.")
+  )
+  declining = Server.my_meetings.decline(Seen.of(occasion_of(held)))
+  _ = @attempt(declining, refusals + @if_closed(held)) else return
+  @office.meetings[position].answers[@actor] = :declined
+}
+
 // ## What people see
+
+fn Run.check_finder(edit self) {
+  length = 1 + @rng.below(3)
+  guests = [(@actor + 1) % 3, (@actor + 2) % 3]
+  search = Search { guest_ids: @guest_ids(guests), length, any_hour: true }
+  choices = @clients[@actor].send(Server.finder.times(search)).days.flat_map(day => day.choices)
+  viewer = @office.people[@actor]
+  starts =
+    slots_from(@office.now + 1, 20).filter(slot => viewer.week(slot) == viewer.week(@office.now))
+  for i, start in starts {
+    expect choices[i].span == Span { start, length }
+    for who, name in names {
+      shown = choices[i].obstacles.first_where(it => it.name == name)?.reason else :possible
+      expect shown.name == @office.outlook(who, slots_from(start, length))
+    }
+  }
+}
+
+fn Run.check_meetings(self, who: Int) {
+  listed = @clients[who].send(Server.my_meetings.upcoming())
+  expected = @office.meetings.filter(
+    it => it.answers[who] is not none and it.slots.any(slot => slot >= @office.now)
+  )
+  expect listed.map(it => Int(it.span.start)) == expected.map(it => it.slots[0]).sorted()
+  for held in expected {
+    shown = listed.first_where(it => it.id == held.id) else panic("not listed")
+    expect shown.span == occasion_of(held).span and (shown.stage is :canceled) == held.is_canceled
+    for other, answer in held.answers {
+      seen = shown.attendees.first_where(it => it.name == names[other])?.answer
+      expect seen
+        == if other != who and answer is some(:forced) { some(Answer.accepted) } else { answer }
+    }
+
+    is_open = not held.is_canceled and not held.holds(who) and held.slots[0] > @office.now
+    expect shown.cost.map(it => figures(it.shortfalls))
+      == if is_open { some(@office.cost(who, held.slots)) } else { none }
+  }
+}
 
 fn Run.check_tasks(self, who: Int) {
   (person, plan) = (@office.people[who], @office.plan(who))
@@ -203,11 +388,17 @@ fn Run.let_time_pass(edit self) {
 
 fn Run.take_step(edit self) {
   @actor = @rng.below(3)
-  match @rng.below(9) {
-    0..=2 => @add_task()
-    3..=5 => @change_task()
-    6 => @change_hours()
-    7 => @change_time_off()
+  match @rng.below(25) {
+    0..=3 => @add_task()
+    4..=6 => @change_task()
+    7 => @change_hours()
+    8 => @change_time_off()
+    9..=13 => @book()
+    14..=16 => @move()
+    17 => @cancel()
+    18..=19 => @accept()
+    20..=21 => @decline()
+    22 => @check_finder()
     else => @let_time_pass()
   }
 }
@@ -234,7 +425,10 @@ test "the server agrees with a plain model of an office" (seed: u32) with scenar
 
     for _ in 0..50 {
       run.take_step()
-      for who in 0..3 { run.check_tasks(who) }
+      for who in 0..3 {
+        run.check_tasks(who)
+        run.check_meetings(who)
+      }
     }
   })
 }
