@@ -20,6 +20,7 @@ test "each route keeps users apart" with scenarios {
     :shared("/_calls/account/join"),
     :shared("/_calls/reset/*"),
     :shared("/_calls/finder/*"),
+    :shared_input("POST /_calls/organizing/book", "guest_ids"),  // Anyone may invite a colleague.
   ])
 }
 
@@ -35,33 +36,63 @@ test "only staff can tell what a member's email address is" with scenarios {
       () => admin.post_call(Server.people.invite("Ann", "ann@example.com", :member)),
       () => admin.post_call(Server.people.invite("Ann", "amy@example.com", :member)),
     )
+
+    _ = bo.send(Server.finder.times(Search { guest_ids: ids_of(bo, ["Admin"]), length: 2 }))
+    _ = ask(bo, ["Admin"], hour_at(1, "10:00"))
+    for outsider in [bo, anonymous()] {
+      _ = outsider.post_call(Server.costs.of_time(hour_at(1, "10:00"), none))
+    }
   })
 }
 
 test "nothing tells a colleague or an admin what Ann's task is called" with scenarios {
   set_time_limit(15m)
   two_worlds.run(play, worlds => {
-    (ann, bo) = (joined("ann"), joined("bo"))
+    (ann, bo, admin) = (joined("ann"), invited("bo").0, signed_in("admin"))
     task = Details { title: "Resignation letter", estimate: 2, due: wall(1, "12:00") }
     _ = worlds.secretly_either(
       owner: ann,
-      outsiders: [bo, signed_in("admin")],
+      outsiders: [bo, admin],
       () => ann.post_call(Server.my_tasks.add(task)),
       () => ann.post_call(Server.my_tasks.add(Details { ..task, title: "Budget" })),
     )
 
-    _ = bo.send(Server.finder.times(Search { guest_ids: ids_of(bo, ["ann"]), length: 2 }))
-    _ = bo.send(Server.costs.of_time(hour_at(1, "10:00"), none))
-    forced = ask(bo, ["ann"], hour_at(1, "10:00"))
-    ann.send(Server.my_meetings.accept(terms_for(ann, forced)))
-    _ = ask(bo, ["ann"], hour_at(1, "11:00"))
+    for outsider in [bo, admin] { cut_into_work(outsider, ann) }
   })
+}
+
+// Takes each kind of step with a meeting, at times that Ann's work needs.
+fn cut_into_work(outsider: TestClient, ann: TestClient) {
+  (early, late, no_cost) = (hour_at(1, "10:00"), hour_at(1, "11:00"), Seen.of(List<Shortfall>()))
+  search = Search { guest_ids: ids_of(outsider, ["ann"]), length: 2 }
+  _ = outsider.send(Server.finder.times(search))
+  _ = outsider.send(Server.costs.of_time(early, none))
+
+  forced = ask(outsider, ["ann"], early)
+  ann.send(Server.my_meetings.accept(terms_for(ann, forced)))
+  waiting = ask(outsider, ["ann"], late)
+  expect ask(outsider, ["ann"], early) fails _
+  expect outsider.send(Server.organizing.move(waiting, early, no_cost)) fails _
+  _ = outsider.send(Server.finder.times(Search { ..search, moving: forced }))
+  _ = outsider.send(Server.costs.of_time(early, forced))
+  outsider.send(Server.organizing.move(forced, hour_at(1, "09:30"), no_cost))
+  outsider.send(Server.organizing.cancel(occasion_for(outsider, forced)))
+
+  // Ann forces a meeting of her own, which the outsider answers and then clashes with.
+  guest_ids = ids_of(ann, [outsider.send(Server.account.my_name())])
+  cost = Seen.of(ann.send(Server.costs.of_time(early, none)).shortfalls)
+  hers = ann.send(Server.organizing.book(guest_ids, early, cost, Agenda { title: "Review" }))
+  outsider.send(Server.my_meetings.decline(occasion_for(outsider, hers)))
+  expect ask(outsider, ["ann"], early) fails _
+  expect outsider.send(Server.organizing.move(waiting, early, no_cost)) fails _
+  outsider.send(Server.my_meetings.accept(terms_for(outsider, hers)))
+  ann.send(Server.organizing.cancel(occasion_for(ann, hers)))
 }
 
 test "nothing tells an outsider what a meeting is about" with scenarios {
   set_time_limit(15m)
   two_worlds.run(play, worlds => {
-    (ann, bo) = (joined("ann"), joined("bo"))
+    (ann, bo) = (joined("ann"), invited("bo").0)
     (span, no_cost) = (hour_at(2, "10:00"), Seen.of(List<Shortfall>()))
     _ = worlds.secretly_either(
       owner: ann,
@@ -76,6 +107,9 @@ test "nothing tells an outsider what a meeting is about" with scenarios {
     _ = bo.send(Server.finder.times(Search { guest_ids: ids_of(bo, ["ann"]), length: 2 }))
     _ = bo.send(Server.costs.of_time(hour_at(1, "10:00"), none))
     expect ask(bo, ["ann"], span) fails e and e.message == "ann already has a meeting then."
+    his = ask(bo, ["ann"], hour_at(3, "10:00"))
+    expect bo.send(Server.organizing.move(his, span, no_cost)) fails _
+    bo.send(Server.organizing.move(his, hour_at(3, "11:00"), no_cost))
   })
 }
 
@@ -94,8 +128,10 @@ fn set_up_users(name: Str) -> Customer {
     (invited("clerk-{name}", :staff), invited("left-{name}", :staff))
   use_tasks(user, name)
   use_meetings(user, leaver, name)
+  teammate = joined("mate-{name}")
+  use_requests(user, teammate, name)
   Customer {
-    people: [user],
+    people: [user, teammate],
     staff: [copy admin, copy clerk],  // They may see every user's data.
     staff_only: ["/_calls/people/*"],
     refused: [(signed_out, "/_calls/account/my_name"), (clerk, only_for_admins)],
@@ -109,16 +145,27 @@ fn use_tasks(user: TestClient, name: Str) {
   id = user.send(Server.my_tasks.add(details))
   user.send(Server.my_tasks.delete(Seen.of(OwnTask { id, details })))
   _ = user.send(Server.my_tasks.add(details))
+
+  // This leaves no room on Monday morning, so the cost of a meeting then has a name in it.
+  _ = user.send(Server.my_tasks.add(Details { ..details, due: wall(1, "12:00") }))
+  expect user.send(Server.costs.of_time(hour_at(1, "10:00"), none)).shortfalls.size == 1
 }
 
 fn use_meetings(user: TestClient, colleague: TestClient, name: Str) {
   invitation = ask(colleague, [name], hour_at(2, "19:00"), "Call with {name}")
-  user.send(Server.my_meetings.accept(terms_for(user, invitation)))
   user.send(Server.my_meetings.decline(occasion_for(user, invitation)))
 
+  _ = ask(user, ["old-{name}", "clerk-{name}"], hour_at(3, "14:00"), "Review")
   _ = ask(user, [], hour_at(3, "10:00"), "Errand for {name}")
   dropped = ask(user, [], hour_at(4, "10:00"), "Visit for {name}")
   _ = user.send(Server.costs.of_time(hour_at(4, "14:00"), dropped))
   user.send(Server.organizing.move(dropped, hour_at(4, "14:00"), Seen.of(List<Shortfall>())))
   user.send(Server.organizing.cancel(occasion_for(user, dropped)))
+}
+
+// To try `accept`, the test has to be able to send the request too, so one of its `people` does.
+fn use_requests(user: TestClient, teammate: TestClient, name: Str) {
+  request = ask(teammate, [name], hour_at(3, "19:00"), "Dinner with {name}")
+  user.send(Server.my_meetings.accept(terms_for(user, request)))
+  _ = ask(teammate, [name], hour_at(4, "19:00"), "Supper with {name}")
 }
