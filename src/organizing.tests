@@ -162,6 +162,26 @@ test "a guest who forced or declined a meeting is asked again when it moves" {
   })
 }
 
+test "forcing a meeting never forces the time that it's being moved to" {
+  play(() => {
+    (ann, bo) = (joined("ann"), joined("bo"))
+    _ = add_task(ann, "Report", 2, wall(1, "12:00"))
+    id = ask(bo, ["ann"], hour_at(1, "10:00"))
+    var racers = [
+      (copy ann, Server.my_meetings.accept(terms_for(ann, id))),
+      (copy bo, moving(id, hour_at(1, "11:00"))),
+    ]
+
+    if each(false, true) { racers.reverse() }
+    simulate(only: [], () => {
+      _ = tasks.map_index(2, i => racers[i].0.post_call(racers[i].1))
+    })
+
+    expect listed(ann, id).span == hour_at(1, "11:00")
+    expect answers(ann, id) == "ann waiting, bo accepted" and figures(ann) == ["Report 0/4/0"]
+  })
+}
+
 test "canceling a meeting frees its time, and it can't be brought back" {
   play(() => {
     (ann, bo) = (joined("ann"), joined("bo"))
