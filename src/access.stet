@@ -109,7 +109,7 @@ pub fn attendees(db: State, user: User, guest_ids: [Text]) -> List<Text> {
   listed_once(user, guest_ids)
 }
 
-fn listed_once(user: User, guest_ids: [Text]) -> List<Text> {
+pub fn listed_once(user: User, guest_ids: [Text]) -> List<Text> {
   var ids: List<Text> = [user.id]
   for id in guest_ids {
     if not ids.has(id) { ids.push(id) }

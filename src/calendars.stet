@@ -72,14 +72,16 @@ pub spec fn is_in_meeting(db: State, person_id: Str, slot: Int, without: Text?) 
 
 // `without` is the id of a meeting to leave out, because it's being moved.
 pub fn Calendar.new(db: State, person_id: Str, now: Moment, without: Text? = none) -> Calendar {
+  claim identical(result.working, db.working_time_of(person_id))
+  claim result.first_open == slots.first_open(now)
   claim result.has_tasks_of(db, person_id)
   claim result.has_meetings_of(db, person_id, without)
   claim result.has_free_time()
+
+  // This lets a proof see that two calendars have their tasks in the same order.
   spec by_deadline = work_by_deadline(db, person_id)
   claim identical(result.task_ids, by_deadline.map(task => task.0))
     and identical(result.work, by_deadline.map(task => task.1))
-  claim identical(result.working, db.working_time_of(person_id))
-  claim result.first_open == slots.first_open(now)
 
   (working, first_open) = (db.working_time_of(person_id), slots.first_open(now))
   tasks = work_by_deadline(db, person_id)
@@ -97,6 +99,10 @@ pub fn Calendar.new(db: State, person_id: Str, now: Moment, without: Text? = non
 
 // The sort is stable, so the older of two tasks with the same deadline goes first.
 fn work_by_deadline(db: State, person_id: Str) -> List<(Text, Work)> {
+  claim every i in 1..result.size {
+    result[i - 1].1.due < result[i].1.due or result[i - 1].0 < result[i].0
+  }
+
   access.unfinished_work(db, person_id).sorted_by(task => task.1.due)
 }
 

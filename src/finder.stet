@@ -9,6 +9,7 @@ import ./calendars { Availability, Calendar }
 import ./meeting { GuestIds }
 import ./slots { Length, Span }
 import ./state { database, State }
+import ./working_time { WorkingTime }
 import ./zones
 
 pub data Colleague { key id: Text, name: Text }
@@ -42,7 +43,10 @@ pub type Party { name: Text, is_you: Bool, calendar: Calendar }
 export query times(user: User, db: State, now: Now, search: Search) -> WeekChoices {
   if search.moving is some(id) { _ = access.organized_meeting(db, user, id) }
   parties = load_parties(db, user, now, access.attendees(db, user, search.guest_ids), search.moving)
-  working = access.hours(db, user)
+  choices_for(parties, access.hours(db, user), now, search)
+}
+
+fn choices_for(parties: [Party], working: WorkingTime, now: Moment, search: Search) -> WeekChoices {
   in_zone = working.zone()
   today = zones.wall_time(in_zone, now).date
   dates = zones.week_of(search.week else today)

@@ -57,6 +57,8 @@ pub fn all_bookings(before: State, after: State, user_id: Str, rule: fn(Booking)
 
 pub fn Booking.spares_work(self, before: State, after: State, now: Moment) -> Bool {
   claim if @is_forced { result }
+
+  // A route keeps this rule by asking first whether there's room, with or without the old time.
   claim if after.only_sets_meeting(before, @meeting_id, @span)
       and (has_room(before, @person_id, now, @span, none)
         or has_room(before, @person_id, now, @span, @meeting_id)) {

@@ -4,9 +4,9 @@
 import ./meeting { Answer }
 
 pub table Place | zone_name: Str {
-  greenwich | "UTC"
-  new_york | "America/New_York"
-  kathmandu | "Asia/Kathmandu"
+  greenwich     | "UTC"
+  new_york      | "America/New_York"
+  kathmandu     | "Asia/Kathmandu"
 }
 
 // These are 07:00 on March 14, 2027, and 06:00 on November 7, in UTC.
@@ -20,7 +20,8 @@ pub data Shift { is_worked: Bool, start: Int, end: Int }
 pub data Person {
   name: Text,
   place: Place = :greenwich,
-  shifts: List<Shift> = List.filled_by(7, day => Shift { is_worked: day < 5, start: 540, end: 1_020 }),
+  shifts: List<Shift> =
+    List.filled_by(7, day => Shift { is_worked: day < 5, start: 540, end: 1_020 }),
   lunch: Int? = 720,  // It lasts an hour.
   days_off: List<Int> = [],
   tasks: List<Task> = [],  // The oldest is first.
@@ -51,7 +52,13 @@ fn Person.works(self, slot: Int) -> Bool {
 }
 
 // `answers` has an item for each person, which is none if they aren't in the meeting.
-pub data Meeting { id: Text, organizer: Int, slots: List<Int>, answers: List<Answer?>, is_canceled: Bool = false }
+pub data Meeting {
+  id: Text,
+  organizer: Int,
+  slots: List<Int>,
+  answers: List<Answer?>,
+  is_canceled: Bool = false,
+}
 
 pub fn Meeting.holds(self, who: Int) -> Bool {
   not @is_canceled and @answers[who] is some(:accepted | :forced)

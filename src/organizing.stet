@@ -271,7 +271,7 @@ pub fn look_up_guests(
   })
 }
 
-fn availability_of(
+pub fn availability_of(
   db: State,
   guest_id: Str,
   now: Moment,

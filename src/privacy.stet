@@ -1,6 +1,6 @@
 // Proves that no reply depends on the names of other people's tasks. Each function here calls an
-// export in two states that differ only in those, and claims that the outcomes are the same. Nothing
-// calls this code. Add a function for each new export that reads a calendar.
+// export in two states that differ only in those, and claims that the outcomes are the same.
+// Nothing calls this code. Add a function for each new export that reads a calendar.
 part proofs/privacy
 
 import calls { Seen }
@@ -76,6 +76,9 @@ pub fn times_agree(a: State, b: State, user: User, now: Now, search: Search) -> 
   proved require look_alike(a, b, user)
   claim result
 
+  ids = access.listed_once(user, search.guest_ids)
+  proof parties_look_alike(a, b, user, now, ids, search.moving)
+  prove identical(access.hours(a, user), access.hours(b, user))
   in_a = outcome(() => finder.times(user, a, now, search))
   in_b = outcome(() => finder.times(user, b, now, search))
   proof_only(identical(in_a, in_b))
@@ -85,6 +88,7 @@ pub fn meetings_agree(a: State, b: State, user: User, now: Now) -> ProofOnly<Boo
   proved require look_alike(a, b, user)
   claim result
 
+  proof calendars_look_alike(a, b, user, user.id, now, none)
   in_a = outcome(() => my_meetings.upcoming(user, a, now))
   in_b = outcome(() => my_meetings.upcoming(user, b, now))
   proof_only(identical(in_a, in_b))
@@ -95,6 +99,7 @@ pub fn meeting_to_move_agrees(a: State, b: State, user: User, now: Now, id: Text
   proved require look_alike(a, b, user)
   claim result
 
+  proof calendars_look_alike(a, b, user, user.id, now, none)
   in_a = outcome(() => my_meetings.to_move(user, a, now, id))
   in_b = outcome(() => my_meetings.to_move(user, b, now, id))
   proof_only(identical(in_a, in_b))

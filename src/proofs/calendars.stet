@@ -46,7 +46,6 @@ pub proof fn saving_spares_work(
   if Calendar(before, person_id, now) returns old_calendar
       and Calendar(after, person_id, now) returns new_calendar
       and Calendar(before, person_id, now, without) returns judged {
-    prove judged.has_same_tasks(old_calendar)
     prove identical(
       access.unfinished_work(before, person_id),
       access.unfinished_work(after, person_id),

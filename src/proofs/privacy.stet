@@ -129,6 +129,25 @@ proof fn parties_look_alike(
   }
 }
 
+proof fn availability_looks_alike(
+  a: State,
+  b: State,
+  user: User,
+  guest_id: Str,
+  now: Moment,
+  span: Span,
+  without: Text?,
+) {
+  about look_alike(a, b, user), organizing.availability_of(a, guest_id, now, span, without)
+  claim if look_alike(a, b, user)
+      and organizing.availability_of(a, guest_id, now, span, without) returns in_a
+      and organizing.availability_of(b, guest_id, now, span, without) returns in_b {
+    in_a == in_b
+  }
+
+  calendars_look_alike(a, b, user, guest_id, now, without)
+}
+
 proof fn guests_look_alike(
   a: State,
   b: State,
