@@ -19,29 +19,47 @@ Anyone can join, with a code that's mailed to them, and is then everyone's colle
 **Proved about the planner,** for any tasks and any list of free half hours:
 - A task's finished, scheduled and unplaced time adds up to its estimate.
 - Each piece is in free time and before its deadline. Tasks take the free half hours in turn, with none skipped or used twice, and time is only unplaced when none is left before the deadline.
+- With tasks and half hours in order, a task falls short by just what it needs beyond the room that earlier tasks leave before its deadline. More free time never leaves a task further short.
 - A meeting "fits" exactly when no task would lose scheduled time. Every task that was fully scheduled then still is, clear of the meeting.
 
-**Proved about a calendar that has been loaded:**
-- Its tasks are planned earliest deadline first, and its free time is clear of its meetings.
-- A time is possible exactly when it clashes with none of those meetings, is in working hours, and fits.
-- Its list of the tasks that a meeting would cut into is empty exactly when the meeting fits.
+**Proved about your calendar,** for any saved data:
+- It has each of your unfinished tasks, and no others. The earliest deadline goes first, and then the lower id, which is the older task's.
+- From the next half hour on, it's busy exactly when you're in a meeting that you accepted or forced, and that isn't canceled.
+- From then until your last deadline, its free time is exactly your working time less those meetings. A half hour is working time if all of it is in your hours, and none is at lunch or on a day off. Turning a moment into the time on your clock is only tested.
+- Its plan gives each task that task's own pieces. A meeting's cost lists just the tasks that would lose time, each with its name and how short it would be before and after. Copying the plan and the cost into the task list, the week and the list of meetings is only tested.
 
-**Proved for every change to the saved data:**
+**Proved for every change to the saved data,** and checked again as each is saved:
+- Unless you force it, a meeting that's booked, moved or accepted leaves none of your tasks further short.
+- You're never booked into a time at which you have another meeting, or into the past. Nobody else can book you outside your hours.
 - Only you can change your tasks and your hours.
 - Only its organizer can move, rename or cancel a meeting.
 - Nobody can force or decline a meeting for you, or replace the answer that you gave for its time.
 
-**Checked on every change, and not proved.** A change is refused if it books someone in a meeting that they didn't force and that leaves a task of theirs further short. So is one that books them twice at once or in the past, or in which someone else books them outside their hours.
+**Proved about booking, moving and accepting:**
+- When a meeting is booked or moved, it's accepted for exactly those guests who are free, are working, and whose work fits. The rest are asked, and so is anyone who had declined.
+- A booking isn't refused if its time is in the next two years, everyone is free and can be invited, and it costs the organizer nothing and they saw no cost. Nor is an organizer's move, to such a time, of a meeting that's still on. That forcing a meeting or accepting a request succeeds is only tested.
+- You're only put in a meeting by your own choice if it costs just what your page said that you saw. That the page shows you that cost is only tested.
+
+**Proved about privacy** (src/privacy.stet). The names of other people's tasks make no difference to the reply or the refusal that you get when you list your tasks or meetings, open a week, look for times, ask a meeting's cost, or book, move or accept one. For booking, the proof covers the decision and stops short of saving it. Other routes, including any new one, are only tested, and so is that an owner's own changes copy no name to where others can see it.
 
 **Checked by the compiler.** Only two functions can look inside a saved task. One is proved to show it only to its owner, and the other returns only its hours and its deadline.
 
-**Only tested:** loading the right tasks and meetings into a calendar; working hours, time zones and clock changes; that you force a meeting only at the cost that you saw; that no reply gives away a task's name or a meeting's title; races, lost replies and restarts; and everything on the page.
+**Checked on every change, and not proved.** Only staff can set someone else's name.
+
+The proofs cover calls that don't panic, and take Stet's store and sign-in on trust. Those about changes say nothing of rows that another release saved.
+
+**Only tested:**
+- src/office.tests has three people take generated steps with their tasks, hours and meetings, in three time zones and across both clock changes. A plain model, in src/model.tests, says which steps are refused and why, and what everyone's tasks, week, meetings and possible times should then be.
+- src/zones.tests covers the days on which the clocks change.
+- src/access.tests checks that no route gives away a task's name, a meeting's title or an email address. It prints two "Not tested" notes. The list of time zones has nobody's data to leak, and in the test of email addresses the finder has too many inputs to try every combination.
+- Scenes cover accounts and roles, races, lost replies, restarts, and everything on the page.
 
 A colleague who tries many times and lengths can estimate how much work you have and when it's due, though never what it is.
 
 ## The code
 - src/planner.stet and src/impact.stet are the idea, as pure functions. src/calendars.stet feeds them one person's data.
 - src/state.stet has what's saved and its rules, and src/access.stet says who may see what.
+- src/privacy.stet and the lemmas in src/proofs/ are only proved, and never run.
 - src/routes.stet lists the files that the page calls. The page starts in site/src/app.stet.
 - package.stet limits what the server and the page can access.
 
