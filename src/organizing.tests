@@ -5,6 +5,7 @@ import ./finder { ids_of, outlook, Search }
 import ./main { play }
 import ./my_meetings { ListedMeeting, occasion_for, terms_for }
 import ./my_tasks { add_task, figures }
+import ./my_week
 import ./people
 import ./working_time { utc, wall }
 
@@ -159,6 +160,17 @@ test "a guest who forced or declined a meeting is asked again when it moves" {
     expect figures(ann) == ["Report 0/4/0"]
     expect ann.send(accepting) fails e and e.code == "changed_elsewhere"
     expect cy.send(declining) fails e and e.code == "changed_elsewhere"
+  })
+}
+
+test "moving a meeting away and back doesn't book a guest who declined it" {
+  play(() => {
+    (ann, bo) = (joined("ann"), joined("bo"))
+    id = ask(bo, ["ann"], hour_at(2, "10:00"))
+    ann.send(Server.my_meetings.decline(occasion_for(ann, id)))
+    bo.send(moving(id, hour_at(2, "14:00")))
+    bo.send(moving(id, hour_at(2, "10:00")))
+    expect ann.send(Server.my_week.get(none)).days[1].entries.map(it => it.kind) == [:request]
   })
 }
 
