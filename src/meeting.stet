@@ -8,8 +8,9 @@ pub type Note = Text where it.char_count() <= 1_000, "Keep the note to 1,000 cha
 
 pub type GuestIds = List<Text> where it.size <= 50, "Invite up to 50 people."
 
-// `forced` means that they accepted it although their work didn't fit.
-pub type Answer = waiting | accepted | forced | declined
+// `forced` means that they accepted it although their work didn't fit. `asked_again` is a request
+// like `waiting`, but one that their calendar will never accept for them.
+pub type Answer = waiting | accepted | forced | declined | asked_again
 
 pub data Meeting {
   organizer_id: Text,

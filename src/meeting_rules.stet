@@ -28,7 +28,16 @@ pub fn respects_answers(user_id: Str, before: Meeting?, after: Meeting?) -> Bool
       return answer == given
     }
 
-    answer is :waiting | :accepted
+    answer is :waiting | :accepted | :asked_again
+  })
+}
+
+// Once someone has declined, nobody else can book them, or leave them where a later change could.
+pub fn respects_declines(user_id: Str, before: Meeting?, after: Meeting?) -> Bool {
+  (some(was), some(changed)) = (before, after) else return true
+  was.answers.all((id, given) => {
+    if id == user_id or given is not :declined | :asked_again { return true }
+    changed.answers.get(id) is some(:declined | :asked_again)
   })
 }
 

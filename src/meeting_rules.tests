@@ -57,6 +57,17 @@ test "the organizer can't overrule a guest" {
   expect broken_by("bo", declined, accepted).contains("someone else's answer")
 }
 
+test "the organizer can't make a meeting forget that a guest declined" {
+  was = meeting_at(4, "10:00", each(Answer.declined, Answer.asked_again))
+  expect broken_by("bo", was, meeting_at(5, "10:00", :asked_again)) == ""
+  expect broken_by("ann", was, meeting_at(4, "10:00", :accepted)) == ""
+
+  var without_ann = copy was
+  _ = without_ann.answers.swap_remove("ann")
+  changed = each(meeting_at(5, "10:00", :accepted), meeting_at(5, "10:00", :waiting), without_ann)
+  expect broken_by("bo", was, changed).contains("take back a decline")
+}
+
 test "only its organizer can add, move or cancel a meeting" {
   saved = meeting_at(4, "10:00", :accepted)
   changed = each(meeting_at(5, "10:00", :accepted), Meeting { ..saved, is_canceled: true })

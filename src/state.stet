@@ -5,7 +5,7 @@ import server/private_rows { Private }
 import server/saved_state
 import server/store
 import ./meeting { Meeting, MeetingIndexes }
-import ./meeting_rules { all_bookings, respects_answers, respects_organizer }
+import ./meeting_rules { all_bookings, respects_answers, respects_declines, respects_organizer }
 import ./planner { Work }
 import ./roles { Role }
 import ./working_time { WorkingTime }
@@ -118,6 +118,13 @@ pub State is saved_state.Stored {
     )
     kept_answers = tx.keeps_rule("nobody can force or change someone else's answer", own_answers)
     proved require kept_answers
+
+    declines_last = meetings.all_changes(
+      before.meetings,
+      (_, was, changed) => respects_declines(tx.user_id, was, changed),
+    )
+    kept_declines = tx.keeps_rule("only the guest can take back a decline", declines_last)
+    proved require kept_declines
 
     keep_booking_rules(before, after, edit tx)
   }

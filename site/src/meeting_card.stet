@@ -58,7 +58,7 @@ view AttendeeRow(attendee: Attendee) {
 
 view AnswerBadge(answer: Answer) {
   match answer {
-    :waiting => <span class="badge warning">"No answer yet"</span>
+    :waiting | :asked_again => <span class="badge warning">"No answer yet"</span>
     :accepted => <span class="badge success">"Going"</span>
     :forced => <span class="badge danger">"Forced in"</span>
     :declined => <span class="badge">"Declined"</span>

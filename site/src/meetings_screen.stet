@@ -68,7 +68,7 @@ fn summary_of(meeting: ListedMeeting) -> (Text, Literal) {
   if meeting.stage is :canceled { return ("Canceled", "muted") }
   match meeting.my_answer {
     :declined => ("You declined", "muted")
-    :waiting => ("You didn't answer", "muted")
+    :waiting | :asked_again => ("You didn't answer", "muted")
     :forced => ("Forced in", "danger")
     :accepted if declined > 0 => ("{declined} declined", "warning")
     :accepted if waiting > 0 => ("Waiting for {waiting}", "warning")
