@@ -45,6 +45,6 @@
 - A request holds none of your time. It waits for your answer even if it comes to fit, and lapses when the meeting begins.
 - You can decline a meeting until it ends, and accept it again until it begins.
 - Others see a meeting that you forced as simply accepted.
-- Moving a meeting asks every calendar afresh. A guest who had declined gets a request.
+- Moving a meeting asks every calendar afresh. A guest who had declined gets a request, however often it moves, and their other meetings don't stop the move.
 - A canceled meeting stays in Meetings until its time has passed. No mail is sent about meetings.
 - Someone who's disabled, or hasn't accepted their invitation, can't be invited to a meeting.

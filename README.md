@@ -34,6 +34,7 @@ Anyone can join, with a code that's mailed to them, and is then everyone's colle
 - Only you can change your tasks and your hours.
 - Only its organizer can move, rename or cancel a meeting.
 - Nobody can force or decline a meeting for you, or replace the answer that you gave for its time.
+- Once you've declined a meeting, only you can put yourself back in it, wherever it's moved.
 
 **Proved about booking, moving and accepting:**
 - When a meeting is booked or moved, it's accepted for exactly those guests who are free, are working, and whose work fits. The rest are asked, and so is anyone who had declined.

@@ -3,8 +3,9 @@ import server/scenarios { TestClient }
 import ./account { joined, signed_in }
 import ./main { play }
 import ./my_hours
+import ./my_meetings { occasion_for }
 import ./my_tasks { add_task, figures }
-import ./organizing { ask, hour_at }
+import ./organizing { answers, ask, hour_at }
 import ./people
 import ./working_time { march, wall }
 
@@ -130,5 +131,27 @@ test "an organizer moves a meeting by half an hour, and makes it longer" with te
     tab.click("Move it")
     expect tab.is_visible("Mon, Mar 8, 10:30 AM – 12:00 PM · With ann")
       and tab.is_visible("Confirmed")
+  })
+}
+
+test "a guest who declined is never in the way of a move, and can still accept" with test_tabs {
+  play(() => {
+    (ann, bo) = (joined("ann"), joined("bo"))
+    id = ask(bo, ["ann"], hour_at(8, "10:00"))
+    _ = ask(ann, [], hour_at(8, "16:00"), "Dentist")
+    ann.send(Server.my_meetings.decline(occasion_for(ann, id)))
+    bos = bo.open_tab("/meetings")
+    for clock in ["2:00 PM", "4:00 PM", "11:00 AM"] {
+      bos.visit("/meetings/{id}/move")
+      bos.click("Mon, Mar 8, {clock}")
+      bos.click("Move it")
+      expect bos.is_visible("Waiting for 1")
+    }
+
+    anns = ann.open_tab("/?week=2027-03-08")
+    expect anns.texts(css("nav .badge")) == ["1"]
+    anns.click(css(".block.waiting"))
+    anns.click("Accept")
+    expect answers(bo, id) == "ann accepted, bo accepted"
   })
 }

@@ -12,6 +12,9 @@ pub type GuestIds = List<Text> where it.size <= 50, "Invite up to 50 people."
 // like `waiting`, but one that their calendar will never accept for them.
 pub type Answer = waiting | accepted | forced | declined | asked_again
 
+// They're out of the meeting, wherever it moves, until they accept it themselves.
+pub fn Answer.is_out(self) -> Bool { self is :declined | :asked_again }
+
 pub data Meeting {
   organizer_id: Text,
   title: Title,

@@ -115,7 +115,7 @@ fn contents_of(
 fn kind_of(meeting: ListedMeeting) -> Kind? {
   match meeting.my_answer {
     :accepted | :forced => :meeting
-    :waiting if meeting.stage is :ahead => :request
+    :waiting | :asked_again if meeting.stage is :ahead => :request
     else => none
   }
 }

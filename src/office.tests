@@ -197,7 +197,12 @@ fn Run.propose(edit self, was: Meeting, span: Span, moving: Text?) -> Proposal {
   answers[@actor] = if cost.is_empty() { :accepted } else { :forced }
   for who, given in was.answers {
     if who == @actor or given is none { continue }
-    outlook = if given is some(:declined) { "declined" } else { office.outlook(who, wanted) }
+    if given is some(:declined | :asked_again) {
+      answers[who] = :asked_again
+      continue
+    }
+
+    outlook = office.outlook(who, wanted)
     refusals.push((outlook == "busy", "{names[who]} already has a meeting then."))
     answers[who] = if outlook == "possible" { :accepted } else { :waiting }
   }

@@ -67,7 +67,7 @@ export mutation book(
 }
 
 // Every calendar is asked afresh, so having forced the old time doesn't force the new one. A guest
-// who had declined is only invited to think again.
+// who had declined is only invited to think again, however often it moves.
 export mutation move(
   user: User,
   edit db: State,
@@ -205,11 +205,8 @@ spec fn answer_for_guest(
   without: Text?,
   given: Answer,
 ) -> Answer {
-  if given is not :declined and can_meet(db, guest_id, now, span, without) {
-    :accepted
-  } else {
-    :waiting
-  }
+  if given is :declined | :asked_again { return :asked_again }
+  if can_meet(db, guest_id, now, span, without) { :accepted } else { :waiting }
 }
 
 // Takes the guests' answers so far, and returns their calendars' answers for this time.
@@ -222,15 +219,16 @@ fn ask_guests(
 ) -> Map<Text, Answer> {
   proved require span.start >= slots.first_open(now)
   claim if succeeds {
-    every _, answer in result { answer is :waiting | :accepted }
+    every _, answer in result { answer is :waiting | :accepted | :asked_again }
   }
 
   claim if succeeds {
-    every id, answer in result { answer is :waiting or can_meet(db, id, now, span, without) }
+    every id, answer in result {
+      answer is not :accepted or can_meet(db, id, now, span, without)
+    }
   }
 
-  claim succeeds
-    == every id, given in guests { given is :declined or is_clear(db, id, span, without) }
+  claim succeeds == every id, given in guests { given.is_out() or is_clear(db, id, span, without) }
   claim if succeeds {
     every id, given in guests {
       result.get(id) == answer_for_guest(db, id, now, span, without, given)
@@ -288,12 +286,13 @@ pub fn availability_of(
 
 fn answers_from(guests: [Guest]) -> Map<Text, Answer> {
   proved require guests.all_distinct(guest => guest.id)
-  claim fails
-    == any guest in guests { guest.given is not :declined and guest.availability is :busy }
+  claim fails == any guest in guests { not guest.given.is_out() and guest.availability is :busy }
   claim if succeeds {
     every guest in guests {
       result.get(guest.id)
-        == if guest.given is not :declined and guest.availability is :possible {
+        == if guest.given.is_out() {
+          Answer.asked_again
+        } else if guest.availability is :possible {
           Answer.accepted
         } else {
           Answer.waiting
@@ -310,7 +309,7 @@ fn answers_from(guests: [Guest]) -> Map<Text, Answer> {
   var answers = Map<Text, Answer>()
   for guest in guests {
     answers[guest.id] = match guest.availability {
-      _ if guest.given is :declined => :waiting
+      _ if guest.given.is_out() => :asked_again
       :possible => :accepted
       :tight | :off_hours => :waiting
       :busy => fail calls.invalid("{guest.name} already has a meeting then.")

@@ -156,7 +156,7 @@ test "a guest who forced or declined a meeting is asked again when it moves" {
     expect bo.send(moving(id, hour_at(1, "10:00"))) fails e and e.message.contains("already at")
 
     bo.send(moving(id, hour_at(1, "11:00")))
-    expect answers(bo, id) == "ann waiting, bo accepted, cy waiting"
+    expect answers(bo, id) == "ann waiting, bo accepted, cy asked_again"
     expect figures(ann) == ["Report 0/4/0"]
     expect ann.send(accepting) fails e and e.code == "changed_elsewhere"
     expect cy.send(declining) fails e and e.code == "changed_elsewhere"

@@ -66,7 +66,8 @@ view GuestField(colleagues: [Colleague], edit guest_ids: List<Text>) {
 
 view MoveScreen(id: Text) at "/meetings/{id}/move" in Shell {
   live moved = await Server.my_meetings.to_move(id)
-  live guests = @moved.attendees.filter(it => not it.is_you and it.answer is not :declined)
+  live guests =
+    @moved.attendees.filter(it => not it.is_you and it.answer is not :declined | :asked_again)
   var length: Length = @moved.span.length
   var week: Date? = @moved.start.date
   var picked: Choice? = none

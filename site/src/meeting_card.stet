@@ -11,7 +11,7 @@ import ./organizer_tools { OrganizerTools }
 import ./wording { span_text }
 
 pub fn needs_answer(meeting: ListedMeeting) -> Bool {
-  meeting.my_answer is :waiting and meeting.stage is :ahead
+  meeting.my_answer is :waiting | :asked_again and meeting.stage is :ahead
 }
 
 pub view MeetingDialog(meeting: ListedMeeting, on.close) {

@@ -63,7 +63,7 @@ view MeetingRow(meeting: ListedMeeting, on.open) {
 
 // The one thing that's most worth knowing about a meeting, and the tone to show it in.
 fn summary_of(meeting: ListedMeeting) -> (Text, Literal) {
-  waiting = meeting.attendees.count(it => it.answer is :waiting)
+  waiting = meeting.attendees.count(it => it.answer is :waiting | :asked_again)
   declined = meeting.attendees.count(it => it.answer is :declined)
   if meeting.stage is :canceled { return ("Canceled", "muted") }
   match meeting.my_answer {

@@ -4,7 +4,7 @@ b, small { flex: none; overflow: hidden; text-overflow: ellipsis; white-space: n
 small { font-weight: 400; color: inherit }
 
 .focus { background: var(--tint); color: var(--ink) }
-.accepted, .forced { background: var(--primary); color: var(--primary-foreground) }
+.accepted { background: var(--primary); color: var(--primary-foreground) }
 .waiting { border: 1.5px dashed var(--warning-mark); background: var(--warning-soft); color: var(--warning) }
 .waiting small { white-space: normal }
 

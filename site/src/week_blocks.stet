@@ -4,6 +4,7 @@ import ../../share/half_hours { length_text }
 import ../../src/my_meetings { ListedMeeting }
 import ../../src/my_tasks { ListedTask }
 import ../../src/my_week { Entry, Stretch, Week }
+import ./meeting_card { needs_answer }
 import ./wording { clock_text, hours_text }
 
 pub view Block(week: Week, entry: Entry, on.open) {
@@ -28,11 +29,11 @@ view FocusBlock(task: ListedTask, stretch: Stretch, on.open) {
 
 view MeetingBlock(meeting: ListedMeeting, stretch: Stretch, on.open) {
   <button
-    class="plain block {meeting.my_answer.name}"
+    class="plain block {if needs_answer(meeting) { "waiting" } else { "accepted" }}"
     data-tip={meeting.agenda.title}
     on.click={on.open()}
   >
-    if meeting.my_answer is :waiting {
+    if needs_answer(meeting) {
       <b class.roomy={stretch.length > 1}>{meeting.agenda.title}</b>
       <small>"{meeting.organizer} asks for {clock_text(stretch.start)}"</small>
     } else {
