@@ -155,3 +155,16 @@ test "a guest who declined is never in the way of a move, and can still accept" 
     expect answers(bo, id) == "ann accepted, bo accepted"
   })
 }
+
+test "a move neither books a guest who has left, nor is stopped by their meetings" with test_tabs {
+  play(() => {
+    (ann, bo) = (joined("ann"), joined("bo"))
+    id = ask(bo, ["ann"], hour_at(8, "10:00"))
+    _ = ask(ann, [], hour_at(8, "16:00"), "Dentist")
+    signed_in("admin").send(Server.people.set_disabled(ids_of(bo, ["ann"])[0], true))
+    tab = bo.open_tab("/meetings/{id}/move")
+    tab.click("Mon, Mar 8, {each("2:00 PM", "4:00 PM")}")
+    tab.click("Move it")
+    expect answers(bo, id) == "ann asked_again, bo accepted"
+  })
+}
