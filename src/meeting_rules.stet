@@ -1,6 +1,7 @@
 // The tests behind the rules about meetings in `State.rules`. They judge a change by its outcome,
 // and never ask the code that decides on a meeting. A meeting is none before it's added, and after
 // it's removed.
+import server/members { Members }
 import ./calendars { Calendar, has_room, is_clear }
 import ./meeting { Meeting }
 import ./slots { Span }
@@ -113,6 +114,10 @@ pub fn Booking.is_alone(self, after: State) -> Bool {
     ((id, other)) => id == @meeting_id
       or not (other.books(@person_id) and other.span.overlaps(@span))
   )
+}
+
+pub fn Booking.spares_leavers(self, everyone: Members) -> Bool {
+  @is_own_choice or everyone.get(@person_id)?.disabled != true
 }
 
 pub fn Booking.is_ahead(self, now: Moment) -> Bool { slots.start_of(@span.start) >= now }

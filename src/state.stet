@@ -147,4 +147,8 @@ fn keep_booking_rules(before: State, after: State, edit tx: saved_state.Tx) {
   is_ahead = all_bookings(before, after, tx.user_id, it => it.is_ahead(tx.now))
   kept_ahead = tx.keeps_rule("no meeting is booked in the past", is_ahead)
   proved require kept_ahead
+
+  spares_leavers = all_bookings(before, after, tx.user_id, it => it.spares_leavers(tx.members))
+  kept_leavers = tx.keeps_rule("nobody can book someone who's disabled", spares_leavers)
+  proved require kept_leavers
 }
