@@ -47,4 +47,4 @@
 - Others see a meeting that you forced as simply accepted.
 - Moving a meeting asks every calendar afresh. A guest who had declined gets a request, however often it moves, and their other meetings don't stop the move.
 - A canceled meeting stays in Meetings until its time has passed. No mail is sent about meetings.
-- Someone who's disabled, or hasn't accepted their invitation, can't be invited to a meeting.
+- Someone who's disabled, or hasn't accepted their invitation, can't be invited to a meeting. When a meeting moves, a guest who's been disabled counts as having declined.

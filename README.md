@@ -30,14 +30,14 @@ Anyone can join, with a code that's mailed to them, and is then everyone's colle
 
 **Proved for every change to the saved data,** and checked again as each is saved:
 - Unless you force it, a meeting that's booked, moved or accepted leaves none of your tasks further short.
-- You're never booked into a time at which you have another meeting, or into the past. Nobody else can book you outside your hours.
+- You're never booked into a time at which you have another meeting, or into the past. Nobody else can book you outside your hours, or while you're disabled.
 - Only you can change your tasks and your hours.
 - Only its organizer can move, rename or cancel a meeting.
 - Nobody can force or decline a meeting for you, or replace the answer that you gave for its time.
 - Once you've declined a meeting, only you can put yourself back in it, wherever it's moved.
 
 **Proved about booking, moving and accepting:**
-- When a meeting is booked or moved, it's accepted for exactly those guests who are free, are working, and whose work fits. The rest are asked, and so is anyone who had declined.
+- When a meeting is booked or moved, it's accepted for exactly those guests who are free, are working, and whose work fits. The rest are asked, and so is anyone who had declined or is disabled.
 - A booking isn't refused if its time is in the next two years, everyone is free and can be invited, and it costs the organizer nothing and they saw no cost. Nor is an organizer's move, to such a time, of a meeting that's still on. That forcing a meeting or accepting a request succeeds is only tested.
 - You're only put in a meeting by your own choice if it costs just what your page said that you saw. That the page shows you that cost is only tested.
 

@@ -29,12 +29,6 @@ pub fn Meeting.books(self, person_id: Str) -> Bool {
   not @is_canceled and @answers.get(person_id) is some(:accepted | :forced)
 }
 
-pub fn Meeting.guests_answers(self) -> Map<Text, Answer> {
-  var answers = @answers
-  answers.retain((id, _) => id != @organizer_id)
-  answers
-}
-
 pub type Stage = ahead | begun | over | canceled
 
 pub fn Meeting.stage(self, now: Moment) -> Stage {

@@ -71,13 +71,13 @@ export mutation book(
 export mutation move(
   user: User,
   edit db: State,
-  now: Now,
+  edit tx: Tx,
   id: Text,
   span: Span,
   seen: Seen<List<Shortfall>>,
 ) {
   claim if succeeds {
-    costs.of_booking(old db, user, now, span, id).shortfalls == seen.value
+    costs.of_booking(old db, user, old tx.now, span, id).shortfalls == seen.value
   }
 
   claim if succeeds {
@@ -85,9 +85,15 @@ export mutation move(
       and db.meetings.row(id) is some(moved)
       and moved.span == span
       and moved.books(user.id)
+      and (every person_id, _ in moved.answers { was.answers.has(person_id) })
       and every guest_id, given in was.answers {
         guest_id == user.id
-          or moved.answers.get(guest_id) == answer_for_guest(old db, guest_id, now, span, id, given)
+          or moved.answers.get(guest_id)
+            == if is_active(old tx.members, user, guest_id) {
+              answer_for_guest(old db, guest_id, old tx.now, span, id, given)
+            } else {
+              Answer.asked_again
+            }
       }
   }
 
@@ -95,21 +101,21 @@ export mutation move(
   spec is_valid = (old db).meetings.row(id) is some(was)
     and was.organizer_id == user.id
     and was.answers.has(user.id)
-    and was.stage(now) is :ahead | :begun
+    and was.stage(old tx.now) is :ahead | :begun
     and was.span != span
-    and slots.is_bookable(span.start, now)
+    and slots.is_bookable(span.start, old tx.now)
     and seen.value.is_empty()
-    and has_room(old db, user.id, now, span, id)
+    and has_room(old db, user.id, old tx.now, span, id)
     and every person_id, _ in was.answers { is_clear(old db, person_id, span, id) }
   claim if is_valid { succeeds }
 
   saved = access.organized_meeting(db, user, id)
-  saved.check_still_on(now)
+  saved.check_still_on(tx.now)
   if span == saved.span { fail calls.invalid("The meeting is already at that time.") }
 
-  costs.check_bookable(span, now)
-  own_answer = answer_for_self(db, user, now, span, seen, without: id)
-  var answers = ask_guests(db, now, saved.guests_answers(), span, without: id)
+  costs.check_bookable(span, tx.now)
+  own_answer = answer_for_self(db, user, tx.now, span, seen, without: id)
+  var answers = ask_guests(db, tx.now, answers_so_far(tx.members, user, saved), span, without: id)
   answers[user.id] = own_answer
   db.meetings.put(id, Meeting { ..saved, span, answers })
 }
@@ -146,6 +152,10 @@ pub fn first_answers(
   span: Span,
   seen: Seen<List<Shortfall>>,
 ) -> Map<Text, Answer> {
+  claim if succeeds {
+    every id, _ in result { id == user.id or is_active(everyone, user, id) }
+  }
+
   if first_inactive(everyone, user, access.attendees(db, user, guest_ids)) is some(inactive_id) {
     fail calls.invalid(
       "{name_of(db, inactive_id)} can't be invited, since their account isn't active."
@@ -156,6 +166,23 @@ pub fn first_answers(
   own_answer = answer_for_self(db, user, now, span, seen)
   var answers = ask_guests(db, now, unasked(user, guest_ids), span)
   answers[user.id] = own_answer
+  answers
+}
+
+// A guest who has been disabled counts as having declined.
+pub fn answers_so_far(everyone: Members, organizer: User, saved: Meeting) -> Map<Text, Answer> {
+  claim every id, _ in result { id != organizer.id and saved.answers.has(id) }
+  claim every id, given in saved.answers {
+    id == organizer.id
+      or result.get(id) == if is_active(everyone, organizer, id) { given } else { Answer.declined }
+  }
+
+  var answers = Map<Text, Answer>()
+  for id, given in saved.answers {
+    if id == organizer.id { continue }
+    answers[id] = if is_active(everyone, organizer, id) { given } else { :declined }
+  }
+
   answers
 }
 
@@ -219,7 +246,9 @@ fn ask_guests(
 ) -> Map<Text, Answer> {
   proved require span.start >= slots.first_open(now)
   claim if succeeds {
-    every _, answer in result { answer is :waiting | :accepted | :asked_again }
+    every id, answer in result {
+      guests.has(id) and answer is :waiting | :accepted | :asked_again
+    }
   }
 
   claim if succeeds {

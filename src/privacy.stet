@@ -5,7 +5,7 @@ part proofs/privacy
 
 import calls { Seen }
 import time { Date }
-import server/backend { Now, User }
+import server/backend { Now, Tx, User }
 import server/members { Members }
 import ./access { stored_tasks, unfinished_work, work_in, work_left }
 import ./calendars { Calendar }
@@ -146,12 +146,12 @@ pub fn accepting_agrees(
 fn moved(
   take db: State,
   user: User,
-  now: Now,
+  edit tx: Tx,
   id: Text,
   span: Span,
   seen: Seen<List<Shortfall>>,
 ) -> Meeting? {
-  organizing.move(user, edit db, now, id, span, seen)
+  organizing.move(user, edit db, edit tx, id, span, seen)
   db.meetings.get(id)
 }
 
@@ -159,7 +159,7 @@ pub fn moving_agrees(
   a: State,
   b: State,
   user: User,
-  now: Now,
+  edit tx: Tx,
   id: Text,
   span: Span,
   seen: Seen<List<Shortfall>>,
@@ -167,14 +167,14 @@ pub fn moving_agrees(
   proved require look_alike(a, b, user)
   claim result
 
-  proof bookings_look_alike(a, b, user, now, span, id)
+  proof bookings_look_alike(a, b, user, tx.now, span, id)
   if a.meetings.get(id) is some(saved) {
-    guests = saved.guests_answers()
-    proof guests_look_alike(a, b, user, now, guests, span, id)
+    guests = organizing.answers_so_far(tx.members, user, saved)
+    proof guests_look_alike(a, b, user, tx.now, guests, span, id)
   }
 
-  in_a = outcome(() => moved(copy a, user, now, id, span, seen))
-  in_b = outcome(() => moved(copy b, user, now, id, span, seen))
+  in_a = outcome(() => moved(copy a, user, edit tx, id, span, seen))
+  in_b = outcome(() => moved(copy b, user, edit tx, id, span, seen))
   proof_only(identical(in_a, in_b))
 }
 

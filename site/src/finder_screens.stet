@@ -66,8 +66,13 @@ view GuestField(colleagues: [Colleague], edit guest_ids: List<Text>) {
 
 view MoveScreen(id: Text) at "/meetings/{id}/move" in Shell {
   live moved = await Server.my_meetings.to_move(id)
-  live guests =
-    @moved.attendees.filter(it => not it.is_you and it.answer is not :declined | :asked_again)
+  live colleagues = await Server.finder.colleagues()
+
+  // Someone who has declined or left has no say in the new time.
+  live guests = @moved.attendees.filter(
+    guest => guest.answer is not :declined | :asked_again
+      and @colleagues.any(it => it.id == guest.id)
+  )
   var length: Length = @moved.span.length
   var week: Date? = @moved.start.date
   var picked: Choice? = none
