@@ -1,6 +1,8 @@
+import calls { Seen }
 import test_tabs { BrowserTab, css }
-import server/scenarios { TestClient }
+import server/scenarios { TestClient, wait }
 import ./account { joined, signed_in }
+import ./costs { Shortfall }
 import ./main { play }
 import ./my_hours
 import ./my_meetings { occasion_for }
@@ -101,6 +103,28 @@ test "an organizer is shown their own cost, and forces the meeting" with test_ta
     tab.type("Title", "Dentist")
     tab.click("Force it in")
     expect figures(ann) == ["Report 0/2/2"]
+  })
+}
+
+test "a clash that comes and goes can't get a meeting forced at a cost that was never shown"
+    with test_tabs {
+  play(() => {
+    (ann, bo) = (joined("ann"), joined("bo"))
+    _ = add_task(ann, "Report", 1.5, wall(1, "12:00"))
+    tab = ann.open_tab("/meet")
+    tab.click("Mon, Mar 1, 11:00 AM")
+    tab.type("Title", "Dentist")
+    id = ask(bo, ["ann"], hour_at(1, "10:30"))
+    wait(5s)
+    expect tab.is_visible("You already have a meeting then.") and not tab.is_visible("Report")
+
+    tab.press_in("Title", "enter")
+    tab.set_network(:late_request(5s))
+    tab.press_in("Title", "enter")
+    earlier = Span { ..hour_at(1, "09:30"), length: 1 }
+    bo.send(Server.organizing.move(id, earlier, Seen.of(List<Shortfall>())))
+    wait(1m)
+    expect figures(ann) == ["Report 0/3/0"]
   })
 }
 
