@@ -1,0 +1,49 @@
+// The server trusts the page to have shown a cost that it sends back. This tests each place where
+// the page sends one.
+import test_tabs { BrowserTab, css }
+import server/scenarios { TestClient, wait }
+import ./account { joined }
+import ./main { play }
+import ./my_tasks { add_task }
+import ./organizing { ask, hour_at }
+import ./working_time { utc, wall }
+
+type Screen = booking | moving | request
+
+// Opens the screen on which Ann would agree to a meeting at 11:00 on Monday.
+fn open_at_eleven(ann: TestClient, screen: Screen, length: Int) -> BrowserTab {
+  tab = ann.open_tab(match screen {
+    :booking => "/meet"
+    :moving => "/meetings/{ask(ann, [], hour_at(2, "10:00"))}/move"
+    :request => {
+      _ = ask(joined("bo"), ["ann"], Span { start: utc(1, "11:00"), length })
+      return ann.open_tab("/meetings")
+    }
+  })
+
+  tab.type("Length", "{length}")
+  tab.click("Outside my hours too")
+  tab.click(css(".day:first-child .time span", text: "11:00 AM"))
+  tab
+}
+
+test "a meeting can be forced exactly when its shortfalls are on the screen"
+    with scenarios, test_tabs {
+  play(() => {
+    ann = joined("ann")
+    _ = add_task(ann, "Report", 2, wall(1, "12:00"))
+
+    // The longer meeting runs into her lunch.
+    tab = open_at_eleven(ann, each(Screen.booking, Screen.moving, Screen.request), each(2, 3))
+    has_clash = each(false, true)
+    if has_clash {
+      _ = ask(joined("cy"), ["ann"], Span { start: utc(1, "11:00"), length: 1 })
+    }
+
+    wait(5s)
+
+    can_force = tab.is_visible("Force it in") and not tab.is_disabled("Force it in")
+    expect can_force == (tab.texts(css(".shortfalls strong")) == ["Report", "30m short"])
+    expect can_force != has_clash
+  })
+}
