@@ -51,6 +51,7 @@ The proofs cover calls that don't panic, and take Stet's store and sign-in on tr
 
 **Only tested:**
 - src/office.tests has three people take generated steps with their tasks, hours and meetings, in three time zones and across both clock changes. A plain model, in src/model.tests, says which steps are refused and why, and what everyone's tasks, week, meetings and possible times should then be.
+- src/costs.tests checks that each screen offers to force a meeting exactly when it shows the cost.
 - src/zones.tests covers the days on which the clocks change.
 - src/access.tests checks that no route gives away a task's name, a meeting's title or an email address. It prints two "Not tested" notes. The list of time zones has nobody's data to leak, and in the test of email addresses the finder has too many inputs to try every combination.
 - Scenes cover accounts and roles, races, lost replies, restarts, and everything on the page.

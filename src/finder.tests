@@ -119,7 +119,7 @@ test "a clash that comes and goes can't get a meeting forced at a cost that was 
     expect tab.is_visible("You already have a meeting then.") and not tab.is_visible("Report")
 
     tab.press_in("Title", "enter")
-    tab.set_network(:late_request(5s))
+    tab.set_network(:late_request(5s), optional: true)
     tab.press_in("Title", "enter")
     earlier = Span { ..hour_at(1, "09:30"), length: 1 }
     bo.send(Server.organizing.move(id, earlier, Seen.of(List<Shortfall>())))

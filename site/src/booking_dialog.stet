@@ -72,7 +72,10 @@ fn finish(message: Str) {
 // The end of the form: who will have to be asked, what it costs the organizer, and the buttons.
 view Consequences(choice: Choice, cost: Cost?, problem: Text?, verb: Str, on.close) {
   live obstacles = choice.obstacles.filter(it => not it.is_you).map(obstacle_text)
-  live is_forcing = cost is some(known) and not known.shortfalls.is_empty()
+
+  // A clash hides the shortfalls, so there's nothing to agree to until it's gone.
+  live can_agree = cost is some(known) and known.availability is not :busy
+  live is_forcing = @can_agree and cost is some(known) and not known.shortfalls.is_empty()
 
   if not @obstacles.is_empty() {
     <p class="alert warning">"{@obstacles.join(" ")} They'll be asked, and may decline."</p>
@@ -81,7 +84,7 @@ view Consequences(choice: Choice, cost: Cost?, problem: Text?, verb: Str, on.clo
   if problem is some(message) { <p class="alert danger">{message}</p> }
   <footer>
     <button type="button" on.click={on.close()}>"Back"</button>
-    <button class={if @is_forcing { "danger" } else { "primary" }} disabled={cost is none}>
+    <button class={if @is_forcing { "danger" } else { "primary" }} disabled={not @can_agree}>
       if @is_forcing { "Force it in" } else { {verb} }
     </button>
   </footer>
