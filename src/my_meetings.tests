@@ -4,7 +4,7 @@ import ./account { joined, signed_in }
 import ./main { play }
 import ./my_tasks { add_task, figures }
 import ./organizing { answers, ask, hour_at, listed }
-import ./working_time { wall }
+import ./working_time { utc, wall }
 
 with scenarios
 
@@ -144,5 +144,14 @@ test "an organizer sees a guest decline, renames the meeting, and cancels it" wi
     bos.click("Cancel it")
     expect becomes_true(5s, () => anns.texts(summaries)[..2] == ["Catch-up", "Canceled"])
     expect not bos.received_text().contains("Secret")
+  })
+}
+
+test "a request for next year doesn't read as one for this week" with test_tabs {
+  play(() => {
+    ann = joined("ann")
+    _ = ask(joined("bo"), ["ann"], Span { start: utc(2, "19:00") + 366 * 48, length: 2 })
+    expect ann.open_tab("/meetings").texts(css(".meeting hgroup p"))
+      == ["Thu, Mar 2, 2028, 7:00 PM – 8:00 PM · Organized by bo"]
   })
 }
