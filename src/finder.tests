@@ -153,7 +153,7 @@ test "an organizer moves a meeting by half an hour, and makes it longer" with te
     tab.type("Length", "3")
     tab.click("Mon, Mar 8, 10:30 AM")
     tab.click("Move it")
-    expect tab.is_visible("Mon, Mar 8, 10:30 AM – 12:00 PM · With ann")
+    expect tab.is_visible("Mon, Mar 8, 2027, 10:30 AM – 12:00 PM · With ann")
       and tab.is_visible("Confirmed")
   })
 }

@@ -77,8 +77,8 @@ test "a person adds time off, and removes it" with test_tabs {
     expect tab.is_visible("The last day can't be before the first.")
     tab.type("Last day", "2027-03-08")
     tab.click("Add time off")
-    expect tab.texts(css(".list p")) == ["Fri, Mar 5 to Mon, Mar 8"]
-    tab.click("Remove Fri, Mar 5 to Mon, Mar 8")
+    expect tab.texts(css(".list p")) == ["Fri, Mar 5, 2027 to Mon, Mar 8, 2027"]
+    tab.click("Remove Fri, Mar 5, 2027 to Mon, Mar 8, 2027")
     expect tab.is_visible("You have no time off coming up.")
   })
 }

@@ -107,8 +107,8 @@ test "a request arrives with each task that would fall short, and its owner forc
     _ = ask(bo, ["ann"], Span { ..hour_at(1, "10:00"), length: 4 })
     expect becomes_true(5s, () => tab.texts(css("nav .badge")) == ["1"])
     expect tab.texts(css(".shortfalls li > *")).chunks(4).map(it => it.join(" | ")) == [
-      "Memo | 1h short | Due Mon, Mar 1, 10:30 AM | 30m short without it",
-      "Report | 1h short | Due Mon, Mar 1, 5:00 PM | Fits without it",
+      "Memo | 1h short | Due Mon, Mar 1, 2027, 10:30 AM | 30m short without it",
+      "Report | 1h short | Due Mon, Mar 1, 2027, 5:00 PM | Fits without it",
     ]
 
     wait(1s)
@@ -117,7 +117,7 @@ test "a request arrives with each task that would fall short, and its owner forc
     wait(10s)
     expect figures(ann) == ["Memo 0/1/2", "Report 0/8/2", "Slides 0/2/0"]
     expect tab.texts(css(".list small, .list .badge"))
-      == ["Mon, Mar 1, 10:00 AM – 12:00 PM · With bo", "Forced in"]
+      == ["Mon, Mar 1, 2027, 10:00 AM – 12:00 PM · With bo", "Forced in"]
     expect tab.count(css("nav .badge")) == 0
   })
 }

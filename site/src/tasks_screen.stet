@@ -8,7 +8,7 @@ import ../../src/my_tasks { ListedTask }
 import ./shell { Shell }
 import ./task_dialogs { EditTaskDialog, NewTaskDialog }
 import ./task_parts { ProgressBar, RecordButton, StatusBadge }
-import ./wording { when_with_year }
+import ./wording { when_text }
 
 view TasksScreen(edit done: Bool = false) at "/tasks" in Shell {
   live listed = await Server.my_tasks.list()
@@ -81,7 +81,7 @@ view TaskCell(task: ListedTask, field: Str, on.open) {
     "task.details.title" => <div class="task-title">
       {task.details.title}<ProgressBar task={task}/>
     </div>
-    "due" => "{when_with_year(task.details.due)}"
+    "due" => "{when_text(task.details.due)}"
     "task.progress.finished" => "{length_text(task.progress.finished)}"
     "task.progress.scheduled" => "{length_text(task.progress.scheduled)}"
     "task.progress.unplaced" => "{length_text(task.progress.unplaced)}"

@@ -6,7 +6,7 @@ import ../../src/finder { Choice, DayChoices, Obstacle, Search }
 import ../../src/meeting { GuestIds }
 import ../../src/slots { Length }
 import ./week_stepper { week_text, WeekStepper }
-import ./wording { clock_text, day_text, when_text }
+import ./wording { clock_text, day_in_week_text }
 
 table Outlook | word: Str | meaning: Str {
   possible    | ""        | "Everyone's work still fits"
@@ -92,8 +92,8 @@ view TimeGrid(days: [DayChoices], on.pick: Choice) {
   }
   <div class="times">
     for day in days {
-      <div class="day" role="group" aria-label={day_text(day.date)}>
-        <h3>{day_text(day.date)}</h3>
+      <div class="day" role="group" aria-label={day_in_week_text(day.date)}>
+        <h3>{day_in_week_text(day.date)}</h3>
         for choice in day.choices key choice.span.start {
           <TimeButton
             choice={choice}
@@ -107,18 +107,19 @@ view TimeGrid(days: [DayChoices], on.pick: Choice) {
 }
 
 view TimeButton(choice: Choice, row: Int, on.pick) {
+  live clock = clock_text(choice.start.minute)
   live outlook = outlook_of(choice)
   live reasons = choice.obstacles.map(obstacle_text)
 
   <button
     class="plain time {@outlook.name}"
     style.--row={row}
-    aria-label={([when_text(choice.start)] + @reasons).join(". ")}
+    aria-label={(["{day_in_week_text(choice.start.date)}, {@clock}"] + @reasons).join(". ")}
     aria-disabled={@outlook is :busy}
     data-tip={if not @reasons.is_empty() { @reasons.join(" ") }}
     on.click={if @outlook is not :busy { on.pick() }}
   >
-    <span>{clock_text(choice.start.minute)}</span>
+    <span>{@clock}</span>
     <small>{@outlook.word}</small>
   </button>
 }

@@ -5,7 +5,7 @@ import ../../share/wall_time { minutes_in_a_day }
 import ../../src/my_tasks { ListedTask }
 import ../../src/my_week { Day, Stretch, Week }
 import ./week_blocks { Block }
-import ./wording { clock_text, day_text }
+import ./wording { clock_text, day_in_week_text }
 
 pub view WeekGrid(week: Week, on.open: Text) {
   live hours = hours_in_use(week)
@@ -43,7 +43,7 @@ view DayColumn(week: Week, day: Day, on.open: Text) {
     class.today={day.date == week.now.date}
     class.past={day.date < week.now.date}
     role="group"
-    aria-label={day_text(day.date)}
+    aria-label={day_in_week_text(day.date)}
   >
     <div class="heading">
       <h3>"{locale.date(day.date, :short_weekday)} " <b>{day.date.day}</b></h3>

@@ -9,9 +9,12 @@ pub fn clock_text(minute: Int) -> Text {
   locale.time(TimeOfDay.from_ms_since_midnight(minute * 60_000))
 }
 
-pub fn day_text(date: Date) -> Text {
+// This is only for a day under its week's heading, which has the year.
+pub fn day_in_week_text(date: Date) -> Text {
   "{locale.date(date, :short_weekday)}, {locale.date(date, :month_and_day)}"
 }
+
+pub fn day_text(date: Date) -> Text { "{day_in_week_text(date)}, {date.year}" }
 
 pub fn when_text(wall: WallTime) -> Text { "{day_text(wall.date)}, {clock_text(wall.minute)}" }
 
@@ -19,8 +22,4 @@ pub fn hours_text(start: Int, end: Int) -> Text { "{clock_text(start)} – {cloc
 
 pub fn span_text(start: WallTime, end: WallTime) -> Text {
   "{day_text(start.date)}, {hours_text(start.minute, end.minute)}"
-}
-
-pub fn when_with_year(wall: WallTime) -> Text {
-  "{day_text(wall.date)}, {wall.date.year}, {clock_text(wall.minute)}"
 }
