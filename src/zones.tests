@@ -92,7 +92,7 @@ test "two stretches of work can begin at the same minute" with scenarios, test_t
     expect blocks_on(tab, "Sun, Nov 7") == ["Report 1:00 AM – 1:30 AM", "Report 1:00 AM – 1:30 AM"]
     tab.visit("/meet")
     tab.type("Length", "1")
-    expect tab.texts(css(".time span")) == ["1:00 AM", "1:00 AM"]
+    expect tab.texts(css(".time span")) == ["1:00 AM (1st)", "1:00 AM (2nd)"]
   })
 }
 
