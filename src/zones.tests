@@ -7,6 +7,7 @@ import ./account { joined }
 import ./finder { ids_of, outlook, Search }
 import ./main { play }
 import ./my_hours
+import ./my_meetings { occasion_for }
 import ./my_tasks { add_task, figures }
 import ./my_week { blocks_on }
 import ./organizing { answers, ask }
@@ -125,5 +126,30 @@ test "a block ends by the clock when it goes forward" with scenarios, test_tabs 
     tab = ann.open_tab("/")
     tab.click("Next week")
     expect blocks_on(tab, "Sun, Mar 14") == ["Report 1:00 AM – 2:00 AM", "Report 3:00 AM – 4:00 AM"]
+  })
+}
+
+test "no two meetings around a change of the clocks read the same" with scenarios, test_tabs {
+  set_time_limit(2m)
+  (zone_name, change) = each(
+    ("America/New_York", "2027-11-07T06:00:00Z"),
+    ("America/New_York", "2027-03-14T07:00:00Z"),
+    ("Atlantic/Azores", "2027-10-31T01:00:00Z"),
+    ("Africa/Cairo", "2027-10-28T21:00:00Z"),
+    ("Australia/Lord_Howe", "2027-04-03T15:00:00Z"),
+  )
+  changed_at = slots.slot_at(time.parse(change) else panic("no such moment"))
+  play(() => {
+    ann = joined("ann")
+    ann.send(Server.my_hours.start_in(zone_name))
+    for start in changed_at - 3..changed_at + 3 {
+      for length in 1..=4 {
+        // A canceled meeting frees its time, and is still listed.
+        id = ask(ann, [], Span { start, length })
+        ann.send(Server.organizing.cancel(occasion_for(ann, id)))
+      }
+    }
+
+    expect Set.of(ann.open_tab("/meetings").texts(css(".list small"))).size == 6 * 4
   })
 }
