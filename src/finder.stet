@@ -2,7 +2,6 @@
 import time { Date }
 import zone { Zone }
 import server/backend { Now, User }
-import ../share/wall_time { WallTime }
 import ./access
 import ./account { name_of }
 import ./calendars { Availability, Calendar }
@@ -10,7 +9,7 @@ import ./meeting { GuestIds }
 import ./slots { Length, Span }
 import ./state { database, State }
 import ./working_time { WorkingTime }
-import ./zones
+import ./zones { WallSpan }
 
 pub data Colleague { key id: Text, name: Text }
 
@@ -33,7 +32,7 @@ pub data Search {
 pub data Obstacle { name: Text, is_you: Bool, reason: Availability }
 
 // The time is possible for everyone if there are no obstacles.
-pub data Choice { span: Span, start: WallTime, end: WallTime, obstacles: List<Obstacle> }
+pub data Choice { span: Span, local: WallSpan, obstacles: List<Obstacle> }
 
 pub data DayChoices { key date: Date, choices: List<Choice> }
 pub data WeekChoices { monday: Date, today: Date, zone_name: Text, days: List<DayChoices> }
@@ -85,8 +84,7 @@ fn choice_at(span: Span, parties: [Party], in_zone: Zone) -> Choice {
 
   Choice {
     span,
-    start: zones.start_of(in_zone, span.start),
-    end: zones.ending_at(in_zone, span.end()),
+    local: zones.wall_span(in_zone, span),
     obstacles: answers.filter(answer => answer.reason is not :possible),
   }
 }

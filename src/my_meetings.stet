@@ -1,7 +1,6 @@
 // The meetings that a person is in.
 import calls { Seen }
 import server/backend { Now, User }
-import ../share/wall_time { WallTime }
 import ./access
 import ./account { name_of }
 import ./calendars { Calendar }
@@ -10,7 +9,7 @@ import ./meeting { Answer, Meeting, Stage }
 import ./organizing { Agenda, Occasion }
 import ./slots { Span }
 import ./state { State }
-import ./zones
+import ./zones { WallSpan }
 
 pub data Attendee { key id: Text, name: Text, is_you: Bool, answer: Answer }
 
@@ -18,8 +17,7 @@ pub data ListedMeeting {
   key id: Text,
   agenda: Agenda,
   span: Span,
-  start: WallTime,
-  end: WallTime,
+  local: WallSpan,
   stage: Stage,
   organizer: Text,
   is_organizer: Bool,
@@ -65,8 +63,7 @@ pub fn describe(
     id,
     agenda: Agenda { title: saved.title, note: saved.note },
     span: saved.span,
-    start: zones.start_of(in_zone, saved.span.start),
-    end: zones.ending_at(in_zone, saved.span.end()),
+    local: zones.wall_span(in_zone, saved.span),
     stage,
     organizer: name_of(db, saved.organizer_id),
     is_organizer: saved.organizer_id == user.id,

@@ -2,7 +2,7 @@
 import time { Date, TimeOfDay }
 import zone { LocalTime, Zone }
 import ../share/wall_time { minutes_in_a_day, WallTime }
-import ./slots { Slot }
+import ./slots { Slot, Span }
 
 pub fn wall_time(in_zone: Zone, moment: Moment) -> WallTime {
   local = in_zone.to_local(moment)
@@ -42,6 +42,18 @@ pub fn turn_of(in_zone: Zone, slot: Slot) -> Turn {
   start = slots.start_of(slot)
   :ambiguous(first, _) = in_zone.to_moment(in_zone.to_local(start)) else return :only_time
   if start == first { :first_time } else { :second_time }
+}
+
+// A meeting's time by one person's clock. The turns tell apart times that it shows twice.
+pub data WallSpan { start: WallTime, start_turn: Turn, end: WallTime, end_turn: Turn }
+
+pub fn wall_span(in_zone: Zone, span: Span) -> WallSpan {
+  WallSpan {
+    start: start_of(in_zone, span.start),
+    start_turn: turn_of(in_zone, span.start),
+    end: ending_at(in_zone, span.end()),
+    end_turn: turn_of(in_zone, span.end()),
+  }
 }
 
 // There are 46 or 50 of these on a day when the clocks change.

@@ -24,7 +24,7 @@ pub view BookingDialog(choice: Choice, guest_ids: GuestIds, on.close) {
         finish("The meeting is in your calendar.")
       }
     >
-      <hgroup><h2>"New meeting"</h2><p>{span_text(choice.start, choice.end)}</p></hgroup>
+      <hgroup><h2>"New meeting"</h2><p>{span_text(choice.local)}</p></hgroup>
       <Field label="Title" name="title" required autofocus/>
       <label>
         "Note" <textarea name="note" placeholder="An agenda, a room or a link"></textarea>
@@ -52,7 +52,7 @@ pub view MoveDialog(choice: Choice, id: Text, on.close) {
         finish("The meeting has been moved.")
       }
     >
-      <hgroup><h2>"Move it here?"</h2><p>{span_text(choice.start, choice.end)}</p></hgroup>
+      <hgroup><h2>"Move it here?"</h2><p>{span_text(choice.local)}</p></hgroup>
       <Consequences
         choice={choice}
         cost={@cost}

@@ -74,7 +74,7 @@ view MoveScreen(id: Text) at "/meetings/{id}/move" in Shell {
       and @colleagues.any(it => it.id == guest.id)
   )
   var length: Length = @moved.span.length
-  var week: Date? = @moved.start.date
+  var week: Date? = @moved.local.start.date
   var picked: Choice? = none
 
   <title>"Move a meeting"</title>
@@ -82,9 +82,7 @@ view MoveScreen(id: Text) at "/meetings/{id}/move" in Shell {
     <header>
       <hgroup>
         <h1>"Move “{@moved.agenda.title}”"</h1>
-        <p>
-          "It's now on {span_text(@moved.start, @moved.end)}. Everyone's calendar will be asked again."
-        </p>
+        <p>"It's now on {span_text(@moved.local)}. Everyone's calendar will be asked again."</p>
       </hgroup>
       <LengthField length={edit @length}/>
     </header>

@@ -27,7 +27,7 @@ pub view MeetingCard(meeting: ListedMeeting) {
   <div class="stack meeting">
     <hgroup>
       <h3>{meeting.agenda.title}</h3>
-      <p>"{span_text(meeting.start, meeting.end)} · Organized by {meeting.organizer}"</p>
+      <p>"{span_text(meeting.local)} · Organized by {meeting.organizer}"</p>
     </hgroup>
     if not meeting.agenda.note.is_blank() { <p class="note">{meeting.agenda.note}</p> }
     <ul class="attendees">

@@ -50,7 +50,7 @@ view MeetingRow(meeting: ListedMeeting, on.open) {
     <div>
       <strong>{meeting.agenda.title}</strong>
       <small>
-        "{span_text(meeting.start, meeting.end)} · "
+        "{span_text(meeting.local)} · "
         if @names.is_empty() { "Just you" } else { "With {locale.list(@names)}" }
       </small>
     </div>

@@ -6,7 +6,7 @@ import ../../src/finder { Choice, DayChoices, Obstacle, Search }
 import ../../src/meeting { GuestIds }
 import ../../src/slots { Length }
 import ./week_stepper { week_text, WeekStepper }
-import ./wording { clock_text, day_in_week_text }
+import ./wording { day_in_week_text, turn_text }
 
 table Outlook | word: Str | meaning: Str {
   possible    | ""        | "Everyone's work still fits"
@@ -83,7 +83,7 @@ view Legend(zone_name: Str) {
 view TimeGrid(days: [DayChoices], on.pick: Choice) {
   // Each time of day has a row, so that the days line up.
   live rows =
-    Set.of(days.flat_map(day => day.choices.map(it => it.start.minute))).into_list().sorted()
+    Set.of(days.flat_map(day => day.choices.map(it => it.local.start.minute))).into_list().sorted()
 
   if days.is_empty() {
     <p class="empty">
@@ -97,7 +97,7 @@ view TimeGrid(days: [DayChoices], on.pick: Choice) {
         for choice in day.choices key choice.span.start {
           <TimeButton
             choice={choice}
-            row={(@rows.find(choice.start.minute) else 0) + 2}
+            row={(@rows.find(choice.local.start.minute) else 0) + 2}
             on.pick={on.pick(choice)}
           />
         }
@@ -107,14 +107,14 @@ view TimeGrid(days: [DayChoices], on.pick: Choice) {
 }
 
 view TimeButton(choice: Choice, row: Int, on.pick) {
-  live clock = clock_text(choice.start.minute)
+  live clock = turn_text(choice.local.start.minute, choice.local.start_turn)
   live outlook = outlook_of(choice)
   live reasons = choice.obstacles.map(obstacle_text)
 
   <button
     class="plain time {@outlook.name}"
     style.--row={row}
-    aria-label={(["{day_in_week_text(choice.start.date)}, {@clock}"] + @reasons).join(". ")}
+    aria-label={(["{day_in_week_text(choice.local.start.date)}, {@clock}"] + @reasons).join(". ")}
     aria-disabled={@outlook is :busy}
     data-tip={if not @reasons.is_empty() { @reasons.join(" ") }}
     on.click={if @outlook is not :busy { on.pick() }}

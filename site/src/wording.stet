@@ -2,11 +2,21 @@
 import locale
 import time { Date, TimeOfDay }
 import ../../share/wall_time { minutes_in_a_day, WallTime }
+import ../../src/zones { Turn, WallSpan }
 
 pub fn clock_text(minute: Int) -> Text {
   // "12:00 AM" would read as the start of the day.
   if minute == minutes_in_a_day { return "midnight" }
   locale.time(TimeOfDay.from_ms_since_midnight(minute * 60_000))
+}
+
+// A time of day, and which of the two it is if the clocks repeat it.
+pub fn turn_text(minute: Int, turn: Turn) -> Text {
+  match turn {
+    :only_time => clock_text(minute)
+    :first_time => "{clock_text(minute)} (1st)"
+    :second_time => "{clock_text(minute)} (2nd)"
+  }
 }
 
 // This is only for a day under its week's heading, which has the year.
@@ -20,6 +30,8 @@ pub fn when_text(wall: WallTime) -> Text { "{day_text(wall.date)}, {clock_text(w
 
 pub fn hours_text(start: Int, end: Int) -> Text { "{clock_text(start)} – {clock_text(end)}" }
 
-pub fn span_text(start: WallTime, end: WallTime) -> Text {
-  "{day_text(start.date)}, {hours_text(start.minute, end.minute)}"
+pub fn span_text(span: WallSpan) -> Text {
+  start = turn_text(span.start.minute, span.start_turn)
+  end = turn_text(span.end.minute, span.end_turn)
+  "{day_text(span.start.date)}, {start} – {end}"
 }
