@@ -150,3 +150,16 @@ test "the week shows today, working hours and time off, but no canceled meeting"
     expect tab.texts(css(".totals b")) == ["0h", "0h", "6h 30m"]
   })
 }
+
+fn place_of(tab: BrowserTab, title: Str) -> Text {
+  tab.attribute(css(".request:has([data-tip='{title}'])"), "style") else panic("it isn't placed")
+}
+
+test "two requests for the same time are drawn in different places" with test_tabs {
+  play(() => {
+    ann = joined("ann")
+    for name in ["bo", "cy"] { _ = ask(joined(name), ["ann"], hour_at(1, "18:00"), name) }
+    tab = ann.open_tab("/")
+    expect place_of(tab, "bo") != place_of(tab, "cy")
+  })
+}
