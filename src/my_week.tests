@@ -1,3 +1,4 @@
+import random
 import test_tabs { BrowserTab, css }
 import server/scenarios { becomes_true, TestClient, wait }
 import ./account { joined }
@@ -6,7 +7,8 @@ import ./my_hours
 import ./my_meetings { occasion_for }
 import ./my_tasks { add_task }
 import ./organizing { ask, hour_at }
-import ./working_time { march, TimeOff, wall }
+import ./slots { Span }
+import ./working_time { march, TimeOff, utc, wall }
 
 with scenarios
 
@@ -161,5 +163,35 @@ test "two requests for the same time are drawn in different places" with test_ta
     for name in ["bo", "cy"] { _ = ask(joined(name), ["ann"], hour_at(1, "18:00"), name) }
     tab = ann.open_tab("/")
     expect place_of(tab, "bo") != place_of(tab, "cy")
+  })
+}
+
+// Which strip of the day a request is drawn in, and how many strips there are.
+fn lane_of(tab: BrowserTab, title: Str) -> (Int, Int) {
+  style = place_of(tab, title)
+  lane = style.cut_text("--lane: ").1?.cut(';').0.to_int() else 0
+  lanes = style.cut_text("--lanes: ").1?.cut(';').0.to_int() else 1
+  (lane, lanes)
+}
+
+test "requests that share any time are side by side" (seed: u32) with test_tabs {
+  set_time_limit(2m)
+  play(() => {
+    var rng = random.new(seed), spans = List<Span>()
+    ann = joined("ann")
+    for i in 0..5 {
+      spans.push(Span { start: utc(1, "18:00") + rng.below(8), length: 1 + rng.below(4) })
+      _ = ask(joined("p{i}"), ["ann"], spans[i], "{i}")
+    }
+
+    tab = ann.open_tab("/")
+    places = List.filled_by(5, i => lane_of(tab, "{i}"))
+    for i, (lane, lanes) in places {
+      expect 0 <= lane < lanes
+      for other in 0..i {
+        if not spans[other].overlaps(spans[i]) { continue }
+        expect places[other].0 != lane and places[other].1 == lanes
+      }
+    }
   })
 }
