@@ -80,7 +80,8 @@ test "blocks slide aside as a colleague's meeting comes in, and back when it's d
       "Report 1:00 PM – 1:30 PM",
       "Slides 1:30 PM – 3:30 PM",
     ]
-    expect tab.attribute(css(".entry.meeting"), "style") == "--start: 600; --length: 2;"
+    expect tab.attribute(css(".entry.meeting"), "style")
+      == "--lane: 0; --lanes: 1; --start: 600; --length: 2;"
     expect tab.texts(css(".totals span")) == ["4h of focus", "1h of meetings", "29h 30m to spare"]
 
     tab.click(css(".block.accepted"))

@@ -38,13 +38,21 @@ h3 b { display: inline-grid; place-content: center; min-width: 1.7rem; height: 1
   }
   .working { background: linear-gradient(to top, var(--secondary) 1px, var(--card) 1px) 0 0 / 100% var(--half-hour) }
   .entry { padding: 1px 3px 2px }
-  .entry.request { inset-inline-start: 38%; z-index: 1 }
+
+  /* Requests lie over the far side of the day, which they divide into lanes. */
+  .request { --from: 38%; --to: 100% }
+  .track .entry.request {
+    --lane-width: calc((var(--to) - var(--from)) / var(--lanes));
+    inset-inline: calc(var(--from) + var(--lane) * var(--lane-width)) auto;
+    width: var(--lane-width);
+    z-index: 1;
+  }
 
   /* When the clocks go back, the hour that they repeat is drawn twice, side by side. */
   .entry.first_time { inset-inline-end: 50% }
   .entry.second_time { inset-inline-start: 50% }
-  .request.first_time { inset-inline-start: 19% }
-  .request.second_time { inset-inline-start: 69% }
+  .request.first_time { --from: 19%; --to: 50% }
+  .request.second_time { --from: 69% }
 
   .now { z-index: 2; height: 2px; background: var(--destructive); pointer-events: none }
   .nothing { display: none }

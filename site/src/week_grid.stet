@@ -37,7 +37,24 @@ fn is_worth_showing(week: Week, day: Day) -> Bool {
   day.date.weekday() <= 5 or day.date == week.now.date or not is_empty
 }
 
+// Requests may share a time, so each takes the first lane that's free when it begins. This returns
+// a lane for each of the day's entries, which are in order.
+fn lanes_of(day: Day) -> List<Int> {
+  var lanes = List.filled(day.entries.size, 0), free_from = List<Int>()
+  for i, entry in day.entries {
+    if entry.kind is not :request { continue }
+    lanes[i] = free_from.find_where(slot => slot <= entry.stretch.first) else free_from.size
+    end = entry.stretch.first + entry.stretch.length
+    if lanes[i] == free_from.size { free_from.push(end) } else { free_from[lanes[i]] = end }
+  }
+
+  lanes
+}
+
 view DayColumn(week: Week, day: Day, on.open: Text) {
+  live lanes = lanes_of(day)
+  live lane_count = (@lanes.max() else 0) + 1
+
   <div
     class="day"
     class.today={day.date == week.now.date}
@@ -57,7 +74,12 @@ view DayColumn(week: Week, day: Day, on.open: Text) {
       // A block's key is its task and its turn in the day, so that it slides when its time changes.
       for i, entry in day.entries
           key "{entry.id} {day.entries[..i].count(it => it.id == entry.id)}" {
-        <Placed class="entry {entry.kind.name} {entry.stretch.turn.name}" stretch={entry.stretch}>
+        <Placed
+          class="entry {entry.kind.name} {entry.stretch.turn.name}"
+          stretch={entry.stretch}
+          style.--lane={@lanes[i]}
+          style.--lanes={@lane_count}
+        >
           <Block week={week} entry={entry} on.open={on.open(entry.id)}/>
         </Placed>
       }
