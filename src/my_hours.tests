@@ -38,6 +38,17 @@ test "time off can't overlap, or be over already" {
   })
 }
 
+test "time off begins in the next two years, and may go on for longer" {
+  play(() => {
+    ann = joined("ann")
+    [last_day, too_late, end] =
+      [731, 732, 900].filter_map(days => march(1).plus_days(days)) else panic("those are dates")
+    expect ann.send(Server.my_hours.add_time_off(TimeOff { first: too_late, last: end })) fails e
+      and e.message == "Choose a first day in the next two years."
+    ann.send(Server.my_hours.add_time_off(TimeOff { first: last_day, last: end }))
+  })
+}
+
 test "a person changes their zone and their week" with test_tabs {
   play(() => {
     ann = joined("ann")

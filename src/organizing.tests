@@ -1,4 +1,5 @@
 import tasks
+import server/saved_state { fake_tx }
 import server/scenarios { kill, start, TestClient }
 import ./account { joined, signed_in }
 import ./finder { ids_of, outlook, Search }
@@ -84,6 +85,40 @@ test "a booking is refused if it clashes, is past or far off, or is with someone
     expect ann.send(booking(guest_ids, hour_at(3, "10:00"))) fails e
       and e.message.contains("isn't active")
   })
+}
+
+// Bo has asked Ann to this many meetings on Friday, and canceled each of them.
+pub fn flooded(count: Int) -> State {
+  var db = State {}
+  for i in 0..count {
+    db.meetings.put("{i}", Meeting {
+      organizer_id: "bo",
+      title: "Again",
+      note: "",
+      span: hour_at(5, "10:00"),
+      answers: Map.of(["ann", "bo"], id => (Text(id), Answer.accepted)),
+      is_canceled: true,
+    })
+  }
+
+  db
+}
+
+// On this day, the user sets an hour aside in the next week.
+fn book_on(day: Int, edit db: State, user_id: Str, clock: Str) {
+  // A fake's ids come from its time, so each call needs its own.
+  var tx = fake_tx(user_id, slots.start_of(utc(day, "09:00")) + 1ms * db.meetings.size())
+  (user, no_cost) = (backend.fake_user(user_id), Seen.of(List<Shortfall>()))
+  _ = book(user, edit db, edit tx, [], hour_at(9, clock), no_cost, Agenda { title: "Errand" })
+}
+
+test "an organizer stops at 1,000 meetings to come, which don't count against their guests" {
+  var db = flooded(999)
+  book_on(1, edit db, "bo", "10:00")
+  expect book_on(1, edit db, "bo", "14:00") fails calls.CallError(e)
+    and e.message.contains("1,000 meetings")
+  for clock in ["10:00", "14:00"] { book_on(1, edit db, "ann", clock) }
+  book_on(6, edit db, "bo", "14:00")
 }
 
 test "a time that can't be booked has no cost to ask about" {
