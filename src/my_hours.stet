@@ -6,15 +6,13 @@ import server/backend { Now, User }
 import ./access
 import ./state { State }
 import ./working_time { Routine, TimeOff }
-import ./zones
 
 // `time_off` leaves out what's over.
 pub data MyHours { routine: Routine, time_off: List<TimeOff> }
 
 export query get(user: User, db: State, now: Now) -> MyHours {
   working = access.hours(db, user)
-  today = zones.wall_time(working.zone(), now).date
-  MyHours { routine: working.routine, time_off: working.time_off.filter(off => off.last >= today) }
+  MyHours { routine: working.routine, time_off: working.time_off_to_come(now) }
 }
 
 export query are_saved(user: User, db: State) -> Bool { db.working_times.has(user.id) }
@@ -40,9 +38,7 @@ export mutation set_routine(user: User, edit db: State, change: Edit<Routine>) -
 
 export mutation add_time_off(user: User, edit db: State, now: Now, time_off: TimeOff) {
   var working = access.hours(db, user)
-  if time_off.last < zones.wall_time(working.zone(), now).date {
-    fail calls.invalid("Those days have already passed.")
-  }
+  if time_off.last < working.today(now) { fail calls.invalid("Those days have already passed.") }
 
   if working.time_off.any(off => off.first <= time_off.last and time_off.first <= off.last) {
     fail calls.invalid("You already have some of those days off.")

@@ -4,6 +4,7 @@ import server/members
 import server/private_rows { Private }
 import server/saved_state
 import server/store
+import ./limits
 import ./meeting { Meeting, MeetingIndexes }
 import ./meeting_rules { all_bookings, respects_answers, respects_declines, respects_organizer }
 import ./planner { Work }
@@ -127,6 +128,7 @@ pub State is saved_state.Stored {
     proved require kept_declines
 
     keep_booking_rules(before, after, edit tx)
+    guard_limits(before, after, edit tx)
   }
 }
 
@@ -151,4 +153,18 @@ fn keep_booking_rules(before: State, after: State, edit tx: saved_state.Tx) {
   spares_leavers = all_bookings(before, after, tx.user_id, it => it.spares_leavers(tx.members))
   kept_leavers = tx.keeps_rule("nobody can book someone who's disabled", spares_leavers)
   proved require kept_leavers
+}
+
+fn guard_limits(before: State, after: State, edit tx: saved_state.Tx) {
+  few_meetings = after.meetings.all_changes(
+    before.meetings,
+    (_, was, changed) => limits.allow_meeting(after, tx.now, was, changed),
+  )
+  tx.guard_rule("nobody organizes meetings without limit", few_meetings)
+
+  few_days_off = after.working_times.all_changes(
+    before.working_times,
+    (_, was, changed) => limits.allow_time_off(tx.now, was, changed),
+  )
+  tx.guard_rule("nobody adds time off without limit", few_days_off)
 }

@@ -38,6 +38,13 @@ pub fn WorkingTime.is_off_on(self, date: Date) -> Bool {
   @time_off.any(off => off.first <= date <= off.last)
 }
 
+pub fn WorkingTime.today(self, now: Moment) -> Date { zones.wall_time(@zone(), now).date }
+
+pub fn WorkingTime.time_off_to_come(self, now: Moment) -> List<TimeOff> {
+  today = @today(now)
+  @time_off.filter(off => off.last >= today)
+}
+
 // Whether they work during one minute of a day, by their own clock.
 spec fn WorkingTime.works_during(self, date: Date, minute: Int) -> Bool {
   (day, lunch) = (@routine.days[date.weekday() - 1], @routine.lunch)

@@ -1,15 +1,17 @@
 #!/usr/bin/env python3
 # Finds a time for the largest meeting that's allowed, among people whose work reaches two years
-# ahead, and books it. It fails if the built server refuses, or takes too long to answer.
+# ahead, and books it. Someone else then books as many meetings as one person may. It fails if the
+# built server refuses too soon or too late, or takes too long to answer.
 import datetime
 import json
 import os
 import re
 import subprocess
 import time
+import urllib.error
 import urllib.request
 
-GUESTS, TASKS_EACH = 50, 40
+GUESTS, TASKS_EACH, MOST_MEETINGS = 50, 40, 1000
 URL = os.environ["URL"]
 
 
@@ -67,12 +69,24 @@ def find_and_book():
     assert [it["answer"] for it in meeting["attendees"]] == ["accepted"] * (GUESTS + 1)
 
 
+def book_until_refused():
+    organizer, tomorrow = join(GUESTS + 1), int(time.time()) // 1800 + 48
+    for number in range(MOST_MEETINGS + 1):
+        span, agenda = {"start": tomorrow + 24 * number, "length": 1}, {"title": "Handover"}
+        try:
+            post(organizer, "organizing/book", guest_ids=[], span=span, seen=[], agenda=agenda)
+        except urllib.error.HTTPError as refusal:
+            assert (number, refusal.code) == (MOST_MEETINGS, 400), (number, refusal.code)
+    assert len(json.load(post(organizer, "my_meetings/upcoming"))) == MOST_MEETINGS
+
+
 with open("server.log", "w") as output:
     settings = {**os.environ, "SMTP": "log"}
     server = subprocess.Popen([os.environ["PROGRAM"]], env=settings, stdout=output, stderr=output)
     try:
         eventually(lambda: urllib.request.urlopen(f"{URL}/healthz"))
         find_and_book()
+        book_until_refused()
     finally:
         server.terminate()
         server.wait()

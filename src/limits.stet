@@ -1,0 +1,27 @@
+// How much one account may pile up. Its meetings are in its guests' lists, and all saves wait while
+// a calendar is read, so without these it could slow everyone down.
+import ./meeting { Meeting }
+import ./slots
+import ./state { State }
+import ./working_time { WorkingTime }
+
+// One meeting on every weekday for two years is about 520.
+pub const most_to_come = 1_000
+
+// This counts canceled meetings too, since they stay in the guests' lists.
+pub fn organized_by(db: State, person_id: Str, now: Moment) -> Int {
+  to_come = db.meetings_of(person_id, ending_after: slots.slot_at(now))
+  to_come.count(((_, saved)) => saved.organizer_id == person_id)
+}
+
+// A change that adds nothing is always allowed, so nobody is stuck with what they have.
+pub fn allow_meeting(db: State, now: Moment, before: Meeting?, after: Meeting?) -> Bool {
+  changed = after else return true
+  (before is some(was) and was.span.end() > slots.slot_at(now))
+    or organized_by(db, changed.organizer_id, now) <= most_to_come
+}
+
+pub fn allow_time_off(now: Moment, before: WorkingTime?, after: WorkingTime?) -> Bool {
+  count = after?.time_off_to_come(now).size else 0
+  count <= most_to_come or count <= (before?.time_off_to_come(now).size else 0)
+}
