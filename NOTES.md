@@ -34,7 +34,8 @@
 - Of two tasks with the same deadline, the older goes first.
 - A task that can't be finished in time still gets what time there is. Once it's overdue, the rest is unplaced and stops no meeting.
 - You can always add work, shorten your hours or take time off. Your meetings stay, and tasks may then fall short.
-- A task takes from half an hour to 1,000 hours. A new deadline or meeting is within the next two years.
+- A task takes from half an hour to 1,000 hours. A new deadline or meeting is within the next two years, and so is the first day of time off.
+- You can organize up to 1,000 meetings whose time hasn't passed, counting canceled ones.
 - You start with 9 to 5 on weekdays and lunch at noon, in the time zone of the first device that you use. Until then it's UTC.
 - Changing your time zone moves your working hours, but not the moments of your deadlines and meetings.
 - Half hours are the same for everyone. In a zone such as Nepal's they begin at a quarter past and a quarter to, and only whole ones count as working time.

@@ -38,14 +38,14 @@ Anyone can join, with a code that's mailed to them, and is then everyone's colle
 
 **Proved about booking, moving and accepting:**
 - When a meeting is booked or moved, it's accepted for exactly those guests who are free, are working, and whose work fits. The rest are asked, and so is anyone who had declined or is disabled.
-- A booking isn't refused if its time is in the next two years, everyone is free and can be invited, and it costs the organizer nothing and they saw no cost. Nor is an organizer's move, to such a time, of a meeting that's still on. That forcing a meeting or accepting a request succeeds is only tested.
+- A booking isn't refused if its time is in the next two years, everyone is free and can be invited, the organizer has organized under 1,000 meetings that are still to come (counting those is only tested), and it costs the organizer nothing and they saw no cost. Nor is an organizer's move, to such a time, of a meeting that's still on. That forcing a meeting or accepting a request succeeds is only tested.
 - You're only put in a meeting by your own choice if it costs just what your page said that you saw. That the page shows you that cost is only tested.
 
 **Proved about privacy** (src/privacy.stet). The names of other people's tasks make no difference to the reply or the refusal that you get when you list your tasks or meetings, open a week, look for times, ask a meeting's cost, or book, move or accept one. For booking, the proof covers the decision and stops short of saving it. Other routes, including any new one, are only tested, and so is that an owner's own changes copy no name to where others can see it.
 
 **Checked by the compiler.** Only two functions can look inside a saved task. One is proved to show it only to its owner, and the other returns only its hours and its deadline.
 
-**Checked on every change, and not proved.** Only staff can set someone else's name.
+**Checked on every change, and not proved.** Only staff can set someone else's name. Nobody adds meetings or spells of time off beyond 1,000 of each that are still to come.
 
 The proofs cover calls that don't panic, and take Stet's store and sign-in on trust. Those about changes say nothing of rows that another release saved.
 

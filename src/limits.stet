@@ -1,5 +1,6 @@
 // How much one account may pile up. Its meetings are in its guests' lists, and all saves wait while
 // a calendar is read, so without these it could slow everyone down.
+import calls
 import ./meeting { Meeting }
 import ./slots
 import ./state { State }
@@ -13,6 +14,16 @@ pub fn organized_by(db: State, person_id: Str, now: Moment) -> Int {
   to_come = db.meetings_of(person_id, ending_after: slots.slot_at(now))
   to_come.count(((_, saved)) => saved.organizer_id == person_id)
 }
+
+pub fn check_room_for_meeting(db: State, person_id: Str, now: Moment) {
+  if organized_by(db, person_id, now) >= most_to_come {
+    fail calls.invalid(
+      "You've organized {most_to_come.with_commas()} meetings that are still to come, counting canceled ones. You can book more as their times pass."
+    )
+  }
+}
+
+// ## The tests in `State.rules`
 
 // A change that adds nothing is always allowed, so nobody is stuck with what they have.
 pub fn allow_meeting(db: State, now: Moment, before: Meeting?, after: Meeting?) -> Bool {

@@ -4,6 +4,7 @@ import calls { Edit }
 import tzdata
 import server/backend { Now, User }
 import ./access
+import ./slots
 import ./state { State }
 import ./working_time { Routine, TimeOff }
 
@@ -39,6 +40,10 @@ export mutation set_routine(user: User, edit db: State, change: Edit<Routine>) -
 export mutation add_time_off(user: User, edit db: State, now: Now, time_off: TimeOff) {
   var working = access.hours(db, user)
   if time_off.last < working.today(now) { fail calls.invalid("Those days have already passed.") }
+
+  if working.today(now).plus_days(slots.horizon_days) is some(latest) and time_off.first > latest {
+    fail calls.invalid("Choose a first day in the next two years.")
+  }
 
   if working.time_off.any(off => off.first <= time_off.last and time_off.first <= off.last) {
     fail calls.invalid("You already have some of those days off.")

@@ -6,6 +6,7 @@ import ./access
 import ./account { name_of }
 import ./calendars { Availability, Calendar, can_meet, has_room, is_clear }
 import ./costs { Shortfall }
+import ./limits
 import ./meeting { Answer, GuestIds, Meeting, Note }
 import ./slots { Span }
 import ./state { State, Title }
@@ -46,8 +47,10 @@ export mutation book(
       }
   }
 
-  // It's never refused if it costs the organizer nothing, and everyone is free and can be invited.
+  // It's never refused if it costs the organizer nothing, they're within their limit, and everyone
+  // is free and can be invited.
   spec is_valid = slots.is_bookable(span.start, old tx.now)
+    and limits.organized_by(old db, user.id, old tx.now) < 1_000
     and seen.value.is_empty()
     and has_room(old db, user.id, old tx.now, span, none)
     and is_clear(old db, user.id, span, none)
@@ -156,12 +159,19 @@ pub fn first_answers(
     every id, _ in result { id == user.id or is_active(everyone, user, id) }
   }
 
+  claim if succeeds {
+    every id in guest_ids {
+      id == user.id or result.get(id) == answer_for_guest(db, id, now, span, none, :waiting)
+    }
+  }
+
   if first_inactive(everyone, user, access.attendees(db, user, guest_ids)) is some(inactive_id) {
     fail calls.invalid(
       "{name_of(db, inactive_id)} can't be invited, since their account isn't active."
     )
   }
 
+  limits.check_room_for_meeting(db, user.id, now)
   costs.check_bookable(span, now)
   own_answer = answer_for_self(db, user, now, span, seen)
   var answers = ask_guests(db, now, unasked(user, guest_ids), span)

@@ -10,7 +10,8 @@ pub const slots_in_a_day = 48
 
 // Nothing is planned more than two years ahead. That bounds the planner's work, and it also catches
 // a mistyped year.
-pub const horizon = 731 * slots_in_a_day
+pub const horizon_days = 731
+pub const horizon = horizon_days * slots_in_a_day
 
 pub fn slot_at(moment: Moment) -> Slot { moment.ms().floor_div(slot_ms) }
 pub fn start_of(slot: Slot) -> Moment { Moment.from_ms(slot * slot_ms) }
