@@ -46,6 +46,12 @@ pub fn describe_all(
   calendar: Calendar,
   found: [(Text, Meeting)],
 ) -> List<ListedMeeting> {
+  claim result.size == found.size
+  claim every i, (id, saved) in found {
+    describe(db, user, now, calendar, id, saved) returns _
+      and identical(result[i], describe(db, user, now, calendar, id, saved))
+  }
+
   found.map(((id, saved)) => describe(db, user, now, calendar, id, saved))
 }
 

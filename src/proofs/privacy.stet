@@ -111,6 +111,14 @@ proof fn meeting_lists_look_alike(
       and describe_all(b, user, now, calendar, found) returns in_b {
     identical(in_a, in_b)
   }
+
+  if look_alike(a, b, user)
+      and describe_all(a, user, now, calendar, found) returns in_a
+      and describe_all(b, user, now, calendar, found) returns in_b {
+    prove every i in 0..found.size { identical(in_a[i], in_b[i]) } by {
+      meetings_look_alike(a, b, user, now, calendar, found[i].0, found[i].1)
+    }
+  }
 }
 
 proof fn parties_look_alike(
