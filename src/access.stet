@@ -64,6 +64,11 @@ pub fn task(db: State, user: User, id: Str) -> Task {
 
 // Deciding on a meeting takes the size and the deadline of each guest's tasks, and nothing more.
 pub fn work_in(stored: Private<Task>) -> Work {
+  // The claims about calendars call this too, so they wouldn't notice if it got the figures wrong.
+  claim every owner: User {
+    if own_task(owner, stored) is some(task) { result == task.work }
+  }
+
   stored.read(private_rows.read_as(stored.owner))?.work else panic("its owner can read a row")
 }
 

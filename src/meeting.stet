@@ -32,6 +32,10 @@ pub fn Meeting.books(self, person_id: Str) -> Bool {
 pub type Stage = ahead | begun | over | canceled
 
 pub fn Meeting.stage(self, now: Moment) -> Stage {
+  claim (result is :canceled) == @is_canceled
+  claim @is_canceled or (result is :ahead) == (now <= slots.start_of(@span.start))
+  claim @is_canceled or (result is :over) == (now.ms() >= @span.end() * 30m.ms())
+
   if @is_canceled { return :canceled }
   if @span.start >= slots.first_open(now) { return :ahead }
   if @span.end() > slots.slot_at(now) { :begun } else { :over }

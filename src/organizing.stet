@@ -211,6 +211,10 @@ pub fn unasked(user: User, guest_ids: [Text]) -> Map<Text, Answer> {
 }
 
 fn is_active(everyone: Members, user: User, guest_id: Str) -> Bool {
+  claim if everyone.get(guest_id) is some(member) and member.id != user.id {
+    result != (member.disabled or member.invited)
+  }
+
   everyone.get(guest_id) is some(member) and access.may_invite(user, member)
 }
 

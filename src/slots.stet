@@ -25,6 +25,9 @@ pub fn first_open(now: Moment) -> Slot {
 }
 
 pub fn is_bookable(slot: Slot, now: Moment) -> Bool {
+  // The claims about booking call this too, so they wouldn't notice if it allowed too little.
+  claim result == (0 <= slot - first_open(now) <= 731 * 48)
+
   first_open(now) <= slot <= first_open(now) + horizon
 }
 
