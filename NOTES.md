@@ -1,6 +1,11 @@
 # Notes
 
 ## Open questions
+- **May colleagues work out your deadlines?** A few searches show just how much time you can spare and when your tightest work is due, and so whether a meeting that you're going to has left you short. They never show a task's name. Calling every impossible time "unavailable" would blur this, but only hiding the possible times would end it.
+- **How should two colleagues with the same name be told apart?** Anyone can take any name, and the list of guests shows nothing else, so a meeting's title and note can go to the wrong person. Names could be unique, or colleagues could see email addresses.
+- **What becomes of a disabled person's meetings?** Those that they organized stay until each guest declines. In the rest they're shown as going until the meeting moves. Someone who kept their id can still see their possible times. Disabling could cancel and decline for them instead.
+- **Is 1,000 meetings to come the right limit, and should tasks have one?** One account can still send you that many, and you can't clear them from your list. Tasks have no limit, since finished ones are kept, so a script can go on using the server's memory until it's disabled.
+- **Should a deadline be kept to the minute?** It's kept as a half hour. In a zone such as Nepal's, a task is then overdue 15 minutes before the time that it shows, and one that was entered in another zone shows 15 minutes late.
 - **Should a meeting be accepted if it takes time from a task that already falls short?** The brief only protects achievable deadlines. For now it isn't, and the owner is asked.
 - **Should people be able to move their own blocks?** "Movable" is taken to mean that the calendar moves them. Dragging one would break "earliest deadline first".
 - **Who counts as a colleague?** For now, everyone who has an account, and anyone may join. A company should turn that off in share/joining.stet.
@@ -15,10 +20,10 @@
 
 4. Unless I force it, a meeting never makes an achievable deadline impossible, and never makes a task fall further short.
 5. Only I can force a meeting into my calendar, and I'm first shown which tasks would fall short and by how much.
-6. A meeting in my working hours is accepted for me whenever my work can slide aside.
+6. A meeting in my working hours is accepted for me whenever my work can slide aside, unless I've declined it.
 7. Nobody else can book me outside my working hours.
 8. I'm never in two meetings at once, and no meeting is booked in the past.
-9. Only its organizer can move or cancel a meeting, and only I can change my answer to it.
+9. Only its organizer can move or cancel a meeting, and only I can change my answer to it. Once I've declined it, no move books me.
 
 **Who sees and does what**
 

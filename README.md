@@ -52,15 +52,15 @@ The proofs cover calls that don't panic, and take Stet's store and sign-in on tr
 **Only tested:**
 - src/office.tests has three people take generated steps with their tasks, hours and meetings, in three time zones and across both clock changes. A plain model, in src/model.tests, says which steps are refused and why, and what everyone's tasks, week, meetings and possible times should then be.
 - src/costs.tests checks that each screen offers to force a meeting exactly when it shows the cost.
-- src/zones.tests covers the days on which the clocks change.
+- src/zones.tests covers the days on which the clocks change, and src/slots.tests checks that each screen gives a date's year.
 - src/access.tests checks that no route gives away a task's name, a meeting's title or an email address. It prints two "Not tested" notes. The list of time zones has nobody's data to leak, and in the test of email addresses the finder has too many inputs to try every combination.
 - Scenes cover accounts and roles, races, lost replies, restarts, and everything on the page.
 
-A colleague who tries many times and lengths can estimate how much work you have and when it's due, though never what it is.
+A colleague who tries a few lengths can work out how much time you can spare and when your work is due, though never what it is.
 
 ## The code
 - src/planner.stet and src/impact.stet are the idea, as pure functions. src/calendars.stet feeds them one person's data.
-- src/state.stet has what's saved and its rules, and src/access.stet says who may see what.
+- src/state.stet has what's saved and its rules, and src/access.stet says who may see what. src/limits.stet says how much one account may pile up.
 - src/privacy.stet and the lemmas in src/proofs/ are only proved, and never run.
 - src/routes.stet lists the files that the page calls. The page starts in site/src/app.stet.
 - package.stet limits what the server and the page can access.
@@ -68,7 +68,7 @@ A colleague who tries many times and lengths can estimate how much work you have
 The page uses Stet's look, data table, dialogs, menus, tabs, toasts, tooltips, comboboxes, avatars and icons. It leaves out extra/sortable, since deadlines set the order of tasks; extra/panes, since the task list needs only one width, and goes under the week on a small screen; and the shortcuts widget, since each screen has only a few commands. The week and the grid of times are drawn by hand, since they place things by the clock and aren't rows of records.
 
 ## Putting it online
-Stet's pages are experimental, and `stet doc KNOWN.pages` lists their known bugs.
+Stet's pages are experimental, and `stet doc KNOWN.pages` lists their known bugs. The time zones are built into the server, so rebuild it with a newer Stet when a country changes its clocks.
 
 For a hosting service, run `stet release --verify --target x86_64-linux-gnu` and then `stet deploy docker`, which adds a Dockerfile and out/backup. Ship everything in out/, and give it these settings. `stet doc DEPLOY BACKUPS` has the rest.
 - HOST=0.0.0.0 serves other machines, and PORT is 8080 by default. HOSTS lists the names that people call it by, separated by commas, such as notes.example.com or a router's nas.lan or nas.fritz.box. The server refuses any other, apart from an address or a local name such as localhost.
