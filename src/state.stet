@@ -7,6 +7,7 @@ import server/store
 import ./limits
 import ./meeting { Meeting, MeetingIndexes }
 import ./meeting_rules { all_bookings, respects_answers, respects_declines, respects_organizer }
+import ./names { allow_name, NameIndexes }
 import ./planner { Work }
 import ./roles { Role }
 import ./working_time { WorkingTime }
@@ -25,7 +26,7 @@ pub data Task { title: Title, color: Color, work: Work }
 
 pub type State {
   // By user id. Show these to others, and not email addresses.
-  pub names: store.Table<Text, UserName> = store.Table(),
+  pub names: store.Table<Text, UserName, store.InMemory, NameIndexes> = store.Table(),
 
   // By the owner's id and then the task's, so each person's are together, oldest first.
   pub tasks: store.Table<(Text, Text), Private<Task>> = store.Table(),
@@ -94,6 +95,11 @@ pub State is saved_state.Stored {
       "only staff can set someone else's name",
       only_own_name or tx.role >= Role.staff.rank(),
     )
+
+    free_names =
+      names.all_changes(before.names, (id, was, name) => allow_name(after, id, was, name))
+    kept_names = tx.keeps_rule("nobody is given a name that another account has", free_names)
+    proved require kept_names
 
     only_own_tasks = tasks.all_changes(before.tasks, (key, _, task) => {
       key.0 == tx.user_id and (task is none or task?.owner == tx.user_id)
