@@ -14,6 +14,8 @@ The first two need Node 22.15 or later.
 
 Anyone can join, with a code that's mailed to them, and is then everyone's colleague. To let in only those whom staff invite, change share/joining.stet. Staff can invite members and disable them. Admins give roles, and can demote or disable each other.
 
+Nobody can take a name that another account has, whatever its case and spacing. Look-alike letters, such as a Cyrillic "о" for a Latin one, aren't caught, and nor are invisible characters.
+
 ## What's proved, and what's only tested
 
 **Proved about the planner,** for any tasks and any list of free half hours:
@@ -35,6 +37,7 @@ Anyone can join, with a code that's mailed to them, and is then everyone's colle
 - Only its organizer can move, rename or cancel a meeting.
 - Nobody can force or decline a meeting for you, or replace the answer that you gave for its time.
 - Once you've declined a meeting, only you can put yourself back in it, wherever it's moved.
+- Nobody is given a name that another account has. Which spellings count as the same name is only tested.
 
 **Proved about booking, moving and accepting:**
 - When a meeting is booked or moved, it's accepted for exactly those guests who are free, are working, and whose work fits. The rest are asked, and so is anyone who had declined or is disabled.

@@ -3,6 +3,7 @@ import calls { Edit }
 import server/backend { Password, Session, User }
 import ../share/joining { anyone_may_join }
 import ./account_mail
+import ./names
 import ./roles { Role }
 import ./state { database, State }
 
@@ -14,7 +15,7 @@ export query my_name(user: User, db: State) -> Text { name_of(db, user.id) }
 
 export mutation rename(user: User, edit db: State, change: Edit<UserName>) -> UserName {
   name = change.over(db.names.get(user.id) else panic("joining saves a name"))
-  db.names.put(user.id, name)
+  names.give(edit db, user.id, name)
   name
 }
 
@@ -37,7 +38,7 @@ export mutation join(
   if not anyone_may_join { fail calls.forbidden("You need an invitation to join.") }
   account_mail.check_can_send()
   backend.sign_up_with_code(edit session, email, password, code, database, (draft, user) => {
-    draft.state.names.insert(user.id, name)
+    names.give(edit draft.state, user.id, name)
   })
 }
 

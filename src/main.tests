@@ -1,9 +1,15 @@
 // Scenes run the real main on a simulated network, disk and clock.
+import error
 import server/scenarios
 import ./account { joined }  // so that stet eval has it
 
 // Starts the server and runs a scene. Put any settings that the server needs here, as in "LIMIT=5".
 pub fn play(scene: fn()) {
+  play_after(() => {}, scene)
+}
+
+// Runs `prepare` each time that the server is about to start.
+pub fn play_after(prepare: concurrent fn() fails error.Error | settings.Invalid, scene: fn()) {
   settings: [Str] = [
     "ADMIN_EMAIL=admin@example.com",
     "ADMIN_PASSWORD=a-password",
@@ -12,5 +18,8 @@ pub fn play(scene: fn()) {
     "SITE_URL=https://app.example",
   ]
 
-  scenarios.run(main, settings: settings, scene)
+  scenarios.run(() => {
+    prepare()
+    main()
+  }, settings: settings, scene)
 }

@@ -1,10 +1,16 @@
 import calls { Edit }
 import tasks
 import test_tabs { open_tab }
+import server/members
+import server/rules
+import server/saved_state
 import server/scenarios { anonymous, checkpoint, consistently, kill, Reply, start, TestClient }
 import ./account { joined, mailed_code, signed_in }
-import ./main { play }
+import ./main { play, play_after }
+import ./my_tasks { add_task }
+import ./organizing { answers, booking, hour_at }
 import ./people { id_of }
+import ./working_time { wall }
 
 with scenarios
 
@@ -84,6 +90,51 @@ test "two people race for one name, and only one gets it" {
     })
 
     expect all_names(signed_in("admin")).count(name => name == "Cy") == 1
+  })
+}
+
+// ## Names that were already shared
+
+// The names as a release with no rule about them saved them.
+type EarlierState { names: store.Table<Text, UserName> = store.Table() }
+
+EarlierState is store.Tables
+
+EarlierState is saved_state.Stored {
+  keeps_members = true
+
+  fn rules(_before: EarlierState, _after: EarlierState, edit _tx: saved_state.Tx) {}
+}
+
+fn save_two_called_bo() {
+  earlier = saved_state.Database<EarlierState>.new()
+  with saved_state.Store = earlier.open(state.store_options) {
+    password = members.hash_password("a-password", earlier)
+    earlier.change(rules.no_caller(), (db, tx) => {
+      for address in ["bo@example.com", "di@example.com"] {
+        id = members.add_account(edit tx, address, password, earlier).id
+        members.confirm_address(edit tx, id, address, members.allowed_by_app(), earlier)
+        db.names.put(id, "Bo")
+      }
+    })
+
+    earlier.close()
+  }
+}
+
+test "names that were already shared stay, and stop nothing else" {
+  play_after(save_two_called_bo, () => {
+    (ann, bo, di, admin) = (joined("ann"), signed_in("bo"), signed_in("di"), signed_in("admin"))
+    expect all_names(admin) == ["Admin", "Bo", "Bo", "ann"]
+
+    for person in [bo, di] { _ = add_task(person, "Report", 1, wall(2, "17:00")) }
+    both = [id_of(admin, "bo"), id_of(admin, "di")]
+    id = ann.send(booking(both, hour_at(2, "10:00")))
+    expect answers(ann, id) == "Bo accepted, Bo accepted, ann accepted"
+
+    rename(di, "BO")
+    rename(di, "Di")
+    expect rename(di, "Bo") fails e and e.message == taken
   })
 }
 

@@ -14,7 +14,7 @@ with scenarios
 
 pub fn hour_at(day: Int, clock: Str) -> Span { Span { start: utc(day, clock), length: 2 } }
 
-fn booking(guest_ids: GuestIds, span: Span, title: Str = "Sync") -> calls.ExportCall<Text> {
+pub fn booking(guest_ids: GuestIds, span: Span, title: Str = "Sync") -> calls.ExportCall<Text> {
   Server.organizing.book(guest_ids, span, Seen.of(List<Shortfall>()), Agenda { title })
 }
 
