@@ -1,9 +1,10 @@
 // These tests break each rule about meetings on purpose, which no mutation does.
+import server/members
 import server/private_rows { Private }
 import server/saved_state
 import ./meeting { Answer }
 import ./planner { work }
-import ./state { Task }
+import ./state { database, Task }
 import ./working_time { utc }
 
 // Bo's meeting of an hour with Ann.
@@ -86,4 +87,42 @@ test "a meeting may follow another at once, but not overlap it or be in the past
   expect broken_by("bo", none, meeting_at(3, each("13:00", "15:00"), :accepted)) == ""
   expect broken_by("bo", none, meeting_at(3, each("13:30", "14:30"), :accepted)).contains("at once")
   expect broken_by("bo", none, meeting_at(1, "10:00", :accepted)).contains("in the past")
+}
+
+type Change = book | move | rename | ask_again
+
+// Returns the rule that's broken if Ann makes this change to a meeting with Bo, or else "".
+fn broken_by_ann(change: Change, is_bo_disabled: Bool) -> Text {
+  var tx = saved_state.fake_tx("ann", slots.start_of(utc(2, "09:00")))
+  bo = members.add_account(edit tx, "bo@example.com", members.no_password(), database).id
+  if is_bo_disabled {
+    members.disable(edit tx, bo, members.allowed_by_app(), database)
+  }
+
+  var before = State {}
+  var hers = Meeting {
+    ..meeting_at(4, "10:00", :accepted),
+    organizer_id: "ann",
+    answers: Map.of(["ann", bo], id => (Text(id), Answer.accepted)),
+  }
+
+  if change is not :book { before.meetings.put("m", hers) }
+  if change is :rename { hers.title = "Handover" }
+  if change is :move | :ask_again { hers.span.start = utc(5, "10:00") }
+  if change is :ask_again { hers.answers[bo] = :asked_again }
+
+  var after = copy before
+  after.meetings.put("m", hers)
+  saved_state.run_rules(before, after, edit tx)
+  tx.broken_rule.map(rule => "{rule.text()}") else ""
+}
+
+test "nobody can book someone who's disabled, or move them to a new time" {
+  change = each(Change.book, Change.move)
+  expect broken_by_ann(change, is_bo_disabled: false) == ""
+  expect broken_by_ann(change, is_bo_disabled: true).contains("someone who's disabled")
+}
+
+test "a meeting with someone who's disabled can still change, if that doesn't book them" {
+  expect broken_by_ann(each(Change.rename, Change.ask_again), is_bo_disabled: true) == ""
 }
