@@ -8,7 +8,7 @@ import ./finder { ids_of, Search }
 import ./main { play }
 import ./my_meetings { occasion_for, terms_for }
 import ./my_tasks { Details, OwnTask }
-import ./organizing { Agenda, ask, hour_at }
+import ./organizing { Agenda, ask, booking, hour_at }
 import ./people { invited }
 import ./working_time { wall }
 
@@ -110,6 +110,37 @@ test "nothing tells an outsider what a meeting is about" with scenarios {
     his = ask(bo, ["ann"], hour_at(3, "10:00"))
     expect bo.send(Server.organizing.move(his, span, no_cost)) fails _
     bo.send(Server.organizing.move(his, hour_at(3, "11:00"), no_cost))
+  })
+}
+
+test "nothing tells a colleague what Bo had answered, or when he's free, once he's disabled"
+    with scenarios {
+  set_time_limit(15m)
+  two_worlds.run(play, worlds => {
+    (ann, (bo, bo_id), admin) = (joined("ann"), invited("bo"), signed_in("admin"))
+    (hers, other) = (ask(ann, ["bo"], hour_at(1, "10:00")), ask(ann, ["bo"], hour_at(3, "10:00")))
+    (occasion, terms) = (occasion_for(bo, hers), terms_for(bo, hers))
+    _ = worlds.secretly_either(
+      owner: admin,
+      outsiders: [ann],
+      () => {
+        bo.send(Server.my_meetings.accept(terms))
+        _ = ask(bo, [], hour_at(2, "10:00"))
+        admin.post_call(Server.people.set_disabled(bo_id, true))
+      },
+      () => {
+        bo.send(Server.my_meetings.decline(occasion))
+        _ = ask(bo, [], hour_at(2, "14:00"))
+        admin.post_call(Server.people.set_disabled(bo_id, true))
+      },
+    )
+
+    for moving in [none, some(copy hers)] {
+      _ = ann.post_call(Server.finder.times(Search { guest_ids: [bo_id], length: 2, moving }))
+    }
+
+    _ = ann.post_call(booking([bo_id], hour_at(2, "10:00")))
+    ann.send(Server.organizing.move(other, hour_at(2, "10:00"), Seen.of(List<Shortfall>())))
   })
 }
 
