@@ -53,7 +53,7 @@
 - Others see a meeting that you forced as simply accepted.
 - Moving a meeting asks every calendar afresh. A guest who had declined gets a request, however often it moves, and their other meetings don't stop the move.
 - A canceled meeting stays in Meetings until its time has passed. No mail is sent about meetings.
-- Someone who's disabled, or hasn't accepted their invitation, can't be invited to a meeting. When a meeting moves, a guest who's been disabled counts as having declined.
+- Someone who's disabled, or hasn't accepted their invitation, can't be invited to a meeting, and a search for times that names them is refused. When a meeting moves, a guest who's been disabled counts as having declined.
 - Names are compared without their case, or their leading, trailing or repeated spaces. Someone who's joining is only told that theirs is taken once they've given the right code, which they can then use with another name.
 - Names that were already shared stay. Their owners can change their case or spacing, but can't go back to one after giving it up while someone else still has it.
 - Inviting an address again may repeat its name, and withdrawing the invitation frees it. An admin who's added at start-up takes the first free name of "Admin", "Admin 2" and so on.

@@ -2,8 +2,9 @@
 // test the user themselves.
 import calls
 import server/backend { User }
-import server/members { Member }
+import server/members { Member, Members }
 import server/private_rows { Private }
+import ./account { name_of }
 import ./meeting { Answer, Meeting }
 import ./planner { Work }
 import ./state { State, Task }
@@ -100,15 +101,30 @@ pub fn may_invite(user: User, member: Member) -> Bool {
   member.id != user.id and not member.disabled and not member.invited
 }
 
-// The user and then their guests, each listed once.
-pub fn attendees(db: State, user: User, guest_ids: [Text]) -> List<Text> {
-  claim succeeds == every id in guest_ids { db.names.has(id) }
+pub fn is_active(everyone: Members, user: User, guest_id: Str) -> Bool {
+  claim if everyone.get(guest_id) is some(member) and member.id != user.id {
+    result != (member.disabled or member.invited)
+  }
+
+  everyone.get(guest_id) is some(member) and may_invite(user, member)
+}
+
+// The user and then their guests, each listed once. Only these people's calendars may be asked.
+pub fn attendees(db: State, everyone: Members, user: User, guest_ids: [Text]) -> List<Text> {
+  claim succeeds == every id in guest_ids {
+    db.names.has(id) and (id == user.id or is_active(everyone, user, id))
+  }
+
   claim if succeeds {
     every id: Text { result.has(id) == (id == user.id or guest_ids.has(id)) }
   }
 
   if not guest_ids.all(id => db.names.has(id)) {
     fail calls.not_found("One of those people has no account.")
+  }
+
+  if guest_ids.first_where(id => id != user.id and not is_active(everyone, user, id)) is some(id) {
+    fail calls.invalid("{name_of(db, id)} can't be invited, since their account isn't active.")
   }
 
   listed_once(user, guest_ids)

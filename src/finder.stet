@@ -1,7 +1,8 @@
 // Finds the times at which some people could meet.
 import time { Date }
 import zone { Zone }
-import server/backend { Now, User }
+import server/backend { Now, Request, User }
+import server/members { Members }
 import ./access
 import ./account { name_of }
 import ./calendars { Availability, Calendar }
@@ -39,9 +40,26 @@ pub data WeekChoices { monday: Date, today: Date, zone_name: Text, days: List<Da
 
 pub type Party { name: Text, is_you: Bool, calendar: Calendar }
 
-export query times(user: User, db: State, now: Now, search: Search) -> WeekChoices {
+export query times(user: User, request: Request, now: Now, search: Search) -> WeekChoices {
+  everyone = database.members()
+  database.read(request, db => times_in(db, everyone, user, now, search))
+}
+
+pub fn times_in(
+  db: State,
+  everyone: Members,
+  user: User,
+  now: Moment,
+  search: Search,
+) -> WeekChoices {
+  // Nobody is told when someone who's disabled is free.
+  claim if succeeds {
+    every id in search.guest_ids { id == user.id or everyone.get(id)?.disabled == false }
+  }
+
   if search.moving is some(id) { _ = access.organized_meeting(db, user, id) }
-  parties = load_parties(db, user, now, access.attendees(db, user, search.guest_ids), search.moving)
+  ids = access.attendees(db, everyone, user, search.guest_ids)
+  parties = load_parties(db, user, now, ids, search.moving)
   choices_for(parties, access.hours(db, user), now, search)
 }
 

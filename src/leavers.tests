@@ -130,7 +130,9 @@ test "an open search stops showing the times of someone who's disabled, and they
     expect tab.count(css(".time")) > 0
     set_bo_disabled(true)
     expect tab.is_visible(refusal) and tab.count(css(".time")) == 0
-    tab.click("Remove Inactive account")
+    if each(false, true) { tab.reload() }
+    expect tab.is_visible(refusal)
+    tab.click("Remove: Inactive account")
     expect not tab.is_visible(refusal) and tab.count(css(".time")) > 0
   })
 }

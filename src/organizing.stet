@@ -2,7 +2,7 @@
 import calls { Edit, Seen }
 import server/backend { Now, Tx, User }
 import server/members { Members }
-import ./access
+import ./access { is_active }
 import ./account { name_of }
 import ./calendars { Availability, Calendar, can_meet, has_room, is_clear }
 import ./costs { Shortfall }
@@ -165,12 +165,7 @@ pub fn first_answers(
     }
   }
 
-  if first_inactive(everyone, user, access.attendees(db, user, guest_ids)) is some(inactive_id) {
-    fail calls.invalid(
-      "{name_of(db, inactive_id)} can't be invited, since their account isn't active."
-    )
-  }
-
+  _ = access.attendees(db, everyone, user, guest_ids)
   limits.check_room_for_meeting(db, user.id, now)
   costs.check_bookable(span, now)
   own_answer = answer_for_self(db, user, now, span, seen)
@@ -196,26 +191,12 @@ pub fn answers_so_far(everyone: Members, organizer: User, saved: Meeting) -> Map
   answers
 }
 
-fn first_inactive(everyone: Members, user: User, ids: [Text]) -> Text? {
-  claim (result is none) == every id in ids { id == user.id or is_active(everyone, user, id) }
-
-  try ids.first_where(id => id != user.id and not is_active(everyone, user, id))
-}
-
 // Lists each guest once, with no answer yet.
 pub fn unasked(user: User, guest_ids: [Text]) -> Map<Text, Answer> {
   claim every id in guest_ids { id == user.id or result.get(id) is some(:waiting) }
   claim every id, _ in result { guest_ids.has(id) }
 
   Map.of(guest_ids.filter(id => id != user.id), id => (id, Answer.waiting))
-}
-
-fn is_active(everyone: Members, user: User, guest_id: Str) -> Bool {
-  claim if everyone.get(guest_id) is some(member) and member.id != user.id {
-    result != (member.disabled or member.invited)
-  }
-
-  everyone.get(guest_id) is some(member) and access.may_invite(user, member)
 }
 
 fn answer_for_self(

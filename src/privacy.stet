@@ -1,5 +1,6 @@
 // Proves that no reply depends on the names of other people's tasks. Each function here calls an
-// export in two states that differ only in those, and claims that the outcomes are the same.
+// export in two states that differ only in those, and claims that the outcomes are the same. If an
+// export fetches the State itself, it's the function that it passes that to.
 // Nothing calls this code. Add a function for each new export that reads a calendar.
 part proofs/privacy
 
@@ -71,7 +72,7 @@ pub fn cost_agrees(
   proof_only(identical(in_a, in_b))
 }
 
-pub fn times_agree(a: State, b: State, user: User, now: Now, search: Search) -> ProofOnly<Bool>
+pub fn times_agree(a: State, b: State, everyone: Members, user: User, now: Now, search: Search) -> ProofOnly<Bool>
     fails nothing {
   proved require look_alike(a, b, user)
   claim result
@@ -79,8 +80,8 @@ pub fn times_agree(a: State, b: State, user: User, now: Now, search: Search) -> 
   ids = access.listed_once(user, search.guest_ids)
   proof parties_look_alike(a, b, user, now, ids, search.moving)
   prove identical(access.hours(a, user), access.hours(b, user))
-  in_a = outcome(() => finder.times(user, a, now, search))
-  in_b = outcome(() => finder.times(user, b, now, search))
+  in_a = outcome(() => finder.times_in(a, everyone, user, now, search))
+  in_b = outcome(() => finder.times_in(b, everyone, user, now, search))
   proof_only(identical(in_a, in_b))
 }
 

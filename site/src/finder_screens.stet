@@ -32,6 +32,7 @@ view FinderScreen(
     if GuestIds.of(@guests) is some(guest_ids) {
       <TimePicker
         guest_ids={guest_ids}
+        has_inactive_guest={guest_ids.any(id => not @colleagues.any(it => it.id == id))}
         length={@length}
         week={edit @week}
         on.pick={@picked = value}
@@ -48,8 +49,12 @@ view FinderScreen(
 view GuestField(colleagues: [Colleague], edit guest_ids: List<Text>) {
   var typed = ""
   live everyone = colleagues.map(it => Option { value: it.id, label: it.name })
-  live chosen = @guest_ids.filter_map(id => @everyone.first_where(it => it.value == id))
   live matches = @everyone.filter(it => text_search.contains(it.label, @typed))
+
+  // A guest who's no longer a colleague stops the search, so there has to be a way to remove them.
+  live chosen = @guest_ids.map(
+    id => @everyone.first_where(it => it.value == id) else Option { value: id, label: "Inactive account" }
+  )
 
   <div class="guests">
     <label for="guests">"With"</label>

@@ -44,6 +44,7 @@ pub view TimePicker(
   length: Length,
   edit week: Date?,
   moving: Text? = none,
+  has_inactive_guest: Bool = false,
   on.pick: Choice,
 ) {
   var any_hour = false
@@ -53,6 +54,9 @@ pub view TimePicker(
 
   if @latest.failure is some(failure) {
     <p class="alert danger">{failure.message}</p>
+  } else if has_inactive_guest {
+    // A search that's refused as it's refreshed keeps its last result, which has their times in it.
+    <p class="alert warning">"Remove the inactive account to see the times."</p>
   } else if @shown.value is some(found) {
     <section class="stack" aria-busy={@shown.is_stale}>
       <div class="row">
