@@ -2,7 +2,6 @@
 
 ## Open questions
 - **May colleagues work out your deadlines?** A few searches show just how much time you can spare and when your tightest work is due, and so whether a meeting that you're going to has left you short. They never show a task's name. Calling every impossible time "unavailable" would blur this, but only hiding the possible times would end it.
-- **What becomes of a disabled person's meetings?** Those that they organized stay until each guest declines. In the rest they're shown as going until the meeting moves. Someone who kept their id can still see their possible times. Disabling could cancel and decline for them instead.
 - **Is 1,000 meetings to come the right limit, and should tasks have one?** One account can still send you that many, and you can't clear them from your list. Tasks have no limit, since finished ones are kept, so a script can go on using the server's memory until it's disabled.
 - **Should a deadline be kept to the minute?** It's kept as a half hour. In a zone such as Nepal's, a task is then overdue 15 minutes before the time that it shows, and one that was entered in another zone shows 15 minutes late.
 - **Should a meeting be accepted if it takes time from a task that already falls short?** The brief only protects achievable deadlines. For now it isn't, and the owner is asked.
@@ -32,6 +31,7 @@
 13. A visitor sees nothing, and can only join or sign in.
 14. Staff also invite and disable people, and admins give roles. Neither sees more of anyone's calendar.
 15. No change gives someone a name that another account has, even one that's disabled or only invited.
+16. I'm never told that a disabled colleague is going, or when they're free, and nobody can book them.
 
 ## Other rules that you'd notice
 - A half hour that has begun can't be planned or booked, so the plan starts at the next one.
@@ -53,7 +53,9 @@
 - Others see a meeting that you forced as simply accepted.
 - Moving a meeting asks every calendar afresh. A guest who had declined gets a request, however often it moves, and their other meetings don't stop the move.
 - A canceled meeting stays in Meetings until its time has passed. No mail is sent about meetings.
-- Someone who's disabled, or hasn't accepted their invitation, can't be invited to a meeting, and a search for times that names them is refused. When a meeting moves, a guest who's been disabled counts as having declined.
+- Someone who's disabled, or hasn't accepted their invitation, can't be invited to a meeting, and a search for times that names them is refused. When a meeting moves, a guest who's been disabled counts as having declined, and reads "No answer yet" once they're enabled.
+- While someone is disabled, every meeting shows "Account disabled" in place of their answer, and the list doesn't call it confirmed or count them as waiting or declined. Disabling cancels and declines nothing, so enabling them shows their answers again.
+- A meeting whose organizer is disabled holds its guests' time until each declines. It tells them so, unless it's canceled or over.
 - Names are compared without their case, or their leading, trailing or repeated spaces. Someone who's joining is only told that theirs is taken once they've given the right code, which they can then use with another name.
 - Names that were already shared stay. Their owners can change their case or spacing, but can't go back to one after giving it up while someone else still has it.
 - Inviting an address again may repeat its name, and withdrawing the invitation frees it. An admin who's added at start-up takes the first free name of "Admin", "Admin 2" and so on.

@@ -46,6 +46,8 @@ Nobody can take a name that another account has, whatever its case and spacing. 
 
 **Proved about privacy** (src/privacy.stet). The names of other people's tasks make no difference to the reply or the refusal that you get when you list your tasks or meetings, open a week, look for times, ask a meeting's cost, or book, move or accept one. For booking, the proof covers the decision and stops short of saving it. Other routes, including any new one, are only tested, and so is that an owner's own changes copy no name to where others can see it.
 
+**Proved about disabled accounts.** A meeting is described without the answer of anyone who's disabled, and with everyone else's. A search that names someone who's disabled is refused. That each route passes in the current accounts, and what the page makes of the reply, are only tested.
+
 **Checked by the compiler.** Only two functions can look inside a saved task. One is proved to show it only to its owner, and the other returns only its hours and its deadline.
 
 **Checked on every change, and not proved.** Only staff can set someone else's name. Nobody adds meetings or spells of time off beyond 1,000 of each that are still to come.
@@ -56,7 +58,7 @@ The proofs cover calls that don't panic, and take Stet's store and sign-in on tr
 - src/office.tests has three people take generated steps with their tasks, hours and meetings, in three time zones and across both clock changes. A plain model, in src/model.tests, says which steps are refused and why, and what everyone's tasks, week, meetings and possible times should then be.
 - src/costs.tests checks that each screen offers to force a meeting exactly when it shows the cost.
 - src/zones.tests covers the days on which the clocks change, and src/slots.tests checks that each screen gives a date's year.
-- src/access.tests checks that no route gives away a task's name, a meeting's title or an email address. It prints two "Not tested" notes. The list of time zones has nobody's data to leak, and in the test of email addresses the finder has too many inputs to try every combination.
+- src/access.tests checks that no route gives away a task's name, a meeting's title, an email address, or a disabled person's answers and free times. It prints two "Not tested" notes. The list of time zones has nobody's data to leak, and in the test of email addresses the finder has too many inputs to try every combination.
 - Scenes cover accounts and roles, races, lost replies, restarts, and everything on the page.
 
 A colleague who tries a few lengths can work out how much time you can spare and when your work is due, though never what it is.

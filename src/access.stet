@@ -101,6 +101,10 @@ pub fn may_invite(user: User, member: Member) -> Bool {
   member.id != user.id and not member.disabled and not member.invited
 }
 
+pub fn is_disabled(everyone: Members, person_id: Str) -> Bool {
+  everyone.get(person_id)?.disabled == true
+}
+
 pub fn is_active(everyone: Members, user: User, guest_id: Str) -> Bool {
   claim if everyone.get(guest_id) is some(member) and member.id != user.id {
     result != (member.disabled or member.invited)
@@ -145,8 +149,10 @@ pub fn meetings(db: State, user: User, ending_after: Int) -> List<(Text, Meeting
   db.meetings_of(user.id, ending_after)
 }
 
-// That someone forced a meeting would tell the others that they're going to miss a deadline.
-pub fn shown_answer(user: User, person_id: Str, answer: Answer) -> Answer {
+// Someone who's disabled isn't coming, whatever they answered, so this is none for them. That
+// someone forced a meeting would tell the others that they're going to miss a deadline.
+pub fn shown_answer(everyone: Members, user: User, person_id: Str, answer: Answer) -> Answer? {
+  if is_disabled(everyone, person_id) { return none }
   if answer is :forced and person_id != user.id { :accepted } else { answer }
 }
 

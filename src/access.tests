@@ -119,28 +119,30 @@ test "nothing tells a colleague what Bo had answered, or when he's free, once he
   two_worlds.run(play, worlds => {
     (ann, (bo, bo_id), admin) = (joined("ann"), invited("bo"), signed_in("admin"))
     (hers, other) = (ask(ann, ["bo"], hour_at(1, "10:00")), ask(ann, ["bo"], hour_at(3, "10:00")))
-    (occasion, terms) = (occasion_for(bo, hers), terms_for(bo, hers))
+    (occasion, terms, evening) = (occasion_for(bo, hers), terms_for(bo, hers), hour_at(2, "19:00"))
+
+    // Someone has to be able to tell the two apart, so Bo's own meeting is a request to the admin.
     _ = worlds.secretly_either(
       owner: admin,
       outsiders: [ann],
       () => {
         bo.send(Server.my_meetings.accept(terms))
-        _ = ask(bo, [], hour_at(2, "10:00"))
-        admin.post_call(Server.people.set_disabled(bo_id, true))
+        bo.post_call(booking(ids_of(bo, ["Admin"]), evening))
       },
       () => {
         bo.send(Server.my_meetings.decline(occasion))
-        _ = ask(bo, [], hour_at(2, "14:00"))
-        admin.post_call(Server.people.set_disabled(bo_id, true))
+        bo.post_call(booking(ids_of(bo, ["Admin"]), hour_at(2, "21:00")))
       },
     )
 
+    admin.send(Server.people.set_disabled(bo_id, true))
     for moving in [none, some(copy hers)] {
-      _ = ann.post_call(Server.finder.times(Search { guest_ids: [bo_id], length: 2, moving }))
+      search = Search { guest_ids: [bo_id], length: 2, any_hour: true, moving }
+      _ = ann.post_call(Server.finder.times(search))
     }
 
-    _ = ann.post_call(booking([bo_id], hour_at(2, "10:00")))
-    ann.send(Server.organizing.move(other, hour_at(2, "10:00"), Seen.of(List<Shortfall>())))
+    _ = ann.post_call(booking([bo_id], evening))
+    ann.send(Server.organizing.move(other, evening, Seen.of(List<Shortfall>())))
   })
 }
 

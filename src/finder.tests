@@ -185,10 +185,13 @@ test "a move neither books a guest who has left, nor is stopped by their meeting
     (ann, bo) = (joined("ann"), joined("bo"))
     id = ask(bo, ["ann"], hour_at(8, "10:00"))
     _ = ask(ann, [], hour_at(8, "16:00"), "Dentist")
-    signed_in("admin").send(Server.people.set_disabled(ids_of(bo, ["ann"])[0], true))
+    (admin, ann_id) = (signed_in("admin"), copy ids_of(bo, ["ann"])[0])
+    admin.send(Server.people.set_disabled(ann_id, true))
     tab = bo.open_tab("/meetings/{id}/move")
     tab.click("Mon, Mar 8, {each("2:00 PM", "4:00 PM")}")
     tab.click("Move it")
+    expect answers(bo, id) == "ann disabled, bo accepted"
+    admin.send(Server.people.set_disabled(ann_id, false))
     expect answers(bo, id) == "ann asked_again, bo accepted"
   })
 }

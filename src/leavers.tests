@@ -1,6 +1,6 @@
 // What colleagues are shown of someone whose account is disabled.
 import test_tabs { BrowserTab, css }
-import server/scenarios { TestClient, wait }
+import server/scenarios { move_clock, wait }
 import ./account { joined, signed_in }
 import ./finder { outlook, Search }
 import ./main { play }
@@ -86,11 +86,12 @@ test "guests are told that the organizer is disabled until the meeting is over, 
     expect card(tab, "Dropped")[2..]
       == ["Bo", "Account disabled", "This meeting has been canceled."]
 
-    wait(1h)
+    move_clock(1h)
     week = ann.open_tab("/")
     week.click(css(".block.accepted"))
     expect week.texts(css("dialog .alert")) == [organizer_notice]
-    wait(1h)
+    move_clock(1h)
+    wait(5s)
     expect week.texts(css("dialog .alert")) == ["This meeting is over."]
     expect week.texts(css("dialog .badge")) == ["Going", "Account disabled"]
   })

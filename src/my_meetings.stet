@@ -1,6 +1,7 @@
 // The meetings that a person is in.
 import calls { Seen }
-import server/backend { Now, User }
+import server/backend { Now, Request, User }
+import server/members { Members }
 import ./access
 import ./account { name_of }
 import ./calendars { Calendar }
@@ -8,10 +9,11 @@ import ./costs { Cost, Shortfall }
 import ./meeting { Answer, Meeting, Stage }
 import ./organizing { Agenda, Occasion }
 import ./slots { Span }
-import ./state { State }
+import ./state { database, State }
 import ./zones { WallSpan }
 
-pub data Attendee { key id: Text, name: Text, is_you: Bool, answer: Answer }
+// `answer` is none while their account is disabled.
+pub data Attendee { key id: Text, name: Text, is_you: Bool, answer: Answer? }
 
 pub data ListedMeeting {
   key id: Text,
@@ -21,26 +23,38 @@ pub data ListedMeeting {
   stage: Stage,
   organizer: Text,
   is_organizer: Bool,
+  is_organizer_disabled: Bool,
   attendees: List<Attendee>,
   my_answer: Answer,
   cost: Cost?,  // This is there if the user hasn't accepted the meeting, and still could.
 }
 
 // Lists the meetings that haven't ended, soonest first.
-export query upcoming(user: User, db: State, now: Now) -> List<ListedMeeting> {
-  calendar = Calendar(db, user.id, now)
-  found = access.meetings(db, user, ending_after: slots.slot_at(now))
-  describe_all(db, user, now, calendar, found).sorted_by(it => it.span.start)
+export query upcoming(user: User, request: Request, now: Now) -> List<ListedMeeting> {
+  everyone = database.members()
+  database.read(request, db => upcoming_in(db, everyone, user, now))
 }
 
-export query to_move(user: User, db: State, now: Now, id: Text) -> ListedMeeting {
+pub fn upcoming_in(db: State, everyone: Members, user: User, now: Moment) -> List<ListedMeeting> {
+  calendar = Calendar(db, user.id, now)
+  found = access.meetings(db, user, ending_after: slots.slot_at(now))
+  describe_all(db, everyone, user, now, calendar, found).sorted_by(it => it.span.start)
+}
+
+export query to_move(user: User, request: Request, now: Now, id: Text) -> ListedMeeting {
+  everyone = database.members()
+  database.read(request, db => to_move_in(db, everyone, user, now, id))
+}
+
+pub fn to_move_in(db: State, everyone: Members, user: User, now: Moment, id: Str) -> ListedMeeting {
   saved = access.organized_meeting(db, user, id)
   saved.check_still_on(now)
-  describe(db, user, now, Calendar(db, user.id, now), id, saved)
+  describe(db, everyone, user, now, Calendar(db, user.id, now), id, saved)
 }
 
 pub fn describe_all(
   db: State,
+  everyone: Members,
   user: User,
   now: Moment,
   calendar: Calendar,
@@ -48,21 +62,27 @@ pub fn describe_all(
 ) -> List<ListedMeeting> {
   claim result.size == found.size
   claim every i, (id, saved) in found {
-    describe(db, user, now, calendar, id, saved) returns _
-      and identical(result[i], describe(db, user, now, calendar, id, saved))
+    describe(db, everyone, user, now, calendar, id, saved) returns _
+      and identical(result[i], describe(db, everyone, user, now, calendar, id, saved))
   }
 
-  found.map(((id, saved)) => describe(db, user, now, calendar, id, saved))
+  found.map(((id, saved)) => describe(db, everyone, user, now, calendar, id, saved))
 }
 
 pub fn describe(
   db: State,
+  everyone: Members,
   user: User,
   now: Moment,
   calendar: Calendar,
   id: Str,
   saved: Meeting,
 ) -> ListedMeeting {
+  // Nobody is told that someone who's disabled is going, and nobody else's answer is held back.
+  claim every attendee in result.attendees {
+    (attendee.answer is none) == (everyone.get(attendee.id) is some(member) and member.disabled)
+  }
+
   (in_zone, stage) = (calendar.working.zone(), saved.stage(now))
   is_open = stage is :ahead and not saved.books(user.id)
   ListedMeeting {
@@ -73,11 +93,12 @@ pub fn describe(
     stage,
     organizer: name_of(db, saved.organizer_id),
     is_organizer: saved.organizer_id == user.id,
+    is_organizer_disabled: access.is_disabled(everyone, saved.organizer_id),
     attendees: saved.answers.map((person_id, answer) => Attendee {
       id: person_id,
       name: name_of(db, person_id),
       is_you: person_id == user.id,
-      answer: access.shown_answer(user, person_id, answer),
+      answer: access.shown_answer(everyone, user, person_id, answer),
     }),
     my_answer: saved.answers.get(user.id) else panic("the user is in it"),
     cost: if is_open { costs.to_user(db, user, calendar, saved.span) } else { none },

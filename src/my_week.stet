@@ -1,7 +1,8 @@
 // One week of a person's own calendar, ready to draw.
 import time { Date }
 import zone { Zone }
-import server/backend { Now, User }
+import server/backend { Now, Request, User }
+import server/members { Members }
 import ../share/wall_time { Minute, WallTime }
 import ./access
 import ./calendars { Calendar }
@@ -9,7 +10,7 @@ import ./my_meetings { ListedMeeting }
 import ./my_tasks { ListedTask }
 import ./planner { Placement }
 import ./slots { Slot }
-import ./state { State }
+import ./state { database, State }
 import ./zones { Turn }
 
 // Some half hours in a row, within one day, during which the clocks don't change.
@@ -39,11 +40,16 @@ pub data Week {
 }
 
 // `week` is any day in the week, or none for this one.
-export query get(user: User, db: State, now: Now, week: Date?) -> Week {
+export query get(user: User, request: Request, now: Now, week: Date?) -> Week {
+  everyone = database.members()
+  database.read(request, db => week_in(db, everyone, user, now, week))
+}
+
+pub fn week_in(db: State, everyone: Members, user: User, now: Moment, week: Date?) -> Week {
   calendar = Calendar(db, user.id, now)
   (plan, local_now) = (calendar.plan(), zones.wall_time(calendar.working.zone(), now))
   dates = zones.week_of(week else local_now.date)
-  meetings = meetings_on(db, user, now, calendar, dates)
+  meetings = meetings_on(db, everyone, user, now, calendar, dates)
   Week {
     monday: dates[0],
     now: local_now,
@@ -56,6 +62,7 @@ export query get(user: User, db: State, now: Now, week: Date?) -> Week {
 
 fn meetings_on(
   db: State,
+  everyone: Members,
   user: User,
   now: Moment,
   calendar: Calendar,
@@ -66,7 +73,7 @@ fn meetings_on(
   [first, .., last] = shown else return []
   found = access.meetings(db, user, ending_after: first)
     .filter(((_, saved)) => saved.span.start <= last and not saved.is_canceled)
-  my_meetings.describe_all(db, user, now, calendar, found)
+  my_meetings.describe_all(db, everyone, user, now, calendar, found)
 }
 
 fn day_of(

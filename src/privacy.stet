@@ -85,36 +85,36 @@ pub fn times_agree(a: State, b: State, everyone: Members, user: User, now: Now, 
   proof_only(identical(in_a, in_b))
 }
 
-pub fn meetings_agree(a: State, b: State, user: User, now: Now) -> ProofOnly<Bool> fails nothing {
+pub fn meetings_agree(a: State, b: State, everyone: Members, user: User, now: Now) -> ProofOnly<Bool> fails nothing {
   proved require look_alike(a, b, user)
   claim result
 
   proof calendars_look_alike(a, b, user, user.id, now, none)
-  in_a = outcome(() => my_meetings.upcoming(user, a, now))
-  in_b = outcome(() => my_meetings.upcoming(user, b, now))
+  in_a = my_meetings.upcoming_in(a, everyone, user, now)
+  in_b = my_meetings.upcoming_in(b, everyone, user, now)
   proof_only(identical(in_a, in_b))
 }
 
-pub fn meeting_to_move_agrees(a: State, b: State, user: User, now: Now, id: Text) -> ProofOnly<Bool>
+pub fn meeting_to_move_agrees(a: State, b: State, everyone: Members, user: User, now: Now, id: Text) -> ProofOnly<Bool>
     fails nothing {
   proved require look_alike(a, b, user)
   claim result
 
   proof calendars_look_alike(a, b, user, user.id, now, none)
-  in_a = outcome(() => my_meetings.to_move(user, a, now, id))
-  in_b = outcome(() => my_meetings.to_move(user, b, now, id))
+  in_a = outcome(() => my_meetings.to_move_in(a, everyone, user, now, id))
+  in_b = outcome(() => my_meetings.to_move_in(b, everyone, user, now, id))
   proof_only(identical(in_a, in_b))
 }
 
-pub fn week_agrees(a: State, b: State, user: User, now: Now, week: Date?) -> ProofOnly<Bool>
+pub fn week_agrees(a: State, b: State, everyone: Members, user: User, now: Now, week: Date?) -> ProofOnly<Bool>
     fails nothing {
   proved require look_alike(a, b, user)
   claim result
 
   proof task_lists_look_alike(a, b, user, now)
   proof calendars_look_alike(a, b, user, user.id, now, none)
-  in_a = outcome(() => my_week.get(user, a, now, week))
-  in_b = outcome(() => my_week.get(user, b, now, week))
+  in_a = my_week.week_in(a, everyone, user, now, week)
+  in_b = my_week.week_in(b, everyone, user, now, week)
   proof_only(identical(in_a, in_b))
 }
 

@@ -71,12 +71,10 @@ view GuestField(colleagues: [Colleague], edit guest_ids: List<Text>) {
 
 view MoveScreen(id: Text) at "/meetings/{id}/move" in Shell {
   live moved = await Server.my_meetings.to_move(id)
-  live colleagues = await Server.finder.colleagues()
 
   // Someone who has declined or left has no say in the new time.
   live guests = @moved.attendees.filter(
-    guest => guest.answer is not :declined | :asked_again
-      and @colleagues.any(it => it.id == guest.id)
+    guest => not guest.is_you and guest.answer is not none | some(:declined | :asked_again)
   )
   var length: Length = @moved.span.length
   var week: Date? = @moved.local.start.date

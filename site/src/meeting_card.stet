@@ -14,6 +14,10 @@ pub fn needs_answer(meeting: ListedMeeting) -> Bool {
   meeting.my_answer is :waiting | :asked_again and meeting.stage is :ahead
 }
 
+pub fn has_lost_organizer(meeting: ListedMeeting) -> Bool {
+  meeting.is_organizer_disabled and meeting.stage is :ahead | :begun
+}
+
 pub view MeetingDialog(meeting: ListedMeeting, on.close) {
   <dialog.Dialog aria-label="Meeting" on.close={on.close()}>
     <button class="ghost icon close" aria-label="Close" on.click={on.close()}>
@@ -34,6 +38,9 @@ pub view MeetingCard(meeting: ListedMeeting) {
       for attendee in meeting.attendees { <AttendeeRow attendee={attendee}/> }
     </ul>
     if meeting.cost is some(cost) { <CostNotice cost={cost}/> }
+    if has_lost_organizer(meeting) {
+      <p class="alert warning">"The organizer's account is disabled. Declining frees your time."</p>
+    }
     match meeting.stage {
       :canceled => <p class="alert">"This meeting has been canceled."</p>
       :over => <p class="alert">"This meeting is over."</p>
@@ -56,12 +63,13 @@ view AttendeeRow(attendee: Attendee) {
   </li>
 }
 
-view AnswerBadge(answer: Answer) {
+view AnswerBadge(answer: Answer?) {
   match answer {
-    :waiting | :asked_again => <span class="badge warning">"No answer yet"</span>
-    :accepted => <span class="badge success">"Going"</span>
-    :forced => <span class="badge danger">"Forced in"</span>
-    :declined => <span class="badge">"Declined"</span>
+    none => <span class="badge">"Account disabled"</span>
+    some(:waiting | :asked_again) => <span class="badge warning">"No answer yet"</span>
+    some(:accepted) => <span class="badge success">"Going"</span>
+    some(:forced) => <span class="badge danger">"Forced in"</span>
+    some(:declined) => <span class="badge">"Declined"</span>
   }
 }
 

@@ -1,7 +1,7 @@
 // The requests that need a person's answer, and the rest of their meetings.
 import locale
 import ../../src/my_meetings { ListedMeeting }
-import ./meeting_card { MeetingCard, MeetingDialog, needs_answer }
+import ./meeting_card { has_lost_organizer, MeetingCard, MeetingDialog, needs_answer }
 import ./shell { Shell }
 import ./wording { span_text }
 
@@ -43,7 +43,7 @@ view MeetingsScreen() at "/meetings" in Shell {
 }
 
 view MeetingRow(meeting: ListedMeeting, on.open) {
-  live names = meeting.attendees.filter(it => not it.is_you).map(it => it.name)
+  live names = meeting.attendees.filter(it => not it.is_you).map(it => if it.answer is none { "{it.name} (account disabled)" } else { it.name })
   live summary = summary_of(meeting)
 
   <li>
@@ -63,15 +63,18 @@ view MeetingRow(meeting: ListedMeeting, on.open) {
 
 // The one thing that's most worth knowing about a meeting, and the tone to show it in.
 fn summary_of(meeting: ListedMeeting) -> (Text, Literal) {
-  waiting = meeting.attendees.count(it => it.answer is :waiting | :asked_again)
-  declined = meeting.attendees.count(it => it.answer is :declined)
+  waiting = meeting.attendees.count(it => it.answer is some(:waiting | :asked_again))
+  declined = meeting.attendees.count(it => it.answer is some(:declined))
+  disabled = meeting.attendees.count(it => it.answer is none)
   if meeting.stage is :canceled { return ("Canceled", "muted") }
   match meeting.my_answer {
     :declined => ("You declined", "muted")
     :waiting | :asked_again => ("You didn't answer", "muted")
+    _ if has_lost_organizer(meeting) => ("Organizer disabled", "warning")
     :forced => ("Forced in", "danger")
     :accepted if declined > 0 => ("{declined} declined", "warning")
     :accepted if waiting > 0 => ("Waiting for {waiting}", "warning")
+    :accepted if disabled > 0 => ("{disabled} disabled", "warning")
     :accepted => ("Confirmed", "success")
   }
 }

@@ -66,16 +66,17 @@ proof fn costs_look_alike(a: State, b: State, user: User, calendar: Calendar, sp
 proof fn meetings_look_alike(
   a: State,
   b: State,
+  everyone: Members,
   user: User,
   now: Moment,
   calendar: Calendar,
   id: Str,
   saved: Meeting,
 ) {
-  about look_alike(a, b, user), describe(a, user, now, calendar, id, saved)
+  about look_alike(a, b, user), describe(a, everyone, user, now, calendar, id, saved)
   claim if look_alike(a, b, user)
-      and describe(a, user, now, calendar, id, saved) returns in_a
-      and describe(b, user, now, calendar, id, saved) returns in_b {
+      and describe(a, everyone, user, now, calendar, id, saved) returns in_a
+      and describe(b, everyone, user, now, calendar, id, saved) returns in_b {
     identical(in_a, in_b)
   }
 }
@@ -100,23 +101,24 @@ proof fn bookings_look_alike(
 proof fn meeting_lists_look_alike(
   a: State,
   b: State,
+  everyone: Members,
   user: User,
   now: Moment,
   calendar: Calendar,
   found: [(Text, Meeting)],
 ) {
-  about look_alike(a, b, user), describe_all(a, user, now, calendar, found)
+  about look_alike(a, b, user), describe_all(a, everyone, user, now, calendar, found)
   claim if look_alike(a, b, user)
-      and describe_all(a, user, now, calendar, found) returns in_a
-      and describe_all(b, user, now, calendar, found) returns in_b {
+      and describe_all(a, everyone, user, now, calendar, found) returns in_a
+      and describe_all(b, everyone, user, now, calendar, found) returns in_b {
     identical(in_a, in_b)
   }
 
   if look_alike(a, b, user)
-      and describe_all(a, user, now, calendar, found) returns in_a
-      and describe_all(b, user, now, calendar, found) returns in_b {
+      and describe_all(a, everyone, user, now, calendar, found) returns in_a
+      and describe_all(b, everyone, user, now, calendar, found) returns in_b {
     prove every i in 0..found.size { identical(in_a[i], in_b[i]) } by {
-      meetings_look_alike(a, b, user, now, calendar, found[i].0, found[i].1)
+      meetings_look_alike(a, b, everyone, user, now, calendar, found[i].0, found[i].1)
     }
   }
 }
