@@ -55,7 +55,7 @@ Nobody can take a name that another account has, whatever its case and spacing. 
 The proofs cover calls that don't panic, and take Stet's store and sign-in on trust. Those about changes say nothing of rows that another release saved.
 
 **Only tested:**
-- src/office.tests has three people take generated steps with their tasks, hours and meetings, in three time zones and across both clock changes. A plain model, in src/model.tests, says which steps are refused and why, and what everyone's tasks, week, meetings and possible times should then be.
+- src/office.tests has three people take generated steps with their tasks, hours and meetings, and be disabled and enabled, in three time zones and across both clock changes. A plain model, in src/model.tests, says which steps are refused and why, and what everyone's tasks, week, meetings and possible times should then be.
 - src/costs.tests checks that each screen offers to force a meeting exactly when it shows the cost.
 - src/zones.tests covers the days on which the clocks change, and src/slots.tests checks that each screen gives a date's year.
 - src/access.tests checks that no route gives away a task's name, a meeting's title, an email address, or a disabled person's answers and free times. It prints two "Not tested" notes. The list of time zones has nobody's data to leak, and in the test of email addresses the finder has too many inputs to try every combination.

@@ -19,6 +19,7 @@ pub data Shift { is_worked: Bool, start: Int, end: Int }
 
 pub data Person {
   name: Text,
+  is_disabled: Bool = false,
   place: Place = :greenwich,
   shifts: List<Shift> =
     List.filled_by(7, day => Shift { is_worked: day < 5, start: 540, end: 1_020 }),

@@ -6,9 +6,9 @@ import time { Date }
 import server/scenarios { move_clock, TestClient, wait }
 import ../share/half_hours { hours_in }
 import ../share/wall_time { WallTime }
-import ./account { joined }
+import ./account { joined, signed_in }
 import ./costs { Shortfall }
-import ./finder { ids_of, Search }
+import ./finder { Search }
 import ./main { play }
 import ./meeting { Answer }
 import ./model { clocks_go_back, clocks_go_forward, Meeting, Office, Person, Place, Shift, Task }
@@ -17,10 +17,17 @@ import ./my_meetings { Terms }
 import ./my_tasks { Details, OwnTask }
 import ./my_week
 import ./organizing { Agenda, Occasion }
+import ./people { id_of }
 import ./slots { Span }
 import ./working_time { Period, Routine, TimeOff, WorkDay }
 
-data Run { office: Office, clients: List<TestClient>, rng: random.Rng, actor: Int = 0 }
+data Run {
+  office: Office,
+  admin: TestClient,
+  clients: List<TestClient>,
+  rng: random.Rng,
+  actor: Int = 0,
+}
 
 // Expects the first refusal whose condition is true, or success if there's none.
 fn Run.attempt<T: Owned>(self, call: ExportCall<T>, refusals: [(Bool, Text)] = []) -> T? {
@@ -159,6 +166,22 @@ fn Run.change_time_off(edit self) {
   }
 }
 
+// ## Accounts
+
+fn Run.is_disabled(self, who: Int) -> Bool { @office.people[who].is_disabled }
+
+fn Run.set_disabled(edit self, is_disabled: Bool) {
+  @admin.send(Server.people.set_disabled(id_of(@admin, names[@actor]), is_disabled))
+  @office.people[@actor].is_disabled = is_disabled
+  if not is_disabled { @clients[@actor] = signed_in(names[@actor]) }
+}
+
+fn Run.if_disabled(self, guests: [Int]) -> List<(Bool, Text)> {
+  guests.map(
+    who => (@is_disabled(who), "{names[who]} can't be invited, since their account isn't active.")
+  )
+}
+
 // ## Meetings
 
 fn figures(shown: [Shortfall]) -> List<(Text, Int, Int)> {
@@ -169,9 +192,7 @@ fn occasion_of(held: Meeting) -> Occasion {
   Occasion { id: held.id, span: Span { start: held.slots[0], length: held.slots.size } }
 }
 
-fn Run.guest_ids(self, guests: [Int]) -> List<Text> {
-  ids_of(@clients[@actor], guests.map(who => names[who]))
-}
+fn Run.guest_ids(self, guests: [Int]) -> List<Text> { guests.map(who => id_of(@admin, names[who])) }
 
 // What should come of asking for a meeting at a new time.
 data Proposal { seen: Seen<List<Shortfall>>, refusals: List<(Bool, Text)>, meeting: Meeting }
@@ -197,7 +218,7 @@ fn Run.propose(edit self, was: Meeting, span: Span, moving: Text?) -> Proposal {
   answers[@actor] = if cost.is_empty() { :accepted } else { :forced }
   for who, given in was.answers {
     if who == @actor or given is none { continue }
-    if given is some(:declined | :asked_again) {
+    if given is some(:declined | :asked_again) or @is_disabled(who) {
       answers[who] = :asked_again
       continue
     }
@@ -222,7 +243,7 @@ fn Run.book(edit self) {
   proposal = @propose(Meeting { id: "", organizer: @actor, slots: [], answers }, span, none)
   booking =
     Server.organizing.book(@guest_ids(guests), span, proposal.seen, Agenda { title: "Sync" })
-  id = @attempt(booking, proposal.refusals) else return
+  id = @attempt(booking, @if_disabled(guests) + proposal.refusals) else return
   @office.meetings.push(Meeting { ..proposal.meeting, id })
 }
 
@@ -240,7 +261,7 @@ fn Run.any_meeting(edit self, as_organizer: Bool) -> Int? {
   }
 
   @actor = (@office.meetings[position].organizer + offset) % 3
-  position
+  if @is_disabled(@actor) { none } else { position }
 }
 
 fn Run.if_outsider(self, held: Meeting) -> List<(Bool, Text)> {
@@ -317,7 +338,8 @@ fn Run.check_finder(edit self) {
   length = 1 + @rng.below(3)
   guests = [(@actor + 1) % 3, (@actor + 2) % 3]
   search = Search { guest_ids: @guest_ids(guests), length, any_hour: true }
-  choices = @clients[@actor].send(Server.finder.times(search)).days.flat_map(day => day.choices)
+  found = @attempt(Server.finder.times(search), @if_disabled(guests)) else return
+  choices = found.days.flat_map(day => day.choices)
   viewer = @office.people[@actor]
   starts =
     slots_from(@office.now + 1, 20).filter(slot => viewer.week(slot) == viewer.week(@office.now))
@@ -339,10 +361,15 @@ fn Run.check_meetings(self, who: Int) {
   for held in expected {
     shown = listed.first_where(it => it.id == held.id) else panic("not listed")
     expect shown.span == occasion_of(held).span and (shown.stage is :canceled) == held.is_canceled
+    expect shown.is_organizer_disabled == @is_disabled(held.organizer)
     for other, answer in held.answers {
-      seen = shown.attendees.first_where(it => it.name == names[other])?.answer
-      expect seen
-        == if other != who and answer is some(:forced) { some(Answer.accepted) } else { answer }
+      seen = shown.attendees.first_where(it => it.name == names[other])
+      expect (seen is none) == (answer is none)
+      expect seen?.answer == match answer {
+        _ if @is_disabled(other) => none
+        some(:forced) if other != who => some(Answer.accepted)
+        else => answer
+      }
     }
 
     is_open = not held.is_canceled and not held.holds(who) and held.slots[0] > @office.now
@@ -393,7 +420,8 @@ fn Run.let_time_pass(edit self) {
 
 fn Run.take_step(edit self) {
   @actor = @rng.below(3)
-  match @rng.below(25) {
+  if @is_disabled(@actor) { return @set_disabled(false) }
+  match @rng.below(27) {
     0..=3 => @add_task()
     4..=6 => @change_task()
     7 => @change_hours()
@@ -404,6 +432,7 @@ fn Run.take_step(edit self) {
     18..=19 => @accept()
     20..=21 => @decline()
     22 => @check_finder()
+    23..=24 => @set_disabled(true)
     else => @let_time_pass()
   }
 }
@@ -421,16 +450,23 @@ test "the server agrees with a plain model of an office" (seed: u32) with scenar
   play(() => {
     move_clock(30m * (now - monday_morning) + 1m)
     office = Office { now, people: names.map(name => Person { name }) }
-    var run = Run { office, clients: names.map(name => joined(name)), rng }
+    var run = Run {
+      office,
+      admin: signed_in("admin"),
+      clients: names.map(name => joined(name)),
+      rng,
+    }
+
     for who in 0..3 {
       run.actor = who
       if now != monday_morning { run.change_hours() }
       run.add_task()
     }
 
-    for _ in 0..50 {
+    for _ in 0..60 {
       run.take_step()
       for who in 0..3 {
+        if run.is_disabled(who) { continue }
         run.check_tasks(who)
         run.check_meetings(who)
       }
