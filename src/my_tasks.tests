@@ -1,10 +1,11 @@
 import test_tabs { BrowserTab, css, open_tab }
 import time
+import tzdata
 import server/scenarios { anonymous, kill, start, TestClient, wait }
 import ./account { join_by_form, joined, signed_in }
 import ./main { play }
 import ./my_hours
-import ./working_time { march, TimeOff, wall }
+import ./working_time { march, TimeOff, utc, wall }
 
 with scenarios
 
@@ -73,6 +74,26 @@ test "a deadline is shown as it was typed" {
     _ = add_task(ann, "Report", 1, due)
     expect first_task(ann).details.due == due
   })
+}
+
+type SlotsAhead = Int where 0 <= it <= slots.horizon
+
+test "in every zone, a task becomes overdue at just the time that it shows" (ahead: SlotsAhead) {
+  (ann, due) = (backend.fake_user("ann"), utc(1, "09:00") + ahead)
+  var db = State {}
+  task = Task { title: "Report", color: 1, work: Work { estimate: 1, finished: 0, due } }
+  db.tasks.put(("ann", "1"), Private("ann", task))
+  for zone_name in tzdata.names() {
+    db.working_times.put("ann", working_time.usual(zone_name))
+    moment = slots.start_of(due)
+    (before, after) = (describe_all(db, ann, moment - 1ms), describe_all(db, ann, moment))
+    expect before[0].status is not :overdue and after[0].status is :overdue
+
+    // Midnight is shown as the end of the day before, so this compares counts of minutes.
+    offset = db.working_time_of("ann").zone().offset_at(moment)
+    shown = before[0].details.due
+    expect shown.date.start_of_day() + 1m * shown.minute == moment + 1s * offset.seconds
+  }
 }
 
 test "a task needs some time, and a deadline that's neither past nor years away" {

@@ -54,15 +54,12 @@ fn date_of(day: Int) -> Date { time.date(Moment.epoch() + 24h * day) }
 
 // ## Tasks
 
-// Returns a deadline as it's typed, on the hour or the half hour, and the half hour that it means.
+// Returns a deadline as it's typed, at any minute, and the half hour that it rounds down to.
 fn Run.any_deadline(edit self) -> (WallTime, Int) {
   slot = @any_slot()
   person = @office.people[@actor]
-  typed = WallTime {
-    date: date_of(person.day(slot)),
-    minute: (person.clock(slot) % 1_440).ceil_div(30) * 30,
-  }
-
+  clock = person.clock(slot) + if @rng.below(2) == 0 { 0 } else { @rng.below(30) }
+  typed = WallTime { date: date_of(clock / 1_440), minute: clock % 1_440 }
   (typed, if person.clock(slot - 2) == person.clock(slot) { slot - 2 } else { slot })
 }
 
@@ -388,6 +385,13 @@ fn Run.check_tasks(self, who: Int) {
       scheduled = Int(plan[it.id].size)
       (it.id, it.finished, scheduled, it.estimate - it.finished - scheduled)
     })
+
+  for i, task in person.tasks.sorted_by(it => it.due) {
+    WallTime { date, minute } = listed[i].details.due
+    expect date.start_of_day() + 1m * minute == Moment.epoch() + 1m * person.clock(task.due)
+    expect (listed[i].status is :overdue)
+      == (task.due <= @office.now and task.finished < task.estimate)
+  }
 
   entries = @clients[who].send(Server.my_week.get(none)).days.flat_map(day => day.entries)
   var drawn = Map<Int, Text>(), expected = Map<Int, Text>()
