@@ -3,7 +3,6 @@
 ## Open questions
 - **May colleagues work out your deadlines?** A few searches show just how much time you can spare and when your tightest work is due, and so whether a meeting that you're going to has left you short. They never show a task's name. Calling every impossible time "unavailable" would blur this, but only hiding the possible times would end it.
 - **Is 1,000 meetings to come the right limit, and should tasks have one?** One account can still send you that many, and you can't clear them from your list. Tasks have no limit, since finished ones are kept, so a script can go on using the server's memory until it's disabled.
-- **Should a deadline be kept to the minute?** It's kept as a half hour. In a zone such as Nepal's, a task is then overdue 15 minutes before the time that it shows, and one that was entered in another zone shows 15 minutes late.
 - **Should a meeting be accepted if it takes time from a task that already falls short?** The brief only protects achievable deadlines. For now it isn't, and the owner is asked.
 - **Should people be able to move their own blocks?** "Movable" is taken to mean that the calendar moves them. Dragging one would break "earliest deadline first".
 - **Who counts as a colleague?** For now, everyone who has an account, and anyone may join. A company should turn that off in share/joining.stet.
@@ -13,25 +12,26 @@
 1. A task's finished, scheduled and unplaced time always adds up to its estimate.
 2. Work is only scheduled in my free working time, before its deadline, and one task at a time.
 3. The earliest deadline goes first, and no time is left unplaced while there's room for it.
+4. A task becomes overdue at just the time that it shows.
 
 **Meetings**
 
-4. Unless I force it, a meeting never makes an achievable deadline impossible, and never makes a task fall further short.
-5. Only I can force a meeting into my calendar, and I'm first shown which tasks would fall short and by how much.
-6. A meeting in my working hours is accepted for me whenever my work can slide aside, unless I've declined it.
-7. Nobody else can book me outside my working hours.
-8. I'm never in two meetings at once, and no meeting is booked in the past.
-9. Only its organizer can move or cancel a meeting, and only I can change my answer to it. Once I've declined it, no move books me.
+5. Unless I force it, a meeting never makes an achievable deadline impossible, and never makes a task fall further short.
+6. Only I can force a meeting into my calendar, and I'm first shown which tasks would fall short and by how much.
+7. A meeting in my working hours is accepted for me whenever my work can slide aside, unless I've declined it.
+8. Nobody else can book me outside my working hours.
+9. I'm never in two meetings at once, and no meeting is booked in the past.
+10. Only its organizer can move or cancel a meeting, and only I can change my answer to it. Once I've declined it, no move books me.
 
 **Who sees and does what**
 
-10. Only I can see the names of my tasks, or change my tasks and my working hours.
-11. A colleague sees my name, and at which times I could meet, am in another meeting, am not working, or have too much work.
-12. Only the people in a meeting see its title, its note and who's in it.
-13. A visitor sees nothing, and can only join or sign in.
-14. Staff also invite and disable people, and admins give roles. Neither sees more of anyone's calendar.
-15. No change gives someone a name that another account has, even one that's disabled or only invited.
-16. I'm never told that a disabled colleague is going, or when they're free, and nobody can book them.
+11. Only I can see the names of my tasks, or change my tasks and my working hours.
+12. A colleague sees my name, and at which times I could meet, am in another meeting, am not working, or have too much work.
+13. Only the people in a meeting see its title, its note and who's in it.
+14. A visitor sees nothing, and can only join or sign in.
+15. Staff also invite and disable people, and admins give roles. Neither sees more of anyone's calendar.
+16. No change gives someone a name that another account has, even one that's disabled or only invited.
+17. I'm never told that a disabled colleague is going, or when they're free, and nobody can book them.
 
 ## Other rules that you'd notice
 - A half hour that has begun can't be planned or booked, so the plan starts at the next one.
@@ -44,6 +44,7 @@
 - You start with 9 to 5 on weekdays and lunch at noon, in the time zone of the first device that you use. Until then it's UTC.
 - Changing your time zone moves your working hours, but not the moments of your deadlines and meetings.
 - Half hours are the same for everyone. In a zone such as Nepal's they begin at a quarter past and a quarter to, and only whole ones count as working time.
+- The task form offers the times at which half hours begin in your zone, and starts at the last that isn't after 5 PM.
 - When the clocks go back, the repeated hour can be worked and booked twice. A deadline in it means the first time round, and one in an hour that the clocks skip moves forward.
 - In the week, a block is split where the clocks change, and a repeated hour's two rounds are side by side. A meeting's time says "(1st)" or "(2nd)".
 - A meeting lasts up to 8 hours, and has up to 50 guests. One with no guests sets time aside for you.

@@ -4,6 +4,8 @@ A calendar that accepts a meeting only when your deadline work still fits.
 
 You enter tasks with their hours and deadlines, and Leeway lays them into your working time in half-hour pieces, earliest deadline first. Colleagues pick from the times that are possible, and your pieces slide aside. If they can't, you see which tasks would fall short and by how much, and you decline the meeting or force it in. Everyone has their own hours, time zone and time off. NOTES.md has the rules.
 
+A deadline is kept as the start of a half hour, and every screen shows that moment. In a zone such as Nepal's, half hours begin at a quarter past and a quarter to. Any other time that's sent to the server rounds down to one, so 5:00 PM there becomes 4:45 PM.
+
     stet run --watch    # serves it at http://127.0.0.1:8081, and prints the code that you join with
     stet test           # runs the tests. Add --scripts to try the built server too
     stet prove          # proves the claims
@@ -57,6 +59,7 @@ The proofs cover calls that don't panic, and take Stet's store and sign-in on tr
 **Only tested:**
 - src/office.tests has three people take generated steps with their tasks, hours and meetings, and be disabled and enabled, in three time zones and across both clock changes. A plain model, in src/model.tests, says which steps are refused and why, and what everyone's tasks, week, meetings and possible times should then be.
 - src/costs.tests checks that each screen offers to force a meeting exactly when it shows the cost.
+- src/my_tasks.tests checks in every zone that a task becomes overdue at just the time that it shows, and src/deadlines.tests reads that time on each screen.
 - src/zones.tests covers the days on which the clocks change, and src/slots.tests checks that each screen gives a date's year.
 - src/access.tests checks that no route gives away a task's name, a meeting's title, an email address, or a disabled person's answers and free times. It prints two "Not tested" notes. The list of time zones has nobody's data to leak, and in the test of email addresses the finder has too many inputs to try every combination.
 - Scenes cover accounts and roles, races, lost replies, restarts, and everything on the page.

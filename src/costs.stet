@@ -60,7 +60,7 @@ pub fn to_user(db: State, user: User, calendar: Calendar, span: Span) -> Cost {
     Shortfall {
       task_id,
       title: task.title,
-      due: zones.deadline_at(in_zone, task.work.due),
+      due: zones.ending_at(in_zone, task.work.due),
       short_before: loss.short_before,
       short_after: loss.short_after,
     }

@@ -3,17 +3,23 @@
 import calls { Edit }
 import tzdata
 import server/backend { Now, User }
+import ../share/wall_time { Minute }
 import ./access
 import ./slots
 import ./state { State }
 import ./working_time { Routine, TimeOff }
+import ./zones
 
-// `time_off` leaves out what's over.
-pub data MyHours { routine: Routine, time_off: List<TimeOff> }
+// `time_off` leaves out what's over. Half hours begin at `first_minute`, and every 30 after it.
+pub data MyHours { routine: Routine, time_off: List<TimeOff>, first_minute: Minute }
 
 export query get(user: User, db: State, now: Now) -> MyHours {
   working = access.hours(db, user)
-  MyHours { routine: working.routine, time_off: working.time_off_to_come(now) }
+  MyHours {
+    routine: working.routine,
+    time_off: working.time_off_to_come(now),
+    first_minute: zones.first_minute(working.zone(), now),
+  }
 }
 
 export query are_saved(user: User, db: State) -> Bool { db.working_times.has(user.id) }

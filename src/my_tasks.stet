@@ -61,7 +61,7 @@ fn details_of(task: Task, in_zone: Zone) -> Details {
     title: task.title,
     estimate: hours_in(task.work.estimate),
     finished: hours_in(task.work.finished),
-    due: zones.deadline_at(in_zone, task.work.due),
+    due: zones.ending_at(in_zone, task.work.due),
   }
 }
 

@@ -66,13 +66,21 @@ test "a deadline is by its owner's clock, and their time off isn't planned" {
   })
 }
 
-test "a deadline is shown as it was typed" {
+test "a deadline rounds down to a time at which a half hour begins" {
+  (zone_name, typed, day, minute) = each(
+    ("UTC", 1_020, 2, 1_020),
+    ("UTC", 1_049, 2, 1_020),
+    ("UTC", 1_440, 2, 1_440),
+    ("Asia/Kathmandu", 1_005, 2, 1_005),
+    ("Asia/Kathmandu", 1_020, 2, 1_005),
+    ("Asia/Kathmandu", 1_440, 2, 1_425),
+    ("Asia/Kathmandu", 0, 1, 1_425),
+  )
   play(() => {
     ann = joined("ann")
-    ann.send(Server.my_hours.start_in(each("UTC", "Asia/Kathmandu")))
-    due = WallTime { date: march(2), minute: each(1_020, 1_440) }
-    _ = add_task(ann, "Report", 1, due)
-    expect first_task(ann).details.due == due
+    ann.send(Server.my_hours.start_in(zone_name))
+    _ = add_task(ann, "Report", 1, WallTime { date: march(2), minute: typed })
+    expect first_task(ann).details.due == WallTime { date: march(day), minute }
   })
 }
 

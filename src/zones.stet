@@ -1,7 +1,7 @@
 // Converts between slots and what a person's clock shows.
 import time { Date, TimeOfDay }
 import zone { LocalTime, Zone }
-import ../share/wall_time { minutes_in_a_day, WallTime }
+import ../share/wall_time { Minute, minutes_in_a_day, WallTime }
 import ./slots { Slot, Span }
 
 pub fn wall_time(in_zone: Zone, moment: Moment) -> WallTime {
@@ -18,11 +18,9 @@ pub fn ending_at(in_zone: Zone, slot: Slot) -> WallTime {
   WallTime { date: wall.date.plus_days(-1) else wall.date, minute: minutes_in_a_day }
 }
 
-// A deadline as it was typed. In a zone such as Nepal's, its slot begins a quarter of an hour
-// earlier.
-pub fn deadline_at(in_zone: Zone, due: Slot) -> WallTime {
-  wall = ending_at(in_zone, due)
-  WallTime { ..wall, minute: wall.minute.ceil_div(30) * 30 }
+// The minute of the day at which its first half hour begins. That's 15 in a zone such as Nepal's.
+pub fn first_minute(in_zone: Zone, now: Moment) -> Minute {
+  start_of(in_zone, slots.slot_at(now)).minute % 30
 }
 
 // The slot that this time falls in. When the clocks change, a time that they repeat is taken the

@@ -2,13 +2,17 @@
 import calls
 import editing { Draft }
 import widgets/dialog
+import ../../share/wall_time { Minute }
 import ../../src/my_tasks { Details, ListedTask, OwnTask }
 import ./layout { Field }
 import ./task_parts { progress_text, ProgressBar }
 import ./time_select { TimeSelect }
 
-pub view NewTaskDialog(on.close) {
-  var draft = Draft<Details>.blank().preset((edit new) => new.due.minute.set(17 * 60))
+// The last time at which a half hour begins that isn't after 5 PM.
+fn usual_due(first_minute: Minute) -> Minute { 17 * 60 - (17 * 60 - first_minute).floor_mod(30) }
+
+pub view NewTaskDialog(first_minute: Minute, on.close) {
+  var draft = Draft<Details>.blank().preset((edit new) => new.due.minute.set(usual_due(first_minute)))
 
   <dialog.Dialog aria-label="New task" on.close={on.close()}>
     <form
@@ -34,7 +38,7 @@ pub view NewTaskDialog(on.close) {
         placeholder="Such as 2.5"
         required
       />
-      <DeadlineFields details={edit @draft}/>
+      <DeadlineFields details={edit @draft} first_minute={first_minute}/>
       <footer>
         <button type="button" on.click={on.close()}>"Cancel"</button>
         <button class="primary">"Plan it"</button>
@@ -43,7 +47,7 @@ pub view NewTaskDialog(on.close) {
   </dialog.Dialog>
 }
 
-pub view EditTaskDialog(task: ListedTask, on.close) {
+pub view EditTaskDialog(task: ListedTask, first_minute: Minute, on.close) {
   var draft = Draft.of(task.details)
 
   <dialog.Dialog aria-label="Edit task" on.close={on.close()}>
@@ -62,7 +66,7 @@ pub view EditTaskDialog(task: ListedTask, on.close) {
         <Field label="Hours needed" value={edit @draft.estimate} inputmode="decimal" required/>
         <Field label="Hours finished" value={edit @draft.finished} inputmode="decimal" required/>
       </div>
-      <DeadlineFields details={edit @draft}/>
+      <DeadlineFields details={edit @draft} first_minute={first_minute}/>
       <footer>
         <DeleteButton task={OwnTask { id: task.id, details: task.details }}/>
         <button type="button" on.click={on.close()}>"Cancel"</button>
@@ -72,10 +76,10 @@ pub view EditTaskDialog(task: ListedTask, on.close) {
   </dialog.Dialog>
 }
 
-view DeadlineFields(edit details: Draft<Details>) {
+view DeadlineFields(edit details: Draft<Details>, first_minute: Minute) {
   <div class="field-pair">
     <Field label="Due on" type="date" value={edit @details.due.date} required/>
-    <label>"Due at" <TimeSelect minute={edit @details.due.minute}/></label>
+    <label>"Due at" <TimeSelect minute={edit @details.due.minute} first_minute={first_minute}/></label>
   </div>
 }
 

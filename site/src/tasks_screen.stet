@@ -4,6 +4,7 @@ import icons { Icon }
 import extra/data_table { column }
 import widgets/tabs
 import ../../share/half_hours { length_text }
+import ../../src/my_hours
 import ../../src/my_tasks { ListedTask }
 import ./shell { Shell }
 import ./task_dialogs { EditTaskDialog, NewTaskDialog }
@@ -12,6 +13,7 @@ import ./wording { when_text }
 
 view TasksScreen(edit done: Bool = false) at "/tasks" in Shell {
   live listed = await Server.my_tasks.list()
+  live hours = await Server.my_hours.get()
   var is_adding = false
   var edited_id: Text? = none
 
@@ -43,9 +45,9 @@ view TasksScreen(edit done: Bool = false) at "/tasks" in Shell {
       />
     </tabs.Panel>
   </main>
-  if @is_adding { <NewTaskDialog on.close={@is_adding = false}/> }
+  if @is_adding { <NewTaskDialog first_minute={@hours.first_minute} on.close={@is_adding = false}/> }
   if @listed.first_where(task => task.id == @edited_id) is some(task) {
-    <EditTaskDialog task={task} on.close={@edited_id = none}/>
+    <EditTaskDialog task={task} first_minute={@hours.first_minute} on.close={@edited_id = none}/>
   }
 }
 

@@ -2,6 +2,7 @@
 import icons { Icon }
 import time { Date }
 import ../../share/half_hours { length_text }
+import ../../src/my_hours
 import ../../src/my_tasks { ListedTask }
 import ../../src/my_week { Kind, Week }
 import ./meeting_card { MeetingDialog }
@@ -14,6 +15,7 @@ import ./wording { when_text }
 
 view WeekScreen(edit week: Date? = none) at "/" in Shell {
   live shown = await Server.my_week.get(@week)
+  live hours = await Server.my_hours.get()
   var is_adding = false
   var open_id: Text? = none  // This is a task's or a meeting's.
 
@@ -36,9 +38,9 @@ view WeekScreen(edit week: Date? = none) at "/" in Shell {
       <small>"Times are in " <a href="/hours">{@shown.zone_name}</a> "."</small>
     </aside>
   </main>
-  if @is_adding { <NewTaskDialog on.close={@is_adding = false}/> }
+  if @is_adding { <NewTaskDialog first_minute={@hours.first_minute} on.close={@is_adding = false}/> }
   if @shown.tasks.first_where(it => it.id == @open_id) is some(task) {
-    <EditTaskDialog task={task} on.close={@open_id = none}/>
+    <EditTaskDialog task={task} first_minute={@hours.first_minute} on.close={@open_id = none}/>
   }
   if @shown.meetings.first_where(it => it.id == @open_id) is some(meeting) {
     <MeetingDialog meeting={meeting} on.close={@open_id = none}/>
