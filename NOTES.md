@@ -45,8 +45,8 @@
 - Changing your time zone moves your working hours, but not the moments of your deadlines and meetings.
 - Half hours are the same for everyone. In a zone such as Nepal's they begin at a quarter past and a quarter to, and only whole ones count as working time.
 - The task form offers the times at which half hours begin in your zone, and starts at the last that isn't after 5 PM.
-- When the clocks go back, the repeated hour can be worked and booked twice. A deadline in it means the first time round, and one in an hour that the clocks skip moves forward.
-- In the week, a block is split where the clocks change, and a repeated hour's two rounds are side by side. A meeting's time says "(1st)" or "(2nd)".
+- When the clocks go back, the repeated hour can be worked and booked twice. A deadline that's typed in it means the first time round, and one in an hour that the clocks skip moves forward.
+- In the week, a block is split where the clocks change, and a repeated hour's two rounds are side by side. A meeting's time or a deadline in it says "(1st)" or "(2nd)".
 - A meeting lasts up to 8 hours, and has up to 50 guests. One with no guests sets time aside for you.
 - Each guest's calendar answers for itself, so a meeting can be accepted by some while it waits for others. An organizer whose own work doesn't fit has to force it too.
 - A request holds none of your time. It waits for your answer even if it comes to fit, and lapses when the meeting begins.

@@ -8,12 +8,13 @@ import ./calendars { Availability, Calendar, has_room, is_clear }
 import ./meeting { Answer }
 import ./slots { Span }
 import ./state { State }
-import ./zones
+import ./zones { Turn }
 
 pub data Shortfall {
   key task_id: Text,
   title: Text,
   due: WallTime,
+  due_turn: Turn,
   short_before: Halves,
   short_after: Halves,
 }
@@ -61,6 +62,7 @@ pub fn to_user(db: State, user: User, calendar: Calendar, span: Span) -> Cost {
       task_id,
       title: task.title,
       due: zones.ending_at(in_zone, task.work.due),
+      due_turn: zones.turn_of(in_zone, task.work.due),
       short_before: loss.short_before,
       short_after: loss.short_after,
     }

@@ -98,17 +98,24 @@ test "the form offers the times at which half hours begin, and starts at the las
 
 test "a deadline in a repeated hour's second round says so, and stays there" {
   play(() => {
+    set_clock("2027-11-01T09:00:00Z")
     cy = joined("cy")
-    _ = add_task(cy, "Report", 1, at("2027-11-07", 6 * 60 + 30))
+    _ = add_task(cy, "Report", 100, at("2027-11-07", 6 * 60 + 30))
     move_to(cy, "America/New_York")
     tab = cy.open_tab("/?week=2027-11-07")
     expect tab.is_visible("Due Sun, Nov 7, 2027, 1:30 AM (2nd)")
     expect tab.attribute(css(".deadline"), "aria-label") == "Report is due at 1:30 AM (2nd)"
 
+    tab.visit("/meet")
+    tab.click(css(".day:first-child .time span", text: "10:00 AM"))
+    expect tab.texts(css(".shortfalls small"))[0] == "Due Sun, Nov 7, 2027, 1:30 AM (2nd)"
+
+    tab.visit("/tasks")
     tab.click("Edit Report")
     expect tab.is_visible("The clocks show that time twice. It's due at 1:30 AM (2nd).")
     tab.type("Title", "Memo")
     tab.click("Save")
-    expect dues(tab) == ["Sun, Nov 7, 2027, 1:30 AM (2nd)"]
+    _ = add_task(cy, "Typed here", 1, at("2027-11-07", 90))
+    expect dues(tab) == ["Sun, Nov 7, 2027, 1:30 AM (1st)", "Sun, Nov 7, 2027, 1:30 AM (2nd)"]
   })
 }

@@ -10,7 +10,7 @@ import ./calendars { Calendar }
 import ./planner { Placement, Work }
 import ./slots { Slot }
 import ./state { Color, State, Task, Title }
-import ./zones
+import ./zones { Turn }
 
 // What a person types.
 pub data Details { title: Title, estimate: Hours, finished: Hours = 0, due: WallTime }
@@ -25,6 +25,7 @@ pub type Status = overdue | short | on_track | done
 pub data ListedTask {
   key id: Text,
   details: Details,
+  due_turn: Turn,
   color: Color,
   progress: Progress,
   status: Status,
@@ -41,7 +42,7 @@ pub fn describe_all(db: State, user: User, now: Moment) -> List<ListedTask> {
   access.tasks(db, user).map(((id, task)) => {
     progress = progress_of(task.work, plan.get(id) else Placement { pieces: [], unplaced: 0 })
     status = status_of(progress, is_late: slots.start_of(task.work.due) <= now)
-    ListedTask { id, details: details_of(task, in_zone), color: task.color, progress, status }
+    ListedTask { id, details: details_of(task, in_zone), due_turn: zones.turn_of(in_zone, task.work.due), color: task.color, progress, status }
   })
 }
 

@@ -389,6 +389,8 @@ fn Run.check_tasks(self, who: Int) {
   for i, task in person.tasks.sorted_by(it => it.due) {
     WallTime { date, minute } = listed[i].details.due
     expect date.start_of_day() + 1m * minute == Moment.epoch() + 1m * person.clock(task.due)
+    is_second_round = person.clock(task.due - 2) == person.clock(task.due)
+    expect (listed[i].due_turn is :second_time) == is_second_round
     expect (listed[i].status is :overdue)
       == (task.due <= @office.now and task.finished < task.estimate)
   }

@@ -22,7 +22,7 @@ view Shortfalls(shortfalls: [Shortfall]) {
         <li>
           <strong>{shortfall.title}</strong>
           <strong class="danger">"{length_text(shortfall.short_after)} short"</strong>
-          <small>"Due {when_text(shortfall.due)}"</small>
+          <small>"Due {when_text(shortfall.due, shortfall.due_turn)}"</small>
           <small>
             if shortfall.short_before == 0 {
               "Fits without it"

@@ -7,6 +7,7 @@ import ../../src/my_tasks { Details, ListedTask, OwnTask }
 import ./layout { Field }
 import ./task_parts { progress_text, ProgressBar }
 import ./time_select { TimeSelect }
+import ./wording { turn_text }
 
 // The last time at which a half hour begins that isn't after 5 PM.
 fn usual_due(first_minute: Minute) -> Minute { 17 * 60 - (17 * 60 - first_minute).floor_mod(30) }
@@ -67,6 +68,10 @@ pub view EditTaskDialog(task: ListedTask, first_minute: Minute, on.close) {
         <Field label="Hours finished" value={edit @draft.finished} inputmode="decimal" required/>
       </div>
       <DeadlineFields details={edit @draft} first_minute={first_minute}/>
+      if task.due_turn is not :only_time and @draft.due.value() == task.details.due {
+        due_at = turn_text(task.details.due.minute, task.due_turn)
+        <p class="muted">"The clocks show that time twice. It's due at {due_at}."</p>
+      }
       <footer>
         <DeleteButton task={OwnTask { id: task.id, details: task.details }}/>
         <button type="button" on.click={on.close()}>"Cancel"</button>

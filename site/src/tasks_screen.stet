@@ -83,7 +83,7 @@ view TaskCell(task: ListedTask, field: Str, on.open) {
     "task.details.title" => <div class="task-title">
       {task.details.title}<ProgressBar task={task}/>
     </div>
-    "due" => "{when_text(task.details.due)}"
+    "due" => "{when_text(task.details.due, task.due_turn)}"
     "task.progress.finished" => "{length_text(task.progress.finished)}"
     "task.progress.scheduled" => "{length_text(task.progress.scheduled)}"
     "task.progress.unplaced" => "{length_text(task.progress.unplaced)}"

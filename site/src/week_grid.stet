@@ -5,7 +5,7 @@ import ../../share/wall_time { minutes_in_a_day }
 import ../../src/my_tasks { ListedTask }
 import ../../src/my_week { Day, Stretch, Week }
 import ./week_blocks { Block }
-import ./wording { clock_text, day_in_week_text }
+import ./wording { clock_text, day_in_week_text, turn_text }
 
 pub view WeekGrid(week: Week, on.open: Text) {
   live hours = hours_in_use(week)
@@ -94,7 +94,7 @@ view Placed(stretch: Stretch, children: view(), ...div) {
 }
 
 view Deadline(task: ListedTask, on.open) {
-  live description = "{task.details.title} is due at {clock_text(task.details.due.minute)}"
+  live description = "{task.details.title} is due at {turn_text(task.details.due.minute, task.due_turn)}"
 
   <button
     class="plain deadline color-{task.color}"

@@ -86,7 +86,7 @@ view TaskList(tasks: [ListedTask], on.open: Text) {
           <RecordButton task={task}/>
         </div>
         <div class="line">
-          <small>"Due {when_text(task.details.due)}"</small>
+          <small>"Due {when_text(task.details.due, task.due_turn)}"</small>
           if task.status is not :on_track { <StatusBadge task={task}/> }
         </div>
         <ProgressBar task={task}/>
