@@ -1,11 +1,7 @@
 # Notes
 
 ## Open questions
-- **May colleagues work out your deadlines?** A few searches show just how much time you can spare and when your tightest work is due, and so whether a meeting that you're going to has left you short. They never show a task's name. Calling every impossible time "unavailable" would blur this, but only hiding the possible times would end it.
-- **Is 1,000 meetings to come the right limit, and should tasks have one?** One account can still send you that many, and you can't clear them from your list. Tasks have no limit, since finished ones are kept, so a script can go on using the server's memory until it's disabled.
-- **Should a meeting be accepted if it takes time from a task that already falls short?** The brief only protects achievable deadlines. For now it isn't, and the owner is asked.
-- **Should people be able to move their own blocks?** "Movable" is taken to mean that the calendar moves them. Dragging one would break "earliest deadline first".
-- **Who counts as a colleague?** For now, everyone who has an account, and anyone may join. A company should turn that off in share/joining.stet.
+None.
 
 ## Rules that always hold
 **Work**
@@ -16,7 +12,7 @@
 
 **Meetings**
 
-5. Unless I force it, a meeting never makes an achievable deadline impossible, and never makes a task fall further short.
+5. Unless I force it, a meeting never makes an achievable deadline impossible, and never makes a task fall further short, even one that's short already.
 6. Only I can force a meeting into my calendar, and I'm first shown which tasks would fall short and by how much.
 7. A meeting in my working hours is accepted for me whenever my work can slide aside, unless I've declined it.
 8. Nobody else can book me outside my working hours.
@@ -26,7 +22,7 @@
 **Who sees and does what**
 
 11. Only I can see the names of my tasks, or change my tasks and my working hours.
-12. A colleague sees my name, and at which times I could meet, am in another meeting, am not working, or have too much work.
+12. A colleague sees my name, and at which times I could meet, am in another meeting, am not working, or have too much work. They may work out my spare time and my deadlines from that. Everyone with an account is a colleague.
 13. Only the people in a meeting see its title, its note and who's in it.
 14. A visitor sees nothing, and can only join or sign in.
 15. Staff also invite and disable people, and admins give roles. Neither sees more of anyone's calendar.
@@ -36,11 +32,12 @@
 ## Other rules that you'd notice
 - A half hour that has begun can't be planned or booked, so the plan starts at the next one.
 - Time only counts as finished once you record it. Work that you haven't recorded slides forward.
+- The calendar moves your blocks, and nobody drags them.
 - Of two tasks with the same deadline, the older goes first.
 - A task that can't be finished in time still gets what time there is. Once it's overdue, the rest is unplaced and stops no meeting.
 - You can always add work, shorten your hours or take time off. Your meetings stay, and tasks may then fall short.
 - A task takes from half an hour to 1,000 hours. A new deadline or meeting is within the next two years, and so is the first day of time off.
-- You can organize up to 1,000 meetings whose time hasn't passed, counting canceled ones.
+- You can organize up to 1,000 meetings whose time hasn't passed, counting canceled ones. There's no limit on how many tasks you have.
 - You start with 9 to 5 on weekdays and lunch at noon, in the time zone of the first device that you use. Until then it's UTC.
 - Changing your time zone moves your working hours, but not the moments of your deadlines and meetings.
 - Half hours are the same for everyone. In a zone such as Nepal's they begin at a quarter past and a quarter to, and only whole ones count as working time.
