@@ -46,7 +46,7 @@ Nobody can take a name that another account has, whatever its case and spacing. 
 - A booking isn't refused if its time is in the next two years, everyone is free and can be invited, the organizer has organized under 1,000 meetings that are still to come (counting those is only tested), and it costs the organizer nothing and they saw no cost. Nor is an organizer's move, to such a time, of a meeting that's still on. That forcing a meeting or accepting a request succeeds is only tested.
 - You're only put in a meeting by your own choice if it costs just what your page said that you saw. That the page shows you that cost is only tested.
 
-**Proved about privacy** (src/privacy.stet). The names of other people's tasks make no difference to the reply or the refusal that you get when you list your tasks or meetings, open a week, look for times, ask a meeting's cost, or book, move or accept one. For booking, the proof covers the decision and stops short of saving it. Other routes, including any new one, are only tested, and so is that an owner's own changes copy no name to where others can see it.
+**Proved about privacy** (src/privacy.stet). The names of other people's tasks make no difference to the reply or the refusal that you get when you list your tasks or meetings, open a week, look for times, ask a meeting's cost, or book, move or accept one. For booking, the proof covers the decision and stops short of saving it. For meetings, the week and the search, it begins once the route has fetched the saved data and the accounts. Other routes, including any new one, are only tested, and so is that an owner's own changes copy no name to where others can see it.
 
 **Proved about disabled accounts.** A meeting is described without the answer of anyone who's disabled, and with everyone else's. A search that names someone who's disabled is refused. That each route passes in the current accounts, and what the page makes of the reply, are only tested.
 
@@ -60,15 +60,16 @@ The proofs cover calls that don't panic, and take Stet's store and sign-in on tr
 - src/office.tests has three people take generated steps with their tasks, hours and meetings, and be disabled and enabled, in three time zones and across both clock changes. A plain model, in src/model.tests, says which steps are refused and why, and what everyone's tasks, week, meetings and possible times should then be.
 - src/costs.tests checks that each screen offers to force a meeting exactly when it shows the cost.
 - src/my_tasks.tests checks in every zone that a task becomes overdue at just the time that it shows, and src/deadlines.tests reads that time on each screen.
+- src/names.tests covers each way of getting a name, and data in which two people already share one. src/leavers.tests reads what's shown of someone who's disabled.
 - src/zones.tests covers the days on which the clocks change, and src/slots.tests checks that each screen gives a date's year.
-- src/access.tests checks that no route gives away a task's name, a meeting's title, an email address, or a disabled person's answers and free times. It prints two "Not tested" notes. The list of time zones has nobody's data to leak, and in the test of email addresses the finder has too many inputs to try every combination.
+- src/access.tests checks that no route gives away a task's name, a meeting's title, an email address, or a disabled person's answers and free times. It prints three "Not tested" notes. The list of time zones has nobody's data to leak, and in the tests of email addresses and of disabled people, the finder or a meeting's cost has too many inputs to try every combination.
 - Scenes cover accounts and roles, races, lost replies, restarts, and everything on the page.
 
 A colleague who tries a few lengths can work out how much time you can spare and when your work is due, though never what it is.
 
 ## The code
 - src/planner.stet and src/impact.stet are the idea, as pure functions. src/calendars.stet feeds them one person's data.
-- src/state.stet has what's saved and its rules, and src/access.stet says who may see what. src/limits.stet says how much one account may pile up.
+- src/state.stet has what's saved and its rules, and src/access.stet says who may see what. src/limits.stet says how much one account may pile up, and src/names.stet keeps names apart.
 - src/privacy.stet and the lemmas in src/proofs/ are only proved, and never run.
 - src/routes.stet lists the files that the page calls. The page starts in site/src/app.stet.
 - package.stet limits what the server and the page can access.

@@ -5,6 +5,7 @@ import server/members
 import server/rules
 import server/saved_state
 import server/scenarios { anonymous, checkpoint, consistently, kill, Reply, start, TestClient }
+import ../share/joining { anyone_may_join }
 import ./account { joined, mailed_code, signed_in }
 import ./main { play, play_after }
 import ./my_tasks { add_task }
@@ -142,6 +143,7 @@ test "names that were already shared stay, and stop nothing else" {
 
 test "someone who joins with a name that's taken finishes with another, and the same code"
     with test_tabs {
+  if not anyone_may_join { return }
   play(() => {
     (admin, tab) = (signed_in("admin"), open_tab("/"))
     rename(joined("bo"), "Bo Li")
