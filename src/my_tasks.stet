@@ -42,7 +42,14 @@ pub fn describe_all(db: State, user: User, now: Moment) -> List<ListedTask> {
   access.tasks(db, user).map(((id, task)) => {
     progress = progress_of(task.work, plan.get(id) else Placement { pieces: [], unplaced: 0 })
     status = status_of(progress, is_late: slots.start_of(task.work.due) <= now)
-    ListedTask { id, details: details_of(task, in_zone), due_turn: zones.turn_of(in_zone, task.work.due), color: task.color, progress, status }
+    ListedTask {
+      id,
+      details: details_of(task, in_zone),
+      due_turn: zones.turn_of(in_zone, task.work.due),
+      color: task.color,
+      progress,
+      status,
+    }
   })
 }
 

@@ -28,7 +28,10 @@ pub fn listed(person: TestClient, id: Str) -> ListedMeeting {
 
 // Everyone's answer, as this person sees it.
 pub fn answers(person: TestClient, id: Str) -> Text {
-  listed(person, id).attendees.map(it => "{it.name} {it.answer?.name else "disabled"}").sorted().join(", ")
+  listed(person, id).attendees
+    .map(it => "{it.name} {it.answer?.name else "disabled"}")
+    .sorted()
+    .join(", ")
 }
 
 test "each guest's calendar accepts if their work fits, and otherwise asks them" {

@@ -23,7 +23,9 @@ pub fn add_first_admin() {
     "ADMIN_PASSWORD",
     database,
     Role.admin.rank(),
-    (draft, admin) => { draft.state.names.insert(admin.id, names.for_new_admin(draft.state, admin.id)) },
+    (draft, admin) => {
+      draft.state.names.insert(admin.id, names.for_new_admin(draft.state, admin.id))
+    },
   )
 }
 

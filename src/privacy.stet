@@ -72,8 +72,14 @@ pub fn cost_agrees(
   proof_only(identical(in_a, in_b))
 }
 
-pub fn times_agree(a: State, b: State, everyone: Members, user: User, now: Now, search: Search) -> ProofOnly<Bool>
-    fails nothing {
+pub fn times_agree(
+  a: State,
+  b: State,
+  everyone: Members,
+  user: User,
+  now: Now,
+  search: Search,
+) -> ProofOnly<Bool> fails nothing {
   proved require look_alike(a, b, user)
   claim result
 
@@ -85,7 +91,13 @@ pub fn times_agree(a: State, b: State, everyone: Members, user: User, now: Now, 
   proof_only(identical(in_a, in_b))
 }
 
-pub fn meetings_agree(a: State, b: State, everyone: Members, user: User, now: Now) -> ProofOnly<Bool> fails nothing {
+pub fn meetings_agree(
+  a: State,
+  b: State,
+  everyone: Members,
+  user: User,
+  now: Now,
+) -> ProofOnly<Bool> fails nothing {
   proved require look_alike(a, b, user)
   claim result
 
@@ -95,8 +107,14 @@ pub fn meetings_agree(a: State, b: State, everyone: Members, user: User, now: No
   proof_only(identical(in_a, in_b))
 }
 
-pub fn meeting_to_move_agrees(a: State, b: State, everyone: Members, user: User, now: Now, id: Text) -> ProofOnly<Bool>
-    fails nothing {
+pub fn meeting_to_move_agrees(
+  a: State,
+  b: State,
+  everyone: Members,
+  user: User,
+  now: Now,
+  id: Text,
+) -> ProofOnly<Bool> fails nothing {
   proved require look_alike(a, b, user)
   claim result
 
@@ -106,8 +124,14 @@ pub fn meeting_to_move_agrees(a: State, b: State, everyone: Members, user: User,
   proof_only(identical(in_a, in_b))
 }
 
-pub fn week_agrees(a: State, b: State, everyone: Members, user: User, now: Now, week: Date?) -> ProofOnly<Bool>
-    fails nothing {
+pub fn week_agrees(
+  a: State,
+  b: State,
+  everyone: Members,
+  user: User,
+  now: Now,
+  week: Date?,
+) -> ProofOnly<Bool> fails nothing {
   proved require look_alike(a, b, user)
   claim result
 

@@ -52,9 +52,8 @@ view GuestField(colleagues: [Colleague], edit guest_ids: List<Text>) {
   live matches = @everyone.filter(it => text_search.contains(it.label, @typed))
 
   // A guest who's no longer a colleague stops the search, so there has to be a way to remove them.
-  live chosen = @guest_ids.map(
-    id => @everyone.first_where(it => it.value == id) else Option { value: id, label: "Inactive account" }
-  )
+  live chosen = @guest_ids.map(id => @everyone.first_where(it => it.value == id)
+    else Option { value: id, label: "Inactive account" })
 
   <div class="guests">
     <label for="guests">"With"</label>

@@ -43,7 +43,9 @@ view MeetingsScreen() at "/meetings" in Shell {
 }
 
 view MeetingRow(meeting: ListedMeeting, on.open) {
-  live names = meeting.attendees.filter(it => not it.is_you).map(it => if it.answer is none { "{it.name} (account disabled)" } else { it.name })
+  live names = meeting.attendees
+    .filter(it => not it.is_you)
+    .map(it => if it.answer is none { "{it.name} (account disabled)" } else { it.name })
   live summary = summary_of(meeting)
 
   <li>

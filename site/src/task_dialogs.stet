@@ -13,7 +13,8 @@ import ./wording { turn_text }
 fn usual_due(first_minute: Minute) -> Minute { 17 * 60 - (17 * 60 - first_minute).floor_mod(30) }
 
 pub view NewTaskDialog(first_minute: Minute, on.close) {
-  var draft = Draft<Details>.blank().preset((edit new) => new.due.minute.set(usual_due(first_minute)))
+  var draft =
+    Draft<Details>.blank().preset((edit new) => new.due.minute.set(usual_due(first_minute)))
 
   <dialog.Dialog aria-label="New task" on.close={on.close()}>
     <form
@@ -84,7 +85,9 @@ pub view EditTaskDialog(task: ListedTask, first_minute: Minute, on.close) {
 view DeadlineFields(edit details: Draft<Details>, first_minute: Minute) {
   <div class="field-pair">
     <Field label="Due on" type="date" value={edit @details.due.date} required/>
-    <label>"Due at" <TimeSelect minute={edit @details.due.minute} first_minute={first_minute}/></label>
+    <label>
+      "Due at" <TimeSelect minute={edit @details.due.minute} first_minute={first_minute}/>
+    </label>
   </div>
 }
 

@@ -45,7 +45,9 @@ view TasksScreen(edit done: Bool = false) at "/tasks" in Shell {
       />
     </tabs.Panel>
   </main>
-  if @is_adding { <NewTaskDialog first_minute={@hours.first_minute} on.close={@is_adding = false}/> }
+  if @is_adding {
+    <NewTaskDialog first_minute={@hours.first_minute} on.close={@is_adding = false}/>
+  }
   if @listed.first_where(task => task.id == @edited_id) is some(task) {
     <EditTaskDialog task={task} first_minute={@hours.first_minute} on.close={@edited_id = none}/>
   }

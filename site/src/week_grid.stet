@@ -94,7 +94,8 @@ view Placed(stretch: Stretch, children: view(), ...div) {
 }
 
 view Deadline(task: ListedTask, on.open) {
-  live description = "{task.details.title} is due at {turn_text(task.details.due.minute, task.due_turn)}"
+  live description =
+    "{task.details.title} is due at {turn_text(task.details.due.minute, task.due_turn)}"
 
   <button
     class="plain deadline color-{task.color}"

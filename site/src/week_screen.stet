@@ -38,7 +38,9 @@ view WeekScreen(edit week: Date? = none) at "/" in Shell {
       <small>"Times are in " <a href="/hours">{@shown.zone_name}</a> "."</small>
     </aside>
   </main>
-  if @is_adding { <NewTaskDialog first_minute={@hours.first_minute} on.close={@is_adding = false}/> }
+  if @is_adding {
+    <NewTaskDialog first_minute={@hours.first_minute} on.close={@is_adding = false}/>
+  }
   if @shown.tasks.first_where(it => it.id == @open_id) is some(task) {
     <EditTaskDialog task={task} first_minute={@hours.first_minute} on.close={@open_id = none}/>
   }

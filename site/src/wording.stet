@@ -26,7 +26,9 @@ pub fn day_in_week_text(date: Date) -> Text {
 
 pub fn day_text(date: Date) -> Text { "{day_in_week_text(date)}, {date.year}" }
 
-pub fn when_text(wall: WallTime, turn: Turn) -> Text { "{day_text(wall.date)}, {turn_text(wall.minute, turn)}" }
+pub fn when_text(wall: WallTime, turn: Turn) -> Text {
+  "{day_text(wall.date)}, {turn_text(wall.minute, turn)}"
+}
 
 pub fn hours_text(start: Int, end: Int) -> Text { "{clock_text(start)} – {clock_text(end)}" }
 
