@@ -1,4 +1,4 @@
-import calls { Seen }
+import calls { Edit, Seen }
 import server/access_test { Customer }
 import server/scenarios { anonymous, TestClient }
 import server/two_worlds
@@ -6,6 +6,7 @@ import ./account { joined, signed_in }
 import ./costs { Shortfall }
 import ./finder { ids_of, Search }
 import ./main { play }
+import ./my_hours
 import ./my_meetings { occasion_for, terms_for }
 import ./my_tasks { Details, OwnTask }
 import ./organizing { Agenda, ask, booking, hour_at }
@@ -159,6 +160,7 @@ fn set_up_users(name: Str) -> Customer {
   expect signed_out.post("/_calls/sign_out", "").status() == 204
   ((clerk, _), (leaver, leaver_id)) =
     (invited("clerk-{name}", :staff), invited("left-{name}", :staff))
+  use_hours(user, name)
   use_tasks(user, name)
   use_meetings(user, leaver, name)
   teammate = joined("mate-{name}")
@@ -170,6 +172,14 @@ fn set_up_users(name: Str) -> Customer {
     refused: [(signed_out, "/_calls/account/my_name"), (clerk, only_for_admins)],
     leavers: [(leaver, admin.new_call(Server.people.set_disabled(leaver_id, true)))],
   }
+}
+
+// Hours have no text in them, so each user's Sunday ends at a minute of their own.
+fn use_hours(user: TestClient, name: Str) {
+  saved = user.send(Server.my_hours.get()).routine
+  var routine = copy saved
+  routine.days[6].hours.end = 1_100 + name.bytes.sum(byte => Int(byte)) % 300
+  _ = user.send(Server.my_hours.set_routine(Edit.of(saved, routine)))
 }
 
 // The test copies these calls, since it can't make up what a screen would have shown.
