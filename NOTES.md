@@ -1,7 +1,8 @@
 # Notes
 
 ## Open questions
-None.
+- Should a series be able to start at a time when a guest has another meeting? The server allows it, but the grid of times doesn't let you pick a busy one, as before. So for now you start on a date when nobody's busy.
+- Should "accept all" include a date that you declined, and that has since been moved? For now it does, since that date is waiting for your answer again, and you see it in the list first.
 
 ## Rules that always hold
 **Work**
@@ -12,9 +13,9 @@ None.
 
 **Meetings**
 
-5. Unless I force it, a meeting never makes an achievable deadline impossible, and never makes a task fall further short, even one that's short already.
+5. Unless I force it, a meeting never makes an achievable deadline impossible, and never makes a task fall further short, even one that's short already. The same goes for a series' dates, taken together.
 6. Only I can force a meeting into my calendar, and I'm first shown which tasks would fall short and by how much.
-7. A meeting in my working hours is accepted for me whenever my work can slide aside, unless I've declined it.
+7. A meeting in my working hours is accepted for me whenever my work can slide aside, unless I've declined it. A series' dates are answered earliest first, counting the earlier ones that I took.
 8. Nobody else can book me outside my working hours.
 9. I'm never in two meetings at once, and no meeting is booked in the past.
 10. Only its organizer can move or cancel a meeting, and only I can change my answer to it. Once I've declined it, no move books me.
@@ -29,6 +30,13 @@ None.
 16. No change gives someone a name that another account has, even one that's disabled or only invited.
 17. I'm never told that a disabled colleague is going, or when they're free, and nobody can book them.
 
+**Series**
+
+18. Each date of a series is a meeting under the rules above, and stays in its series wherever it's moved.
+19. Booking a series, or changing several of its dates, happens whole or not at all.
+20. "This and later" never changes an earlier date, or another series. It goes by the dates' present times.
+21. I only book a series, or accept all of its requests, on the dates and at the cost that I was shown.
+
 ## Other rules that you'd notice
 - A half hour that has begun can't be planned or booked, so the plan starts at the next one.
 - Time only counts as finished once you record it. Work that you haven't recorded slides forward.
@@ -37,7 +45,7 @@ None.
 - A task that can't be finished in time still gets what time there is. Once it's overdue, the rest is unplaced and stops no meeting.
 - You can always add work, shorten your hours or take time off. Your meetings stay, and tasks may then fall short.
 - A task takes from half an hour to 1,000 hours. A new deadline or meeting is within the next two years, and so is the first day of time off.
-- You can organize up to 1,000 meetings whose time hasn't passed, counting canceled ones. There's no limit on how many tasks you have.
+- You can organize up to 1,000 meetings whose time hasn't passed, counting canceled ones and each date of a series. There's no limit on how many tasks you have.
 - You start with 9 to 5 on weekdays and lunch at noon, in the time zone of the first device that you use. Until then it's UTC.
 - Changing your time zone moves your working hours, but not the moments of your deadlines and meetings.
 - Half hours are the same for everyone. In a zone such as Nepal's they begin at a quarter past and a quarter to, and only whole ones count as working time.
@@ -51,6 +59,14 @@ None.
 - Others see a meeting that you forced as simply accepted.
 - Moving a meeting asks every calendar afresh. A guest who had declined gets a request, however often it moves, and their other meetings don't stop the move.
 - A canceled meeting stays in Meetings until its time has passed. No mail is sent about meetings.
+- A series repeats every weekday (starting on one), every week or every two weeks, through a last day. From 2 to 260 dates must remain, all within the next two years. A last day that's more than four years after the first is refused outright.
+- Each date has the first one's length, and its time on your clock in the zone that you have when you book. A skipped time moves forward and a repeated one means the first round, though the first date is always the very time that you picked.
+- A date is skipped if it begins on one of your days off, or overlaps another of your meetings. A guest who has another meeting then gets a request, and doesn't stop the series.
+- You force a series, or all of its requests, as a whole. Only the dates that didn't fit then read "Forced in", counting the earlier ones, whether those were forced or not.
+- "Accept all" takes the requests that haven't begun, apart from those that overlap another of your meetings. Dates that read "Declined" stay so.
+- "This and later" starts from a date that isn't canceled or over, and is refused if that date has moved since you looked. Declining and editing pass over canceled dates.
+- Canceling this and later leaves the chosen date listed as canceled, and removes the later ones, even those that were canceled already. It says that the series ends there, unless an earlier date is then moved past it.
+- A series is always one row under "Coming up". Its title and next date are those of the first date that isn't canceled or over, and it counts such dates as remaining, whatever you answered. Its requests make one card, and count once in the badge.
 - Someone who's disabled, or hasn't accepted their invitation, can't be invited to a meeting, and a search for times that names them is refused. When a meeting moves, a guest who's been disabled counts as having declined, and reads "No answer yet" once they're enabled.
 - While someone is disabled, every meeting shows "Account disabled" in place of their answer, and the list doesn't call it confirmed or count them as waiting or declined. Disabling cancels and declines nothing, so enabling them shows their answers again.
 - A meeting whose organizer is disabled holds its guests' time until each declines. It tells them so, unless it's canceled or over.
