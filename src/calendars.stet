@@ -1,9 +1,11 @@
 // One person's time, as it stands at one moment. A plan is never saved. It's worked out from this
 // whenever it's needed, so it can't be out of date.
+part in_turn
 part proofs/calendars
 
 import ./access
 import ./impact { Impact }
+import ./meeting { Answer }
 import ./planner { Placement, shortfall, Work }
 import ./slots { Slot, Span }
 import ./state { State }
@@ -186,8 +188,21 @@ pub fn Calendar.losses(self, span: Span) -> List<(Text, Impact)> {
 
   claim result.all_distinct(loss => loss.0)
 
+  @losses_among(impact.of_meeting(span, @work, @free))
+}
+
+fn Calendar.losses_among(self, impacts: [Impact]) -> List<(Text, Impact)> {
+  proved require impacts.size == @task_ids.size
+  claim result.is_empty() == every on_task in impacts { not on_task.is_loss() }
+  claim every i, id in @task_ids { result.has((id, impacts[i])) == impacts[i].is_loss() }
+  claim every loss in result {
+    any i, id in @task_ids { loss == (id, impacts[i]) }
+  }
+
+  claim result.all_distinct(loss => loss.0)
+
   var lost = List<(Text, Impact)>()
-  for i, on_task in impact.of_meeting(span, @work, @free) {
+  for i, on_task in impacts {
     if on_task.is_loss() { lost.push((@task_ids[i], on_task)) }
   }
 

@@ -2,6 +2,7 @@
 // against what their own screens would show.
 import calls { Seen }
 import random
+import server/private_rows { Private }
 import server/scenarios { TestClient, wait }
 import ../share/half_hours { hours_in }
 import ./account { joined }
@@ -11,6 +12,8 @@ import ./my_meetings { occasion_for, terms_for }
 import ./my_tasks { add_task }
 import ./my_week
 import ./organizing { ask }
+import ./planner { work }
+import ./state { Task }
 import ./working_time { utc, wall }
 import ./zones
 
@@ -90,4 +93,48 @@ test "no meeting costs a task any time, unless its owner forces it" (seed: u32) 
       }
     }
   })
+}
+
+// ## Several dates
+
+// Ann has this many half hours to spare until Wednesday ends.
+fn sparing(halves: Int) -> Calendar {
+  var db = State {}
+  task = Task { title: "Report", color: 1, work: work(3 * 14 - halves, utc(3, "17:00")) }
+  db.tasks.put(("ann", "1"), Private("ann", task))
+  Calendar(db, "ann", slots.start_of(utc(1, "08:00")))
+}
+
+fn daily_at(clock: Str) -> List<Span> {
+  List.filled_by(4, i => Span { start: utc(1 + i, clock), length: 2 })
+}
+
+fn told(replies: Replies) -> Text {
+  losses = replies.losses().map(((_, it)) => "{it.short_before} to {it.short_after} short")
+  (replies.dates.map(it => "{it.availability.name} {it.answer.name}") + losses).join(", ")
+}
+
+test "dates that each fit alone are only taken while they fit together" {
+  expect daily_at("10:00").all(span => sparing(5).availability(span) is :possible)
+  expect told(sparing(5).answer_in_turn(daily_at("10:00"), is_own_choice: false))
+    == "possible accepted, possible accepted, tight waiting, possible accepted"
+}
+
+test "an owner forces just the dates that don't fit, and their costs add up" {
+  expect told(sparing(3).answer_in_turn(daily_at("10:00"), is_own_choice: true))
+    == "possible accepted, tight forced, tight forced, possible accepted, 0 to 3 short"
+}
+
+test "only its owner takes a date that runs past their hours, and it can still cost work" {
+  dates = daily_at("16:30")[..2]
+  expect told(sparing(1).answer_in_turn(dates, is_own_choice: false))
+    == "off_hours waiting, off_hours waiting"
+  expect told(sparing(1).answer_in_turn(dates, is_own_choice: true))
+    == "off_hours accepted, off_hours forced, 0 to 1 short"
+}
+
+test "a date that overlaps one that was taken is never taken too" {
+  dates = [daily_at("10:00")[0], daily_at("10:30")[0]]
+  expect told(sparing(9).answer_in_turn(dates, is_own_choice: each(false, true)))
+    == "possible accepted, busy waiting"
 }

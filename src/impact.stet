@@ -8,7 +8,7 @@ pub data Impact { short_before: Halves, short_after: Halves }
 
 pub fn Impact.is_loss(self) -> Bool { @short_after > @short_before }
 
-fn outside(span: Span, free: [Slot]) -> List<Slot> {
+pub fn outside(span: Span, free: [Slot]) -> List<Slot> {
   // The claims below call this too, so they wouldn't notice if it took away too much.
   claim every slot in free {
     result.has(slot) or span.start <= slot < span.start + span.length
@@ -41,7 +41,27 @@ pub fn of_meeting(span: Span, tasks: [Work], free: [Slot]) -> List<Impact> {
     }
   }
 
-  (before, after) = (lay_out(tasks, free), lay_out(tasks, outside(span, free)))
+  of_keeping(outside(span, free), tasks, free)
+}
+
+// The same for any number of meetings, which leave just `left` of the free time.
+pub fn of_keeping(left: [Slot], tasks: [Work], free: [Slot]) -> List<Impact> {
+  claim result.size == tasks.size
+  claim every i in 0..tasks.size {
+    result[i].short_before == lay_out(tasks, free)[i].unplaced
+      and result[i].short_after == lay_out(tasks, left)[i].unplaced
+  }
+
+  claim if planner.are_by_deadline(tasks)
+      and slots.are_in_order(free)
+      and slots.are_in_order(left) {
+    every i in 0..tasks.size {
+      result[i].short_before == shortfall(tasks, free, i)
+        and result[i].short_after == shortfall(tasks, left, i)
+    }
+  }
+
+  (before, after) = (lay_out(tasks, free), lay_out(tasks, left))
   List.filled_by(tasks.size, i => Impact {
     short_before: before[i].unplaced,
     short_after: after[i].unplaced,
