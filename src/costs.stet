@@ -1,10 +1,12 @@
 // What a meeting would cost the user. This names tasks, so it's only ever about their own.
 import calls
+import zone { Zone }
 import server/backend { Now, User }
 import ../share/half_hours { Halves }
 import ../share/wall_time { WallTime }
 import ./access
 import ./calendars { Availability, Calendar, has_room, is_clear }
+import ./impact { Impact }
 import ./meeting { Answer }
 import ./slots { Span }
 import ./state { State }
@@ -55,8 +57,19 @@ pub fn to_user(db: State, user: User, calendar: Calendar, span: Span) -> Cost {
 
   claim result.availability == calendar.availability(span)
 
-  in_zone = calendar.working.zone()
-  shortfalls = calendar.losses(span).map(((task_id, loss)) => {
+  shortfalls = named(db, user, calendar.working.zone(), calendar.losses(span))
+  Cost { availability: calendar.availability(span), shortfalls }
+}
+
+// What it would cost the user to take each of these dates that's free.
+pub fn of_dates(db: State, user: User, now: Moment, spans: [Span]) -> List<Shortfall> {
+  calendar = Calendar(db, user.id, now)
+  losses = calendar.answer_in_turn(spans, is_own_choice: true).losses()
+  named(db, user, calendar.working.zone(), losses)
+}
+
+pub fn named(db: State, user: User, in_zone: Zone, losses: [(Text, Impact)]) -> List<Shortfall> {
+  losses.map(((task_id, loss)) => {
     task = access.find_task(db, user, task_id) else panic("the calendar is the user's own")
     Shortfall {
       task_id,
@@ -67,8 +80,6 @@ pub fn to_user(db: State, user: User, calendar: Calendar, span: Span) -> Cost {
       short_after: loss.short_after,
     }
   })
-
-  Cost { availability: calendar.availability(span), shortfalls }
 }
 
 // The answer of someone who has seen this cost, and wants the meeting.

@@ -15,6 +15,17 @@ pub type Replies {
   pub readonly current: Calendar,  // This has the dates that it took.
 }
 
+// How a person's saved calendar answers these dates.
+pub fn replies_of(
+  db: State,
+  person_id: Str,
+  now: Moment,
+  spans: [Span],
+  is_own_choice: Bool,
+) -> List<Reply> {
+  Calendar(db, person_id, now).answer_in_turn(spans, is_own_choice).dates
+}
+
 // The caller puts the earliest date first.
 pub fn Calendar.answer_in_turn(self, spans: [Span], is_own_choice: Bool) -> Replies {
   var replies = Replies { is_own_choice, dates: [], start: self, current: self }

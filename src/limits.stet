@@ -23,6 +23,15 @@ pub fn check_room_for_meeting(db: State, person_id: Str, now: Moment) {
   }
 }
 
+pub fn check_room_for_dates(db: State, person_id: Str, now: Moment, count: Int) {
+  organized = organized_by(db, person_id, now)
+  if count > most_to_come - organized {
+    fail calls.invalid(
+      "You've organized {organized.with_commas()} meetings that are still to come, counting canceled ones. These {count} dates would take you past {most_to_come.with_commas()}."
+    )
+  }
+}
+
 // ## The tests in `State.rules`
 
 // A change that adds nothing is always allowed, so nobody is stuck with what they have.

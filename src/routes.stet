@@ -9,6 +9,7 @@ import ./my_hours
 import ./my_meetings
 import ./my_tasks
 import ./my_week
+import ./new_series
 import ./organizing
 import ./people
 import ./reset
@@ -30,6 +31,7 @@ pub fn add(edit router: backend.Router) {
   my_meetings.add_routes(edit router)
   my_tasks.add_routes(edit router)
   my_week.add_routes(edit router)
+  new_series.add_routes(edit router)
   organizing.add_routes(edit router)
   people.add_routes(edit router)
   reset.add_routes(edit router)
