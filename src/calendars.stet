@@ -231,6 +231,14 @@ pub spec fn has_room(db: State, person_id: Str, now: Moment, span: Span, without
     and Calendar(db, person_id, now, without).fits(span)
 }
 
+// A change has left none of the person's tasks further short.
+pub spec fn is_spared(before: State, after: State, person_id: Str, now: Moment) -> Bool {
+  if Calendar(before, person_id, now) returns old_calendar
+      and Calendar(after, person_id, now) returns new_calendar {
+    new_calendar.is_no_shorter_than(old_calendar)
+  }
+}
+
 // None of their saved meetings is in the way.
 pub spec fn is_clear(db: State, person_id: Str, span: Span, without: Text?) -> Bool {
   opaque

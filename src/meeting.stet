@@ -1,6 +1,7 @@
 // A meeting, as it's saved.
 import calls
 import server/store
+import ./repeats { Repeat }
 import ./slots { Span }
 import ./state { Title }
 
@@ -15,6 +16,9 @@ pub type Answer = waiting | accepted | forced | declined | asked_again
 // They're out of the meeting, wherever it moves, until they accept it themselves.
 pub fn Answer.is_out(self) -> Bool { self is :declined | :asked_again }
 
+// Each date of a series is a meeting of its own, and has a copy of this.
+pub data Series { id: Text, repeat: Repeat }
+
 pub data Meeting {
   organizer_id: Text,
   title: Title,
@@ -22,6 +26,8 @@ pub data Meeting {
   span: Span,
   answers: Map<Text, Answer>,  // By user id, including the organizer's.
   is_canceled: Bool = false,
+  series: Series? = none,
+  ends_series: Bool = false,  // It was canceled along with the later dates.
 }
 
 // Whether it takes this person's time. A request that they haven't answered holds nothing.

@@ -2,8 +2,8 @@
 // and never ask the code that decides on a meeting. A meeting is none before it's added, and after
 // it's removed.
 import server/members { Members }
-import ./calendars { Calendar, has_room, is_clear }
-import ./meeting { Meeting }
+import ./calendars { Calendar, has_room, is_clear, is_spared }
+import ./meeting { Meeting, Series }
 import ./slots { Span }
 import ./state { State }
 
@@ -42,11 +42,17 @@ pub fn respects_declines(user_id: Str, before: Meeting?, after: Meeting?) -> Boo
   })
 }
 
+pub fn respects_series(before: Meeting?, after: Meeting?) -> Bool {
+  (some(was), some(changed)) = (before, after) else return true
+  changed.series == was.series
+}
+
 // A change has put a meeting in this person's calendar, or moved one that was there.
 pub type Booking {
   meeting_id: Text,
   person_id: Text,
   span: Span,
+  series: Series?,
   is_own_choice: Bool,
   is_forced: Bool,
 }
@@ -60,7 +66,8 @@ pub fn all_bookings(before: State, after: State, user_id: Str, rule: fn(Booking)
 
       is_own_choice = person_id == user_id
       is_forced = is_own_choice and answer is :forced
-      rule(Booking { meeting_id, person_id, span: changed.span, is_own_choice, is_forced })
+      (span, series) = (changed.span, changed.series)
+      rule(Booking { meeting_id, person_id, span, series, is_own_choice, is_forced })
     })
   })
 }
@@ -75,24 +82,41 @@ pub fn Booking.spares_work(self, before: State, after: State, now: Moment) -> Bo
     result
   }
 
-  if @is_forced { return true }
-  (old_calendar, new_calendar) =
-    (Calendar(before, @person_id, now), Calendar(after, @person_id, now))
+  if @is_forced or @is_forced_with_series(before, after) { return true }
   prove if after.only_sets_meeting(before, @meeting_id, @span)
       and has_room(before, @person_id, now, @span, none) {
-    new_calendar.is_no_shorter_than(old_calendar)
+    is_spared(before, after, @person_id, now)
   } by {
     calendars.saving_spares_work(before, after, @person_id, now, @meeting_id, @span, none)
   }
 
   prove if after.only_sets_meeting(before, @meeting_id, @span)
       and has_room(before, @person_id, now, @span, @meeting_id) {
-    new_calendar.is_no_shorter_than(old_calendar)
+    is_spared(before, after, @person_id, now)
   } by {
     calendars.saving_spares_work(before, after, @person_id, now, @meeting_id, @span, @meeting_id)
   }
 
-  (old_plan, new_plan) = (old_calendar.plan(), new_calendar.plan())
+  keeps_work(before, after, @person_id, now)
+}
+
+// A series is forced as a whole, though only the dates that don't fit are marked.
+fn Booking.is_forced_with_series(self, before: State, after: State) -> Bool {
+  @is_own_choice
+    and @series is not none
+    and not after.meetings.all_changes(
+      before.meetings,
+      (_, was, changed) => changed?.series != @series
+        or changed?.answers.get(@person_id) is not some(:forced)
+        or was?.answers.get(@person_id) is some(:forced),
+    )
+}
+
+fn keeps_work(before: State, after: State, person_id: Str, now: Moment) -> Bool {
+  claim if is_spared(before, after, person_id, now) { result }
+
+  (old_plan, new_plan) =
+    (Calendar(before, person_id, now).plan(), Calendar(after, person_id, now).plan())
   new_plan.all((id, placement) => placement.unplaced <= (old_plan.get(id)?.unplaced else 0))
 }
 

@@ -24,14 +24,21 @@ fn meeting_at(day: Int, clock: Str, anns_answer: Answer) -> Meeting {
 // Returns the rule that's broken if this user replaces one meeting with the other, or else "". It's
 // 09:00 on Tuesday, and Ann needs all of the morning. She meets Bo at 14:00 on Wednesday.
 fn broken_by(user_id: Str, was: Meeting?, changed: Meeting) -> Text {
+  broken_by_all(user_id, [(was, changed)], needed: 6)
+}
+
+// The same for several meetings at once, when Ann needs this many of the morning's six half hours.
+fn broken_by_all(user_id: Str, changes: [(Meeting?, Meeting)], needed: Int) -> Text {
   var before = State {}
-  task = Task { title: "Report", color: 1, work: work(6, utc(2, "12:00")) }
+  task = Task { title: "Report", color: 1, work: work(needed, utc(2, "12:00")) }
   before.tasks.put(("ann", "1"), Private("ann", task))
   before.meetings.put("fixed", meeting_at(3, "14:00", :accepted))
-  if was is some(saved) { before.meetings.put("m", saved) }
+  for i, (was, _) in changes {
+    if was is some(saved) { before.meetings.put("{i}", saved) }
+  }
 
   var after = copy before, tx = saved_state.fake_tx(user_id, slots.start_of(utc(2, "09:00")))
-  after.meetings.put("m", changed)
+  for i, (_, changed) in changes { after.meetings.put("{i}", changed) }
   saved_state.run_rules(before, after, edit tx)
   tx.broken_rule.map(rule => "{rule.text()}") else ""
 }
@@ -125,4 +132,54 @@ test "nobody can book someone who's disabled, or move them to a new time" {
 
 test "a meeting with someone who's disabled can still change, if that doesn't book them" {
   expect broken_by_ann(each(Change.rename, Change.ask_again), is_bo_disabled: true) == ""
+}
+
+// ## Series
+
+fn date_of(series_id: Text?, clock: Str, anns_answer: Answer) -> Meeting {
+  series = series_id.map(id => Series { id, repeat: :weekly })
+  Meeting { ..meeting_at(2, clock, anns_answer), series }
+}
+
+fn added(saved: Meeting) -> (Meeting?, Meeting) { (none, saved) }
+
+test "a series' dates are judged together" {
+  dates = ["09:00", "10:00", "09:30"].map(clock => added(date_of("s", clock, :accepted)))
+  expect broken_by_all("bo", dates[..2], needed: 2) == ""
+  expect broken_by_all("bo", dates[..1], needed: 4) == ""
+  expect broken_by_all("bo", dates[..2], needed: 4).contains("further short")
+  expect broken_by_all("bo", dates[1..], needed: 1).contains("at once")
+}
+
+// Ann accepts a request at 09:00, and in the same change forces one at 10:00.
+fn broken_by_forcing(
+  accepted_in: Text?,
+  forced_in: Text?,
+  had_answered: Answer = :waiting,
+) -> Text {
+  changes: List<(Meeting?, Meeting)> = [
+    (date_of(accepted_in, "09:00", :waiting), date_of(accepted_in, "09:00", :accepted)),
+    (date_of(forced_in, "10:00", had_answered), date_of(forced_in, "10:00", :forced)),
+  ]
+
+  broken_by_all("ann", changes, needed: 6)
+}
+
+test "forcing a date only covers the dates of its own series that are taken with it" {
+  expect broken_by_forcing("s", "s") == ""
+  expect broken_by_forcing("s", "other").contains("further short")
+  expect broken_by_forcing(none, each(none, some("s"))).contains("further short")
+  expect broken_by_forcing("s", "s", had_answered: :forced).contains("further short")
+}
+
+test "an organizer who forces a series doesn't force it on a guest" {
+  var forced = date_of("s", "10:00", :accepted)
+  forced.answers["bo"] = :forced
+  expect broken_by_all("bo", [added(forced)], needed: 6).contains("further short")
+}
+
+test "a meeting never joins or leaves a series" {
+  (was, changed) = each((some("s"), none), (none, some("s")), (some("s"), some("other")))
+  rule = broken_by("bo", date_of(was, "14:00", :waiting), date_of(changed, "14:00", :waiting))
+  expect rule.contains("joins or leaves a series")
 }

@@ -6,7 +6,7 @@ import server/saved_state
 import server/store
 import ./limits
 import ./meeting { Meeting, MeetingIndexes }
-import ./meeting_rules { all_bookings, respects_answers, respects_declines, respects_organizer }
+import ./meeting_rules { all_bookings, respects_answers, respects_declines, respects_organizer, respects_series }
 import ./names { allow_name, NameIndexes }
 import ./planner { Work }
 import ./roles { Role }
@@ -132,6 +132,11 @@ pub State is saved_state.Stored {
     )
     kept_declines = tx.keeps_rule("only the guest can take back a decline", declines_last)
     proved require kept_declines
+
+    same_series =
+      meetings.all_changes(before.meetings, (_, was, changed) => respects_series(was, changed))
+    kept_series = tx.keeps_rule("a meeting never joins or leaves a series", same_series)
+    proved require kept_series
 
     keep_booking_rules(before, after, edit tx)
     guard_limits(before, after, edit tx)
