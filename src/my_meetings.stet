@@ -6,7 +6,7 @@ import ./access
 import ./account { name_of }
 import ./calendars { Calendar }
 import ./costs { Cost, Shortfall }
-import ./meeting { Answer, Meeting, Stage }
+import ./meeting { Answer, Meeting, Series, Stage }
 import ./organizing { Agenda, Occasion }
 import ./slots { Span }
 import ./state { database, State }
@@ -21,6 +21,7 @@ pub data ListedMeeting {
   span: Span,
   local: WallSpan,
   stage: Stage,
+  series: Series?,
   organizer: Text,
   is_organizer: Bool,
   is_organizer_disabled: Bool,
@@ -91,6 +92,7 @@ pub fn describe(
     span: saved.span,
     local: zones.wall_span(in_zone, saved.span),
     stage,
+    series: saved.series,
     organizer: name_of(db, saved.organizer_id),
     is_organizer: saved.organizer_id == user.id,
     is_organizer_disabled: access.is_disabled(everyone, saved.organizer_id),

@@ -1,6 +1,6 @@
 // Booking a meeting that repeats.
-import calls
-import server/backend { Now, Request, User }
+import calls { Seen }
+import server/backend { Now, Request, Tx, User }
 import server/members { Members }
 import ./access
 import ./account { name_of }
@@ -8,7 +8,8 @@ import ./calendars { Calendar, Reply }
 import ./costs { Shortfall }
 import ./finder { Obstacle }
 import ./limits
-import ./meeting { GuestIds }
+import ./meeting { GuestIds, Meeting, Series }
+import ./organizing { Agenda }
 import ./repeats { Pattern }
 import ./slots { Span }
 import ./state { database, State }
@@ -37,12 +38,39 @@ export query preview(
   database.read(request, db => draw_up(db, everyone, user, now, guest_ids, pattern).preview(user))
 }
 
+// Returns the series' id. This forces it if the terms have any shortfalls.
+export mutation book(
+  user: User,
+  edit db: State,
+  edit tx: Tx,
+  guest_ids: GuestIds,
+  pattern: Pattern,
+  seen: Seen<SeriesTerms>,
+  agenda: Agenda,
+) -> Text {
+  plan = draw_up(db, tx.members, user, tx.now, guest_ids, pattern)
+  seen.check_unchanged(
+    plan.terms,
+    message: "The dates, or what they would cost your tasks, have changed. Please look again.",
+  )
+
+  series = Series { id: tx.new_id(), repeat: pattern.repeat }
+  Agenda { title, note } = agenda
+  for turn, span in plan.terms.spans {
+    answers = Map.of(plan.parties, party => (party.id, party.replies[turn].answer))
+    date = Meeting { organizer_id: user.id, title, note, span, answers, series }
+    db.meetings.insert(tx.new_id(), date)
+  }
+
+  series.id
+}
+
 // One person's replies to the dates that remain.
 pub type Party { id: Text, name: Text, replies: List<Reply> }
 
 pub type Plan { dates: List<PlannedDate>, terms: SeriesTerms, parties: List<Party> }
 
-// Decides on a new series. This is all that `preview` reads.
+// Decides on a new series. This is all that `preview` and `book` read.
 pub fn draw_up(
   db: State,
   everyone: Members,

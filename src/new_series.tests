@@ -1,14 +1,17 @@
 // The numbered cases are those of the ticket for repeating meetings.
 import calls { Edit }
-import server/scenarios { move_clock, TestClient }
+import tasks
+import server/saved_state { fake_tx }
+import server/scenarios { kill, move_clock, start, TestClient }
 import ../share/half_hours { Hours }
 import ../share/wall_time { WallTime }
 import ./account { joined, signed_in }
 import ./finder { ids_of }
 import ./main { play }
 import ./my_hours
-import ./my_tasks { add_task }
-import ./organizing { ask }
+import ./my_meetings { ListedMeeting, occasion_for, terms_for }
+import ./my_tasks { add_task, figures }
+import ./organizing { answers, ask, flooded }
 import ./people
 import ./repeats { day_of, Repeat, span_at }
 import ./working_time { TimeOff }
@@ -119,5 +122,183 @@ test "a series can't start in the past or far off" {
       and e.message == "That time has already passed."
     far = Pattern { ..mondays(), first: Span { start: 200_000_000, length: 16 } }
     expect previewed(ann, [], far) fails e and e.message.contains("two years")
+  })
+}
+
+// ## Booking
+
+// The call that books a series on the terms that the organizer is shown now.
+pub fn series_booking(
+  organizer: TestClient,
+  guests: [Str],
+  pattern: Pattern,
+  title: Str = "Sync",
+) -> calls.ExportCall<Text> {
+  seen = Seen.of(previewed(organizer, guests, pattern).terms)
+  Server.new_series.book(ids_of(organizer, guests), pattern, seen, Agenda { title })
+}
+
+pub fn ask_series(
+  organizer: TestClient,
+  guests: [Str],
+  pattern: Pattern,
+  title: Str = "Sync",
+) -> Text {
+  organizer.send(series_booking(organizer, guests, pattern, title))
+}
+
+pub fn dates_of(person: TestClient, series_id: Str) -> List<ListedMeeting> {
+  person.send(Server.my_meetings.upcoming()).filter(it => it.series?.id == series_id)
+}
+
+// This is a day such as "01-18".
+pub fn date_on(person: TestClient, series_id: Str, day: Str) -> ListedMeeting {
+  dates_of(person, series_id).first_where(it => month_and_day(it.local) == day)
+    else panic("no date then")
+}
+
+// This person's own answer on each date.
+pub fn states(person: TestClient, series_id: Str) -> Text {
+  dates_of(person, series_id)
+    .map(
+      it => "{month_and_day(it.local)} {if it.stage is :canceled { "canceled" } else { it.my_answer.name }}"
+    )
+    .join(", ")
+}
+
+pub fn set_estimate(owner: TestClient, estimate: Hours) {
+  task = owner.send(Server.my_tasks.list())[0]
+  change = Edit.of(task.details, my_tasks.Details { ..task.details, estimate })
+  _ = owner.send(Server.my_tasks.update(task.id, change))
+}
+
+test "case 1: a guest's calendar takes the dates that fit together, and asks about the rest" {
+  play_in_january(() => {
+    (ann, bo) = (joined("ann"), joined("bo"))
+    _ = add_report(bo, 103)
+    previewing = Server.new_series.preview(ids_of(ann, ["bo"]), mondays())
+    expect outline(ann.send(previewing)) == ["01-11", "01-18", "01-25 bo tight", "02-01"]
+    expect not ann.post_call(previewing).body.contains("Report")
+
+    id = ask_series(ann, ["bo"], mondays())
+    expect states(bo, id) == "01-11 accepted, 01-18 accepted, 01-25 waiting, 02-01 accepted"
+    expect figures(bo) == ["Report 0/206/0"]
+    expect date_on(bo, id, "01-25").cost.map(it => cost_text(it.shortfalls)) == "Report 0 to 2"
+  })
+}
+
+test "case 2: an organizer forces a series at the cost they saw, which marks the dates that don't fit" {
+  play_in_january(() => {
+    ann = joined("ann")
+    _ = add_report(ann, 103)
+    at_old_cost = series_booking(ann, [], mondays(4))
+    if each(true, false) {
+      id = ann.send(at_old_cost)
+      expect states(ann, id) == "01-11 accepted, 01-18 forced, 01-25 forced, 02-01 accepted"
+      expect figures(ann) == ["Report 0/198/8"]
+      return
+    }
+
+    set_estimate(ann, 104)
+    expect ann.send(at_old_cost) fails e and e.message.contains("Please look again.")
+    expect ann.send(Server.my_meetings.upcoming()).is_empty()
+    expect cost_text(previewed(ann, [], mondays(4)).terms.shortfalls) == "Report 0 to 10"
+    id = ask_series(ann, [], mondays(4))
+    expect states(ann, id) == "01-11 forced, 01-18 forced, 01-25 forced, 02-01 accepted"
+    expect figures(ann) == ["Report 0/198/10"]
+  })
+}
+
+test "nothing is booked if the dates have changed since the organizer looked" {
+  play_in_january(() => {
+    (ann, bo) = (joined("ann"), joined("bo"))
+    errand = ask(ann, [], span_at("2027-01-18 10:00"))
+    booking = series_booking(ann, ["bo"], mondays())
+
+    // The second way, there are as many dates as before.
+    take_off(ann, "2027-01-25", "2027-01-25")
+    if each(false, true) {
+      ann.send(Server.organizing.cancel(occasion_for(ann, errand)))
+    }
+
+    expect ann.send(booking) fails e and e.message.contains("Please look again.")
+    expect bo.send(Server.my_meetings.upcoming()).is_empty()
+  })
+}
+
+test "case 3: the organizer's days off and meetings are skipped, and a busy guest is asked" {
+  play_in_january(() => {
+    (ann, bo, cy, di) = (joined("ann"), joined("bo"), joined("cy"), joined("di"))
+    take_off(ann, "2027-01-13", "2027-01-13")
+    _ = ask(ann, [], span_at("2027-01-14 09:00"))
+    dis = ask(di, ["cy"], span_at("2027-01-12 09:00"))
+    daily = pattern_of("2027-01-11 09:00", :weekdays, "2027-01-18", 1)
+    expect outline(previewed(ann, ["bo", "cy"], daily)) == [
+      "01-11",
+      "01-12 cy busy",
+      "01-13 skipped time_off",
+      "01-14 skipped busy",
+      "01-15",
+      "01-18",
+    ]
+
+    id = ask_series(ann, ["bo", "cy"], daily)
+    expect states(bo, id) == "01-11 accepted, 01-12 accepted, 01-15 accepted, 01-18 accepted"
+    expect states(cy, id) == "01-11 accepted, 01-12 waiting, 01-15 accepted, 01-18 accepted"
+    clashing = date_on(cy, id, "01-12").id
+    accepting = Server.my_meetings.accept(terms_for(cy, clashing))
+    expect cy.send(accepting) fails e and e.message == "You already have a meeting then."
+    cy.send(Server.my_meetings.decline(occasion_for(cy, dis)))
+    cy.send(accepting)
+    expect answers(ann, clashing) == "ann accepted, bo accepted, cy accepted"
+  })
+}
+
+test "case 7: each date counts toward the organizer's 1,000 meetings" {
+  var db = flooded(998), tx = fake_tx("bo", slots.start_of(span_at("2027-01-08 17:00").start))
+  user = backend.fake_user("bo")
+  three = pattern_of("2027-01-11 10:00", :weekly, "2027-01-25")
+  terms = SeriesTerms { spans: three.spans(working_time.usual("UTC").zone()), shortfalls: [] }
+  expect book(user, edit db, edit tx, [], three, Seen.of(terms), Agenda {
+    title: "Sync",
+  }) fails calls.CallError(e) and e.message.ends_with("These 3 dates would take you past 1,000.")
+
+  two = Pattern { ..three, last_day: day_of("2027-01-18") }
+  seen = Seen.of(SeriesTerms { ..terms, spans: terms.spans[..2] })
+  _ = book(user, edit db, edit tx, [], two, seen, Agenda { title: "Sync" })
+  expect limits.organized_by(db, "bo", tx.now) == 1_000
+}
+
+test "two series race for Bo's two spare hours, and only get two between them" {
+  play_in_january(() => {
+    (ann, bo, cy) = (joined("ann"), joined("bo"), joined("cy"))
+    _ = add_report(bo, 103)
+    tuesdays = pattern_of("2027-01-12 10:00", :weekly, "2027-01-26")
+    racers = [
+      (copy ann, series_booking(ann, ["bo"], Pattern { ..mondays(), last_day: tuesdays.last_day })),
+      (copy cy, series_booking(cy, ["bo"], tuesdays)),
+    ]
+
+    simulate(only: [], () => {
+      _ = tasks.map_index(2, i => racers[i].0.post_call(racers[i].1))
+    })
+
+    listed = bo.send(Server.my_meetings.upcoming())
+    expect listed.size == 6 and listed.count(it => it.my_answer is :accepted) == 2
+    expect figures(bo) == ["Report 0/206/0"]
+  })
+}
+
+test "a series is booked whole and once, whether the server crashes, its disk fails or a reply is lost" {
+  play_in_january(() => {
+    (ann, bo) = (joined("ann"), joined("bo"))
+    (call, same_call) =
+      (series_booking(ann, ["bo"], mondays()), ann.with_header("idempotency-key", "k1"))
+    _ = simulate(() => same_call.post_call(call))
+    expect bo.send(Server.my_meetings.upcoming()).size is 0 | 4
+    id = same_call.send(call)
+    kill()
+    start([])
+    expect dates_of(bo, id).size == 4 and bo.send(Server.my_meetings.upcoming()).size == 4
   })
 }
