@@ -1,7 +1,6 @@
 // How much one account may pile up. Its meetings are in its guests' lists, and all saves wait while
 // a calendar is read, so without these it could slow everyone down.
 import calls
-import ./meeting { Meeting }
 import ./slots
 import ./state { State }
 import ./working_time { WorkingTime }
@@ -35,10 +34,15 @@ pub fn check_room_for_dates(db: State, person_id: Str, now: Moment, count: Int) 
 // ## The tests in `State.rules`
 
 // A change that adds nothing is always allowed, so nobody is stuck with what they have.
-pub fn allow_meeting(db: State, now: Moment, before: Meeting?, after: Meeting?) -> Bool {
-  changed = after else return true
-  (before is some(was) and was.span.end() > slots.slot_at(now))
-    or organized_by(db, changed.organizer_id, now) <= most_to_come
+pub fn allow_meetings(before: State, after: State, now: Moment) -> Bool {
+  var organizer_ids = Set<Text>()
+  _ = after.meetings.all_changes(before.meetings, (_, was, changed) => {
+    was_counted = was is some(saved) and saved.span.end() > slots.slot_at(now)
+    if changed is some(added) and not was_counted { organizer_ids.add(added.organizer_id) }
+    true
+  })
+
+  organizer_ids.all(id => organized_by(after, id, now) <= most_to_come)
 }
 
 pub fn allow_time_off(now: Moment, before: WorkingTime?, after: WorkingTime?) -> Bool {

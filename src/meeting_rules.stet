@@ -50,7 +50,7 @@ pub fn respects_series(before: Meeting?, after: Meeting?) -> Bool {
 // A change has put a meeting in this person's calendar, or moved one that was there.
 pub type Booking {
   meeting_id: Text,
-  person_id: Text,
+  pub readonly person_id: Text,
   span: Span,
   series: Series?,
   is_own_choice: Bool,
@@ -112,6 +112,20 @@ fn Booking.is_forced_with_series(self, before: State, after: State) -> Bool {
     )
 }
 
+// Those who are booked at no cost to their work. A series books each of them many times, and this
+// saves planning their calendar for every date.
+pub fn spared_people(before: State, after: State, user_id: Str, now: Moment) -> List<Text> {
+  claim every person_id in result { keeps_work(before, after, person_id, now) }
+
+  var booked = Set<Text>()
+  _ = all_bookings(before, after, user_id, it => {
+    if not it.is_forced { booked.add(it.person_id) }
+    true
+  })
+
+  booked.into_list().filter(person_id => keeps_work(before, after, person_id, now))
+}
+
 fn keeps_work(before: State, after: State, person_id: Str, now: Moment) -> Bool {
   claim if is_spared(before, after, person_id, now) { result }
 
@@ -127,14 +141,15 @@ pub fn Booking.respects_hours(self, after: State) -> Bool {
 pub fn Booking.is_alone(self, after: State) -> Bool {
   claim result == is_clear(after, @person_id, @span, @meeting_id)
 
-  later = after.meetings_of(@person_id, ending_after: @span.start)
-  prove every (id, other) in later {
+  near =
+    after.meetings_of(@person_id, ending_after: @span.start, ending_by: @span.end() + slots.longest)
+  prove every (id, other) in near {
     if id != @meeting_id and other.books(@person_id) and other.span.overlaps(@span) {
       calendars.is_in_meeting(after, @person_id, max(other.span.start, @span.start), @meeting_id)
     }
   }
 
-  later.all(
+  near.all(
     ((id, other)) => id == @meeting_id
       or not (other.books(@person_id) and other.span.overlaps(@span))
   )

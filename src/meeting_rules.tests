@@ -96,6 +96,16 @@ test "a meeting may follow another at once, but not overlap it or be in the past
   expect broken_by("bo", none, meeting_at(1, "10:00", :accepted)).contains("in the past")
 }
 
+test "a meeting can't overlap the start of the longest one" {
+  long = Meeting {
+    ..meeting_at(4, "10:30", :waiting),
+    span: Span { start: utc(4, "10:30"), length: 16 },
+  }
+
+  changes = [added(meeting_at(4, "10:00", :waiting)), (some(copy long), long)]
+  expect broken_by_all("bo", changes, needed: 1).contains("at once")
+}
+
 type Change = book | move | rename | ask_again
 
 // Returns the rule that's broken if Ann makes this change to a meeting with Bo, or else "".

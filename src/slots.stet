@@ -42,6 +42,8 @@ pub spec fn are_in_order(listed: [Slot]) -> Bool {
 
 pub type Length = Int where 1 <= it <= 16, "A meeting lasts from 30 minutes to 8 hours."
 
+pub const longest: Length = 16
+
 // The slots that a meeting takes.
 pub data Span { start: Slot, length: Length }
 

@@ -44,17 +44,17 @@ pub fn State.working_time_of(self, person_id: Str) -> WorkingTime {
 }
 
 // Includes those that are canceled, or that the person hasn't accepted.
-pub fn State.meetings_of(self, person_id: Str, ending_after: Int) -> List<(Text, Meeting)> {
+pub fn State.meetings_of(self, person_id: Str, ending_after: Int, ending_by: Int = Int.max_value()) -> List<(Text, Meeting)> {
   claim every (id, found) in result { identical(@meetings.row(id), some(found)) }
   claim every id: Text {
     if @meetings.row(id) is some(saved)
         and saved.answers.has(person_id)
-        and saved.span.end() > ending_after {
+        and ending_after < saved.span.end() <= ending_by {
       result.map(found => found.0).has(id)
     }
   }
 
-  @meetings.all_by(it => it.ending).under(person_id).after((person_id, ending_after)).to_list()
+  @meetings.all_by(it => it.ending).after((person_id, ending_after)).through((person_id, ending_by)).to_list()
 }
 
 // Since `before`, one meeting has been saved at this time, and nothing else in a calendar has
@@ -144,7 +144,8 @@ pub State is saved_state.Stored {
 }
 
 fn keep_booking_rules(before: State, after: State, edit tx: saved_state.Tx) {
-  spares_work = all_bookings(before, after, tx.user_id, it => it.spares_work(before, after, tx.now))
+  spared = meeting_rules.spared_people(before, after, tx.user_id, tx.now)
+  spares_work = all_bookings(before, after, tx.user_id, it => spared.has(it.person_id) or it.spares_work(before, after, tx.now))
   kept_work =
     tx.keeps_rule("unless its owner forces it, a meeting leaves no task further short", spares_work)
   proved require kept_work
@@ -167,10 +168,7 @@ fn keep_booking_rules(before: State, after: State, edit tx: saved_state.Tx) {
 }
 
 fn guard_limits(before: State, after: State, edit tx: saved_state.Tx) {
-  few_meetings = after.meetings.all_changes(
-    before.meetings,
-    (_, was, changed) => limits.allow_meeting(after, tx.now, was, changed),
-  )
+  few_meetings = limits.allow_meetings(before, after, tx.now)
   tx.guard_rule("nobody organizes meetings without limit", few_meetings)
 
   few_days_off = after.working_times.all_changes(

@@ -1,7 +1,7 @@
 #!/usr/bin/env python3
 # Finds a time for the largest meeting that's allowed, among people whose work reaches two years
-# ahead, and books it. Someone else then books as many meetings as one person may. It fails if the
-# built server refuses too soon or too late, or takes too long to answer.
+# ahead, and books it, and then the largest series. Someone else then books as many meetings as one
+# person may. It fails if the built server refuses too soon or too late, or takes too long to answer.
 import datetime
 import json
 import os
@@ -11,7 +11,7 @@ import time
 import urllib.error
 import urllib.request
 
-GUESTS, TASKS_EACH, MOST_MEETINGS = 50, 40, 1000
+GUESTS, TASKS_EACH, MOST_MEETINGS, MOST_DATES = 50, 40, 1000, 260
 URL = os.environ["URL"]
 
 
@@ -47,15 +47,23 @@ def days_ahead(count):
     return str(datetime.date.today() + datetime.timedelta(days=count))
 
 
-def find_and_book():
+def timed(what, person, route, **arguments):
+    began = time.monotonic()
+    reply = post(person, route, **arguments).read()
+    print(f"{what} took {time.monotonic() - began:.2f} s.")
+    return json.loads(reply or "null")
+
+
+def join_with_work():
     people = [join(number) for number in range(GUESTS + 1)]
     for person in people:
         for number in range(TASKS_EACH):
             due = {"date": days_ahead(720 - 15 * number), "minute": 1020}
             post(person, "my_tasks/add", details={"title": "Task", "estimate": 60, "due": due})
+    return people
 
-    organizer = people[0]
-    guest_ids = [it["id"] for it in json.load(post(organizer, "finder/colleagues"))]
+
+def find_and_book(organizer, guest_ids):
     search = {"guest_ids": guest_ids, "length": 1, "week": days_ahead(14), "any_hour": True}
     began = time.monotonic()
     days = json.load(post(organizer, "finder/times", search=search))["days"]
@@ -67,6 +75,30 @@ def find_and_book():
     print(f"Finding and booking took {time.monotonic() - began:.2f} s.")
     [meeting] = json.load(post(organizer, "my_meetings/upcoming"))
     assert [it["answer"] for it in meeting["attendees"]] == ["accepted"] * (GUESTS + 1)
+
+
+# Books every weekday for 52 weeks from a Monday, at this hour in UTC.
+def book_series(organizer, guest_ids, hour):
+    today = datetime.date.today()
+    monday = today + datetime.timedelta(days=28 - today.weekday())
+    start = (monday - datetime.date(1970, 1, 1)).days * 48 + hour * 2
+    last_day = str(monday + datetime.timedelta(weeks=52, days=-1))
+    pattern = {"first": {"start": start, "length": 1}, "repeat": "weekdays", "last_day": last_day}
+    asked = {"guest_ids": guest_ids, "pattern": pattern}
+    terms = timed("Previewing a series", organizer, "new_series/preview", **asked)["terms"]
+    assert len(terms["spans"]) == MOST_DATES, len(terms["spans"])
+    return timed("Booking it", organizer, "new_series/book", **asked, seen=terms, agenda={"title": "Daily"})
+
+
+def dates_of(person, series_id):
+    listed = timed("Listing meetings", person, "my_meetings/upcoming")
+    return [it for it in listed if it.get("series") and it["series"]["id"] == series_id]
+
+
+def use_series(organizer, guest_ids):
+    dates = dates_of(organizer, book_series(organizer, guest_ids, 10))
+    answers = [it["answer"] for date in dates for it in date["attendees"]]
+    assert answers == ["accepted"] * MOST_DATES * (GUESTS + 1)
 
 
 def book_until_refused():
@@ -85,7 +117,10 @@ with open("server.log", "w") as output:
     server = subprocess.Popen([os.environ["PROGRAM"]], env=settings, stdout=output, stderr=output)
     try:
         eventually(lambda: urllib.request.urlopen(f"{URL}/healthz"))
-        find_and_book()
+        people = join_with_work()
+        guest_ids = [it["id"] for it in json.load(post(people[0], "finder/colleagues"))]
+        find_and_book(people[0], guest_ids)
+        use_series(people[0], guest_ids)
         book_until_refused()
     finally:
         server.terminate()
