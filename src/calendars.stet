@@ -168,7 +168,7 @@ pub fn Calendar.availability(self, span: Span) -> Availability {
 
   if @booked.any(other => other.overlaps(span)) { return :busy }
   if not @working.works_through(span) { return :off_hours }
-  if impact.fits(span, @work, @free) { :possible } else { :tight }
+  if impact.fits_by_counting(span, @work, @free) { :possible } else { :tight }
 }
 
 // The tasks that a meeting would leave further short, by id.

@@ -1,6 +1,6 @@
 // What a meeting would do to one person's work. This is what decides whether it's accepted.
 import ../share/half_hours { Halves }
-import ./planner { lay_out, shortfall, Work }
+import ./planner { lay_out, room_before, shortfall, Work }
 import ./slots { Slot, Span }
 
 // How much of one task is unplaced without the meeting, and how much with it.
@@ -8,7 +8,7 @@ pub data Impact { short_before: Halves, short_after: Halves }
 
 pub fn Impact.is_loss(self) -> Bool { @short_after > @short_before }
 
-pub fn outside(span: Span, free: [Slot]) -> List<Slot> {
+fn outside(span: Span, free: [Slot]) -> List<Slot> {
   // The claims below call this too, so they wouldn't notice if it took away too much.
   claim every slot in free {
     result.has(slot) or span.start <= slot < span.start + span.length
@@ -89,4 +89,19 @@ pub fn fits(span: Span, tasks: [Work], free: [Slot]) -> Bool {
   }
 
   not of_meeting(span, tasks, free).any(it => it.is_loss())
+}
+
+// The same answer, for tasks and slots that are in order. It counts the room before each deadline
+// and lays nothing out, since the largest series asks this 13,000 times.
+pub fn fits_by_counting(span: Span, tasks: [Work], free: [Slot]) -> Bool {
+  (first_taken, end_taken) = (room_before(free, span.start), room_before(free, span.end()))
+  var used = 0
+  for task in tasks {
+    available = room_before(free, task.due)
+    taken = min(available, end_taken) - min(available, first_taken)
+    used = min(used + task.remaining(), available)
+    if used > available - taken { return false }
+  }
+
+  true
 }

@@ -38,3 +38,13 @@ test "any choice of tasks that could be finished still can, after a meeting that
     if most_that_fits(chosen, free) == needed { expect most_that_fits(chosen, left) == needed }
   }
 }
+
+test "counting the room gives the same answer as laying the work out" (
+  drawn: List<SmallTask>,
+  bits: u16,
+  start: SmallSlot,
+  length: SmallLength,
+) {
+  (span, tasks, free) = (Span { start, length }, by_deadline(drawn), slots_in(bits))
+  expect fits_by_counting(span, tasks, free) == fits(span, tasks, free)
+}

@@ -43,7 +43,7 @@ fn Calendar.reply_to(self, span: Span, is_own_choice: Bool) -> Reply {
   availability = @availability(span)
   answer: Answer = match availability {
     :possible => :accepted
-    :tight | :off_hours if is_own_choice => if impact.fits(span, @work, @free) {
+    :tight | :off_hours if is_own_choice => if impact.fits_by_counting(span, @work, @free) {
       :accepted
     } else {
       :forced
@@ -55,7 +55,7 @@ fn Calendar.reply_to(self, span: Span, is_own_choice: Bool) -> Reply {
 }
 
 fn Calendar.add_meeting(edit self, span: Span) {
-  @free = impact.outside(span, @free)
+  @free.remove_range(planner.room_before(@free, span.start), planner.room_before(@free, span.end()))
   @booked.push(span)
 }
 

@@ -25,6 +25,8 @@ pub spec fn are_by_deadline(tasks: [Work]) -> Bool {
 // How much free time there is before a deadline.
 spec fn room(free: [Slot], due: Slot) -> Int { free.count(slot => slot < due) }
 
+pub fn room_before(free: [Slot], end: Int) -> Int { free.partition_point(slot => slot < end) }
+
 // How much time the first `count` tasks get between them.
 spec fn placed(tasks: [Work], free: [Slot], count: Int) -> Int {
   if count <= 0 or count > tasks.size { return 0 }
