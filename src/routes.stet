@@ -7,6 +7,7 @@ import ./costs
 import ./finder
 import ./my_hours
 import ./my_meetings
+import ./my_series
 import ./my_tasks
 import ./my_week
 import ./new_series
@@ -29,6 +30,7 @@ pub fn add(edit router: backend.Router) {
   finder.add_routes(edit router)
   my_hours.add_routes(edit router)
   my_meetings.add_routes(edit router)
+  my_series.add_routes(edit router)
   my_tasks.add_routes(edit router)
   my_week.add_routes(edit router)
   new_series.add_routes(edit router)
