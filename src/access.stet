@@ -193,3 +193,10 @@ pub fn attended_series(db: State, user: User, now: Moment, series_id: Str) -> Li
   if found.is_empty() { fail calls.not_found("There's no such series.") }
   found.sorted_by(((_, saved)) => saved.span.start)
 }
+
+// The dates of its series that now begin after one that the user is in, including canceled ones.
+pub fn later_dates(db: State, user: User, chosen: Meeting) -> List<(Text, Meeting)> {
+  if chosen.series is none { fail calls.invalid("That meeting doesn't repeat.") }
+  meetings(db, user, ending_after: chosen.span.start)
+    .filter(((_, saved)) => saved.follows(chosen) and saved.answers.has(user.id))
+}

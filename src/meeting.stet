@@ -35,6 +35,14 @@ pub fn Meeting.books(self, person_id: Str) -> Bool {
   not @is_canceled and @answers.get(person_id) is some(:accepted | :forced)
 }
 
+// Whether it's a later date of the same series.
+pub fn Meeting.follows(self, other: Meeting) -> Bool {
+  @series is not none
+    and @series == other.series
+    and @organizer_id == other.organizer_id
+    and @span.start > other.span.start
+}
+
 pub type Stage = ahead | begun | over | canceled
 
 pub fn Meeting.stage(self, now: Moment) -> Stage {

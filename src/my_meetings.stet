@@ -22,6 +22,7 @@ pub data ListedMeeting {
   local: WallSpan,
   stage: Stage,
   series: Series?,
+  ends_series: Bool,
   organizer: Text,
   is_organizer: Bool,
   is_organizer_disabled: Bool,
@@ -93,6 +94,7 @@ pub fn describe(
     local: zones.wall_span(in_zone, saved.span),
     stage,
     series: saved.series,
+    ends_series: saved.ends_series,
     organizer: name_of(db, saved.organizer_id),
     is_organizer: saved.organizer_id == user.id,
     is_organizer_disabled: access.is_disabled(everyone, saved.organizer_id),

@@ -1,11 +1,11 @@
 // Changing several dates of a series at once. Each date alone is an ordinary meeting.
-import calls { Seen }
+import calls { Edit, Seen }
 import server/backend { Now, User }
 import ./access
 import ./calendars { Availability, Reply }
 import ./costs { Shortfall }
 import ./meeting { Meeting }
-import ./organizing { Occasion }
+import ./organizing { Agenda, check_not_moved, Occasion }
 import ./state { State }
 import ./zones { WallSpan }
 
@@ -71,4 +71,56 @@ pub fn requests_in(db: State, user: User, now: Moment, series_id: Str) -> Reques
 
   terms = AllTerms { occasions, shortfalls: costs.of_dates(db, user, now, spans) }
   Requests { dates, replies, terms }
+}
+
+// ## This and later
+
+// Which dates are later depends on the chosen one's time, so each of these takes the time seen.
+export mutation decline_onward(user: User, edit db: State, now: Now, seen: Seen<Occasion>) {
+  chosen = access.invitation(db, user, seen.value.id)
+  for (id, saved) in this_and_later(db, user, now, seen, chosen) {
+    if saved.is_canceled { continue }
+    var declined = copy saved
+    declined.answers[user.id] = :declined
+    db.meetings.put(id, declined)
+  }
+}
+
+export mutation edit_onward(
+  user: User,
+  edit db: State,
+  now: Now,
+  seen: Seen<Occasion>,
+  change: Edit<Agenda>,
+) -> Agenda {
+  chosen = access.organized_meeting(db, user, seen.value.id)
+  dates = this_and_later(db, user, now, seen, chosen)
+  agenda = change.over(Agenda { title: chosen.title, note: chosen.note })
+  for (id, saved) in dates {
+    if saved.is_canceled { continue }
+    db.meetings.put(id, Meeting { ..saved, title: agenda.title, note: agenda.note })
+  }
+
+  agenda
+}
+
+// The chosen date's row stays, so that the guests can see what became of the series.
+export mutation cancel_onward(user: User, edit db: State, now: Now, seen: Seen<Occasion>) {
+  chosen = access.organized_meeting(db, user, seen.value.id)
+  for (id, _) in this_and_later(db, user, now, seen, chosen) { db.meetings.remove(id) }
+  db.meetings.put(seen.value.id, Meeting { ..chosen, is_canceled: true, ends_series: true })
+}
+
+fn this_and_later(
+  db: State,
+  user: User,
+  now: Moment,
+  seen: Seen<Occasion>,
+  chosen: Meeting,
+) -> List<(Text, Meeting)> {
+  chosen.check_still_on(now)
+  check_not_moved(seen, chosen)
+  var dates = access.later_dates(db, user, chosen)
+  dates.push((seen.value.id, chosen))
+  dates
 }

@@ -1,15 +1,18 @@
 // The numbered cases are those of the ticket for repeating meetings.
 import calls { Edit }
-import server/scenarios { move_clock, TestClient }
+import tasks
+import server/scenarios { kill, move_clock, start, TestClient }
 import ./account { joined, signed_in }
+import ./finder { ids_of }
 import ./my_hours
 import ./my_meetings { occasion_for }
 import ./my_tasks { figures }
 import ./new_series {
   add_report, ask_series, cost_text, date_on, dates_of, mondays, month_and_day, pattern_of,
-  play_in_january, set_estimate, states,
+  play_in_january, series_booking, set_estimate, states,
 }
 import ./organizing { answers, ask }
+import ./people
 import ./repeats { span_at }
 import ./working_time
 
@@ -139,5 +142,175 @@ test "someone who isn't in a series can't tell that it exists" {
       expect outsider.send(Server.my_series.offer(id)) fails e and e.kind is :not_found
       expect outsider.send(accepting_all(bo, id)) fails e and e.kind is :not_found
     }
+  })
+}
+
+// ## This and later
+
+pub fn retitling(
+  person: TestClient,
+  series_id: Str,
+  day: Str,
+  title: Str,
+) -> calls.ExportCall<Agenda> {
+  change = Edit.of(date_on(person, series_id, day).agenda, Agenda { title, note: "Room 2" })
+  Server.my_series.edit_onward(occasion_on(person, series_id, day), change)
+}
+
+fn titles(person: TestClient, series_id: Str) -> Text {
+  dates_of(person, series_id).map(it => "{it.agenda.title}/{it.agenda.note}").join(", ")
+}
+
+test "case 6: this and later goes by the dates' present times" {
+  play_in_january(() => {
+    (ann, bo) = (joined("ann"), joined("bo"))
+    id = ask_series(ann, ["bo"], pattern_of("2027-01-11 10:00", :weekly, "2027-02-08"))
+    move_date(ann, id, "01-18", "2027-01-26 10:00")
+    bo.send(Server.my_series.decline_onward(occasion_on(bo, id, "01-25")))
+    expect states(bo, id)
+      == "01-11 accepted, 01-25 declined, 01-26 declined, 02-01 declined, 02-08 declined"
+    move_date(ann, id, "02-01", "2027-02-01 14:00")
+    expect date_on(bo, id, "02-01").my_answer is :asked_again
+
+    _ = ann.send(retitling(ann, id, "01-26", "Plan"))
+    expect titles(bo, id) == "Sync/, Sync/, Plan/Room 2, Plan/Room 2, Plan/Room 2"
+    canceling = Server.my_series.cancel_onward(occasion_on(ann, id, "01-26"))
+    expect bo.send(retitling(bo, id, "01-11", "Mine")) fails e and e.kind is :forbidden
+    expect bo.send(canceling) fails e and e.kind is :forbidden
+
+    ann.send(canceling)
+    expect states(ann, id) == "01-11 accepted, 01-25 accepted, 01-26 canceled"
+    expect states(bo, id) == "01-11 accepted, 01-25 declined, 01-26 canceled"
+    expect dates_of(bo, id).map(it => it.ends_series) == [false, false, true]
+    expect ann.send(Server.my_meetings.upcoming()).count(it => it.is_organizer) == 3
+  })
+}
+
+test "case 8: a guest frees their time from a series whose organizer is disabled" {
+  play_in_january(() => {
+    (ann, bo, cy) = (joined("ann"), joined("bo"), joined("cy"))
+    id = ask_series(ann, ["bo", "cy"], mondays())
+    (anns_id, evenings) =
+      (ids_of(bo, ["ann"]), pattern_of("2027-01-11 19:00", :weekly, "2027-01-18"))
+    with_ann = series_booking(bo, ["ann"], evenings)
+    signed_in("admin").send(Server.people.set_disabled(anns_id[0], true))
+    expect dates_of(bo, id).all(it => it.is_organizer_disabled)
+
+    _ = add_report(bo, 105)
+    expect figures(bo) == ["Report 0/204/6"]
+    bo.send(Server.my_series.decline_onward(occasion_on(bo, id, "01-11")))
+    expect figures(bo) == ["Report 0/210/0"]
+    expect states(bo, id) == "01-11 declined, 01-18 declined, 01-25 declined, 02-01 declined"
+    expect states(cy, id) == "01-11 accepted, 01-18 accepted, 01-25 accepted, 02-01 accepted"
+
+    refusal = "ann can't be invited, since their account isn't active."
+    expect bo.send(Server.new_series.preview(anns_id, evenings)) fails e and e.message == refusal
+    expect bo.send(with_ann) fails e and e.message == refusal
+  })
+}
+
+test "declining and editing pass over a canceled date, and canceling removes it" {
+  play_in_january(() => {
+    (ann, bo) = (joined("ann"), joined("bo"))
+    id = ask_series(ann, ["bo"], mondays())
+    ann.send(Server.my_series.cancel_onward(occasion_on(ann, id, "02-01")))
+    ann.send(Server.organizing.cancel(occasion_on(ann, id, "01-18")))
+    bo.send(Server.my_series.decline_onward(occasion_on(bo, id, "01-11")))
+    _ = ann.send(retitling(ann, id, "01-11", "Plan"))
+    expect dates_of(bo, id).map(it => it.my_answer) == [:declined, :accepted, :declined, :accepted]
+    expect titles(bo, id) == "Plan/Room 2, Sync/, Plan/Room 2, Sync/"
+
+    expect ann.send(retitling(ann, id, "01-18", "Again")) fails e and e.message.contains("canceled")
+    ann.send(Server.my_series.cancel_onward(occasion_on(ann, id, "01-11")))
+    expect states(bo, id) == "01-11 canceled"
+  })
+}
+
+type Onward = decline | retitle | cancel
+
+// Bo declines, or Ann retitles or cancels, from this day on.
+fn onward(
+  change: Onward,
+  ann: TestClient,
+  bo: TestClient,
+  seen: Seen<Occasion>,
+) -> scenarios.Reply {
+  retitled = Edit.of(Agenda { title: "Sync" }, Agenda { title: "Plan" })
+  match change {
+    :decline => bo.post_call(Server.my_series.decline_onward(seen))
+    :retitle => ann.post_call(Server.my_series.edit_onward(seen, retitled))
+    :cancel => ann.post_call(Server.my_series.cancel_onward(seen))
+  }
+}
+
+fn any_change() -> Onward { each(Onward.decline, Onward.retitle, Onward.cancel) }
+
+test "this and later changes no earlier date, other series or single meeting" {
+  play_in_january(() => {
+    (ann, bo) = (joined("ann"), joined("bo"))
+    id = ask_series(ann, ["bo"], mondays())
+    _ = ask_series(ann, ["bo"], pattern_of("2027-01-11 14:00", :weekly, "2027-02-01"))
+    single = ask(ann, ["bo"], span_at("2027-01-27 10:00"))
+    chosen = date_on(ann, id, "01-18").id
+    move_date(ann, id, "02-01", "2027-01-18 09:00")
+    before = bo.send(Server.my_meetings.upcoming())
+    change = any_change()
+    expect onward(change, ann, bo, occasion_for(ann, single)).body.contains("doesn't repeat")
+    expect onward(change, ann, bo, occasion_for(ann, chosen)).status() < 300
+
+    after = bo.send(Server.my_meetings.upcoming())
+    expect before.filter(it => not after.has(it)).map(it => it.span)
+      == [span_at("2027-01-18 10:00"), span_at("2027-01-25 10:00")]
+  })
+}
+
+test "this and later is refused if the chosen date has moved, or isn't this person's to change" {
+  play_in_january(() => {
+    (ann, bo, cy) = (joined("ann"), joined("bo"), joined("cy"))
+    (id, change) = (ask_series(ann, ["bo"], mondays()), any_change())
+    seen = occasion_on(ann, id, "01-25")
+    expect onward(change, cy, cy, seen).status() == 404
+    expect onward(change, bo, ann, seen).status() == 403
+    move_date(ann, id, "01-25", "2027-01-12 10:00")
+    before = bo.send(Server.my_meetings.upcoming())
+    expect onward(change, ann, bo, seen).body.contains("has been moved")
+    expect bo.send(Server.my_meetings.upcoming()) == before
+  })
+}
+
+test "several dates change whole or not at all, whether the server crashes or its disk fails" {
+  play_in_january(() => {
+    (ann, bo) = (joined("ann"), joined("bo"))
+    id = ask_series(ann, ["bo"], pattern_of("2027-01-11 19:00", :weekly, "2027-01-25"))
+    (seen, accepting) = (occasion_on(ann, id, "01-11"), accepting_all(bo, id))
+    (before, change) = (
+      dates_of(bo, id),
+      each(none, some(Onward.decline), some(Onward.retitle), some(Onward.cancel)),
+    )
+    _ = simulate(() => {
+      if change is some(it) { _ = onward(it, ann, bo, seen) } else { _ = bo.post_call(accepting) }
+    })
+
+    kill()
+    start([])
+    after = dates_of(bo, id)
+    expect before.count(it => after.has(it)) is 0 | 3
+  })
+}
+
+test "a guest who accepts all as the organizer cancels the rest is left in none of the later dates" {
+  play_in_january(() => {
+    (ann, bo) = (joined("ann"), joined("bo"))
+    id = ask_series(ann, ["bo"], pattern_of("2027-01-11 19:00", :weekly, "2027-01-25"))
+    var racers = [
+      (copy bo, accepting_all(bo, id)),
+      (copy ann, Server.my_series.cancel_onward(occasion_on(ann, id, "01-18"))),
+    ]
+
+    if each(false, true) { racers.reverse() }
+    statuses =
+      simulate(only: [], () => tasks.map_index(2, i => racers[i].0.post_call(racers[i].1).status()))
+    first = if statuses.has(400) { "waiting" } else { "accepted" }
+    expect states(bo, id) == "01-11 {first}, 01-18 canceled"
   })
 }
