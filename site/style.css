@@ -21,3 +21,7 @@ footer > .apart { margin-inline-end: auto }
 .color-4 { --tint: var(--tint-4); --ink: var(--ink-4) }
 .color-5 { --tint: var(--tint-5); --ink: var(--ink-5) }
 .color-6 { --tint: var(--tint-6); --ink: var(--ink-6) }
+
+/* A series can have hundreds of dates, which mustn't push its buttons out of reach. */
+.dates { max-height: min(20rem, 40dvh); overflow-y: auto }
+.dates small { white-space: normal }

@@ -27,15 +27,16 @@ pub data SeriesTerms { spans: List<Span>, shortfalls: List<Shortfall> }
 
 pub data Preview { dates: List<PlannedDate>, terms: SeriesTerms }
 
+// The booking form follows this from the start, so it has no pattern until one is filled in.
 export query preview(
   user: User,
   request: Request,
   now: Now,
   guest_ids: GuestIds,
-  pattern: Pattern,
-) -> Preview {
-  everyone = database.members()
-  database.read(request, db => draw_up(db, everyone, user, now, guest_ids, pattern).preview(user))
+  pattern: Pattern?,
+) -> Preview? {
+  (chosen, everyone) = (try pattern, database.members())
+  database.read(request, db => draw_up(db, everyone, user, now, guest_ids, chosen).preview(user))
 }
 
 // Returns the series' id. This forces it if the terms have any shortfalls.

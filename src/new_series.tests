@@ -1,8 +1,9 @@
 // The numbered cases are those of the ticket for repeating meetings.
 import calls { Edit }
 import tasks
+import test_tabs { BrowserTab, css }
 import server/saved_state { fake_tx }
-import server/scenarios { kill, move_clock, start, TestClient }
+import server/scenarios { kill, move_clock, start, TestClient, wait }
 import ../share/half_hours { Hours }
 import ../share/wall_time { WallTime }
 import ./account { joined, signed_in }
@@ -40,6 +41,7 @@ pub fn mondays(length: slots.Length = 2) -> Pattern {
 
 pub fn previewed(organizer: TestClient, guests: [Str], pattern: Pattern) -> Preview {
   organizer.send(Server.new_series.preview(ids_of(organizer, guests), pattern))
+    else panic("it has a pattern")
 }
 
 pub fn take_off(person: TestClient, first: Str, last: Str) {
@@ -177,7 +179,8 @@ test "case 1: a guest's calendar takes the dates that fit together, and asks abo
     (ann, bo) = (joined("ann"), joined("bo"))
     _ = add_report(bo, 103)
     previewing = Server.new_series.preview(ids_of(ann, ["bo"]), mondays())
-    expect outline(ann.send(previewing)) == ["01-11", "01-18", "01-25 bo tight", "02-01"]
+    expect outline(previewed(ann, ["bo"], mondays()))
+      == ["01-11", "01-18", "01-25 bo tight", "02-01"]
     expect not ann.post_call(previewing).body.contains("Report")
 
     id = ask_series(ann, ["bo"], mondays())
@@ -300,5 +303,96 @@ test "a series is booked whole and once, whether the server crashes, its disk fa
     kill()
     start([])
     expect dates_of(bo, id).size == 4 and bo.send(Server.my_meetings.upcoming()).size == 4
+  })
+}
+
+// ## Through the page
+
+// Picks a time on Monday, January 11, and has it repeat.
+pub fn open_form(organizer: TestClient, guests: [Str], length: Int, clock: Str) -> BrowserTab {
+  named = ids_of(organizer, guests).map(id => "&guests={id}").join("")
+  tab = organizer.open_tab("/meet?week=2027-01-11&length={length}{named}")
+  tab.click(css(".day:first-child .time span", text: clock))
+  tab.type("Title", "Sync")
+  tab
+}
+
+pub fn repeat_through(tab: BrowserTab, repeat: Str, last_day: Str) {
+  tab.type("Repeat", repeat)
+  tab.type("Last day", last_day)
+}
+
+test "case 3: the form lists every date, with why it's skipped or who would be asked"
+    with test_tabs {
+  play_in_january(() => {
+    (ann, bo, cy, di) = (joined("ann"), joined("bo"), joined("cy"), joined("di"))
+    take_off(ann, "2027-01-13", "2027-01-13")
+    _ = ask(ann, [], span_at("2027-01-14 09:00"))
+    _ = ask(di, ["cy"], span_at("2027-01-12 09:00"))
+    _ = add_task(bo, "Secret", 34.5, WallTime { date: day_of("2027-01-15"), minute: 17 * 60 })
+    tab = open_form(ann, ["bo", "cy"], 1, "9:00 AM")
+    repeat_through(tab, "Every weekday", "2027-01-18")
+    expect tab.texts(css(".dates :is(span, small)")) == [
+      "Mon, Jan 11, 2027, 9:00 AM – 9:30 AM",
+      "Tue, Jan 12, 2027, 9:00 AM – 9:30 AM",
+      "bo's work wouldn't fit. cy has another meeting.",
+      "Ask",
+      "Wed, Jan 13, 2027, 9:00 AM – 9:30 AM",
+      "You have time off.",
+      "Skipped",
+      "Thu, Jan 14, 2027, 9:00 AM – 9:30 AM",
+      "You have another meeting.",
+      "Skipped",
+      "Fri, Jan 15, 2027, 9:00 AM – 9:30 AM",
+      "bo's work wouldn't fit.",
+      "Ask",
+      "Mon, Jan 18, 2027, 9:00 AM – 9:30 AM",
+    ]
+
+    expect tab.is_visible(
+      "4 dates will be booked, and 2 skipped. On 2 of them, someone will be asked, and may decline."
+    )
+    tab.click("Book them")
+    expect tab.address() == "/meetings" and not tab.received_text().contains("Secret")
+    expect cy.send(Server.my_meetings.upcoming())
+        .count(it => it.agenda.title == "Sync" and it.series is not none)
+      == 4
+  })
+}
+
+test "case 2: the form shows the combined cost, and stops a press once that has changed"
+    with test_tabs {
+  play_in_january(() => {
+    ann = joined("ann")
+    _ = add_report(ann, 103)
+    tab = open_form(ann, [], 4, "10:00 AM")
+    repeat_through(tab, "Every week", "2027-02-01")
+    expect tab.texts(css(".shortfalls strong")) == ["Report", "4h short"]
+    set_estimate(ann, 104)
+    wait(5s)
+    tab.click("Force them in")
+    expect ann.send(Server.my_meetings.upcoming()).is_empty()
+    expect tab.texts(css(".shortfalls strong")) == ["Report", "5h short"]
+    tab.click("Force them in")
+    expect figures(ann) == ["Report 0/198/10"]
+  })
+}
+
+test "the form books what it last showed, however often its choices change" with test_tabs {
+  play_in_january(() => {
+    ann = joined("ann")
+    tab = open_form(ann, [], 2, "10:00 AM")
+    tab.type("Repeat", "Every two weeks")
+    expect tab.is_disabled("Book them")
+    tab.type("Last day", "2027-01-24")
+    expect tab.is_visible("A series needs from 2 to 260 dates. This has 1.")
+    expect tab.is_disabled("Book them")
+    tab.type("Last day", "2027-02-08")
+    expect tab.is_visible("3 dates will be booked.")
+    tab.type("Last day", "2027-01-25")
+    is_repeating = each(true, false)
+    if not is_repeating { tab.type("Repeat", "Just once") }
+    tab.click(if is_repeating { "Book them" } else { "Book it" })
+    expect ann.send(Server.my_meetings.upcoming()).size == if is_repeating { 2 } else { 1 }
   })
 }

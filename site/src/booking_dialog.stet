@@ -1,14 +1,18 @@
 // The last look at a time, before a meeting is booked there or moved there.
 import calls
 import router
+import time { Date }
 import widgets/dialog
 import widgets/toasts
 import ../../src/costs { Cost, Shortfall }
 import ../../src/finder { Choice }
 import ../../src/meeting { GuestIds }
+import ../../src/new_series { SeriesTerms }
 import ../../src/organizing
+import ../../src/repeats { Pattern, Repeat }
 import ./cost_notice { CostNotice }
 import ./layout { Field }
+import ./series_preview { RepeatFields, SeriesPreview }
 import ./time_picker { obstacle_text }
 import ./wording { span_text }
 
@@ -16,12 +20,26 @@ pub view BookingDialog(choice: Choice, guest_ids: GuestIds, on.close) {
   live cost = Server.costs.of_time(choice.span, none)
   live decision = calls.deciding_on(@cost?.shortfalls else List<Shortfall>())
 
+  var repeat: Repeat? = none
+  var last_day: Date? = none
+  live pattern = pattern_of(choice, @repeat, @last_day)
+  live latest = Server.new_series.preview(guest_ids, @pattern)
+  live preview = @latest else none
+  live series_decision =
+    calls.deciding_on(@preview?.terms else SeriesTerms { spans: [], shortfalls: [] })
+
   <dialog.Dialog aria-label="New meeting" on.close={on.close()}>
     <form
       on.submit={
-        _ = await Server.organizing.book(guest_ids, choice.span, @decision.seen, form)
+        if @pattern is some(pattern) {
+          _ = await Server.new_series.book(guest_ids, pattern, @series_decision.seen, form)
+        } else {
+          _ = await Server.organizing.book(guest_ids, choice.span, @decision.seen, form)
+        }
+
+        message = "The {if @repeat is none { "meeting" } else { "series" }} is in your calendar."
         await on.close()
-        finish("The meeting is in your calendar.")
+        finish(message)
       }
     >
       <hgroup><h2>"New meeting"</h2><p>{span_text(choice.local)}</p></hgroup>
@@ -29,15 +47,28 @@ pub view BookingDialog(choice: Choice, guest_ids: GuestIds, on.close) {
       <label>
         "Note" <textarea name="note" placeholder="An agenda, a room or a link"></textarea>
       </label>
-      <Consequences
-        choice={choice}
-        cost={@cost}
-        problem={@cost.failure?.message}
-        verb="Book it"
-        on.close={on.close()}
+      <RepeatFields
+        first_day={choice.local.start.date}
+        repeat={edit @repeat}
+        last_day={edit @last_day}
       />
+      if @repeat is none {
+        <Consequences
+          choice={choice}
+          cost={@cost}
+          problem={@cost.failure?.message}
+          verb="Book it"
+          on.close={on.close()}
+        />
+      } else {
+        <SeriesPreview preview={@preview} problem={@latest.failure?.message} on.close={on.close()}/>
+      }
     </form>
   </dialog.Dialog>
+}
+
+fn pattern_of(choice: Choice, repeat: Repeat?, last_day: Date?) -> Pattern? {
+  Pattern { first: choice.span, repeat: try repeat, last_day: try last_day }
 }
 
 pub view MoveDialog(choice: Choice, id: Text, on.close) {

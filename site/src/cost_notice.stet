@@ -14,9 +14,9 @@ pub view CostNotice(cost: Cost) {
   }
 }
 
-view Shortfalls(shortfalls: [Shortfall]) {
+pub view Shortfalls(shortfalls: [Shortfall], cause: Str = "this meeting") {
   <div class="shortfalls">
-    <p>"With this meeting, your work would fall short:"</p>
+    <p>"With {cause}, your work would fall short:"</p>
     <ul>
       for shortfall in shortfalls {
         <li>

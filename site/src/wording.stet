@@ -2,6 +2,7 @@
 import locale
 import time { Date, TimeOfDay }
 import ../../share/wall_time { minutes_in_a_day, WallTime }
+import ../../src/repeats { Repeat }
 import ../../src/zones { Turn, WallSpan }
 
 pub fn clock_text(minute: Int) -> Text {
@@ -36,4 +37,10 @@ pub fn span_text(span: WallSpan) -> Text {
   start = turn_text(span.start.minute, span.start_turn)
   end = turn_text(span.end.minute, span.end_turn)
   "{day_text(span.start.date)}, {start} – {end}"
+}
+
+pub table repeat_text(repeat: Repeat) -> Str {
+  :weekdays    => "Every weekday"
+  :weekly      => "Every week"
+  :fortnightly => "Every two weeks"
 }

@@ -1,0 +1,80 @@
+// The parts of the booking form that make a meeting repeat.
+import time { Date }
+import ../../src/new_series { PlannedDate, Preview }
+import ../../src/repeats { Repeat }
+import ./cost_notice { Shortfalls }
+import ./layout { Field }
+import ./time_picker { obstacle_text }
+import ./wording { repeat_text, span_text }
+
+pub view RepeatFields(first_day: Date, edit repeat: Repeat?, edit last_day: Date?) {
+  <div class="field-pair">
+    <label>
+      "Repeat"
+      <select value={edit @repeat}>
+        <option value="">"Just once"</option>
+        for choice in Repeat.all if choice is not :weekdays or first_day.weekday() <= 5 {
+          <option value={choice.name}>{repeat_text(choice)}</option>
+        }
+      </select>
+    </label>
+    if @repeat is not none {
+      <Field label="Last day" type="date" min="{first_day}" value={edit @last_day} required/>
+    }
+  </div>
+}
+
+// The end of the form: every date, what they cost the organizer between them, and the buttons.
+pub view SeriesPreview(preview: Preview?, problem: Text?, on.close) {
+  live is_forcing = preview is some(known) and not known.terms.shortfalls.is_empty()
+
+  if problem is some(message) {
+    <p class="alert danger">{message}</p>
+  } else if preview is some(known) {
+    <p role="status">{summary_of(known)}</p>
+    <ul class="list dates" aria-label="Dates" tabindex="0">
+      for date in known.dates key date.span.start { <PlannedRow date={date}/> }
+    </ul>
+    if @is_forcing { <Shortfalls shortfalls={known.terms.shortfalls} cause="all these dates"/> }
+  }
+  <footer>
+    <button type="button" on.click={on.close()}>"Back"</button>
+    <button
+      class={if @is_forcing { "danger" } else { "primary" }}
+      disabled={preview is none or problem is not none}
+    >
+      if @is_forcing { "Force them in" } else { "Book them" }
+    </button>
+  </footer>
+}
+
+fn asks_a_guest(date: PlannedDate) -> Bool { date.obstacles.any(it => not it.is_you) }
+
+fn summary_of(preview: Preview) -> Text {
+  skipped = preview.dates.count(date => date.skip is not none)
+  asking = preview.dates.count(asks_a_guest)
+  var summary = "{preview.terms.spans.size} dates will be booked"
+  summary.add(if skipped == 0 { "." } else { ", and {skipped} skipped." })
+  if asking > 0 { summary.add(" On {asking} of them, someone will be asked, and may decline.") }
+  summary
+}
+
+view PlannedRow(date: PlannedDate) {
+  live reasons: Text = match date.skip {
+    some(:time_off) => "You have time off."
+    some(:busy) => "You have another meeting."
+    none => date.obstacles.map(obstacle_text).join(" ")
+  }
+
+  <li>
+    <div>
+      <span>{span_text(date.local)}</span>
+      if not @reasons.is_empty() { <small>{@reasons}</small> }
+    </div>
+    if date.skip is not none {
+      <span class="badge">"Skipped"</span>
+    } else if asks_a_guest(date) {
+      <span class="badge warning">"Ask"</span>
+    }
+  </li>
+}
