@@ -187,7 +187,12 @@ pub fn invitation(db: State, user: User, id: Str) -> Meeting {
 // ## Series
 
 // The dates that aren't over, earliest first. Someone who isn't in it can't tell that it exists.
-pub fn attended_series(db: State, user: User, now: Moment, series_id: Str) -> List<(Text, Meeting)> {
+pub fn attended_series(
+  db: State,
+  user: User,
+  now: Moment,
+  series_id: Str,
+) -> List<(Text, Meeting)> {
   found = meetings(db, user, ending_after: slots.slot_at(now))
     .filter(((_, saved)) => saved.series?.id == series_id and saved.answers.has(user.id))
   if found.is_empty() { fail calls.not_found("There's no such series.") }

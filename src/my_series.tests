@@ -1,12 +1,14 @@
 // The numbered cases are those of the ticket for repeating meetings.
 import calls { Edit }
 import tasks
-import server/scenarios { kill, move_clock, start, TestClient }
+import test_tabs { BrowserTab, css }
+import server/scenarios { kill, move_clock, start, TestClient, wait }
 import ./account { joined, signed_in }
 import ./finder { ids_of }
 import ./my_hours
 import ./my_meetings { occasion_for }
 import ./my_tasks { figures }
+import ./my_week { blocks_on }
 import ./new_series {
   add_report, ask_series, cost_text, date_on, dates_of, mondays, month_and_day, pattern_of,
   play_in_january, series_booking, set_estimate, states,
@@ -312,5 +314,131 @@ test "a guest who accepts all as the organizer cancels the rest is left in none 
       simulate(only: [], () => tasks.map_index(2, i => racers[i].0.post_call(racers[i].1).status()))
     first = if statuses.has(400) { "waiting" } else { "accepted" }
     expect states(bo, id) == "01-11 {first}, 01-18 canceled"
+  })
+}
+
+// ## Through the page
+
+fn rows(tab: BrowserTab) -> List<Text> {
+  tab.texts(css("section > .list :is(strong, small, .badge)"))
+}
+
+// What the open series says of each date, without its time.
+fn dates_listed(tab: BrowserTab) -> Text {
+  tab.texts(css("dialog[aria-label=Series] .dates :is(span, small)"))
+    .map(it => Text(it.cut_text(", 2027").0))
+    .join(" | ")
+}
+
+test "a series is one row, in the order of its next date, and opens to the dates that aren't over"
+    with test_tabs {
+  play_in_january(() => {
+    (ann, bo) = (joined("ann"), joined("bo"))
+    id = ask_series(ann, ["bo"], pattern_of("2027-01-08 17:30", :weekly, "2027-02-05", 1))
+    bo.send(Server.my_series.decline_onward(occasion_on(bo, id, "01-29")))
+    ann.send(Server.organizing.cancel(occasion_on(ann, id, "01-15")))
+    move_date(ann, id, "01-22", "2027-01-21 10:00")
+    _ = ask(bo, [], span_at("2027-01-18 10:00"), "Errand")
+    move_clock(1h)
+    tab = bo.open_tab("/meetings")
+    expect rows(tab) == [
+      "Errand",
+      "Mon, Jan 18, 2027, 10:00 AM – 11:00 AM · Just you",
+      "Confirmed",
+      "Sync",
+      "Every week · 3 dates left · With ann",
+      "Next: Thu, Jan 21, 2027, 10:00 AM – 11:00 AM",
+      "1 of 3 confirmed",
+    ]
+
+    tab.click("Open Sync")
+    expect dates_listed(tab)
+      == "Fri, Jan 15 | Canceled | Thu, Jan 21 | Confirmed | Fri, Jan 29 | You declined | Fri, Feb 5 | You declined"
+    tab.click("Open Thu, Jan 21, 2027, 10:00 AM – 11:00 AM")
+    expect tab.is_visible("Repeats every week") and tab.is_visible("Decline")
+  })
+}
+
+test "case 1: a lone request in a series is a card with its own cost" with test_tabs {
+  play_in_january(() => {
+    (ann, bo) = (joined("ann"), joined("bo"))
+    _ = add_report(bo, 103)
+    _ = ask_series(ann, ["bo"], mondays())
+    tab = bo.open_tab("/meetings")
+    expect tab.texts(css("article hgroup p"))
+      == ["Mon, Jan 25, 2027, 10:00 AM – 11:00 AM · Organized by ann", "Repeats every week"]
+    expect tab.texts(css("article .shortfalls strong")) == ["Report", "1h short"]
+    expect rows(tab).last() == "1 to answer"
+    expect rows(ann.open_tab("/meetings")).last() == "3 of 4 confirmed"
+  })
+}
+
+test "each series' requests are one card, and count once in the badge" with test_tabs {
+  play_in_january(() => {
+    (ann, bo) = (joined("ann"), joined("bo"))
+    _ = add_report(bo, 105)
+    _ = ask_series(ann, ["bo"], mondays())
+    tab = bo.open_tab("/meetings")
+    expect tab.count(css("article")) == 1 and tab.texts(css("nav .badge")) == ["1"]
+    expect tab.texts(css("article hgroup p"))
+      == ["Every week · 3 dates to answer · Organized by ann"]
+    expect tab.count(css("article small", text: "Your work wouldn't fit.")) == 3
+
+    _ = ask_series(ann, ["bo"], pattern_of("2027-01-11 19:00", :weekdays, "2027-01-12"), "Dinner")
+    _ = ask(ann, ["bo"], span_at("2027-01-13 19:00"), "Supper")
+    wait(5s)
+    expect tab.texts(css("article h3")) == ["Sync", "Dinner", "Supper"]
+    expect tab.texts(css("nav .badge")) == ["3"]
+  })
+}
+
+test "the date from which a series was canceled says that it ends there, for as long as it does"
+    with test_tabs {
+  play_in_january(() => {
+    (ann, bo) = (joined("ann"), joined("bo"))
+    id = ask_series(ann, ["bo"], mondays())
+    ann.send(Server.my_series.cancel_onward(occasion_on(ann, id, "01-18")))
+    tab = bo.open_tab("/meetings")
+    tab.click("Open Sync")
+    expect dates_listed(tab)
+      == "Mon, Jan 11 | Confirmed | Mon, Jan 18 | The series ends here. | Canceled"
+    tab.click("Open Mon, Jan 18, 2027, 10:00 AM – 11:00 AM")
+    expect tab.is_visible("This meeting has been canceled, and the series ends here.")
+
+    move_date(ann, id, "01-11", "2027-01-19 10:00")
+    wait(5s)
+    expect not tab.screen().contains("ends here")
+    ann.send(Server.organizing.cancel(occasion_on(ann, id, "01-19")))
+    wait(5s)
+    tab.click("Close")
+    tab.click("Close the series")
+    expect rows(tab) == ["Sync", "Every week · 0 dates left · With ann", "Canceled"]
+  })
+}
+
+test "case 8: a series says that its organizer is disabled" with test_tabs {
+  play_in_january(() => {
+    (ann, bo) = (joined("ann"), joined("bo"))
+    _ = ask_series(ann, ["bo"], mondays())
+    signed_in("admin").send(Server.people.set_disabled(ids_of(bo, ["ann"])[0], true))
+    tab = bo.open_tab("/meetings")
+    expect rows(tab).last() == "Organizer disabled"
+    tab.click("Open Sync")
+    expect tab.is_visible("The organizer's account is disabled. Declining frees your time.")
+  })
+}
+
+test "the week marks each date as repeating, whether it's accepted or asked for" with test_tabs {
+  play_in_january(() => {
+    (ann, bo) = (joined("ann"), joined("bo"))
+    id = ask_series(ann, ["bo"], pattern_of("2027-01-11 10:00", :weekdays, "2027-01-13"))
+    move_date(ann, id, "01-13", "2027-01-13 19:00")
+    _ = ask(ann, ["bo"], span_at("2027-01-14 10:00"), "Once")
+    tab = bo.open_tab("/?week=2027-01-11")
+    marked = ["Mon, Jan 11", "Tue, Jan 12", "Wed, Jan 13", "Thu, Jan 14"].map(
+      day => tab.count(css(".day[aria-label='{day}'] .block [aria-label=Repeating]"))
+    )
+    expect marked == [1, 1, 1, 0]
+    expect blocks_on(tab, "Tue, Jan 12") == ["Sync 10:00 AM – 11:00 AM"]
   })
 }

@@ -13,7 +13,6 @@ import ./my_hours
 import ./my_meetings { ListedMeeting, occasion_for, terms_for }
 import ./my_tasks { add_task, figures }
 import ./organizing { answers, ask, flooded }
-import ./people
 import ./repeats { day_of, Repeat, span_at }
 import ./working_time { TimeOff }
 

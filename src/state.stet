@@ -6,7 +6,9 @@ import server/saved_state
 import server/store
 import ./limits
 import ./meeting { Meeting, MeetingIndexes }
-import ./meeting_rules { all_bookings, respects_answers, respects_declines, respects_organizer, respects_series }
+import ./meeting_rules {
+  all_bookings, respects_answers, respects_declines, respects_organizer, respects_series,
+}
 import ./names { allow_name, NameIndexes }
 import ./planner { Work }
 import ./roles { Role }
@@ -44,7 +46,12 @@ pub fn State.working_time_of(self, person_id: Str) -> WorkingTime {
 }
 
 // Includes those that are canceled, or that the person hasn't accepted.
-pub fn State.meetings_of(self, person_id: Str, ending_after: Int, ending_by: Int = Int.max_value()) -> List<(Text, Meeting)> {
+pub fn State.meetings_of(
+  self,
+  person_id: Str,
+  ending_after: Int,
+  ending_by: Int = Int.max_value(),
+) -> List<(Text, Meeting)> {
   claim every (id, found) in result { identical(@meetings.row(id), some(found)) }
   claim every id: Text {
     if @meetings.row(id) is some(saved)
@@ -54,7 +61,11 @@ pub fn State.meetings_of(self, person_id: Str, ending_after: Int, ending_by: Int
     }
   }
 
-  @meetings.all_by(it => it.ending).after((person_id, ending_after)).through((person_id, ending_by)).to_list()
+  @meetings
+    .all_by(it => it.ending)
+    .after((person_id, ending_after))
+    .through((person_id, ending_by))
+    .to_list()
 }
 
 // Since `before`, one meeting has been saved at this time, and nothing else in a calendar has
@@ -145,7 +156,12 @@ pub State is saved_state.Stored {
 
 fn keep_booking_rules(before: State, after: State, edit tx: saved_state.Tx) {
   spared = meeting_rules.spared_people(before, after, tx.user_id, tx.now)
-  spares_work = all_bookings(before, after, tx.user_id, it => spared.has(it.person_id) or it.spares_work(before, after, tx.now))
+  spares_work = all_bookings(
+    before,
+    after,
+    tx.user_id,
+    it => spared.has(it.person_id) or it.spares_work(before, after, tx.now),
+  )
   kept_work =
     tx.keeps_rule("unless its owner forces it, a meeting leaves no task further short", spares_work)
   proved require kept_work

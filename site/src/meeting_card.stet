@@ -8,7 +8,7 @@ import ../../src/my_meetings { Attendee, ListedMeeting, Terms }
 import ../../src/organizing { Occasion }
 import ./cost_notice { CostNotice }
 import ./organizer_tools { OrganizerTools }
-import ./wording { span_text }
+import ./wording { repeat_text, span_text }
 
 pub fn needs_answer(meeting: ListedMeeting) -> Bool {
   meeting.my_answer is :waiting | :asked_again and meeting.stage is :ahead
@@ -18,20 +18,24 @@ pub fn has_lost_organizer(meeting: ListedMeeting) -> Bool {
   meeting.is_organizer_disabled and meeting.stage is :ahead | :begun
 }
 
-pub view MeetingDialog(meeting: ListedMeeting, on.close) {
+pub view MeetingDialog(meeting: ListedMeeting, is_end: Bool = false, on.close) {
   <dialog.Dialog aria-label="Meeting" on.close={on.close()}>
     <button class="ghost icon close" aria-label="Close" on.click={on.close()}>
       <Icon name={icons.x}/>
     </button>
-    <MeetingCard meeting={meeting}/>
+    <MeetingCard meeting={meeting} is_end={is_end}/>
   </dialog.Dialog>
 }
 
-pub view MeetingCard(meeting: ListedMeeting) {
+// `is_end` says that its series was canceled from this date on.
+pub view MeetingCard(meeting: ListedMeeting, is_end: Bool = false) {
   <div class="stack meeting">
     <hgroup>
       <h3>{meeting.agenda.title}</h3>
       <p>"{span_text(meeting.local)} · Organized by {meeting.organizer}"</p>
+      if meeting.series is some(series) {
+        <p>"Repeats {repeat_text(series.repeat).lower_ascii()}"</p>
+      }
     </hgroup>
     if not meeting.agenda.note.is_blank() { <p class="note">{meeting.agenda.note}</p> }
     <ul class="attendees">
@@ -42,6 +46,9 @@ pub view MeetingCard(meeting: ListedMeeting) {
       <p class="alert warning">"The organizer's account is disabled. Declining frees your time."</p>
     }
     match meeting.stage {
+      :canceled if is_end => <p class="alert">
+        "This meeting has been canceled, and the series ends here."
+      </p>
       :canceled => <p class="alert">"This meeting has been canceled."</p>
       :over => <p class="alert">"This meeting is over."</p>
       else => if meeting.is_organizer {

@@ -35,7 +35,9 @@ pub view SeriesPreview(preview: Preview?, problem: Text?, on.close) {
     <ul class="list dates" aria-label="Dates" tabindex="0">
       for date in known.dates key date.span.start { <PlannedRow date={date}/> }
     </ul>
-    if @is_forcing { <Shortfalls shortfalls={known.terms.shortfalls} cause="all these dates"/> }
+    if @is_forcing {
+      <Shortfalls shortfalls={known.terms.shortfalls} cause="all these dates"/>
+    }
   }
   <footer>
     <button type="button" on.click={on.close()}>"Back"</button>
@@ -55,7 +57,10 @@ fn summary_of(preview: Preview) -> Text {
   asking = preview.dates.count(asks_a_guest)
   var summary = "{preview.terms.spans.size} dates will be booked"
   summary.add(if skipped == 0 { "." } else { ", and {skipped} skipped." })
-  if asking > 0 { summary.add(" On {asking} of them, someone will be asked, and may decline.") }
+  if asking > 0 {
+    summary.add(" On {asking} of them, someone will be asked, and may decline.")
+  }
+
   summary
 }
 

@@ -9,14 +9,14 @@ import widgets/tooltips
 import ../../src/account
 import ../../src/my_hours
 import ../../src/my_meetings
+import ./groups { requests_among }
 import ./layout { Layout }
-import ./meeting_card { needs_answer }
 
 pub view Shell(children: view()) in Layout {
   live name = await Server.account.my_name()
   live is_staff = await Server.account.is_staff()
   live meetings = await Server.my_meetings.upcoming()
-  live request_count = @meetings.count(needs_answer)
+  live request_count = requests_among(@meetings).size
   live has_hours = await Server.my_hours.are_saved()
 
   task live { await Server.follow_changes() }

@@ -2,6 +2,8 @@
 .block:hover { filter: brightness(0.96) }
 b, small { flex: none; overflow: hidden; text-overflow: ellipsis; white-space: nowrap }
 small { font-weight: 400; color: inherit }
+.repeats { display: inline-flex; margin-inline-end: 0.3em; vertical-align: -0.1em }
+.repeats :global(svg) { width: 1em; height: 1em }
 
 .focus { background: var(--tint); color: var(--ink) }
 .accepted { background: var(--primary); color: var(--primary-foreground) }

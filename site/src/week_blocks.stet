@@ -1,4 +1,5 @@
 // What's drawn for one entry in the calendar.
+import icons { Icon }
 import widgets/menus
 import ../../share/half_hours { length_text }
 import ../../src/my_meetings { ListedMeeting }
@@ -28,21 +29,32 @@ view FocusBlock(task: ListedTask, stretch: Stretch, on.open) {
 }
 
 view MeetingBlock(meeting: ListedMeeting, stretch: Stretch, on.open) {
+  live repeats = meeting.series is not none
+
   <button
     class="plain block {if needs_answer(meeting) { "waiting" } else { "accepted" }}"
     data-tip={meeting.agenda.title}
     on.click={on.open()}
   >
     if needs_answer(meeting) {
-      <b class.roomy={stretch.length > 1}>{meeting.agenda.title}</b>
+      <BlockTitle title={meeting.agenda.title} stretch={stretch} repeats={@repeats}/>
       <small>"{meeting.organizer} asks for {clock_text(stretch.start)}"</small>
     } else {
-      <BlockText title={meeting.agenda.title} stretch={stretch}/>
+      <BlockText title={meeting.agenda.title} stretch={stretch} repeats={@repeats}/>
     }
   </button>
 }
 
-view BlockText(title: Str, stretch: Stretch) {
-  <b class.roomy={stretch.length > 1}>{title}</b>
+view BlockTitle(title: Str, stretch: Stretch, repeats: Bool) {
+  <b class.roomy={stretch.length > 1}>
+    if repeats {
+      <span class="repeats" role="img" aria-label="Repeating"><Icon name={icons.repeat}/></span>
+    }
+    {title}
+  </b>
+}
+
+view BlockText(title: Str, stretch: Stretch, repeats: Bool = false) {
+  <BlockTitle title={title} stretch={stretch} repeats={repeats}/>
   <small>{hours_text(stretch.start, stretch.start + stretch.length * 30)}</small>
 }

@@ -1,1 +1,0 @@
-.list small { white-space: normal }

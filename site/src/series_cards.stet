@@ -1,0 +1,65 @@
+// Several dates of one series, each of which opens as a meeting.
+import icons { Icon }
+import widgets/dialog
+import ../../src/costs { Cost }
+import ./groups { Group }
+import ./meeting_card { has_lost_organizer }
+import ./meeting_rows { DateRow }
+import ./wording { repeat_text }
+
+pub view SeriesDialog(series: Group, on.open: Text, on.close) {
+  <dialog.Dialog aria-label="Series" on.close={on.close()}>
+    <button class="ghost icon close" aria-label="Close the series" on.click={on.close()}>
+      <Icon name={icons.x}/>
+    </button>
+    <div class="stack series">
+      <Heading series={series} count={series.remaining_text()}/>
+      <ul class="list dates">
+        for date in series.dates {
+          <DateRow date={date} on.open={on.open(date.id)}>
+            if date.agenda.title != series.next().agenda.title {
+              <small>{date.agenda.title}</small>
+            }
+            if series.ends_with(date) { <small>"The series ends here."</small> }
+          </DateRow>
+        }
+      </ul>
+    </div>
+  </dialog.Dialog>
+}
+
+// All the dates of a series that wait for this person's answer.
+pub view RequestsCard(requests: Group, on.open: Text) {
+  <div class="stack series">
+    <Heading series={requests} count="{requests.dates.size} dates to answer"/>
+    <ul class="list dates">
+      for date in requests.dates {
+        <DateRow date={date} on.open={on.open(date.id)}>
+          if date.cost is some(cost) and reason_text(cost) is some(reason) {
+            <small>{reason}</small>
+          }
+        </DateRow>
+      }
+    </ul>
+  </div>
+}
+
+fn reason_text(cost: Cost) -> Str? {
+  if cost.availability is :busy { return "You have another meeting." }
+  if not cost.shortfalls.is_empty() { return "Your work wouldn't fit." }
+  if cost.availability is :off_hours { "It's outside your hours." } else { none }
+}
+
+view Heading(series: Group, count: Str) {
+  live next = series.next()
+
+  <hgroup>
+    <h3>{@next.agenda.title}</h3>
+    if series.repeat is some(repeat) {
+      <p>"{repeat_text(repeat)} · {count} · Organized by {@next.organizer}"</p>
+    }
+  </hgroup>
+  if has_lost_organizer(@next) {
+    <p class="alert warning">"The organizer's account is disabled. Declining frees your time."</p>
+  }
+}
