@@ -442,3 +442,98 @@ test "the week marks each date as repeating, whether it's accepted or asked for"
     expect blocks_on(tab, "Tue, Jan 12") == ["Sync 10:00 AM – 11:00 AM"]
   })
 }
+
+test "case 5: a guest declines one request, and forces the rest at their combined cost"
+    with test_tabs {
+  play_in_january(() => {
+    (ann, bo) = (joined("ann"), joined("bo"))
+    _ = add_report(bo, 105)
+    id = ask_series(ann, ["bo"], mondays())
+    tab = bo.open_tab("/meetings")
+    tab.click("Open Mon, Jan 18, 2027, 10:00 AM – 11:00 AM")
+    tab.click("Decline")
+    tab.click("Close")
+    tab.click("Accept all…")
+    expect tab.texts(css("dialog .dates span"))
+      == ["Mon, Jan 11, 2027, 10:00 AM – 11:00 AM", "Mon, Jan 25, 2027, 10:00 AM – 11:00 AM"]
+    expect tab.texts(css("dialog .shortfalls strong")) == ["Report", "2h short"]
+    tab.click("Force them in")
+    expect tab.count(css("article, nav .badge, dialog[aria-label='Accept all']")) == 0
+    tab.click("Open Sync")
+    expect dates_listed(tab)
+      == "Mon, Jan 11 | Forced in | Mon, Jan 18 | You declined | Mon, Jan 25 | Forced in | Mon, Feb 1 | Confirmed"
+
+    anns = ann.open_tab("/meetings")
+    anns.click("Open Sync")
+    anns.click("Open Mon, Jan 25, 2027, 10:00 AM – 11:00 AM")
+    expect anns.texts(css(".attendees .badge")) == ["Going", "Going"]
+
+    // A later request doesn't bring the dialog back.
+    move_date(ann, id, "02-01", "2027-02-01 19:00")
+    wait(5s)
+    expect tab.count(css("dialog[aria-label='Accept all']")) == 0
+  })
+}
+
+test "accepting all says which dates it leaves, and stops a press once the terms have changed"
+    with test_tabs {
+  play_in_january(() => {
+    (ann, bo) = (joined("ann"), joined("bo"))
+    id = ask_series(ann, ["bo"], pattern_of("2027-01-11 19:00", :weekly, "2027-01-25"))
+    _ = ask(bo, [], span_at("2027-01-18 19:30"))
+    tab = bo.open_tab("/meetings")
+    tab.click("Accept all…")
+    expect tab.texts(css("dialog .dates :is(small, .badge)")) == [
+      "It's outside your hours.",
+      "You have another meeting.",
+      "Left waiting",
+      "It's outside your hours.",
+    ]
+    move_date(ann, id, "01-25", "2027-01-26 22:00")
+    wait(5s)
+    tab.click("Accept them")
+    expect states(bo, id) == "01-11 waiting, 01-18 waiting, 01-26 waiting"
+    tab.click("Accept them")
+    expect states(bo, id) == "01-11 accepted, 01-18 waiting, 01-26 accepted"
+    expect tab.count(css("dialog[aria-label='Accept all']")) == 0
+  })
+}
+
+test "case 6: this and later is declined, edited and canceled from a date's own card"
+    with test_tabs {
+  play_in_january(() => {
+    (ann, bo) = (joined("ann"), joined("bo"))
+    id = ask_series(ann, ["bo"], mondays())
+    (anns, bos) = (ann.open_tab("/?week=2027-01-18"), bo.open_tab("/?week=2027-01-25"))
+    bos.click(css(".block"))
+    expect not bos.is_visible("Edit this and later") and not bos.is_visible("Cancel this and later")
+    bos.click("Decline this and later")
+    bos.click("Decline them")
+    expect states(bo, id) == "01-11 accepted, 01-18 accepted, 01-25 declined, 02-01 declined"
+
+    anns.click(css(".block"))
+    anns.click("Edit")
+    anns.type("Title", "Plan")
+    anns.click("Save")
+    expect titles(bo, id) == "Sync/, Plan/, Sync/, Sync/"
+
+    // Nothing has to be typed for the later dates to get this one's title.
+    anns.click("Edit this and later")
+    anns.click("Save")
+    expect titles(bo, id) == "Sync/, Plan/, Plan/, Plan/"
+
+    anns.click("Cancel this and later")
+    anns.click("Cancel them")
+    expect states(bo, id) == "01-11 accepted, 01-18 canceled"
+  })
+}
+
+test "a single meeting offers nothing about later dates" with test_tabs {
+  play_in_january(() => {
+    (ann, bo) = (joined("ann"), joined("bo"))
+    _ = ask(ann, ["bo"], span_at("2027-01-11 10:00"))
+    tab = each(ann, bo).open_tab("/meetings")
+    tab.click("Open Sync")
+    expect not tab.screen().contains("later") and not tab.screen().contains("Repeats")
+  })
+}

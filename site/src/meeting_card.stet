@@ -5,10 +5,11 @@ import icons { Icon }
 import widgets/dialog
 import ../../src/meeting { Answer }
 import ../../src/my_meetings { Attendee, ListedMeeting, Terms }
+import ../../src/my_series
 import ../../src/organizing { Occasion }
 import ./cost_notice { CostNotice }
 import ./organizer_tools { OrganizerTools }
-import ./wording { repeat_text, span_text }
+import ./wording { day_text, repeat_text, span_text }
 
 pub fn needs_answer(meeting: ListedMeeting) -> Bool {
   meeting.my_answer is :waiting | :asked_again and meeting.stage is :ahead
@@ -98,6 +99,18 @@ view GuestButtons(meeting: ListedMeeting) {
     }
     if meeting.my_answer is not :declined {
       <button on.click={await Server.my_meetings.decline(@declining.seen)}>"Decline"</button>
+    }
+    if meeting.series is not none {
+      <button
+        on.click={
+          question = "Decline “{meeting.agenda.title}” on {day_text(meeting.local.start.date)}, and every later date?"
+          if await dialog.confirm(question, accept: "Decline them", decline: "Keep them") {
+            await Server.my_series.decline_onward(@declining.seen)
+          }
+        }
+      >
+        "Decline this and later"
+      </button>
     }
   </div>
 }

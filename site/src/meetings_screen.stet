@@ -1,5 +1,6 @@
 // The requests that need a person's answer, and the rest of their meetings.
 import ../../src/my_meetings
+import ./accept_all_dialog { AcceptAllDialog }
 import ./groups { coming_up, requests_among }
 import ./meeting_card { MeetingCard, MeetingDialog }
 import ./meeting_rows { MeetingRow, SeriesRow }
@@ -10,6 +11,7 @@ view MeetingsScreen() at "/meetings" in Shell {
   live meetings = await Server.my_meetings.upcoming()
   live requests = requests_among(@meetings)
   live others = coming_up(@meetings)
+  var accepting_id: Text? = none
   var open_series_id: Text? = none
   var open_id: Text? = none
 
@@ -29,7 +31,11 @@ view MeetingsScreen() at "/meetings" in Shell {
             if group.dates is [meeting] {
               <MeetingCard meeting={meeting}/>
             } else {
-              <RequestsCard requests={group} on.open={@open_id = value}/>
+              <RequestsCard
+                requests={group}
+                on.open={@open_id = value}
+                on.accept_all={@accepting_id = group.id}
+              />
             }
           </article>
         }
@@ -49,6 +55,9 @@ view MeetingsScreen() at "/meetings" in Shell {
       </section>
     </div>
   </main>
+  if @others.first_where(group => group.id == @accepting_id) is some(series) {
+    <AcceptAllDialog series={series} on.close={@accepting_id = none}/>
+  }
   if @others.first_where(group => group.id == @open_series_id) is some(series) {
     <SeriesDialog series={series} on.open={@open_id = value} on.close={@open_series_id = none}/>
   }

@@ -1,25 +1,31 @@
 // What an organizer can do to their meeting.
-import calls
+import calls { Seen }
 import editing { Draft }
 import widgets/dialog
 import ../../src/my_meetings { ListedMeeting }
+import ../../src/my_series
 import ../../src/organizing { Occasion }
 import ./layout { Field }
+import ./wording { day_text }
+
+type Reach = one_date | onward
 
 pub view OrganizerTools(meeting: ListedMeeting) {
   live decision = calls.deciding_on(Occasion { id: meeting.id, span: meeting.span })
-  var is_editing = false
+  live day = day_text(meeting.local.start.date)
+  var editing: Reach? = none
 
-  if @is_editing {
-    <AgendaForm meeting={meeting} on.close={@is_editing = false}/>
+  if @editing is some(reach) {
+    <AgendaForm meeting={meeting} reach={reach} seen={@decision.seen} on.close={@editing = none}/>
   } else {
     <div class="row">
       <a class="button" href="/meetings/{meeting.id}/move">"Move"</a>
-      <button on.click={@is_editing = true}>"Edit"</button>
+      <button on.click={@editing = :one_date}>"Edit"</button>
       <button
         class="ghost danger end"
         on.click={
-          question = "Cancel “{meeting.agenda.title}” for everyone?"
+          which = if meeting.series is none { "" } else { " on {@day}" }
+          question = "Cancel “{meeting.agenda.title}”{which} for everyone?"
           if await dialog.confirm(
             question,
             accept: "Cancel it",
@@ -33,22 +39,50 @@ pub view OrganizerTools(meeting: ListedMeeting) {
         "Cancel meeting"
       </button>
     </div>
+    if meeting.series is not none {
+      <div class="row">
+        <button on.click={@editing = :onward}>"Edit this and later"</button>
+        <button
+          class="ghost danger end"
+          on.click={
+            if await dialog.confirm(
+              "End “{meeting.agenda.title}” for everyone?",
+              detail: "{@day} will be canceled, and every later date removed.",
+              accept: "Cancel them",
+              decline: "Keep them",
+              is_destructive: true,
+            ) {
+              await Server.my_series.cancel_onward(@decision.seen)
+            }
+          }
+        >
+          "Cancel this and later"
+        </button>
+      </div>
+    }
   }
 }
 
-view AgendaForm(meeting: ListedMeeting, on.close) {
+view AgendaForm(meeting: ListedMeeting, reach: Reach, seen: Seen<Occasion>, on.close) {
   var draft = Draft.of(meeting.agenda)
 
   <form
     edits={edit @draft}
     key={meeting.id}
     on.submit={
-      await Server.organizing.set_agenda(meeting.id, form)
+      match reach {
+        :one_date => await Server.organizing.set_agenda(meeting.id, form)
+        :onward => await Server.my_series.edit_onward(seen, form)
+      }
+
       on.close()
     }
   >
     <Field label="Title" value={edit @draft.title} required autofocus/>
     <label>"Note" <textarea value={edit @draft.note}></textarea></label>
+    if reach is :onward {
+      <small>"This date and every later one will get this title and note."</small>
+    }
     <footer>
       <button type="button" on.click={on.close()}>"Back"</button>
       <button class="primary">"Save"</button>

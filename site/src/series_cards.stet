@@ -1,10 +1,10 @@
 // Several dates of one series, each of which opens as a meeting.
 import icons { Icon }
 import widgets/dialog
-import ../../src/costs { Cost }
 import ./groups { Group }
 import ./meeting_card { has_lost_organizer }
 import ./meeting_rows { DateRow }
+import ./time_picker { own_obstacle_text }
 import ./wording { repeat_text }
 
 pub view SeriesDialog(series: Group, on.open: Text, on.close) {
@@ -29,25 +29,20 @@ pub view SeriesDialog(series: Group, on.open: Text, on.close) {
 }
 
 // All the dates of a series that wait for this person's answer.
-pub view RequestsCard(requests: Group, on.open: Text) {
+pub view RequestsCard(requests: Group, on.open: Text, on.accept_all) {
   <div class="stack series">
     <Heading series={requests} count="{requests.dates.size} dates to answer"/>
     <ul class="list dates">
       for date in requests.dates {
         <DateRow date={date} on.open={on.open(date.id)}>
-          if date.cost is some(cost) and reason_text(cost) is some(reason) {
-            <small>{reason}</small>
+          if date.cost is some(cost) and cost.availability is not :possible {
+            <small>{own_obstacle_text(cost.availability)}</small>
           }
         </DateRow>
       }
     </ul>
+    <div class="row"><button class="primary" on.click={on.accept_all()}>"Accept all…"</button></div>
   </div>
-}
-
-fn reason_text(cost: Cost) -> Str? {
-  if cost.availability is :busy { return "You have another meeting." }
-  if not cost.shortfalls.is_empty() { return "Your work wouldn't fit." }
-  if cost.availability is :off_hours { "It's outside your hours." } else { none }
 }
 
 view Heading(series: Group, count: Str) {

@@ -31,13 +31,13 @@ pub view SeriesPreview(preview: Preview?, problem: Text?, on.close) {
   if problem is some(message) {
     <p class="alert danger">{message}</p>
   } else if preview is some(known) {
+    if @is_forcing {
+      <Shortfalls shortfalls={known.terms.shortfalls} cause="all these dates"/>
+    }
     <p role="status">{summary_of(known)}</p>
     <ul class="list dates" aria-label="Dates" tabindex="0">
       for date in known.dates key date.span.start { <PlannedRow date={date}/> }
     </ul>
-    if @is_forcing {
-      <Shortfalls shortfalls={known.terms.shortfalls} cause="all these dates"/>
-    }
   }
   <footer>
     <button type="button" on.click={on.close()}>"Back"</button>

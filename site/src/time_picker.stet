@@ -2,6 +2,7 @@
 import calls
 import time { Date }
 import ../../share/half_hours { length_text }
+import ../../src/calendars { Availability }
 import ../../src/finder { Choice, DayChoices, Obstacle, Search }
 import ../../src/meeting { GuestIds }
 import ../../src/slots { Length }
@@ -20,14 +21,18 @@ fn outlook_of(choice: Choice) -> Outlook {
 }
 
 pub fn obstacle_text(obstacle: Obstacle) -> Text {
-  match (obstacle.reason, obstacle.is_you) {
-    (:busy, true) => "You have another meeting."
-    (:busy, false) => "{obstacle.name} has another meeting."
-    (:off_hours, true) => "It's outside your hours."
-    (:off_hours, false) => "It's outside {obstacle.name}'s hours."
-    (_, true) => "Your work wouldn't fit."
-    (_, false) => "{obstacle.name}'s work wouldn't fit."
+  match obstacle.reason {
+    _ if obstacle.is_you => own_obstacle_text(obstacle.reason)
+    :busy => "{obstacle.name} has another meeting."
+    :off_hours => "It's outside {obstacle.name}'s hours."
+    else => "{obstacle.name}'s work wouldn't fit."
   }
+}
+
+pub table own_obstacle_text(reason: Availability) -> Str {
+  :busy      => "You have another meeting."
+  :off_hours => "It's outside your hours."
+  else       => "Your work wouldn't fit."
 }
 
 pub view LengthField(edit length: Length) {
