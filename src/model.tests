@@ -42,6 +42,17 @@ pub fn Person.day(self, slot: Int) -> Int { @clock(slot) / 1_440 }
 // The first day of 1970 was a Thursday.
 pub fn Person.week(self, slot: Int) -> Int { (@day(slot) + 3) / 7 }
 
+// The first half hour that reads the same as this one, so many days later. If the clocks skip that,
+// it's the one that reads an hour more.
+pub fn Person.days_after(self, slot: Int, days: Int) -> Int {
+  if days == 0 { return slot }
+  near = [-2, 0, 2].map(shift => slot + days * 48 + shift)
+  wanted = @clock(slot) + days * 1_440
+  near.first_where(it => @clock(it) >= wanted) else panic("the clocks change by an hour")
+}
+
+pub fn Person.is_weekday(self, slot: Int) -> Bool { (@day(slot) + 3) % 7 < 5 }
+
 fn Person.works(self, slot: Int) -> Bool {
   (shift, first) = (@shifts[(@day(slot) + 3) % 7], @clock(slot) % 1_440)
   for minute in [first, first + 29] {
@@ -59,6 +70,9 @@ pub data Meeting {
   slots: List<Int>,
   answers: List<Answer?>,
   is_canceled: Bool = false,
+  title: Text = "Sync",
+  series_id: Text? = none,
+  ends_series: Bool = false,
 }
 
 pub fn Meeting.holds(self, who: Int) -> Bool {
@@ -109,4 +123,24 @@ pub fn Office.outlook(self, who: Int, slots: [Int]) -> Str {
   if @is_busy(who, slots) { return "busy" }
   if not slots.all(slot => @people[who].works(slot)) { return "off_hours" }
   if @cost(who, slots).is_empty() { "possible" } else { "tight" }
+}
+
+// Goes through the dates, and holds each one that this person takes before it looks at the next.
+// Returns each one's outlook then, and their answer.
+pub fn Office.answer_dates(self, who: Int, dates: [List<Int>], is_own_choice: Bool) -> List<(Text, Answer)> {
+  var office = copy self, replies = List<(Text, Answer)>()
+  for slots in dates {
+    outlook = Text(office.outlook(who, slots))
+    var answer = Answer.waiting
+    if outlook == "possible" or (is_own_choice and outlook != "busy") {
+      answer = if office.cost(who, slots).is_empty() { :accepted } else { :forced }
+    }
+
+    var answers: List<Answer?> = [none, none, none]
+    answers[who] = answer
+    office.meetings.push(Meeting { id: "", organizer: who, slots, answers })
+    replies.push((outlook, answer))
+  }
+
+  replies
 }

@@ -14,10 +14,13 @@ import ./meeting { Answer }
 import ./model { clocks_go_back, clocks_go_forward, Meeting, Office, Person, Place, Shift, Task }
 import ./my_hours
 import ./my_meetings { Terms }
+import ./my_series { AllTerms }
 import ./my_tasks { Details, OwnTask }
 import ./my_week
+import ./new_series { SeriesTerms }
 import ./organizing { Agenda, Occasion }
 import ./people { id_of }
+import ./repeats { Pattern, Repeat }
 import ./slots { Span }
 import ./working_time { Period, Routine, TimeOff, WorkDay }
 
@@ -228,7 +231,8 @@ fn Run.propose(edit self, was: Meeting, span: Span, moving: Text?) -> Proposal {
   Proposal { seen: Seen.of(seen), refusals, meeting: Meeting { ..was, slots: wanted, answers } }
 }
 
-fn Run.book(edit self) {
+// Returns a request to some of the others, and who they are.
+fn Run.any_guests(edit self) -> (List<Answer?>, List<Int>) {
   var answers: List<Answer?> = [none, none, none], guests = List<Int>()
   for who in 0..3 {
     if who == @actor or @rng.below(3) == 0 { continue }
@@ -236,6 +240,11 @@ fn Run.book(edit self) {
     guests.push(who)
   }
 
+  (answers, guests)
+}
+
+fn Run.book(edit self) {
+  (answers, guests) = @any_guests()
   span = @any_span()
   proposal = @propose(Meeting { id: "", organizer: @actor, slots: [], answers }, span, none)
   booking =
@@ -245,10 +254,14 @@ fn Run.book(edit self) {
 }
 
 // Picks one of the latest meetings. It's usually someone with the right part in it who then acts.
-fn Run.any_meeting(edit self, as_organizer: Bool) -> Int? {
-  count = @office.meetings.size
-  if count == 0 { return none }
-  position = count - 1 - @rng.below(min(count, 4))
+fn Run.any_meeting(edit self, as_organizer: Bool, is_in_series: Bool? = none) -> Int? {
+  wants_series = is_in_series else (@rng.below(3) == 0)
+  positions = slots_from(0, @office.meetings.size)
+    .filter(it => (@office.meetings[it].series_id is not none) == wants_series)
+  if positions.is_empty() { return none }
+  position = positions[
+    positions.size - 1 - @rng.below(min(positions.size, if wants_series { 6 } else { 4 }))
+  ]
   offset = if @rng.below(5) == 0 {
     @rng.below(3)
   } else if as_organizer {
@@ -317,16 +330,164 @@ fn Run.accept(edit self) {
   @office.meetings[position].answers[@actor] = if is_free { :accepted } else { :forced }
 }
 
-fn Run.decline(edit self) {
-  position = @any_meeting(as_organizer: false) else return
-  held = @office.meetings[position]
+fn Run.refusals_to_decline(self, held: Meeting) -> List<(Bool, Text)> {
   var refusals = @if_outsider(held)
   refusals.push(
     (held.organizer == @actor, "You organized this meeting, so move it or cancel it instead.")
   )
+  refusals + @if_closed(held)
+}
+
+fn Run.decline(edit self) {
+  position = @any_meeting(as_organizer: false) else return
+  held = @office.meetings[position]
   declining = Server.my_meetings.decline(Seen.of(occasion_of(held)))
-  _ = @attempt(declining, refusals + @if_closed(held)) else return
+  _ = @attempt(declining, @refusals_to_decline(held)) else return
   @office.meetings[position].answers[@actor] = :declined
+}
+
+// ## Series
+
+// Returns a pattern, and the half hours of each of its dates. Most repeat daily, so that they
+// compete for the same work's time.
+fn Run.any_pattern(edit self) -> (Pattern, List<List<Int>>) {
+  (first, person) = (@any_span(), copy @office.people[@actor])
+  is_daily = person.is_weekday(first.start) == (@rng.below(8) > 0)
+  (repeat, gap) = match @rng.below(2) {
+    _ if is_daily => (Repeat.weekdays, 1)
+    0 => (Repeat.weekly, 7)
+    else => (Repeat.fortnightly, 14)
+  }
+
+  days = @rng.below(5 * gap)
+  starts = slots_from(0, days / gap + 1)
+    .map(turn => person.days_after(first.start, turn * gap))
+    .filter(start => not is_daily or person.is_weekday(start))
+  pattern = Pattern { first, repeat, last_day: date_of(person.day(first.start) + days) }
+  (pattern, starts.map(start => slots_from(start, first.length)))
+}
+
+fn Run.skip_of(self, slots: [Int]) -> Text? {
+  person = @office.people[@actor]
+  if person.days_off.has(person.day(slots[0])) { return "time_off" }
+  if @office.is_busy(@actor, slots) { "busy" } else { none }
+}
+
+fn Run.book_series(edit self) {
+  (asked, guests) = @any_guests()
+  (pattern, dates) = @any_pattern()
+  kept = dates.filter(slots => @skip_of(slots) is none)
+  skipped = dates.size - kept.size
+  why = if skipped == 0 {
+    ""
+  } else {
+    ", with {skipped} skipped for your time off or other meetings"
+  }
+
+  var refusals = @if_disabled(guests)
+  refusals.extend([
+    (pattern.first.start <= @office.now, "That time has already passed."),
+    (
+      pattern.repeat is :weekdays and not @office.people[@actor].is_weekday(pattern.first.start),
+      "A series on every weekday has to start on one, from Monday to Friday.",
+    ),
+    (kept.size < 2, "A series needs from 2 to 260 dates. This has {kept.size}{why}."),
+  ])
+
+  some(some(shown)) =
+    @attempt(Server.new_series.preview(@guest_ids(guests), pattern), refusals) else return
+  expect shown.dates.map(
+    it => (slots_from(it.span.start, it.span.length), it.skip.map(skip => Text(skip.name)))
+  ) == dates.map(slots => (slots, @skip_of(slots)))
+  expect figures(shown.terms.shortfalls) == @office.cost(@actor, kept.flat_map(slots => slots))
+
+  var booked = kept.map(slots => Meeting { id: "", organizer: @actor, slots, answers: asked })
+  for who in guests + [@actor] {
+    for turn, (outlook, answer) in @office.answer_dates(who, kept, is_own_choice: who == @actor) {
+      obstacles = shown.dates.filter(it => it.skip is none)[turn].obstacles
+      expect (obstacles.first_where(it => it.name == names[who])?.reason else :possible).name
+        == outlook
+      booked[turn].answers[who] = answer
+    }
+  }
+
+  // Sometimes the organizer hasn't looked at the cost.
+  seen = if @rng.below(4) > 0 { shown.terms } else { SeriesTerms { ..shown.terms, shortfalls: [] } }
+  booking =
+    Server.new_series.book(@guest_ids(guests), pattern, Seen.of(seen), Agenda { title: "Sync" })
+  series_id = @attempt(booking, [(seen != shown.terms, look_again)]) else return
+  listed =
+    @clients[@actor].send(Server.my_meetings.upcoming()).filter(it => it.series?.id == series_id)
+  for turn, held in booked {
+    @office.meetings.push(Meeting { ..held, id: listed[turn].id, series_id })
+  }
+}
+
+const look_again = "The dates, or what they would cost your tasks, have changed. Please look again."
+
+fn Run.accept_all(edit self) {
+  position = @any_meeting(as_organizer: false, is_in_series: true) else return
+  series_id = copy @office.meetings[position].series_id else return
+  dates =
+    @office.meetings.filter(it => it.series_id == series_id and it.answers[@actor] is not none)
+  is_unknown = dates.all(it => it.slots.all(slot => slot < @office.now))
+  shown = @attempt(Server.my_series.offer(series_id), [(is_unknown, "There's no such series.")])
+    else return
+
+  wanted = dates
+    .filter(it => it.answers[@actor] is some(:waiting | :asked_again) and not it.is_canceled)
+    .filter(it => it.slots[0] > @office.now and not @office.is_busy(@actor, it.slots))
+    .sorted_by(it => it.slots[0])
+  expect shown.terms.occasions == wanted.map(occasion_of)
+  expect figures(shown.terms.shortfalls) == @office.cost(@actor, wanted.flat_map(it => it.slots))
+
+  seen = if @rng.below(4) > 0 { shown.terms } else { AllTerms { ..shown.terms, shortfalls: [] } }
+  accepting = Server.my_series.accept_all(series_id, Seen.of(seen))
+  _ = @attempt(accepting, [(seen != shown.terms, look_again)]) else return
+  replies = @office.answer_dates(@actor, wanted.map(it => it.slots), is_own_choice: true)
+  for edit held in @office.meetings {
+    if wanted.find_where(it => it.id == held.id) is some(turn) {
+      held.answers[@actor] = replies[turn].1
+    }
+  }
+}
+
+fn is_later(held: Meeting, chosen: Meeting) -> Bool {
+  held.series_id == chosen.series_id and held.slots[0] > chosen.slots[0]
+}
+
+fn is_onward(held: Meeting, chosen: Meeting) -> Bool {
+  not held.is_canceled and (held.id == chosen.id or is_later(held, chosen))
+}
+
+fn Run.decline_onward(edit self) {
+  position = @any_meeting(as_organizer: false, is_in_series: true) else return
+  chosen = copy @office.meetings[position]
+  declining = Server.my_series.decline_onward(Seen.of(occasion_of(chosen)))
+  _ = @attempt(declining, @refusals_to_decline(chosen)) else return
+  for edit held in @office.meetings {
+    if is_onward(held, chosen) { held.answers[@actor] = :declined }
+  }
+}
+
+fn Run.edit_onward(edit self) {
+  position = @any_meeting(as_organizer: true, is_in_series: true) else return
+  (chosen, title) = (copy @office.meetings[position], "Title {@rng.below(1_000)}")
+  change = Edit.of(Agenda { title: chosen.title }, Agenda { title })
+  editing = Server.my_series.edit_onward(Seen.of(occasion_of(chosen)), change)
+  _ = @attempt(editing, @refusals_to_organize(chosen)) else return
+  for edit held in @office.meetings {
+    if is_onward(held, chosen) { held.title = title }
+  }
+}
+
+fn Run.cancel_onward(edit self) {
+  position = @any_meeting(as_organizer: true, is_in_series: true) else return
+  chosen = copy @office.meetings[position]
+  canceling = Server.my_series.cancel_onward(Seen.of(occasion_of(chosen)))
+  _ = @attempt(canceling, @refusals_to_organize(chosen)) else return
+  @office.meetings[position] = Meeting { ..chosen, is_canceled: true, ends_series: true }
+  @office.meetings.retain(held => not is_later(held, chosen))
 }
 
 // ## What people see
@@ -358,6 +519,8 @@ fn Run.check_meetings(self, who: Int) {
   for held in expected {
     shown = listed.first_where(it => it.id == held.id) else panic("not listed")
     expect shown.span == occasion_of(held).span and (shown.stage is :canceled) == held.is_canceled
+    expect (shown.agenda.title, shown.series?.id, shown.ends_series)
+      == (held.title, held.series_id, held.ends_series)
     expect shown.is_organizer_disabled == @is_disabled(held.organizer)
     for other, answer in held.answers {
       seen = shown.attendees.first_where(it => it.name == names[other])
@@ -427,7 +590,7 @@ fn Run.let_time_pass(edit self) {
 fn Run.take_step(edit self) {
   @actor = @rng.below(3)
   if @is_disabled(@actor) { return @set_disabled(false) }
-  match @rng.below(27) {
+  match @rng.below(36) {
     0..=3 => @add_task()
     4..=6 => @change_task()
     7 => @change_hours()
@@ -439,6 +602,11 @@ fn Run.take_step(edit self) {
     20..=21 => @decline()
     22 => @check_finder()
     23..=24 => @set_disabled(true)
+    25..=27 => @book_series()
+    28..=30 => @accept_all()
+    31 => @decline_onward()
+    32 => @edit_onward()
+    33 => @cancel_onward()
     else => @let_time_pass()
   }
 }
@@ -469,7 +637,7 @@ test "the server agrees with a plain model of an office" (seed: u32) with scenar
       run.add_task()
     }
 
-    for _ in 0..60 {
+    for _ in 0..100 {
       run.take_step()
       for who in 0..3 {
         if run.is_disabled(who) { continue }
