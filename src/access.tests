@@ -8,10 +8,13 @@ import ./finder { ids_of, Search }
 import ./main { play }
 import ./my_hours
 import ./my_meetings { occasion_for, terms_for }
+import ./my_series { accepting_all, occasion_on, retitling }
 import ./my_tasks { Details, OwnTask }
+import ./new_series { ask_series, series_booking }
 import ./organizing { Agenda, ask, booking, hour_at }
 import ./people { invited }
-import ./working_time { wall }
+import ./repeats { Pattern }
+import ./working_time { march, wall }
 
 // This fails if a user can see or change what's another's, or use what's only for staff. It finds
 // each export by itself. What the app is meant to share is listed here.
@@ -22,6 +25,8 @@ test "each route keeps users apart" with scenarios {
     :shared("/_calls/reset/*"),
     :shared("/_calls/finder/*"),
     :shared_input("POST /_calls/organizing/book", "guest_ids"),  // Anyone may invite a colleague.
+    :shared_input("POST /_calls/new_series/preview", "guest_ids"),
+    :shared_input("POST /_calls/new_series/book", "guest_ids"),
   ])
 }
 
@@ -40,8 +45,13 @@ test "only staff can tell what a member's email address is" with scenarios {
 
     _ = bo.send(Server.finder.times(Search { guest_ids: ids_of(bo, ["Admin"]), length: 2 }))
     _ = ask(bo, ["Admin"], hour_at(1, "10:00"))
+    repeating = series_booking(bo, ["Admin"], twice_from(2, "14:00"))
     for outsider in [bo, anonymous()] {
+      _ = outsider.post_call(repeating)
       _ = outsider.post_call(Server.costs.of_time(hour_at(1, "10:00"), none))
+      _ = outsider.post_call(
+        Server.new_series.preview(ids_of(bo, ["Admin"]), twice_from(1, "14:00"))
+      )
     }
   })
 }
@@ -60,6 +70,16 @@ test "nothing tells a colleague or an admin what Ann's task is called" with scen
 
     for outsider in [bo, admin] { cut_into_work(outsider, ann) }
   })
+}
+
+// An hour on this day of March, and on the same day of the next week.
+fn twice_from(day: Int, clock: Str) -> Pattern {
+  Pattern { first: hour_at(day, clock), repeat: :weekly, last_day: march(day + 7) }
+}
+
+fn change_onward(organizer: TestClient, series_id: Str, day: Str) {
+  _ = organizer.send(retitling(organizer, series_id, day, "Drill"))
+  organizer.send(Server.my_series.cancel_onward(occasion_on(organizer, series_id, day)))
 }
 
 // Takes each kind of step with a meeting, at times that Ann's work needs.
@@ -88,6 +108,11 @@ fn cut_into_work(outsider: TestClient, ann: TestClient) {
   expect outsider.send(Server.organizing.move(waiting, early, no_cost)) fails _
   outsider.send(Server.my_meetings.accept(terms_for(outsider, hers)))
   ann.send(Server.organizing.cancel(occasion_for(ann, hers)))
+
+  series = ask_series(outsider, ["ann"], twice_from(1, "10:00"))
+  ann.send(accepting_all(ann, series))
+  _ = outsider.send(Server.my_series.offer(series))
+  change_onward(outsider, series, "03-01")
 }
 
 test "nothing tells an outsider what a meeting is about" with scenarios {
@@ -108,6 +133,7 @@ test "nothing tells an outsider what a meeting is about" with scenarios {
     _ = bo.send(Server.finder.times(Search { guest_ids: ids_of(bo, ["ann"]), length: 2 }))
     _ = bo.send(Server.costs.of_time(hour_at(1, "10:00"), none))
     expect ask(bo, ["ann"], span) fails e and e.message == "ann already has a meeting then."
+    change_onward(bo, ask_series(bo, ["ann"], twice_from(2, "10:30")), "03-09")
     his = ask(bo, ["ann"], hour_at(3, "10:00"))
     expect bo.send(Server.organizing.move(his, span, no_cost)) fails _
     bo.send(Server.organizing.move(his, hour_at(3, "11:00"), no_cost))
@@ -120,6 +146,7 @@ test "nothing tells a colleague what Bo had answered, or when he's free, once he
   two_worlds.run(play, worlds => {
     (ann, (bo, bo_id), admin) = (joined("ann"), invited("bo"), signed_in("admin"))
     (hers, other) = (ask(ann, ["bo"], hour_at(1, "10:00")), ask(ann, ["bo"], hour_at(3, "10:00")))
+    series = ask_series(ann, ["bo"], twice_from(4, "10:00"))
     (occasion, terms, evening) = (occasion_for(bo, hers), terms_for(bo, hers), hour_at(2, "19:00"))
 
     // Someone has to be able to tell the two apart, so Bo's own meeting is a request to the admin.
@@ -142,7 +169,9 @@ test "nothing tells a colleague what Bo had answered, or when he's free, once he
       _ = ann.post_call(Server.finder.times(search))
     }
 
+    change_onward(ann, series, "03-11")
     _ = ann.post_call(booking([bo_id], evening))
+    _ = ann.post_call(Server.new_series.preview([bo_id], twice_from(2, "19:00")))
     ann.send(Server.organizing.move(other, evening, Seen.of(List<Shortfall>())))
   })
 }
@@ -165,6 +194,7 @@ fn set_up_users(name: Str) -> Customer {
   use_meetings(user, leaver, name)
   teammate = joined("mate-{name}")
   use_requests(user, teammate, name)
+  use_series(user, teammate, name)
   Customer {
     people: [user, teammate],
     staff: [copy admin, copy clerk],  // They may see every user's data.
@@ -199,7 +229,9 @@ fn use_meetings(user: TestClient, colleague: TestClient, name: Str) {
   user.send(Server.my_meetings.decline(occasion_for(user, invitation)))
 
   _ = ask(user, ["old-{name}", "clerk-{name}"], hour_at(3, "14:00"), "Review")
-  _ = ask(user, [], hour_at(3, "10:00"), "Errand for {name}")
+  errand = ask(user, [], hour_at(3, "10:00"), "Chore for {name}")
+  renamed = Edit.of(Agenda { title: "Chore for {name}" }, Agenda { title: "Errand for {name}" })
+  _ = user.send(Server.organizing.set_agenda(errand, renamed))
   dropped = ask(user, [], hour_at(4, "10:00"), "Visit for {name}")
   _ = user.send(Server.costs.of_time(hour_at(4, "14:00"), dropped))
   user.send(Server.organizing.move(dropped, hour_at(4, "14:00"), Seen.of(List<Shortfall>())))
@@ -211,4 +243,19 @@ fn use_requests(user: TestClient, teammate: TestClient, name: Str) {
   request = ask(teammate, [name], hour_at(3, "19:00"), "Dinner with {name}")
   user.send(Server.my_meetings.accept(terms_for(user, request)))
   _ = ask(teammate, [name], hour_at(4, "19:00"), "Supper with {name}")
+}
+
+fn use_series(user: TestClient, teammate: TestClient, name: Str) {
+  // This cuts into Monday morning's work, so its cost has a name in it.
+  waiting = ask_series(teammate, [name], twice_from(1, "11:00"), "Choir with {name}")
+  expect user.send(Server.my_series.offer(waiting)).terms.shortfalls.size == 1
+
+  taken = ask_series(teammate, [name], twice_from(9, "19:00"), "Class with {name}")
+  user.send(accepting_all(user, taken))
+  user.send(Server.my_series.decline_onward(occasion_on(user, taken, "03-16")))
+
+  fortnightly = Pattern { first: hour_at(12, "10:00"), repeat: :fortnightly, last_day: march(26) }
+  _ = user.send(Server.new_series.preview([], fortnightly))
+  own = ask_series(user, ["mate-{name}"], twice_from(11, "10:00"), "Lesson for {name}")
+  change_onward(user, own, "03-18")
 }

@@ -127,7 +127,12 @@ pub fn Office.outlook(self, who: Int, slots: [Int]) -> Str {
 
 // Goes through the dates, and holds each one that this person takes before it looks at the next.
 // Returns each one's outlook then, and their answer.
-pub fn Office.answer_dates(self, who: Int, dates: [List<Int>], is_own_choice: Bool) -> List<(Text, Answer)> {
+pub fn Office.answer_dates(
+  self,
+  who: Int,
+  dates: [List<Int>],
+  is_own_choice: Bool,
+) -> List<(Text, Answer)> {
   var office = copy self, replies = List<(Text, Answer)>()
   for slots in dates {
     outlook = Text(office.outlook(who, slots))
