@@ -5,7 +5,7 @@ import server/backend { Now, User }
 import ../share/half_hours { Halves }
 import ../share/wall_time { WallTime }
 import ./access
-import ./calendars { Availability, Calendar, has_room, is_clear }
+import ./calendars { Availability, Calendar, has_room, has_room_for_all, is_clear, replies_of }
 import ./impact { Impact }
 import ./meeting { Answer }
 import ./slots { Span }
@@ -63,12 +63,24 @@ pub fn to_user(db: State, user: User, calendar: Calendar, span: Span) -> Cost {
 
 // What it would cost the user to take each of these dates that's free.
 pub fn of_dates(db: State, user: User, now: Moment, spans: [Span]) -> List<Shortfall> {
+  proved require slots.are_ahead(spans, now)
+  claim result.is_empty()
+    == has_room_for_all(db, user.id, now, replies_of(db, user.id, now, spans, is_own_choice: true))
+
   calendar = Calendar(db, user.id, now)
   losses = calendar.answer_in_turn(spans, is_own_choice: true).losses()
   named(db, user, calendar.working.zone(), losses)
 }
 
 pub fn named(db: State, user: User, in_zone: Zone, losses: [(Text, Impact)]) -> List<Shortfall> {
+  claim result.size == losses.size
+  claim every i, shown in result {
+    shown.task_id == losses[i].0
+      and access.find_task(db, user, shown.task_id)?.title == shown.title
+      and shown.short_before == losses[i].1.short_before
+      and shown.short_after == losses[i].1.short_after
+  }
+
   losses.map(((task_id, loss)) => {
     task = access.find_task(db, user, task_id) else panic("the calendar is the user's own")
     Shortfall {

@@ -1,6 +1,6 @@
 // What a meeting would do to one person's work. This is what decides whether it's accepted.
 import ../share/half_hours { Halves }
-import ./planner { lay_out, room_before, shortfall, Work }
+import ./planner { lay_out, placed, room, room_before, shortfall, Work }
 import ./slots { Slot, Span }
 
 // How much of one task is unplaced without the meeting, and how much with it.
@@ -94,14 +94,39 @@ pub fn fits(span: Span, tasks: [Work], free: [Slot]) -> Bool {
 // The same answer, for tasks and slots that are in order. It counts the room before each deadline
 // and lays nothing out, since the largest series asks this 13,000 times.
 pub fn fits_by_counting(span: Span, tasks: [Work], free: [Slot]) -> Bool {
+  proved require planner.are_by_deadline(tasks) and slots.are_in_order(free)
+  spec left = left_by(span, free)
+  claim result
+    == every i in 0..tasks.size { shortfall(tasks, left, i) <= shortfall(tasks, free, i) }
+  claim result == fits(span, tasks, free)
+
   (first_taken, end_taken) = (room_before(free, span.start), room_before(free, span.end()))
   var used = 0
-  for task in tasks {
+  for done, task in tasks {
+    invariant used == placed(tasks, free, done) and used == placed(tasks, left, done)
+    invariant every i in 0..done { shortfall(tasks, left, i) <= shortfall(tasks, free, i) }
+
     available = room_before(free, task.due)
     taken = min(available, end_taken) - min(available, first_taken)
+    prove room(left, task.due) == available - taken by { room_left(span, free, task.due) }
+    prove (shortfall(tasks, left, done) > shortfall(tasks, free, done))
+      == (min(used + task.remaining(), available) > available - taken)
     used = min(used + task.remaining(), available)
     if used > available - taken { return false }
   }
 
   true
+}
+
+proof fn room_left(span: Span, free: [Slot], due: Slot) {
+  claim room(left_by(span, free), due)
+    == room(free, due)
+      - min(room(free, due), room(free, span.end()))
+      + min(room(free, due), room(free, span.start))
+
+  prove room(left_by(span, free), due)
+    == room(free, due) - room(free, min(due, span.end())) + room(free, min(due, span.start))
+
+  planner.room_grows(free, min(due, span.end()), max(due, span.end()))
+  planner.room_grows(free, min(due, span.start), max(due, span.start))
 }

@@ -35,10 +35,23 @@ pub fn Meeting.books(self, person_id: Str) -> Bool {
   not @is_canceled and @answers.get(person_id) is some(:accepted | :forced)
 }
 
+pub fn Meeting.with_answer(self, person_id: Str, answer: Answer) -> Meeting {
+  claim result.answers.get(person_id) == answer and result.only_differs_in_answer(self, person_id)
+
+  var answered = copy self
+  answered.answers[person_id] = answer
+  answered
+}
+
+pub spec fn Meeting.only_differs_in_answer(self, other: Meeting, person_id: Str) -> Bool {
+  identical(Meeting { ..self, answers: other.answers }, other)
+    and every id: Text { id == person_id or @answers.get(id) == other.answers.get(id) }
+}
+
 // Whether it's a later date of the same series.
 pub fn Meeting.follows(self, other: Meeting) -> Bool {
   @series is not none
-    and @series == other.series
+    and @series?.id == other.series?.id
     and @organizer_id == other.organizer_id
     and @span.start > other.span.start
 }

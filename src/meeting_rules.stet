@@ -3,7 +3,7 @@
 // it's removed.
 import server/members { Members }
 import ./calendars { Calendar, has_room, is_clear, is_spared }
-import ./meeting { Meeting, Series }
+import ./meeting { Meeting }
 import ./slots { Span }
 import ./state { State }
 
@@ -52,7 +52,7 @@ pub type Booking {
   meeting_id: Text,
   pub readonly person_id: Text,
   span: Span,
-  series: Series?,
+  series_id: Text?,
   is_own_choice: Bool,
   is_forced: Bool,
 }
@@ -66,14 +66,15 @@ pub fn all_bookings(before: State, after: State, user_id: Str, rule: fn(Booking)
 
       is_own_choice = person_id == user_id
       is_forced = is_own_choice and answer is :forced
-      (span, series) = (changed.span, changed.series)
-      rule(Booking { meeting_id, person_id, span, series, is_own_choice, is_forced })
+      (span, series_id) = (changed.span, changed.series?.id)
+      rule(Booking { meeting_id, person_id, span, series_id, is_own_choice, is_forced })
     })
   })
 }
 
 pub fn Booking.spares_work(self, before: State, after: State, now: Moment) -> Bool {
-  claim if @is_forced { result }
+  claim if @is_forced or is_spared(before, after, @person_id, now) { result }
+  claim if @is_own_choice and forces_series(before, after, @person_id, @series_id) { result }
 
   // A route keeps this rule by asking first whether there's room, with or without the old time.
   claim if after.only_sets_meeting(before, @meeting_id, @span)
@@ -100,13 +101,24 @@ pub fn Booking.spares_work(self, before: State, after: State, now: Moment) -> Bo
   keeps_work(before, after, @person_id, now)
 }
 
+pub spec fn forces_series(before: State, after: State, person_id: Str, series_id: Text?) -> Bool {
+  series_id is not none and after.meetings.has_same_origin(before.meetings) and any id: Text {
+    after.meetings.row(id) is some(saved)
+      and saved.series?.id == series_id
+      and saved.answers.get(person_id) is some(:forced)
+      and before.meetings.row(id)?.answers.get(person_id) is not some(:forced)
+  }
+}
+
 // A series is forced as a whole, though only the dates that don't fit are marked.
 fn Booking.is_forced_with_series(self, before: State, after: State) -> Bool {
+  claim if @is_own_choice and forces_series(before, after, @person_id, @series_id) { result }
+
   @is_own_choice
-    and @series is not none
+    and @series_id is not none
     and not after.meetings.all_changes(
       before.meetings,
-      (_, was, changed) => changed?.series != @series
+      (_, was, changed) => changed?.series?.id != @series_id
         or changed?.answers.get(@person_id) is not some(:forced)
         or was?.answers.get(@person_id) is some(:forced),
     )
@@ -141,18 +153,29 @@ pub fn Booking.respects_hours(self, after: State) -> Bool {
 pub fn Booking.is_alone(self, after: State) -> Bool {
   claim result == is_clear(after, @person_id, @span, @meeting_id)
 
-  near =
-    after.meetings_of(@person_id, ending_after: @span.start, ending_by: @span.end() + slots.longest)
-  prove every (id, other) in near {
-    if id != @meeting_id and other.books(@person_id) and other.span.overlaps(@span) {
-      calendars.is_in_meeting(after, @person_id, max(other.span.start, @span.start), @meeting_id)
+  // Reading all of the person's later meetings would be too slow for a series.
+  for end in @span.start + 1..@span.end() + slots.longest {
+    invariant every id: Text {
+      if after.meetings.row(id) is some(other) and other.span.end() < end {
+        not @clashes_with(id, other)
+      }
     }
+
+    near = after.meetings_ending_at(@person_id, end)
+    prove every (id, other) in near {
+      if @clashes_with(id, other) {
+        calendars.is_in_meeting(after, @person_id, max(other.span.start, @span.start), @meeting_id)
+      }
+    }
+
+    if near.any(((id, other)) => @clashes_with(id, other)) { return false }
   }
 
-  near.all(
-    ((id, other)) => id == @meeting_id
-      or not (other.books(@person_id) and other.span.overlaps(@span))
-  )
+  true
+}
+
+fn Booking.clashes_with(self, id: Str, other: Meeting) -> Bool {
+  id != @meeting_id and other.books(@person_id) and other.span.overlaps(@span)
 }
 
 pub fn Booking.spares_leavers(self, everyone: Members) -> Bool {
@@ -160,3 +183,24 @@ pub fn Booking.spares_leavers(self, everyone: Members) -> Bool {
 }
 
 pub fn Booking.is_ahead(self, now: Moment) -> Bool { slots.start_of(@span.start) >= now }
+
+// A route that books several dates at once keeps the rules above by showing this of each person.
+pub spec fn books_fairly(
+  before: State,
+  after: State,
+  person_id: Str,
+  is_own_choice: Bool,
+  now: Moment,
+) -> Bool {
+  every id: Text {
+    if after.meetings.row(id) is some(saved)
+        and saved.books(person_id)
+        and not identical(after.meetings.row(id), before.meetings.row(id)) {
+      saved.span.start >= slots.first_open(now)
+        and is_clear(after, person_id, saved.span, id)
+        and (is_own_choice or after.working_time_of(person_id).works_through(saved.span))
+        and (is_spared(before, after, person_id, now)
+          or (is_own_choice and forces_series(before, after, person_id, saved.series?.id)))
+    }
+  }
+}

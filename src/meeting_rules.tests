@@ -2,7 +2,7 @@
 import server/members
 import server/private_rows { Private }
 import server/saved_state
-import ./meeting { Answer }
+import ./meeting { Answer, Series }
 import ./planner { work }
 import ./state { database, Task }
 import ./working_time { utc }

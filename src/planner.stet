@@ -23,12 +23,19 @@ pub spec fn are_by_deadline(tasks: [Work]) -> Bool {
 }
 
 // How much free time there is before a deadline.
-spec fn room(free: [Slot], due: Slot) -> Int { free.count(slot => slot < due) }
+pub spec fn room(free: [Slot], due: Int) -> Int { free.count(slot => slot < due) }
 
-pub fn room_before(free: [Slot], end: Int) -> Int { free.partition_point(slot => slot < end) }
+pub fn room_before(free: [Slot], end: Int) -> Int {
+  proved require slots.are_in_order(free)
+  claim result == room(free, end) and 0 <= result <= free.size
+  claim every k in 0..free.size { (free[k] < end) == (k < result) }
+
+  proof room_comes_first(free, end)
+  free.partition_point(slot => slot < end)
+}
 
 // How much time the first `count` tasks get between them.
-spec fn placed(tasks: [Work], free: [Slot], count: Int) -> Int {
+pub spec fn placed(tasks: [Work], free: [Slot], count: Int) -> Int {
   if count <= 0 or count > tasks.size { return 0 }
   task = tasks[count - 1]
   min(placed(tasks, free, count - 1) + task.estimate - task.finished, room(free, task.due))

@@ -6,17 +6,22 @@ part proofs/privacy
 
 import calls { Seen }
 import time { Date }
+import zone { Zone }
 import server/backend { Now, Tx, User }
 import server/members { Members }
 import ./access { stored_tasks, unfinished_work, work_in, work_left }
-import ./calendars { Calendar }
+import ./calendars { Calendar, replies_of }
 import ./costs { Shortfall }
 import ./finder { Search }
+import ./impact { Impact }
 import ./meeting { Answer, GuestIds, Meeting }
 import ./my_meetings { describe, describe_all, Terms }
+import ./my_series
 import ./my_tasks
 import ./my_week
+import ./new_series
 import ./organizing
+import ./repeats { Pattern }
 import ./slots { Span }
 import ./state { State }
 
@@ -222,5 +227,50 @@ pub fn booking_agrees(
   proof guests_look_alike(a, b, user, now, guests, span, none)
   in_a = outcome(() => organizing.first_answers(a, everyone, user, now, guest_ids, span, seen))
   in_b = outcome(() => organizing.first_answers(b, everyone, user, now, guest_ids, span, seen))
+  proof_only(identical(in_a, in_b))
+}
+
+// This is all that previewing a series reads, and booking one only goes on to save it.
+pub fn series_agrees(
+  a: State,
+  b: State,
+  everyone: Members,
+  user: User,
+  now: Now,
+  guest_ids: GuestIds,
+  pattern: Pattern,
+) -> ProofOnly<Bool> fails nothing {
+  proved require look_alike(a, b, user)
+  claim result
+
+  proof calendars_look_alike(a, b, user, user.id, now, none)
+  in_a = outcome(() => new_series.draw_up(a, everyone, user, now, guest_ids, pattern))
+  in_b = outcome(() => new_series.draw_up(b, everyone, user, now, guest_ids, pattern))
+  proof_only(identical(in_a, in_b))
+}
+
+pub fn offer_agrees(a: State, b: State, user: User, now: Now, series_id: Text) -> ProofOnly<Bool>
+    fails nothing {
+  proved require look_alike(a, b, user)
+  claim result
+
+  in_a = outcome(() => my_series.offer(user, a, now, series_id))
+  in_b = outcome(() => my_series.offer(user, b, now, series_id))
+  proof_only(identical(in_a, in_b))
+}
+
+// This is all that `accept_all` reads before it saves.
+pub fn accepting_all_agrees(
+  a: State,
+  b: State,
+  user: User,
+  now: Now,
+  series_id: Text,
+) -> ProofOnly<Bool> fails nothing {
+  proved require look_alike(a, b, user)
+  claim result
+
+  in_a = outcome(() => my_series.requests_in(a, user, now, series_id))
+  in_b = outcome(() => my_series.requests_in(b, user, now, series_id))
   proof_only(identical(in_a, in_b))
 }

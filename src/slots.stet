@@ -55,3 +55,7 @@ pub fn Span.overlaps(self, other: Span) -> Bool {
 
   @start < other.end() and other.start < @end()
 }
+
+pub spec fn are_ahead(spans: [Span], now: Moment) -> Bool {
+  every span in spans { now.micros() <= span.start * slot_micros }
+}

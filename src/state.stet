@@ -46,26 +46,31 @@ pub fn State.working_time_of(self, person_id: Str) -> WorkingTime {
 }
 
 // Includes those that are canceled, or that the person hasn't accepted.
-pub fn State.meetings_of(
-  self,
-  person_id: Str,
-  ending_after: Int,
-  ending_by: Int = Int.max_value(),
-) -> List<(Text, Meeting)> {
+pub fn State.meetings_of(self, person_id: Str, ending_after: Int) -> List<(Text, Meeting)> {
   claim every (id, found) in result { identical(@meetings.row(id), some(found)) }
   claim every id: Text {
     if @meetings.row(id) is some(saved)
         and saved.answers.has(person_id)
-        and ending_after < saved.span.end() <= ending_by {
+        and saved.span.end() > ending_after {
       result.map(found => found.0).has(id)
     }
   }
 
-  @meetings
-    .all_by(it => it.ending)
-    .after((person_id, ending_after))
-    .through((person_id, ending_by))
-    .to_list()
+  @meetings.all_by(it => it.ending).under(person_id).after((person_id, ending_after)).to_list()
+}
+
+// The same, for just those that end at one time.
+pub fn State.meetings_ending_at(self, person_id: Str, end: Int) -> List<(Text, Meeting)> {
+  claim every (id, found) in result { identical(@meetings.row(id), some(found)) }
+  claim every id: Text {
+    if @meetings.row(id) is some(saved)
+        and saved.answers.has(person_id)
+        and saved.span.end() == end {
+      result.map(found => found.0).has(id)
+    }
+  }
+
+  @meetings.all_with_key(it => it.ending, (person_id, end)).to_list()
 }
 
 // Since `before`, one meeting has been saved at this time, and nothing else in a calendar has

@@ -87,3 +87,71 @@ pub proof fn saving_adds_no_other_meeting(
     is_clear(after, person_id, span, saved)
   }
 }
+
+// ## Series
+
+// Since `before`, the person has only been put in the dates that they took, which have these ids.
+pub spec fn only_books(
+  before: State,
+  after: State,
+  person_id: Str,
+  ids: [Text],
+  replies: [Reply],
+) -> Bool {
+  identical(after.tasks, before.tasks)
+    and identical(after.working_times, before.working_times)
+    and ids.size == replies.size
+    and every id: Text {
+      if after.meetings.row(id) is some(saved) and saved.books(person_id) {
+        identical(after.meetings.row(id), before.meetings.row(id)) or any i, reply in replies {
+          ids[i] == id and reply.is_taken() and reply.span == saved.span
+        }
+      }
+    }
+}
+
+pub proof fn saving_dates_spares_work(
+  before: State,
+  after: State,
+  person_id: Str,
+  now: Moment,
+  ids: [Text],
+  replies: [Reply],
+) {
+  require only_books(before, after, person_id, ids, replies)
+  claim if has_room_for_all(before, person_id, now, replies) {
+    is_spared(before, after, person_id, now)
+  }
+
+  if Calendar(before, person_id, now) returns old_calendar
+      and Calendar(after, person_id, now) returns new_calendar {
+    prove identical(
+      access.unfinished_work(before, person_id),
+      access.unfinished_work(after, person_id),
+    )
+    prove old_calendar.has_same_tasks(new_calendar)
+    prove identical(old_calendar.working, new_calendar.working)
+    prove every slot: Int {
+      if is_in_meeting(after, person_id, slot, none) {
+        takes(replies, slot) or is_in_meeting(before, person_id, slot, none)
+      }
+    }
+
+    left = left_after(replies, old_calendar.free)
+    prove every slot in left { new_calendar.free.has(slot) }
+    planner.more_time_never_hurts(old_calendar.work, left, new_calendar.free)
+  }
+}
+
+pub proof fn saving_dates_adds_no_clash(
+  before: State,
+  after: State,
+  person_id: Str,
+  ids: [Text],
+  replies: [Reply],
+) {
+  require only_books(before, after, person_id, ids, replies), are_clear(before, person_id, replies)
+  claim every i, reply in replies {
+    not reply.is_taken() or is_clear(after, person_id, reply.span, ids[i])
+  }
+}

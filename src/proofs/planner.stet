@@ -43,13 +43,13 @@ proof fn earlier_tasks_gain_only_the_extra(
   }
 }
 
-proof fn room_grows(free: [Slot], sooner: Slot, later: Slot) {
+pub proof fn room_grows(free: [Slot], sooner: Int, later: Int) {
   require sooner <= later
   claim room(free, sooner) <= room(free, later)
 }
 
 // The slots before a deadline are the first ones.
-proof fn room_comes_first(free: [Slot], due: Slot) {
+proof fn room_comes_first(free: [Slot], due: Int) {
   require slots.are_in_order(free)
   claim 0 <= room(free, due) <= free.size
   claim every k in 0..free.size { (free[k] < due) == (k < room(free, due)) }

@@ -48,6 +48,21 @@ proof fn calendars_look_alike(
   if look_alike(a, b, user) { work_looks_alike(a, b, user, person_id) }
 }
 
+proof fn names_look_alike(a: State, b: State, user: User, in_zone: Zone, losses: [(Text, Impact)]) {
+  about look_alike(a, b, user), costs.named(a, user, in_zone, losses)
+  claim if look_alike(a, b, user)
+      and costs.named(a, user, in_zone, losses) returns in_a
+      and costs.named(b, user, in_zone, losses) returns in_b {
+    identical(in_a, in_b)
+  }
+
+  if look_alike(a, b, user) {
+    prove every id: Text {
+      identical(access.find_task(a, user, id), access.find_task(b, user, id))
+    }
+  }
+}
+
 proof fn costs_look_alike(a: State, b: State, user: User, calendar: Calendar, span: Span) {
   about look_alike(a, b, user), costs.to_user(a, user, calendar, span)
   claim if look_alike(a, b, user)
@@ -179,6 +194,55 @@ proof fn task_lists_look_alike(a: State, b: State, user: User, now: Moment) {
   claim if look_alike(a, b, user)
       and my_tasks.describe_all(a, user, now) returns in_a
       and my_tasks.describe_all(b, user, now) returns in_b {
+    identical(in_a, in_b)
+  }
+}
+
+proof fn replies_look_alike(
+  a: State,
+  b: State,
+  user: User,
+  person_id: Str,
+  now: Moment,
+  spans: [Span],
+  is_own_choice: Bool,
+) {
+  about look_alike(a, b, user), replies_of(a, person_id, now, spans, is_own_choice)
+  claim if look_alike(a, b, user)
+      and slots.are_ahead(spans, now)
+      and replies_of(a, person_id, now, spans, is_own_choice) returns in_a
+      and replies_of(b, person_id, now, spans, is_own_choice) returns in_b {
+    identical(in_a, in_b)
+  }
+
+  calendars_look_alike(a, b, user, person_id, now, none)
+}
+
+proof fn series_costs_look_alike(a: State, b: State, user: User, now: Moment, spans: [Span]) {
+  about look_alike(a, b, user), costs.of_dates(a, user, now, spans)
+  claim if look_alike(a, b, user)
+      and slots.are_ahead(spans, now)
+      and costs.of_dates(a, user, now, spans) returns in_a
+      and costs.of_dates(b, user, now, spans) returns in_b {
+    identical(in_a, in_b)
+  }
+
+  calendars_look_alike(a, b, user, user.id, now, none)
+}
+
+proof fn everyone_looks_alike(
+  a: State,
+  b: State,
+  user: User,
+  now: Moment,
+  ids: [Text],
+  spans: [Span],
+) {
+  about look_alike(a, b, user), new_series.ask_everyone(a, user, now, ids, spans)
+  claim if look_alike(a, b, user)
+      and slots.are_ahead(spans, now)
+      and new_series.ask_everyone(a, user, now, ids, spans) returns in_a
+      and new_series.ask_everyone(b, user, now, ids, spans) returns in_b {
     identical(in_a, in_b)
   }
 }

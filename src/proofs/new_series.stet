@@ -1,0 +1,113 @@
+// Carries the decision on a series over to the saved data.
+part of new_series
+
+spec fn Plan.includes(self, person_id: Str) -> Bool {
+  any party in @parties { party.id == person_id }
+}
+
+// Its dates can be booked, and its replies are those of the saved calendars.
+spec fn Plan.is_drawn_from(self, db: State, user: User, now: Moment) -> Bool {
+  (every span in @terms.spans { slots.is_bookable(span.start, now) }) and every party in @parties {
+    replies_of(db, party.id, now, @terms.spans, party.id == user.id) returns _
+      and identical(party.replies, replies_of(db, party.id, now, @terms.spans, party.id == user.id))
+  }
+}
+
+spec fn Plan.has_answers(self, turn: Int, answers: Map<Text, Answer>) -> Bool {
+  (every party in @parties { answers.has(party.id) }) and every id, answer in answers {
+    any party in @parties { party.id == id and party.replies.get(turn)?.answer == answer }
+  }
+}
+
+// Its first `count` dates have been added, and nothing else has changed.
+spec fn Plan.has_saved(
+  self,
+  count: Int,
+  before: State,
+  after: State,
+  user: User,
+  ids: [Text],
+  series: Series,
+) -> Bool {
+  identical(after, State { ..before, meetings: after.meetings })
+    and after.meetings.has_same_origin(before.meetings)
+    and 0 <= count <= ids.size
+    and ids.size == @terms.spans.size
+    and (every id: Text {
+      identical(after.meetings.row(id), before.meetings.row(id))
+        or any turn in 0..count { ids[turn] == id }
+    })
+    and every turn in 0..count {
+      before.meetings.row(ids[turn]) is none
+        and after.meetings.row(ids[turn]) is some(saved)
+        and saved.organizer_id == user.id
+        and not saved.is_canceled
+        and saved.series == series
+        and saved.span == @terms.spans[turn]
+        and @has_answers(turn, saved.answers)
+    }
+}
+
+proof fn saving_is_fair(
+  plan: Plan,
+  before: State,
+  after: State,
+  user: User,
+  now: Moment,
+  ids: [Text],
+  series: Series,
+) {
+  require plan.is_drawn_from(before, user, now)
+  require plan.has_saved(ids.size, before, after, user, ids, series)
+  claim every party in plan.parties {
+    books_fairly(before, after, party.id, party.id == user.id, now)
+  }
+
+  claim every party in plan.parties {
+    if calendars.has_room_for_all(before, party.id, now, party.replies) {
+      is_spared(before, after, party.id, now)
+    }
+  }
+
+  prove every party in plan.parties {
+    books_fairly(before, after, party.id, party.id == user.id, now)
+      and (if calendars.has_room_for_all(before, party.id, now, party.replies) {
+        is_spared(before, after, party.id, now)
+      })
+  } by {
+    prove every turn, reply in party.replies {
+      after.meetings.row(ids[turn]) is some(saved)
+        and saved.span == reply.span
+        and saved.answers.get(party.id) == reply.answer
+    }
+
+    prove calendars.only_books(before, after, party.id, ids, party.replies)
+    calendars.saving_dates_spares_work(before, after, party.id, now, ids, party.replies)
+    calendars.saving_dates_adds_no_clash(before, after, party.id, ids, party.replies)
+    prove if calendars.forces_any(party.replies) {
+      meeting_rules.forces_series(before, after, party.id, series.id)
+    }
+  }
+}
+
+proof fn saving_keeps_replies(
+  plan: Plan,
+  before: State,
+  after: State,
+  user: User,
+  now: Moment,
+  guest_ids: [Text],
+  ids: [Text],
+  series: Series,
+) {
+  require plan.is_drawn_from(before, user, now)
+  require plan.has_saved(ids.size, before, after, user, ids, series)
+  require every id: Text { plan.includes(id) == (id == user.id or guest_ids.has(id)) }
+  claim every turn in 0..ids.size {
+    after.meetings.row(ids[turn]) is some(saved)
+      and are_replies(saved.answers, before, user, now, guest_ids, plan.terms.spans, turn)
+  }
+
+  prove plan.includes(user.id) and every id in guest_ids { plan.includes(id) }
+  prove every party in plan.parties { plan.includes(party.id) }
+}
