@@ -13,6 +13,7 @@ import ./my_hours
 import ./my_meetings { ListedMeeting, occasion_for, terms_for }
 import ./my_tasks { add_task, figures }
 import ./organizing { answers, ask, flooded }
+import ./people
 import ./repeats { day_of, Repeat, span_at }
 import ./working_time { TimeOff }
 
@@ -393,5 +394,17 @@ test "the form books what it last showed, however often its choices change" with
     if not is_repeating { tab.type("Repeat", "Just once") }
     tab.click(if is_repeating { "Book them" } else { "Book it" })
     expect ann.send(Server.my_meetings.upcoming()).size == if is_repeating { 2 } else { 1 }
+  })
+}
+
+test "an open form stops saying when a guest is free once they're disabled" with test_tabs {
+  play_in_january(() => {
+    (ann, _) = (joined("ann"), joined("bo"))
+    tab = open_form(ann, ["bo"], 2, "10:00 AM")
+    repeat_through(tab, "Every week", "2027-02-01")
+    expect tab.count(css(".dates li")) == 4
+    signed_in("admin").send(Server.people.set_disabled(ids_of(ann, ["bo"])[0], true))
+    wait(5s)
+    expect tab.count(css(".dates li")) == 0 and tab.is_disabled("Book them")
   })
 }

@@ -16,7 +16,7 @@ import ./series_preview { RepeatFields, SeriesPreview }
 import ./time_picker { obstacle_text }
 import ./wording { span_text }
 
-pub view BookingDialog(choice: Choice, guest_ids: GuestIds, on.close) {
+pub view BookingDialog(choice: Choice, guest_ids: GuestIds, has_inactive_guest: Bool, on.close) {
   live cost = Server.costs.of_time(choice.span, none)
   live decision = calls.deciding_on(@cost?.shortfalls else List<Shortfall>())
 
@@ -27,6 +27,13 @@ pub view BookingDialog(choice: Choice, guest_ids: GuestIds, on.close) {
   live preview = @latest else none
   live series_decision =
     calls.deciding_on(@preview?.terms else SeriesTerms { spans: [], shortfalls: [] })
+
+  // A preview that's refused as it's refreshed keeps its last result, which says when they're free.
+  live problem: Text? = if has_inactive_guest {
+    "Go back and remove the inactive account."
+  } else {
+    @latest.failure?.message
+  }
 
   <dialog.Dialog aria-label="New meeting" on.close={on.close()}>
     <form
@@ -61,7 +68,7 @@ pub view BookingDialog(choice: Choice, guest_ids: GuestIds, on.close) {
           on.close={on.close()}
         />
       } else {
-        <SeriesPreview preview={@preview} problem={@latest.failure?.message} on.close={on.close()}/>
+        <SeriesPreview preview={@preview} problem={@problem} on.close={on.close()}/>
       }
     </form>
   </dialog.Dialog>

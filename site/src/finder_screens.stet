@@ -17,6 +17,7 @@ view FinderScreen(
   edit week: Date? = none,
 ) at "/meet" in Shell {
   live colleagues = await Server.finder.colleagues()
+  live has_inactive_guest = @guests.any(id => not @colleagues.any(it => it.id == id))
   var picked: Choice? = none
 
   <title>"Find a time"</title>
@@ -32,13 +33,18 @@ view FinderScreen(
     if GuestIds.of(@guests) is some(guest_ids) {
       <TimePicker
         guest_ids={guest_ids}
-        has_inactive_guest={guest_ids.any(id => not @colleagues.any(it => it.id == id))}
+        has_inactive_guest={@has_inactive_guest}
         length={@length}
         week={edit @week}
         on.pick={@picked = value}
       />
       if @picked is some(choice) {
-        <BookingDialog choice={choice} guest_ids={guest_ids} on.close={@picked = none}/>
+        <BookingDialog
+          choice={choice}
+          guest_ids={guest_ids}
+          has_inactive_guest={@has_inactive_guest}
+          on.close={@picked = none}
+        />
       }
     } else {
       <p class="alert warning">"Invite up to 50 people."</p>
