@@ -87,7 +87,8 @@ def book_series(organizer, guest_ids, hour):
     asked = {"guest_ids": guest_ids, "pattern": pattern}
     terms = timed("Previewing a series", organizer, "new_series/preview", **asked)["terms"]
     assert len(terms["spans"]) == MOST_DATES, len(terms["spans"])
-    return timed("Booking it", organizer, "new_series/book", **asked, seen=terms, agenda={"title": "Daily"})
+    booking = {**asked, "seen": terms, "agenda": {"title": "Daily"}}
+    return timed("Booking it", organizer, "new_series/book", **booking)
 
 
 def dates_of(person, series_id):
@@ -95,10 +96,24 @@ def dates_of(person, series_id):
     return [it for it in listed if it.get("series") and it["series"]["id"] == series_id]
 
 
-def use_series(organizer, guest_ids):
+def use_series(organizer, guest, guest_ids):
     dates = dates_of(organizer, book_series(organizer, guest_ids, 10))
     answers = [it["answer"] for date in dates for it in date["attendees"]]
     assert answers == ["accepted"] * MOST_DATES * (GUESTS + 1)
+
+    # This one is outside everyone's hours.
+    series_id = book_series(organizer, guest_ids, 19)
+    terms = timed("Offering its requests", guest, "my_series/offer", series_id=series_id)["terms"]
+    timed("Accepting all", guest, "my_series/accept_all", series_id=series_id, seen=terms)
+    assert [it["my_answer"] for it in dates_of(guest, series_id)] == ["accepted"] * MOST_DATES
+
+    first, change = terms["occasions"][0], {"was": {"title": "Daily"}, "now": {"title": "Nightly"}}
+    timed("Declining them", guest, "my_series/decline_onward", seen=first)
+    timed("Editing them", organizer, "my_series/edit_onward", seen=first, change=change)
+    shown = [(it["my_answer"], it["agenda"]["title"]) for it in dates_of(guest, series_id)]
+    assert shown == [("declined", "Nightly")] * MOST_DATES
+    timed("Canceling them", organizer, "my_series/cancel_onward", seen=first)
+    assert [it["stage"] for it in dates_of(guest, series_id)] == ["canceled"]
 
 
 def book_until_refused():
@@ -120,7 +135,7 @@ with open("server.log", "w") as output:
         people = join_with_work()
         guest_ids = [it["id"] for it in json.load(post(people[0], "finder/colleagues"))]
         find_and_book(people[0], guest_ids)
-        use_series(people[0], guest_ids)
+        use_series(people[0], people[1], guest_ids)
         book_until_refused()
     finally:
         server.terminate()
