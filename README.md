@@ -4,6 +4,8 @@ A calendar that accepts a meeting only when your deadline work still fits.
 
 You enter tasks with their hours and deadlines, and Leeway lays them into your working time in half-hour pieces, earliest deadline first. Colleagues pick from the times that are possible, and your pieces slide aside. If they can't, you see which tasks would fall short and by how much, and you decline the meeting or force it in. Everyone has their own hours, time zone and time off. NOTES.md has the rules.
 
+A meeting can repeat every weekday, every week or every two weeks, for up to 260 dates. Each calendar answers the dates in turn, so they only go in while they fit together. Each date is then an ordinary meeting, and you can also accept all of a series' requests, or decline, edit or cancel a date and the later ones.
+
 A deadline is kept as the start of a half hour, and every screen shows that moment. In a zone such as Nepal's, half hours begin at a quarter past and a quarter to. Any other time that's sent to the server rounds down to one, so 5:00 PM there becomes 4:45 PM.
 
     stet run --watch    # serves it at http://127.0.0.1:8081, and prints the code that you join with
@@ -33,12 +35,13 @@ Nobody can take a name that another account has, whatever its case and spacing. 
 - Its plan gives each task that task's own pieces. A meeting's cost lists just the tasks that would lose time, each with its name and how short it would be before and after. Copying the plan and the cost into the task list, the week and the list of meetings is only tested.
 
 **Proved for every change to the saved data,** and checked again as each is saved:
-- Unless you force it, a meeting that's booked, moved or accepted leaves none of your tasks further short.
+- Unless you force it, a meeting that's booked, moved or accepted leaves none of your tasks further short. Nor do a series' dates, taken together, unless you force one of them in that same change.
 - You're never booked into a time at which you have another meeting, or into the past. Nobody else can book you outside your hours, or while you're disabled.
 - Only you can change your tasks and your hours.
 - Only its organizer can move, rename or cancel a meeting.
 - Nobody can force or decline a meeting for you, or replace the answer that you gave for its time.
 - Once you've declined a meeting, only you can put yourself back in it, wherever it's moved.
+- A meeting never joins or leaves a series.
 - Nobody is given a name that another account has. Which spellings count as the same name is only tested.
 
 **Proved about booking, moving and accepting:**
@@ -46,9 +49,17 @@ Nobody can take a name that another account has, whatever its case and spacing. 
 - A booking isn't refused if its time is in the next two years, everyone is free and can be invited, the organizer has organized under 1,000 meetings that are still to come (counting those is only tested), and it costs the organizer nothing and they saw no cost. Nor is an organizer's move, to such a time, of a meeting that's still on. That forcing a meeting or accepting a request succeeds is only tested.
 - You're only put in a meeting by your own choice if it costs just what your page said that you saw. That the page shows you that cost is only tested.
 
-**Proved about privacy** (src/privacy.stet). The names of other people's tasks make no difference to the reply or the refusal that you get when you list your tasks or meetings, open a week, look for times, ask a meeting's cost, or book, move or accept one. For booking, the proof covers the decision and stops short of saving it. For meetings, the week and the search, it begins once the route has fetched the saved data and the accounts. Other routes, including any new one, are only tested, and so is that an owner's own changes copy no name to where others can see it.
+**Proved about series:**
+- A calendar answers the dates in the order that it's given them, counting the earlier ones that it took. It accepts a date for a guest exactly when they're free and working, and their work fits. If you're booking or accepting all, it takes each date that's free, and marks as forced just those that don't fit. That the earliest goes first is only tested.
+- Booking saves each of the dates that your page said that you saw, with those answers, and changes no other meeting. There are 2 to 260 of them, within two years. Working out the dates, and which to skip, is only tested.
+- Accepting all books you for just the dates that your page said that you saw, and only changes your own answer to that series' requests that haven't begun. That it offers every such request is only tested.
+- Either way, the combined cost is the one that your page said that you saw, and if that was none, no task of yours is left further short. A booking never leaves a guest's task further short.
+- "This and later" changes the chosen date and the dates of its series that now begin after it, and no other meeting. Declining and editing pass over canceled dates. Canceling keeps the chosen date and removes the rest.
+- These cover the calls that succeed. That a fair call isn't refused, and that a crash leaves all of a change or none of it, are only tested.
 
-**Proved about disabled accounts.** A meeting is described without the answer of anyone who's disabled, and with everyone else's. A search that names someone who's disabled is refused. That each route passes in the current accounts, and what the page makes of the reply, are only tested.
+**Proved about privacy** (src/privacy.stet). The names of other people's tasks make no difference to the reply or the refusal that you get when you list your tasks or meetings, open a week, look for times, ask a meeting's cost, or book, move or accept one. The same goes for previewing or booking a series, and for seeing or accepting all of its requests. For booking and for accepting all, the proof covers the decision and stops short of saving it. For meetings, the week, the search and the preview, it begins once the route has fetched the saved data and the accounts. Other routes, including any new one, are only tested, and so is that an owner's own changes copy no name to where others can see it.
+
+**Proved about disabled accounts.** A meeting is described without the answer of anyone who's disabled, and with everyone else's. A search or a series that names someone who's disabled is refused. That each route passes in the current accounts, and what the page makes of the reply, are only tested.
 
 **Checked by the compiler.** Only two functions can look inside a saved task. One is proved to show it only to its owner, and the other returns only its hours and its deadline.
 
@@ -57,8 +68,9 @@ Nobody can take a name that another account has, whatever its case and spacing. 
 The proofs cover calls that don't panic, and take Stet's store and sign-in on trust. Those about changes say nothing of rows that another release saved.
 
 **Only tested:**
-- src/office.tests has three people take generated steps with their tasks, hours and meetings, and be disabled and enabled, in three time zones and across both clock changes. A plain model, in src/model.tests, says which steps are refused and why, and what everyone's tasks, week, meetings and possible times should then be.
+- src/office.tests has three people take generated steps with their tasks, hours, meetings and series, and be disabled and enabled, in three time zones and across both clock changes. A plain model, in src/model.tests, says which steps are refused and why, and what everyone's tasks, week, meetings and possible times should then be.
 - src/costs.tests checks that each screen offers to force a meeting exactly when it shows the cost.
+- src/repeats.tests, src/new_series.tests and src/my_series.tests cover a series' dates, limits, races, crashes and screens. test/largest_meeting.py books 260 dates for 51 people, which takes about a second. It took under 3 seconds when they all worked around the clock, and had 780 other meetings.
 - src/my_tasks.tests checks in every zone that a task becomes overdue at just the time that it shows, and src/deadlines.tests reads that time on each screen.
 - src/names.tests covers each way of getting a name, and data in which two people already share one. src/leavers.tests reads what's shown of someone who's disabled.
 - src/zones.tests covers the days on which the clocks change, and src/slots.tests checks that each screen gives a date's year.
@@ -68,16 +80,17 @@ The proofs cover calls that don't panic, and take Stet's store and sign-in on tr
 A colleague who tries a few lengths can work out how much time you can spare and when your work is due, though never what it is.
 
 ## The code
-- src/planner.stet and src/impact.stet are the idea, as pure functions. src/calendars.stet feeds them one person's data.
+- src/planner.stet and src/impact.stet are the idea, as pure functions. src/calendars.stet feeds them one person's data, and src/in_turn.stet answers a series' dates.
+- src/repeats.stet works out a series' dates, src/new_series.stet books them, and src/my_series.stet changes several at once.
 - src/state.stet has what's saved and its rules, and src/access.stet says who may see what. src/limits.stet says how much one account may pile up, and src/names.stet keeps names apart.
 - src/privacy.stet and the lemmas in src/proofs/ are only proved, and never run.
 - src/routes.stet lists the files that the page calls. The page starts in site/src/app.stet.
 - package.stet limits what the server and the page can access.
 
-The page uses Stet's look, data table, dialogs, menus, tabs, toasts, tooltips, comboboxes, avatars and icons. It leaves out extra/sortable, since deadlines set the order of tasks; extra/panes, since the task list needs only one width, and goes under the week on a small screen; and the shortcuts widget, since each screen has only a few commands. The week and the grid of times are drawn by hand, since they place things by the clock and aren't rows of records.
+The page uses Stet's look, data table, dialogs, menus, tabs, toasts, tooltips, comboboxes, avatars and icons. It leaves out extra/sortable, since deadlines set the order of tasks; extra/panes, since the task list needs only one width, and goes under the week on a small screen; and the shortcuts widget, since each screen has only a few commands. The week and the grid of times are drawn by hand, since they place things by the clock and aren't rows of records. A series' dates are a plain list, as the meetings are, since there's nothing to sort or filter them by.
 
 ## Putting it online
-Stet's pages are experimental, and `stet doc KNOWN.pages` lists their known bugs. The time zones are built into the server, so rebuild it with a newer Stet when a country changes its clocks.
+Stet's pages are experimental, and `stet doc KNOWN.pages` lists their known bugs. Once a series has been booked, a release from before there were series won't open the data. The time zones are built into the server, so rebuild it with a newer Stet when a country changes its clocks.
 
 For a hosting service, run `stet release --verify --target x86_64-linux-gnu` and then `stet deploy docker`, which adds a Dockerfile and out/backup. Ship everything in out/, and give it these settings. `stet doc DEPLOY BACKUPS` has the rest.
 - HOST=0.0.0.0 serves other machines, and PORT is 8080 by default. HOSTS lists the names that people call it by, separated by commas, such as notes.example.com or a router's nas.lan or nas.fritz.box. The server refuses any other, apart from an address or a local name such as localhost.

@@ -1,5 +1,5 @@
 // The server trusts the page to have shown a cost that it sends back. This tests each place where
-// the page sends one.
+// the page sends one for a single meeting. The tests of series cover theirs.
 import test_tabs { BrowserTab, css }
 import server/scenarios { TestClient, wait }
 import ./account { joined }
