@@ -27,6 +27,9 @@ test "each route keeps users apart" with scenarios {
     :shared_input("POST /_calls/organizing/book", "guest_ids"),  // Anyone may invite a colleague.
     :shared_input("POST /_calls/new_series/preview", "guest_ids"),
     :shared_input("POST /_calls/new_series/book", "guest_ids"),
+
+    // Any text may be a new password, even the id of someone else's series.
+    :shared_input("POST /_calls/account/change_password", "new_password"),
   ])
 }
 
