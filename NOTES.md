@@ -1,8 +1,7 @@
 # Notes
 
 ## Open questions
-- Should a series be able to start at a time when a guest has another meeting? The server allows it, but the grid of times doesn't let you pick a busy one, as before. So for now you start on a date when nobody's busy.
-- Should "accept all" include a date that you declined, and that has since been moved? For now it does, since that date is waiting for your answer again, and you see it in the list first.
+- Should a colleague's meeting be named to someone who isn't in it? The ticket says to name a meeting that's in the way, but rule 13 keeps its title for the people in it. So for now it's only named if you're in it too, whatever you answered, and otherwise you read "Bo has another meeting." If Bo has several in the way, you're told of the earliest that you're in.
 
 ## Rules that always hold
 **Work**
@@ -37,6 +36,10 @@
 20. "This and later" never changes an earlier date, or another series. It goes by the dates' present times.
 21. I only book a series, or accept all of its requests, on the dates and at the cost that I was shown.
 
+**What's in the way**
+
+22. A meeting that's named as being in someone's way really overlaps that time, and they're going to it.
+
 ## Other rules that you'd notice
 - A half hour that has begun can't be planned or booked, so the plan starts at the next one.
 - Time only counts as finished once you record it. Work that you haven't recorded slides forward.
@@ -54,6 +57,9 @@
 - In the week, a block is split where the clocks change, and a repeated hour's two rounds are side by side. A meeting's time or a deadline in it says "(1st)" or "(2nd)".
 - A meeting lasts up to 8 hours, and has up to 50 guests. One with no guests sets time aside for you.
 - Each guest's calendar answers for itself, so a meeting can be accepted by some while it waits for others. An organizer whose own work doesn't fit has to force it too.
+- A meeting that's in the way is named with its present title and its time on your clock: in the grid of times, the booking form, a series' preview, a request and "Accept all". Its date comes first if it begins on another day than the time that it blocks. A refusal gives just its title.
+- One meeting is named for each person, the earliest. A meeting that's being moved is never in its own way.
+- Pressing a busy time in the grid says what's in the way, and doesn't pick it. So on the page, a series starts at a time when nobody's busy, though the server allows a guest to be.
 - A request holds none of your time. It waits for your answer even if it comes to fit, and lapses when the meeting begins.
 - You can decline a meeting until it ends, and accept it again until it begins.
 - Others see a meeting that you forced as simply accepted.
@@ -63,7 +69,7 @@
 - Each date has the first one's length, and its time on your clock in the zone that you have when you book. A skipped time moves forward and a repeated one means the first round, though the first date is always the very time that you picked.
 - A date is skipped if it begins on one of your days off, or overlaps another of your meetings. A guest who has another meeting then gets a request, and doesn't stop the series.
 - You force a series, or all of its requests, as a whole. Only the dates that didn't fit then read "Forced in", counting the earlier ones, whether those were forced or not.
-- "Accept all" takes the requests that haven't begun, apart from those that overlap another of your meetings. Dates that read "Declined" stay so.
+- "Accept all" takes the requests that haven't begun, apart from those that overlap another of your meetings. Dates that read "Declined" stay so, but one that you declined and that has since been moved is a request again, and is included.
 - "This and later" starts from a date that isn't canceled or over, and is refused if that date has moved since you looked. Declining and editing pass over canceled dates.
 - Canceling this and later leaves the chosen date listed as canceled, and removes the later ones, even those that were canceled already. It says that the series ends there, unless an earlier date is then moved past it.
 - A series is always one row under "Coming up". Its title and next date are those of the first date that isn't canceled or over, and it counts such dates as remaining, whatever you answered. Its requests make one card, and count once in the badge.
