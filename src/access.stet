@@ -7,7 +7,7 @@ import server/private_rows { Private }
 import ./account { name_of }
 import ./meeting { Answer, Meeting }
 import ./planner { Work }
-import ./slots
+import ./slots { Span }
 import ./state { State, Task }
 import ./working_time { WorkingTime }
 
@@ -148,6 +148,12 @@ pub fn listed_once(user: User, guest_ids: [Text]) -> List<Text> {
 
 pub fn meetings(db: State, user: User, ending_after: Int) -> List<(Text, Meeting)> {
   db.meetings_of(user.id, ending_after)
+}
+
+// The meetings that the user is in, and that overlap a time.
+pub fn meetings_during(db: State, user: User, span: Span) -> List<(Text, Meeting)> {
+  db.meetings_ending_between(user.id, span.start, span.end() + slots.longest)
+    .filter(((_, saved)) => saved.span.overlaps(span) and saved.answers.has(user.id))
 }
 
 // Someone who's disabled isn't coming, whatever they answered, so this is none for them. That

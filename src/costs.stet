@@ -6,6 +6,7 @@ import ../share/half_hours { Halves }
 import ../share/wall_time { WallTime }
 import ./access
 import ./calendars { Availability, Calendar, has_room, has_room_for_all, is_clear, replies_of }
+import ./clashes { Clash }
 import ./impact { Impact }
 import ./meeting { Answer }
 import ./slots { Span }
@@ -21,7 +22,7 @@ pub data Shortfall {
   short_after: Halves,
 }
 
-pub data Cost { availability: Availability, shortfalls: List<Shortfall> }
+pub data Cost { availability: Availability, clash: Clash?, shortfalls: List<Shortfall> }
 
 export query of_time(user: User, db: State, now: Now, span: Span, moving: Text?) -> Cost {
   check_bookable(span, now)
@@ -41,10 +42,10 @@ pub fn of_booking(db: State, user: User, now: Moment, span: Span, without: Text?
   claim (result.availability is not :busy) == is_clear(db, user.id, span, without)
   claim result.shortfalls.is_empty() == has_room(db, user.id, now, span, without)
 
-  to_user(db, user, Calendar(db, user.id, now, without), span)
+  to_user(db, user, Calendar(db, user.id, now, without), span, without)
 }
 
-pub fn to_user(db: State, user: User, calendar: Calendar, span: Span) -> Cost {
+pub fn to_user(db: State, user: User, calendar: Calendar, span: Span, without: Text? = none) -> Cost {
   // The user is shown each loss, under that task's name.
   spec losses = calendar.losses(span)
   claim result.shortfalls.size == losses.size
@@ -57,8 +58,9 @@ pub fn to_user(db: State, user: User, calendar: Calendar, span: Span) -> Cost {
 
   claim result.availability == calendar.availability(span)
 
-  shortfalls = named(db, user, calendar.working.zone(), calendar.losses(span))
-  Cost { availability: calendar.availability(span), shortfalls }
+  (in_zone, availability) = (calendar.working.zone(), calendar.availability(span))
+  clash = if availability is :busy { clashes.own(db, user, in_zone, span, without) } else { none }
+  Cost { availability, clash, shortfalls: named(db, user, in_zone, calendar.losses(span)) }
 }
 
 // What it would cost the user to take each of these dates that's free.
@@ -96,6 +98,9 @@ pub fn named(db: State, user: User, in_zone: Zone, losses: [(Text, Impact)]) -> 
 
 // The answer of someone who has seen this cost, and wants the meeting.
 pub fn Cost.agree(self) -> Answer {
-  if @availability is :busy { fail calls.invalid("You already have a meeting then.") }
+  if @availability is :busy {
+    fail calls.invalid("You already have {clashes.mention(@clash?.title)} then.")
+  }
+
   if @shortfalls.is_empty() { :accepted } else { :forced }
 }

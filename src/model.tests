@@ -90,6 +90,17 @@ pub fn Office.is_busy(self, who: Int, slots: [Int]) -> Bool {
   @meetings.any(it => it.holds(who) and it.slots.any(slot => slots.has(slot)))
 }
 
+// The meeting that the viewer is told is in this person's way: the first that they're both in.
+pub fn Office.in_the_way(self, viewer: Int, who: Int, slots: [Int]) -> Meeting? {
+  for slot in slots {
+    for held in @meetings {
+      if held.slots.has(slot) and held.holds(who) and held.answers[viewer] is not none { return held }
+    }
+  }
+
+  none
+}
+
 // Goes through the half hours, and gives each free one to the most urgent task that can use it.
 // Returns each task's half hours by its id.
 pub fn Office.plan(self, who: Int, also_taken: [Int] = []) -> Map<Text, List<Int>> {

@@ -56,7 +56,7 @@ test "of two requests for the same time, only one can be accepted" {
     ann.send(Server.my_meetings.accept(first))
     expect answers(ann, ids[0]) == "ann accepted, bo accepted"
     expect ann.send(Server.my_meetings.accept(second)) fails e
-      and e.message == "You already have a meeting then."
+      and e.message == "You already have “Sync” then."
   })
 }
 

@@ -250,7 +250,7 @@ test "case 3: the organizer's days off and meetings are skipped, and a busy gues
     expect states(cy, id) == "01-11 accepted, 01-12 waiting, 01-15 accepted, 01-18 accepted"
     clashing = date_on(cy, id, "01-12").id
     accepting = Server.my_meetings.accept(terms_for(cy, clashing))
-    expect cy.send(accepting) fails e and e.message == "You already have a meeting then."
+    expect cy.send(accepting) fails e and e.message == "You already have “Sync” then."
     cy.send(Server.my_meetings.decline(occasion_for(cy, dis)))
     cy.send(accepting)
     expect answers(ann, clashing) == "ann accepted, bo accepted, cy accepted"

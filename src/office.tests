@@ -194,6 +194,15 @@ fn occasion_of(held: Meeting) -> Occasion {
 
 fn Run.guest_ids(self, guests: [Int]) -> List<Text> { guests.map(who => id_of(@admin, names[who])) }
 
+// No two meetings are likely to share a title, so naming the wrong one shows.
+fn Run.any_title(edit self) -> Text { "Title {@rng.below(1_000)}" }
+
+fn Run.if_busy(self, office: Office, who: Int, slots: [Int]) -> (Bool, Text) {
+  subject = if who == @actor { "You already have" } else { "{names[who]} already has" }
+  named = office.in_the_way(@actor, who, slots).map(it => "“{it.title}”") else "a meeting"
+  (office.is_busy(who, slots), "{subject} {named} then.")
+}
+
 // What should come of asking for a meeting at a new time.
 data Proposal { seen: Seen<List<Shortfall>>, refusals: List<(Bool, Text)>, meeting: Meeting }
 
@@ -211,7 +220,7 @@ fn Run.propose(edit self, was: Meeting, span: Span, moving: Text?) -> Proposal {
   var answers = was.answers
   var refusals: List<(Bool, Text)> = [
     (span.start <= office.now, "That time has already passed."),
-    (office.is_busy(@actor, wanted), "You already have a meeting then."),
+    @if_busy(office, @actor, wanted),
     (figures(seen) != cost, "What this would cost your tasks has changed. Please look again."),
   ]
 
@@ -223,9 +232,8 @@ fn Run.propose(edit self, was: Meeting, span: Span, moving: Text?) -> Proposal {
       continue
     }
 
-    outlook = office.outlook(who, wanted)
-    refusals.push((outlook == "busy", "{names[who]} already has a meeting then."))
-    answers[who] = if outlook == "possible" { :accepted } else { :waiting }
+    refusals.push(@if_busy(office, who, wanted))
+    answers[who] = if office.outlook(who, wanted) == "possible" { :accepted } else { :waiting }
   }
 
   Proposal { seen: Seen.of(seen), refusals, meeting: Meeting { ..was, slots: wanted, answers } }
@@ -245,10 +253,9 @@ fn Run.any_guests(edit self) -> (List<Answer?>, List<Int>) {
 
 fn Run.book(edit self) {
   (answers, guests) = @any_guests()
-  span = @any_span()
-  proposal = @propose(Meeting { id: "", organizer: @actor, slots: [], answers }, span, none)
-  booking =
-    Server.organizing.book(@guest_ids(guests), span, proposal.seen, Agenda { title: "Sync" })
+  (span, title) = (@any_span(), @any_title())
+  proposal = @propose(Meeting { id: "", organizer: @actor, slots: [], answers, title }, span, none)
+  booking = Server.organizing.book(@guest_ids(guests), span, proposal.seen, Agenda { title })
   id = @attempt(booking, @if_disabled(guests) + proposal.refusals) else return
   @office.meetings.push(Meeting { ..proposal.meeting, id })
 }
@@ -324,7 +331,7 @@ fn Run.accept(edit self) {
 
   var refusals = @if_outsider(held) + @if_closed(held)
   refusals.push((held.slots[0] <= @office.now, "That meeting has already begun."))
-  refusals.push((@office.is_busy(@actor, held.slots), "You already have a meeting then."))
+  refusals.push(@if_busy(@office, @actor, held.slots))
   _ = @attempt(accepting, refusals) else return
   is_free = @office.cost(@actor, held.slots).is_empty()
   @office.meetings[position].answers[@actor] = if is_free { :accepted } else { :forced }
@@ -401,7 +408,9 @@ fn Run.book_series(edit self) {
   ) == dates.map(slots => (slots, @skip_of(slots)))
   expect figures(shown.terms.shortfalls) == @office.cost(@actor, kept.flat_map(slots => slots))
 
-  var booked = kept.map(slots => Meeting { id: "", organizer: @actor, slots, answers: asked })
+  title = @any_title()
+  var booked =
+    kept.map(slots => Meeting { id: "", organizer: @actor, slots, answers: asked, title })
   for who in guests + [@actor] {
     for turn, (outlook, answer) in @office.answer_dates(who, kept, is_own_choice: who == @actor) {
       obstacles = shown.dates.filter(it => it.skip is none)[turn].obstacles
@@ -413,8 +422,7 @@ fn Run.book_series(edit self) {
 
   // Sometimes the organizer hasn't looked at the cost.
   seen = if @rng.below(4) > 0 { shown.terms } else { SeriesTerms { ..shown.terms, shortfalls: [] } }
-  booking =
-    Server.new_series.book(@guest_ids(guests), pattern, Seen.of(seen), Agenda { title: "Sync" })
+  booking = Server.new_series.book(@guest_ids(guests), pattern, Seen.of(seen), Agenda { title })
   series_id = @attempt(booking, [(seen != shown.terms, look_again)]) else return
   listed =
     @clients[@actor].send(Server.my_meetings.upcoming()).filter(it => it.series?.id == series_id)
@@ -472,7 +480,7 @@ fn Run.decline_onward(edit self) {
 
 fn Run.edit_onward(edit self) {
   position = @any_meeting(as_organizer: true, is_in_series: true) else return
-  (chosen, title) = (copy @office.meetings[position], "Title {@rng.below(1_000)}")
+  (chosen, title) = (copy @office.meetings[position], @any_title())
   change = Edit.of(Agenda { title: chosen.title }, Agenda { title })
   editing = Server.my_series.edit_onward(Seen.of(occasion_of(chosen)), change)
   _ = @attempt(editing, @refusals_to_organize(chosen)) else return

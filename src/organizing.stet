@@ -5,6 +5,7 @@ import server/members { Members }
 import ./access { is_active }
 import ./account { name_of }
 import ./calendars { Availability, Calendar, can_meet, has_room, is_clear }
+import ./clashes { Overlaps }
 import ./costs { Shortfall }
 import ./limits
 import ./meeting { Answer, GuestIds, Meeting, Note }
@@ -118,7 +119,8 @@ export mutation move(
 
   costs.check_bookable(span, tx.now)
   own_answer = answer_for_self(db, user, tx.now, span, seen, without: id)
-  var answers = ask_guests(db, tx.now, answers_so_far(tx.members, user, saved), span, without: id)
+  guests = answers_so_far(tx.members, user, saved)
+  var answers = ask_guests(db, user, tx.now, guests, span, without: id)
   answers[user.id] = own_answer
   db.meetings.put(id, Meeting { ..saved, span, answers })
 }
@@ -169,7 +171,7 @@ pub fn first_answers(
   limits.check_room_for_meeting(db, user.id, now)
   costs.check_bookable(span, now)
   own_answer = answer_for_self(db, user, now, span, seen)
-  var answers = ask_guests(db, now, unasked(user, guest_ids), span)
+  var answers = ask_guests(db, user, now, unasked(user, guest_ids), span)
   answers[user.id] = own_answer
   answers
 }
@@ -234,6 +236,7 @@ spec fn answer_for_guest(
 // Takes the guests' answers so far, and returns their calendars' answers for this time.
 fn ask_guests(
   db: State,
+  user: User,
   now: Moment,
   guests: Map<Text, Answer>,
   span: Span,
@@ -259,10 +262,10 @@ fn ask_guests(
     }
   }
 
-  answers_from(look_up_guests(db, now, guests, span, without))
+  answers_from(look_up_guests(db, now, guests, span, without), Overlaps(db, user, span, without))
 }
 
-// All that an organizer's request learns about one guest.
+// All that an organizer's request learns from one guest's calendar.
 pub type Guest { id: Text, name: Text, given: Answer, availability: Availability }
 
 pub fn look_up_guests(
@@ -308,7 +311,7 @@ pub fn availability_of(
   Calendar(db, guest_id, now, without).availability(span)
 }
 
-fn answers_from(guests: [Guest]) -> Map<Text, Answer> {
+fn answers_from(guests: [Guest], overlaps: Overlaps) -> Map<Text, Answer> {
   proved require guests.all_distinct(guest => guest.id)
   claim fails == any guest in guests { not guest.given.is_out() and guest.availability is :busy }
   claim if succeeds {
@@ -336,7 +339,10 @@ fn answers_from(guests: [Guest]) -> Map<Text, Answer> {
       _ if guest.given.is_out() => :asked_again
       :possible => :accepted
       :tight | :off_hours => :waiting
-      :busy => fail calls.invalid("{guest.name} already has a meeting then.")
+      :busy => {
+        title = overlaps.title_for(guest.id)
+        fail calls.invalid("{guest.name} already has {clashes.mention(title)} then.")
+      }
     }
   }
 

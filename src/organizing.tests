@@ -76,7 +76,7 @@ test "a booking is refused if it clashes, is past or far off, or is with someone
     expect ask(cy, ["ann"], hour_at(2, "10:30")) fails e
       and e.message == "ann already has a meeting then."
     expect ask(ann, [], hour_at(2, "09:30")) fails e
-      and e.message == "You already have a meeting then."
+      and e.message == "You already have “Sync” then."
     expect ask(ann, [], hour_at(1, "09:00")) fails e
       and e.message == "That time has already passed."
     expect ask(ann, [], Span { start: 200_000_000, length: 2 }) fails e
@@ -158,8 +158,7 @@ test "a meeting is booked once, whether the server crashes, its disk fails or a 
     kill()
     start([])
     expect ann.send(Server.my_meetings.upcoming()).map(it => it.id) == [id]
-    expect ask(ann, [], hour_at(5, "10:00")) fails e
-      and e.message.contains("already have a meeting")
+    expect ask(ann, [], hour_at(5, "10:00")) fails e and e.message.contains("already have “Sync”")
   })
 }
 
