@@ -1,11 +1,16 @@
 // The numbered cases are those of the ticket for saying which meeting is in the way.
-import calls { Seen }
-import server/scenarios { TestClient }
+import calls { Edit, Seen }
+import test_tabs { BrowserTab, css }
+import server/scenarios { TestClient, wait }
 import ./account { joined }
 import ./costs { Shortfall }
+import ./finder { ids_of }
+import ./my_hours
 import ./my_meetings { occasion_for, terms_for }
-import ./new_series { play_in_january }
-import ./organizing { ask }
+import ./new_series {
+  ask_series, open_form, pattern_of, play_in_january, repeat_through, states, take_off,
+}
+import ./organizing { Agenda, ask }
 import ./repeats { span_at }
 
 with scenarios
@@ -69,5 +74,178 @@ test "the longest meeting is named from its first half hour to its last" {
     _ = set_aside(ann, "Offsite", "2027-01-11 09:00", 16)
     span = each(span_at("2027-01-11 08:30"), span_at("2027-01-11 16:30"))
     expect ask(ann, [], span) fails e and e.message == "You already have “Offsite” then."
+  })
+}
+
+// ## The grid of times
+
+fn open_grid(viewer: TestClient, guests: [Str], length: Int) -> BrowserTab {
+  named = ids_of(viewer, guests).map(id => "&guests={id}").join("")
+  viewer.open_tab("/meet?week=2027-01-11&length={length}{named}")
+}
+
+// `when` is a day and a time, such as "Mon, Jan 11, 9:30 AM".
+fn time_button(when: Str) -> Text { css(".time[aria-label^='{when}']") }
+
+// What a time's tooltip says, which is nothing if it's possible.
+fn tip(tab: BrowserTab, when: Str) -> Text { tab.attribute(time_button(when), "data-tip") else "" }
+
+test "case 1: each time that overlaps a meeting names it, unless it's being moved" with test_tabs {
+  play_in_january(() => {
+    ann = joined("Ann")
+    id = set_aside(ann, "Dentist", "2027-01-11 10:00")
+    (tab, dentist) = (open_grid(ann, [], 2), "You have “Dentist”, 10:00 AM – 11:00 AM.")
+    tips = ["9:00", "9:30", "10:00", "10:30", "11:00"].map(it => tip(tab, "Mon, Jan 11, {it} AM"))
+    expect tips == ["", dentist, dentist, dentist, ""]
+    expect tab.is_visible("Mon, Jan 11, 9:30 AM. {dentist}")
+    expect ask(ann, [], span_at("2027-01-11 10:30")) fails e
+      and e.message == "You already have “Dentist” then."
+
+    _ = set_aside(ann, "Gym", "2027-01-11 14:00")
+    tab.visit("/meetings/{id}/move")
+    expect tip(tab, "Mon, Jan 11, 2:30 PM") == "You have “Gym”, 2:00 PM – 3:00 PM."
+    tab.click("Mon, Jan 11, 10:30 AM")
+    tab.click("Move it")
+    expect tab.is_visible("Mon, Jan 11, 2027, 10:30 AM – 11:30 AM · Just you")
+  })
+}
+
+test "case 2: the earliest meeting is named, and never a canceled one" with test_tabs {
+  play_in_january(() => {
+    ann = joined("Ann")
+    _ = set_aside(ann, "Late", "2027-01-11 10:00", 1)
+    early = set_aside(ann, "Early", "2027-01-11 09:30", 1)
+    (tab, late) = (open_grid(ann, [], 4), "You have “Late”, 10:00 AM – 10:30 AM.")
+    expect tip(tab, "Mon, Jan 11, 9:00 AM") == "You have “Early”, 9:30 AM – 10:00 AM."
+    expect tip(tab, "Mon, Jan 11, 10:00 AM") == late
+    ann.send(Server.organizing.cancel(occasion_for(ann, early)))
+    wait(5s)
+    expect tip(tab, "Mon, Jan 11, 9:00 AM") == late
+  })
+}
+
+test "case 3: a meeting is only named for those who are going to it" with test_tabs {
+  play_in_january(() => {
+    (ann, bo, cy) = (joined("Ann"), joined("Bo"), joined("Cy"))
+    id = ask(cy, ["Ann", "Bo"], span_at("2027-01-12 14:00"), "Budget")
+    tab = open_grid(ann, ["Bo"], 2)
+    expect tip(tab, "Tue, Jan 12, 2:00 PM")
+      == "You have “Budget”, 2:00 PM – 3:00 PM. Bo has “Budget”, 2:00 PM – 3:00 PM."
+    decline(ann, id)
+    wait(5s)
+    expect tip(tab, "Tue, Jan 12, 2:00 PM") == "Bo has “Budget”, 2:00 PM – 3:00 PM."
+    expect ask(ann, ["Bo"], span_at("2027-01-12 14:00")) fails e
+      and e.message == "Bo already has “Budget” then."
+    decline(bo, id)
+    wait(5s)
+    expect tip(tab, "Tue, Jan 12, 2:00 PM") == ""
+  })
+}
+
+test "the grid names no meeting that the viewer isn't in" with test_tabs {
+  play_in_january(() => {
+    (ann, bo, _) = (joined("Ann"), joined("Bo"), joined("Cy"))
+    _ = ask(bo, ["Cy"], span_at("2027-01-11 09:00"), "Secret")
+    _ = ask(bo, ["Ann"], span_at("2027-01-11 10:00"), "Budget")
+    tab = open_grid(ann, ["Bo", "Cy"], 2)
+    expect tip(tab, "Mon, Jan 11, 9:00 AM") == "Bo has another meeting. Cy has another meeting."
+    expect tip(tab, "Mon, Jan 11, 9:30 AM")
+      == "You have “Budget”, 10:00 AM – 11:00 AM. Bo has “Budget”, 10:00 AM – 11:00 AM. Cy has another meeting."
+    expect not tab.received_text().contains("Secret")
+  })
+}
+
+test "case 6: a meeting has its present title, and its time on the viewer's clock" with test_tabs {
+  play_in_january(() => {
+    (ann, bo) = (joined("Ann"), joined("Bo"))
+    bo.send(Server.my_hours.start_in("Europe/Berlin"))
+    id = ask(ann, ["Bo"], span_at("2027-01-11 10:00"), "Plan")
+    tab = open_grid(bo, [], 1)
+    expect tip(tab, "Mon, Jan 11, 11:00 AM") == "You have “Plan”, 11:00 AM – 12:00 PM."
+    retitled = Edit.of(Agenda { title: "Plan" }, Agenda { title: "Roadmap" })
+    _ = ann.send(Server.organizing.set_agenda(id, retitled))
+    wait(5s)
+    expect tip(tab, "Mon, Jan 11, 11:00 AM") == "You have “Roadmap”, 11:00 AM – 12:00 PM."
+  })
+}
+
+test "case 7: a meeting that begins on another day has its date" with test_tabs {
+  play_in_january(() => {
+    ann = joined("Ann")
+    _ = set_aside(ann, "Release", "2027-01-11 23:00", 4)
+    tab = open_grid(ann, [], 1)
+    tab.click("Outside my hours too")
+    expect tip(tab, "Mon, Jan 11, 11:30 PM") == "You have “Release”, 11:00 PM – 1:00 AM."
+    expect tip(tab, "Tue, Jan 12, 12:30 AM")
+      == "You have “Release”, Mon, Jan 11, 2027, 11:00 PM – 1:00 AM."
+
+    // That may be a later day, too.
+    _ = set_aside(ann, "Backup", "2027-01-14 00:00")
+    tab.type("Length", "2")
+    expect tip(tab, "Wed, Jan 13, 11:30 PM")
+      == "You have “Backup”, Thu, Jan 14, 2027, 12:00 AM – 1:00 AM."
+  })
+}
+
+// ## Series and requests
+
+test "case 4: a preview names the meeting that a date is skipped for" with test_tabs {
+  play_in_january(() => {
+    ann = joined("Ann")
+    _ = set_aside(ann, "Dentist", "2027-01-14 09:00")
+    take_off(ann, "2027-01-13", "2027-01-13")
+    tab = open_form(ann, [], 1, "9:00 AM")
+    repeat_through(tab, "Every weekday", "2027-01-15")
+    expect tab.texts(css(".dates li:nth-child(3) small")) == ["You have time off."]
+    expect tab.texts(css(".dates li:nth-child(4) :is(small, .badge)"))
+      == ["You have “Dentist”, 9:00 AM – 10:00 AM.", "Skipped"]
+    tab.click("Book them")
+    expect ann.send(Server.my_meetings.upcoming()).count(it => it.series is not none) == 3
+  })
+}
+
+test "a preview only names a guest's meeting to someone who's in it" with test_tabs {
+  play_in_january(() => {
+    (ann, bo, _) = (joined("Ann"), joined("Bo"), joined("Cy"))
+    decline(ann, ask(bo, ["Ann", "Cy"], span_at("2027-01-12 09:00"), "Budget"))
+    _ = set_aside(bo, "Secret", "2027-01-13 09:00")
+    tab = open_form(ann, ["Bo", "Cy"], 1, "9:00 AM")
+    repeat_through(tab, "Every weekday", "2027-01-13")
+    expect tab.texts(css(".dates small")) == [
+      "Bo has “Budget”, 9:00 AM – 10:00 AM. Cy has “Budget”, 9:00 AM – 10:00 AM.",
+      "Bo has another meeting.",
+    ]
+    expect not tab.received_text().contains("Secret")
+  })
+}
+
+test "case 5: the card of requests, the request and accept all each name the meeting"
+    with test_tabs {
+  play_in_january(() => {
+    (ann, bo) = (joined("Ann"), joined("Bo"))
+    id = ask_series(ann, ["Bo"], pattern_of("2027-01-11 19:00", :weekly, "2027-01-25"))
+    _ = set_aside(bo, "Choir", "2027-01-18 19:30")
+    (choir, outside) = ("You have “Choir”, 7:30 PM – 8:30 PM.", "It's outside your hours.")
+    tab = bo.open_tab("/meetings")
+    expect tab.texts(css("article .dates small")) == [outside, choir, outside]
+    tab.click("Open Mon, Jan 18, 2027, 7:00 PM – 8:00 PM")
+    expect tab.texts(css("dialog .alert")) == [choir]
+    tab.click("Close")
+    tab.click("Accept all…")
+    expect tab.texts(css("dialog .dates small")) == [outside, choir, outside]
+    tab.click("Accept them")
+    expect states(bo, id) == "01-11 accepted, 01-18 waiting, 01-25 accepted"
+  })
+}
+
+test "a request in the week names a meeting that's in the next week" with test_tabs {
+  play_in_january(() => {
+    (ann, bo) = (joined("Ann"), joined("Bo"))
+    _ = ask(ann, ["Bo"], span_at("2027-01-17 23:30"))
+    _ = set_aside(bo, "Flight", "2027-01-18 00:00")
+    tab = bo.open_tab("/?week=2027-01-11")
+    tab.click(css(".block.waiting"))
+    expect tab.texts(css("dialog .alert"))
+      == ["You have “Flight”, Mon, Jan 18, 2027, 12:00 AM – 1:00 AM."]
   })
 }

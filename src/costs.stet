@@ -45,7 +45,13 @@ pub fn of_booking(db: State, user: User, now: Moment, span: Span, without: Text?
   to_user(db, user, Calendar(db, user.id, now, without), span, without)
 }
 
-pub fn to_user(db: State, user: User, calendar: Calendar, span: Span, without: Text? = none) -> Cost {
+pub fn to_user(
+  db: State,
+  user: User,
+  calendar: Calendar,
+  span: Span,
+  without: Text? = none,
+) -> Cost {
   // The user is shown each loss, under that task's name.
   spec losses = calendar.losses(span)
   claim result.shortfalls.size == losses.size

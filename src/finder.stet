@@ -6,6 +6,7 @@ import server/members { Members }
 import ./access
 import ./account { name_of }
 import ./calendars { Availability, Calendar }
+import ./clashes { Clash, Overlaps }
 import ./meeting { GuestIds }
 import ./slots { Length, Span }
 import ./state { database, State }
@@ -30,7 +31,8 @@ pub data Search {
 }
 
 // Why one person's calendar wouldn't accept a time. This is all that a colleague learns of it.
-pub data Obstacle { name: Text, is_you: Bool, reason: Availability }
+// `clash` is the meeting that's in their way, if the user is in it too.
+pub data Obstacle { name: Text, is_you: Bool, reason: Availability, clash: Clash? }
 
 // The time is possible for everyone if there are no obstacles.
 pub data Choice { span: Span, local: WallSpan, obstacles: List<Obstacle> }
@@ -38,7 +40,7 @@ pub data Choice { span: Span, local: WallSpan, obstacles: List<Obstacle> }
 pub data DayChoices { key date: Date, choices: List<Choice> }
 pub data WeekChoices { monday: Date, today: Date, zone_name: Text, days: List<DayChoices> }
 
-pub type Party { name: Text, is_you: Bool, calendar: Calendar }
+pub type Party { id: Text, name: Text, is_you: Bool, calendar: Calendar }
 
 export query times(user: User, request: Request, now: Now, search: Search) -> WeekChoices {
   everyone = database.members()
@@ -60,10 +62,17 @@ pub fn times_in(
   if search.moving is some(id) { _ = access.organized_meeting(db, user, id) }
   ids = access.attendees(db, everyone, user, search.guest_ids)
   parties = load_parties(db, user, now, ids, search.moving)
-  choices_for(parties, access.hours(db, user), now, search)
+  choices_for(db, user, parties, access.hours(db, user), now, search)
 }
 
-fn choices_for(parties: [Party], working: WorkingTime, now: Moment, search: Search) -> WeekChoices {
+fn choices_for(
+  db: State,
+  user: User,
+  parties: [Party],
+  working: WorkingTime,
+  now: Moment,
+  search: Search,
+) -> WeekChoices {
   in_zone = working.zone()
   today = zones.wall_time(in_zone, now).date
   dates = zones.week_of(search.week else today)
@@ -73,7 +82,10 @@ fn choices_for(parties: [Party], working: WorkingTime, now: Moment, search: Sear
       span => slots.is_bookable(span.start, now)
         and (search.any_hour or working.works_through(span))
     )
-    DayChoices { date, choices: offered.map(span => choice_at(span, parties, in_zone)) }
+    choices = offered.map(
+      span => choice_at(span, parties, Overlaps(db, user, span, search.moving), in_zone)
+    )
+    DayChoices { date, choices }
   })
 
   WeekChoices { monday: dates[0], today, zone_name: working.routine.zone_name, days }
@@ -87,17 +99,19 @@ pub fn load_parties(
   without: Text?,
 ) -> List<Party> {
   ids.map(id => Party {
+    id,
     name: name_of(db, id),
     is_you: id == user.id,
     calendar: Calendar(db, id, now, without),
   })
 }
 
-fn choice_at(span: Span, parties: [Party], in_zone: Zone) -> Choice {
+fn choice_at(span: Span, parties: [Party], overlaps: Overlaps, in_zone: Zone) -> Choice {
   answers = parties.map(party => Obstacle {
     name: party.name,
     is_you: party.is_you,
     reason: party.calendar.availability(span),
+    clash: overlaps.clash_for(party.id, in_zone),
   })
 
   Choice {

@@ -116,7 +116,7 @@ test "a clash that comes and goes can't get a meeting forced at a cost that was 
     tab.type("Title", "Dentist")
     id = ask(bo, ["ann"], hour_at(1, "10:30"))
     wait(5s)
-    expect tab.is_visible("You already have a meeting then.") and not tab.is_visible("Report")
+    expect tab.is_visible("You have “Sync”, 10:30 AM – 11:30 AM.") and not tab.is_visible("Report")
 
     tab.press_in("Title", "enter")
     tab.set_network(:late_request(5s), optional: true)

@@ -5,6 +5,7 @@ import calls { Edit, Seen }
 import server/backend { Now, User }
 import ./access
 import ./calendars { Availability, is_spared, Reply }
+import ./clashes { Clash }
 import ./costs { Shortfall }
 import ./meeting { Meeting }
 import ./meeting_rules { books_fairly }
@@ -15,7 +16,7 @@ import ./zones { WallSpan }
 // ## Accepting all
 
 // A date that's `:busy` is left waiting.
-pub data Requested { key id: Text, local: WallSpan, availability: Availability }
+pub data Requested { key id: Text, local: WallSpan, availability: Availability, clash: Clash? }
 
 // What a guest agrees to: the dates, their times, and what they cost between them.
 pub data AllTerms { occasions: List<Occasion>, shortfalls: List<Shortfall> }
@@ -29,6 +30,7 @@ export query offer(user: User, db: State, now: Now, series_id: Text) -> Offer {
     id: dates[turn].0,
     local: zones.wall_span(in_zone, replies[turn].span),
     availability: replies[turn].availability,
+    clash: clashes.own(db, user, in_zone, replies[turn].span),
   })
 
   Offer { dates: shown, terms }

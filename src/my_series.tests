@@ -485,7 +485,7 @@ test "accepting all says which dates it leaves, and stops a press once the terms
     tab.click("Accept all…")
     expect tab.texts(css("dialog .dates :is(small, .badge)")) == [
       "It's outside your hours.",
-      "You have another meeting.",
+      "You have “Sync”, 7:30 PM – 8:30 PM.",
       "Left waiting",
       "It's outside your hours.",
     ]

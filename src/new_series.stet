@@ -7,6 +7,7 @@ import server/members { Members }
 import ./access { is_active }
 import ./account { name_of }
 import ./calendars { Calendar, is_spared, replies_of, Reply }
+import ./clashes { Clash, Overlaps }
 import ./costs { Shortfall }
 import ./finder { Obstacle }
 import ./limits
@@ -23,7 +24,14 @@ const most_dates = 260
 // Why the organizer's own calendar leaves a date out.
 pub type Skip = time_off | busy
 
-pub data PlannedDate { span: Span, local: WallSpan, skip: Skip?, obstacles: List<Obstacle> }
+// `clash` is the organizer's own meeting that's in the way.
+pub data PlannedDate {
+  span: Span,
+  local: WallSpan,
+  skip: Skip?,
+  clash: Clash?,
+  obstacles: List<Obstacle>,
+}
 
 // What an organizer agrees to: the dates that remain, and what they cost between them.
 pub data SeriesTerms { spans: List<Span>, shortfalls: List<Shortfall> }
@@ -39,7 +47,10 @@ export query preview(
   pattern: Pattern?,
 ) -> Preview? {
   (chosen, everyone) = (try pattern, database.members())
-  database.read(request, db => draw_up(db, everyone, user, now, guest_ids, chosen).preview(user))
+  database.read(
+    request,
+    db => draw_up(db, everyone, user, now, guest_ids, chosen).preview(db, user),
+  )
 }
 
 // Returns the series' id. This forces it if the terms have any shortfalls.
@@ -152,7 +163,7 @@ pub type Party { id: Text, name: Text, replies: List<Reply> }
 
 pub type Plan { dates: List<PlannedDate>, terms: SeriesTerms, parties: List<Party> }
 
-// Decides on a new series. This is all that `preview` and `book` read.
+// Decides on a new series. This is all that `book` reads.
 pub fn draw_up(
   db: State,
   everyone: Members,
@@ -185,7 +196,7 @@ pub fn draw_up(
   Plan { dates, terms, parties: ask_everyone(db, user, now, ids, spans) }
 }
 
-// These have no obstacles yet.
+// These have no clash or obstacles yet.
 fn dates_in(calendar: Calendar, pattern: Pattern) -> List<PlannedDate> {
   in_zone = calendar.working.zone()
   pattern.spans(in_zone).map(span => {
@@ -198,7 +209,7 @@ fn dates_in(calendar: Calendar, pattern: Pattern) -> List<PlannedDate> {
       none
     }
 
-    PlannedDate { span, local, skip, obstacles: [] }
+    PlannedDate { span, local, skip, clash: none, obstacles: [] }
   })
 }
 
@@ -264,13 +275,17 @@ fn Plan.answers_to(self, turn: Int) -> Map<Text, Answer> {
   Map.of(@parties, party => (party.id, party.replies[turn].answer))
 }
 
-fn Plan.preview(self, user: User) -> Preview {
+pub fn Plan.preview(self, db: State, user: User) -> Preview {
+  in_zone = access.hours(db, user).zone()
   dates = @dates.map(date => {
-    turn = @terms.spans.find(date.span) else return date
+    overlaps = Overlaps(db, user, date.span)
+    turn = @terms.spans.find(date.span)
+      else return PlannedDate { ..date, clash: overlaps.clash_for(user.id, in_zone) }
     answers = @parties.map(party => Obstacle {
       name: party.name,
       is_you: party.id == user.id,
       reason: party.replies[turn].availability,
+      clash: overlaps.clash_for(party.id, in_zone),
     })
 
     PlannedDate { ..date, obstacles: answers.filter(answer => answer.reason is not :possible) }

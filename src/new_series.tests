@@ -341,7 +341,7 @@ test "case 3: the form lists every date, with why it's skipped or who would be a
       "You have time off.",
       "Skipped",
       "Thu, Jan 14, 2027, 9:00 AM – 9:30 AM",
-      "You have another meeting.",
+      "You have “Sync”, 9:00 AM – 10:00 AM.",
       "Skipped",
       "Fri, Jan 15, 2027, 9:00 AM – 9:30 AM",
       "bo's work wouldn't fit.",

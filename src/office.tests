@@ -7,6 +7,7 @@ import server/scenarios { move_clock, TestClient, wait }
 import ../share/half_hours { hours_in }
 import ../share/wall_time { WallTime }
 import ./account { joined, signed_in }
+import ./clashes { Clash }
 import ./costs { Shortfall }
 import ./finder { Search }
 import ./main { play }
@@ -54,6 +55,7 @@ fn Run.any_span(edit self) -> Span { Span { start: @any_slot(), length: 1 + @rng
 
 fn slots_from(first: Int, count: Int) -> List<Int> { List.filled_by(count, i => first + i) }
 fn date_of(day: Int) -> Date { time.date(Moment.epoch() + 24h * day) }
+fn minutes_of(wall: WallTime) -> Int { wall.date.start_of_day().ms() / 60_000 + wall.minute }
 
 // ## Tasks
 
@@ -203,6 +205,16 @@ fn Run.if_busy(self, office: Office, who: Int, slots: [Int]) -> (Bool, Text) {
   (office.is_busy(who, slots), "{subject} {named} then.")
 }
 
+fn check_clash(shown: Clash?, office: Office, viewer: Int, who: Int, slots: [Int]) {
+  expected = office.in_the_way(viewer, who, slots)
+  expect shown?.title == expected?.title
+  (some(clash), some(held)) = (shown, expected) else return
+  (person, start) = (office.people[viewer], held.slots[0])
+  expect minutes_of(clash.local.start) == person.clock(start)
+  expect minutes_of(clash.local.end) == person.clock(start + held.slots.size)
+  expect clash.begins_that_day == (person.day(start) == person.day(slots[0]))
+}
+
 // What should come of asking for a meeting at a new time.
 data Proposal { seen: Seen<List<Shortfall>>, refusals: List<(Bool, Text)>, meeting: Meeting }
 
@@ -213,7 +225,9 @@ fn Run.propose(edit self, was: Meeting, span: Span, moving: Text?) -> Proposal {
   // Sometimes the organizer hasn't looked at the cost.
   var seen = List<Shortfall>()
   if span.start > office.now and @rng.below(4) > 0 {
-    seen = @clients[@actor].send(Server.costs.of_time(span, moving)).shortfalls
+    shown = @clients[@actor].send(Server.costs.of_time(span, moving))
+    check_clash(shown.clash, office, @actor, @actor, wanted)
+    seen = shown.shortfalls
     expect figures(seen) == cost
   }
 
@@ -407,6 +421,9 @@ fn Run.book_series(edit self) {
     it => (slots_from(it.span.start, it.span.length), it.skip.map(skip => Text(skip.name)))
   ) == dates.map(slots => (slots, @skip_of(slots)))
   expect figures(shown.terms.shortfalls) == @office.cost(@actor, kept.flat_map(slots => slots))
+  for i, slots in dates {
+    check_clash(shown.dates[i].clash, @office, @actor, @actor, slots)
+  }
 
   title = @any_title()
   var booked =
@@ -414,8 +431,9 @@ fn Run.book_series(edit self) {
   for who in guests + [@actor] {
     for turn, (outlook, answer) in @office.answer_dates(who, kept, is_own_choice: who == @actor) {
       obstacles = shown.dates.filter(it => it.skip is none)[turn].obstacles
-      expect (obstacles.first_where(it => it.name == names[who])?.reason else :possible).name
-        == outlook
+      obstacle = obstacles.first_where(it => it.name == names[who])
+      expect (obstacle?.reason else :possible).name == outlook
+      check_clash(obstacle?.clash, @office, @actor, who, kept[turn])
       booked[turn].answers[who] = answer
     }
   }
@@ -448,6 +466,10 @@ fn Run.accept_all(edit self) {
     .sorted_by(it => it.slots[0])
   expect shown.terms.occasions == wanted.map(occasion_of)
   expect figures(shown.terms.shortfalls) == @office.cost(@actor, wanted.flat_map(it => it.slots))
+  for date in shown.dates {
+    held = dates.first_where(it => it.id == date.id) else panic("not in the series")
+    check_clash(date.clash, @office, @actor, @actor, held.slots)
+  }
 
   seen = if @rng.below(4) > 0 { shown.terms } else { AllTerms { ..shown.terms, shortfalls: [] } }
   accepting = Server.my_series.accept_all(series_id, Seen.of(seen))
@@ -512,8 +534,9 @@ fn Run.check_finder(edit self) {
   for i, start in starts {
     expect choices[i].span == Span { start, length }
     for who, name in names {
-      shown = choices[i].obstacles.first_where(it => it.name == name)?.reason else :possible
-      expect shown.name == @office.outlook(who, slots_from(start, length))
+      shown = choices[i].obstacles.first_where(it => it.name == name)
+      expect (shown?.reason else :possible).name == @office.outlook(who, slots_from(start, length))
+      check_clash(shown?.clash, @office, @actor, who, slots_from(start, length))
     }
   }
 }
@@ -543,6 +566,7 @@ fn Run.check_meetings(self, who: Int) {
     is_open = not held.is_canceled and not held.holds(who) and held.slots[0] > @office.now
     expect shown.cost.map(it => figures(it.shortfalls))
       == if is_open { some(@office.cost(who, held.slots)) } else { none }
+    if shown.cost is some(cost) { check_clash(cost.clash, @office, who, who, held.slots) }
   }
 }
 

@@ -4,7 +4,7 @@ import widgets/dialog
 import ../../src/my_series { Offer, Requested }
 import ./cost_notice { Shortfalls }
 import ./groups { Group }
-import ./time_picker { own_obstacle_text }
+import ./obstacles { own_obstacle_text }
 import ./wording { span_text }
 
 pub view AcceptAllDialog(series: Group, on.close) {
@@ -55,7 +55,7 @@ view RequestedRow(date: Requested) {
     <div>
       <span>{span_text(date.local)}</span>
       if date.availability is not :possible {
-        <small>{own_obstacle_text(date.availability)}</small>
+        <small>{own_obstacle_text(date.availability, date.clash)}</small>
       }
     </div>
     if date.availability is :busy { <span class="badge">"Left waiting"</span> }

@@ -13,7 +13,7 @@ import ../../src/repeats { Pattern, Repeat }
 import ./cost_notice { CostNotice }
 import ./layout { Field }
 import ./series_preview { RepeatFields, SeriesPreview }
-import ./time_picker { obstacle_text }
+import ./obstacles { obstacle_text }
 import ./wording { span_text }
 
 pub view BookingDialog(choice: Choice, guest_ids: GuestIds, has_inactive_guest: Bool, on.close) {

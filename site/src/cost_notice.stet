@@ -1,11 +1,12 @@
 import ../../share/half_hours { length_text }
 import ../../src/costs { Cost, Shortfall }
+import ./obstacles { own_obstacle_text }
 import ./wording { when_text }
 
 // Tells a person what a meeting would cost them, before they agree to it.
 pub view CostNotice(cost: Cost) {
   if cost.availability is :busy {
-    <p class="alert warning">"You already have a meeting then."</p>
+    <p class="alert warning">{own_obstacle_text(:busy, cost.clash)}</p>
   } else {
     if cost.availability is :off_hours {
       <p class="alert warning">"This is outside your working hours."</p>

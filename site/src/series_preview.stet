@@ -4,7 +4,7 @@ import ../../src/new_series { PlannedDate, Preview }
 import ../../src/repeats { Repeat }
 import ./cost_notice { Shortfalls }
 import ./layout { Field }
-import ./time_picker { obstacle_text }
+import ./obstacles { obstacle_text, own_obstacle_text }
 import ./wording { repeat_text, span_text }
 
 pub view RepeatFields(first_day: Date, edit repeat: Repeat?, edit last_day: Date?) {
@@ -67,7 +67,7 @@ fn summary_of(preview: Preview) -> Text {
 view PlannedRow(date: PlannedDate) {
   live reasons: Text = match date.skip {
     some(:time_off) => "You have time off."
-    some(:busy) => "You have another meeting."
+    some(:busy) => own_obstacle_text(:busy, date.clash)
     none => date.obstacles.map(obstacle_text).join(" ")
   }
 

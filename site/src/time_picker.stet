@@ -2,10 +2,10 @@
 import calls
 import time { Date }
 import ../../share/half_hours { length_text }
-import ../../src/calendars { Availability }
-import ../../src/finder { Choice, DayChoices, Obstacle, Search }
+import ../../src/finder { Choice, DayChoices, Search }
 import ../../src/meeting { GuestIds }
 import ../../src/slots { Length }
+import ./obstacles { obstacle_text }
 import ./week_stepper { week_text, WeekStepper }
 import ./wording { day_in_week_text, turn_text }
 
@@ -18,21 +18,6 @@ table Outlook | word: Str | meaning: Str {
 fn outlook_of(choice: Choice) -> Outlook {
   if choice.obstacles.any(it => it.reason is :busy) { return :busy }
   if choice.obstacles.is_empty() { :possible } else { :ask }
-}
-
-pub fn obstacle_text(obstacle: Obstacle) -> Text {
-  match obstacle.reason {
-    _ if obstacle.is_you => own_obstacle_text(obstacle.reason)
-    :busy => "{obstacle.name} has another meeting."
-    :off_hours => "It's outside {obstacle.name}'s hours."
-    else => "{obstacle.name}'s work wouldn't fit."
-  }
-}
-
-pub table own_obstacle_text(reason: Availability) -> Str {
-  :busy      => "You have another meeting."
-  :off_hours => "It's outside your hours."
-  else       => "Your work wouldn't fit."
 }
 
 pub view LengthField(edit length: Length) {

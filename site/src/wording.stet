@@ -33,11 +33,13 @@ pub fn when_text(wall: WallTime, turn: Turn) -> Text {
 
 pub fn hours_text(start: Int, end: Int) -> Text { "{clock_text(start)} – {clock_text(end)}" }
 
-pub fn span_text(span: WallSpan) -> Text {
+pub fn range_text(span: WallSpan) -> Text {
   start = turn_text(span.start.minute, span.start_turn)
   end = turn_text(span.end.minute, span.end_turn)
-  "{day_text(span.start.date)}, {start} – {end}"
+  "{start} – {end}"
 }
+
+pub fn span_text(span: WallSpan) -> Text { "{day_text(span.start.date)}, {range_text(span)}" }
 
 pub table repeat_text(repeat: Repeat) -> Str {
   :weekdays    => "Every weekday"
