@@ -187,6 +187,25 @@ test "case 7: a meeting that begins on another day has its date" with test_tabs 
   })
 }
 
+test "tapping a busy time says what's in the way, and doesn't pick it" with test_tabs {
+  play_in_january(() => {
+    (ann, bo) = (joined("Ann"), joined("Bo"))
+    id = set_aside(ann, "Dentist", "2027-01-11 10:00")
+    _ = set_aside(bo, "Secret", "2027-01-11 10:00")
+    tab = open_grid(ann, ["Bo"], 2)
+    tab.tap(time_button("Mon, Jan 11, 10:30 AM"))
+    expect tab.texts(css(".reasons li"))
+      == ["You have “Dentist”, 10:00 AM – 11:00 AM.", "Bo has another meeting."]
+    expect not tab.is_visible("Book it")
+
+    ann.send(Server.organizing.cancel(occasion_for(ann, id)))
+    wait(5s)
+    expect tab.texts(css(".reasons li")) == ["Bo has another meeting."]
+    tab.tap("Mon, Jan 11, 9:00 AM")
+    expect tab.count(css(".reasons")) == 0 and tab.is_visible("Book it")
+  })
+}
+
 // ## Series and requests
 
 test "case 4: a preview names the meeting that a date is skipped for" with test_tabs {

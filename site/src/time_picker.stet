@@ -1,6 +1,7 @@
 // A week of times at which some people could meet.
 import calls
 import time { Date }
+import widgets/menus
 import ../../share/half_hours { length_text }
 import ../../src/finder { Choice, DayChoices, Search }
 import ../../src/meeting { GuestIds }
@@ -104,16 +105,33 @@ view TimeButton(choice: Choice, row: Int, on.pick) {
   live clock = turn_text(choice.local.start.minute, choice.local.start_turn)
   live outlook = outlook_of(choice)
   live reasons = choice.obstacles.map(obstacle_text)
+  live name = (["{day_in_week_text(choice.local.start.date)}, {@clock}"] + @reasons).join(". ")
+  live tip: Text? = if @reasons.is_empty() { none } else { @reasons.join(" ") }
 
-  <button
-    class="plain time {@outlook.name}"
-    style.--row={row}
-    aria-label={(["{day_in_week_text(choice.local.start.date)}, {@clock}"] + @reasons).join(". ")}
-    aria-disabled={@outlook is :busy}
-    data-tip={if not @reasons.is_empty() { @reasons.join(" ") }}
-    on.click={if @outlook is not :busy { on.pick() }}
-  >
-    <span>{@clock}</span>
-    <small>{@outlook.word}</small>
-  </button>
+  if @outlook is :busy {
+    // It can't be picked. A finger gets no tooltip, so a press shows the reasons instead.
+    <menus.Popover
+      class="plain time busy"
+      style.--row={row}
+      aria-label={@name}
+      data-tip={@tip}
+      popup_label="What's in the way"
+    >
+      view label() { <span>{@clock}</span><small>{@outlook.word}</small> }
+      <ul class="reasons">
+        for i, reason in @reasons key i { <li>{reason}</li> }
+      </ul>
+    </menus.Popover>
+  } else {
+    <button
+      class="plain time {@outlook.name}"
+      style.--row={row}
+      aria-label={@name}
+      data-tip={@tip}
+      on.click={on.pick()}
+    >
+      <span>{@clock}</span>
+      <small>{@outlook.word}</small>
+    </button>
+  }
 }
