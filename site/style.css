@@ -28,3 +28,12 @@ footer > .apart { margin-inline-end: auto }
 /* A series can have hundreds of dates, which mustn't push its buttons out of reach. */
 .dates { max-height: min(20rem, 40dvh); overflow-y: auto }
 .dates small { white-space: normal }
+
+/* A time range isn't broken, so what's beside it goes underneath when there's no room for both. */
+.dates li { flex-wrap: wrap; row-gap: 0.25rem }
+.dates li > div { flex: 1 1 0; min-width: min-content }
+
+@media (max-width: 30rem) {
+  .dates li:has(> button) > div { flex-basis: 100% }
+  .dates li > button { margin-inline-start: auto }
+}

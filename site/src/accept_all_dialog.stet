@@ -4,8 +4,8 @@ import widgets/dialog
 import ../../src/my_series { Offer, Requested }
 import ./cost_notice { Shortfalls }
 import ./groups { Group }
-import ./obstacles { own_obstacle_text }
-import ./wording { span_text }
+import ./obstacles { ObstacleText, own_obstacle }
+import ./time_range { DayAndRange }
 
 pub view AcceptAllDialog(series: Group, on.close) {
   live offer = Server.my_series.offer(series.id)
@@ -53,9 +53,9 @@ view OfferForm(series_id: Text, offer: Offer, on.close) {
 view RequestedRow(date: Requested) {
   <li>
     <div>
-      <span>{span_text(date.local)}</span>
+      <DayAndRange span={date.local}/>
       if date.availability is not :possible {
-        <small>{own_obstacle_text(date.availability, date.clash)}</small>
+        <small><ObstacleText obstacle={own_obstacle(date.availability, date.clash)}/></small>
       }
     </div>
     if date.availability is :busy { <span class="badge">"Left waiting"</span> }

@@ -1,12 +1,12 @@
 import ../../share/half_hours { length_text }
 import ../../src/costs { Cost, Shortfall }
-import ./obstacles { own_obstacle_text }
+import ./obstacles { ObstacleText, own_obstacle }
 import ./wording { when_text }
 
 // Tells a person what a meeting would cost them, before they agree to it.
 pub view CostNotice(cost: Cost) {
   if cost.availability is :busy {
-    <p class="alert warning">{own_obstacle_text(:busy, cost.clash)}</p>
+    <p class="alert warning"><span><ObstacleText obstacle={own_obstacle(:busy, cost.clash)}/></span></p>
   } else {
     if cost.availability is :off_hours {
       <p class="alert warning">"This is outside your working hours."</p>

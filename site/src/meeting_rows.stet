@@ -4,6 +4,7 @@ import ../../src/my_meetings { ListedMeeting }
 import ../../src/repeats { Repeat }
 import ./groups { Group }
 import ./meeting_card { has_lost_organizer, needs_answer }
+import ./time_range { DayAndRange }
 import ./wording { repeat_text, span_text }
 
 pub view MeetingRow(meeting: ListedMeeting, on.open) {
@@ -43,7 +44,7 @@ pub view DateRow(date: ListedMeeting, children: view(), on.open) {
   live summary = summary_of(date)
 
   <li>
-    <div><span>{span_text(date.local)}</span>children()</div>
+    <div><DayAndRange span={date.local}/>children()</div>
     <span class="badge {@summary.1}">{@summary.0}</span>
     <button class="ghost" aria-label="Open {span_text(date.local)}" on.click={on.open()}>
       "Open"

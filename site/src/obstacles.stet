@@ -2,28 +2,41 @@
 import ../../src/calendars { Availability }
 import ../../src/clashes { Clash }
 import ../../src/finder { Obstacle }
-import ./wording { range_text, span_text }
+import ./time_range { TimeRange }
+import ./wording { day_text, range_text }
+
+pub fn own_obstacle(reason: Availability, clash: Clash?) -> Obstacle {
+  Obstacle { name: "You", is_you: true, reason, clash }
+}
 
 pub fn obstacle_text(obstacle: Obstacle) -> Text {
-  if obstacle.is_you { return own_obstacle_text(obstacle.reason, obstacle.clash) }
-  if obstacle.clash is some(clash) { return "{obstacle.name} has {clash_text(clash)}." }
+  if obstacle.clash is some(clash) { return "{opening(obstacle, clash)} {range_text(clash.local)}." }
   match obstacle.reason {
+    _ if obstacle.is_you => own_obstacle_text(obstacle.reason)
     :busy => "{obstacle.name} has another meeting."
     :off_hours => "It's outside {obstacle.name}'s hours."
     else => "{obstacle.name}'s work wouldn't fit."
   }
 }
 
-pub fn own_obstacle_text(reason: Availability, clash: Clash?) -> Text {
-  if clash is some(known) { return "You have {clash_text(known)}." }
-  match reason {
-    :busy => "You have another meeting."
-    :off_hours => "It's outside your hours."
-    else => "Your work wouldn't fit."
+// The same words, with a meeting's time kept on one line.
+pub view ObstacleText(obstacle: Obstacle) {
+  if obstacle.clash is some(clash) {
+    "{opening(obstacle, clash)} " <TimeRange span={clash.local}/> "."
+  } else {
+    {obstacle_text(obstacle)}
   }
 }
 
-fn clash_text(clash: Clash) -> Text {
-  when = if clash.begins_that_day { range_text(clash.local) } else { span_text(clash.local) }
-  "“{clash.title}”, {when}"
+table own_obstacle_text(reason: Availability) -> Str {
+  :busy      => "You have another meeting."
+  :off_hours => "It's outside your hours."
+  else       => "Your work wouldn't fit."
+}
+
+// What comes before the time of a meeting that's in the way.
+fn opening(obstacle: Obstacle, clash: Clash) -> Text {
+  subject = if obstacle.is_you { "You have" } else { "{obstacle.name} has" }
+  day = if clash.begins_that_day { "" } else { " {day_text(clash.local.start.date)}," }
+  "{subject} “{clash.title}”,{day}"
 }

@@ -4,7 +4,7 @@ import widgets/dialog
 import ./groups { Group }
 import ./meeting_card { has_lost_organizer }
 import ./meeting_rows { DateRow }
-import ./obstacles { own_obstacle_text }
+import ./obstacles { ObstacleText, own_obstacle }
 import ./wording { repeat_text }
 
 pub view SeriesDialog(series: Group, on.open: Text, on.close) {
@@ -36,7 +36,7 @@ pub view RequestsCard(requests: Group, on.open: Text, on.accept_all) {
       for date in requests.dates {
         <DateRow date={date} on.open={on.open(date.id)}>
           if date.cost is some(cost) and cost.availability is not :possible {
-            <small>{own_obstacle_text(cost.availability, cost.clash)}</small>
+            <small><ObstacleText obstacle={own_obstacle(cost.availability, cost.clash)}/></small>
           }
         </DateRow>
       }

@@ -4,8 +4,9 @@ import ../../src/new_series { PlannedDate, Preview }
 import ../../src/repeats { Repeat }
 import ./cost_notice { Shortfalls }
 import ./layout { Field }
-import ./obstacles { obstacle_text, own_obstacle_text }
-import ./wording { repeat_text, span_text }
+import ./obstacles { ObstacleText, own_obstacle }
+import ./time_range { DayAndRange }
+import ./wording { repeat_text }
 
 pub view RepeatFields(first_day: Date, edit repeat: Repeat?, edit last_day: Date?) {
   <div class="field-pair">
@@ -65,16 +66,21 @@ fn summary_of(preview: Preview) -> Text {
 }
 
 view PlannedRow(date: PlannedDate) {
-  live reasons: Text = match date.skip {
-    some(:time_off) => "You have time off."
-    some(:busy) => own_obstacle_text(:busy, date.clash)
-    none => date.obstacles.map(obstacle_text).join(" ")
-  }
-
   <li>
     <div>
-      <span>{span_text(date.local)}</span>
-      if not @reasons.is_empty() { <small>{@reasons}</small> }
+      <DayAndRange span={date.local}/>
+      match date.skip {
+        some(:time_off) => <small>"You have time off."</small>
+        some(:busy) => <small><ObstacleText obstacle={own_obstacle(:busy, date.clash)}/></small>
+        none => if not date.obstacles.is_empty() {
+          <small>
+            for i, obstacle in date.obstacles key i {
+              if i > 0 { " " }
+              <ObstacleText obstacle={obstacle}/>
+            }
+          </small>
+        }
+      }
     </div>
     if date.skip is not none {
       <span class="badge">"Skipped"</span>

@@ -6,7 +6,7 @@ import ../../share/half_hours { length_text }
 import ../../src/finder { Choice, DayChoices, Search }
 import ../../src/meeting { GuestIds }
 import ../../src/slots { Length }
-import ./obstacles { obstacle_text }
+import ./obstacles { obstacle_text, ObstacleText }
 import ./week_stepper { week_text, WeekStepper }
 import ./wording { day_in_week_text, turn_text }
 
@@ -119,7 +119,7 @@ view TimeButton(choice: Choice, row: Int, on.pick) {
     >
       view label() { <span>{@clock}</span><small>{@outlook.word}</small> }
       <ul class="reasons">
-        for i, reason in @reasons key i { <li>{reason}</li> }
+        for i, obstacle in choice.obstacles key i { <li><ObstacleText obstacle={obstacle}/></li> }
       </ul>
     </menus.Popover>
   } else {

@@ -1,0 +1,1 @@
+time { white-space: nowrap }
