@@ -37,3 +37,10 @@ footer > .apart { margin-inline-end: auto }
   .dates li:has(> button) > div { flex-basis: 100% }
   .dates li > button { margin-inline-start: auto }
 }
+
+/* A form's buttons stay in view as it scrolls. So does the cost, so that it's never forced unseen.
+   The offsets cover the dialog's padding, where the form would show through. */
+.pinned { position: sticky; bottom: -1.5rem; flex-wrap: wrap; margin-bottom: -1.5rem; padding-bottom: 1.5rem; background: var(--popover); box-shadow: 0.25rem 0 var(--popover), -0.25rem 0 var(--popover) }
+.pinned > :not(button) { flex: 0 0 100%; max-height: 30dvh; margin-bottom: 0.5rem; overflow-y: auto }
+.pinned ~ .form-error { position: relative }
+dialog:has(.pinned) { scroll-padding-bottom: calc(30dvh + 7rem) }

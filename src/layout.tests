@@ -1,10 +1,14 @@
 // How series are laid out, in windows from a laptop's down to a small phone's.
 import test_tabs { BrowserTab, css }
-import server/scenarios
+import server/scenarios { TestClient, wait }
+import ../share/wall_time { WallTime }
 import ./account { joined }
-import ./new_series { ask_series, open_form, pattern_of, play_in_january, repeat_through }
+import ./my_tasks { add_task }
+import ./new_series {
+  add_report, ask_series, open_form, pattern_of, play_in_january, repeat_through, take_off,
+}
 import ./organizing { ask }
-import ./repeats { span_at }
+import ./repeats { day_of, span_at }
 
 with scenarios, test_tabs
 
@@ -36,5 +40,50 @@ test "each list of a series' dates keeps a time range on one line" {
     form = open_form(bo, [], 2, "11:00 AM")
     repeat_through(form, "Every weekday", "2027-01-13")
     check_ranges(form, "dialog .dates")
+  })
+}
+
+// This leaves no time to spare, and a series then cuts into more tasks than a window can list.
+fn fill_january(owner: TestClient) {
+  _ = add_report(owner, 97)
+  due = WallTime { date: day_of("2027-01-29"), minute: 17 * 60 }
+  for number in 0..16 { _ = add_task(owner, "Memo {number}", 0.5, due) }
+}
+
+fn check_in_view(tab: BrowserTab, targets: [Str]) {
+  dialog = tab.bounding_box(css("dialog[open]"))
+  for target in targets {
+    box = tab.bounding_box(target)
+    expect dialog.y <= box.y and box.y + box.height <= dialog.y + dialog.height
+  }
+}
+
+fn check_forcing(tab: BrowserTab, verb: Str) {
+  for (width, height) in windows {
+    tab.resize(width, height)
+    check_in_view(tab, ["Back", verb, css("dialog .shortfalls")])
+  }
+}
+
+test "a form's buttons stay in view, and so does the cost that they agree to" {
+  set_time_limit(2m)
+  play_in_january(() => {
+    (ann, bo) = (joined("ann"), joined("bo"))
+    fill_january(ann)
+    _ = ask_series(bo, ["ann"], pattern_of("2027-01-11 14:00", :weekdays, "2027-01-29"))
+    requests = ann.open_tab("/meetings")
+    requests.click("Accept all…")
+    check_forcing(requests, "Force them in")
+
+    tab = open_form(ann, ["bo"], 2, "10:00 AM")
+    check_forcing(tab, "Force it in")
+    repeat_through(tab, "Every weekday", "2027-01-29")
+    check_forcing(tab, "Force them in")
+
+    // A refusal comes after the buttons, and has to be seen too.
+    take_off(ann, "2027-01-13", "2027-01-13")
+    wait(5s)
+    tab.press_in("Title", "enter")
+    check_in_view(tab, ["Force them in", css(".form-error")])
   })
 }

@@ -94,7 +94,9 @@ pub fn Office.is_busy(self, who: Int, slots: [Int]) -> Bool {
 pub fn Office.in_the_way(self, viewer: Int, who: Int, slots: [Int]) -> Meeting? {
   for slot in slots {
     for held in @meetings {
-      if held.slots.has(slot) and held.holds(who) and held.answers[viewer] is not none { return held }
+      if held.slots.has(slot) and held.holds(who) and held.answers[viewer] is not none {
+        return held
+      }
     }
   }
 

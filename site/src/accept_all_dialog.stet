@@ -35,10 +35,10 @@ view OfferForm(series_id: Text, offer: Offer, on.close) {
     <ul class="list dates" aria-label="Dates" tabindex="0">
       for date in offer.dates { <RequestedRow date={date}/> }
     </ul>
-    if @is_forcing {
-      <Shortfalls shortfalls={offer.terms.shortfalls} cause="all these dates"/>
-    }
-    <footer>
+    <footer class="pinned">
+      if @is_forcing {
+        <Shortfalls shortfalls={offer.terms.shortfalls} cause="all these dates"/>
+      }
       <button type="button" on.click={on.close()}>"Back"</button>
       <button
         class={if @is_forcing { "danger" } else { "primary" }}

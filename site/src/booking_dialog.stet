@@ -118,9 +118,9 @@ view Consequences(choice: Choice, cost: Cost?, problem: Text?, verb: Str, on.clo
   if not @obstacles.is_empty() {
     <p class="alert warning">"{@obstacles.join(" ")} They'll be asked, and may decline."</p>
   }
-  if cost is some(known) { <CostNotice cost={known}/> }
-  if problem is some(message) { <p class="alert danger">{message}</p> }
-  <footer>
+  <footer class="pinned">
+    if cost is some(known) { <CostNotice cost={known}/> }
+    if problem is some(message) { <p class="alert danger">{message}</p> }
     <button type="button" on.click={on.close()}>"Back"</button>
     <button class={if @is_forcing { "danger" } else { "primary" }} disabled={not @can_agree}>
       if @is_forcing { "Force it in" } else { {verb} }

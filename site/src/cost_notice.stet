@@ -6,7 +6,9 @@ import ./wording { when_text }
 // Tells a person what a meeting would cost them, before they agree to it.
 pub view CostNotice(cost: Cost) {
   if cost.availability is :busy {
-    <p class="alert warning"><span><ObstacleText obstacle={own_obstacle(:busy, cost.clash)}/></span></p>
+    <p class="alert warning">
+      <span><ObstacleText obstacle={own_obstacle(:busy, cost.clash)}/></span>
+    </p>
   } else {
     if cost.availability is :off_hours {
       <p class="alert warning">"This is outside your working hours."</p>

@@ -10,7 +10,10 @@ pub fn own_obstacle(reason: Availability, clash: Clash?) -> Obstacle {
 }
 
 pub fn obstacle_text(obstacle: Obstacle) -> Text {
-  if obstacle.clash is some(clash) { return "{opening(obstacle, clash)} {range_text(clash.local)}." }
+  if obstacle.clash is some(clash) {
+    return "{opening(obstacle, clash)} {range_text(clash.local)}."
+  }
+
   match obstacle.reason {
     _ if obstacle.is_you => own_obstacle_text(obstacle.reason)
     :busy => "{obstacle.name} has another meeting."

@@ -32,15 +32,15 @@ pub view SeriesPreview(preview: Preview?, problem: Text?, on.close) {
   if problem is some(message) {
     <p class="alert danger">{message}</p>
   } else if preview is some(known) {
-    if @is_forcing {
-      <Shortfalls shortfalls={known.terms.shortfalls} cause="all these dates"/>
-    }
     <p role="status">{summary_of(known)}</p>
     <ul class="list dates" aria-label="Dates" tabindex="0">
       for date in known.dates key date.span.start { <PlannedRow date={date}/> }
     </ul>
   }
-  <footer>
+  <footer class="pinned">
+    if @is_forcing and problem is none and preview is some(known) {
+      <Shortfalls shortfalls={known.terms.shortfalls} cause="all these dates"/>
+    }
     <button type="button" on.click={on.close()}>"Back"</button>
     <button
       class={if @is_forcing { "danger" } else { "primary" }}
