@@ -1,7 +1,8 @@
 #!/usr/bin/env python3
 # Finds a time for the largest meeting that's allowed, among people whose work reaches two years
-# ahead, and books it, and then the largest series. Someone else then books as many meetings as one
-# person may. It fails if the built server refuses too soon or too late, or takes too long to answer.
+# ahead, and books it, and then the largest series, which it then has named as being in everyone's
+# way. Someone else then books as many meetings as one person may. It fails if the built server
+# refuses too soon or too late, or takes too long to answer.
 import datetime
 import json
 import os
@@ -77,17 +78,20 @@ def find_and_book(organizer, guest_ids):
     assert [it["answer"] for it in meeting["attendees"]] == ["accepted"] * (GUESTS + 1)
 
 
-# Books every weekday for 52 weeks from a Monday, at this hour in UTC.
-def book_series(organizer, guest_ids, hour):
+# Every weekday for 52 weeks from a Monday, at this hour in UTC.
+def daily_at(hour):
     today = datetime.date.today()
     monday = today + datetime.timedelta(days=28 - today.weekday())
     start = (monday - datetime.date(1970, 1, 1)).days * 48 + hour * 2
     last_day = str(monday + datetime.timedelta(weeks=52, days=-1))
-    pattern = {"first": {"start": start, "length": 1}, "repeat": "weekdays", "last_day": last_day}
-    asked = {"guest_ids": guest_ids, "pattern": pattern}
+    return {"first": {"start": start, "length": 1}, "repeat": "weekdays", "last_day": last_day}
+
+
+def book_series(organizer, guest_ids, hour, title="Daily"):
+    asked = {"guest_ids": guest_ids, "pattern": daily_at(hour)}
     terms = timed("Previewing a series", organizer, "new_series/preview", **asked)["terms"]
     assert len(terms["spans"]) == MOST_DATES, len(terms["spans"])
-    booking = {**asked, "seen": terms, "agenda": {"title": "Daily"}}
+    booking = {**asked, "seen": terms, "agenda": {"title": title}}
     return timed("Booking it", organizer, "new_series/book", **booking)
 
 
@@ -116,6 +120,29 @@ def use_series(organizer, guest, guest_ids):
     assert [it["stage"] for it in dates_of(guest, series_id)] == ["canceled"]
 
 
+def name_clashes(organizer, guest, guest_ids):
+    title = "é" * 120
+    series_id = book_series(organizer, guest_ids, 14, title)
+    search = {"guest_ids": guest_ids, "length": 16, "week": days_ahead(42), "any_hour": True}
+    days = timed("Finding among clashes", organizer, "finder/times", search=search)["days"]
+    named = [it["clash"]["title"] for it in days[0]["choices"][28]["obstacles"]]
+    assert named == [title] * (GUESTS + 1)
+
+    # Once a guest has declined, they can ask all the others for the same dates.
+    first = dates_of(guest, series_id)[0]
+    post(guest, "my_series/decline_onward", seen={"id": first["id"], "span": first["span"]})
+    others = [it["id"] for it in json.load(post(guest, "finder/colleagues"))]
+    asked = {"guest_ids": others, "pattern": daily_at(14)}
+    dates = timed("Previewing clashes", guest, "new_series/preview", **asked)["dates"]
+    named = [it["clash"]["title"] for date in dates for it in date["obstacles"]]
+    assert named == [title] * MOST_DATES * GUESTS
+
+    requests = book_series(guest, others, 14)
+    listed = [it["cost"] for it in dates_of(organizer, requests)]
+    offered = timed("Offering clashes", organizer, "my_series/offer", series_id=requests)["dates"]
+    assert [it["clash"]["title"] for it in listed + offered] == [title] * 2 * MOST_DATES
+
+
 def book_until_refused():
     organizer, tomorrow = join(GUESTS + 1), int(time.time()) // 1800 + 48
     for number in range(MOST_MEETINGS + 1):
@@ -136,6 +163,7 @@ with open("server.log", "w") as output:
         guest_ids = [it["id"] for it in json.load(post(people[0], "finder/colleagues"))]
         find_and_book(people[0], guest_ids)
         use_series(people[0], people[1], guest_ids)
+        name_clashes(people[0], people[1], guest_ids)
         book_until_refused()
     finally:
         server.terminate()
