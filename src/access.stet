@@ -152,8 +152,35 @@ pub fn meetings(db: State, user: User, ending_after: Int) -> List<(Text, Meeting
 
 // The meetings that the user is in, and that overlap a time.
 pub fn meetings_during(db: State, user: User, span: Span) -> List<(Text, Meeting)> {
-  db.meetings_ending_between(user.id, span.start, span.end() + slots.longest)
-    .filter(((_, saved)) => saved.span.overlaps(span) and saved.answers.has(user.id))
+  claim every (id, saved) in result {
+    identical(db.meetings.row(id), some(saved))
+      and saved.answers.has(user.id)
+      and saved.span.overlaps(span)
+  }
+
+  claim every id: Text {
+    if db.meetings.row(id) is some(saved)
+        and saved.answers.has(user.id)
+        and saved.span.overlaps(span) {
+      any found in result { found.0 == id }
+    }
+  }
+
+  var near = List<(Text, Meeting)>()
+  for end in span.start + 1..span.end() + slots.longest {
+    invariant every (id, saved) in near { identical(db.meetings.row(id), some(saved)) }
+    invariant every id: Text {
+      if db.meetings.row(id) is some(saved)
+          and saved.answers.has(user.id)
+          and span.start < saved.span.end() < end {
+        any found in near { found.0 == id }
+      }
+    }
+
+    near.append(db.meetings_ending_at(user.id, end))
+  }
+
+  near.filter(((_, saved)) => saved.answers.has(user.id) and saved.span.overlaps(span))
 }
 
 // Someone who's disabled isn't coming, whatever they answered, so this is none for them. That

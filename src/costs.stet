@@ -42,6 +42,9 @@ pub fn of_booking(db: State, user: User, now: Moment, span: Span, without: Text?
   claim (result.availability is not :busy) == is_clear(db, user.id, span, without)
   claim result.shortfalls.is_empty() == has_room(db, user.id, now, span, without)
 
+  // The user's own meeting is always named.
+  claim (result.clash is not none) == (result.availability is :busy)
+
   to_user(db, user, Calendar(db, user.id, now, without), span, without)
 }
 

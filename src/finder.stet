@@ -98,6 +98,13 @@ pub fn load_parties(
   ids: [Text],
   without: Text?,
 ) -> List<Party> {
+  claim result.size == ids.size
+  claim every i, party in result {
+    (party.id, party.name, party.is_you) == (ids[i], name_of(db, ids[i]), ids[i] == user.id)
+      and Calendar(db, ids[i], now, without) returns _
+      and identical(party.calendar, Calendar(db, ids[i], now, without))
+  }
+
   ids.map(id => Party {
     id,
     name: name_of(db, id),

@@ -11,6 +11,7 @@ import server/backend { Now, Tx, User }
 import server/members { Members }
 import ./access { stored_tasks, unfinished_work, work_in, work_left }
 import ./calendars { Calendar, replies_of }
+import ./clashes { Overlaps }
 import ./costs { Shortfall }
 import ./finder { Search }
 import ./impact { Impact }
@@ -19,7 +20,7 @@ import ./my_meetings { describe, describe_all, Terms }
 import ./my_series
 import ./my_tasks
 import ./my_week
-import ./new_series
+import ./new_series { Plan }
 import ./organizing
 import ./repeats { Pattern }
 import ./slots { Span }
@@ -203,6 +204,7 @@ pub fn moving_agrees(
     proof guests_look_alike(a, b, user, tx.now, guests, span, id)
   }
 
+  proof overlaps_look_alike(a, b, user, span, id)
   in_a = outcome(() => moved(copy a, user, edit tx, id, span, seen))
   in_b = outcome(() => moved(copy b, user, edit tx, id, span, seen))
   proof_only(identical(in_a, in_b))
@@ -230,7 +232,7 @@ pub fn booking_agrees(
   proof_only(identical(in_a, in_b))
 }
 
-// This is all that previewing a series reads, and booking one only goes on to save it.
+// Booking a series only goes on to save this plan.
 pub fn series_agrees(
   a: State,
   b: State,
@@ -246,6 +248,15 @@ pub fn series_agrees(
   proof calendars_look_alike(a, b, user, user.id, now, none)
   in_a = outcome(() => new_series.draw_up(a, everyone, user, now, guest_ids, pattern))
   in_b = outcome(() => new_series.draw_up(b, everyone, user, now, guest_ids, pattern))
+  proof_only(identical(in_a, in_b))
+}
+
+pub fn preview_agrees(a: State, b: State, user: User, plan: Plan) -> ProofOnly<Bool> fails nothing {
+  proved require look_alike(a, b, user)
+  claim result
+
+  prove identical(access.hours(a, user), access.hours(b, user))
+  (in_a, in_b) = (plan.preview(a, user), plan.preview(b, user))
   proof_only(identical(in_a, in_b))
 }
 

@@ -73,16 +73,6 @@ pub fn State.meetings_ending_at(self, person_id: Str, end: Int) -> List<(Text, M
   @meetings.all_with_key(it => it.ending, (person_id, end)).to_list()
 }
 
-// The same, for just those that end between two times.
-pub fn State.meetings_ending_between(
-  self,
-  person_id: Str,
-  after: Int,
-  before: Int,
-) -> List<(Text, Meeting)> {
-  @meetings.all_by(it => it.ending).after((person_id, after)).before((person_id, before)).to_list()
-}
-
 // Since `before`, one meeting has been saved at this time, and nothing else in a calendar has
 // changed.
 pub spec fn State.only_sets_meeting(self, before: State, id: Text, span: slots.Span) -> Bool {

@@ -154,6 +154,15 @@ proof fn parties_look_alike(
   }
 }
 
+proof fn overlaps_look_alike(a: State, b: State, user: User, span: Span, without: Text?) {
+  about look_alike(a, b, user), Overlaps(a, user, span, without)
+  claim if look_alike(a, b, user)
+      and Overlaps(a, user, span, without) returns in_a
+      and Overlaps(b, user, span, without) returns in_b {
+    identical(in_a, in_b)
+  }
+}
+
 proof fn availability_looks_alike(
   a: State,
   b: State,
