@@ -59,6 +59,7 @@
 - Each guest's calendar answers for itself, so a meeting can be accepted by some while it waits for others. An organizer whose own work doesn't fit has to force it too.
 - A meeting that's in the way is named with its present title and its time on your clock: in the grid of times, the booking form, a series' preview, a request and "Accept all". Its date comes first if it begins on another day than the time that it blocks. A refusal gives just its title.
 - One meeting is named for each person, the earliest. A meeting that's being moved is never in its own way.
+- When you book, move or accept all, the cost stays in view with the buttons, and the rest of the form scrolls behind them.
 - Pressing a busy time in the grid says what's in the way, and doesn't pick it. So on the page, a series starts at a time when nobody's busy, though the server allows a guest to be.
 - A request holds none of your time. It waits for your answer even if it comes to fit, and lapses when the meeting begins.
 - You can decline a meeting until it ends, and accept it again until it begins.

@@ -6,6 +6,8 @@ You enter tasks with their hours and deadlines, and Leeway lays them into your w
 
 A meeting can repeat every weekday, every week or every two weeks, for up to 260 dates. Each calendar answers the dates in turn, so they only go in while they fit together. Each date is then an ordinary meeting, and you can also accept all of a series' requests, or decline, edit or cancel a date and the later ones.
 
+When a meeting is in the way of a time, you're told its title and when it is, as long as you're in it too. Any other meeting of a colleague's is just "another meeting". In the grid of times, point at a busy one or tap it.
+
 A deadline is kept as the start of a half hour, and every screen shows that moment. In a zone such as Nepal's, half hours begin at a quarter past and a quarter to. Any other time that's sent to the server rounds down to one, so 5:00 PM there becomes 4:45 PM.
 
     stet run --watch    # serves it at http://127.0.0.1:8081, and prints the code that you join with
@@ -57,6 +59,11 @@ Nobody can take a name that another account has, whatever its case and spacing. 
 - "This and later" changes the chosen date and the dates of its series that now begin after it, and no other meeting. Declining and editing pass over canceled dates. Canceling keeps the chosen date and removes the rest.
 - These cover the calls that succeed. That a fair call isn't refused, and that a crash leaves all of a change or none of it, are only tested.
 
+**Proved about naming a meeting** (src/clashes.stet), for any person and time:
+- The meeting that's named overlaps that time, that person is going to it, and you're in it too. It isn't the one that's being moved, and it has its saved title and time.
+- It's the earliest such meeting, and one is named whenever there is one.
+- That each screen and refusal asks about the right person and time is only tested. So are the wording, the time on your clock, and when a date is put before it.
+
 **Proved about privacy** (src/privacy.stet). The names of other people's tasks make no difference to the reply or the refusal that you get when you list your tasks or meetings, open a week, look for times, ask a meeting's cost, or book, move or accept one. The same goes for previewing or booking a series, and for seeing or accepting all of its requests. For booking and for accepting all, the proof covers the decision and stops short of saving it. For meetings, the week, the search and the preview, it begins once the route has fetched the saved data and the accounts. Other routes, including any new one, are only tested, and so is that an owner's own changes copy no name to where others can see it.
 
 **Proved about disabled accounts.** A meeting is described without the answer of anyone who's disabled, and with everyone else's. A search or a series that names someone who's disabled is refused. That each route passes in the current accounts, and what the page makes of the reply, are only tested.
@@ -68,9 +75,10 @@ Nobody can take a name that another account has, whatever its case and spacing. 
 The proofs cover calls that don't panic, and take Stet's store and sign-in on trust. Those about changes say nothing of rows that another release saved.
 
 **Only tested:**
-- src/office.tests has three people take generated steps with their tasks, hours, meetings and series, and be disabled and enabled, in three time zones and across both clock changes. A plain model, in src/model.tests, says which steps are refused and why, and what everyone's tasks, week, meetings and possible times should then be.
+- src/office.tests has three people take generated steps with their tasks, hours, meetings and series, and be disabled and enabled, in three time zones and across both clock changes. A plain model, in src/model.tests, says which steps are refused and why, and what everyone's tasks, week, meetings and possible times should then be, and which meetings are named.
 - src/costs.tests checks that each screen offers to force a meeting exactly when it shows the cost.
 - src/repeats.tests, src/new_series.tests and src/my_series.tests cover a series' dates, limits, races, crashes and screens. test/largest_meeting.py books 260 dates for 51 people, which takes about a second. It took under 3 seconds when they all worked around the clock, and had 780 other meetings.
+- src/clashes.tests reads the meeting that's named on each screen and in each refusal. src/layout.tests measures in Chromium that a booking form's buttons and cost stay in view, and that a time range in a list of dates stays on one line.
 - src/my_tasks.tests checks in every zone that a task becomes overdue at just the time that it shows, and src/deadlines.tests reads that time on each screen.
 - src/names.tests covers each way of getting a name, and data in which two people already share one. src/leavers.tests reads what's shown of someone who's disabled.
 - src/zones.tests covers the days on which the clocks change, and src/slots.tests checks that each screen gives a date's year.
@@ -82,12 +90,13 @@ A colleague who tries a few lengths can work out how much time you can spare and
 ## The code
 - src/planner.stet and src/impact.stet are the idea, as pure functions. src/calendars.stet feeds them one person's data, and src/in_turn.stet answers a series' dates.
 - src/repeats.stet works out a series' dates, src/new_series.stet books them, and src/my_series.stet changes several at once.
+- src/clashes.stet finds the meeting that's in someone's way, and site/src/obstacles.stet words it.
 - src/state.stet has what's saved and its rules, and src/access.stet says who may see what. src/limits.stet says how much one account may pile up, and src/names.stet keeps names apart.
 - src/privacy.stet and the lemmas in src/proofs/ are only proved, and never run.
 - src/routes.stet lists the files that the page calls. The page starts in site/src/app.stet.
 - package.stet limits what the server and the page can access.
 
-The page uses Stet's look, data table, dialogs, menus, tabs, toasts, tooltips, comboboxes, avatars and icons. It leaves out extra/sortable, since deadlines set the order of tasks; extra/panes, since the task list needs only one width, and goes under the week on a small screen; and the shortcuts widget, since each screen has only a few commands. The week and the grid of times are drawn by hand, since they place things by the clock and aren't rows of records. A series' dates are a plain list, as the meetings are, since there's nothing to sort or filter them by.
+The page uses Stet's look, data table, dialogs, menus, popovers, tabs, toasts, tooltips, comboboxes, avatars and icons. It leaves out extra/sortable, since deadlines set the order of tasks; extra/panes, since the task list needs only one width, and goes under the week on a small screen; and the shortcuts widget, since each screen has only a few commands. The week and the grid of times are drawn by hand, since they place things by the clock and aren't rows of records. A series' dates are a plain list, as the meetings are, since there's nothing to sort or filter them by.
 
 ## Putting it online
 Stet's pages are experimental, and `stet doc KNOWN.pages` lists their known bugs. Once a series has been booked, a release from before there were series won't open the data. The time zones are built into the server, so rebuild it with a newer Stet when a country changes its clocks.
