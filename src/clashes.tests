@@ -206,6 +206,26 @@ test "tapping a busy time says what's in the way, and doesn't pick it" with test
   })
 }
 
+test "on a phone, a long list of what's in the way scrolls, and stays in the window"
+    with test_tabs {
+  set_time_limit(2m)
+  play_in_january(() => {
+    ann = joined("Ann")
+    guests: [Str] = ["Bo", "Cy", "Di", "Ed", "Flo"]
+    for name in guests { _ = joined(name) }
+    _ = ask(ann, guests, span_at("2027-01-11 10:00"), "W".repeat(120))
+    tab = open_grid(ann, guests, 2)
+    tab.resize(390, 700)
+    tab.tap(time_button("Mon, Jan 11, 10:00 AM"))
+    tab.scroll_by(css(".reasons li:first-child"), 0.0, 2_000.0)
+    (panel, last) =
+      (tab.bounding_box(css(".floating-panel")), tab.bounding_box(css(".reasons li:last-child")))
+    expect panel.y >= 0.0 and panel.y + panel.height <= 700.0 and panel.x + panel.width <= 390.0
+    expect panel.y <= last.y and last.y + last.height <= panel.y + panel.height
+    expect not tab.overflows_horizontally(css(".reasons"))
+  })
+}
+
 // ## Series and requests
 
 test "case 4: a preview names the meeting that a date is skipped for" with test_tabs {
