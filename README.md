@@ -24,17 +24,22 @@ Nobody can take a name that another account has, whatever its case and spacing. 
 
 ## What's proved, and what's only tested
 
-**Proved about the planner,** for any tasks and any list of free half hours:
+The proofs are about the server. Wherever they come up below, these two things are only tested:
+- **What you see.** That covers the whole page, turning a moment into the time on your clock, and passing the plan on to the task list and the week.
+- **The figures in a cost that you agree to.** When you book, move or accept, it's proved that there's a cost exactly when a task would lose time. It isn't proved that the tasks and hours reach you as they were worked out.
+
+**Proved about the planner,** for any tasks and any free half hours, taken in order:
 - A task's finished, scheduled and unplaced time adds up to its estimate.
 - Each piece is in free time and before its deadline. Tasks take the free half hours in turn, with none skipped or used twice, and time is only unplaced when none is left before the deadline.
-- With tasks and half hours in order, a task falls short by just what it needs beyond the room that earlier tasks leave before its deadline. More free time never leaves a task further short.
+- A task gets all the room before its deadline that it needs and that earlier tasks have left, and only falls short by the rest. More free time never leaves a task further short.
 - A meeting "fits" exactly when no task would lose scheduled time. Every task that was fully scheduled then still is, clear of the meeting.
 
 **Proved about your calendar,** for any saved data:
-- It has each of your unfinished tasks, and no others. The earliest deadline goes first, and then the lower id, which is the older task's.
+- It has each of your unfinished tasks, and no others. The earliest deadline goes first. Ties go by the tasks' ids, and that this puts the older one first is only tested.
 - From the next half hour on, it's busy exactly when you're in a meeting that you accepted or forced, and that isn't canceled.
-- From then until your last deadline, its free time is exactly your working time less those meetings. A half hour is working time if all of it is in your hours, and none is at lunch or on a day off. Turning a moment into the time on your clock is only tested.
-- Its plan gives each task that task's own pieces. A meeting's cost lists just the tasks that would lose time, each with its name and how short it would be before and after. Copying the plan and the cost into the task list, the week and the list of meetings is only tested.
+- From then until your last deadline, its free time is exactly your working time less those meetings. A half hour is working time if all of it is in your hours, and none is at lunch or on a day off.
+- Its plan gives each task that task's own pieces.
+- The cost that it works out for a meeting lists just the tasks that would lose time, each with its name and how short it would be before and after.
 
 **Proved for every change to the saved data,** and checked again as each is saved:
 - Unless you force it, a meeting that's booked, moved or accepted leaves none of your tasks further short. Nor do a series' dates, taken together, unless you force one of them in that same change.
@@ -47,26 +52,32 @@ Nobody can take a name that another account has, whatever its case and spacing. 
 - Nobody is given a name that another account has. Which spellings count as the same name is only tested.
 
 **Proved about booking, moving and accepting:**
-- When a meeting is booked or moved, it's accepted for exactly those guests who are free, are working, and whose work fits. The rest are asked, and so is anyone who had declined or is disabled.
-- A booking isn't refused if its time is in the next two years, everyone is free and can be invited, the organizer has organized under 1,000 meetings that are still to come (counting those is only tested), and it costs the organizer nothing and they saw no cost. Nor is an organizer's move, to such a time, of a meeting that's still on. That forcing a meeting or accepting a request succeeds is only tested.
-- You're only put in a meeting by your own choice if it costs just what your page said that you saw. That the page shows you that cost is only tested.
+- When a booking or a move goes through, the meeting is accepted for exactly those guests who are free, are working, and whose work fits. The rest are asked.
+- The exception is a guest who had declined or is disabled. A move always leaves them with a request.
+- Your booking is approved if it's in the next two years, everyone is free and can be invited, it costs you nothing and you saw no cost, and you've organized under 1,000 meetings that are still to come. So is your move of a meeting that's still on, to another such time. A last check of that limit could still refuse either as it's saved. That check, and the counting, are only tested.
+- That forcing a meeting or accepting a request succeeds is only tested.
+- You only put yourself in a meeting if the cost that your page sends back is still the one that the server works out.
 
 **Proved about series:**
-- A calendar answers the dates in the order that it's given them, counting the earlier ones that it took. It accepts a date for a guest exactly when they're free and working, and their work fits. If you're booking or accepting all, it takes each date that's free, and marks as forced just those that don't fit. That the earliest goes first is only tested.
-- Booking saves each of the dates that your page said that you saw, with those answers, and changes no other meeting. There are 2 to 260 of them, within two years. Working out the dates, and which to skip, is only tested.
-- Accepting all books you for just the dates that your page said that you saw, and only changes your own answer to that series' requests that haven't begun. That it offers every such request is only tested.
-- Either way, the combined cost is the one that your page said that you saw, and if that was none, no task of yours is left further short. A booking never leaves a guest's task further short.
+- A calendar answers the dates in the order that it's given them, counting the earlier ones that it took. It accepts a date for a guest exactly when they're free and working, and their work fits. For the organizer, it takes each date that's free, and marks as forced just those that don't fit. That the earliest goes first is only tested.
+- Booking saves each of the dates that your page sends back, with those answers, and changes no other meeting. There are 2 to 260 of them, within two years. Working out the dates, and which to skip, is only tested.
+- Accepting all books you for just the dates that your page sends back. It changes only your own answers, and only to that series' requests that haven't begun. That it offers every such request, and which of them it marks as forced, are only tested.
+- Either way, the combined cost has to be the one that your page sends back. If that's none, no task of yours is left further short. A booking never leaves a guest's task further short.
 - "This and later" changes the chosen date and the dates of its series that now begin after it, and no other meeting. Declining and editing pass over canceled dates. Canceling keeps the chosen date and removes the rest.
 - These cover the calls that succeed. That a fair call isn't refused, and that a crash leaves all of a change or none of it, are only tested.
 
 **Proved about naming a meeting** (src/clashes.stet), for any person and time:
 - The meeting that's named overlaps that time, that person is going to it, and you're in it too. It isn't the one that's being moved, and it has its saved title and time.
 - It's the earliest such meeting, and one is named whenever there is one.
-- That each screen and refusal asks about the right person and time is only tested. So are the wording, the time on your clock, and when a date is put before it.
+- That each screen and refusal asks about the right person and time is only tested. So are the wording, and when a date is put before the time.
 
-**Proved about privacy** (src/privacy.stet). The names of other people's tasks make no difference to the reply or the refusal that you get when you list your tasks or meetings, open a week, look for times, ask a meeting's cost, or book, move or accept one. The same goes for previewing or booking a series, and for seeing or accepting all of its requests. For booking and for accepting all, the proof covers the decision and stops short of saving it. For meetings, the week, the search and the preview, it begins once the route has fetched the saved data and the accounts. Other routes, including any new one, are only tested, and so is that an owner's own changes copy no name to where others can see it.
+**Proved about privacy** (src/privacy.stet). What you're told, even in a refusal, never depends on the names of other people's tasks.
+- That's proved for listing your tasks or meetings, opening a week, looking for times, asking a meeting's cost, and booking, moving or accepting one. It's also proved for previewing or booking a series, and for seeing or accepting all of its requests.
+- It covers working out the reply. A route's first step of fetching the data, and the saving of a booking or of "Accept all", are left out.
+- Other routes, including any new one, are only tested. So is that your own changes never copy a task's name to where others can see it.
+- That a meeting's title, note and guests are kept from people who aren't in it is only tested, apart from naming a meeting, above.
 
-**Proved about disabled accounts.** A meeting is described without the answer of anyone who's disabled, and with everyone else's. A search or a series that names someone who's disabled is refused. That each route passes in the current accounts, and what the page makes of the reply, are only tested.
+**Proved about disabled accounts.** A meeting never shows the answer of someone who's disabled. A search or a series that names them is refused. It's only tested that each route goes by the current accounts, that everyone else's answer is shown rightly, and that others see a forced meeting as simply accepted.
 
 **Checked by the compiler.** Only two functions can look inside a saved task. One is proved to show it only to its owner, and the other returns only its hours and its deadline.
 
@@ -83,7 +94,7 @@ The proofs cover calls that don't panic, and take Stet's store and sign-in on tr
 - src/names.tests covers each way of getting a name, and data in which two people already share one. src/leavers.tests reads what's shown of someone who's disabled.
 - src/zones.tests covers the days on which the clocks change, and src/slots.tests checks that each screen gives a date's year.
 - src/access.tests checks that no route gives away a task's name, a meeting's title, an email address, or a disabled person's answers and free times. It prints three "Not tested" notes. The list of time zones has nobody's data to leak, and in the tests of email addresses and of disabled people, the finder or a meeting's cost has too many inputs to try every combination.
-- Scenes cover accounts and roles, races, lost replies, restarts, and everything on the page.
+- Scenes cover accounts and roles, races, lost replies, restarts, and each screen, though not every link between screens.
 
 A colleague who tries a few lengths can work out how much time you can spare and when your work is due, though never what it is.
 
