@@ -1,8 +1,10 @@
 // Each link opens the screen that it names.
-import test_tabs { css }
+import test_tabs { BrowserTab, css, open_tab }
 import server/scenarios
 import ./account { signed_in }
 import ./new_series { play_in_january }
+import ./organizing { ask }
+import ./repeats { span_at }
 
 with scenarios, test_tabs
 
@@ -21,5 +23,77 @@ test "the Week tab opens this week from every screen, on a laptop and on a phone
       expect tab.texts(css("h1")) == ["Jan 4 – Jan 10, 2027"]
       expect tab.texts(css("nav [aria-current=page]")) == ["Week"]
     }
+  })
+}
+
+// The heading of the screen that a link names. A new link fails the tests until it's listed here.
+table heading_for(link: Str) -> Str {
+  "Leeway" or "Week" or "Go to your week"     => "Jan 4 – Jan 10, 2027"
+  "Tasks"                                     => "Tasks"
+  "Meetings"                                  => "Meetings"
+  "Find a time" or "New meeting"              => "Find a time"
+  "Hours" or "UTC"                            => "Working hours"
+  "People"                                    => "People"
+  "Your account"                              => "Your account"
+  "Move"                                      => "Move “Sync”"
+  "Forgot your password?" or "Get a new link" => "Forgot your password?"
+  "Back"                                      => "Welcome"
+  else                                        => "a link that isn't listed"
+}
+
+// Presses each link that's inside `within`, on a screen that `open` shows afresh each time.
+fn follow_links(tab: BrowserTab, within: Str, open: fn()) {
+  open()
+  words = tab.texts(css("{within} a"))
+  expect not words.is_empty()
+  for text in words {
+    open()
+    link = css("{within} a", text: text)
+    name = tab.name_of(link)
+    tab.click(link)
+    expect (name, tab.texts(css("h1"))) == (name, [Text(heading_for(name))])
+  }
+}
+
+test "every link on a member's screens opens the screen that it names" {
+  set_time_limit(2m)
+  play_in_january(() => {
+    admin = signed_in("admin")
+    id = ask(admin, [], span_at("2027-01-11 10:00"))
+    tab = admin.open_tab("/")
+    address: Text = each(
+      "/",
+      "/?week=2027-01-18",
+      "/tasks",
+      "/meetings",
+      "/meetings/{id}/move",
+      "/meet",
+      "/hours",
+      "/people",
+      "/account",
+      "/nowhere",
+    )
+
+    follow_links(tab, "body", () => tab.visit(address))
+  })
+}
+
+test "every link in a meeting's dialog opens the screen that it names" {
+  play_in_january(() => {
+    admin = signed_in("admin")
+    _ = ask(admin, [], span_at("2027-01-11 10:00"))
+    tab = admin.open_tab("/")
+    (address, opener) = each(("/meetings", Text("Open Sync")), ("/?week=2027-01-11", css(".block")))
+    follow_links(tab, "dialog", () => {
+      tab.visit(address)
+      tab.click(opener)
+    })
+  })
+}
+
+test "every link on a visitor's screens opens the screen that it names" {
+  play_in_january(() => {
+    (tab, address) = (open_tab("/"), each("/", "/forgot-password", "/reset"))
+    follow_links(tab, "body", () => tab.visit(address))
   })
 }
