@@ -40,6 +40,10 @@
 
 22. A meeting that's named as being in someone's way really overlaps that time, and they're going to it.
 
+**The page**
+
+23. Every link in the app opens the screen that it names.
+
 ## Other rules that you'd notice
 - A half hour that has begun can't be planned or booked, so the plan starts at the next one.
 - Time only counts as finished once you record it. Work that you haven't recorded slides forward.

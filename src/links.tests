@@ -97,3 +97,14 @@ test "every link on a visitor's screens opens the screen that it names" {
     follow_links(tab, "body", () => tab.visit(address))
   })
 }
+
+test "only the tab of the screen that's open is marked as current" {
+  play_in_january(() => {
+    tab = signed_in("admin").open_tab("/account")
+    expect tab.count(css("nav [aria-current=page]")) == 0
+    for name in tab.texts(css("nav a")) {
+      tab.click(css("nav a", text: name))
+      expect tab.texts(css("nav [aria-current=page]")) == [name]
+    }
+  })
+}

@@ -30,17 +30,17 @@ pub view Shell(children: view()) in Layout {
     <header>
       <a class="brand" href="/"><Icon name={icons.calendar_clock}/>"Leeway"</a>
       <nav>
-        <NavLink screen=""><Icon name={icons.calendar_days}/>"Week"</NavLink>
-        <NavLink screen="tasks"><Icon name={icons.list_checks}/>"Tasks"</NavLink>
-        <NavLink screen="meetings">
+        <NavLink to="/"><Icon name={icons.calendar_days}/>"Week"</NavLink>
+        <NavLink to="/tasks"><Icon name={icons.list_checks}/>"Tasks"</NavLink>
+        <NavLink to="/meetings">
           <Icon name={icons.users}/>
           "Meetings"
           if @request_count > 0 { <span class="badge warning">{@request_count}</span> }
         </NavLink>
-        <NavLink screen="meet"><Icon name={icons.calendar_search}/>"Find a time"</NavLink>
-        <NavLink screen="hours"><Icon name={icons.clock}/>"Hours"</NavLink>
+        <NavLink to="/meet"><Icon name={icons.calendar_search}/>"Find a time"</NavLink>
+        <NavLink to="/hours"><Icon name={icons.clock}/>"Hours"</NavLink>
         if @is_staff {
-          <NavLink screen="people"><Icon name={icons.contact}/>"People"</NavLink>
+          <NavLink to="/people"><Icon name={icons.contact}/>"People"</NavLink>
         }
       </nav>
       <div class="row">
@@ -58,10 +58,10 @@ pub view Shell(children: view()) in Layout {
   <tooltips.Tooltips/>
 }
 
-view NavLink(screen: Str, children: view()) {
-  live is_current = (router.segments().first() else "") == screen
+view NavLink(to: Href, children: view()) {
+  live is_current = "/{router.segments().first() else ""}" == "{to}"
 
-  <a href="/{screen}" aria-current={if @is_current { "page" }}>
+  <a href={to} aria-current={if @is_current { "page" }}>
     children()
   </a>
 }
