@@ -1,0 +1,74 @@
+// A meeting is booked with exactly the people that the screen showed.
+import test_tabs { BrowserTab, css }
+import server/scenarios { TestClient }
+import ./account { joined }
+import ./my_meetings
+import ./new_series { play_in_january }
+import ./organizing { ask }
+import ./repeats { span_at }
+
+with scenarios, test_tabs
+
+fn not_added(typed: Str) -> Text {
+  "“{typed}” hasn't been added. Pick a name from the list, or clear the field."
+}
+
+fn is_form_open(tab: BrowserTab) -> Bool { tab.is_visible(css("dialog[aria-label='New meeting']")) }
+
+// Who the form says that the meeting is with.
+fn company(tab: BrowserTab) -> List<Text> { tab.texts(css("dialog .company")) }
+
+fn add_guest(tab: BrowserTab, name: Str) {
+  tab.type("With", name)
+  tab.click(css("[role=option]", text: name))
+}
+
+fn titles(person: TestClient) -> List<Text> {
+  person.send(Server.my_meetings.upcoming()).map(it => Text(it.agenda.title))
+}
+
+test "no time can be picked until the name that was typed has been picked" {
+  play_in_january(() => {
+    (ann, cy) = (joined("Ann"), joined("Cy"))
+    _ = ask(cy, [], span_at("2027-01-13 14:00"), "Dentist")
+    tab = ann.open_tab("/meet?week=2027-01-11")
+    tab.type("With", "Cy")
+    expect not tab.is_visible(not_added("Cy"))
+    tab.press("tab")
+    expect tab.is_visible(not_added("Cy"))
+    tab.click("Wed, Jan 13, 2:00 PM")
+    expect not is_form_open(tab)
+
+    tab.click("With")
+    tab.click(css("[role=option]", text: "Cy"))
+    expect not tab.screen().contains("been added")
+    expect tab.texts(css(".day[aria-label='Wed, Jan 13'] .busy span"))
+      == ["1:30 PM", "2:00 PM", "2:30 PM"]
+    tab.click("Wed, Jan 13, 3:00 PM")
+    expect company(tab) == ["With Cy"]
+    tab.type("Title", "Sync")
+    tab.click("Book it")
+    expect titles(ann) == ["Sync"] and titles(cy) == ["Dentist", "Sync"]
+  })
+}
+
+test "a time can't be pressed straight from the field, unless it's empty or has only spaces" {
+  play_in_january(() => {
+    (ann, _) = (joined("Ann"), joined("Bo"))
+    tab = ann.open_tab("/meet?week=2027-01-11")
+    add_guest(tab, "Bo")
+    tab.type("With", "Zed")
+    tab.click("Mon, Jan 11, 10:00 AM")
+    expect not is_form_open(tab) and tab.is_visible(not_added("Zed"))
+
+    tab.type("With", "")
+    tab.click("Mon, Jan 11, 10:00 AM")
+    expect company(tab) == ["With Bo"]
+    tab.click("Back")
+
+    tab.click("Remove Bo")
+    tab.type("With", each("  ", "\u{a0}\u{3000}"))
+    tab.click("Mon, Jan 11, 10:00 AM")
+    expect company(tab) == ["Just you"] and not tab.screen().contains("been added")
+  })
+}
