@@ -1,9 +1,10 @@
 // A meeting is booked with exactly the people that the screen showed.
+import random
 import test_tabs { BrowserTab, css }
 import server/scenarios { TestClient }
 import ./account { joined }
 import ./my_meetings
-import ./new_series { play_in_january }
+import ./new_series { play_in_january, repeat_through }
 import ./organizing { ask }
 import ./repeats { span_at }
 
@@ -70,5 +71,69 @@ test "a time can't be pressed straight from the field, unless it's empty or has 
     tab.type("With", each("  ", "\u{a0}\u{3000}"))
     tab.click("Mon, Jan 11, 10:00 AM")
     expect company(tab) == ["Just you"] and not tab.screen().contains("been added")
+  })
+}
+
+// ## Any use of the field
+
+// The names in the chips, which are before the field's own text.
+fn chips(tab: BrowserTab) -> List<Text> {
+  ["Bo", "Cy", "Di"].filter(name => tab.is_visible("Remove {name}")).map(name => Text(name))
+}
+
+// It opens the form exactly when the field has no text, and otherwise says why not.
+fn press_a_time(tab: BrowserTab) -> Bool {
+  typed = tab.value("With")
+  tab.click(css(".time[aria-label$='Jan 11, 10:00 AM']"))
+  expect is_form_open(tab) == typed.is_blank()
+  expect tab.is_visible(not_added(typed.trim())) != typed.is_blank()
+  is_form_open(tab)
+}
+
+fn take_step(tab: BrowserTab, edit rng: random.Rng) {
+  entries: [Str] = ["Bo", "Cy", "d", " Di ", "Zed", "Bo, Cy", " ", ""]
+  keys: [Str] = ["enter", "enter", "enter", "tab", "escape", "backspace", "down"]
+  match rng.below(12) {
+    0..=3 => tab.type("With", entries[rng.below(entries.size)])
+    4..=7 => tab.press_in("With", keys[rng.below(keys.size)])
+    8 => if chips(tab).first() is some(name) {
+      tab.press_in("With", "escape")
+      tab.click("Remove {name}")
+    }
+    9 => tab.reload()
+    10 => {
+      tab.click("Hours")
+      tab.back()
+    }
+    else => if press_a_time(tab) { tab.click("Back") }
+  }
+}
+
+test "however the field is used, the form names its people, and just they are booked" (seed: u32) {
+  set_time_limit(2m)
+  var rng = random.new(seed)
+  play_in_january(() => {
+    (ann, _, _, _) = (joined("Ann"), joined("Bo"), joined("Cy"), joined("Di"))
+    tab = ann.open_tab("/meet?week=2027-01-11")
+    for _ in 0..12 { take_step(tab, edit rng) }
+
+    shown = chips(tab)
+    if not press_a_time(tab) {
+      tab.type("With", "")
+      expect press_a_time(tab)
+    }
+
+    is_series = rng.below(2) == 0
+    if is_series { repeat_through(tab, "Every week", "2027-01-18") }
+    [promised] = company(tab) else panic("the form doesn't say who it's with")
+    tab.type("Title", "Sync")
+    tab.click(if is_series { "Book them" } else { "Book it" })
+
+    expect tab.texts(css("section > .list small"))[0].ends_with(" · {promised}")
+    dates = ann.send(Server.my_meetings.upcoming())
+    expect dates.size == if is_series { 2 } else { 1 }
+    for date in dates {
+      expect date.attendees.filter(it => not it.is_you).map(it => it.name).sorted() == shown
+    }
   })
 }
