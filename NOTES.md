@@ -43,6 +43,7 @@
 **The page**
 
 23. Every link in the app opens the screen that it names.
+24. A meeting is booked with exactly the people that my screen showed.
 
 ## Other rules that you'd notice
 - A half hour that has begun can't be planned or booked, so the plan starts at the next one.
@@ -64,6 +65,8 @@
 - A meeting that's in the way is named with its present title and its time on your clock: in the grid of times, the booking form, a series' preview, a request and "Accept all". Its date comes first if it begins on another day than the time that it blocks. A refusal gives just its title.
 - One meeting is named for each person, the earliest. A meeting that's being moved is never in its own way.
 - When you book, move or accept all, the cost stays in view with the buttons, and the rest of the form scrolls behind them.
+- While "With" holds text that hasn't been picked, the times are gray and none can be picked. Nobody is guessed, and spaces alone count as empty. The page says so whenever you're out of that field, and pressing a time brings that into view.
+- The form for a new meeting or series says who it's with, or "Just you", as the list of meetings does.
 - Pressing a busy time in the grid says what's in the way, and doesn't pick it. So on the page, a series starts at a time when nobody's busy, though the server allows a guest to be.
 - A request holds none of your time. It waits for your answer even if it comes to fit, and lapses when the meeting begins.
 - You can decline a meeting until it ends, and accept it again until it begins.

@@ -14,8 +14,8 @@ fieldset[name=code] { display: contents }
 .field-pair { display: grid; grid-template-columns: repeat(2, minmax(0, 1fr)); align-items: start; gap: 1rem }
 footer > .apart { margin-inline-end: auto }
 
-/* These may quote a title that's one long word. */
-.alert, [role=alert], .floating-panel, .dates small { overflow-wrap: anywhere }
+/* These may quote a title or a name that's one long word. */
+.alert, [role=alert], .floating-panel, .dates small, .company { overflow-wrap: anywhere }
 
 /* Each task keeps one of these colors on every screen. */
 .color-1 { --tint: var(--tint-1); --ink: var(--ink-1) }

@@ -67,10 +67,37 @@ test "a time can't be pressed straight from the field, unless it's empty or has 
     expect company(tab) == ["With Bo"]
     tab.click("Back")
 
-    tab.click("Remove Bo")
+    tab.click("Remove: Bo")
     tab.type("With", each("  ", "\u{a0}\u{3000}"))
     tab.click("Mon, Jan 11, 10:00 AM")
     expect company(tab) == ["Just you"] and not tab.screen().contains("been added")
+  })
+}
+
+test "text that comes back after a reload still stops the booking, and says so" {
+  play_in_january(() => {
+    (ann, _) = (joined("Ann"), joined("Cy"))
+    tab = ann.open_tab("/meet?week=2027-01-11")
+    tab.type("With", "Cy")
+    tab.press("tab")
+    tab.reload()
+    expect tab.value("With") == "Cy" and tab.is_visible(not_added("Cy"))
+    expect not press_a_time(tab)
+  })
+}
+
+test "on a phone, leaving the field moves nothing, and a press on a time shows why it's refused" {
+  play_in_january(() => {
+    tab = joined("Ann").open_tab("/meet?week=2027-01-11")
+    tab.resize(320, 568)
+    tab.type("With", "W".repeat(40))
+    before = tab.bounding_box("Next week")
+    tab.press("tab")
+    expect tab.bounding_box("Next week") == before and not tab.overflows_horizontally(css("html"))
+    tab.tap("Fri, Jan 15, 4:00 PM")
+    (message, header) =
+      (tab.bounding_box(css(".unpicked")), tab.bounding_box(css(".shell > header")))
+    expect header.y + header.height <= message.y and message.y + message.height <= 500.0
   })
 }
 
@@ -78,7 +105,9 @@ test "a time can't be pressed straight from the field, unless it's empty or has 
 
 // The names in the chips, which are before the field's own text.
 fn chips(tab: BrowserTab) -> List<Text> {
-  ["Bo", "Cy", "Di"].filter(name => tab.is_visible("Remove {name}")).map(name => Text(name))
+  ["Admin", "Bo", "Cy", "Di"]
+    .filter(name => tab.is_visible("Remove: {name}"))
+    .map(name => Text(name))
 }
 
 // It opens the form exactly when the field has no text, and otherwise says why not.
@@ -93,23 +122,27 @@ fn press_a_time(tab: BrowserTab) -> Bool {
 fn take_step(tab: BrowserTab, edit rng: random.Rng) {
   entries: [Str] = ["Bo", "Cy", "d", " Di ", "Zed", "Bo, Cy", " ", ""]
   keys: [Str] = ["enter", "enter", "enter", "tab", "escape", "backspace", "down"]
-  match rng.below(12) {
+  match rng.below(14) {
     0..=3 => tab.type("With", entries[rng.below(entries.size)])
     4..=7 => tab.press_in("With", keys[rng.below(keys.size)])
     8 => if chips(tab).first() is some(name) {
       tab.press_in("With", "escape")
-      tab.click("Remove {name}")
+      tab.click("Remove: {name}")
     }
     9 => tab.reload()
     10 => {
       tab.click("Hours")
       tab.back()
     }
+    11 if not chips(tab).has("Cy") => add_guest(tab, "Cy")
     else => if press_a_time(tab) { tab.click("Back") }
   }
 }
 
-test "however the field is used, the form names its people, and just they are booked" (seed: u32) {
+// Most runs need Chromium, and take several seconds.
+type Seed = u32 where it < 32
+
+test "however the field is used, the form names its people, and just they are booked" (seed: Seed) {
   set_time_limit(2m)
   var rng = random.new(seed)
   play_in_january(() => {

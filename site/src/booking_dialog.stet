@@ -14,9 +14,15 @@ import ./cost_notice { CostNotice }
 import ./layout { Field }
 import ./series_preview { RepeatFields, SeriesPreview }
 import ./obstacles { obstacle_text }
-import ./wording { span_text }
+import ./wording { company_text, span_text }
 
-pub view BookingDialog(choice: Choice, guest_ids: GuestIds, has_inactive_guest: Bool, on.close) {
+pub view BookingDialog(
+  choice: Choice,
+  guest_ids: GuestIds,
+  guest_names: [Text],
+  has_inactive_guest: Bool,
+  on.close,
+) {
   live cost = Server.costs.of_time(choice.span, none)
   live decision = calls.deciding_on(@cost?.shortfalls else List<Shortfall>())
 
@@ -49,7 +55,11 @@ pub view BookingDialog(choice: Choice, guest_ids: GuestIds, has_inactive_guest: 
         finish(message)
       }
     >
-      <hgroup><h2>"New meeting"</h2><p>{span_text(choice.local)}</p></hgroup>
+      <hgroup>
+        <h2>"New meeting"</h2>
+        <p>{span_text(choice.local)}</p>
+        <p class="company">{company_text(guest_names)}</p>
+      </hgroup>
       <Field label="Title" name="title" required autofocus/>
       <label>
         "Note" <textarea name="note" placeholder="An agenda, a room or a link"></textarea>

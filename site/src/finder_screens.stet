@@ -1,6 +1,7 @@
 // Choosing a time for a meeting.
 import text_search
 import time { Date }
+import unicode
 import widgets/combobox { MultiSelect, Option }
 import ../../src/finder { Choice, Colleague }
 import ../../src/meeting { GuestIds }
@@ -18,7 +19,27 @@ view FinderScreen(
 ) at "/meet" in Shell {
   live colleagues = await Server.finder.colleagues()
   live has_inactive_guest = @guests.any(id => not @colleagues.any(it => it.id == id))
+
+  // A guest who's no longer a colleague stops the search, so there has to be a way to remove them.
+  live chosen = @guests.map(id => Option {
+    value: id,
+    label: @colleagues.first_where(it => it.id == id)?.name else "Inactive account",
+  })
+
+  var typed = ""
+  var is_typing = false
+  live unpicked = unicode.trim(@typed)
   var picked: Choice? = none
+
+  fn pick(choice: Choice) {
+    if @unpicked.is_empty() {
+      @picked = choice
+    } else {
+      // On some phones, a tap on a button leaves the focus in the field.
+      @is_typing = false
+      Window.scroll_into_view("search")
+    }
+  }
 
   <title>"Find a time"</title>
   <main class="flow">
@@ -26,22 +47,37 @@ view FinderScreen(
       <h1>"Find a time"</h1>
       <p>"Choose who to meet. With nobody else, you're setting time aside for yourself."</p>
     </hgroup>
-    <div class="search">
-      <GuestField colleagues={@colleagues} guest_ids={edit @guests}/>
+    <div id="search" class="search">
+      <GuestField
+        colleagues={@colleagues}
+        chosen={@chosen}
+        typed={@typed}
+        on.search={@typed = value}
+        on.focus={@is_typing = true}
+        on.blur={@is_typing = false}
+        on.change={@guests = value}
+      />
       <LengthField length={edit @length}/>
+      if not @unpicked.is_empty() {
+        <p class="unpicked warning" class.held-back={@is_typing} role="alert">
+          "“{@unpicked}” hasn't been added. Pick a name from the list, or clear the field."
+        </p>
+      }
     </div>
     if GuestIds.of(@guests) is some(guest_ids) {
       <TimePicker
         guest_ids={guest_ids}
         has_inactive_guest={@has_inactive_guest}
         length={@length}
+        is_on_hold={not @unpicked.is_empty()}
         week={edit @week}
-        on.pick={@picked = value}
+        on.pick={pick(value)}
       />
       if @picked is some(choice) {
         <BookingDialog
           choice={choice}
           guest_ids={guest_ids}
+          guest_names={@chosen.map(it => it.label)}
           has_inactive_guest={@has_inactive_guest}
           on.close={@picked = none}
         />
@@ -52,24 +88,29 @@ view FinderScreen(
   </main>
 }
 
-view GuestField(colleagues: [Colleague], edit guest_ids: List<Text>) {
-  var typed = ""
+view GuestField(
+  colleagues: [Colleague],
+  chosen: [Option],
+  typed: Str,
+  on.search: Text,
+  on.focus,
+  on.blur,
+  on.change: List<Text>,
+) {
   live everyone = colleagues.map(it => Option { value: it.id, label: it.name })
-  live matches = @everyone.filter(it => text_search.contains(it.label, @typed))
-
-  // A guest who's no longer a colleague stops the search, so there has to be a way to remove them.
-  live chosen = @guest_ids.map(id => @everyone.first_where(it => it.value == id)
-    else Option { value: id, label: "Inactive account" })
+  live matches = @everyone.filter(it => text_search.contains(it.label, typed))
 
   <div class="guests">
     <label for="guests">"With"</label>
     <MultiSelect
       id="guests"
       placeholder="Add a colleague"
-      chosen={@chosen}
+      chosen={chosen}
       options={@matches[..min(@matches.size, 100)]}
-      on.search={@typed = value}
-      on.change={@guest_ids = value.map(it => it.value)}
+      on.search={on.search(value)}
+      on.focus={on.focus()}
+      on.blur={on.blur()}
+      on.change={on.change(value.map(it => it.value))}
     />
   </div>
 }

@@ -1,11 +1,10 @@
 // A meeting, a series or one of its dates, as a row in a list.
-import locale
 import ../../src/my_meetings { ListedMeeting }
 import ../../src/repeats { Repeat }
 import ./groups { Group }
 import ./meeting_card { has_lost_organizer, needs_answer }
 import ./time_range { DayAndRange }
-import ./wording { repeat_text, span_text }
+import ./wording { company_text, repeat_text, span_text }
 
 pub view MeetingRow(meeting: ListedMeeting, on.open) {
   live summary = summary_of(meeting)
@@ -13,7 +12,7 @@ pub view MeetingRow(meeting: ListedMeeting, on.open) {
   <li>
     <div>
       <strong>{meeting.agenda.title}</strong>
-      <small>"{span_text(meeting.local)} · {company_text(meeting)}"</small>
+      <small>"{span_text(meeting.local)} · {company_of(meeting)}"</small>
     </div>
     <span class="badge {@summary.1}">{@summary.0}</span>
     <button class="ghost" aria-label="Open {meeting.agenda.title}" on.click={on.open()}>
@@ -29,7 +28,7 @@ pub view SeriesRow(series: Group, repeat: Repeat, on.open) {
   <li>
     <div>
       <strong>{@next.agenda.title}</strong>
-      <small>"{repeat_text(repeat)} · {series.remaining_text()} · {company_text(@next)}"</small>
+      <small>"{repeat_text(repeat)} · {series.remaining_text()} · {company_of(@next)}"</small>
       if @next.stage is not :canceled { <small>"Next: {span_text(@next.local)}"</small> }
     </div>
     <span class="badge {@summary.1}">{@summary.0}</span>
@@ -52,11 +51,11 @@ pub view DateRow(date: ListedMeeting, children: view(), on.open) {
   </li>
 }
 
-fn company_text(meeting: ListedMeeting) -> Text {
+fn company_of(meeting: ListedMeeting) -> Text {
   names = meeting.attendees
     .filter(it => not it.is_you)
     .map(it => if it.answer is none { "{it.name} (account disabled)" } else { it.name })
-  if names.is_empty() { "Just you" } else { "With {locale.list(names)}" }
+  company_text(names)
 }
 
 // A series isn't called confirmed while one of the dates that remain isn't.

@@ -11,6 +11,7 @@
 .time { display: flex; align-items: center; justify-content: space-between; min-height: 0; padding: 0 0.6rem; border-radius: 6px; background: var(--fill); color: var(--text); font-weight: 600; white-space: nowrap }
 .time small { color: inherit; font-weight: 400 }
 .time:not(.busy):hover { box-shadow: inset 0 0 0 2px var(--text) }
+.on-hold .times { filter: grayscale(1); opacity: 0.6 }
 .reasons { display: grid; gap: 0.4rem; margin: 0; padding: 0; list-style: none }
 
 @media (min-width: 56rem) {

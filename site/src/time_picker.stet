@@ -36,6 +36,7 @@ pub view TimePicker(
   edit week: Date?,
   moving: Text? = none,
   has_inactive_guest: Bool = false,
+  is_on_hold: Bool = false,
   on.pick: Choice,
 ) {
   var any_hour = false
@@ -49,7 +50,7 @@ pub view TimePicker(
     // A search that's refused as it's refreshed keeps its last result, which has their times in it.
     <p class="alert warning">"Remove the inactive account to see the times."</p>
   } else if @shown.value is some(found) {
-    <section class="stack" aria-busy={@shown.is_stale}>
+    <section class="stack" class.on-hold={is_on_hold} aria-busy={@shown.is_stale}>
       <div class="row">
         <h2>{week_text(found.monday)}</h2>
         <WeekStepper monday={found.monday} week={edit @week}/>

@@ -1,4 +1,4 @@
-// How the page words dates and times.
+// How the page words dates, times and people.
 import locale
 import time { Date, TimeOfDay }
 import ../../share/wall_time { minutes_in_a_day, WallTime }
@@ -40,6 +40,10 @@ pub fn range_text(span: WallSpan) -> Text {
 }
 
 pub fn span_text(span: WallSpan) -> Text { "{day_text(span.start.date)}, {range_text(span)}" }
+
+pub fn company_text(names: [Text]) -> Text {
+  if names.is_empty() { "Just you" } else { "With {locale.list(names)}" }
+}
 
 pub table repeat_text(repeat: Repeat) -> Str {
   :weekdays    => "Every weekday"
