@@ -537,3 +537,55 @@ test "a single meeting offers nothing about later dates" with test_tabs {
     expect not tab.screen().contains("later") and not tab.screen().contains("Repeats")
   })
 }
+
+// ## Editing only what was changed
+
+fn edit_date(tab: BrowserTab, day: Str, button: Str, changes: [(Str, Str)]) {
+  tab.visit("/?week=2027-{day}")
+  tab.click(css(".block"))
+  tab.click(button)
+  for (field, text) in changes { tab.type(field, text) }
+  tab.click("Save")
+}
+
+// A weekly series with the note "Room 2", whose second date has its own note, and third its own
+// title.
+fn with_two_edits(ann: TestClient) -> (Text, BrowserTab) {
+  id = ask_series(ann, ["bo"], mondays())
+  _ = ann.send(retitling(ann, id, "01-11", "Sync"))
+  tab = ann.open_tab("/")
+  edit_date(tab, "01-18", "Edit", [("Note", "Budget figures")])
+  edit_date(tab, "01-25", "Edit", [("Title", "Retro")])
+  (id, tab)
+}
+
+test "a new title for this and later leaves each date its own note" with test_tabs {
+  play_in_january(() => {
+    (ann, bo) = (joined("ann"), joined("bo"))
+    (id, tab) = with_two_edits(ann)
+    edit_date(tab, "01-11", "Edit this and later", [("Title", "Team sync")])
+    for person in [ann, bo] {
+      expect titles(person, id)
+        == "Team sync/Room 2, Team sync/Budget figures, Team sync/Room 2, Team sync/Room 2"
+    }
+
+    tab.click("Edit this and later")
+    expect tab.is_visible(
+      "A title or note that you change here replaces that of this date and every later one."
+    )
+  })
+}
+
+test "a new or emptied note leaves each date its own title, and no change changes nothing"
+    with test_tabs {
+  play_in_january(() => {
+    (ann, bo) = (joined("ann"), joined("bo"))
+    (id, tab) = with_two_edits(ann)
+    edit_date(tab, "01-18", "Edit this and later", [])
+    expect titles(bo, id) == "Sync/Room 2, Sync/Budget figures, Retro/Room 2, Sync/Room 2"
+    edit_date(tab, "01-18", "Edit this and later", [("Note", "Room 5")])
+    expect titles(bo, id) == "Sync/Room 2, Sync/Room 5, Retro/Room 5, Sync/Room 5"
+    edit_date(tab, "01-18", "Edit this and later", [("Note", "")])
+    expect titles(bo, id) == "Sync/Room 2, Sync/, Retro/, Sync/"
+  })
+}
