@@ -71,6 +71,7 @@ pub data Meeting {
   answers: List<Answer?>,
   is_canceled: Bool = false,
   title: Text = "Sync",
+  note: Text = "",
   series_id: Text? = none,
   ends_series: Bool = false,
 }

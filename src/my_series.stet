@@ -9,7 +9,7 @@ import ./clashes { Clash }
 import ./costs { Shortfall }
 import ./meeting { Meeting }
 import ./meeting_rules { books_fairly }
-import ./organizing { Agenda, check_not_moved, Occasion }
+import ./organizing { Agenda, check_not_moved, is_edit_of, keeps_what_was_left_alone, Occasion }
 import ./state { State }
 import ./zones { WallSpan }
 
@@ -176,15 +176,20 @@ export mutation edit_onward(
   seen: Seen<Occasion>,
   change: Edit<Agenda>,
 ) -> Agenda {
+  claim keeps_what_was_left_alone(change, old db, db)
+
+  // What was changed goes to each of the dates.
+  claim if succeeds { is_edit_of(change, old db, seen.value.id, result) }
   claim every id: Text {
     if succeeds
         and is_onward(old db, user, seen.value.id, id)
         and (old db).meetings.row(id) is some(was)
         and not was.is_canceled {
-      identical(
-        db.meetings.row(id),
-        some(Meeting { ..was, title: result.title, note: result.note }),
-      )
+      (old db).meetings.row(seen.value.id) is some(shown)
+        and db.meetings.row(id) is some(saved)
+        and (result.title == shown.title or saved.title == result.title)
+        and (result.note == shown.note or saved.note == result.note)
+        and identical(Meeting { ..saved, title: was.title, note: was.note }, was)
     } else {
       identical(db.meetings.row(id), (old db).meetings.row(id))
     }

@@ -324,6 +324,34 @@ fn Run.move(edit self) {
   @office.meetings[position] = proposal.meeting
 }
 
+// A new title and a new note, each of which is none if its field is left alone.
+fn Run.any_edit(edit self, held: Meeting) -> (Text?, Text?) {
+  title = if @rng.below(2) == 0 { @any_title() } else { held.title }
+  note: Text = match @rng.below(4) {
+    0 => ""
+    1 => held.note
+    else => "Note {@rng.below(1_000)}"
+  }
+
+  (if title == held.title { none } else { title }, if note == held.note { none } else { note })
+}
+
+fn form_of(held: Meeting, title: Text?, note: Text?) -> Edit<Agenda> {
+  shown = Agenda { title: held.title, note: held.note }
+  Edit.of(shown, Agenda { title: title else held.title, note: note else held.note })
+}
+
+// It's usually a date of a series, so that the dates come to differ.
+fn Run.edit_one(edit self) {
+  position = @any_meeting(as_organizer: true, is_in_series: @rng.below(4) > 0) else return
+  held = copy @office.meetings[position]
+  (title, note) = @any_edit(held)
+  editing = Server.organizing.set_agenda(held.id, form_of(held, title, note))
+  _ = @attempt(editing, @refusals_to_organize(held)) else return
+  if title is some(typed) { @office.meetings[position].title = typed }
+  if note is some(typed) { @office.meetings[position].note = typed }
+}
+
 fn Run.cancel(edit self) {
   position = @any_meeting(as_organizer: true) else return
   held = @office.meetings[position]
@@ -502,12 +530,14 @@ fn Run.decline_onward(edit self) {
 
 fn Run.edit_onward(edit self) {
   position = @any_meeting(as_organizer: true, is_in_series: true) else return
-  (chosen, title) = (copy @office.meetings[position], @any_title())
-  change = Edit.of(Agenda { title: chosen.title }, Agenda { title })
-  editing = Server.my_series.edit_onward(Seen.of(occasion_of(chosen)), change)
+  chosen = copy @office.meetings[position]
+  (title, note) = @any_edit(chosen)
+  editing = Server.my_series.edit_onward(Seen.of(occasion_of(chosen)), form_of(chosen, title, note))
   _ = @attempt(editing, @refusals_to_organize(chosen)) else return
   for edit held in @office.meetings {
-    if is_onward(held, chosen) { held.title = title }
+    if not is_onward(held, chosen) { continue }
+    if title is some(typed) { held.title = typed }
+    if note is some(typed) { held.note = typed }
   }
 }
 
@@ -550,8 +580,8 @@ fn Run.check_meetings(self, who: Int) {
   for held in expected {
     shown = listed.first_where(it => it.id == held.id) else panic("not listed")
     expect shown.span == occasion_of(held).span and (shown.stage is :canceled) == held.is_canceled
-    expect (shown.agenda.title, shown.series?.id, shown.ends_series)
-      == (held.title, held.series_id, held.ends_series)
+    expect (shown.agenda.title, shown.agenda.note, shown.series?.id, shown.ends_series)
+      == (held.title, held.note, held.series_id, held.ends_series)
     expect shown.is_organizer_disabled == @is_disabled(held.organizer)
     for other, answer in held.answers {
       seen = shown.attendees.first_where(it => it.name == names[other])
@@ -622,7 +652,7 @@ fn Run.let_time_pass(edit self) {
 fn Run.take_step(edit self) {
   @actor = @rng.below(3)
   if @is_disabled(@actor) { return @set_disabled(false) }
-  match @rng.below(36) {
+  match @rng.below(40) {
     0..=3 => @add_task()
     4..=6 => @change_task()
     7 => @change_hours()
@@ -637,8 +667,9 @@ fn Run.take_step(edit self) {
     25..=27 => @book_series()
     28..=30 => @accept_all()
     31 => @decline_onward()
-    32 => @edit_onward()
-    33 => @cancel_onward()
+    32..=33 => @edit_onward()
+    34 => @cancel_onward()
+    35..=37 => @edit_one()
     else => @let_time_pass()
   }
 }

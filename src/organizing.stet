@@ -132,11 +132,36 @@ export mutation set_agenda(
   id: Text,
   change: Edit<Agenda>,
 ) -> Agenda {
+  claim keeps_what_was_left_alone(change, old db, db)
+  claim if succeeds {
+    is_edit_of(change, old db, id, result)
+      and db.meetings.row(id) is some(edited)
+      and (edited.title, edited.note) == (result.title, result.note)
+  }
+
   saved = access.organized_meeting(db, user, id)
   saved.check_still_on(now)
   agenda = change.over(Agenda { title: saved.title, note: saved.note })
   db.meetings.put(id, Meeting { ..saved, title: agenda.title, note: agenda.note })
   agenda
+}
+
+// The form showed this meeting's saved title and note, and was sent with `typed`.
+pub spec fn is_edit_of(change: Edit<Agenda>, db: State, id: Str, typed: Agenda) -> Bool {
+  db.meetings.row(id) is some(shown)
+    and change.over(Agenda { title: shown.title, note: shown.note }) returns sent
+    and sent == typed
+}
+
+// If a field of the form was sent as it was shown, that field hasn't changed in any meeting.
+pub spec fn keeps_what_was_left_alone(change: Edit<Agenda>, before: State, after: State) -> Bool {
+  every shown: Agenda, id: Text {
+    if change.over(shown) returns typed {
+      (was, saved) = (before.meetings.row(id), after.meetings.row(id))
+      (typed.title != shown.title or saved?.title == was?.title)
+        and (typed.note != shown.note or saved?.note == was?.note)
+    }
+  }
 }
 
 // The row stays, so that the guests can see what became of the meeting.
