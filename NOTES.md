@@ -40,10 +40,11 @@
 
 22. A meeting that's named as being in someone's way really overlaps that time, and they're going to it.
 
-**The page**
+**Links and forms**
 
 23. Every link in the app opens the screen that it names.
 24. A meeting is booked with exactly the people that my screen showed.
+25. An edit never changes a title or a note unless I changed that field.
 
 ## Other rules that you'd notice
 - A half hour that has begun can't be planned or booked, so the plan starts at the next one.
@@ -79,6 +80,7 @@
 - You force a series, or all of its requests, as a whole. Only the dates that didn't fit then read "Forced in", counting the earlier ones, whether those were forced or not.
 - "Accept all" takes the requests that haven't begun, apart from those that overlap another of your meetings. Dates that read "Declined" stay so, but one that you declined and that has since been moved is a request again, and is included.
 - "This and later" starts from a date that isn't canceled or over, and is refused if that date has moved since you looked. Declining and editing pass over canceled dates.
+- "Edit this and later" passes on just the fields that you changed in the form, and emptying the note is a change. Each date keeps its own title or note otherwise, so saving the form as it was changes nothing.
 - Canceling this and later leaves the chosen date listed as canceled, and removes the later ones, even those that were canceled already. It says that the series ends there, unless an earlier date is then moved past it.
 - A series is always one row under "Coming up". Its title and next date are those of the first date that isn't canceled or over, and it counts such dates as remaining, whatever you answered. Its requests make one card, and count once in the badge.
 - Someone who's disabled, or hasn't accepted their invitation, can't be invited to a meeting, and a search for times that names them is refused. When a meeting moves, a guest who's been disabled counts as having declined, and reads "No answer yet" once they're enabled.

@@ -64,6 +64,7 @@ The proofs are about the server. Wherever they come up below, these two things a
 - Accepting all books you for just the dates that your page sends back. It changes only your own answers, and only to that series' requests that haven't begun. That it offers every such request, and which of them it marks as forced, are only tested.
 - Either way, the combined cost has to be the one that your page sends back. If that's none, no task of yours is left further short. A booking never leaves a guest's task further short.
 - "This and later" changes the chosen date and the dates of its series that now begin after it, and no other meeting. Declining and editing pass over canceled dates. Canceling keeps the chosen date and removes the rest.
+- Editing gives those dates each field that you changed. A title or a note that's sent back as it was shown changes in no meeting, whether you edit one date or several. That the form sends back an untouched field as it was is only tested.
 - These cover the calls that succeed. That a fair call isn't refused, and that a crash leaves all of a change or none of it, are only tested.
 
 **Proved about naming a meeting** (src/clashes.stet), for any person and time:

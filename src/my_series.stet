@@ -169,6 +169,7 @@ export mutation decline_onward(user: User, edit db: State, now: Now, seen: Seen<
   }
 }
 
+// `over` refuses a form that didn't show what's saved, so a field was changed if it now differs.
 export mutation edit_onward(
   user: User,
   edit db: State,
@@ -186,10 +187,7 @@ export mutation edit_onward(
         and (old db).meetings.row(id) is some(was)
         and not was.is_canceled {
       (old db).meetings.row(seen.value.id) is some(shown)
-        and db.meetings.row(id) is some(saved)
-        and (result.title == shown.title or saved.title == result.title)
-        and (result.note == shown.note or saved.note == result.note)
-        and identical(Meeting { ..saved, title: was.title, note: was.note }, was)
+        and takes_changes(was, db.meetings.row(id), shown, result)
     } else {
       identical(db.meetings.row(id), (old db).meetings.row(id))
     }
@@ -198,12 +196,27 @@ export mutation edit_onward(
   chosen = access.organized_meeting(db, user, seen.value.id)
   dates = this_and_later(db, user, now, seen, chosen)
   agenda = change.over(Agenda { title: chosen.title, note: chosen.note })
-  for (id, saved) in dates {
+  for done, (id, saved) in dates {
+    invariant every i in 0..done {
+      dates[i].1.is_canceled
+        or takes_changes(dates[i].1, db.meetings.row(dates[i].0), chosen, agenda)
+    }
+
     if saved.is_canceled { continue }
-    db.meetings.put(id, Meeting { ..saved, title: agenda.title, note: agenda.note })
+    title = if agenda.title == chosen.title { saved.title } else { agenda.title }
+    note = if agenda.note == chosen.note { saved.note } else { agenda.note }
+    db.meetings.put(id, Meeting { ..saved, title, note })
   }
 
   agenda
+}
+
+// It has each field in which `typed` differs from `shown`, and only its title and note may be new.
+spec fn takes_changes(was: Meeting, row: Meeting?, shown: Meeting, typed: Agenda) -> Bool {
+  row is some(saved)
+    and (typed.title == shown.title or saved.title == typed.title)
+    and (typed.note == shown.note or saved.note == typed.note)
+    and identical(Meeting { ..saved, title: was.title, note: was.note }, was)
 }
 
 // The chosen date's row stays, so that the guests can see what became of the series.

@@ -517,10 +517,10 @@ test "case 6: this and later is declined, edited and canceled from a date's own 
     anns.click("Save")
     expect titles(bo, id) == "Sync/, Plan/, Sync/, Sync/"
 
-    // Nothing has to be typed for the later dates to get this one's title.
     anns.click("Edit this and later")
+    anns.type("Title", "Review")
     anns.click("Save")
-    expect titles(bo, id) == "Sync/, Plan/, Plan/, Plan/"
+    expect titles(bo, id) == "Sync/, Review/, Review/, Review/"
 
     anns.click("Cancel this and later")
     anns.click("Cancel them")
@@ -587,5 +587,37 @@ test "a new or emptied note leaves each date its own title, and no change change
     expect titles(bo, id) == "Sync/Room 2, Sync/Room 5, Retro/Room 5, Sync/Room 5"
     edit_date(tab, "01-18", "Edit this and later", [("Note", "")])
     expect titles(bo, id) == "Sync/Room 2, Sync/, Retro/, Sync/"
+  })
+}
+
+fn set_agenda_on(ann: TestClient, series_id: Str, day: Str, agenda: Agenda) {
+  date = date_on(ann, series_id, day)
+  _ = ann.send(Server.organizing.set_agenda(date.id, Edit.of(date.agenda, agenda)))
+}
+
+test "a note that's changed elsewhere while the form is open isn't passed on" with test_tabs {
+  play_in_january(() => {
+    (ann, bo) = (joined("ann"), joined("bo"))
+    (id, tab) = with_two_edits(ann)
+    tab.click("Edit this and later")
+    tab.type("Title", "Review")
+    set_agenda_on(ann, id, "01-25", Agenda { title: "Retro", note: "Room 9" })
+    if each(false, true) { wait(5s) }
+
+    // The first press only points out the other change.
+    tab.click("Save")
+    tab.click("Save")
+    expect titles(bo, id) == "Sync/Room 2, Sync/Budget figures, Review/Room 9, Review/Room 2"
+  })
+}
+
+test "text that a field would respell doesn't count as changed" with test_tabs {
+  play_in_january(() => {
+    (ann, bo) = (joined("ann"), joined("bo"))
+    id = ask_series(ann, ["bo"], mondays())
+    set_agenda_on(ann, id, "01-11", Agenda { title: " Two\nlines ", note: "\nOne\r\nTwo " })
+    before = titles(bo, id)
+    edit_date(ann.open_tab("/"), "01-11", "Edit this and later", [])
+    expect titles(bo, id) == before
   })
 }

@@ -81,7 +81,9 @@ view AgendaForm(meeting: ListedMeeting, reach: Reach, seen: Seen<Occasion>, on.c
     <Field label="Title" value={edit @draft.title} required autofocus/>
     <label>"Note" <textarea value={edit @draft.note}></textarea></label>
     if reach is :onward {
-      <small>"This date and every later one will get this title and note."</small>
+      <small>
+        "A title or note that you change here replaces that of this date and every later one."
+      </small>
     }
     <footer>
       <button type="button" on.click={on.close()}>"Back"</button>
