@@ -61,6 +61,8 @@
 - The task form offers the times at which half hours begin in your zone, and starts at the last that isn't after 5 PM.
 - When the clocks go back, the repeated hour can be worked and booked twice. A deadline that's typed in it means the first time round, and one in an hour that the clocks skip moves forward.
 - In the week, a block is split where the clocks change, and a repeated hour's two rounds are side by side. A meeting's time or a deadline in it says "(1st)" or "(2nd)".
+- From 320 wide upward, each time in Hours, the task form and the grid of times is whole, and the grid fits the window. There, a repeated hour's second round comes after its first.
+- A narrow block in the week puts its end under its start. One of half an hour then shows only its start.
 - A meeting lasts up to 8 hours, and has up to 50 guests. One with no guests sets time aside for you.
 - Each guest's calendar answers for itself, so a meeting can be accepted by some while it waits for others. An organizer whose own work doesn't fit has to force it too.
 - A meeting that's in the way is named with its present title and its time on your clock: in the grid of times, the booking form, a series' preview, a request and "Accept all". Its date comes first if it begins on another day than the time that it blocks. A refusal gives just its title.

@@ -11,7 +11,8 @@
 .sign-in-again::backdrop { background: var(--background) }
 fieldset[name=code] { display: contents }
 
-.field-pair { display: grid; grid-template-columns: repeat(2, minmax(0, 1fr)); align-items: start; gap: 1rem }
+/* Two fields are side by side, unless that would cut a time off. */
+.field-pair { display: grid; grid-template-columns: repeat(auto-fill, minmax(max(7.75em, 40%), 1fr)); align-items: start; gap: 1rem }
 footer > .apart { margin-inline-end: auto }
 
 /* These may quote a title or a name that's one long word. */

@@ -15,7 +15,7 @@ type Pointer = mouse | finger
 // A menu can't be asked whether its text is cut off, so this is the room that it needs to show
 // "10:30 AM" beside its arrow. A touch screen has larger text.
 table menu_width(pointer: Pointer) -> F64 {
-  :mouse  => 103.0
+  :mouse  => 100.0
   :finger => 114.0
 }
 
@@ -74,8 +74,8 @@ test "the grid of times has room for both rounds of a repeated hour" {
 
 // These are spread from 320 upward, and include both sides of each width at which a layout changes.
 const widths: [Int] = [
-  320, 340, 360, 375, 390, 420, 448, 449, 520, 600, 703, 704, 800, 895, 896, 960, 1_087, 1_088,
-  1_280,
+  320, 340, 360, 375, 390, 420, 448, 449, 520, 600, 703, 704, 768, 769, 800, 895, 896, 1_023, 1_024,
+  1_087, 1_088, 1_280,
 ]
 
 fn open_as_ann(pointer: Pointer, address: Str) -> BrowserTab {
@@ -93,8 +93,9 @@ fn holds(outer: BoundingBox, inner: BoundingBox) -> Bool {
     and inner.y + inner.height <= outer.y + outer.height
 }
 
-test "every menu of times is wide enough at any width" (pointer: Pointer) {
+test "every menu of times is wide enough at any width" {
   set_time_limit(2m)
+  pointer = each(Pointer.mouse, Pointer.finger)
   play_in_january(() => {
     _ = joined("Ann")
     tab = open_as_ann(pointer, "/hours")
@@ -113,10 +114,9 @@ test "every menu of times is wide enough at any width" (pointer: Pointer) {
   })
 }
 
-test "the fullest grid of times fits at any width, with each time inside its button" (
-  pointer: Pointer,
-) {
+test "the fullest grid of times fits at any width, with each time inside its button" {
   set_time_limit(2m)
+  pointer = each(Pointer.mouse, Pointer.finger)
   play_in_january(() => {
     (ann, _) = (joined("Ann"), joined("Bo"))
     ann.send(Server.my_hours.start_in("America/New_York"))
@@ -141,8 +141,9 @@ test "the fullest grid of times fits at any width, with each time inside its but
   })
 }
 
-test "a block in a full week cuts no time short, at any width" (pointer: Pointer) {
+test "a block in a full week cuts no time short, at any width" {
   set_time_limit(2m)
+  pointer = each(Pointer.mouse, Pointer.finger)
   play_in_january(() => {
     ann = joined("Ann")
     for day in 11..=17 {

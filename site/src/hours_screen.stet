@@ -79,9 +79,11 @@ view ZoneField(edit zone_name: Draft<Text>) {
 view PeriodRow(label: Str, edit is_on: Draft<Bool>, edit period: Draft<Period>) {
   <div class="period" class.off={@is_on.value() != true}>
     <label><input type="checkbox" role="switch" checked={edit @is_on}/>{label}</label>
-    <TimeSelect aria-label="{label} starts" minute={edit @period.start}/>
-    <span class="muted">"to"</span>
-    <TimeSelect aria-label="{label} ends" minute={edit @period.end}/>
+    <div class="from-to">
+      <TimeSelect aria-label="{label} starts" minute={edit @period.start}/>
+      <span class="muted">"to"</span>
+      <TimeSelect aria-label="{label} ends" minute={edit @period.end}/>
+    </div>
   </div>
 }
 

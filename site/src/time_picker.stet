@@ -76,10 +76,18 @@ view Legend(zone_name: Str) {
   </div>
 }
 
+// Rows are in the order of these keys. A repeated hour's second round follows the whole of its
+// first.
+fn row_of(day: DayChoices, choice: Choice) -> (Int, Int) {
+  if choice.local.start_turn is not :second_time { return (choice.local.start.minute, 0) }
+  last = day.choices.last_where(it => it.local.start_turn is :second_time) else choice
+  (last.local.start.minute, choice.span.start)
+}
+
 view TimeGrid(days: [DayChoices], on.pick: Choice) {
   // Each time of day has a row, so that the days line up.
   live rows =
-    Set.of(days.flat_map(day => day.choices.map(it => it.local.start.minute))).into_list().sorted()
+    Set.of(days.flat_map(day => day.choices.map(it => row_of(day, it)))).into_list().sorted()
 
   if days.is_empty() {
     <p class="empty">
@@ -93,7 +101,7 @@ view TimeGrid(days: [DayChoices], on.pick: Choice) {
         for choice in day.choices key choice.span.start {
           <TimeButton
             choice={choice}
-            row={(@rows.find(choice.local.start.minute) else 0) + 2}
+            row={(@rows.find(row_of(day, choice)) else 0) + 2}
             on.pick={on.pick(choice)}
           />
         }

@@ -6,7 +6,7 @@ import ../../src/my_meetings { ListedMeeting }
 import ../../src/my_tasks { ListedTask }
 import ../../src/my_week { Entry, Stretch, Week }
 import ./meeting_card { needs_answer }
-import ./wording { clock_text, hours_text }
+import ./wording { clock_text }
 
 pub view Block(week: Week, entry: Entry, on.open) {
   if week.tasks.first_where(it => it.id == entry.id) is some(task) {
@@ -56,5 +56,8 @@ view BlockTitle(title: Str, stretch: Stretch, repeats: Bool) {
 
 view BlockText(title: Str, stretch: Stretch, repeats: Bool = false) {
   <BlockTitle title={title} stretch={stretch} repeats={repeats}/>
-  <small>{hours_text(stretch.start, stretch.start + stretch.length * 30)}</small>
+  <small class.one-line={stretch.length == 1}>
+    <time>"{clock_text(stretch.start)} –"</time> " "
+    <time>{clock_text(stretch.start + stretch.length * 30)}</time>
+  </small>
 }

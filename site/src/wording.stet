@@ -31,8 +31,6 @@ pub fn when_text(wall: WallTime, turn: Turn) -> Text {
   "{day_text(wall.date)}, {turn_text(wall.minute, turn)}"
 }
 
-pub fn hours_text(start: Int, end: Int) -> Text { "{clock_text(start)} – {clock_text(end)}" }
-
 pub fn range_text(span: WallSpan) -> Text {
   start = turn_text(span.start.minute, span.start_turn)
   end = turn_text(span.end.minute, span.end_turn)
