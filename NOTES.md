@@ -67,6 +67,7 @@
 - Each guest's calendar answers for itself, so a meeting can be accepted by some while it waits for others. An organizer whose own work doesn't fit has to force it too.
 - A meeting that's in the way is named with its present title and its time on your clock: in the grid of times, the booking form, a series' preview, a request and "Accept all". Its date comes first if it begins on another day than the time that it blocks. A refusal gives just its title.
 - One meeting is named for each person, the earliest. A meeting that's being moved is never in its own way.
+- A title or a name that's written from right to left keeps its place among other words, even in a tooltip or a refusal. Invisible marks are put around it as it's shown, and it's saved as it was typed.
 - When you book, move or accept all, the cost stays in view with the buttons, and the rest of the form scrolls behind them.
 - While "With" holds text that hasn't been picked, the times are gray and none can be picked. Nobody is guessed, and spaces alone count as empty. The page says so whenever you're out of that field, and pressing a time brings that into view.
 - The form for a new meeting or series says who it's with, or "Just you", as the list of meetings does.

@@ -92,6 +92,7 @@ The proofs cover calls that don't panic, and take Stet's store and sign-in on tr
 - src/repeats.tests, src/new_series.tests and src/my_series.tests cover a series' dates, limits, races, crashes and screens. test/largest_meeting.py books 260 dates for 51 people, which takes about a second. It took under 3 seconds when they all worked around the clock, and had 780 other meetings.
 - src/clashes.tests reads the meeting that's named on each screen and in each refusal. src/layout.tests measures in Chromium that a booking form's buttons and cost stay in view, and that a time range in a list of dates stays on one line.
 - src/whole_times.tests measures the menus of times, the grid of times and the week's blocks in Chromium, at widths from 320 to 1,280, with a mouse and on a touch screen. It leaves out the week's requests and its repeated hour, whose blocks can be too narrow for a time.
+- src/directions.tests looks for Hebrew and Arabic titles and names on each screen and in refusals, and measures where the time beside one is drawn.
 - src/guests.tests takes generated steps in the field for guests, and checks that the form and the booking have just the people that it showed.
 - src/my_tasks.tests checks in every zone that a task becomes overdue at just the time that it shows, and src/deadlines.tests reads that time on each screen.
 - src/names.tests covers each way of getting a name, and data in which two people already share one. src/leavers.tests reads what's shown of someone who's disabled.
@@ -106,6 +107,7 @@ A colleague who tries a few lengths can work out how much time you can spare and
 - src/repeats.stet works out a series' dates, src/new_series.stet books them, and src/my_series.stet changes several at once.
 - src/clashes.stet finds the meeting that's in someone's way, and site/src/obstacles.stet words it.
 - src/state.stet has what's saved and its rules, and src/access.stet says who may see what. src/limits.stet says how much one account may pile up, and src/names.stet keeps names apart.
+- share/direction.stet keeps a title or a name from reordering the words around it.
 - src/privacy.stet and the lemmas in src/proofs/ are only proved, and never run.
 - src/routes.stet lists the files that the page calls. The page starts in site/src/app.stet.
 - package.stet limits what the server and the page can access.

@@ -4,6 +4,7 @@ import calls
 import server/backend { User }
 import server/members { Member, Members }
 import server/private_rows { Private }
+import ../share/direction { isolated }
 import ./account { name_of }
 import ./meeting { Answer, Meeting }
 import ./planner { Work }
@@ -129,7 +130,9 @@ pub fn attendees(db: State, everyone: Members, user: User, guest_ids: [Text]) ->
   }
 
   if guest_ids.first_where(id => id != user.id and not is_active(everyone, user, id)) is some(id) {
-    fail calls.invalid("{name_of(db, id)} can't be invited, since their account isn't active.")
+    fail calls.invalid(
+      "{isolated(name_of(db, id))} can't be invited, since their account isn't active."
+    )
   }
 
   listed_once(user, guest_ids)

@@ -2,6 +2,7 @@
 // looks among the user's own, whoever it's asked about.
 import zone { Zone }
 import server/backend { User }
+import ../share/direction { quoted }
 import ./access
 import ./meeting { Meeting }
 import ./slots { Span }
@@ -55,7 +56,7 @@ pub fn own(db: State, user: User, in_zone: Zone, span: Span, without: Text? = no
 
 // What a refusal calls the meeting that's in the way.
 pub fn mention(title: Text?) -> Text {
-  if title is some(known) { "“{known}”" } else { "a meeting" }
+  if title is some(known) { quoted(known) } else { "a meeting" }
 }
 
 // ## What may be named

@@ -2,6 +2,7 @@
 import calls { Edit }
 import test_tabs { BoundingBox, BrowserTab, css, open_blank_tab }
 import server/scenarios { TestClient, wait }
+import ../share/direction { isolated }
 import ../share/wall_time { WallTime }
 import ./account { joined, sign_in_by_form, signed_in }
 import ./finder { ids_of }
@@ -147,7 +148,7 @@ test "every title and name is kept apart on an organizer's screens" {
 }
 
 test "every title and name is kept apart in Find a time" {
-  meet_in_january((ann, _) => {
+  meet_in_january((ann, bo) => {
     tab = ann.open_tab("/meet?week=2027-01-11&guests={ids_of(ann, [guest_name])[0]}")
     for day in ["Mon, Jan 11", "Tue, Jan 12", "Wed, Jan 13", "Thu, Jan 14"] {
       button = css(".time[aria-label^='{day}, 10:00 AM']")
@@ -160,6 +161,14 @@ test "every title and name is kept apart in Find a time" {
     repeat_through(tab, "Every weekday", "2027-01-15")
     check_screen(tab)
     tab.click("Back")
+
+    tab.click("Fri, Jan 15, 10:00 AM")
+    tab.type("Title", "Sync")
+    _ = ask(bo, [], span_at("2027-01-15 10:00"))
+    check_after(tab, "Book it")
+    expect tab.has_text(css(".form-error"), "already has")
+    tab.click("Back")
+
     tab.type("With", organizer_name)
     tab.press("tab")
     check_screen(tab)
@@ -184,4 +193,27 @@ test "every title and name is kept apart in the list of people, and in refusals"
       and is_kept_apart(e.message)
     check_screen(ann.open_tab("/meetings"))
   })
+}
+
+// ## Any text
+
+test "text that's all from left to right is left as it is" {
+  text = each("", "Sync", "Ann’s 1:1", "Встреча", "会議 🎉", "Two\nlines")
+  expect isolated(text) == text
+}
+
+test "nothing in a title can end its isolation early, or keep it open" (picks: List<u8>) {
+  words: [Str] = ["a", "9", "ש", "م", "٣", "\u{1e900}", "\u{200f}", "\u{202e}", "\u{202c}"]
+  escapes: [Str] = ["\u{2066}", "\u{2067}", "\u{2068}", "\u{2069}", "\n", "\u{85}", "\u{2029}"]
+  var text = "ש", kept = "ש"
+  for pick in picks {
+    if pick % 2 == 0 {
+      text.add(words[pick / 2 % 9])
+      kept.add(words[pick / 2 % 9])
+    } else {
+      text.add(escapes[pick / 2 % 7])
+    }
+  }
+
+  expect isolated(text).replace(" ", "") == "\u{2068}{kept}\u{2069}"
 }

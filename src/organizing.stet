@@ -2,6 +2,7 @@
 import calls { Edit, Seen }
 import server/backend { Now, Tx, User }
 import server/members { Members }
+import ../share/direction { isolated }
 import ./access { is_active }
 import ./account { name_of }
 import ./calendars { Availability, Calendar, can_meet, has_room, is_clear }
@@ -366,7 +367,7 @@ fn answers_from(guests: [Guest], overlaps: Overlaps) -> Map<Text, Answer> {
       :tight | :off_hours => :waiting
       :busy => {
         title = overlaps.title_for(guest.id)
-        fail calls.invalid("{guest.name} already has {clashes.mention(title)} then.")
+        fail calls.invalid("{isolated(guest.name)} already has {clashes.mention(title)} then.")
       }
     }
   }

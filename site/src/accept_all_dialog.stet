@@ -1,6 +1,7 @@
 // The last look at a series' requests, before a guest accepts them together.
 import calls
 import widgets/dialog
+import ../../share/direction { quoted }
 import ../../src/my_series { Offer, Requested }
 import ./cost_notice { Shortfalls }
 import ./groups { Group }
@@ -12,7 +13,7 @@ pub view AcceptAllDialog(series: Group, on.close) {
 
   <dialog.Dialog aria-label="Accept all" on.close={on.close()}>
     <div class="stack">
-      <h2>"Accept these dates of “{series.next().agenda.title}”?"</h2>
+      <h2>"Accept these dates of {quoted(series.next().agenda.title)}?"</h2>
       if @offer.failure is some(failure) {
         <p class="alert danger">{failure.message}</p>
       } else if @offer is some(offer) {

@@ -3,6 +3,7 @@ import text_search
 import time { Date }
 import unicode
 import widgets/combobox { MultiSelect, Option }
+import ../../share/direction { isolated, quoted }
 import ../../src/finder { Choice, Colleague }
 import ../../src/meeting { GuestIds }
 import ../../src/my_meetings
@@ -23,7 +24,7 @@ view FinderScreen(
   // A guest who's no longer a colleague stops the search, so there has to be a way to remove them.
   live chosen = @guests.map(id => Option {
     value: id,
-    label: @colleagues.first_where(it => it.id == id)?.name else "Inactive account",
+    label: isolated(@colleagues.first_where(it => it.id == id)?.name else "Inactive account"),
   })
 
   var typed = ""
@@ -60,7 +61,7 @@ view FinderScreen(
       <LengthField length={edit @length}/>
       if not @unpicked.is_empty() {
         <p class="unpicked warning" class.held-back={@is_typing} role="alert">
-          "“{@unpicked}” hasn't been added. Pick a name from the list, or clear the field."
+          "{quoted(@unpicked)} hasn't been added. Pick a name from the list, or clear the field."
         </p>
       }
     </div>
@@ -130,7 +131,7 @@ view MoveScreen(id: Text) at "/meetings/{id}/move" in Shell {
   <main class="flow">
     <header>
       <hgroup>
-        <h1>"Move “{@moved.agenda.title}”"</h1>
+        <h1>"Move {quoted(@moved.agenda.title)}"</h1>
         <p>"It's now on {span_text(@moved.local)}. Everyone's calendar will be asked again."</p>
       </hgroup>
       <LengthField length={edit @length}/>

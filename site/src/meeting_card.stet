@@ -3,6 +3,7 @@ import avatar { Avatar }
 import calls
 import icons { Icon }
 import widgets/dialog
+import ../../share/direction { isolated, quoted }
 import ../../src/meeting { Answer }
 import ../../src/my_meetings { Attendee, ListedMeeting, Terms }
 import ../../src/my_series
@@ -33,7 +34,7 @@ pub view MeetingCard(meeting: ListedMeeting, is_end: Bool = false) {
   <div class="stack meeting">
     <hgroup>
       <h3>{meeting.agenda.title}</h3>
-      <p>"{span_text(meeting.local)} · Organized by {meeting.organizer}"</p>
+      <p>"{span_text(meeting.local)} · Organized by {isolated(meeting.organizer)}"</p>
       if meeting.series is some(series) {
         <p>"Repeats {repeat_text(series.repeat).lower_ascii()}"</p>
       }
@@ -103,7 +104,7 @@ view GuestButtons(meeting: ListedMeeting) {
     if meeting.series is not none {
       <button
         on.click={
-          question = "Decline “{meeting.agenda.title}” on {day_text(meeting.local.start.date)}, and every later date?"
+          question = "Decline {quoted(meeting.agenda.title)} on {day_text(meeting.local.start.date)}, and every later date?"
           if await dialog.confirm(question, accept: "Decline them", decline: "Keep them") {
             await Server.my_series.decline_onward(@declining.seen)
           }

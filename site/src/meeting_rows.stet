@@ -1,4 +1,5 @@
 // A meeting, a series or one of its dates, as a row in a list.
+import ../../share/direction { isolated }
 import ../../src/my_meetings { ListedMeeting }
 import ../../src/repeats { Repeat }
 import ./groups { Group }
@@ -54,7 +55,7 @@ pub view DateRow(date: ListedMeeting, children: view(), on.open) {
 fn company_of(meeting: ListedMeeting) -> Text {
   names = meeting.attendees
     .filter(it => not it.is_you)
-    .map(it => if it.answer is none { "{it.name} (account disabled)" } else { it.name })
+    .map(it => isolated(it.name) + if it.answer is none { " (account disabled)" } else { "" })
   company_text(names)
 }
 

@@ -1,4 +1,5 @@
 // Says why someone's calendar wouldn't accept a time.
+import ../../share/direction { isolated, quoted }
 import ../../src/calendars { Availability }
 import ../../src/clashes { Clash }
 import ../../src/finder { Obstacle }
@@ -14,11 +15,12 @@ pub fn obstacle_text(obstacle: Obstacle) -> Text {
     return "{opening(obstacle, clash)} {range_text(clash.local)}."
   }
 
+  name = isolated(obstacle.name)
   match obstacle.reason {
     _ if obstacle.is_you => own_obstacle_text(obstacle.reason)
-    :busy => "{obstacle.name} has another meeting."
-    :off_hours => "It's outside {obstacle.name}'s hours."
-    else => "{obstacle.name}'s work wouldn't fit."
+    :busy => "{name} has another meeting."
+    :off_hours => "It's outside {name}'s hours."
+    else => "{name}'s work wouldn't fit."
   }
 }
 
@@ -39,7 +41,7 @@ table own_obstacle_text(reason: Availability) -> Str {
 
 // What comes before the time of a meeting that's in the way.
 fn opening(obstacle: Obstacle, clash: Clash) -> Text {
-  subject = if obstacle.is_you { "You have" } else { "{obstacle.name} has" }
+  subject = if obstacle.is_you { "You have" } else { "{isolated(obstacle.name)} has" }
   day = if clash.begins_that_day { "" } else { " {day_text(clash.local.start.date)}," }
-  "{subject} “{clash.title}”,{day}"
+  "{subject} {quoted(clash.title)},{day}"
 }

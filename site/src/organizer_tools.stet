@@ -2,6 +2,7 @@
 import calls { Seen }
 import editing { Draft }
 import widgets/dialog
+import ../../share/direction { quoted }
 import ../../src/my_meetings { ListedMeeting }
 import ../../src/my_series
 import ../../src/organizing { Occasion }
@@ -25,7 +26,7 @@ pub view OrganizerTools(meeting: ListedMeeting) {
         class="ghost danger end"
         on.click={
           which = if meeting.series is none { "" } else { " on {@day}" }
-          question = "Cancel “{meeting.agenda.title}”{which} for everyone?"
+          question = "Cancel {quoted(meeting.agenda.title)}{which} for everyone?"
           if await dialog.confirm(
             question,
             accept: "Cancel it",
@@ -46,7 +47,7 @@ pub view OrganizerTools(meeting: ListedMeeting) {
           class="ghost danger end"
           on.click={
             if await dialog.confirm(
-              "End “{meeting.agenda.title}” for everyone?",
+              "End {quoted(meeting.agenda.title)} for everyone?",
               detail: "{@day} will be canceled, and every later date removed.",
               accept: "Cancel them",
               decline: "Keep them",

@@ -1,6 +1,7 @@
 // Several dates of one series, each of which opens as a meeting.
 import icons { Icon }
 import widgets/dialog
+import ../../share/direction { isolated }
 import ./groups { Group }
 import ./meeting_card { has_lost_organizer }
 import ./meeting_rows { DateRow }
@@ -51,7 +52,7 @@ view Heading(series: Group, count: Str) {
   <hgroup>
     <h3>{@next.agenda.title}</h3>
     if series.repeat is some(repeat) {
-      <p>"{repeat_text(repeat)} · {count} · Organized by {@next.organizer}"</p>
+      <p>"{repeat_text(repeat)} · {count} · Organized by {isolated(@next.organizer)}"</p>
     }
   </hgroup>
   if has_lost_organizer(@next) {

@@ -2,6 +2,7 @@
 import calls
 import editing { Draft }
 import widgets/dialog
+import ../../share/direction { quoted }
 import ../../share/wall_time { Minute }
 import ../../src/my_tasks { Details, ListedTask, OwnTask }
 import ./layout { Field }
@@ -99,7 +100,7 @@ view DeleteButton(task: OwnTask) {
     class="ghost danger apart"
     on.click={
       if await dialog.confirm(
-        "Delete “{task.details.title}”?",
+        "Delete {quoted(task.details.title)}?",
         accept: "Delete",
         is_destructive: true,
       ) {

@@ -1,6 +1,7 @@
 // What's drawn for one entry in the calendar.
 import icons { Icon }
 import widgets/menus
+import ../../share/direction { isolated }
 import ../../share/half_hours { length_text }
 import ../../src/my_meetings { ListedMeeting }
 import ../../src/my_tasks { ListedTask }
@@ -38,7 +39,7 @@ view MeetingBlock(meeting: ListedMeeting, stretch: Stretch, on.open) {
   >
     if needs_answer(meeting) {
       <BlockTitle title={meeting.agenda.title} stretch={stretch} repeats={@repeats}/>
-      <small>"{meeting.organizer} asks for {clock_text(stretch.start)}"</small>
+      <small>"{isolated(meeting.organizer)} asks for {clock_text(stretch.start)}"</small>
     } else {
       <BlockText title={meeting.agenda.title} stretch={stretch} repeats={@repeats}/>
     }

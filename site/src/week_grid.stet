@@ -1,6 +1,7 @@
 // Draws a week as columns of blocks. On a phone, its styles turn those into a list for each day.
 import icons { Icon }
 import locale
+import ../../share/direction { isolated }
 import ../../share/wall_time { minutes_in_a_day }
 import ../../src/my_tasks { ListedTask }
 import ../../src/my_week { Day, Stretch, Week }
@@ -95,7 +96,7 @@ view Placed(stretch: Stretch, children: view(), ...div) {
 
 view Deadline(task: ListedTask, on.open) {
   live description =
-    "{task.details.title} is due at {turn_text(task.details.due.minute, task.due_turn)}"
+    "{isolated(task.details.title)} is due at {turn_text(task.details.due.minute, task.due_turn)}"
 
   <button
     class="plain deadline color-{task.color}"

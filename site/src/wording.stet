@@ -39,6 +39,7 @@ pub fn range_text(span: WallSpan) -> Text {
 
 pub fn span_text(span: WallSpan) -> Text { "{day_text(span.start.date)}, {range_text(span)}" }
 
+// Each name has to be `isolated` already.
 pub fn company_text(names: [Text]) -> Text {
   if names.is_empty() { "Just you" } else { "With {locale.list(names)}" }
 }
