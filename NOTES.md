@@ -1,7 +1,7 @@
 # Notes
 
 ## Open questions
-- Should a colleague's meeting be named to someone who isn't in it? The ticket says to name a meeting that's in the way, but rule 13 keeps its title for the people in it. So for now it's only named if you're in it too, whatever you answered, and otherwise you read "Bo has another meeting." If Bo has several in the way, you're told of the earliest that you're in.
+None.
 
 ## Rules that always hold
 **Work**
@@ -66,7 +66,8 @@
 - A meeting lasts up to 8 hours, and has up to 50 guests. One with no guests sets time aside for you.
 - Each guest's calendar answers for itself, so a meeting can be accepted by some while it waits for others. An organizer whose own work doesn't fit has to force it too.
 - A meeting that's in the way is named with its present title and its time on your clock: in the grid of times, the booking form, a series' preview, a request and "Accept all". Its date comes first if it begins on another day than the time that it blocks. A refusal gives just its title.
-- One meeting is named for each person, the earliest. A meeting that's being moved is never in its own way.
+- A colleague's meeting is only named if you're in it too, whatever you answered. Otherwise you read "Bo has another meeting."
+- One meeting is named for each person, the earliest that you're in. A meeting that's being moved is never in its own way.
 - A title or a name that's written from right to left keeps its place among other words, even in a tooltip or a refusal. Invisible marks are put around it as it's shown, and it's saved as it was typed.
 - When you book, move or accept all, the cost stays in view with the buttons, and the rest of the form scrolls behind them.
 - While "With" holds text that hasn't been picked, the times are gray and none can be picked. Nobody is guessed, and spaces alone count as empty. The page says so whenever you're out of that field, and pressing a time brings that into view.
