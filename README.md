@@ -52,6 +52,7 @@ The proofs are about the server. Wherever they come up below, these two things a
 - Nobody is given a name that another account has. Which spellings count as the same name is only tested.
 
 **Proved about booking, moving and accepting:**
+- A new meeting or series has you and the guests that your page sends, and nobody else. That those are the people on your screen is only tested.
 - When a booking or a move goes through, the meeting is accepted for exactly those guests who are free, are working, and whose work fits. The rest are asked.
 - The exception is a guest who had declined or is disabled. A move always leaves them with a request.
 - Your booking is approved if it's in the next two years, everyone is free and can be invited, it costs you nothing and you saw no cost, and you've organized under 1,000 meetings that are still to come. So is your move of a meeting that's still on, to another such time. A last check of that limit could still refuse either as it's saved. That check, and the counting, are only tested.

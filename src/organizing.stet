@@ -49,6 +49,12 @@ export mutation book(
       }
   }
 
+  // Nobody else is in it.
+  claim if succeeds {
+    db.meetings.row(result) is some(saved)
+      and every id, _ in saved.answers { id == user.id or guest_ids.has(id) }
+  }
+
   // It's never refused if it costs the organizer nothing, they're within their limit, and everyone
   // is free and can be invited.
   spec is_valid = slots.is_bookable(span.start, old tx.now)
@@ -184,7 +190,9 @@ pub fn first_answers(
   seen: Seen<List<Shortfall>>,
 ) -> Map<Text, Answer> {
   claim if succeeds {
-    every id, _ in result { id == user.id or is_active(everyone, user, id) }
+    every id, _ in result {
+      id == user.id or (guest_ids.has(id) and is_active(everyone, user, id))
+    }
   }
 
   claim if succeeds {
