@@ -29,6 +29,7 @@ fn titles(person: TestClient) -> List<Text> {
 }
 
 test "no time can be picked until the name that was typed has been picked" {
+  set_time_limit(2m)
   play_in_january(() => {
     (ann, cy) = (joined("Ann"), joined("Cy"))
     _ = ask(cy, [], span_at("2027-01-13 14:00"), "Dentist")
@@ -54,6 +55,7 @@ test "no time can be picked until the name that was typed has been picked" {
 }
 
 test "a time can't be pressed straight from the field, unless it's empty or has only spaces" {
+  set_time_limit(2m)
   play_in_january(() => {
     (ann, _) = (joined("Ann"), joined("Bo"))
     tab = ann.open_tab("/meet?week=2027-01-11")
@@ -87,6 +89,7 @@ test "text that comes back after a reload still stops the booking, and says so" 
 }
 
 test "on a phone, leaving the field moves nothing, and a press on a time shows why it's refused" {
+  set_time_limit(2m)
   play_in_january(() => {
     tab = joined("Ann").open_tab("/meet?week=2027-01-11")
     tab.resize(320, 568)

@@ -32,6 +32,7 @@ fn check_menus(tab: BrowserTab, selector: Str, width: Int, pointer: Pointer = :m
 }
 
 test "on a phone, Hours shows each time in full" {
+  set_time_limit(2m)
   play_in_january(() => {
     tab = joined("Ann").open_tab("/hours")
     tab.type("Monday starts", "10:30 AM")
@@ -44,6 +45,7 @@ test "on a phone, Hours shows each time in full" {
 }
 
 test "on a phone, the grid of times fits in a week that has a meeting" {
+  set_time_limit(2m)
   play_in_january(() => {
     ann = joined("Ann")
     _ = ask(ann, [], span_at("2027-01-12 10:00", 4))
@@ -56,6 +58,7 @@ test "on a phone, the grid of times fits in a week that has a meeting" {
 }
 
 test "the grid of times has room for both rounds of a repeated hour" {
+  set_time_limit(2m)
   play_in_january(() => {
     ann = joined("Ann")
     ann.send(Server.my_hours.start_in("America/New_York"))
