@@ -5,16 +5,16 @@ import server/two_worlds
 import ./account { joined, signed_in }
 import ./costs { Shortfall }
 import ./finder { ids_of, Search }
+import ./helpers/times { march, span_at, wall }
 import ./main { play }
 import ./my_hours
 import ./my_meetings { occasion_for, terms_for }
 import ./my_series { accepting_all, occasion_on, retitling }
 import ./my_tasks { Details, OwnTask }
 import ./new_series { ask_series, series_booking }
-import ./organizing { Agenda, ask, booking, hour_at }
+import ./organizing { Agenda, ask, booking }
 import ./people { invited }
 import ./repeats { Pattern }
-import ./working_time { march, wall }
 
 // This fails if a user can see or change what's another's, or use what's only for staff. It finds
 // each export by itself. What the app is meant to share is listed here.
@@ -47,11 +47,11 @@ test "only staff can tell what a member's email address is" with scenarios {
     )
 
     _ = bo.send(Server.finder.times(Search { guest_ids: ids_of(bo, ["Admin"]), length: 2 }))
-    _ = ask(bo, ["Admin"], hour_at(1, "10:00"))
+    _ = ask(bo, ["Admin"], span_at("2027-03-01 10:00"))
     repeating = series_booking(bo, ["Admin"], twice_from(2, "14:00"))
     for outsider in [bo, anonymous()] {
       _ = outsider.post_call(repeating)
-      _ = outsider.post_call(Server.costs.of_time(hour_at(1, "10:00"), none))
+      _ = outsider.post_call(Server.costs.of_time(span_at("2027-03-01 10:00"), none))
       _ = outsider.post_call(
         Server.new_series.preview(ids_of(bo, ["Admin"]), twice_from(1, "14:00"))
       )
@@ -77,7 +77,7 @@ test "nothing tells a colleague or an admin what Ann's task is called" with scen
 
 // An hour on this day of March, and on the same day of the next week.
 fn twice_from(day: Int, clock: Str) -> Pattern {
-  Pattern { first: hour_at(day, clock), repeat: :weekly, last_day: march(day + 7) }
+  Pattern { first: span_at("{march(day)} {clock}"), repeat: :weekly, last_day: march(day + 7) }
 }
 
 fn change_onward(organizer: TestClient, series_id: Str, day: Str) {
@@ -87,7 +87,8 @@ fn change_onward(organizer: TestClient, series_id: Str, day: Str) {
 
 // Takes each kind of step with a meeting, at times that Ann's work needs.
 fn cut_into_work(outsider: TestClient, ann: TestClient) {
-  (early, late, no_cost) = (hour_at(1, "10:00"), hour_at(1, "11:00"), Seen.of(List<Shortfall>()))
+  (early, late, no_cost) =
+    (span_at("2027-03-01 10:00"), span_at("2027-03-01 11:00"), Seen.of(List<Shortfall>()))
   search = Search { guest_ids: ids_of(outsider, ["ann"]), length: 2 }
   _ = outsider.send(Server.finder.times(search))
   _ = outsider.send(Server.costs.of_time(early, none))
@@ -99,7 +100,7 @@ fn cut_into_work(outsider: TestClient, ann: TestClient) {
   expect outsider.send(Server.organizing.move(waiting, early, no_cost)) fails _
   _ = outsider.send(Server.finder.times(Search { ..search, moving: forced }))
   _ = outsider.send(Server.costs.of_time(early, forced))
-  outsider.send(Server.organizing.move(forced, hour_at(1, "09:30"), no_cost))
+  outsider.send(Server.organizing.move(forced, span_at("2027-03-01 09:30"), no_cost))
   outsider.send(Server.organizing.cancel(occasion_for(outsider, forced)))
 
   // Ann forces a meeting of her own, which the outsider answers and then clashes with.
@@ -122,7 +123,7 @@ test "nothing tells an outsider what a meeting is about" with scenarios {
   set_time_limit(15m)
   two_worlds.run(play, worlds => {
     (ann, bo) = (joined("ann"), invited("bo").0)
-    (span, no_cost) = (hour_at(2, "10:00"), Seen.of(List<Shortfall>()))
+    (span, no_cost) = (span_at("2027-03-02 10:00"), Seen.of(List<Shortfall>()))
     _ = worlds.secretly_either(
       owner: ann,
       outsiders: [bo],
@@ -134,12 +135,12 @@ test "nothing tells an outsider what a meeting is about" with scenarios {
     )
 
     _ = bo.send(Server.finder.times(Search { guest_ids: ids_of(bo, ["ann"]), length: 2 }))
-    _ = bo.send(Server.costs.of_time(hour_at(1, "10:00"), none))
+    _ = bo.send(Server.costs.of_time(span_at("2027-03-01 10:00"), none))
     expect ask(bo, ["ann"], span) fails e and e.message == "ann already has a meeting then."
     change_onward(bo, ask_series(bo, ["ann"], twice_from(2, "10:30")), "03-09")
-    his = ask(bo, ["ann"], hour_at(3, "10:00"))
+    his = ask(bo, ["ann"], span_at("2027-03-03 10:00"))
     expect bo.send(Server.organizing.move(his, span, no_cost)) fails _
-    bo.send(Server.organizing.move(his, hour_at(3, "11:00"), no_cost))
+    bo.send(Server.organizing.move(his, span_at("2027-03-03 11:00"), no_cost))
   })
 }
 
@@ -148,9 +149,11 @@ test "nothing tells a colleague what Bo had answered, or when he's free, once he
   set_time_limit(15m)
   two_worlds.run(play, worlds => {
     (ann, (bo, bo_id), admin) = (joined("ann"), invited("bo"), signed_in("admin"))
-    (hers, other) = (ask(ann, ["bo"], hour_at(1, "10:00")), ask(ann, ["bo"], hour_at(3, "10:00")))
+    (hers, other) =
+      (ask(ann, ["bo"], span_at("2027-03-01 10:00")), ask(ann, ["bo"], span_at("2027-03-03 10:00")))
     series = ask_series(ann, ["bo"], twice_from(4, "10:00"))
-    (occasion, terms, evening) = (occasion_for(bo, hers), terms_for(bo, hers), hour_at(2, "19:00"))
+    (occasion, terms, evening) =
+      (occasion_for(bo, hers), terms_for(bo, hers), span_at("2027-03-02 19:00"))
 
     // Someone has to be able to tell the two apart, so Bo's own meeting is a request to the admin.
     _ = worlds.secretly_either(
@@ -162,7 +165,7 @@ test "nothing tells a colleague what Bo had answered, or when he's free, once he
       },
       () => {
         bo.send(Server.my_meetings.decline(occasion))
-        bo.post_call(booking(ids_of(bo, ["Admin"]), hour_at(2, "21:00")))
+        bo.post_call(booking(ids_of(bo, ["Admin"]), span_at("2027-03-02 21:00")))
       },
     )
 
@@ -224,28 +227,30 @@ fn use_tasks(user: TestClient, name: Str) {
 
   // This leaves no room on Monday morning, so the cost of a meeting then has a name in it.
   _ = user.send(Server.my_tasks.add(Details { ..details, due: wall(1, "12:00") }))
-  expect user.send(Server.costs.of_time(hour_at(1, "10:00"), none)).shortfalls.size == 1
+  expect user.send(Server.costs.of_time(span_at("2027-03-01 10:00"), none)).shortfalls.size == 1
 }
 
 fn use_meetings(user: TestClient, colleague: TestClient, name: Str) {
-  invitation = ask(colleague, [name], hour_at(2, "19:00"), "Call with {name}")
+  invitation = ask(colleague, [name], span_at("2027-03-02 19:00"), "Call with {name}")
   user.send(Server.my_meetings.decline(occasion_for(user, invitation)))
 
-  _ = ask(user, ["old-{name}", "clerk-{name}"], hour_at(3, "14:00"), "Review")
-  errand = ask(user, [], hour_at(3, "10:00"), "Chore for {name}")
+  _ = ask(user, ["old-{name}", "clerk-{name}"], span_at("2027-03-03 14:00"), "Review")
+  errand = ask(user, [], span_at("2027-03-03 10:00"), "Chore for {name}")
   renamed = Edit.of(Agenda { title: "Chore for {name}" }, Agenda { title: "Errand for {name}" })
   _ = user.send(Server.organizing.set_agenda(errand, renamed))
-  dropped = ask(user, [], hour_at(4, "10:00"), "Visit for {name}")
-  _ = user.send(Server.costs.of_time(hour_at(4, "14:00"), dropped))
-  user.send(Server.organizing.move(dropped, hour_at(4, "14:00"), Seen.of(List<Shortfall>())))
+  dropped = ask(user, [], span_at("2027-03-04 10:00"), "Visit for {name}")
+  _ = user.send(Server.costs.of_time(span_at("2027-03-04 14:00"), dropped))
+  user.send(
+    Server.organizing.move(dropped, span_at("2027-03-04 14:00"), Seen.of(List<Shortfall>()))
+  )
   user.send(Server.organizing.cancel(occasion_for(user, dropped)))
 }
 
 // To try `accept`, the test has to be able to send the request too, so one of its `people` does.
 fn use_requests(user: TestClient, teammate: TestClient, name: Str) {
-  request = ask(teammate, [name], hour_at(3, "19:00"), "Dinner with {name}")
+  request = ask(teammate, [name], span_at("2027-03-03 19:00"), "Dinner with {name}")
   user.send(Server.my_meetings.accept(terms_for(user, request)))
-  _ = ask(teammate, [name], hour_at(4, "19:00"), "Supper with {name}")
+  _ = ask(teammate, [name], span_at("2027-03-04 19:00"), "Supper with {name}")
 }
 
 fn use_series(user: TestClient, teammate: TestClient, name: Str) {
@@ -257,7 +262,12 @@ fn use_series(user: TestClient, teammate: TestClient, name: Str) {
   user.send(accepting_all(user, taken))
   user.send(Server.my_series.decline_onward(occasion_on(user, taken, "03-16")))
 
-  fortnightly = Pattern { first: hour_at(12, "10:00"), repeat: :fortnightly, last_day: march(26) }
+  fortnightly = Pattern {
+    first: span_at("2027-03-12 10:00"),
+    repeat: :fortnightly,
+    last_day: march(26),
+  }
+
   _ = user.send(Server.new_series.preview([], fortnightly))
   own = ask_series(user, ["mate-{name}"], twice_from(11, "10:00"), "Lesson for {name}")
   change_onward(user, own, "03-18")

@@ -7,6 +7,7 @@ import server/scenarios { TestClient, wait }
 import ../share/half_hours { hours_in }
 import ./account { joined }
 import ./costs { Shortfall }
+import ./helpers/times { utc, wall }
 import ./main { play }
 import ./my_meetings { occasion_for, terms_for }
 import ./my_tasks { add_task }
@@ -14,7 +15,7 @@ import ./my_week
 import ./organizing { ask }
 import ./planner { work }
 import ./state { Task }
-import ./working_time { utc, wall }
+import ./working_time
 import ./zones
 
 const names: [Str] = ["ann", "bo", "cy"]

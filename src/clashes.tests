@@ -5,13 +5,12 @@ import server/scenarios { TestClient, wait }
 import ./account { joined }
 import ./costs { Shortfall }
 import ./finder { ids_of }
+import ./helpers/times { span_at }
+import ./main { play_in_january }
 import ./my_hours
 import ./my_meetings { occasion_for, terms_for }
-import ./new_series {
-  ask_series, open_form, pattern_of, play_in_january, repeat_through, states, take_off,
-}
+import ./new_series { ask_series, open_form, pattern_of, repeat_through, states, take_off }
 import ./organizing { Agenda, ask }
-import ./repeats { span_at }
 
 with scenarios
 

@@ -3,10 +3,10 @@
 import test_tabs { BrowserTab, css }
 import server/scenarios { TestClient, wait }
 import ./account { joined }
+import ./helpers/times { span_at, wall }
 import ./main { play }
 import ./my_tasks { add_task }
-import ./organizing { ask, hour_at }
-import ./working_time { utc, wall }
+import ./organizing { ask }
 
 type Screen = booking | moving | request
 
@@ -14,9 +14,9 @@ type Screen = booking | moving | request
 fn open_at_eleven(ann: TestClient, screen: Screen, length: Int) -> BrowserTab {
   tab = ann.open_tab(match screen {
     :booking => "/meet"
-    :moving => "/meetings/{ask(ann, [], hour_at(2, "10:00"))}/move"
+    :moving => "/meetings/{ask(ann, [], span_at("2027-03-02 10:00"))}/move"
     :request => {
-      _ = ask(joined("bo"), ["ann"], Span { start: utc(1, "11:00"), length })
+      _ = ask(joined("bo"), ["ann"], span_at("2027-03-01 11:00", length))
       return ann.open_tab("/meetings")
     }
   })
@@ -37,7 +37,7 @@ test "a meeting can be forced exactly when its shortfalls are on the screen"
     tab = open_at_eleven(ann, each(Screen.booking, Screen.moving, Screen.request), each(2, 3))
     has_clash = each(false, true)
     if has_clash {
-      _ = ask(joined("cy"), ["ann"], Span { start: utc(1, "11:00"), length: 1 })
+      _ = ask(joined("cy"), ["ann"], span_at("2027-03-01 11:00", 1))
     }
 
     wait(5s)

@@ -3,8 +3,8 @@ import calls { Edit }
 import test_tabs { BrowserTab, css }
 import time { Date }
 import server/scenarios { checkpoint, move_clock, TestClient }
-import ../share/wall_time { WallTime }
 import ./account { joined }
+import ./helpers/times { wall_on }
 import ./main { play }
 import ./my_hours
 import ./my_tasks { add_task }
@@ -14,10 +14,6 @@ with scenarios, test_tabs
 
 fn set_clock(text: Str) {
   move_clock((time.parse(text) else panic("no such moment")) - Moment.from_ms(checkpoint().at))
-}
-
-fn at(date: Str, minute: Int) -> WallTime {
-  WallTime { date: Date.parse(date) else panic("no such day"), minute }
 }
 
 fn move_to(person: TestClient, zone_name: Str) {
@@ -35,7 +31,7 @@ test "a deadline that's entered in UTC reads as the same moment in Nepal, and st
   play(() => {
     set_clock("2027-01-08T09:00:00Z")
     cy = joined("cy")
-    _ = add_task(cy, "Report", 100, at("2027-01-12", 12 * 60))
+    _ = add_task(cy, "Report", 100, wall_on("2027-01-12", 12 * 60))
     move_to(cy, "Asia/Kathmandu")
     tab = cy.open_tab("/?week=2027-01-12")
     expect tab.is_visible("Due Tue, Jan 12, 2027, 5:45 PM")
@@ -68,7 +64,7 @@ test "in Nepal, a new task is due at 4:45 PM, and is overdue just then" {
     tab.type("Hours needed", "1")
     tab.type("Due on", "2027-01-12")
     tab.click("Plan it")
-    _ = add_task(cy, "Memo", 1, at("2027-01-12", 17 * 60))
+    _ = add_task(cy, "Memo", 1, wall_on("2027-01-12", 17 * 60))
     expect dues(tab) == ["Tue, Jan 12, 2027, 4:45 PM", "Tue, Jan 12, 2027, 4:45 PM"]
 
     for (clock, overdue) in [("10:59:50", 0), ("11:00:00", 2)] {
@@ -100,7 +96,7 @@ test "a deadline in a repeated hour's second round says so, and stays there" {
   play(() => {
     set_clock("2027-11-01T09:00:00Z")
     cy = joined("cy")
-    _ = add_task(cy, "Report", 100, at("2027-11-07", 6 * 60 + 30))
+    _ = add_task(cy, "Report", 100, wall_on("2027-11-07", 6 * 60 + 30))
     move_to(cy, "America/New_York")
     tab = cy.open_tab("/?week=2027-11-07")
     expect tab.is_visible("Due Sun, Nov 7, 2027, 1:30 AM (2nd)")
@@ -115,7 +111,7 @@ test "a deadline in a repeated hour's second round says so, and stays there" {
     expect tab.is_visible("The clocks show that time twice. It's due at 1:30 AM (2nd).")
     tab.type("Title", "Memo")
     tab.click("Save")
-    _ = add_task(cy, "Typed here", 1, at("2027-11-07", 90))
+    _ = add_task(cy, "Typed here", 1, wall_on("2027-11-07", 90))
     expect dues(tab) == ["Sun, Nov 7, 2027, 1:30 AM (1st)", "Sun, Nov 7, 2027, 1:30 AM (2nd)"]
   })
 }

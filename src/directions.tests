@@ -3,14 +3,14 @@ import calls { Edit }
 import test_tabs { BoundingBox, BrowserTab, css, open_blank_tab }
 import server/scenarios { TestClient, wait }
 import ../share/direction { isolated }
-import ../share/wall_time { WallTime }
 import ./account { joined, sign_in_by_form, signed_in }
 import ./finder { ids_of }
+import ./helpers/times { span_at, wall_on }
+import ./main { play_in_january }
 import ./my_tasks { add_task }
-import ./new_series { ask_series, pattern_of, play_in_january, repeat_through, take_off }
+import ./new_series { ask_series, pattern_of, repeat_through, take_off }
 import ./organizing { ask, booking, listed }
 import ./people
-import ./repeats { day_of, span_at }
 
 with scenarios, test_tabs
 
@@ -100,7 +100,7 @@ fn meet_in_january(scene: fn(TestClient, TestClient)) {
     (ann, bo) = (joined("Ann"), joined("Bo"))
     _ = ann.send(Server.account.rename(Edit.of("Ann", organizer_name)))
     _ = bo.send(Server.account.rename(Edit.of("Bo", guest_name)))
-    _ = add_task(bo, task_title, 7, WallTime { date: day_of("2027-01-11"), minute: 17 * 60 })
+    _ = add_task(bo, task_title, 7, wall_on("2027-01-11", 17 * 60))
     take_off(bo, "2027-01-13", "2027-01-13")
     evenings = pattern_of("2027-01-11 19:00", :weekly, "2027-01-25")
     _ = ask_series(ann, [guest_name], evenings, meeting_title)

@@ -3,13 +3,13 @@ import test_tabs { BrowserTab, css }
 import server/scenarios { TestClient, wait }
 import ./account { joined, signed_in }
 import ./costs { Shortfall }
+import ./helpers/times { march, span_at, wall }
 import ./main { play }
 import ./my_hours
 import ./my_meetings { occasion_for }
 import ./my_tasks { add_task, figures }
-import ./organizing { answers, ask, hour_at }
+import ./organizing { answers, ask }
 import ./people
-import ./working_time { march, wall }
 
 with scenarios
 
@@ -75,7 +75,7 @@ test "Bo sees which times are possible for Ann, and asks for one that isn't" wit
   play(() => {
     (ann, bo) = (joined("ann"), joined("bo"))
     _ = add_task(ann, "Secret task", 2, wall(1, "12:00"))
-    _ = ask(ann, [], hour_at(1, "14:00"), "Secret dentist")
+    _ = ask(ann, [], span_at("2027-03-01 14:00"), "Secret dentist")
     tab = bo.open_tab("/meet")
     tab.type("With", "an")
     tab.click("ann")
@@ -114,14 +114,14 @@ test "a clash that comes and goes can't get a meeting forced at a cost that was 
     tab = ann.open_tab("/meet")
     tab.click("Mon, Mar 1, 11:00 AM")
     tab.type("Title", "Dentist")
-    id = ask(bo, ["ann"], hour_at(1, "10:30"))
+    id = ask(bo, ["ann"], span_at("2027-03-01 10:30"))
     wait(5s)
     expect tab.is_visible("You have “Sync”, 10:30 AM – 11:30 AM.") and not tab.is_visible("Report")
 
     tab.press_in("Title", "enter")
     tab.set_network(:late_request(5s), optional: true)
     tab.press_in("Title", "enter")
-    earlier = Span { ..hour_at(1, "09:30"), length: 1 }
+    earlier = Span { ..span_at("2027-03-01 09:30"), length: 1 }
     bo.send(Server.organizing.move(id, earlier, Seen.of(List<Shortfall>())))
     wait(1m)
     expect figures(ann) == ["Report 0/3/0"]
@@ -135,7 +135,7 @@ test "a time that's taken while the form is open is refused, and the typing stay
     tab.click("Next week")
     tab.click("Tue, Mar 9, 10:00 AM")
     tab.type("Title", "Sync")
-    _ = ask(ann, [], hour_at(9, "10:30"))
+    _ = ask(ann, [], span_at("2027-03-09 10:30"))
     tab.click("Book it")
     expect tab.is_visible("ann already has a meeting then.") and tab.value("Title") == "Sync"
   })
@@ -144,8 +144,8 @@ test "a time that's taken while the form is open is refused, and the typing stay
 test "an organizer moves a meeting by half an hour, and makes it longer" with test_tabs {
   play(() => {
     (ann, bo) = (joined("ann"), joined("bo"))
-    _ = ask(bo, ["ann"], hour_at(8, "10:00"))
-    _ = ask(ann, [], hour_at(8, "16:00"))
+    _ = ask(bo, ["ann"], span_at("2027-03-08 10:00"))
+    _ = ask(ann, [], span_at("2027-03-08 16:00"))
     tab = bo.open_tab("/meetings")
     tab.click("Open Sync")
     tab.click("Move")
@@ -161,8 +161,8 @@ test "an organizer moves a meeting by half an hour, and makes it longer" with te
 test "a guest who declined is never in the way of a move, and can still accept" with test_tabs {
   play(() => {
     (ann, bo) = (joined("ann"), joined("bo"))
-    id = ask(bo, ["ann"], hour_at(8, "10:00"))
-    _ = ask(ann, [], hour_at(8, "16:00"), "Dentist")
+    id = ask(bo, ["ann"], span_at("2027-03-08 10:00"))
+    _ = ask(ann, [], span_at("2027-03-08 16:00"), "Dentist")
     ann.send(Server.my_meetings.decline(occasion_for(ann, id)))
     bos = bo.open_tab("/meetings")
     for clock in ["2:00 PM", "4:00 PM", "11:00 AM"] {
@@ -183,8 +183,8 @@ test "a guest who declined is never in the way of a move, and can still accept" 
 test "a move neither books a guest who has left, nor is stopped by their meetings" with test_tabs {
   play(() => {
     (ann, bo) = (joined("ann"), joined("bo"))
-    id = ask(bo, ["ann"], hour_at(8, "10:00"))
-    _ = ask(ann, [], hour_at(8, "16:00"), "Dentist")
+    id = ask(bo, ["ann"], span_at("2027-03-08 10:00"))
+    _ = ask(ann, [], span_at("2027-03-08 16:00"), "Dentist")
     (admin, ann_id) = (signed_in("admin"), copy ids_of(bo, ["ann"])[0])
     admin.send(Server.people.set_disabled(ann_id, true))
     tab = bo.open_tab("/meetings/{id}/move")

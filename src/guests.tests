@@ -3,10 +3,11 @@ import random
 import test_tabs { BrowserTab, css }
 import server/scenarios { TestClient }
 import ./account { joined }
+import ./helpers/times { span_at }
+import ./main { play_in_january }
 import ./my_meetings
-import ./new_series { play_in_january, repeat_through }
+import ./new_series { repeat_through }
 import ./organizing { ask }
-import ./repeats { span_at }
 
 with scenarios, test_tabs
 

@@ -1,14 +1,12 @@
 // How series are laid out, in windows from a laptop's down to a small phone's.
 import test_tabs { BrowserTab, css }
 import server/scenarios { TestClient, wait }
-import ../share/wall_time { WallTime }
 import ./account { joined }
+import ./helpers/times { span_at, wall_on }
+import ./main { play_in_january }
 import ./my_tasks { add_task }
-import ./new_series {
-  add_report, ask_series, open_form, pattern_of, play_in_january, repeat_through, take_off,
-}
+import ./new_series { add_report, ask_series, open_form, pattern_of, repeat_through, take_off }
 import ./organizing { ask }
-import ./repeats { day_of, span_at }
 
 with scenarios, test_tabs
 
@@ -46,7 +44,7 @@ test "each list of a series' dates keeps a time range on one line" {
 // This leaves no time to spare, and a series then cuts into more tasks than a window can list.
 fn fill_january(owner: TestClient) {
   _ = add_report(owner, 97)
-  due = WallTime { date: day_of("2027-01-29"), minute: 17 * 60 }
+  due = wall_on("2027-01-29", 17 * 60)
   for number in 0..16 { _ = add_task(owner, "Memo {number}", 0.5, due) }
 }
 

@@ -3,13 +3,13 @@ import test_tabs { BrowserTab, css }
 import server/scenarios { move_clock, wait }
 import ./account { joined, signed_in }
 import ./finder { outlook, Search }
+import ./helpers/times { span_at, wall }
 import ./main { play }
 import ./my_meetings { occasion_for }
 import ./my_tasks { add_task, figures }
-import ./organizing { ask, hour_at }
+import ./organizing { ask }
 import ./people { id_of }
 import ./slots { Span }
-import ./working_time { wall }
 
 with scenarios, test_tabs
 
@@ -35,8 +35,8 @@ fn bos_id() -> Text { id_of(signed_in("admin"), "Bo") }
 test "someone who's disabled isn't shown as going, and their meeting says how to get out of it" {
   play(() => {
     (ann, bo, cy) = (joined("Ann"), joined("Bo"), joined("Cy"))
-    _ = ask(ann, ["Bo"], hour_at(8, "10:00"), "Hers")
-    his = ask(bo, ["Ann", "Cy"], Span { ..hour_at(8, "14:00"), length: 4 }, "His")
+    _ = ask(ann, ["Bo"], span_at("2027-03-08 10:00"), "Hers")
+    his = ask(bo, ["Ann", "Cy"], Span { ..span_at("2027-03-08 14:00"), length: 4 }, "His")
     _ = add_task(ann, "Report", 100, wall(8, "17:00"))
     tab = ann.open_tab("/meetings")
     set_bo_disabled(true)
@@ -60,7 +60,7 @@ test "someone who's disabled isn't shown as going, and their meeting says how to
 test "the list of meetings doesn't let a disabled guest pass for one who's going" {
   play(() => {
     (ann, _, cy) = (joined("Ann"), joined("Bo"), joined("Cy"))
-    id = ask(ann, ["Bo", "Cy"], hour_at(8, "19:00"))
+    id = ask(ann, ["Bo", "Cy"], span_at("2027-03-08 19:00"))
     set_bo_disabled(true)
     tab = ann.open_tab("/meetings")
     expect tab.texts(css(".list :is(small, .badge)")) == [
@@ -76,9 +76,9 @@ test "the list of meetings doesn't let a disabled guest pass for one who's going
 test "guests are told that the organizer is disabled until the meeting is over, unless it's canceled" {
   play(() => {
     (ann, bo) = (joined("Ann"), joined("Bo"))
-    _ = ask(bo, ["Ann"], hour_at(1, "10:00"), "Kept")
-    _ = ask(bo, ["Ann"], hour_at(2, "19:00"), "Request")
-    dropped = ask(bo, ["Ann"], hour_at(3, "10:00"), "Dropped")
+    _ = ask(bo, ["Ann"], span_at("2027-03-01 10:00"), "Kept")
+    _ = ask(bo, ["Ann"], span_at("2027-03-02 19:00"), "Request")
+    dropped = ask(bo, ["Ann"], span_at("2027-03-03 10:00"), "Dropped")
     bo.send(Server.organizing.cancel(occasion_for(bo, dropped)))
     set_bo_disabled(true)
     tab = ann.open_tab("/meetings")
@@ -100,7 +100,7 @@ test "guests are told that the organizer is disabled until the meeting is over, 
 test "a search can't name someone who's disabled, but a meeting with them can still move" {
   play(() => {
     (ann, _) = (joined("Ann"), joined("Bo"))
-    id = ask(ann, ["Bo"], hour_at(8, "10:00"))
+    id = ask(ann, ["Bo"], span_at("2027-03-08 10:00"))
     set_bo_disabled(true)
     for moving in [none, some(copy id)] {
       expect outlook(ann, Search { guest_ids: [bos_id()], length: 2, moving }, 0) fails e

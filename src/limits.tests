@@ -1,7 +1,8 @@
 // These tests break each limit on purpose, which no mutation does.
 import server/saved_state
+import ./helpers/times { march, utc }
 import ./organizing { flooded }
-import ./working_time { march, TimeOff, usual, utc }
+import ./working_time { TimeOff, usual }
 
 fn is_allowed(before: State, after: State) -> Bool {
   var tx = saved_state.fake_tx("bo", slots.start_of(utc(1, "09:00")))

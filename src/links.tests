@@ -2,9 +2,9 @@
 import test_tabs { BrowserTab, css, open_tab }
 import server/scenarios
 import ./account { signed_in }
-import ./new_series { play_in_january }
+import ./helpers/times { span_at }
+import ./main { play_in_january }
 import ./organizing { ask }
-import ./repeats { span_at }
 
 with scenarios, test_tabs
 

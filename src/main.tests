@@ -1,6 +1,6 @@
 // Scenes run the real main on a simulated network, disk and clock.
 import error
-import server/scenarios
+import server/scenarios { move_clock }
 import ./account { joined }  // so that stet eval has it
 
 // Starts the server and runs a scene. Put any settings that the server needs here, as in "LIMIT=5".
@@ -22,4 +22,12 @@ pub fn play_after(prepare: concurrent fn() fails error.Error | settings.Invalid,
     prepare()
     main()
   }, settings: settings, scene)
+}
+
+// Starts the scene just after 5 PM on Friday, January 8, 2027.
+pub fn play_in_january(scene: fn()) {
+  play(() => {
+    move_clock(-24h * 52 + 8h)
+    scene()
+  })
 }

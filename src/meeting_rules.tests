@@ -2,10 +2,10 @@
 import server/members
 import server/private_rows { Private }
 import server/saved_state
+import ./helpers/times { span_at, utc }
 import ./meeting { Answer, Series }
 import ./planner { work }
 import ./state { database, Task }
-import ./working_time { utc }
 
 // Bo's meeting of an hour with Ann.
 fn meeting_at(day: Int, clock: Str, anns_answer: Answer) -> Meeting {
@@ -97,10 +97,7 @@ test "a meeting may follow another at once, but not overlap it or be in the past
 }
 
 test "a meeting can't overlap the start of the longest one" {
-  long = Meeting {
-    ..meeting_at(4, "10:30", :waiting),
-    span: Span { start: utc(4, "10:30"), length: 16 },
-  }
+  long = Meeting { ..meeting_at(4, "10:30", :waiting), span: span_at("2027-03-04 10:30", 16) }
 
   changes = [added(meeting_at(4, "10:00", :waiting)), (some(copy long), long)]
   expect broken_by_all("bo", changes, needed: 1).contains("at once")

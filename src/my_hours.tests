@@ -1,8 +1,8 @@
 import test_tabs { css, open_blank_tab }
 import server/scenarios
 import ./account { join_by_form, joined }
+import ./helpers/times { march }
 import ./main { play }
-import ./working_time { march }
 
 with scenarios
 

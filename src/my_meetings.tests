@@ -1,10 +1,10 @@
 import test_tabs { css }
 import server/scenarios { becomes_true, TestClient, wait }
 import ./account { joined, signed_in }
+import ./helpers/times { span_at, utc, wall }
 import ./main { play }
 import ./my_tasks { add_task, figures }
-import ./organizing { answers, ask, hour_at, listed }
-import ./working_time { utc, wall }
+import ./organizing { answers, ask, listed }
 
 with scenarios
 
@@ -24,7 +24,7 @@ test "forcing a meeting costs just what was shown, and declining it gives the ti
   play(() => {
     (ann, bo) = (joined("ann"), joined("bo"))
     _ = add_task(ann, "Report", 2, wall(1, "12:00"))
-    id = ask(bo, ["ann"], hour_at(1, "10:00"))
+    id = ask(bo, ["ann"], span_at("2027-03-01 10:00"))
     terms = terms_for(ann, id)
     expect terms.value.shortfalls.map(it => "{it.title} {it.short_before} {it.short_after}")
       == ["Report 0 1"]
@@ -41,7 +41,7 @@ test "a screen that's behind can't force a meeting at a higher cost" {
   play(() => {
     (ann, bo) = (joined("ann"), joined("bo"))
     _ = add_task(ann, "Report", 2, wall(1, "12:00"))
-    terms = terms_for(ann, ask(bo, ["ann"], hour_at(1, "11:00")))
+    terms = terms_for(ann, ask(bo, ["ann"], span_at("2027-03-01 11:00")))
     if each(true, false) { wait(30m) } else { _ = add_task(ann, "Memo", 0.5, wall(1, "12:00")) }
     expect ann.send(Server.my_meetings.accept(terms)) fails e
       and e.message.contains("its cost has changed")
@@ -50,7 +50,7 @@ test "a screen that's behind can't force a meeting at a higher cost" {
 
 test "of two requests for the same time, only one can be accepted" {
   play(() => {
-    (ann, evening) = (joined("ann"), hour_at(1, "19:00"))
+    (ann, evening) = (joined("ann"), span_at("2027-03-01 19:00"))
     ids = ["bo", "cy"].map(name => ask(joined(name), ["ann"], evening))
     (first, second) = (terms_for(ann, ids[0]), terms_for(ann, ids[1]))
     ann.send(Server.my_meetings.accept(first))
@@ -63,7 +63,7 @@ test "of two requests for the same time, only one can be accepted" {
 test "a request lapses when the meeting begins" {
   play(() => {
     ann = joined("ann")
-    id = ask(joined("bo"), ["ann"], hour_at(1, "12:00"))
+    id = ask(joined("bo"), ["ann"], span_at("2027-03-01 12:00"))
     accepting = Server.my_meetings.accept(terms_for(ann, id))
     wait(3h)
     expect listed(ann, id).cost is none
@@ -78,7 +78,7 @@ test "only a guest can answer, and only for themselves" {
   play(() => {
     (ann, bo) = (joined("ann"), joined("bo"))
     _ = add_task(ann, "Report", 2, wall(1, "12:00"))
-    id = ask(bo, ["ann"], hour_at(1, "10:00"))
+    id = ask(bo, ["ann"], span_at("2027-03-01 10:00"))
     accepting = Server.my_meetings.accept(terms_for(ann, id))
     declining = Server.my_meetings.decline(occasion_for(ann, id))
     for outsider in [joined("cy"), signed_in("admin")] {
@@ -104,7 +104,7 @@ test "a request arrives with each task that would fall short, and its owner forc
     _ = add_task(ann, "Slides", 1, wall(3, "17:00"))
     tab = ann.open_tab("/meetings")
     expect tab.is_visible("You have no meetings coming up.")
-    _ = ask(bo, ["ann"], Span { ..hour_at(1, "10:00"), length: 4 })
+    _ = ask(bo, ["ann"], Span { ..span_at("2027-03-01 10:00"), length: 4 })
     expect becomes_true(5s, () => tab.texts(css("nav .badge")) == ["1"])
     expect tab.texts(css(".shortfalls li > *")).chunks(4).map(it => it.join(" | ")) == [
       "Memo | 1h short | Due Mon, Mar 1, 2027, 10:30 AM | 30m short without it",
@@ -126,8 +126,8 @@ test "an organizer sees a guest decline, renames the meeting, and cancels it" wi
   play(() => {
     (ann, bo) = (joined("ann"), joined("bo"))
     _ = add_task(ann, "Secret", 2, wall(1, "12:00"))
-    _ = ask(bo, ["ann"], hour_at(2, "10:00"), "Later")
-    _ = ask(bo, ["ann"], hour_at(1, "10:00"))
+    _ = ask(bo, ["ann"], span_at("2027-03-02 10:00"), "Later")
+    _ = ask(bo, ["ann"], span_at("2027-03-01 10:00"))
     (anns, bos) = (ann.open_tab("/meetings"), bo.open_tab("/meetings"))
     summaries = css(".list strong, .list .badge")
     expect bos.texts(summaries) == ["Sync", "Waiting for 1", "Later", "Confirmed"]

@@ -5,17 +5,18 @@ import test_tabs { BrowserTab, css }
 import server/scenarios { kill, move_clock, start, TestClient, wait }
 import ./account { joined, signed_in }
 import ./finder { ids_of }
+import ./helpers/times { span_at }
+import ./main { play_in_january }
 import ./my_hours
 import ./my_meetings { occasion_for }
 import ./my_tasks { figures }
 import ./my_week { blocks_on }
 import ./new_series {
   add_report, ask_series, cost_text, date_on, dates_of, mondays, month_and_day, pattern_of,
-  play_in_january, series_booking, set_estimate, states,
+  series_booking, set_estimate, states,
 }
 import ./organizing { answers, ask }
 import ./people
-import ./repeats { span_at }
 import ./working_time
 
 with scenarios

@@ -3,9 +3,10 @@ import time
 import tzdata
 import server/scenarios { anonymous, kill, start, TestClient, wait }
 import ./account { join_by_form, joined, signed_in }
+import ./helpers/times { march, utc, wall }
 import ./main { play }
 import ./my_hours
-import ./working_time { march, TimeOff, utc, wall }
+import ./working_time { TimeOff }
 
 with scenarios
 

@@ -2,13 +2,14 @@ import random
 import test_tabs { BrowserTab, css }
 import server/scenarios { becomes_true, TestClient, wait }
 import ./account { joined }
+import ./helpers/times { march, span_at, utc, wall }
 import ./main { play }
 import ./my_hours
 import ./my_meetings { occasion_for }
 import ./my_tasks { add_task }
-import ./organizing { ask, hour_at }
+import ./organizing { ask }
 import ./slots { Span }
-import ./working_time { march, TimeOff, utc, wall }
+import ./working_time { TimeOff }
 
 with scenarios
 
@@ -34,7 +35,7 @@ test "each person sees a meeting by their own clock, on both days if it passes m
   play(() => {
     (ann, bo) = (joined("ann"), joined("bo"))
     ann.send(Server.my_hours.start_in("Asia/Tokyo"))
-    _ = ask(ann, ["bo"], hour_at(7, "14:30"))
+    _ = ask(ann, ["bo"], span_at("2027-03-07 14:30"))
     expect entries_on(bo, 7) == ["request 870+2"]
     expect entries_on(ann, 7) == ["meeting 1410+1"] and entries_on(ann, 8) == ["meeting 0+1"]
   })
@@ -71,7 +72,7 @@ test "blocks slide aside as a colleague's meeting comes in, and back when it's d
       == ["Report 9:30 AM – 11:30 AM", "Slides 11:30 AM – 12:00 PM", "Slides 1:00 PM – 2:30 PM"]
     expect tab.texts(css(".day[aria-label='Tue, Mar 2'] .deadline")) == ["Report"]
 
-    _ = ask(bo, ["ann"], hour_at(1, "10:00"))
+    _ = ask(bo, ["ann"], span_at("2027-03-01 10:00"))
     wait(5s)
     expect blocks_on(tab, "Mon, Mar 1") == [
       "Report 9:30 AM – 10:00 AM",
@@ -95,7 +96,7 @@ test "a request holds no time until it's forced, and then the shortfall shows" w
   play(() => {
     ann = joined("ann")
     _ = add_task(ann, "Report", 2, wall(1, "12:00"))
-    _ = ask(joined("bo"), ["ann"], hour_at(1, "11:00"))
+    _ = ask(joined("bo"), ["ann"], span_at("2027-03-01 11:00"))
     tab = ann.open_tab("/")
     expect blocks_on(tab, "Mon, Mar 1")
       == ["Report 9:30 AM – 11:30 AM", "Sync bo asks for 11:00 AM"]
@@ -131,7 +132,7 @@ test "a screen that's left open follows the clock" with test_tabs {
 test "a weekend and an evening are only drawn in a week that uses them" with test_tabs {
   play(() => {
     ann = joined("ann")
-    _ = ask(ann, [], hour_at(13, "18:30"))
+    _ = ask(ann, [], span_at("2027-03-13 18:30"))
     tab = ann.open_tab("/")
     expect tab.count(css(".day")) == 5 and tab.texts(css(".hours span")).last() == "4:00 PM"
     tab.click("Next week")
@@ -145,7 +146,7 @@ test "the week shows today, working hours and time off, but no canceled meeting"
   play(() => {
     ann = joined("ann")
     ann.send(Server.my_hours.add_time_off(TimeOff { first: march(2), last: march(5) }))
-    ann.send(Server.organizing.cancel(occasion_for(ann, ask(ann, [], hour_at(1, "10:00")))))
+    ann.send(Server.organizing.cancel(occasion_for(ann, ask(ann, [], span_at("2027-03-01 10:00")))))
     tab = ann.open_tab("/")
     expect tab.texts(css(".today h3")) == ["Mon 1"] and tab.count(css(".block")) == 0
     expect tab.count(css(".day .badge")) == 4 and tab.count(css(".working")) == 2
@@ -161,7 +162,10 @@ fn place_of(tab: BrowserTab, title: Str) -> Text {
 test "two requests for the same time are drawn in different places" with test_tabs {
   play(() => {
     ann = joined("ann")
-    for name in ["bo", "cy"] { _ = ask(joined(name), ["ann"], hour_at(1, "18:00"), name) }
+    for name in ["bo", "cy"] {
+      _ = ask(joined(name), ["ann"], span_at("2027-03-01 18:00"), name)
+    }
+
     tab = ann.open_tab("/")
     expect place_of(tab, "bo") != place_of(tab, "cy")
   })

@@ -7,11 +7,11 @@ import server/saved_state
 import server/scenarios { anonymous, checkpoint, consistently, kill, Reply, start, TestClient }
 import ../share/joining { anyone_may_join }
 import ./account { joined, mailed_code, signed_in }
+import ./helpers/times { span_at, wall }
 import ./main { play, play_after }
 import ./my_tasks { add_task }
-import ./organizing { answers, booking, hour_at }
+import ./organizing { answers, booking }
 import ./people { id_of }
-import ./working_time { wall }
 
 with scenarios
 
@@ -130,7 +130,7 @@ test "names that were already shared stay, and stop nothing else" {
 
     for person in [bo, di] { _ = add_task(person, "Report", 1, wall(2, "17:00")) }
     both = [id_of(admin, "bo"), id_of(admin, "di")]
-    id = ann.send(booking(both, hour_at(2, "10:00")))
+    id = ann.send(booking(both, span_at("2027-03-02 10:00")))
     expect answers(ann, id) == "Bo accepted, Bo accepted, ann accepted"
 
     rename(di, "BO")

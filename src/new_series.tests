@@ -5,30 +5,23 @@ import test_tabs { BrowserTab, css }
 import server/saved_state { fake_tx }
 import server/scenarios { kill, move_clock, start, TestClient, wait }
 import ../share/half_hours { Hours }
-import ../share/wall_time { WallTime }
 import ./account { joined, signed_in }
 import ./finder { ids_of }
-import ./main { play }
+import ./helpers/times { day_of, span_at, wall_on }
+import ./main { play, play_in_january }
 import ./my_hours
 import ./my_meetings { ListedMeeting, occasion_for, terms_for }
 import ./my_tasks { add_task, figures }
 import ./organizing { answers, ask, flooded }
 import ./people
-import ./repeats { day_of, Repeat, span_at }
+import ./repeats { Repeat }
 import ./working_time { TimeOff }
 
 with scenarios
 
-// Starts at 5 PM on Friday, January 8, 2027, which is 105 working hours before Report is due.
-pub fn play_in_january(scene: fn()) {
-  play(() => {
-    move_clock(-24h * 52 + 8h)
-    scene()
-  })
-}
-
+// `play_in_january` starts 105 working hours before this is due.
 pub fn add_report(owner: TestClient, estimate: Hours) -> Text {
-  add_task(owner, "Report", estimate, WallTime { date: day_of("2027-01-29"), minute: 17 * 60 })
+  add_task(owner, "Report", estimate, wall_on("2027-01-29", 17 * 60))
 }
 
 pub fn pattern_of(first: Str, repeat: Repeat, last_day: Str, length: slots.Length = 2) -> Pattern {
@@ -329,7 +322,7 @@ test "case 3: the form lists every date, with why it's skipped or who would be a
     take_off(ann, "2027-01-13", "2027-01-13")
     _ = ask(ann, [], span_at("2027-01-14 09:00"))
     _ = ask(di, ["cy"], span_at("2027-01-12 09:00"))
-    _ = add_task(bo, "Secret", 34.5, WallTime { date: day_of("2027-01-15"), minute: 17 * 60 })
+    _ = add_task(bo, "Secret", 34.5, wall_on("2027-01-15", 17 * 60))
     tab = open_form(ann, ["bo", "cy"], 1, "9:00 AM")
     repeat_through(tab, "Every weekday", "2027-01-18")
     expect tab.texts(css(".dates :is(span, small)")) == [

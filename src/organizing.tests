@@ -3,16 +3,14 @@ import server/saved_state { fake_tx }
 import server/scenarios { kill, start, TestClient }
 import ./account { joined, signed_in }
 import ./finder { ids_of, outlook, Search }
+import ./helpers/times { span_at, utc, wall }
 import ./main { play }
 import ./my_meetings { ListedMeeting, occasion_for, terms_for }
 import ./my_tasks { add_task, figures }
 import ./my_week
 import ./people
-import ./working_time { utc, wall }
 
 with scenarios
-
-pub fn hour_at(day: Int, clock: Str) -> Span { Span { start: utc(day, clock), length: 2 } }
 
 pub fn booking(guest_ids: GuestIds, span: Span, title: Str = "Sync") -> calls.ExportCall<Text> {
   Server.organizing.book(guest_ids, span, Seen.of(List<Shortfall>()), Agenda { title })
@@ -39,7 +37,7 @@ test "each guest's calendar accepts if their work fits, and otherwise asks them"
     (ann, bo, cy) = (joined("ann"), joined("bo"), joined("cy"))
     _ = add_task(ann, "Report", 2, wall(1, "12:00"))
     _ = add_task(cy, "Slides", 1.5, wall(1, "12:00"))
-    id = ask(bo, ["ann", "cy", "cy"], hour_at(1, "10:00"))
+    id = ask(bo, ["ann", "cy", "cy"], span_at("2027-03-01 10:00"))
     expect answers(bo, id) == "ann waiting, bo accepted, cy accepted"
     expect figures(ann) == ["Report 0/4/0"] and figures(cy) == ["Slides 0/3/0"]
     expect outlook(joined("di"), Search { guest_ids: ids_of(bo, ["cy"]), length: 1 }, 0)
@@ -50,14 +48,15 @@ test "each guest's calendar accepts if their work fits, and otherwise asks them"
 test "a guest is asked about a time outside their hours" {
   play(() => {
     (_, bo) = (joined("ann"), joined("bo"))
-    span = each(hour_at(2, "11:30"), hour_at(2, "16:30"), hour_at(6, "10:00"))
+    span =
+      each(span_at("2027-03-02 11:30"), span_at("2027-03-02 16:30"), span_at("2027-03-06 10:00"))
     expect answers(bo, ask(bo, ["ann"], span)) == "ann waiting, bo accepted"
   })
 }
 
 test "an organizer's own work gives way only once they've seen the cost" {
   play(() => {
-    (ann, bo, span) = (joined("ann"), joined("bo"), hour_at(1, "10:00"))
+    (ann, bo, span) = (joined("ann"), joined("bo"), span_at("2027-03-01 10:00"))
     _ = add_task(ann, "Report", 2, wall(1, "12:00"))
     expect ask(ann, ["bo"], span) fails e and e.message.contains("cost your tasks has changed")
 
@@ -72,20 +71,21 @@ test "an organizer's own work gives way only once they've seen the cost" {
 test "a booking is refused if it clashes, is past or far off, or is with someone who has left" {
   play(() => {
     (ann, bo, cy) = (joined("ann"), joined("bo"), joined("cy"))
-    _ = ask(bo, ["ann"], hour_at(2, "10:00"))
-    expect ask(cy, ["ann"], hour_at(2, "10:30")) fails e
+    _ = ask(bo, ["ann"], span_at("2027-03-02 10:00"))
+    expect ask(cy, ["ann"], span_at("2027-03-02 10:30")) fails e
       and e.message == "ann already has a meeting then."
-    expect ask(ann, [], hour_at(2, "09:30")) fails e
+    expect ask(ann, [], span_at("2027-03-02 09:30")) fails e
       and e.message == "You already have “Sync” then."
-    expect ask(ann, [], hour_at(1, "09:00")) fails e
+    expect ask(ann, [], span_at("2027-03-01 09:00")) fails e
       and e.message == "That time has already passed."
     expect ask(ann, [], Span { start: 200_000_000, length: 2 }) fails e
       and e.message.contains("two years")
-    expect ann.send(booking(["nobody"], hour_at(3, "10:00"))) fails e and e.kind is :not_found
+    expect ann.send(booking(["nobody"], span_at("2027-03-03 10:00"))) fails e
+      and e.kind is :not_found
 
     guest_ids = ids_of(ann, ["cy"])
     signed_in("admin").send(Server.people.set_disabled(guest_ids[0], true))
-    expect ann.send(booking(guest_ids, hour_at(3, "10:00"))) fails e
+    expect ann.send(booking(guest_ids, span_at("2027-03-03 10:00"))) fails e
       and e.message.contains("isn't active")
   })
 }
@@ -98,7 +98,7 @@ pub fn flooded(count: Int) -> State {
       organizer_id: "bo",
       title: "Again",
       note: "",
-      span: hour_at(5, "10:00"),
+      span: span_at("2027-03-05 10:00"),
       answers: Map.of(["ann", "bo"], id => (Text(id), Answer.accepted)),
       is_canceled: true,
     })
@@ -112,7 +112,9 @@ fn book_on(day: Int, edit db: State, user_id: Str, clock: Str) {
   // A fake's ids come from its time, so each call needs its own.
   var tx = fake_tx(user_id, slots.start_of(utc(day, "09:00")) + 1ms * db.meetings.size())
   (user, no_cost) = (backend.fake_user(user_id), Seen.of(List<Shortfall>()))
-  _ = book(user, edit db, edit tx, [], hour_at(9, clock), no_cost, Agenda { title: "Errand" })
+  _ = book(user, edit db, edit tx, [], span_at("2027-03-09 {clock}"), no_cost, Agenda {
+    title: "Errand",
+  })
 }
 
 test "an organizer stops at 1,000 meetings to come, which don't count against their guests" {
@@ -139,7 +141,10 @@ test "three people race for Ann's one spare hour, and only one gets it" {
     askers = ["bo", "cy", "di"].map(name => joined(name))
     (guest_ids, clocks) = (ids_of(askers[0], ["ann"]), ["10:00", "13:00", "15:00"])
     simulate(only: [], () => {
-      _ = tasks.map_index(3, i => askers[i].post_call(booking(guest_ids, hour_at(1, clocks[i]))))
+      _ = tasks.map_index(
+        3,
+        i => askers[i].post_call(booking(guest_ids, span_at("2027-03-01 {clocks[i]}"))),
+      )
     })
 
     given = ann.send(Server.my_meetings.upcoming()).map(it => Text(it.my_answer.name))
@@ -151,14 +156,15 @@ test "three people race for Ann's one spare hour, and only one gets it" {
 test "a meeting is booked once, whether the server crashes, its disk fails or a reply is lost" {
   play(() => {
     (ann, bo) = (joined("ann"), joined("bo"))
-    call = booking(ids_of(bo, ["ann"]), hour_at(5, "10:00"))
+    call = booking(ids_of(bo, ["ann"]), span_at("2027-03-05 10:00"))
     same_call = bo.with_header("idempotency-key", "k1")
     _ = simulate(() => same_call.post_call(call))
     id = same_call.send(call)
     kill()
     start([])
     expect ann.send(Server.my_meetings.upcoming()).map(it => it.id) == [id]
-    expect ask(ann, [], hour_at(5, "10:00")) fails e and e.message.contains("already have “Sync”")
+    expect ask(ann, [], span_at("2027-03-05 10:00")) fails e
+      and e.message.contains("already have “Sync”")
   })
 }
 
@@ -172,11 +178,11 @@ test "a meeting that's moved can reuse its own time, and the slack that it took"
   play(() => {
     (ann, bo) = (joined("ann"), joined("bo"))
     _ = add_task(ann, "Report", 1.5, wall(1, "12:00"))
-    id = ask(bo, ["ann"], hour_at(1, "10:00"))
+    id = ask(bo, ["ann"], span_at("2027-03-01 10:00"))
     search = Search { guest_ids: ids_of(bo, ["ann"]), length: 2 }
     expect outlook(bo, search, 0) == "bbbt......."
     expect outlook(bo, Search { ..search, moving: id }, 0) == "..........."
-    bo.send(moving(id, hour_at(1, "10:30")))
+    bo.send(moving(id, span_at("2027-03-01 10:30")))
     expect answers(bo, id) == "ann accepted, bo accepted" and figures(ann) == ["Report 0/3/0"]
   })
 }
@@ -185,14 +191,15 @@ test "a guest who forced or declined a meeting is asked again when it moves" {
   play(() => {
     (ann, bo, cy) = (joined("ann"), joined("bo"), joined("cy"))
     _ = add_task(ann, "Report", 2, wall(1, "12:00"))
-    id = ask(bo, ["ann", "cy"], hour_at(1, "10:00"))
+    id = ask(bo, ["ann", "cy"], span_at("2027-03-01 10:00"))
     accepting = Server.my_meetings.accept(terms_for(ann, id))
     declining = Server.my_meetings.decline(occasion_for(cy, id))
     ann.send(accepting)
     cy.send(declining)
-    expect bo.send(moving(id, hour_at(1, "10:00"))) fails e and e.message.contains("already at")
+    expect bo.send(moving(id, span_at("2027-03-01 10:00"))) fails e
+      and e.message.contains("already at")
 
-    bo.send(moving(id, hour_at(1, "11:00")))
+    bo.send(moving(id, span_at("2027-03-01 11:00")))
     expect answers(bo, id) == "ann waiting, bo accepted, cy asked_again"
     expect figures(ann) == ["Report 0/4/0"]
     expect ann.send(accepting) fails e and e.code == "changed_elsewhere"
@@ -203,10 +210,10 @@ test "a guest who forced or declined a meeting is asked again when it moves" {
 test "moving a meeting away and back doesn't book a guest who declined it" {
   play(() => {
     (ann, bo) = (joined("ann"), joined("bo"))
-    id = ask(bo, ["ann"], hour_at(2, "10:00"))
+    id = ask(bo, ["ann"], span_at("2027-03-02 10:00"))
     ann.send(Server.my_meetings.decline(occasion_for(ann, id)))
-    bo.send(moving(id, hour_at(2, "14:00")))
-    bo.send(moving(id, hour_at(2, "10:00")))
+    bo.send(moving(id, span_at("2027-03-02 14:00")))
+    bo.send(moving(id, span_at("2027-03-02 10:00")))
     expect ann.send(Server.my_week.get(none)).days[1].entries.map(it => it.kind) == [:request]
   })
 }
@@ -215,10 +222,10 @@ test "forcing a meeting never forces the time that it's being moved to" {
   play(() => {
     (ann, bo) = (joined("ann"), joined("bo"))
     _ = add_task(ann, "Report", 2, wall(1, "12:00"))
-    id = ask(bo, ["ann"], hour_at(1, "10:00"))
+    id = ask(bo, ["ann"], span_at("2027-03-01 10:00"))
     var racers = [
       (copy ann, Server.my_meetings.accept(terms_for(ann, id))),
-      (copy bo, moving(id, hour_at(1, "11:00"))),
+      (copy bo, moving(id, span_at("2027-03-01 11:00"))),
     ]
 
     if each(false, true) { racers.reverse() }
@@ -226,7 +233,7 @@ test "forcing a meeting never forces the time that it's being moved to" {
       _ = tasks.map_index(2, i => racers[i].0.post_call(racers[i].1))
     })
 
-    expect listed(ann, id).span == hour_at(1, "11:00")
+    expect listed(ann, id).span == span_at("2027-03-01 11:00")
     expect answers(ann, id) == "ann waiting, bo accepted" and figures(ann) == ["Report 0/4/0"]
   })
 }
@@ -234,26 +241,27 @@ test "forcing a meeting never forces the time that it's being moved to" {
 test "canceling a meeting frees its time, and it can't be brought back" {
   play(() => {
     (ann, bo) = (joined("ann"), joined("bo"))
-    id = ask(bo, ["ann"], hour_at(1, "10:00"))
+    id = ask(bo, ["ann"], span_at("2027-03-01 10:00"))
     _ = add_task(ann, "Report", 2, wall(1, "12:00"))
     expect figures(ann) == ["Report 0/3/1"]
     bo.send(Server.organizing.cancel(occasion_for(bo, id)))
     expect figures(ann) == ["Report 0/4/0"]
     expect ann.send(Server.my_meetings.accept(terms_for(ann, id))) fails e
       and e.message.contains("canceled")
-    expect bo.send(moving(id, hour_at(2, "10:00"))) fails e and e.message.contains("canceled")
+    expect bo.send(moving(id, span_at("2027-03-02 10:00"))) fails e
+      and e.message.contains("canceled")
   })
 }
 
 test "neither a guest nor an outsider can move, rename or cancel a meeting" {
   play(() => {
     (ann, bo, cy) = (joined("ann"), joined("bo"), joined("cy"))
-    id = ask(bo, ["ann"], hour_at(1, "10:00"))
+    id = ask(bo, ["ann"], span_at("2027-03-01 10:00"))
     renaming =
       Server.organizing.set_agenda(id, Edit.of(Agenda { title: "Sync" }, Agenda { title: "Mine" }))
     canceling = Server.organizing.cancel(occasion_for(ann, id))
     for (person, refusal) in [(ann, "forbidden"), (copy cy, "not_found")] {
-      expect person.send(moving(id, hour_at(2, "10:00"))) fails e and e.kind.name == refusal
+      expect person.send(moving(id, span_at("2027-03-02 10:00"))) fails e and e.kind.name == refusal
       expect person.send(renaming) fails e and e.kind.name == refusal
       expect person.send(canceling) fails e and e.kind.name == refusal
     }

@@ -1,12 +1,5 @@
 import tzdata
-
-pub fn day_of(text: Str) -> Date { Date.parse(text) else panic("no such day") }
-
-// A time in UTC, such as "2027-01-11 10:00".
-pub fn span_at(text: Str, length: slots.Length = 2) -> Span {
-  moment = time.parse("{text.replace(" ", "T")}:00Z") else panic("no such time")
-  Span { start: slots.slot_at(moment), length }
-}
+import ./helpers/times { day_of, span_at }
 
 // Each date's start in UTC, such as "01-11 10:00".
 fn starts(zone_name: Str, first: Str, repeat: Repeat, last_day: Str) -> List<Text> {

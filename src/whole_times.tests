@@ -3,10 +3,10 @@ import test_tabs { BoundingBox, BrowserTab, css, open_blank_tab }
 import server/scenarios
 import ./account { joined, sign_in_by_form }
 import ./finder { ids_of }
+import ./helpers/times { span_at }
+import ./main { play_in_january }
 import ./my_hours
-import ./new_series { play_in_january }
 import ./organizing { ask }
-import ./repeats { span_at }
 
 with scenarios, test_tabs
 

@@ -1,15 +1,4 @@
-// Scenes begin on Monday, March 1, 2027, just after 09:00 in UTC.
-pub fn march(day: Int) -> Date { Date.of(2027, 3, day) else panic("no such day") }
-
-pub fn wall(day: Int, clock: Str) -> WallTime {
-  parsed = time.TimeOfDay.parse(clock) else panic("no such time")
-  WallTime { date: march(day), minute: parsed.hour * 60 + parsed.minute }
-}
-
-// The slot that begins at this time in UTC, on this day of March.
-pub fn utc(day: Int, clock: Str) -> Slot {
-  slots.slot_at(march(day).start_of_day()) + wall(day, clock).minute / 30
-}
+import ./helpers/times { march, utc, wall }
 
 fn worked_on(working: WorkingTime, day: Int) -> List<Slot> {
   working.slots_between(utc(day, "00:00"), utc(day + 1, "00:00"))

@@ -5,6 +5,7 @@ import test_tabs { css }
 import server/scenarios { move_clock, TestClient }
 import ./account { joined }
 import ./finder { ids_of, outlook, Search }
+import ./helpers/times { day_of, wall, wall_on }
 import ./main { play }
 import ./my_hours
 import ./my_meetings { occasion_for }
@@ -12,11 +13,9 @@ import ./my_tasks { add_task, figures }
 import ./my_week { blocks_on }
 import ./organizing { answers, ask }
 import ./slots { Span }
-import ./working_time { Period, Routine, usual, wall, WorkDay }
+import ./working_time { Period, Routine, usual, WorkDay }
 
-fn day_of(text: Str) -> Date { Date.parse(text) else panic("no such day") }
-
-fn november_7(minute: Int) -> WallTime { WallTime { date: day_of("2027-11-07"), minute } }
+fn november_7(minute: Int) -> WallTime { wall_on("2027-11-07", minute) }
 
 // The first half hour of that day in New York.
 fn long_day_start() -> Slot { slots.slot_at(day_of("2027-11-07").start_of_day() + 4h) }
