@@ -4,15 +4,16 @@ import server/scenarios { anonymous, TestClient }
 import server/two_worlds
 import ./account { joined, signed_in }
 import ./costs { Shortfall }
-import ./finder { ids_of, Search }
+import ./finder { Search }
+import ./helpers/meetings { ask, booking, decline, ids_of, moving, occasion_for, terms_for }
 import ./helpers/times { march, span_at, wall }
 import ./main { play }
 import ./my_hours
-import ./my_meetings { occasion_for, terms_for }
+import ./my_meetings
 import ./my_series { accepting_all, occasion_on, retitling }
 import ./my_tasks { Details, OwnTask }
 import ./new_series { ask_series, series_booking }
-import ./organizing { Agenda, ask, booking }
+import ./organizing { Agenda }
 import ./people { invited }
 import ./repeats { Pattern }
 
@@ -87,8 +88,7 @@ fn change_onward(organizer: TestClient, series_id: Str, day: Str) {
 
 // Takes each kind of step with a meeting, at times that Ann's work needs.
 fn cut_into_work(outsider: TestClient, ann: TestClient) {
-  (early, late, no_cost) =
-    (span_at("2027-03-01 10:00"), span_at("2027-03-01 11:00"), Seen.of(List<Shortfall>()))
+  (early, late) = (span_at("2027-03-01 10:00"), span_at("2027-03-01 11:00"))
   search = Search { guest_ids: ids_of(outsider, ["ann"]), length: 2 }
   _ = outsider.send(Server.finder.times(search))
   _ = outsider.send(Server.costs.of_time(early, none))
@@ -97,19 +97,19 @@ fn cut_into_work(outsider: TestClient, ann: TestClient) {
   ann.send(Server.my_meetings.accept(terms_for(ann, forced)))
   waiting = ask(outsider, ["ann"], late)
   expect ask(outsider, ["ann"], early) fails _
-  expect outsider.send(Server.organizing.move(waiting, early, no_cost)) fails _
+  expect outsider.send(moving(waiting, early)) fails _
   _ = outsider.send(Server.finder.times(Search { ..search, moving: forced }))
   _ = outsider.send(Server.costs.of_time(early, forced))
-  outsider.send(Server.organizing.move(forced, span_at("2027-03-01 09:30"), no_cost))
+  outsider.send(moving(forced, span_at("2027-03-01 09:30")))
   outsider.send(Server.organizing.cancel(occasion_for(outsider, forced)))
 
   // Ann forces a meeting of her own, which the outsider answers and then clashes with.
   guest_ids = ids_of(ann, [outsider.send(Server.account.my_name())])
   cost = Seen.of(ann.send(Server.costs.of_time(early, none)).shortfalls)
   hers = ann.send(Server.organizing.book(guest_ids, early, cost, Agenda { title: "Review" }))
-  outsider.send(Server.my_meetings.decline(occasion_for(outsider, hers)))
+  decline(outsider, hers)
   expect ask(outsider, ["ann"], early) fails _
-  expect outsider.send(Server.organizing.move(waiting, early, no_cost)) fails _
+  expect outsider.send(moving(waiting, early)) fails _
   outsider.send(Server.my_meetings.accept(terms_for(outsider, hers)))
   ann.send(Server.organizing.cancel(occasion_for(ann, hers)))
 
@@ -139,8 +139,8 @@ test "nothing tells an outsider what a meeting is about" with scenarios {
     expect ask(bo, ["ann"], span) fails e and e.message == "ann already has a meeting then."
     change_onward(bo, ask_series(bo, ["ann"], twice_from(2, "10:30")), "03-09")
     his = ask(bo, ["ann"], span_at("2027-03-03 10:00"))
-    expect bo.send(Server.organizing.move(his, span, no_cost)) fails _
-    bo.send(Server.organizing.move(his, span_at("2027-03-03 11:00"), no_cost))
+    expect bo.send(moving(his, span)) fails _
+    bo.send(moving(his, span_at("2027-03-03 11:00")))
   })
 }
 
@@ -178,7 +178,7 @@ test "nothing tells a colleague what Bo had answered, or when he's free, once he
     change_onward(ann, series, "03-11")
     _ = ann.post_call(booking([bo_id], evening))
     _ = ann.post_call(Server.new_series.preview([bo_id], twice_from(2, "19:00")))
-    ann.send(Server.organizing.move(other, evening, Seen.of(List<Shortfall>())))
+    ann.send(moving(other, evening))
   })
 }
 
@@ -232,7 +232,7 @@ fn use_tasks(user: TestClient, name: Str) {
 
 fn use_meetings(user: TestClient, colleague: TestClient, name: Str) {
   invitation = ask(colleague, [name], span_at("2027-03-02 19:00"), "Call with {name}")
-  user.send(Server.my_meetings.decline(occasion_for(user, invitation)))
+  decline(user, invitation)
 
   _ = ask(user, ["old-{name}", "clerk-{name}"], span_at("2027-03-03 14:00"), "Review")
   errand = ask(user, [], span_at("2027-03-03 10:00"), "Chore for {name}")
@@ -240,9 +240,7 @@ fn use_meetings(user: TestClient, colleague: TestClient, name: Str) {
   _ = user.send(Server.organizing.set_agenda(errand, renamed))
   dropped = ask(user, [], span_at("2027-03-04 10:00"), "Visit for {name}")
   _ = user.send(Server.costs.of_time(span_at("2027-03-04 14:00"), dropped))
-  user.send(
-    Server.organizing.move(dropped, span_at("2027-03-04 14:00"), Seen.of(List<Shortfall>()))
-  )
+  user.send(moving(dropped, span_at("2027-03-04 14:00")))
   user.send(Server.organizing.cancel(occasion_for(user, dropped)))
 }
 

@@ -6,13 +6,13 @@ import server/private_rows { Private }
 import server/scenarios { TestClient, wait }
 import ../share/half_hours { hours_in }
 import ./account { joined }
-import ./costs { Shortfall }
+import ./helpers/meetings { ask, decline, moving, terms_for }
+import ./helpers/planning { add_task }
 import ./helpers/times { utc, wall }
 import ./main { play }
-import ./my_meetings { occasion_for, terms_for }
-import ./my_tasks { add_task }
+import ./my_meetings
+import ./my_tasks
 import ./my_week
-import ./organizing { ask }
 import ./planner { work }
 import ./state { Task }
 import ./working_time
@@ -39,8 +39,8 @@ fn take_step(actor: TestClient, step: Step) {
     }
     (:ask_for_meeting, _) if step.guest != step.actor => _ = ask(actor, [names[step.guest]], span)
     (:force, some(id)) => actor.send(Server.my_meetings.accept(terms_for(actor, id)))
-    (:decline, some(id)) => actor.send(Server.my_meetings.decline(occasion_for(actor, id)))
-    (:move, some(id)) => actor.send(Server.organizing.move(id, span, Seen.of(List<Shortfall>())))
+    (:decline, some(id)) => decline(actor, id)
+    (:move, some(id)) => actor.send(moving(id, span))
     (:let_time_pass, _) => wait(20m)
     else => {}
   }

@@ -3,28 +3,17 @@ import calls { Edit, Seen }
 import test_tabs { BrowserTab, css }
 import server/scenarios { TestClient, wait }
 import ./account { joined }
-import ./costs { Shortfall }
-import ./finder { ids_of }
+import ./helpers/meetings { ask, decline, ids_of, moving, occasion_for, set_aside, terms_for }
+import ./helpers/planning { take_off }
+import ./helpers/screens { open_form, open_grid, repeat_through }
 import ./helpers/times { span_at }
 import ./main { play_in_january }
 import ./my_hours
-import ./my_meetings { occasion_for, terms_for }
-import ./new_series { ask_series, open_form, pattern_of, repeat_through, states, take_off }
-import ./organizing { Agenda, ask }
+import ./my_meetings
+import ./new_series { ask_series, pattern_of, states }
+import ./organizing { Agenda }
 
 with scenarios
-
-fn set_aside(person: TestClient, title: Str, start: Str, length: slots.Length = 2) -> Text {
-  ask(person, [], span_at(start, length), title)
-}
-
-fn decline(guest: TestClient, id: Str) {
-  guest.send(Server.my_meetings.decline(occasion_for(guest, id)))
-}
-
-fn move(organizer: TestClient, id: Str, span: Span) {
-  organizer.send(Server.organizing.move(id, span, Seen.of(List<Shortfall>())))
-}
 
 // ## Refusals
 
@@ -36,7 +25,7 @@ test "a refusal to book, move or accept gives the title of the user's own meetin
     errand = set_aside(ann, "Errand", "2027-01-11 20:00")
     refusal = "You already have “Dentist” then."
     expect ask(ann, [], late) fails e and e.message == refusal
-    expect move(ann, errand, late) fails e and e.message == refusal
+    expect ann.send(moving(errand, late)) fails e and e.message == refusal
     expect ann.send(Server.my_meetings.accept(terms_for(ann, request))) fails e
       and e.message == refusal
   })
@@ -48,11 +37,11 @@ test "a refusal passes over the meeting that's being moved, though it's the earl
     id = ask(ann, ["Bo"], span_at("2027-01-11 09:00"))
     budget = ask(cy, ["Ann", "Bo"], span_at("2027-01-11 10:00"), "Budget")
     later = span_at("2027-01-11 09:30")
-    expect move(ann, id, later) fails e and e.message == "You already have “Budget” then."
+    expect ann.send(moving(id, later)) fails e and e.message == "You already have “Budget” then."
     decline(ann, budget)
-    expect move(ann, id, later) fails e and e.message == "Bo already has “Budget” then."
+    expect ann.send(moving(id, later)) fails e and e.message == "Bo already has “Budget” then."
     decline(bo, budget)
-    move(ann, id, later)
+    ann.send(moving(id, later))
   })
 }
 
@@ -77,11 +66,6 @@ test "the longest meeting is named from its first half hour to its last" {
 }
 
 // ## The grid of times
-
-fn open_grid(viewer: TestClient, guests: [Str], length: Int) -> BrowserTab {
-  named = ids_of(viewer, guests).map(id => "&guests={id}").join("")
-  viewer.open_tab("/meet?week=2027-01-11&length={length}{named}")
-}
 
 // `when` is a day and a time, such as "Mon, Jan 11, 9:30 AM".
 fn time_button(when: Str) -> Text { css(".time[aria-label^='{when}']") }

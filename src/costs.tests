@@ -3,10 +3,10 @@
 import test_tabs { BrowserTab, css }
 import server/scenarios { TestClient, wait }
 import ./account { joined }
+import ./helpers/meetings { ask }
+import ./helpers/planning { add_task }
 import ./helpers/times { span_at, wall }
 import ./main { play }
-import ./my_tasks { add_task }
-import ./organizing { ask }
 
 type Screen = booking | moving | request
 

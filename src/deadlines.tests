@@ -4,21 +4,15 @@ import test_tabs { BrowserTab, css }
 import time { Date }
 import server/scenarios { checkpoint, move_clock, TestClient }
 import ./account { joined }
+import ./helpers/planning { add_task, set_zone }
 import ./helpers/times { wall_on }
 import ./main { play }
-import ./my_hours
-import ./my_tasks { add_task }
-import ./working_time { Routine }
+import ./my_tasks
 
 with scenarios, test_tabs
 
 fn set_clock(text: Str) {
   move_clock((time.parse(text) else panic("no such moment")) - Moment.from_ms(checkpoint().at))
-}
-
-fn move_to(person: TestClient, zone_name: Str) {
-  saved = person.send(Server.my_hours.get()).routine
-  _ = person.send(Server.my_hours.set_routine(Edit.of(saved, Routine { ..saved, zone_name })))
 }
 
 // What the table of tasks has under Due.
@@ -32,7 +26,7 @@ test "a deadline that's entered in UTC reads as the same moment in Nepal, and st
     set_clock("2027-01-08T09:00:00Z")
     cy = joined("cy")
     _ = add_task(cy, "Report", 100, wall_on("2027-01-12", 12 * 60))
-    move_to(cy, "Asia/Kathmandu")
+    set_zone(cy, "Asia/Kathmandu")
     tab = cy.open_tab("/?week=2027-01-12")
     expect tab.is_visible("Due Tue, Jan 12, 2027, 5:45 PM")
     expect tab.attribute(css(".deadline"), "aria-label") == "Report is due at 5:45 PM"
@@ -47,7 +41,7 @@ test "a deadline that's entered in UTC reads as the same moment in Nepal, and st
     tab.type("Title", "Memo")
     tab.click("Save")
     expect tab.is_visible("Edit Memo") and dues(tab) == ["Tue, Jan 12, 2027, 5:45 PM"]
-    move_to(cy, "UTC")
+    set_zone(cy, "UTC")
     expect dues(tab) == ["Tue, Jan 12, 2027, 12:00 PM"]
   })
 }
@@ -56,7 +50,7 @@ test "in Nepal, a new task is due at 4:45 PM, and is overdue just then" {
   play(() => {
     set_clock("2027-01-08T09:00:00Z")
     cy = joined("cy")
-    move_to(cy, "Asia/Kathmandu")
+    set_zone(cy, "Asia/Kathmandu")
     tab = cy.open_tab(each("/", "/tasks"))
     tab.click("Add task")
     expect tab.value("Due at") == "{16 * 60 + 45}"
@@ -83,7 +77,7 @@ test "the form offers the times at which half hours begin, and starts at the las
   )
   play(() => {
     cy = joined("cy")
-    move_to(cy, zone_name)
+    set_zone(cy, zone_name)
     tab = cy.open_tab("/tasks")
     tab.click("Add task")
     offered = tab.texts(css("dialog option"))
@@ -97,7 +91,7 @@ test "a deadline in a repeated hour's second round says so, and stays there" {
     set_clock("2027-11-01T09:00:00Z")
     cy = joined("cy")
     _ = add_task(cy, "Report", 100, wall_on("2027-11-07", 6 * 60 + 30))
-    move_to(cy, "America/New_York")
+    set_zone(cy, "America/New_York")
     tab = cy.open_tab("/?week=2027-11-07")
     expect tab.is_visible("Due Sun, Nov 7, 2027, 1:30 AM (2nd)")
     expect tab.attribute(css(".deadline"), "aria-label") == "Report is due at 1:30 AM (2nd)"

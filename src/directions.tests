@@ -4,12 +4,12 @@ import test_tabs { BoundingBox, BrowserTab, css, open_blank_tab }
 import server/scenarios { TestClient, wait }
 import ../share/direction { isolated }
 import ./account { joined, sign_in_by_form, signed_in }
-import ./finder { ids_of }
+import ./helpers/meetings { ask, booking, ids_of, listed }
+import ./helpers/planning { add_task, take_off }
+import ./helpers/screens { repeat_through }
 import ./helpers/times { span_at, wall_on }
 import ./main { play_in_january }
-import ./my_tasks { add_task }
-import ./new_series { ask_series, pattern_of, repeat_through, take_off }
-import ./organizing { ask, booking, listed }
+import ./new_series { ask_series, pattern_of }
 import ./people
 
 with scenarios, test_tabs

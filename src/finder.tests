@@ -2,27 +2,14 @@ import calls { Seen }
 import test_tabs { BrowserTab, css }
 import server/scenarios { TestClient, wait }
 import ./account { joined, signed_in }
-import ./costs { Shortfall }
+import ./helpers/meetings { answers, ask, decline, ids_of, moving, outlook }
+import ./helpers/planning { add_task, figures }
 import ./helpers/times { march, span_at, wall }
 import ./main { play }
 import ./my_hours
-import ./my_meetings { occasion_for }
-import ./my_tasks { add_task, figures }
-import ./organizing { answers, ask }
 import ./people
 
 with scenarios
-
-pub fn ids_of(viewer: TestClient, names: [Str]) -> List<Text> {
-  everyone = viewer.send(Server.finder.colleagues())
-  names.map(name => (everyone.first_where(it => it.name == name) else panic("not a colleague")).id)
-}
-
-// A letter for each of the day's choices: "." if it's possible, or else the first of its reason.
-pub fn outlook(viewer: TestClient, search: Search, weekday: Int) -> Text {
-  choices = viewer.send(Server.finder.times(search)).days[weekday].choices
-  choices.map(choice => Text(choice.obstacles.first()?.reason.name[..1] else ".")).join("")
-}
 
 test "a time is possible only if the guest's work can slide aside" {
   play(() => {
@@ -122,7 +109,7 @@ test "a clash that comes and goes can't get a meeting forced at a cost that was 
     tab.set_network(:late_request(5s), optional: true)
     tab.press_in("Title", "enter")
     earlier = Span { ..span_at("2027-03-01 09:30"), length: 1 }
-    bo.send(Server.organizing.move(id, earlier, Seen.of(List<Shortfall>())))
+    bo.send(moving(id, earlier))
     wait(1m)
     expect figures(ann) == ["Report 0/3/0"]
   })
@@ -163,7 +150,7 @@ test "a guest who declined is never in the way of a move, and can still accept" 
     (ann, bo) = (joined("ann"), joined("bo"))
     id = ask(bo, ["ann"], span_at("2027-03-08 10:00"))
     _ = ask(ann, [], span_at("2027-03-08 16:00"), "Dentist")
-    ann.send(Server.my_meetings.decline(occasion_for(ann, id)))
+    decline(ann, id)
     bos = bo.open_tab("/meetings")
     for clock in ["2:00 PM", "4:00 PM", "11:00 AM"] {
       bos.visit("/meetings/{id}/move")

@@ -3,11 +3,11 @@ import random
 import test_tabs { BrowserTab, css }
 import server/scenarios { TestClient }
 import ./account { joined }
+import ./helpers/meetings { ask }
+import ./helpers/screens { repeat_through }
 import ./helpers/times { span_at }
 import ./main { play_in_january }
 import ./my_meetings
-import ./new_series { repeat_through }
-import ./organizing { ask }
 
 with scenarios, test_tabs
 

@@ -2,11 +2,12 @@
 import test_tabs { BrowserTab, css }
 import server/scenarios { TestClient, wait }
 import ./account { joined }
+import ./helpers/meetings { ask }
+import ./helpers/planning { add_report, add_task, take_off }
+import ./helpers/screens { open_form, repeat_through }
 import ./helpers/times { span_at, wall_on }
 import ./main { play_in_january }
-import ./my_tasks { add_task }
-import ./new_series { add_report, ask_series, open_form, pattern_of, repeat_through, take_off }
-import ./organizing { ask }
+import ./new_series { ask_series, pattern_of }
 
 with scenarios, test_tabs
 

@@ -2,12 +2,12 @@
 import test_tabs { BrowserTab, css }
 import server/scenarios { move_clock, wait }
 import ./account { joined, signed_in }
-import ./finder { outlook, Search }
+import ./finder { Search }
+import ./helpers/meetings { ask, decline, occasion_for, outlook }
+import ./helpers/planning { add_task, figures }
 import ./helpers/times { span_at, wall }
 import ./main { play }
-import ./my_meetings { occasion_for }
-import ./my_tasks { add_task, figures }
-import ./organizing { ask }
+import ./organizing
 import ./people { id_of }
 import ./slots { Span }
 
@@ -46,7 +46,7 @@ test "someone who's disabled isn't shown as going, and their meeting says how to
     expect tab.texts(css(".list .badge")) == ["1 disabled", "Organizer disabled"]
 
     expect figures(ann) == ["Report 0/77/123"]
-    ann.send(Server.my_meetings.decline(occasion_for(ann, his)))
+    decline(ann, his)
     expect figures(ann) == ["Report 0/81/119"]
     expect card(cy.open_tab("/meetings"), "His")[..4] == ["Ann", "Declined", "You", "Going"]
 
@@ -67,7 +67,7 @@ test "the list of meetings doesn't let a disabled guest pass for one who's going
       "Mon, Mar 8, 2027, 7:00 PM – 8:00 PM · With Bo (account disabled) and Cy",
       "Waiting for 1",
     ]
-    cy.send(Server.my_meetings.decline(occasion_for(cy, id)))
+    decline(cy, id)
     wait(5s)
     expect tab.texts(css(".list .badge")) == ["1 declined"]
   })

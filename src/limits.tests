@@ -1,7 +1,7 @@
 // These tests break each limit on purpose, which no mutation does.
 import server/saved_state
+import ./helpers/meetings { flooded }
 import ./helpers/times { march, utc }
-import ./organizing { flooded }
 import ./working_time { TimeOff, usual }
 
 fn is_allowed(before: State, after: State) -> Bool {

@@ -2,9 +2,9 @@
 import test_tabs { BrowserTab, css, open_tab }
 import server/scenarios
 import ./account { signed_in }
+import ./helpers/meetings { ask }
 import ./helpers/times { span_at }
 import ./main { play_in_january }
-import ./organizing { ask }
 
 with scenarios, test_tabs
 

@@ -1,24 +1,12 @@
 import test_tabs { css }
 import server/scenarios { becomes_true, TestClient, wait }
 import ./account { joined, signed_in }
+import ./helpers/meetings { answers, ask, decline, listed, occasion_for, terms_for }
+import ./helpers/planning { add_task, figures }
 import ./helpers/times { span_at, utc, wall }
 import ./main { play }
-import ./my_tasks { add_task, figures }
-import ./organizing { answers, ask, listed }
 
 with scenarios
-
-pub fn occasion_for(person: TestClient, id: Str) -> Seen<Occasion> {
-  Seen.of(Occasion { id, span: listed(person, id).span })
-}
-
-pub fn terms_for(guest: TestClient, id: Str) -> Seen<Terms> {
-  shown = listed(guest, id)
-  Seen.of(Terms {
-    occasion: Occasion { id, span: shown.span },
-    shortfalls: shown.cost?.shortfalls else [],
-  })
-}
 
 test "forcing a meeting costs just what was shown, and declining it gives the time back" {
   play(() => {
@@ -32,7 +20,7 @@ test "forcing a meeting costs just what was shown, and declining it gives the ti
 
     ann.send(Server.my_meetings.accept(terms))
     expect figures(ann) == ["Report 0/3/1"] and answers(ann, id) == "ann forced, bo accepted"
-    ann.send(Server.my_meetings.decline(occasion_for(ann, id)))
+    decline(ann, id)
     expect figures(ann) == ["Report 0/4/0"] and answers(bo, id) == "ann declined, bo accepted"
   })
 }

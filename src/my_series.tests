@@ -4,20 +4,18 @@ import tasks
 import test_tabs { BrowserTab, css }
 import server/scenarios { kill, move_clock, start, TestClient, wait }
 import ./account { joined, signed_in }
-import ./finder { ids_of }
+import ./helpers/meetings { answers, ask, ids_of, moving, occasion_for }
+import ./helpers/planning { add_report, figures, set_estimate, set_zone }
+import ./helpers/screens { blocks_on, rows }
 import ./helpers/times { span_at }
 import ./main { play_in_january }
-import ./my_hours
-import ./my_meetings { occasion_for }
-import ./my_tasks { figures }
-import ./my_week { blocks_on }
+import ./my_meetings
 import ./new_series {
-  add_report, ask_series, cost_text, date_on, dates_of, mondays, month_and_day, pattern_of,
-  series_booking, set_estimate, states,
+  ask_series, cost_text, date_on, dates_of, mondays, month_and_day, pattern_of, series_booking,
+  states,
 }
-import ./organizing { answers, ask }
+import ./organizing
 import ./people
-import ./working_time
 
 with scenarios
 
@@ -33,19 +31,13 @@ pub fn occasion_on(person: TestClient, series_id: Str, day: Str) -> Seen<Occasio
 
 pub fn move_date(organizer: TestClient, series_id: Str, day: Str, to: Str) {
   id = date_on(organizer, series_id, day).id
-  organizer.send(Server.organizing.move(id, span_at(to), Seen.of(List<Shortfall>())))
+  organizer.send(moving(id, span_at(to)))
 }
 
 fn offered(guest: TestClient, series_id: Str) -> Text {
   shown = guest.send(Server.my_series.offer(series_id))
   dates = shown.dates.map(it => "{month_and_day(it.local)} {it.availability.name}")
   "{dates.join(", ")}; {cost_text(shown.terms.shortfalls)}"
-}
-
-fn set_zone(person: TestClient, zone_name: Str) {
-  routine = person.send(Server.my_hours.get()).routine
-  changed = working_time.Routine { ..routine, zone_name }
-  _ = person.send(Server.my_hours.set_routine(Edit.of(routine, changed)))
 }
 
 // When each date starts on this person's clock, in minutes.
@@ -319,10 +311,6 @@ test "a guest who accepts all as the organizer cancels the rest is left in none 
 }
 
 // ## Through the page
-
-fn rows(tab: BrowserTab) -> List<Text> {
-  tab.texts(css("section > .list :is(strong, small, .badge)"))
-}
 
 // What the open series says of each date, without its time.
 fn dates_listed(tab: BrowserTab) -> Text {

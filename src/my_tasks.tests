@@ -3,25 +3,13 @@ import time
 import tzdata
 import server/scenarios { anonymous, kill, start, TestClient, wait }
 import ./account { join_by_form, joined, signed_in }
+import ./helpers/planning { add_task, figures }
 import ./helpers/times { march, utc, wall }
 import ./main { play }
 import ./my_hours
 import ./working_time { TimeOff }
 
 with scenarios
-
-// A scene begins just after 09:00, so its Monday has 2.5 hours left before lunch, and 4 after.
-pub fn add_task(owner: TestClient, title: Str, estimate: Hours, due: WallTime) -> Text {
-  owner.send(Server.my_tasks.add(Details { title, estimate, due }))
-}
-
-// Each task's finished, scheduled and unplaced half hours.
-pub fn figures(owner: TestClient) -> List<Text> {
-  owner.send(Server.my_tasks.list()).map(task => {
-    Progress { finished, scheduled, unplaced, .. } = task.progress
-    "{task.details.title} {finished}/{scheduled}/{unplaced}"
-  })
-}
 
 fn first_task(owner: TestClient) -> ListedTask { copy owner.send(Server.my_tasks.list())[0] }
 

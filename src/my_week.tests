@@ -2,12 +2,13 @@ import random
 import test_tabs { BrowserTab, css }
 import server/scenarios { becomes_true, TestClient, wait }
 import ./account { joined }
+import ./helpers/meetings { ask, occasion_for }
+import ./helpers/planning { add_task }
+import ./helpers/screens { blocks_on }
 import ./helpers/times { march, span_at, utc, wall }
 import ./main { play }
 import ./my_hours
-import ./my_meetings { occasion_for }
-import ./my_tasks { add_task }
-import ./organizing { ask }
+import ./organizing
 import ./slots { Span }
 import ./working_time { TimeOff }
 
@@ -49,10 +50,6 @@ test "the first and last weeks that there are can be shown" {
 }
 
 // ## Through the page
-
-pub fn blocks_on(tab: BrowserTab, day: Str) -> List<Text> {
-  tab.texts(css(".day[aria-label='{day}'] .block > *")).chunks(2).map(it => it.join(" "))
-}
 
 fn bar_widths(tab: BrowserTab) -> List<Text> {
   ["finished", "scheduled", "unplaced"].map(

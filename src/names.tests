@@ -7,10 +7,10 @@ import server/saved_state
 import server/scenarios { anonymous, checkpoint, consistently, kill, Reply, start, TestClient }
 import ../share/joining { anyone_may_join }
 import ./account { joined, mailed_code, signed_in }
+import ./helpers/meetings { answers, booking }
+import ./helpers/planning { add_task }
 import ./helpers/times { span_at, wall }
 import ./main { play, play_after }
-import ./my_tasks { add_task }
-import ./organizing { answers, booking }
 import ./people { id_of }
 
 with scenarios

@@ -4,25 +4,19 @@ import tasks
 import test_tabs { BrowserTab, css }
 import server/saved_state { fake_tx }
 import server/scenarios { kill, move_clock, start, TestClient, wait }
-import ../share/half_hours { Hours }
 import ./account { joined, signed_in }
-import ./finder { ids_of }
+import ./helpers/meetings { answers, ask, decline, flooded, ids_of, occasion_for, terms_for }
+import ./helpers/planning { add_report, add_task, figures, set_estimate, take_off }
+import ./helpers/screens { open_form, repeat_through }
 import ./helpers/times { day_of, span_at, wall_on }
 import ./main { play, play_in_january }
-import ./my_hours
-import ./my_meetings { ListedMeeting, occasion_for, terms_for }
-import ./my_tasks { add_task, figures }
-import ./organizing { answers, ask, flooded }
+import ./my_meetings { ListedMeeting }
+import ./organizing
 import ./people
 import ./repeats { Repeat }
 import ./working_time { TimeOff }
 
 with scenarios
-
-// `play_in_january` starts 105 working hours before this is due.
-pub fn add_report(owner: TestClient, estimate: Hours) -> Text {
-  add_task(owner, "Report", estimate, wall_on("2027-01-29", 17 * 60))
-}
 
 pub fn pattern_of(first: Str, repeat: Repeat, last_day: Str, length: slots.Length = 2) -> Pattern {
   Pattern { first: span_at(first, length), repeat, last_day: day_of(last_day) }
@@ -35,10 +29,6 @@ pub fn mondays(length: slots.Length = 2) -> Pattern {
 pub fn previewed(organizer: TestClient, guests: [Str], pattern: Pattern) -> Preview {
   organizer.send(Server.new_series.preview(ids_of(organizer, guests), pattern))
     else panic("it has a pattern")
-}
-
-pub fn take_off(person: TestClient, first: Str, last: Str) {
-  person.send(Server.my_hours.add_time_off(TimeOff { first: day_of(first), last: day_of(last) }))
 }
 
 pub fn month_and_day(local: WallSpan) -> Text { Text("{local.start.date}"[5..]) }
@@ -161,12 +151,6 @@ pub fn states(person: TestClient, series_id: Str) -> Text {
     .join(", ")
 }
 
-pub fn set_estimate(owner: TestClient, estimate: Hours) {
-  task = owner.send(Server.my_tasks.list())[0]
-  change = Edit.of(task.details, my_tasks.Details { ..task.details, estimate })
-  _ = owner.send(Server.my_tasks.update(task.id, change))
-}
-
 test "case 1: a guest's calendar takes the dates that fit together, and asks about the rest" {
   play_in_january(() => {
     (ann, bo) = (joined("ann"), joined("bo"))
@@ -244,7 +228,7 @@ test "case 3: the organizer's days off and meetings are skipped, and a busy gues
     clashing = date_on(cy, id, "01-12").id
     accepting = Server.my_meetings.accept(terms_for(cy, clashing))
     expect cy.send(accepting) fails e and e.message == "You already have “Sync” then."
-    cy.send(Server.my_meetings.decline(occasion_for(cy, dis)))
+    decline(cy, dis)
     cy.send(accepting)
     expect answers(ann, clashing) == "ann accepted, bo accepted, cy accepted"
   })
@@ -300,20 +284,6 @@ test "a series is booked whole and once, whether the server crashes, its disk fa
 }
 
 // ## Through the page
-
-// Picks a time on Monday, January 11, and has it repeat.
-pub fn open_form(organizer: TestClient, guests: [Str], length: Int, clock: Str) -> BrowserTab {
-  named = ids_of(organizer, guests).map(id => "&guests={id}").join("")
-  tab = organizer.open_tab("/meet?week=2027-01-11&length={length}{named}")
-  tab.click(css(".day:first-child .time span", text: clock))
-  tab.type("Title", "Sync")
-  tab
-}
-
-pub fn repeat_through(tab: BrowserTab, repeat: Str, last_day: Str) {
-  tab.type("Repeat", repeat)
-  tab.type("Last day", last_day)
-}
 
 test "case 3: the form lists every date, with why it's skipped or who would be asked"
     with test_tabs {

@@ -2,35 +2,18 @@ import tasks
 import server/saved_state { fake_tx }
 import server/scenarios { kill, start, TestClient }
 import ./account { joined, signed_in }
-import ./finder { ids_of, outlook, Search }
+import ./finder { Search }
+import ./helpers/meetings {
+  answers, ask, booking, decline, flooded, ids_of, listed, moving, occasion_for, outlook, terms_for,
+}
+import ./helpers/planning { add_task, figures }
 import ./helpers/times { span_at, utc, wall }
 import ./main { play }
-import ./my_meetings { ListedMeeting, occasion_for, terms_for }
-import ./my_tasks { add_task, figures }
+import ./my_meetings { ListedMeeting }
 import ./my_week
 import ./people
 
 with scenarios
-
-pub fn booking(guest_ids: GuestIds, span: Span, title: Str = "Sync") -> calls.ExportCall<Text> {
-  Server.organizing.book(guest_ids, span, Seen.of(List<Shortfall>()), Agenda { title })
-}
-
-pub fn ask(organizer: TestClient, guests: [Str], span: Span, title: Str = "Sync") -> Text {
-  organizer.send(booking(ids_of(organizer, guests), span, title))
-}
-
-pub fn listed(person: TestClient, id: Str) -> ListedMeeting {
-  person.send(Server.my_meetings.upcoming()).first_where(it => it.id == id) else panic("not listed")
-}
-
-// Everyone's answer, as this person sees it.
-pub fn answers(person: TestClient, id: Str) -> Text {
-  listed(person, id).attendees
-    .map(it => "{it.name} {it.answer?.name else "disabled"}")
-    .sorted()
-    .join(", ")
-}
 
 test "each guest's calendar accepts if their work fits, and otherwise asks them" {
   play(() => {
@@ -88,23 +71,6 @@ test "a booking is refused if it clashes, is past or far off, or is with someone
     expect ann.send(booking(guest_ids, span_at("2027-03-03 10:00"))) fails e
       and e.message.contains("isn't active")
   })
-}
-
-// Bo has asked Ann to this many meetings on Friday, and canceled each of them.
-pub fn flooded(count: Int) -> State {
-  var db = State {}
-  for i in 0..count {
-    db.meetings.put("{i}", Meeting {
-      organizer_id: "bo",
-      title: "Again",
-      note: "",
-      span: span_at("2027-03-05 10:00"),
-      answers: Map.of(["ann", "bo"], id => (Text(id), Answer.accepted)),
-      is_canceled: true,
-    })
-  }
-
-  db
 }
 
 // On this day, the user sets an hour aside in the next week.
@@ -170,10 +136,6 @@ test "a meeting is booked once, whether the server crashes, its disk fails or a 
 
 // ## Moving and canceling
 
-fn moving(id: Str, span: Span) -> calls.ExportCall<()> {
-  Server.organizing.move(id, span, Seen.of(List<Shortfall>()))
-}
-
 test "a meeting that's moved can reuse its own time, and the slack that it took" {
   play(() => {
     (ann, bo) = (joined("ann"), joined("bo"))
@@ -211,7 +173,7 @@ test "moving a meeting away and back doesn't book a guest who declined it" {
   play(() => {
     (ann, bo) = (joined("ann"), joined("bo"))
     id = ask(bo, ["ann"], span_at("2027-03-02 10:00"))
-    ann.send(Server.my_meetings.decline(occasion_for(ann, id)))
+    decline(ann, id)
     bo.send(moving(id, span_at("2027-03-02 14:00")))
     bo.send(moving(id, span_at("2027-03-02 10:00")))
     expect ann.send(Server.my_week.get(none)).days[1].entries.map(it => it.kind) == [:request]

@@ -4,11 +4,11 @@ import time { Date }
 import server/scenarios
 import ../share/wall_time { WallTime }
 import ./account { joined }
+import ./helpers/meetings { ask }
+import ./helpers/planning { add_task }
 import ./helpers/times { march, utc }
 import ./main { play }
 import ./my_hours
-import ./my_tasks { add_task }
-import ./organizing { ask }
 import ./working_time { TimeOff }
 
 fn later(days: Int) -> Date { march(1).plus_days(days) else panic("it's within two years") }

@@ -2,11 +2,10 @@
 import test_tabs { BoundingBox, BrowserTab, css, open_blank_tab }
 import server/scenarios
 import ./account { joined, sign_in_by_form }
-import ./finder { ids_of }
+import ./helpers/meetings { ask, ids_of }
 import ./helpers/times { span_at }
 import ./main { play_in_january }
 import ./my_hours
-import ./organizing { ask }
 
 with scenarios, test_tabs
 

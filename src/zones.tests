@@ -4,14 +4,15 @@ import calls { Edit }
 import test_tabs { css }
 import server/scenarios { move_clock, TestClient }
 import ./account { joined }
-import ./finder { ids_of, outlook, Search }
+import ./finder { Search }
+import ./helpers/meetings { answers, ask, ids_of, occasion_for, outlook }
+import ./helpers/planning { add_task, figures }
+import ./helpers/screens { blocks_on }
 import ./helpers/times { day_of, wall, wall_on }
 import ./main { play }
 import ./my_hours
-import ./my_meetings { occasion_for }
-import ./my_tasks { add_task, figures }
-import ./my_week { blocks_on }
-import ./organizing { answers, ask }
+import ./my_tasks
+import ./organizing
 import ./slots { Span }
 import ./working_time { Period, Routine, usual, WorkDay }
 
