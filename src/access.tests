@@ -6,13 +6,14 @@ import ./account { joined, signed_in }
 import ./costs { Shortfall }
 import ./finder { Search }
 import ./helpers/meetings { ask, booking, decline, ids_of, moving, occasion_for, terms_for }
+import ./helpers/series { accepting_all, ask_series, occasion_on, retitling, series_booking }
 import ./helpers/times { march, span_at, wall }
 import ./main { play }
 import ./my_hours
 import ./my_meetings
-import ./my_series { accepting_all, occasion_on, retitling }
+import ./my_series
 import ./my_tasks { Details, OwnTask }
-import ./new_series { ask_series, series_booking }
+import ./new_series
 import ./organizing { Agenda }
 import ./people { invited }
 import ./repeats { Pattern }

@@ -6,11 +6,11 @@ import ./account { joined }
 import ./helpers/meetings { ask, decline, ids_of, moving, occasion_for, set_aside, terms_for }
 import ./helpers/planning { take_off }
 import ./helpers/screens { open_form, open_grid, repeat_through }
+import ./helpers/series { ask_series, pattern_of, states }
 import ./helpers/times { span_at }
 import ./main { play_in_january }
 import ./my_hours
 import ./my_meetings
-import ./new_series { ask_series, pattern_of, states }
 import ./organizing { Agenda }
 
 with scenarios

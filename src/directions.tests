@@ -7,9 +7,9 @@ import ./account { joined, sign_in_by_form, signed_in }
 import ./helpers/meetings { ask, booking, ids_of, listed }
 import ./helpers/planning { add_task, take_off }
 import ./helpers/screens { repeat_through }
+import ./helpers/series { ask_series, pattern_of }
 import ./helpers/times { span_at, wall_on }
 import ./main { play_in_january }
-import ./new_series { ask_series, pattern_of }
 import ./people
 
 with scenarios, test_tabs

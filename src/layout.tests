@@ -5,9 +5,9 @@ import ./account { joined }
 import ./helpers/meetings { ask }
 import ./helpers/planning { add_report, add_task, take_off }
 import ./helpers/screens { open_form, repeat_through }
+import ./helpers/series { ask_series, pattern_of }
 import ./helpers/times { span_at, wall_on }
 import ./main { play_in_january }
-import ./new_series { ask_series, pattern_of }
 
 with scenarios, test_tabs
 

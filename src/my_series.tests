@@ -7,32 +7,18 @@ import ./account { joined, signed_in }
 import ./helpers/meetings { answers, ask, ids_of, moving, occasion_for }
 import ./helpers/planning { add_report, figures, set_estimate, set_zone }
 import ./helpers/screens { blocks_on, rows }
+import ./helpers/series {
+  accepting_all, ask_series, cost_text, date_on, dates_of, mondays, month_and_day, move_date,
+  occasion_on, pattern_of, retitling, series_booking, states,
+}
 import ./helpers/times { span_at }
 import ./main { play_in_january }
 import ./my_meetings
-import ./new_series {
-  ask_series, cost_text, date_on, dates_of, mondays, month_and_day, pattern_of, series_booking,
-  states,
-}
+import ./new_series
 import ./organizing
 import ./people
 
 with scenarios
-
-// The call that accepts all on the terms that the guest is shown now.
-pub fn accepting_all(guest: TestClient, series_id: Str) -> calls.ExportCall<()> {
-  terms = guest.send(Server.my_series.offer(series_id)).terms
-  Server.my_series.accept_all(series_id, Seen.of(terms))
-}
-
-pub fn occasion_on(person: TestClient, series_id: Str, day: Str) -> Seen<Occasion> {
-  occasion_for(person, date_on(person, series_id, day).id)
-}
-
-pub fn move_date(organizer: TestClient, series_id: Str, day: Str, to: Str) {
-  id = date_on(organizer, series_id, day).id
-  organizer.send(moving(id, span_at(to)))
-}
 
 fn offered(guest: TestClient, series_id: Str) -> Text {
   shown = guest.send(Server.my_series.offer(series_id))
@@ -141,16 +127,6 @@ test "someone who isn't in a series can't tell that it exists" {
 }
 
 // ## This and later
-
-pub fn retitling(
-  person: TestClient,
-  series_id: Str,
-  day: Str,
-  title: Str,
-) -> calls.ExportCall<Agenda> {
-  change = Edit.of(date_on(person, series_id, day).agenda, Agenda { title, note: "Room 2" })
-  Server.my_series.edit_onward(occasion_on(person, series_id, day), change)
-}
 
 fn titles(person: TestClient, series_id: Str) -> Text {
   dates_of(person, series_id).map(it => "{it.agenda.title}/{it.agenda.note}").join(", ")

@@ -17,7 +17,7 @@ with scenarios
 
 const taken = "Someone already has that name. Add an initial or a team."
 
-pub fn rename(person: TestClient, name: Str) {
+fn rename(person: TestClient, name: Str) {
   _ = person.send(Server.account.rename(Edit.of(person.send(Server.account.my_name()), name)))
 }
 

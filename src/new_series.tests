@@ -8,6 +8,10 @@ import ./account { joined, signed_in }
 import ./helpers/meetings { answers, ask, decline, flooded, ids_of, occasion_for, terms_for }
 import ./helpers/planning { add_report, add_task, figures, set_estimate, take_off }
 import ./helpers/screens { open_form, repeat_through }
+import ./helpers/series {
+  ask_series, cost_text, date_on, dates_of, mondays, month_and_day, pattern_of, previewed,
+  series_booking, states,
+}
 import ./helpers/times { day_of, span_at, wall_on }
 import ./main { play, play_in_january }
 import ./my_meetings { ListedMeeting }
@@ -18,31 +22,12 @@ import ./working_time { TimeOff }
 
 with scenarios
 
-pub fn pattern_of(first: Str, repeat: Repeat, last_day: Str, length: slots.Length = 2) -> Pattern {
-  Pattern { first: span_at(first, length), repeat, last_day: day_of(last_day) }
-}
-
-pub fn mondays(length: slots.Length = 2) -> Pattern {
-  pattern_of("2027-01-11 10:00", :weekly, "2027-02-01", length)
-}
-
-pub fn previewed(organizer: TestClient, guests: [Str], pattern: Pattern) -> Preview {
-  organizer.send(Server.new_series.preview(ids_of(organizer, guests), pattern))
-    else panic("it has a pattern")
-}
-
-pub fn month_and_day(local: WallSpan) -> Text { Text("{local.start.date}"[5..]) }
-
 // Each date, with why it's skipped or who would be asked.
 fn outline(shown: Preview) -> List<Text> {
   shown.dates.map(date => {
     reasons = date.obstacles.map(it => " {it.name} {it.reason.name}").join("")
     "{month_and_day(date.local)}{date.skip.map(it => " skipped {it.name}") else ""}{reasons}"
   })
-}
-
-pub fn cost_text(shortfalls: [Shortfall]) -> Text {
-  shortfalls.map(it => "{it.title} {it.short_before} to {it.short_after}").join(", ")
 }
 
 test "the organizer is told who would be asked on which date, and why" {
@@ -111,45 +96,6 @@ test "a series can't start in the past or far off" {
 }
 
 // ## Booking
-
-// The call that books a series on the terms that the organizer is shown now.
-pub fn series_booking(
-  organizer: TestClient,
-  guests: [Str],
-  pattern: Pattern,
-  title: Str = "Sync",
-) -> calls.ExportCall<Text> {
-  seen = Seen.of(previewed(organizer, guests, pattern).terms)
-  Server.new_series.book(ids_of(organizer, guests), pattern, seen, Agenda { title })
-}
-
-pub fn ask_series(
-  organizer: TestClient,
-  guests: [Str],
-  pattern: Pattern,
-  title: Str = "Sync",
-) -> Text {
-  organizer.send(series_booking(organizer, guests, pattern, title))
-}
-
-pub fn dates_of(person: TestClient, series_id: Str) -> List<ListedMeeting> {
-  person.send(Server.my_meetings.upcoming()).filter(it => it.series?.id == series_id)
-}
-
-// This is a day such as "01-18".
-pub fn date_on(person: TestClient, series_id: Str, day: Str) -> ListedMeeting {
-  dates_of(person, series_id).first_where(it => month_and_day(it.local) == day)
-    else panic("no date then")
-}
-
-// This person's own answer on each date.
-pub fn states(person: TestClient, series_id: Str) -> Text {
-  dates_of(person, series_id)
-    .map(
-      it => "{month_and_day(it.local)} {if it.stage is :canceled { "canceled" } else { it.my_answer.name }}"
-    )
-    .join(", ")
-}
 
 test "case 1: a guest's calendar takes the dates that fit together, and asks about the rest" {
   play_in_january(() => {
