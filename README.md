@@ -97,7 +97,7 @@ The proofs cover calls that don't panic, and take Stet's store and sign-in on tr
 - src/guests.tests takes generated steps in the field for guests, and checks that the form and the booking have just the people that it showed.
 - src/my_tasks.tests checks in every zone that a task becomes overdue at just the time that it shows, and src/deadlines.tests reads that time on each screen.
 - src/names.tests covers each way of getting a name, and data in which two people already share one. src/leavers.tests reads what's shown of someone who's disabled.
-- src/zones.tests covers the days on which the clocks change, and src/slots.tests checks that each screen gives a date's year.
+- src/zones.tests covers the days on which the clocks change, and src/years.tests checks that each screen gives a date's year.
 - src/access.tests checks that no route gives away a task's name, a meeting's title, an email address, or a disabled person's answers and free times. It prints three "Not tested" notes. The list of time zones has nobody's data to leak, and in the tests of email addresses and of disabled people, the finder or a meeting's cost has too many inputs to try every combination.
 - Scenes cover accounts and roles, races, lost replies, restarts, and each screen. src/links.tests presses every link on each screen.
 

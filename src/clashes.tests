@@ -1,4 +1,3 @@
-// The numbered cases are those of the ticket for saying which meeting is in the way.
 import calls { Edit, Seen }
 import test_tabs { BrowserTab, css }
 import server/scenarios { TestClient, wait }
@@ -73,7 +72,7 @@ fn time_button(when: Str) -> Text { css(".time[aria-label^='{when}']") }
 // What a time's tooltip says, which is nothing if it's possible.
 fn tip(tab: BrowserTab, when: Str) -> Text { tab.attribute(time_button(when), "data-tip") else "" }
 
-test "case 1: each time that overlaps a meeting names it, unless it's being moved" with test_tabs {
+test "each time that overlaps a meeting names it, unless it's being moved" with test_tabs {
   play_in_january(() => {
     ann = joined("Ann")
     id = set_aside(ann, "Dentist", "2027-01-11 10:00")
@@ -93,7 +92,7 @@ test "case 1: each time that overlaps a meeting names it, unless it's being move
   })
 }
 
-test "case 2: the earliest meeting is named, and never a canceled one" with test_tabs {
+test "the earliest meeting is named, and never a canceled one" with test_tabs {
   play_in_january(() => {
     ann = joined("Ann")
     _ = set_aside(ann, "Late", "2027-01-11 10:00", 1)
@@ -107,7 +106,7 @@ test "case 2: the earliest meeting is named, and never a canceled one" with test
   })
 }
 
-test "case 3: a meeting is only named for those who are going to it" with test_tabs {
+test "a meeting is only named for those who are going to it" with test_tabs {
   play_in_january(() => {
     (ann, bo, cy) = (joined("Ann"), joined("Bo"), joined("Cy"))
     id = ask(cy, ["Ann", "Bo"], span_at("2027-01-12 14:00"), "Budget")
@@ -138,7 +137,7 @@ test "the grid names no meeting that the viewer isn't in" with test_tabs {
   })
 }
 
-test "case 6: a meeting has its present title, and its time on the viewer's clock" with test_tabs {
+test "a meeting has its present title, and its time on the viewer's clock" with test_tabs {
   play_in_january(() => {
     (ann, bo) = (joined("Ann"), joined("Bo"))
     bo.send(Server.my_hours.start_in("Europe/Berlin"))
@@ -152,7 +151,7 @@ test "case 6: a meeting has its present title, and its time on the viewer's cloc
   })
 }
 
-test "case 7: a meeting that begins on another day has its date" with test_tabs {
+test "a meeting that begins on another day has its date" with test_tabs {
   play_in_january(() => {
     ann = joined("Ann")
     _ = set_aside(ann, "Release", "2027-01-11 23:00", 4)
@@ -211,7 +210,7 @@ test "on a phone, a long list of what's in the way scrolls, and stays in the win
 
 // ## Series and requests
 
-test "case 4: a preview names the meeting that a date is skipped for" with test_tabs {
+test "a preview names the meeting that a date is skipped for" with test_tabs {
   play_in_january(() => {
     ann = joined("Ann")
     _ = set_aside(ann, "Dentist", "2027-01-14 09:00")
@@ -241,7 +240,7 @@ test "a preview only names a guest's meeting to someone who's in it" with test_t
   })
 }
 
-test "case 5: the card of requests, the request and accept all each name the meeting"
+test "the card of requests, the request and accept all each name the meeting"
     with test_tabs {
   play_in_january(() => {
     (ann, bo) = (joined("Ann"), joined("Bo"))

@@ -1,4 +1,3 @@
-// The numbered cases are those of the ticket for repeating meetings.
 import calls { Edit }
 import tasks
 import test_tabs { BrowserTab, css }
@@ -31,7 +30,7 @@ fn clocks(person: TestClient, series_id: Str) -> List<Int> {
   dates_of(person, series_id).map(it => Int(it.local.start.minute))
 }
 
-test "case 4: dates keep their time on the organizer's clock, and a guest accepts two at once" {
+test "dates keep their time on the organizer's clock, and a guest accepts two at once" {
   play_in_january(() => {
     (ann, bo) = (joined("ann"), joined("bo"))
     set_zone(ann, "America/New_York")
@@ -50,7 +49,7 @@ test "case 4: dates keep their time on the organizer's clock, and a guest accept
   })
 }
 
-test "case 5: accepting all forces the requests at their combined cost, and leaves a decline" {
+test "accepting all forces the requests at their combined cost, and leaves a decline" {
   play_in_january(() => {
     (ann, bo) = (joined("ann"), joined("bo"))
     _ = add_report(bo, 105)
@@ -132,7 +131,7 @@ fn titles(person: TestClient, series_id: Str) -> Text {
   dates_of(person, series_id).map(it => "{it.agenda.title}/{it.agenda.note}").join(", ")
 }
 
-test "case 6: this and later goes by the dates' present times" {
+test "this and later goes by the dates' present times" {
   play_in_january(() => {
     (ann, bo) = (joined("ann"), joined("bo"))
     id = ask_series(ann, ["bo"], pattern_of("2027-01-11 10:00", :weekly, "2027-02-08"))
@@ -157,7 +156,7 @@ test "case 6: this and later goes by the dates' present times" {
   })
 }
 
-test "case 8: a guest frees their time from a series whose organizer is disabled" {
+test "a guest frees their time from a series whose organizer is disabled" {
   play_in_january(() => {
     (ann, bo, cy) = (joined("ann"), joined("bo"), joined("cy"))
     id = ask_series(ann, ["bo", "cy"], mondays())
@@ -324,7 +323,7 @@ test "a series is one row, in the order of its next date, and opens to the dates
   })
 }
 
-test "case 1: a lone request in a series is a card with its own cost" with test_tabs {
+test "a lone request in a series is a card with its own cost" with test_tabs {
   play_in_january(() => {
     (ann, bo) = (joined("ann"), joined("bo"))
     _ = add_report(bo, 103)
@@ -381,7 +380,7 @@ test "the date from which a series was canceled says that it ends there, for as 
   })
 }
 
-test "case 8: a series says that its organizer is disabled" with test_tabs {
+test "a series says that its organizer is disabled" with test_tabs {
   play_in_january(() => {
     (ann, bo) = (joined("ann"), joined("bo"))
     _ = ask_series(ann, ["bo"], mondays())
@@ -408,7 +407,7 @@ test "the week marks each date as repeating, whether it's accepted or asked for"
   })
 }
 
-test "case 5: a guest declines one request, and forces the rest at their combined cost"
+test "a guest declines one request, and forces the rest at their combined cost"
     with test_tabs {
   play_in_january(() => {
     (ann, bo) = (joined("ann"), joined("bo"))
@@ -464,7 +463,7 @@ test "accepting all says which dates it leaves, and stops a press once the terms
   })
 }
 
-test "case 6: this and later is declined, edited and canceled from a date's own card"
+test "this and later is declined, edited and canceled from a date's own card"
     with test_tabs {
   play_in_january(() => {
     (ann, bo) = (joined("ann"), joined("bo"))

@@ -1,4 +1,3 @@
-// The numbered cases are those of the ticket for repeating meetings.
 import calls { Edit }
 import tasks
 import test_tabs { BrowserTab, css }
@@ -59,7 +58,7 @@ fn count_through(person: TestClient, repeat: Repeat, last_day: Str) -> Int {
   previewed(person, [], pattern_of("2027-01-11 10:00", repeat, last_day)).terms.spans.size
 }
 
-test "case 7: from 2 to 260 dates must remain, all within two years" {
+test "from 2 to 260 dates must remain, all within two years" {
   play_in_january(() => {
     ann = joined("ann")
     expect count_through(ann, :fortnightly, "2027-01-24") fails e
@@ -97,7 +96,7 @@ test "a series can't start in the past or far off" {
 
 // ## Booking
 
-test "case 1: a guest's calendar takes the dates that fit together, and asks about the rest" {
+test "a guest's calendar takes the dates that fit together, and asks about the rest" {
   play_in_january(() => {
     (ann, bo) = (joined("ann"), joined("bo"))
     _ = add_report(bo, 103)
@@ -113,7 +112,7 @@ test "case 1: a guest's calendar takes the dates that fit together, and asks abo
   })
 }
 
-test "case 2: an organizer forces a series at the cost they saw, which marks the dates that don't fit" {
+test "an organizer forces a series at the cost they saw, which marks the dates that don't fit" {
   play_in_january(() => {
     ann = joined("ann")
     _ = add_report(ann, 103)
@@ -152,7 +151,7 @@ test "nothing is booked if the dates have changed since the organizer looked" {
   })
 }
 
-test "case 3: the organizer's days off and meetings are skipped, and a busy guest is asked" {
+test "the organizer's days off and meetings are skipped, and a busy guest is asked" {
   play_in_january(() => {
     (ann, bo, cy, di) = (joined("ann"), joined("bo"), joined("cy"), joined("di"))
     take_off(ann, "2027-01-13", "2027-01-13")
@@ -180,7 +179,7 @@ test "case 3: the organizer's days off and meetings are skipped, and a busy gues
   })
 }
 
-test "case 7: each date counts toward the organizer's 1,000 meetings" {
+test "each date counts toward the organizer's 1,000 meetings" {
   var db = flooded(998), tx = fake_tx("bo", slots.start_of(span_at("2027-01-08 17:00").start))
   user = backend.fake_user("bo")
   three = pattern_of("2027-01-11 10:00", :weekly, "2027-01-25")
@@ -231,7 +230,7 @@ test "a series is booked whole and once, whether the server crashes, its disk fa
 
 // ## Through the page
 
-test "case 3: the form lists every date, with why it's skipped or who would be asked"
+test "the form lists every date, with why it's skipped or who would be asked"
     with test_tabs {
   play_in_january(() => {
     (ann, bo, cy, di) = (joined("ann"), joined("bo"), joined("cy"), joined("di"))
@@ -269,7 +268,7 @@ test "case 3: the form lists every date, with why it's skipped or who would be a
   })
 }
 
-test "case 2: the form shows the combined cost, and stops a press once that has changed"
+test "the form shows the combined cost, and stops a press once that has changed"
     with test_tabs {
   play_in_january(() => {
     ann = joined("ann")

@@ -9,6 +9,7 @@ import ./helpers/planning { add_task }
 import ./helpers/times { march, utc }
 import ./main { play }
 import ./my_hours
+import ./slots { slots_in_a_day, Span }
 import ./working_time { TimeOff }
 
 fn later(days: Int) -> Date { march(1).plus_days(days) else panic("it's within two years") }
