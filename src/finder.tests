@@ -3,9 +3,10 @@ import test_tabs { BrowserTab, css }
 import server/scenarios { TestClient, wait }
 import ./account { joined, signed_in }
 import ./helpers/meetings { answers, ask, decline, ids_of, moving, outlook }
-import ./helpers/planning { add_task, figures }
+import ./helpers/planning { add_report, add_task, figures }
+import ./helpers/screens { rows }
 import ./helpers/times { march, span_at, wall }
-import ./main { play }
+import ./main { play, play_in_january }
 import ./my_hours
 import ./people
 
@@ -180,5 +181,35 @@ test "a move neither books a guest who has left, nor is stopped by their meeting
     expect answers(bo, id) == "ann disabled, bo accepted"
     admin.send(Server.people.set_disabled(ann_id, false))
     expect answers(bo, id) == "ann asked_again, bo accepted"
+  })
+}
+
+test "an organizer forces a move at the cost that the form shows" with test_tabs {
+  play_in_january(() => {
+    (ann, bo) = (joined("Ann"), joined("Bo"))
+    _ = ask(ann, ["Bo"], span_at("2027-01-11 10:00"))
+    _ = add_report(ann, 104)
+    tab = ann.open_tab("/meetings")
+    tab.click("Open Sync")
+    tab.click("Move")
+    tab.type("Length", "4")
+    tab.click(css(".time[aria-label^='Tue, Jan 12, 2:00 PM']"))
+    expect tab.texts(css(".shortfalls :is(strong, small)"))
+      == ["Report", "1h short", "Due Fri, Jan 29, 2027, 5:00 PM", "Fits without it"]
+    tab.click("Force it in")
+    expect rows(tab).last() == "Forced in" and rows(bo.open_tab("/meetings")).last() == "Confirmed"
+    expect figures(ann) == ["Report 0/206/2"]
+  })
+}
+
+test "a week whose working hours are over says so, and the next has its times" with test_tabs {
+  play_in_january(() => {
+    tab = joined("Ann").open_tab("/meet")
+    expect tab.texts(css("main h2")) == ["Jan 4 – Jan 10, 2027"] and tab.count(css(".time")) == 0
+    expect tab.is_visible(
+      "This week has no such time left. Try another week or length, or look outside your hours."
+    )
+    tab.click("Next week")
+    expect tab.count(css(".time")) == 60
   })
 }

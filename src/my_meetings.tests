@@ -3,8 +3,9 @@ import server/scenarios { becomes_true, TestClient, wait }
 import ./account { joined, signed_in }
 import ./helpers/meetings { answers, ask, decline, listed, occasion_for, terms_for }
 import ./helpers/planning { add_task, figures }
+import ./helpers/screens { rows }
 import ./helpers/times { span_at, utc, wall }
-import ./main { play }
+import ./main { play, play_in_january }
 
 with scenarios
 
@@ -141,5 +142,28 @@ test "a request for next year doesn't read as one for this week" with test_tabs 
     _ = ask(joined("bo"), ["ann"], Span { start: utc(2, "19:00") + 366 * 48, length: 2 })
     expect ann.open_tab("/meetings").texts(css(".meeting hgroup p"))
       == ["Thu, Mar 2, 2028, 7:00 PM – 8:00 PM · Organized by bo"]
+  })
+}
+
+test "a request that has lapsed leaves the count and the week, and can only be declined"
+    with test_tabs {
+  play_in_january(() => {
+    (ann, bo) = (joined("Ann"), joined("Bo"))
+    _ = ask(ann, ["Bo"], span_at("2027-01-08 18:00"))
+    tab = bo.open_tab("/meetings")
+    expect tab.texts(css("article .alert")) == ["This is outside your working hours."]
+    expect tab.texts(css("article button")) == ["Accept", "Decline"]
+    expect tab.texts(css("nav .badge")) == ["1"]
+
+    wait(70m)
+    expect tab.count(css("nav .badge")) == 0
+    expect tab.is_visible(
+      "Nothing needs you. Meetings that fit around your work are accepted for you."
+    )
+    expect rows(tab).last() == "You didn't answer"
+    tab.click("Open Sync")
+    expect tab.texts(css("dialog .meeting button")) == ["Decline"]
+    tab.visit("/")
+    expect tab.count(css(".block")) == 0
   })
 }

@@ -3,7 +3,7 @@ import tasks
 import test_tabs { BrowserTab, css }
 import server/scenarios { kill, move_clock, start, TestClient, wait }
 import ./account { joined, signed_in }
-import ./helpers/meetings { answers, ask, ids_of, moving, occasion_for }
+import ./helpers/meetings { answers, ask, ids_of, moving, occasion_for, terms_for }
 import ./helpers/planning { add_report, figures, set_estimate, set_zone }
 import ./helpers/screens { blocks_on, rows }
 import ./helpers/series {
@@ -337,6 +337,28 @@ test "a lone request in a series is a card with its own cost" with test_tabs {
   })
 }
 
+test "a series' row says what all of its dates say, if that's the same" with test_tabs {
+  play_in_january(() => {
+    (ann, bo) = (joined("Ann"), joined("Bo"))
+    id = ask_series(ann, ["Bo"], pattern_of("2027-01-11 19:00", :weekly, "2027-01-25"))
+    (hers, his) = (ann.open_tab("/meetings"), bo.open_tab("/meetings"))
+    expect rows(hers).last() == "Waiting for 1" and rows(his).last() == "3 to answer"
+    bo.send(Server.my_series.decline_onward(occasion_on(bo, id, "01-11")))
+    wait(5s)
+    expect rows(hers).last() == "1 declined" and rows(his).last() == "You declined"
+  })
+}
+
+test "a series' row counts its confirmed dates if they wait for different numbers of people"
+    with test_tabs {
+  play_in_january(() => {
+    (ann, bo, _) = (joined("Ann"), joined("Bo"), joined("Cy"))
+    id = ask_series(ann, ["Bo", "Cy"], pattern_of("2027-01-11 19:00", :weekly, "2027-01-18"))
+    bo.send(Server.my_meetings.accept(terms_for(bo, date_on(bo, id, "01-11").id)))
+    expect rows(ann.open_tab("/meetings")).last() == "0 of 2 confirmed"
+  })
+}
+
 test "each series' requests are one card, and count once in the badge" with test_tabs {
   play_in_january(() => {
     (ann, bo) = (joined("ann"), joined("bo"))
@@ -407,8 +429,7 @@ test "the week marks each date as repeating, whether it's accepted or asked for"
   })
 }
 
-test "a guest declines one request, and forces the rest at their combined cost"
-    with test_tabs {
+test "a guest declines one request, and forces the rest at their combined cost" with test_tabs {
   play_in_january(() => {
     (ann, bo) = (joined("ann"), joined("bo"))
     _ = add_report(bo, 105)
@@ -463,8 +484,7 @@ test "accepting all says which dates it leaves, and stops a press once the terms
   })
 }
 
-test "this and later is declined, edited and canceled from a date's own card"
-    with test_tabs {
+test "this and later is declined, edited and canceled from a date's own card" with test_tabs {
   play_in_january(() => {
     (ann, bo) = (joined("ann"), joined("bo"))
     id = ask_series(ann, ["bo"], mondays())
@@ -489,6 +509,31 @@ test "this and later is declined, edited and canceled from a date's own card"
     anns.click("Cancel this and later")
     anns.click("Cancel them")
     expect states(bo, id) == "01-11 accepted, 01-18 canceled"
+  })
+}
+
+test "nothing is canceled or declined until that's confirmed" with test_tabs {
+  play_in_january(() => {
+    (ann, bo) = (joined("Ann"), joined("Bo"))
+    _ = ask_series(ann, ["Bo"], pattern_of("2027-01-11 10:00", :weekly, "2027-01-25"))
+    (hers, his) = (ann.open_tab("/meetings"), bo.open_tab("/meetings"))
+    for tab in [copy hers, copy his] {
+      tab.click("Open Sync")
+      tab.click("Open Mon, Jan 18, 2027, 10:00 AM – 11:00 AM")
+    }
+
+    for button in ["Cancel meeting", "Keep it", "Cancel this and later", "Keep them"] {
+      hers.click(button)
+    }
+
+    for button in ["Decline this and later", "Keep them"] { his.click(button) }
+    wait(5s)
+    next = "Next: Mon, Jan 11, 2027, 10:00 AM – 11:00 AM"
+    expect rows(his) == ["Sync", "Every week · 3 dates left · With Ann", next, "Confirmed"]
+
+    for button in ["Cancel this and later", "Cancel them"] { hers.click(button) }
+    wait(5s)
+    expect rows(his) == ["Sync", "Every week · 1 date left · With Ann", next, "Confirmed"]
   })
 }
 

@@ -1,4 +1,5 @@
 import tasks
+import test_tabs
 import server/saved_state { fake_tx }
 import server/scenarios { kill, start, TestClient }
 import ./account { joined, signed_in }
@@ -7,10 +8,13 @@ import ./helpers/meetings {
   answers, ask, booking, decline, flooded, ids_of, listed, moving, occasion_for, outlook, terms_for,
 }
 import ./helpers/planning { add_task, figures }
-import ./helpers/times { span_at, utc, wall }
-import ./main { play }
+import ./helpers/screens { rows }
+import ./helpers/series { dates_of, move_date, pattern_of, previewed }
+import ./helpers/times { day_of, span_at, utc, wall }
+import ./main { play, play_in_january }
 import ./my_meetings { ListedMeeting }
 import ./my_week
+import ./new_series
 import ./people
 
 with scenarios
@@ -230,5 +234,58 @@ test "neither a guest nor an outsider can move, rename or cancel a meeting" {
 
     expect outlook(cy, Search { guest_ids: [], length: 2, moving: id }, 0) fails e
       and e.kind is :not_found
+  })
+}
+
+// ## The order of people
+
+fn people_in(meeting: ListedMeeting) -> List<Text> { meeting.attendees.map(it => it.name) }
+
+test "each person is listed once, and the organizer is last unless a series listed them"
+    with test_tabs {
+  play_in_january(() => {
+    (ann, bo, _) = (joined("Ann"), joined("Bo"), joined("Cy"))
+    guest_ids = ids_of(bo, ["Cy", "Ann"]) + ids_of(ann, ["Bo", "Cy"])
+    single = ann.send(booking(guest_ids, span_at("2027-01-11 10:00")))
+    expect people_in(listed(ann, single)) == ["Cy", "Bo", "Ann"]
+
+    weekly = pattern_of("2027-01-12 10:00", :weekly, "2027-01-19")
+    terms = Seen.of(previewed(ann, ["Cy", "Bo"], weekly).terms)
+    id = ann.send(Server.new_series.book(guest_ids, weekly, terms, Agenda { title: "Sync" }))
+    expect dates_of(ann, id).map(people_in) == [["Ann", "Cy", "Bo"], ["Ann", "Cy", "Bo"]]
+    expect rows(bo.open_tab("/meetings")).filter(it => it.contains("With")) == [
+      "Mon, Jan 11, 2027, 10:00 AM – 11:00 AM · With Cy and Ann",
+      "Every week · 2 dates left · With Ann and Cy",
+    ]
+
+    move_date(ann, id, "01-12", "2027-01-12 11:00")
+    expect dates_of(ann, id).map(people_in) == [["Cy", "Bo", "Ann"], ["Ann", "Cy", "Bo"]]
+  })
+}
+
+test "a guest who had declined keeps their place in the list when a meeting moves" {
+  play_in_january(() => {
+    (ann, bo, _, _) = (joined("Ann"), joined("Bo"), joined("Cy"), joined("Di"))
+    id = ask(ann, ["Di", "Bo", "Cy"], span_at("2027-01-11 10:00"))
+    decline(bo, id)
+    ann.send(moving(id, span_at("2027-01-11 11:00")))
+    expect people_in(listed(ann, id)) == ["Di", "Bo", "Cy", "Ann"]
+  })
+}
+
+test "the organizer's clash comes first, and then the guests' in the order that they were named" {
+  play_in_january(() => {
+    (ann, bo, cy, span) = (joined("Ann"), joined("Bo"), joined("Cy"), span_at("2027-01-13 14:00"))
+    for guest in [bo, cy] { _ = ask(guest, [], span) }
+    expect ask(ann, ["Cy", "Bo"], span) fails e and e.message == "Cy already has a meeting then."
+    expect ask(ann, ["Bo", "Cy"], span) fails e and e.message == "Bo already has a meeting then."
+    _ = ask(ann, [], span, "Lunch")
+    expect ask(ann, ["Cy", "Bo"], span) fails e and e.message == "You already have “Lunch” then."
+
+    guest_ids = ids_of(ann, ["Cy", "Bo", "Cy"])
+    search = Search { guest_ids, length: 2, week: day_of("2027-01-13") }
+    choice =
+      ann.send(Server.finder.times(search)).days[2].choices.first_where(it => it.span == span)
+    expect choice?.obstacles.map(it => it.name) == ["Ann", "Cy", "Bo"]
   })
 }
