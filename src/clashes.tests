@@ -240,8 +240,7 @@ test "a preview only names a guest's meeting to someone who's in it" with test_t
   })
 }
 
-test "the card of requests, the request and accept all each name the meeting"
-    with test_tabs {
+test "the card of requests, the request and accept all each name the meeting" with test_tabs {
   play_in_january(() => {
     (ann, bo) = (joined("Ann"), joined("Bo"))
     id = ask_series(ann, ["Bo"], pattern_of("2027-01-11 19:00", :weekly, "2027-01-25"))

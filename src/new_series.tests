@@ -230,8 +230,7 @@ test "a series is booked whole and once, whether the server crashes, its disk fa
 
 // ## Through the page
 
-test "the form lists every date, with why it's skipped or who would be asked"
-    with test_tabs {
+test "the form lists every date, with why it's skipped or who would be asked" with test_tabs {
   play_in_january(() => {
     (ann, bo, cy, di) = (joined("ann"), joined("bo"), joined("cy"), joined("di"))
     take_off(ann, "2027-01-13", "2027-01-13")
@@ -268,8 +267,7 @@ test "the form lists every date, with why it's skipped or who would be asked"
   })
 }
 
-test "the form shows the combined cost, and stops a press once that has changed"
-    with test_tabs {
+test "the form shows the combined cost, and stops a press once that has changed" with test_tabs {
   play_in_january(() => {
     ann = joined("ann")
     _ = add_report(ann, 103)

@@ -3,7 +3,7 @@ import calls
 import widgets/dialog
 import ../../share/direction { quoted }
 import ../../src/my_series { Offer, Requested }
-import ./cost_notice { Shortfalls }
+import ./agreeing { AgreeFooter }
 import ./groups { Group }
 import ./obstacles { ObstacleText, own_obstacle }
 import ./time_range { DayAndRange }
@@ -25,7 +25,6 @@ pub view AcceptAllDialog(series: Group, on.close) {
 
 view OfferForm(series_id: Text, offer: Offer, on.close) {
   live decision = calls.deciding_on(offer.terms)
-  live is_forcing = not offer.terms.shortfalls.is_empty()
 
   <form
     on.submit={
@@ -36,18 +35,12 @@ view OfferForm(series_id: Text, offer: Offer, on.close) {
     <ul class="list dates" aria-label="Dates" tabindex="0">
       for date in offer.dates { <RequestedRow date={date}/> }
     </ul>
-    <footer class="pinned">
-      if @is_forcing {
-        <Shortfalls shortfalls={offer.terms.shortfalls} cause="all these dates"/>
-      }
-      <button type="button" on.click={on.close()}>"Back"</button>
-      <button
-        class={if @is_forcing { "danger" } else { "primary" }}
-        disabled={offer.terms.occasions.is_empty()}
-      >
-        if @is_forcing { "Force them in" } else { "Accept them" }
-      </button>
-    </footer>
+    <AgreeFooter
+      agreement={:accept_all}
+      shortfalls={offer.terms.shortfalls}
+      can_agree={not offer.terms.occasions.is_empty()}
+      on.back={on.close()}
+    />
   </form>
 }
 

@@ -10,7 +10,8 @@ import ../../src/meeting { GuestIds }
 import ../../src/new_series { SeriesTerms }
 import ../../src/organizing
 import ../../src/repeats { Pattern, Repeat }
-import ./cost_notice { CostNotice }
+import ./agreeing { AgreeFooter, Agreement, cost_to_agree }
+import ./cost_notice { TimeWarning }
 import ./layout { Field }
 import ./series_preview { RepeatFields, SeriesPreview }
 import ./obstacles { obstacle_text }
@@ -74,7 +75,7 @@ pub view BookingDialog(
           choice={choice}
           cost={@cost}
           problem={@cost.failure?.message}
-          verb="Book it"
+          agreement={:book}
           on.close={on.close()}
         />
       } else {
@@ -105,7 +106,7 @@ pub view MoveDialog(choice: Choice, id: Text, on.close) {
         choice={choice}
         cost={@cost}
         problem={@cost.failure?.message}
-        verb="Move it"
+        agreement={:move}
         on.close={on.close()}
       />
     </form>
@@ -118,22 +119,20 @@ fn finish(message: Str) {
 }
 
 // The end of the form: who will have to be asked, what it costs the organizer, and the buttons.
-view Consequences(choice: Choice, cost: Cost?, problem: Text?, verb: Str, on.close) {
+view Consequences(choice: Choice, cost: Cost?, problem: Text?, agreement: Agreement, on.close) {
   live obstacles = choice.obstacles.filter(it => not it.is_you).map(obstacle_text)
-
-  // A clash hides the shortfalls, so there's nothing to agree to until it's gone.
-  live can_agree = cost is some(known) and known.availability is not :busy
-  live is_forcing = @can_agree and cost is some(known) and not known.shortfalls.is_empty()
+  live to_agree = cost_to_agree(cost)
 
   if not @obstacles.is_empty() {
     <p class="alert warning">"{@obstacles.join(" ")} They'll be asked, and may decline."</p>
   }
-  <footer class="pinned">
-    if cost is some(known) { <CostNotice cost={known}/> }
-    if problem is some(message) { <p class="alert danger">{message}</p> }
-    <button type="button" on.click={on.close()}>"Back"</button>
-    <button class={if @is_forcing { "danger" } else { "primary" }} disabled={not @can_agree}>
-      if @is_forcing { "Force it in" } else { {verb} }
-    </button>
-  </footer>
+  <AgreeFooter
+    agreement={agreement}
+    shortfalls={@to_agree?.shortfalls else []}
+    can_agree={@to_agree is not none}
+    problem={problem}
+    on.back={on.close()}
+  >
+    if cost is some(known) { <TimeWarning cost={known}/> }
+  </AgreeFooter>
 }

@@ -1,23 +1,23 @@
+// Tells a person what a meeting would cost them, before they agree to it.
 import ../../share/half_hours { length_text }
 import ../../src/costs { Cost, Shortfall }
 import ./obstacles { ObstacleText, own_obstacle }
 import ./wording { when_text }
 
-// Tells a person what a meeting would cost them, before they agree to it.
-pub view CostNotice(cost: Cost) {
-  if cost.availability is :busy {
-    <p class="alert warning">
+// Warns of a time that clashes with another meeting, or is outside their hours.
+pub view TimeWarning(cost: Cost) {
+  match cost.availability {
+    :busy => <p class="alert warning">
       <span><ObstacleText obstacle={own_obstacle(:busy, cost.clash)}/></span>
     </p>
-  } else {
-    if cost.availability is :off_hours {
-      <p class="alert warning">"This is outside your working hours."</p>
-    }
-    if not cost.shortfalls.is_empty() { <Shortfalls shortfalls={cost.shortfalls}/> }
+    :off_hours => <p class="alert warning">"This is outside your working hours."</p>
+    :possible | :tight => {}
   }
 }
 
-pub view Shortfalls(shortfalls: [Shortfall], cause: Str = "this meeting") {
+// This draws nothing if there are none.
+pub view Shortfalls(shortfalls: [Shortfall], cause: Str) {
+  if shortfalls.is_empty() { return }
   <div class="shortfalls">
     <p>"With {cause}, your work would fall short:"</p>
     <ul>

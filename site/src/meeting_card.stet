@@ -8,7 +8,8 @@ import ../../src/meeting { Answer }
 import ../../src/my_meetings { Attendee, ListedMeeting, Terms }
 import ../../src/my_series
 import ../../src/organizing { Occasion }
-import ./cost_notice { CostNotice }
+import ./agreeing { AgreeButton, Agreement, cost_to_agree }
+import ./cost_notice { Shortfalls, TimeWarning }
 import ./organizer_tools { OrganizerTools }
 import ./wording { day_text, repeat_text, span_text }
 
@@ -43,7 +44,10 @@ pub view MeetingCard(meeting: ListedMeeting, is_end: Bool = false) {
     <ul class="attendees">
       for attendee in meeting.attendees { <AttendeeRow attendee={attendee}/> }
     </ul>
-    if meeting.cost is some(cost) { <CostNotice cost={cost}/> }
+    if meeting.cost is some(cost) { <TimeWarning cost={cost}/> }
+    if cost_to_agree(meeting.cost) is some(cost) {
+      <Shortfalls shortfalls={cost.shortfalls} cause={Agreement.accept.cause}/>
+    }
     if has_lost_organizer(meeting) {
       <p class="alert warning">"The organizer's account is disabled. Declining frees your time."</p>
     }
@@ -90,13 +94,12 @@ view GuestButtons(meeting: ListedMeeting) {
   live accepting = calls.deciding_on(Terms { occasion: @occasion, shortfalls: @shortfalls })
 
   <div class="row">
-    if meeting.cost is some(cost) and cost.availability is not :busy {
-      <button
-        class={if @shortfalls.is_empty() { "primary" } else { "danger" }}
+    if cost_to_agree(meeting.cost) is not none {
+      <AgreeButton
+        agreement={:accept}
+        shortfalls={@shortfalls}
         on.click={await Server.my_meetings.accept(@accepting.seen)}
-      >
-        if @shortfalls.is_empty() { "Accept" } else { "Force it in" }
-      </button>
+      />
     }
     if meeting.my_answer is not :declined {
       <button on.click={await Server.my_meetings.decline(@declining.seen)}>"Decline"</button>

@@ -2,7 +2,7 @@
 import time { Date }
 import ../../src/new_series { PlannedDate, Preview }
 import ../../src/repeats { Repeat }
-import ./cost_notice { Shortfalls }
+import ./agreeing { AgreeFooter }
 import ./layout { Field }
 import ./obstacles { ObstacleText, own_obstacle }
 import ./time_range { DayAndRange }
@@ -27,8 +27,6 @@ pub view RepeatFields(first_day: Date, edit repeat: Repeat?, edit last_day: Date
 
 // The end of the form: every date, what they cost the organizer between them, and the buttons.
 pub view SeriesPreview(preview: Preview?, problem: Text?, on.close) {
-  live is_forcing = preview is some(known) and not known.terms.shortfalls.is_empty()
-
   if problem is some(message) {
     <p class="alert danger">{message}</p>
   } else if preview is some(known) {
@@ -37,18 +35,12 @@ pub view SeriesPreview(preview: Preview?, problem: Text?, on.close) {
       for date in known.dates key date.span.start { <PlannedRow date={date}/> }
     </ul>
   }
-  <footer class="pinned">
-    if @is_forcing and problem is none and preview is some(known) {
-      <Shortfalls shortfalls={known.terms.shortfalls} cause="all these dates"/>
-    }
-    <button type="button" on.click={on.close()}>"Back"</button>
-    <button
-      class={if @is_forcing { "danger" } else { "primary" }}
-      disabled={preview is none or problem is not none}
-    >
-      if @is_forcing { "Force them in" } else { "Book them" }
-    </button>
-  </footer>
+  <AgreeFooter
+    agreement={:book_series}
+    shortfalls={preview?.terms.shortfalls else []}
+    can_agree={preview is not none and problem is none}
+    on.back={on.close()}
+  />
 }
 
 fn asks_a_guest(date: PlannedDate) -> Bool { date.obstacles.any(it => not it.is_you) }
