@@ -1,22 +1,19 @@
 // The last look at a time, before a meeting is booked there or moved there.
-import calls
 import router
 import time { Date }
 import widgets/dialog
 import widgets/toasts
-import ../../src/costs { Cost, Shortfall }
 import ../../src/finder { Choice }
 import ../../src/meeting { GuestIds }
-import ../../src/new_series { SeriesTerms }
+import ../../src/new_series
 import ../../src/organizing
-import ../../src/repeats { Pattern, Repeat }
-import ./agreeing { AgreeFooter, Agreement, cost_to_agree }
-import ./cost_notice { TimeWarning }
+import ../../src/repeats { Repeat }
+import ./consequences { Consequences, meeting_terms }
 import ./layout { Field }
-import ./series_preview { RepeatFields, SeriesPreview }
-import ./obstacles { obstacle_text }
+import ./series_preview { RepeatFields, series_terms, SeriesPreview }
 import ./wording { company_text, span_text }
 
+// It's for one meeting while `repeat` is none, and otherwise for a series.
 pub view BookingDialog(
   choice: Choice,
   guest_ids: GuestIds,
@@ -24,34 +21,25 @@ pub view BookingDialog(
   has_inactive_guest: Bool,
   on.close,
 ) {
-  live cost = Server.costs.of_time(choice.span, none)
-  live decision = calls.deciding_on(@cost?.shortfalls else List<Shortfall>())
-
   var repeat: Repeat? = none
   var last_day: Date? = none
-  live pattern = pattern_of(choice, @repeat, @last_day)
-  live latest = Server.new_series.preview(guest_ids, @pattern)
-  live preview = @latest else none
-  live series_decision =
-    calls.deciding_on(@preview?.terms else SeriesTerms { spans: [], shortfalls: [] })
 
-  // A preview that's refused as it's refreshed keeps its last result, which says when they're free.
-  live problem: Text? = if has_inactive_guest {
-    "Go back and remove the inactive account."
-  } else {
-    @latest.failure?.message
-  }
+  // Both last as long as the form, so that switching between them can't hide a change of cost.
+  live single = meeting_terms(choice, moving: none)
+  live series = series_terms(choice.span, @repeat, @last_day, guest_ids, has_inactive_guest)
 
   <dialog.Dialog aria-label="New meeting" on.close={on.close()}>
     <form
       on.submit={
-        if @pattern is some(pattern) {
-          _ = await Server.new_series.book(guest_ids, pattern, @series_decision.seen, form)
+        message = if @repeat is none {
+          _ = await Server.organizing.book(guest_ids, choice.span, @single.seen, form)
+          "The meeting is in your calendar."
         } else {
-          _ = await Server.organizing.book(guest_ids, choice.span, @decision.seen, form)
+          pattern = @series.pattern else return
+          _ = await Server.new_series.book(guest_ids, pattern, @series.seen, form)
+          "The series is in your calendar."
         }
 
-        message = "The {if @repeat is none { "meeting" } else { "series" }} is in your calendar."
         await on.close()
         finish(message)
       }
@@ -71,44 +59,27 @@ pub view BookingDialog(
         last_day={edit @last_day}
       />
       if @repeat is none {
-        <Consequences
-          choice={choice}
-          cost={@cost}
-          problem={@cost.failure?.message}
-          agreement={:book}
-          on.close={on.close()}
-        />
+        <Consequences choice={choice} terms={@single} agreement={:book} on.close={on.close()}/>
       } else {
-        <SeriesPreview preview={@preview} problem={@problem} on.close={on.close()}/>
+        <SeriesPreview series={@series} on.close={on.close()}/>
       }
     </form>
   </dialog.Dialog>
 }
 
-fn pattern_of(choice: Choice, repeat: Repeat?, last_day: Date?) -> Pattern? {
-  Pattern { first: choice.span, repeat: try repeat, last_day: try last_day }
-}
-
 pub view MoveDialog(choice: Choice, id: Text, on.close) {
-  live cost = Server.costs.of_time(choice.span, id)
-  live decision = calls.deciding_on(@cost?.shortfalls else List<Shortfall>())
+  live terms = meeting_terms(choice, moving: id)
 
   <dialog.Dialog aria-label="Move meeting" on.close={on.close()}>
     <form
       on.submit={
-        await Server.organizing.move(id, choice.span, @decision.seen)
+        await Server.organizing.move(id, choice.span, @terms.seen)
         await on.close()
         finish("The meeting has been moved.")
       }
     >
       <hgroup><h2>"Move it here?"</h2><p>{span_text(choice.local)}</p></hgroup>
-      <Consequences
-        choice={choice}
-        cost={@cost}
-        problem={@cost.failure?.message}
-        agreement={:move}
-        on.close={on.close()}
-      />
+      <Consequences choice={choice} terms={@terms} agreement={:move} on.close={on.close()}/>
     </form>
   </dialog.Dialog>
 }
@@ -116,23 +87,4 @@ pub view MoveDialog(choice: Choice, id: Text, on.close) {
 fn finish(message: Str) {
   toasts.show(message, kind: :success)
   router.push("/meetings")
-}
-
-// The end of the form: who will have to be asked, what it costs the organizer, and the buttons.
-view Consequences(choice: Choice, cost: Cost?, problem: Text?, agreement: Agreement, on.close) {
-  live obstacles = choice.obstacles.filter(it => not it.is_you).map(obstacle_text)
-  live to_agree = cost_to_agree(cost)
-
-  if not @obstacles.is_empty() {
-    <p class="alert warning">"{@obstacles.join(" ")} They'll be asked, and may decline."</p>
-  }
-  <AgreeFooter
-    agreement={agreement}
-    shortfalls={@to_agree?.shortfalls else []}
-    can_agree={@to_agree is not none}
-    problem={problem}
-    on.back={on.close()}
-  >
-    if cost is some(known) { <TimeWarning cost={known}/> }
-  </AgreeFooter>
 }

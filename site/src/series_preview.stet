@@ -1,12 +1,41 @@
 // The parts of the booking form that make a meeting repeat.
+import calls
 import time { Date }
-import ../../src/new_series { PlannedDate, Preview }
-import ../../src/repeats { Repeat }
+import ../../src/meeting { GuestIds }
+import ../../src/new_series { PlannedDate, Preview, SeriesTerms }
+import ../../src/repeats { Pattern, Repeat }
+import ../../src/slots { Span }
 import ./agreeing { AgreeFooter }
 import ./layout { Field }
 import ./obstacles { ObstacleText, own_obstacle }
 import ./time_range { DayAndRange }
 import ./wording { repeat_text }
+
+// There's no pattern or preview until both fields are filled in. `seen` is for the call that books.
+pub helper series_terms(
+  first: Span,
+  repeat: Repeat?,
+  last_day: Date?,
+  guest_ids: GuestIds,
+  has_inactive_guest: Bool,
+) {
+  pub live pattern = pattern_of(first, repeat, last_day)
+  live latest = Server.new_series.preview(guest_ids, @pattern)
+  pub live preview = @latest else none
+  live decision = calls.deciding_on(@preview?.terms else SeriesTerms { spans: [], shortfalls: [] })
+  pub live seen = @decision.seen
+
+  // A preview that's refused as it's refreshed keeps its last result, which says when they're free.
+  pub live problem: Text? = if has_inactive_guest {
+    "Go back and remove the inactive account."
+  } else {
+    @latest.failure?.message
+  }
+}
+
+fn pattern_of(first: Span, repeat: Repeat?, last_day: Date?) -> Pattern? {
+  Pattern { first, repeat: try repeat, last_day: try last_day }
+}
 
 pub view RepeatFields(first_day: Date, edit repeat: Repeat?, edit last_day: Date?) {
   <div class="field-pair">
@@ -26,10 +55,10 @@ pub view RepeatFields(first_day: Date, edit repeat: Repeat?, edit last_day: Date
 }
 
 // The end of the form: every date, what they cost the organizer between them, and the buttons.
-pub view SeriesPreview(preview: Preview?, problem: Text?, on.close) {
-  if problem is some(message) {
+pub view SeriesPreview(series: series_terms, on.close) {
+  if series.problem is some(message) {
     <p class="alert danger">{message}</p>
-  } else if preview is some(known) {
+  } else if series.preview is some(known) {
     <p role="status">{summary_of(known)}</p>
     <ul class="list dates" aria-label="Dates" tabindex="0">
       for date in known.dates key date.span.start { <PlannedRow date={date}/> }
@@ -37,8 +66,8 @@ pub view SeriesPreview(preview: Preview?, problem: Text?, on.close) {
   }
   <AgreeFooter
     agreement={:book_series}
-    shortfalls={preview?.terms.shortfalls else []}
-    can_agree={preview is not none and problem is none}
+    shortfalls={series.preview?.terms.shortfalls else []}
+    can_agree={series.preview is not none and series.problem is none}
     on.back={on.close()}
   />
 }
