@@ -5,8 +5,9 @@ import server/backend { User }
 import server/members { Member, Members }
 import server/private_rows { Private }
 import ../share/direction { isolated }
+import ../share/meeting_state { Answer }
 import ./account { name_of }
-import ./meeting { Answer, Meeting }
+import ./meeting { Meeting }
 import ./planner { Work }
 import ./slots { Span }
 import ./state { State, Task }

@@ -3,9 +3,9 @@
 part in_turn
 part proofs/calendars
 
+import ../share/meeting_state { Answer }
 import ./access
 import ./impact { Impact }
-import ./meeting { Answer }
 import ./planner { Placement, shortfall, Work }
 import ./slots { Slot, Span }
 import ./state { State }

@@ -3,12 +3,12 @@ import calls
 import zone { Zone }
 import server/backend { Now, User }
 import ../share/half_hours { Halves }
+import ../share/meeting_state { Answer }
 import ../share/wall_time { WallTime }
 import ./access
 import ./calendars { Availability, Calendar, has_room, has_room_for_all, is_clear, replies_of }
 import ./clashes { Clash }
 import ./impact { Impact }
-import ./meeting { Answer }
 import ./slots { Span }
 import ./state { State }
 import ./zones { Turn }

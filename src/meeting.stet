@@ -1,6 +1,7 @@
 // A meeting, as it's saved.
 import calls
 import server/store
+import ../share/meeting_state { Answer, Stage }
 import ./repeats { Repeat }
 import ./slots { Span }
 import ./state { Title }
@@ -8,13 +9,6 @@ import ./state { Title }
 pub type Note = Text where it.char_count() <= 1_000, "Keep the note to 1,000 characters."
 
 pub type GuestIds = List<Text> where it.size <= 50, "Invite up to 50 people."
-
-// `forced` means that they accepted it although their work didn't fit. `asked_again` is a request
-// like `waiting`, but one that their calendar will never accept for them.
-pub type Answer = waiting | accepted | forced | declined | asked_again
-
-// They're out of the meeting, wherever it moves, until they accept it themselves.
-pub fn Answer.is_out(self) -> Bool { self is :declined | :asked_again }
 
 // Each date of a series is a meeting of its own, and has a copy of this.
 pub data Series { id: Text, repeat: Repeat }
@@ -55,8 +49,6 @@ pub fn Meeting.follows(self, other: Meeting) -> Bool {
     and @organizer_id == other.organizer_id
     and @span.start > other.span.start
 }
-
-pub type Stage = ahead | begun | over | canceled
 
 pub fn Meeting.stage(self, now: Moment) -> Stage {
   claim (result is :canceled) == @is_canceled

@@ -2,8 +2,9 @@
 import server/members
 import server/private_rows { Private }
 import server/saved_state
+import ../share/meeting_state { Answer }
 import ./helpers/times { span_at, utc }
-import ./meeting { Answer, Series }
+import ./meeting { Series }
 import ./planner { work }
 import ./state { database, Task }
 

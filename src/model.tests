@@ -1,7 +1,8 @@
+import ../share/meeting_state { Answer }
+
 // A slow, plain version of the rules in NOTES.md, which office.tests compares with the server. It
 // calls none of the server's code, not even for time zones, so that one slip can't change both.
 // Times are counts of half hours, and days are counts of days, both from the start of 1970.
-import ./meeting { Answer }
 
 pub table Place | zone_name: Str {
   greenwich     | "UTC"

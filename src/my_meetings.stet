@@ -2,11 +2,12 @@
 import calls { Seen }
 import server/backend { Now, Request, User }
 import server/members { Members }
+import ../share/meeting_state { Answer, Stage }
 import ./access
 import ./account { name_of }
 import ./calendars { Calendar }
 import ./costs { Cost, Shortfall }
-import ./meeting { Answer, Meeting, Series, Stage }
+import ./meeting { Meeting, Series }
 import ./organizing { Agenda, Occasion }
 import ./slots { Span }
 import ./state { database, State }

@@ -3,6 +3,7 @@ part proofs/my_series
 
 import calls { Edit, Seen }
 import server/backend { Now, User }
+import ../share/meeting_state { is_request }
 import ./access
 import ./calendars { Availability, is_spared, Reply }
 import ./clashes { Clash }
@@ -67,7 +68,7 @@ export mutation accept_all(
   claim every id: Text {
     identical(db.meetings.row(id), (old db).meetings.row(id))
       or ((old db).meetings.row(id) is some(was)
-        and is_request(was, user, now, series_id)
+        and is_request_in(was, user, now, series_id)
         and db.meetings.row(id) is some(saved)
         and saved.books(user.id)
         and saved.only_differs_in_answer(was, user.id))
@@ -90,12 +91,12 @@ pub fn requests_in(db: State, user: User, now: Moment, series_id: Str) -> Reques
   claim if succeeds { result.are_drawn_from(db, user, now, series_id) }
 
   dates = access.attended_series(db, user, now, series_id).filter(
-    ((_, saved)) => saved.stage(now) is :ahead
-      and saved.answers.get(user.id) is some(:waiting | :asked_again)
+    ((_, saved)) => saved.answers.get(user.id) is some(answer)
+      and is_request(answer, saved.stage(now))
   )
 
   prove every (id, saved) in dates {
-    identical(db.meetings.row(id), some(saved)) and is_request(saved, user, now, series_id)
+    identical(db.meetings.row(id), some(saved)) and is_request_in(saved, user, now, series_id)
   }
 
   spans = dates.map(((_, saved)) => saved.span)

@@ -3,6 +3,7 @@ import time { Date }
 import zone { Zone }
 import server/backend { Now, Request, User }
 import server/members { Members }
+import ../share/meeting_state { is_request }
 import ../share/wall_time { Minute, WallTime }
 import ./access
 import ./calendars { Calendar }
@@ -16,7 +17,7 @@ import ./zones { Turn }
 // Some half hours in a row, within one day, during which the clocks don't change.
 pub data Stretch { first: Slot, start: Minute, length: Int, turn: Turn }
 
-// A request is a meeting that's waiting for the user's answer, so it may lie over other entries.
+// A request holds no time, so it may lie over other entries.
 pub type Kind = focus | meeting | request
 
 pub data Entry { kind: Kind, id: Text, stretch: Stretch }  // `id` is a task's or a meeting's.
@@ -120,11 +121,8 @@ fn contents_of(
 }
 
 fn kind_of(meeting: ListedMeeting) -> Kind? {
-  match meeting.my_answer {
-    :accepted | :forced => :meeting
-    :waiting | :asked_again if meeting.stage is :ahead => :request
-    else => none
-  }
+  if is_request(meeting.my_answer, meeting.stage) { return :request }
+  if meeting.my_answer is :accepted | :forced { :meeting } else { none }
 }
 
 // Joins the slots that follow one another.

@@ -4,6 +4,7 @@ part proofs/new_series
 import calls { Seen }
 import server/backend { Now, Request, Tx, User }
 import server/members { Members }
+import ../share/meeting_state { Answer }
 import ./access { is_active }
 import ./account { name_of }
 import ./calendars { Calendar, is_spared, replies_of, Reply }
@@ -11,7 +12,7 @@ import ./clashes { Clash, Overlaps }
 import ./costs { Shortfall }
 import ./finder { Obstacle }
 import ./limits
-import ./meeting { Answer, GuestIds, Meeting, Series }
+import ./meeting { GuestIds, Meeting, Series }
 import ./meeting_rules { books_fairly }
 import ./organizing { Agenda }
 import ./repeats { Pattern }

@@ -5,13 +5,13 @@ import random
 import time { Date }
 import server/scenarios { move_clock, TestClient, wait }
 import ../share/half_hours { hours_in }
+import ../share/meeting_state { Answer }
 import ../share/wall_time { WallTime }
 import ./account { joined, signed_in }
 import ./clashes { Clash }
 import ./costs { Shortfall }
 import ./finder { Search }
 import ./main { play }
-import ./meeting { Answer }
 import ./model { clocks_go_back, clocks_go_forward, Meeting, Office, Person, Place, Shift, Task }
 import ./my_hours
 import ./my_meetings { Terms }

@@ -3,13 +3,14 @@ import calls { Edit, Seen }
 import server/backend { Now, Tx, User }
 import server/members { Members }
 import ../share/direction { isolated }
+import ../share/meeting_state { Answer }
 import ./access { is_active }
 import ./account { name_of }
 import ./calendars { Availability, Calendar, can_meet, has_room, is_clear }
 import ./clashes { Overlaps }
 import ./costs { Shortfall }
 import ./limits
-import ./meeting { Answer, GuestIds, Meeting, Note }
+import ./meeting { GuestIds, Meeting, Note }
 import ./slots { Span }
 import ./state { State, Title }
 

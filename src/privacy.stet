@@ -9,13 +9,14 @@ import time { Date }
 import zone { Zone }
 import server/backend { Now, Tx, User }
 import server/members { Members }
+import ../share/meeting_state { Answer }
 import ./access { stored_tasks, unfinished_work, work_in, work_left }
 import ./calendars { Calendar, replies_of }
 import ./clashes { Overlaps }
 import ./costs { Shortfall }
 import ./finder { Search }
 import ./impact { Impact }
-import ./meeting { Answer, GuestIds, Meeting }
+import ./meeting { GuestIds, Meeting }
 import ./my_meetings { describe, describe_all, Terms }
 import ./my_series
 import ./my_tasks

@@ -1,7 +1,7 @@
 // Gathers the dates of each series, which the page lists as one.
 import ../../src/my_meetings { ListedMeeting }
 import ../../src/repeats { Repeat }
-import ./meeting_card { needs_answer }
+import ./meeting_status { needs_answer }
 
 // A single meeting under its own id, or some of a series' dates under the series', soonest first.
 pub data Group { key id: Text, repeat: Repeat?, dates: List<ListedMeeting> }

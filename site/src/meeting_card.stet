@@ -4,22 +4,15 @@ import calls
 import icons { Icon }
 import widgets/dialog
 import ../../share/direction { isolated, quoted }
-import ../../src/meeting { Answer }
+import ../../share/meeting_state { Answer }
 import ../../src/my_meetings { Attendee, ListedMeeting, Terms }
 import ../../src/my_series
 import ../../src/organizing { Occasion }
 import ./agreeing { AgreeButton, Agreement, cost_to_agree }
 import ./cost_notice { Shortfalls, TimeWarning }
+import ./meeting_status { OrganizerNotice }
 import ./organizer_tools { OrganizerTools }
 import ./wording { day_text, repeat_text, span_text }
-
-pub fn needs_answer(meeting: ListedMeeting) -> Bool {
-  meeting.my_answer is :waiting | :asked_again and meeting.stage is :ahead
-}
-
-pub fn has_lost_organizer(meeting: ListedMeeting) -> Bool {
-  meeting.is_organizer_disabled and meeting.stage is :ahead | :begun
-}
 
 pub view MeetingDialog(meeting: ListedMeeting, is_end: Bool = false, on.close) {
   <dialog.Dialog aria-label="Meeting" on.close={on.close()}>
@@ -48,9 +41,7 @@ pub view MeetingCard(meeting: ListedMeeting, is_end: Bool = false) {
     if cost_to_agree(meeting.cost) is some(cost) {
       <Shortfalls shortfalls={cost.shortfalls} cause={Agreement.accept.cause}/>
     }
-    if has_lost_organizer(meeting) {
-      <p class="alert warning">"The organizer's account is disabled. Declining frees your time."</p>
-    }
+    <OrganizerNotice meeting={meeting}/>
     match meeting.stage {
       :canceled if is_end => <p class="alert">
         "This meeting has been canceled, and the series ends here."

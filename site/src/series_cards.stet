@@ -3,8 +3,8 @@ import icons { Icon }
 import widgets/dialog
 import ../../share/direction { isolated }
 import ./groups { Group }
-import ./meeting_card { has_lost_organizer }
 import ./meeting_rows { DateRow }
+import ./meeting_status { OrganizerNotice }
 import ./obstacles { ObstacleText, own_obstacle }
 import ./wording { repeat_text }
 
@@ -55,7 +55,5 @@ view Heading(series: Group, count: Str) {
       <p>"{repeat_text(repeat)} · {count} · Organized by {isolated(@next.organizer)}"</p>
     }
   </hgroup>
-  if has_lost_organizer(@next) {
-    <p class="alert warning">"The organizer's account is disabled. Declining frees your time."</p>
-  }
+  <OrganizerNotice meeting={@next}/>
 }

@@ -6,7 +6,7 @@ import ../../share/half_hours { length_text }
 import ../../src/my_meetings { ListedMeeting }
 import ../../src/my_tasks { ListedTask }
 import ../../src/my_week { Entry, Stretch, Week }
-import ./meeting_card { needs_answer }
+import ./meeting_status { needs_answer }
 import ./wording { clock_text }
 
 pub view Block(week: Week, entry: Entry, on.open) {

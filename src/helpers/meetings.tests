@@ -1,9 +1,10 @@
 // Books, moves and answers single meetings, and reads them back.
 import calls { Seen }
 import server/scenarios { TestClient }
+import ../../share/meeting_state { Answer }
 import ../costs { Shortfall }
 import ../finder { Search }
-import ../meeting { Answer, GuestIds, Meeting }
+import ../meeting { GuestIds, Meeting }
 import ../my_meetings { ListedMeeting, Terms }
 import ../organizing { Agenda, Occasion }
 import ../slots { Span }

@@ -3,7 +3,8 @@ part of my_series
 
 import ../slots
 
-spec fn is_request(saved: Meeting, user: User, now: Moment, series_id: Str) -> Bool {
+// This doesn't call `is_request`, so that a slip there can't change the claims too.
+spec fn is_request_in(saved: Meeting, user: User, now: Moment, series_id: Str) -> Bool {
   saved.series?.id == series_id
     and not saved.is_canceled
     and saved.span.start >= slots.first_open(now)
@@ -32,7 +33,7 @@ spec fn Requests.are_drawn_from(self, db: State, user: User, now: Moment, series
   has_room = calendars.has_room_for_all(db, user.id, now, @replies)
   @are_rows_of(db)
     and are_those_taken(@terms.occasions, @dates, @replies)
-    and (every (_, saved) in @dates { is_request(saved, user, now, series_id) })
+    and (every (_, saved) in @dates { is_request_in(saved, user, now, series_id) })
     and calendars.are_clear(db, user.id, @replies)
     and (has_room or calendars.forces_any(@replies))
     and @terms.shortfalls.is_empty() == has_room
