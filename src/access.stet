@@ -100,27 +100,27 @@ pub fn unfinished_work(db: State, person_id: Str) -> List<(Text, Work)> {
 
 // ## Colleagues
 
-pub fn may_invite(user: User, member: Member) -> Bool {
-  member.id != user.id and not member.disabled and not member.invited
-}
+fn is_active(member: Member) -> Bool { not member.disabled and not member.invited }
+
+pub fn may_invite(user: User, member: Member) -> Bool { member.id != user.id and is_active(member) }
 
 pub fn is_disabled(everyone: Members, person_id: Str) -> Bool {
   everyone.get(person_id)?.disabled == true
 }
 
-pub fn is_active(everyone: Members, user: User, guest_id: Str) -> Bool {
-  claim if everyone.get(guest_id) is some(member) and member.id != user.id {
-    result != (member.disabled or member.invited)
-  }
+// A user may put themselves in a meeting, and anyone whose account is active.
+pub fn may_include(everyone: Members, user: User, person_id: Str) -> Bool {
+  // The claims about booking call this too, so they wouldn't notice if it allowed the wrong people.
+  claim result
+    == (person_id == user.id
+      or (everyone.get(person_id) is some(member) and not (member.disabled or member.invited)))
 
-  everyone.get(guest_id) is some(member) and may_invite(user, member)
+  person_id == user.id or (everyone.get(person_id) is some(member) and is_active(member))
 }
 
 // The user and then their guests, each listed once. Only these people's calendars may be asked.
 pub fn attendees(db: State, everyone: Members, user: User, guest_ids: [Text]) -> List<Text> {
-  claim succeeds == every id in guest_ids {
-    db.names.has(id) and (id == user.id or is_active(everyone, user, id))
-  }
+  claim succeeds == every id in guest_ids { db.names.has(id) and may_include(everyone, user, id) }
 
   claim if succeeds {
     every id: Text { result.has(id) == (id == user.id or guest_ids.has(id)) }
@@ -130,7 +130,7 @@ pub fn attendees(db: State, everyone: Members, user: User, guest_ids: [Text]) ->
     fail calls.not_found("One of those people has no account.")
   }
 
-  if guest_ids.first_where(id => id != user.id and not is_active(everyone, user, id)) is some(id) {
+  if guest_ids.first_where(id => not may_include(everyone, user, id)) is some(id) {
     fail calls.invalid(
       "{isolated(name_of(db, id))} can't be invited, since their account isn't active."
     )
@@ -170,6 +170,8 @@ pub fn meetings_during(db: State, user: User, span: Span) -> List<(Text, Meeting
     }
   }
 
+  // Meetings are indexed by when they end. One that overlaps the span begins before that's over, so
+  // it ends less than the longest meeting's length afterward.
   var near = List<(Text, Meeting)>()
   for end in span.start + 1..span.end() + slots.longest {
     invariant every (id, saved) in near { identical(db.meetings.row(id), some(saved)) }

@@ -68,7 +68,8 @@ pub fn of_keeping(left: [Slot], tasks: [Work], free: [Slot]) -> List<Impact> {
   })
 }
 
-// Whether the work can slide aside for the meeting.
+// Whether the work can slide aside for the meeting. This is only the plain model for
+// `fits_by_counting`, which is what the server calls. Claims and tests compare the two.
 pub fn fits(span: Span, tasks: [Work], free: [Slot]) -> Bool {
   spec before = lay_out(tasks, free)
   spec after = lay_out(tasks, outside(span, free))

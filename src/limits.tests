@@ -35,3 +35,13 @@ test "no change takes someone past 1,000 spells of time off, but any can still b
   expect not is_allowed(with_days_off(1_000), with_days_off(1_001))
   expect is_allowed(with_days_off(1_002), with_days_off(1_001))
 }
+
+test "a refusal says how many meetings there are, and what a series would add" {
+  now = slots.start_of(utc(1, "09:00"))
+  so_far = "meetings that are still to come, counting canceled ones."
+  check_may_organize(flooded(998), "bo", now, 2)
+  expect check_may_organize(flooded(999), "bo", now, 2) fails e
+    and e.message == "You've organized 999 {so_far} These 2 dates would take you past 1,000."
+  expect check_may_organize(flooded(each(1_000, 1_001)), "bo", now, 1) fails e
+    and e.message == "You've organized 1,000 {so_far} You can book more as their times pass."
+}

@@ -129,13 +129,20 @@ fn Booking.is_forced_with_series(self, before: State, after: State) -> Bool {
 pub fn spared_people(before: State, after: State, user_id: Str, now: Moment) -> List<Text> {
   claim every person_id in result { keeps_work(before, after, person_id, now) }
 
+  booked = booked_without_forcing(before, after, user_id)
+  booked.into_list().filter(person_id => keeps_work(before, after, person_id, now))
+}
+
+fn booked_without_forcing(before: State, after: State, user_id: Str) -> Set<Text> {
   var booked = Set<Text>()
+
+  // A table only shows its changed rows to a test, so this one passes them all and takes notes.
   _ = all_bookings(before, after, user_id, it => {
     if not it.is_forced { booked.add(it.person_id) }
     true
   })
 
-  booked.into_list().filter(person_id => keeps_work(before, after, person_id, now))
+  booked
 }
 
 fn keeps_work(before: State, after: State, person_id: Str, now: Moment) -> Bool {
@@ -153,7 +160,8 @@ pub fn Booking.respects_hours(self, after: State) -> Bool {
 pub fn Booking.is_alone(self, after: State) -> Bool {
   claim result == is_clear(after, @person_id, @span, @meeting_id)
 
-  // Reading all of the person's later meetings would be too slow for a series.
+  // Reading all of the person's later meetings would be too slow for a series. One that ends
+  // beyond this range would have to be longer than any can be, to overlap.
   for end in @span.start + 1..@span.end() + slots.longest {
     invariant every id: Text {
       if after.meetings.row(id) is some(other) and other.span.end() < end {

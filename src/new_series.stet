@@ -5,7 +5,7 @@ import calls { Seen }
 import server/backend { Now, Request, Tx, User }
 import server/members { Members }
 import ../share/meeting_state { Answer }
-import ./access { is_active }
+import ./access { may_include }
 import ./account { name_of }
 import ./calendars { Calendar, is_spared, replies_of, Reply }
 import ./clashes { Clash, Overlaps }
@@ -99,7 +99,7 @@ export mutation book(
         and db.meetings.row(id) is some(saved)
         and every person_id, _ in saved.answers {
           books_fairly(old db, db, person_id, person_id == user.id, old tx.now)
-            and (person_id == user.id or is_active(old tx.members, user, person_id))
+            and may_include(old tx.members, user, person_id)
         })
   }
 
@@ -116,9 +116,7 @@ export mutation book(
   proof saving_keeps_replies(plan, old db, db, user, tx.now, guest_ids, ids, series)
   prove plan.includes(user.id) and every id in guest_ids { plan.includes(id) }
   prove every party in plan.parties { plan.includes(party.id) }
-  prove every party in plan.parties {
-    party.id == user.id or is_active(old tx.members, user, party.id)
-  }
+  prove every party in plan.parties { may_include(old tx.members, user, party.id) }
 
   prove every turn in 0..ids.size {
     db.meetings.row(ids[turn]) is some(saved) and every id, _ in saved.answers { plan.includes(id) }
@@ -181,7 +179,7 @@ pub fn draw_up(
 
   // Nobody is told when someone who's disabled is free.
   claim if succeeds {
-    every id in guest_ids { id == user.id or is_active(everyone, user, id) }
+    every id in guest_ids { may_include(everyone, user, id) }
   }
 
   claim if succeeds {
@@ -192,7 +190,7 @@ pub fn draw_up(
   costs.check_bookable(pattern.first, now)
   dates = dates_in(Calendar(db, user.id, now), pattern)
   spans = remaining(dates, now)
-  limits.check_room_for_dates(db, user.id, now, spans.size)
+  limits.check_may_organize(db, user.id, now, spans.size)
   terms = SeriesTerms { spans, shortfalls: costs.of_dates(db, user, now, spans) }
   Plan { dates, terms, parties: ask_everyone(db, user, now, ids, spans) }
 }

@@ -4,7 +4,7 @@ import server/backend { Now, Tx, User }
 import server/members { Members }
 import ../share/direction { isolated }
 import ../share/meeting_state { Answer }
-import ./access { is_active }
+import ./access { may_include }
 import ./account { name_of }
 import ./calendars { Availability, Calendar, can_meet, has_room, is_clear }
 import ./clashes { Overlaps }
@@ -65,7 +65,7 @@ export mutation book(
     and is_clear(old db, user.id, span, none)
     and every id in guest_ids {
       (old db).names.has(id)
-        and is_active(old tx.members, user, id)
+        and may_include(old tx.members, user, id)
         and is_clear(old db, id, span, none)
     }
 
@@ -101,7 +101,7 @@ export mutation move(
       and every guest_id, given in was.answers {
         guest_id == user.id
           or moved.answers.get(guest_id)
-            == if is_active(old tx.members, user, guest_id) {
+            == if may_include(old tx.members, user, guest_id) {
               answer_for_guest(old db, guest_id, old tx.now, span, id, given)
             } else {
               Answer.asked_again
@@ -192,7 +192,7 @@ pub fn first_answers(
 ) -> Map<Text, Answer> {
   claim if succeeds {
     every id, _ in result {
-      id == user.id or (guest_ids.has(id) and is_active(everyone, user, id))
+      id == user.id or (guest_ids.has(id) and may_include(everyone, user, id))
     }
   }
 
@@ -203,7 +203,7 @@ pub fn first_answers(
   }
 
   _ = access.attendees(db, everyone, user, guest_ids)
-  limits.check_room_for_meeting(db, user.id, now)
+  limits.check_may_organize(db, user.id, now, count: 1)
   costs.check_bookable(span, now)
   own_answer = answer_for_self(db, user, now, span, seen)
   var answers = ask_guests(db, user, now, unasked(user, guest_ids), span)
@@ -216,13 +216,14 @@ pub fn answers_so_far(everyone: Members, organizer: User, saved: Meeting) -> Map
   claim every id, _ in result { id != organizer.id and saved.answers.has(id) }
   claim every id, given in saved.answers {
     id == organizer.id
-      or result.get(id) == if is_active(everyone, organizer, id) { given } else { Answer.declined }
+      or result.get(id)
+        == if may_include(everyone, organizer, id) { given } else { Answer.declined }
   }
 
   var answers = Map<Text, Answer>()
   for id, given in saved.answers {
     if id == organizer.id { continue }
-    answers[id] = if is_active(everyone, organizer, id) { given } else { :declined }
+    answers[id] = if may_include(everyone, organizer, id) { given } else { :declined }
   }
 
   answers
