@@ -5,9 +5,9 @@ import server/backend { Now, Request, User }
 import server/members { Members }
 import ./access
 import ./account { name_of }
-import ./calendars { Availability, Calendar }
-import ./clashes { Clash, Overlaps }
+import ./clashes { Overlaps }
 import ./meeting { GuestIds }
+import ./parties { load_parties, Obstacle, Party }
 import ./slots { Length, Span }
 import ./state { database, State }
 import ./working_time { WorkingTime }
@@ -30,17 +30,11 @@ pub data Search {
   moving: Text? = none,
 }
 
-// Why one person's calendar wouldn't accept a time. This is all that a colleague learns of it.
-// `clash` is the meeting that's in their way, if the user is in it too.
-pub data Obstacle { name: Text, is_you: Bool, reason: Availability, clash: Clash? }
-
 // The time is possible for everyone if there are no obstacles.
 pub data Choice { span: Span, local: WallSpan, obstacles: List<Obstacle> }
 
 pub data DayChoices { key date: Date, choices: List<Choice> }
 pub data WeekChoices { monday: Date, today: Date, zone_name: Text, days: List<DayChoices> }
-
-pub type Party { id: Text, name: Text, is_you: Bool, calendar: Calendar }
 
 export query times(user: User, request: Request, now: Now, search: Search) -> WeekChoices {
   everyone = database.members()
@@ -91,39 +85,9 @@ fn choices_for(
   WeekChoices { monday: dates[0], today, zone_name: working.routine.zone_name, days }
 }
 
-pub fn load_parties(
-  db: State,
-  user: User,
-  now: Moment,
-  ids: [Text],
-  without: Text?,
-) -> List<Party> {
-  claim result.size == ids.size
-  claim every i, party in result {
-    (party.id, party.name, party.is_you) == (ids[i], name_of(db, ids[i]), ids[i] == user.id)
-      and Calendar(db, ids[i], now, without) returns _
-      and identical(party.calendar, Calendar(db, ids[i], now, without))
-  }
-
-  ids.map(id => Party {
-    id,
-    name: name_of(db, id),
-    is_you: id == user.id,
-    calendar: Calendar(db, id, now, without),
-  })
-}
-
 fn choice_at(span: Span, parties: [Party], overlaps: Overlaps, in_zone: Zone) -> Choice {
-  answers = parties.map(party => Obstacle {
-    name: party.name,
-    is_you: party.is_you,
-    reason: party.calendar.availability(span),
-    clash: overlaps.clash_for(party.id, in_zone),
-  })
-
-  Choice {
-    span,
-    local: zones.wall_span(in_zone, span),
-    obstacles: answers.filter(answer => answer.reason is not :possible),
-  }
+  obstacles = parties.filter_map(
+    party => party.obstacle(party.calendar.availability(span), overlaps, in_zone)
+  )
+  Choice { span, local: zones.wall_span(in_zone, span), obstacles }
 }

@@ -2,19 +2,19 @@
 part proofs/new_series
 
 import calls { Seen }
+import zone { Zone }
 import server/backend { Now, Request, Tx, User }
 import server/members { Members }
 import ../share/meeting_state { Answer }
 import ./access { may_include }
-import ./account { name_of }
 import ./calendars { Calendar, is_spared, replies_of, Reply }
 import ./clashes { Clash, Overlaps }
 import ./costs { Shortfall }
-import ./finder { Obstacle }
 import ./limits
 import ./meeting { GuestIds, Meeting, Series }
 import ./meeting_rules { books_fairly }
 import ./organizing { Agenda }
+import ./parties { load_parties, Obstacle, Party }
 import ./repeats { Pattern }
 import ./slots { Span }
 import ./state { database, State }
@@ -25,8 +25,8 @@ const most_dates = 260
 // Why the organizer's own calendar leaves a date out.
 pub type Skip = time_off | busy
 
-// `clash` is the organizer's own meeting that's in the way.
-pub data PlannedDate {
+// A date that's skipped has the organizer's own `clash`, if any. The others have `obstacles`.
+pub data PreviewedDate {
   span: Span,
   local: WallSpan,
   skip: Skip?,
@@ -37,7 +37,7 @@ pub data PlannedDate {
 // What an organizer agrees to: the dates that remain, and what they cost between them.
 pub data SeriesTerms { spans: List<Span>, shortfalls: List<Shortfall> }
 
-pub data Preview { dates: List<PlannedDate>, terms: SeriesTerms }
+pub data Preview { dates: List<PreviewedDate>, terms: SeriesTerms }
 
 // The booking form follows this from the start, so it has no pattern until one is filled in.
 export query preview(
@@ -103,27 +103,28 @@ export mutation book(
         })
   }
 
-  plan = draw_up(db, tx.members, user, tx.now, guest_ids, pattern)
+  proposal = draw_up(db, tx.members, user, tx.now, guest_ids, pattern)
   seen.check_unchanged(
-    plan.terms,
+    proposal.terms,
     message: "The dates, or what they would cost your tasks, have changed. Please look again.",
   )
 
   series = Series { id: tx.new_id(), repeat: pattern.repeat }
-  ids = new_ids(edit tx, plan.terms.spans.size)
-  plan.save(edit db, user, ids, series, agenda)
-  proof saving_is_fair(plan, old db, db, user, tx.now, ids, series)
-  proof saving_keeps_replies(plan, old db, db, user, tx.now, guest_ids, ids, series)
-  prove plan.includes(user.id) and every id in guest_ids { plan.includes(id) }
-  prove every party in plan.parties { plan.includes(party.id) }
-  prove every party in plan.parties { may_include(old tx.members, user, party.id) }
+  ids = new_ids(edit tx, proposal.terms.spans.size)
+  proposal.save(edit db, user, ids, series, agenda)
+  proof saving_is_fair(proposal, old db, db, user, tx.now, ids, series)
+  proof saving_keeps_replies(proposal, old db, db, user, tx.now, guest_ids, ids, series)
+  prove proposal.includes(user.id) and every id in guest_ids { proposal.includes(id) }
+  prove every party in proposal.parties { proposal.includes(party.id) }
+  prove every party in proposal.parties { may_include(old tx.members, user, party.id) }
 
   prove every turn in 0..ids.size {
-    db.meetings.row(ids[turn]) is some(saved) and every id, _ in saved.answers { plan.includes(id) }
+    db.meetings.row(ids[turn]) is some(saved)
+      and every id, _ in saved.answers { proposal.includes(id) }
   }
 
   prove every id: Text {
-    if plan.includes(id) { books_fairly(old db, db, id, id == user.id, old tx.now) }
+    if proposal.includes(id) { books_fairly(old db, db, id, id == user.id, old tx.now) }
   }
 
   series.id
@@ -157,10 +158,18 @@ fn new_ids(edit tx: Tx, count: Size) -> List<Text> {
   List.filled_by(count, _ => tx.new_id())
 }
 
-// One person's replies to the dates that remain.
-pub type Party { id: Text, name: Text, replies: List<Reply> }
+// One of a pattern's dates.
+data Candidate { span: Span, local: WallSpan, skip: Skip? }
 
-pub type Plan { dates: List<PlannedDate>, terms: SeriesTerms, parties: List<Party> }
+// A series that isn't saved yet. `replies[i]` has the replies of `parties[i]` to the dates that
+// remain.
+pub type Proposal {
+  candidates: List<Candidate>,
+  terms: SeriesTerms,
+  parties: List<Party>,
+  replies: List<List<Reply>>,
+}
+  claim @replies.size == @parties.size
 
 // Decides on a new series. This is all that `book` reads.
 pub fn draw_up(
@@ -170,7 +179,7 @@ pub fn draw_up(
   now: Moment,
   guest_ids: GuestIds,
   pattern: Pattern,
-) -> Plan {
+) -> Proposal {
   claim if succeeds { result.is_drawn_from(db, user, now) }
   claim if succeeds {
     2 <= result.terms.spans.size <= 260
@@ -188,15 +197,16 @@ pub fn draw_up(
 
   ids = access.attendees(db, everyone, user, guest_ids)
   costs.check_bookable(pattern.first, now)
-  dates = dates_in(Calendar(db, user.id, now), pattern)
-  spans = remaining(dates, now)
+  candidates = candidates_in(Calendar(db, user.id, now), pattern)
+  spans = remaining(candidates, now)
   limits.check_may_organize(db, user.id, now, spans.size)
   terms = SeriesTerms { spans, shortfalls: costs.of_dates(db, user, now, spans) }
-  Plan { dates, terms, parties: ask_everyone(db, user, now, ids, spans) }
+  parties = load_parties(db, user, now, ids)
+  replies = parties.map(it => it.calendar.answer_in_turn(spans, is_own_choice: it.is_you).dates)
+  Proposal { candidates, terms, parties, replies }
 }
 
-// These have no clash or obstacles yet.
-fn dates_in(calendar: Calendar, pattern: Pattern) -> List<PlannedDate> {
+fn candidates_in(calendar: Calendar, pattern: Pattern) -> List<Candidate> {
   in_zone = calendar.working.zone()
   pattern.spans(in_zone).map(span => {
     local = zones.wall_span(in_zone, span)
@@ -208,11 +218,11 @@ fn dates_in(calendar: Calendar, pattern: Pattern) -> List<PlannedDate> {
       none
     }
 
-    PlannedDate { span, local, skip, clash: none, obstacles: [] }
+    Candidate { span, local, skip }
   })
 }
 
-fn remaining(dates: [PlannedDate], now: Moment) -> List<Span> {
+fn remaining(dates: [Candidate], now: Moment) -> List<Span> {
   claim if succeeds {
     2 <= result.size <= 260 and every span in result { slots.is_bookable(span.start, now) }
   }
@@ -231,24 +241,8 @@ fn remaining(dates: [PlannedDate], now: Moment) -> List<Span> {
   fail calls.invalid("A series needs from 2 to {most_dates} dates. This has {spans.size}{why}.")
 }
 
-pub fn ask_everyone(db: State, user: User, now: Moment, ids: [Text], spans: [Span]) -> List<Party> {
-  proved require slots.are_ahead(spans, now)
-  claim result.size == ids.size
-  claim every i, party in result {
-    party.id == ids[i]
-      and replies_of(db, party.id, now, spans, party.id == user.id) returns _
-      and identical(party.replies, replies_of(db, party.id, now, spans, party.id == user.id))
-  }
-
-  ids.map(id => Party {
-    id,
-    name: name_of(db, id),
-    replies: replies_of(db, id, now, spans, is_own_choice: id == user.id),
-  })
-}
-
 // Saves each date under the id at its position.
-fn Plan.save(self, edit db: State, user: User, ids: [Text], series: Series, agenda: Agenda) {
+fn Proposal.save(self, edit db: State, user: User, ids: [Text], series: Series, agenda: Agenda) {
   proved require ids.size == @terms.spans.size
   claim @has_saved(ids.size, old db, db, user, ids, series)
 
@@ -268,27 +262,36 @@ fn Plan.save(self, edit db: State, user: User, ids: [Text], series: Series, agen
   }
 }
 
-fn Plan.answers_to(self, turn: Int) -> Map<Text, Answer> {
+fn Proposal.answers_to(self, turn: Int) -> Map<Text, Answer> {
   claim @has_answers(turn, result)
 
-  Map.of(@parties, party => (party.id, party.replies[turn].answer))
+  var answers = Map<Text, Answer>()
+  for i, party in @parties { answers[party.id] = @replies[i][turn].answer }
+  answers
 }
 
-pub fn Plan.preview(self, db: State, user: User) -> Preview {
+pub fn Proposal.preview(self, db: State, user: User) -> Preview {
   in_zone = access.hours(db, user).zone()
-  dates = @dates.map(date => {
-    overlaps = Overlaps(db, user, date.span)
-    turn = @terms.spans.find(date.span)
-      else return PlannedDate { ..date, clash: overlaps.clash_for(user.id, in_zone) }
-    answers = @parties.map(party => Obstacle {
-      name: party.name,
-      is_you: party.id == user.id,
-      reason: party.replies[turn].availability,
-      clash: overlaps.clash_for(party.id, in_zone),
-    })
+  dates = @candidates.map(date => {
+    Candidate { span, local, skip } = date
+    overlaps = Overlaps(db, user, span)
+    if @terms.spans.find(span) is some(turn) {
+      obstacles = @obstacles_at(turn, overlaps, in_zone)
+      return PreviewedDate { span, local, skip, clash: none, obstacles }
+    }
 
-    PlannedDate { ..date, obstacles: answers.filter(answer => answer.reason is not :possible) }
+    PreviewedDate { span, local, skip, clash: overlaps.clash_for(user.id, in_zone), obstacles: [] }
   })
 
   Preview { dates, terms: @terms }
+}
+
+fn Proposal.obstacles_at(self, turn: Int, overlaps: Overlaps, in_zone: Zone) -> List<Obstacle> {
+  var obstacles = List<Obstacle>()
+  for i, party in @parties {
+    reason = @replies[i][turn].availability
+    if party.obstacle(reason, overlaps, in_zone) is some(found) { obstacles.push(found) }
+  }
+
+  obstacles
 }

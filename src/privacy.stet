@@ -21,8 +21,9 @@ import ./my_meetings { describe, describe_all, Terms }
 import ./my_series
 import ./my_tasks
 import ./my_week
-import ./new_series { Plan }
+import ./new_series { Proposal }
 import ./organizing
+import ./parties { load_parties }
 import ./repeats { Pattern }
 import ./slots { Span }
 import ./state { State }
@@ -233,7 +234,7 @@ pub fn booking_agrees(
   proof_only(identical(in_a, in_b))
 }
 
-// Booking a series only goes on to save this plan.
+// Booking a series only goes on to save this proposal.
 pub fn series_agrees(
   a: State,
   b: State,
@@ -252,12 +253,13 @@ pub fn series_agrees(
   proof_only(identical(in_a, in_b))
 }
 
-pub fn preview_agrees(a: State, b: State, user: User, plan: Plan) -> ProofOnly<Bool> fails nothing {
+pub fn preview_agrees(a: State, b: State, user: User, proposal: Proposal) -> ProofOnly<Bool>
+    fails nothing {
   proved require look_alike(a, b, user)
   claim result
 
   prove identical(access.hours(a, user), access.hours(b, user))
-  (in_a, in_b) = (plan.preview(a, user), plan.preview(b, user))
+  (in_a, in_b) = (proposal.preview(a, user), proposal.preview(b, user))
   proof_only(identical(in_a, in_b))
 }
 

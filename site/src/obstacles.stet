@@ -2,7 +2,7 @@
 import ../../share/direction { isolated, quoted }
 import ../../src/calendars { Availability }
 import ../../src/clashes { Clash }
-import ../../src/finder { Obstacle }
+import ../../src/parties { Obstacle }
 import ./time_range { TimeRange }
 import ./wording { day_text, range_text }
 

@@ -2,7 +2,7 @@
 import calls
 import time { Date }
 import ../../src/meeting { GuestIds }
-import ../../src/new_series { PlannedDate, Preview, SeriesTerms }
+import ../../src/new_series { PreviewedDate, Preview, SeriesTerms }
 import ../../src/repeats { Pattern, Repeat }
 import ../../src/slots { Span }
 import ./agreeing { AgreeFooter }
@@ -61,7 +61,7 @@ pub view SeriesPreview(series: series_terms, on.close) {
   } else if series.preview is some(known) {
     <p role="status">{summary_of(known)}</p>
     <ul class="list dates" aria-label="Dates" tabindex="0">
-      for date in known.dates key date.span.start { <PlannedRow date={date}/> }
+      for date in known.dates key date.span.start { <PreviewedRow date={date}/> }
     </ul>
   }
   <AgreeFooter
@@ -72,7 +72,7 @@ pub view SeriesPreview(series: series_terms, on.close) {
   />
 }
 
-fn asks_a_guest(date: PlannedDate) -> Bool { date.obstacles.any(it => not it.is_you) }
+fn asks_a_guest(date: PreviewedDate) -> Bool { date.obstacles.any(it => not it.is_you) }
 
 fn summary_of(preview: Preview) -> Text {
   skipped = preview.dates.count(date => date.skip is not none)
@@ -86,7 +86,7 @@ fn summary_of(preview: Preview) -> Text {
   summary
 }
 
-view PlannedRow(date: PlannedDate) {
+view PreviewedRow(date: PreviewedDate) {
   <li>
     <div>
       <DayAndRange span={date.local}/>

@@ -1,26 +1,27 @@
 // Carries the decision on a series over to the saved data.
 part of new_series
 
-spec fn Plan.includes(self, person_id: Str) -> Bool {
+spec fn Proposal.includes(self, person_id: Str) -> Bool {
   any party in @parties { party.id == person_id }
 }
 
 // Its dates can be booked, and its replies are those of the saved calendars.
-spec fn Plan.is_drawn_from(self, db: State, user: User, now: Moment) -> Bool {
-  (every span in @terms.spans { slots.is_bookable(span.start, now) }) and every party in @parties {
-    replies_of(db, party.id, now, @terms.spans, party.id == user.id) returns _
-      and identical(party.replies, replies_of(db, party.id, now, @terms.spans, party.id == user.id))
-  }
+spec fn Proposal.is_drawn_from(self, db: State, user: User, now: Moment) -> Bool {
+  (every span in @terms.spans { slots.is_bookable(span.start, now) })
+    and every i, party in @parties {
+      replies_of(db, party.id, now, @terms.spans, party.id == user.id) returns _
+        and identical(@replies[i], replies_of(db, party.id, now, @terms.spans, party.id == user.id))
+    }
 }
 
-spec fn Plan.has_answers(self, turn: Int, answers: Map<Text, Answer>) -> Bool {
+spec fn Proposal.has_answers(self, turn: Int, answers: Map<Text, Answer>) -> Bool {
   (every party in @parties { answers.has(party.id) }) and every id, answer in answers {
-    any party in @parties { party.id == id and party.replies.get(turn)?.answer == answer }
+    any i, party in @parties { party.id == id and @replies[i].get(turn)?.answer == answer }
   }
 }
 
 // Its first `count` dates have been added, and nothing else has changed.
-spec fn Plan.has_saved(
+spec fn Proposal.has_saved(
   self,
   count: Int,
   before: State,
@@ -49,7 +50,7 @@ spec fn Plan.has_saved(
 }
 
 proof fn saving_is_fair(
-  plan: Plan,
+  proposal: Proposal,
   before: State,
   after: State,
   user: User,
@@ -57,41 +58,41 @@ proof fn saving_is_fair(
   ids: [Text],
   series: Series,
 ) {
-  require plan.is_drawn_from(before, user, now)
-  require plan.has_saved(ids.size, before, after, user, ids, series)
-  claim every party in plan.parties {
+  require proposal.is_drawn_from(before, user, now)
+  require proposal.has_saved(ids.size, before, after, user, ids, series)
+  claim every party in proposal.parties {
     books_fairly(before, after, party.id, party.id == user.id, now)
   }
 
-  claim every party in plan.parties {
-    if calendars.has_room_for_all(before, party.id, now, party.replies) {
+  claim every i, party in proposal.parties {
+    if calendars.has_room_for_all(before, party.id, now, proposal.replies[i]) {
       is_spared(before, after, party.id, now)
     }
   }
 
-  prove every party in plan.parties {
+  prove every i, party in proposal.parties {
     books_fairly(before, after, party.id, party.id == user.id, now)
-      and (if calendars.has_room_for_all(before, party.id, now, party.replies) {
+      and (if calendars.has_room_for_all(before, party.id, now, proposal.replies[i]) {
         is_spared(before, after, party.id, now)
       })
   } by {
-    prove every turn, reply in party.replies {
+    prove every turn, reply in proposal.replies[i] {
       after.meetings.row(ids[turn]) is some(saved)
         and saved.span == reply.span
         and saved.answers.get(party.id) == reply.answer
     }
 
-    prove calendars.only_books(before, after, party.id, ids, party.replies)
-    calendars.saving_dates_spares_work(before, after, party.id, now, ids, party.replies)
-    calendars.saving_dates_adds_no_clash(before, after, party.id, ids, party.replies)
-    prove if calendars.forces_any(party.replies) {
+    prove calendars.only_books(before, after, party.id, ids, proposal.replies[i])
+    calendars.saving_dates_spares_work(before, after, party.id, now, ids, proposal.replies[i])
+    calendars.saving_dates_adds_no_clash(before, after, party.id, ids, proposal.replies[i])
+    prove if calendars.forces_any(proposal.replies[i]) {
       meeting_rules.forces_series(before, after, party.id, series.id)
     }
   }
 }
 
 proof fn saving_keeps_replies(
-  plan: Plan,
+  proposal: Proposal,
   before: State,
   after: State,
   user: User,
@@ -100,14 +101,17 @@ proof fn saving_keeps_replies(
   ids: [Text],
   series: Series,
 ) {
-  require plan.is_drawn_from(before, user, now)
-  require plan.has_saved(ids.size, before, after, user, ids, series)
-  require every id: Text { plan.includes(id) == (id == user.id or guest_ids.has(id)) }
-  claim every turn in 0..ids.size {
-    after.meetings.row(ids[turn]) is some(saved)
-      and are_replies(saved.answers, before, user, now, guest_ids, plan.terms.spans, turn)
+  require proposal.is_drawn_from(before, user, now)
+  require proposal.has_saved(ids.size, before, after, user, ids, series)
+  require every id: Text {
+    proposal.includes(id) == (id == user.id or guest_ids.has(id))
   }
 
-  prove plan.includes(user.id) and every id in guest_ids { plan.includes(id) }
-  prove every party in plan.parties { plan.includes(party.id) }
+  claim every turn in 0..ids.size {
+    after.meetings.row(ids[turn]) is some(saved)
+      and are_replies(saved.answers, before, user, now, guest_ids, proposal.terms.spans, turn)
+  }
+
+  prove proposal.includes(user.id) and every id in guest_ids { proposal.includes(id) }
+  prove every party in proposal.parties { proposal.includes(party.id) }
 }

@@ -146,10 +146,10 @@ proof fn parties_look_alike(
   ids: [Text],
   without: Text?,
 ) {
-  about look_alike(a, b, user), finder.load_parties(a, user, now, ids, without)
+  about look_alike(a, b, user), load_parties(a, user, now, ids, without)
   claim if look_alike(a, b, user)
-      and finder.load_parties(a, user, now, ids, without) returns in_a
-      and finder.load_parties(b, user, now, ids, without) returns in_b {
+      and load_parties(a, user, now, ids, without) returns in_a
+      and load_parties(b, user, now, ids, without) returns in_b {
     identical(in_a, in_b)
   }
 }
@@ -237,21 +237,4 @@ proof fn series_costs_look_alike(a: State, b: State, user: User, now: Moment, sp
   }
 
   calendars_look_alike(a, b, user, user.id, now, none)
-}
-
-proof fn everyone_looks_alike(
-  a: State,
-  b: State,
-  user: User,
-  now: Moment,
-  ids: [Text],
-  spans: [Span],
-) {
-  about look_alike(a, b, user), new_series.ask_everyone(a, user, now, ids, spans)
-  claim if look_alike(a, b, user)
-      and slots.are_ahead(spans, now)
-      and new_series.ask_everyone(a, user, now, ids, spans) returns in_a
-      and new_series.ask_everyone(b, user, now, ids, spans) returns in_b {
-    identical(in_a, in_b)
-  }
 }
