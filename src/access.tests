@@ -3,6 +3,7 @@ import server/access_test { Customer }
 import server/scenarios { anonymous, TestClient }
 import server/two_worlds
 import ./account { joined, signed_in }
+import ./agendas { Agenda }
 import ./costs { Shortfall }
 import ./finder { Search }
 import ./helpers/meetings { ask, booking, decline, ids_of, moving, occasion_for, terms_for }
@@ -14,7 +15,7 @@ import ./my_meetings
 import ./my_series
 import ./my_tasks { Details, OwnTask }
 import ./new_series
-import ./organizing { Agenda }
+import ./organizing
 import ./people { invited }
 import ./repeats { Pattern }
 

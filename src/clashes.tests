@@ -2,6 +2,7 @@ import calls { Edit, Seen }
 import test_tabs { BrowserTab, css }
 import server/scenarios { TestClient, wait }
 import ./account { joined }
+import ./agendas { Agenda }
 import ./helpers/meetings { ask, decline, ids_of, moving, occasion_for, set_aside, terms_for }
 import ./helpers/planning { take_off }
 import ./helpers/screens { open_form, open_grid, repeat_through }
@@ -10,7 +11,7 @@ import ./helpers/times { span_at }
 import ./main { play_in_january }
 import ./my_hours
 import ./my_meetings
-import ./organizing { Agenda }
+import ./organizing
 
 with scenarios
 

@@ -5,10 +5,11 @@ import server/members { Members }
 import ../share/meeting_state { Answer, Stage }
 import ./access
 import ./account { name_of }
+import ./agendas { Agenda }
 import ./calendars { Calendar }
 import ./costs { Cost, Shortfall }
 import ./meeting { Meeting, Series }
-import ./organizing { Agenda, Occasion }
+import ./organizing { Occasion }
 import ./slots { Span }
 import ./state { database, State }
 import ./zones { WallSpan }

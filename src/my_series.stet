@@ -5,12 +5,13 @@ import calls { Edit, Seen }
 import server/backend { Now, User }
 import ../share/meeting_state { is_request }
 import ./access
+import ./agendas { Agenda, is_edit_of, keeps_what_was_left_alone, takes_changes }
 import ./calendars { Availability, is_spared, Reply }
 import ./clashes { Clash }
 import ./costs { Shortfall }
 import ./meeting { Meeting }
 import ./meeting_rules { books_fairly }
-import ./organizing { Agenda, check_not_moved, is_edit_of, keeps_what_was_left_alone, Occasion }
+import ./organizing { check_not_moved, Occasion }
 import ./state { State }
 import ./zones { WallSpan }
 
@@ -210,14 +211,6 @@ export mutation edit_onward(
   }
 
   agenda
-}
-
-// It has each field in which `typed` differs from `shown`, and only its title and note may be new.
-spec fn takes_changes(was: Meeting, row: Meeting?, shown: Meeting, typed: Agenda) -> Bool {
-  row is some(saved)
-    and (typed.title == shown.title or saved.title == typed.title)
-    and (typed.note == shown.note or saved.note == typed.note)
-    and identical(Meeting { ..saved, title: was.title, note: was.note }, was)
 }
 
 // The chosen date's row stays, so that the guests can see what became of the series.

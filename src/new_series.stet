@@ -7,13 +7,13 @@ import server/backend { Now, Request, Tx, User }
 import server/members { Members }
 import ../share/meeting_state { Answer }
 import ./access { may_include }
+import ./agendas { Agenda }
 import ./calendars { Calendar, is_spared, replies_of, Reply }
 import ./clashes { Clash, Overlaps }
 import ./costs { Shortfall }
 import ./limits
 import ./meeting { GuestIds, Meeting, Series }
 import ./meeting_rules { books_fairly }
-import ./organizing { Agenda }
 import ./parties { load_parties, Obstacle, Party }
 import ./repeats { Pattern }
 import ./slots { Span }

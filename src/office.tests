@@ -8,6 +8,7 @@ import ../share/half_hours { hours_in }
 import ../share/meeting_state { Answer }
 import ../share/wall_time { WallTime }
 import ./account { joined, signed_in }
+import ./agendas { Agenda }
 import ./clashes { Clash }
 import ./costs { Shortfall }
 import ./finder { Search }
@@ -19,7 +20,7 @@ import ./my_series { AllTerms }
 import ./my_tasks { Details, OwnTask }
 import ./my_week
 import ./new_series { SeriesTerms }
-import ./organizing { Agenda, Occasion }
+import ./organizing { Occasion }
 import ./people { id_of }
 import ./repeats { Pattern, Repeat }
 import ./slots { Span }

@@ -9,8 +9,8 @@ import time { Date }
 import zone { Zone }
 import server/backend { Now, Tx, User }
 import server/members { Members }
-import ../share/meeting_state { Answer }
 import ./access { stored_tasks, unfinished_work, work_in, work_left }
+import ./asking
 import ./calendars { Calendar, replies_of }
 import ./clashes { Overlaps }
 import ./costs { Shortfall }
@@ -202,8 +202,8 @@ pub fn moving_agrees(
 
   proof bookings_look_alike(a, b, user, tx.now, span, id)
   if a.meetings.get(id) is some(saved) {
-    guests = organizing.answers_so_far(tx.members, user, saved)
-    proof guests_look_alike(a, b, user, tx.now, guests, span, id)
+    guests = asking.guests_still_in(tx.members, user, saved)
+    proof parties_look_alike(a, b, user, tx.now, guests, id)
   }
 
   proof overlaps_look_alike(a, b, user, span, id)
@@ -226,11 +226,11 @@ pub fn booking_agrees(
   proved require look_alike(a, b, user)
   claim result
 
-  guests = organizing.unasked(user, guest_ids)
+  guests = access.listed_once(user, guest_ids).filter(id => id != user.id)
   proof bookings_look_alike(a, b, user, now, span, none)
-  proof guests_look_alike(a, b, user, now, guests, span, none)
-  in_a = outcome(() => organizing.first_answers(a, everyone, user, now, guest_ids, span, seen))
-  in_b = outcome(() => organizing.first_answers(b, everyone, user, now, guest_ids, span, seen))
+  proof parties_look_alike(a, b, user, now, guests, none)
+  in_a = outcome(() => asking.first_answers(a, everyone, user, now, guest_ids, span, seen))
+  in_b = outcome(() => asking.first_answers(b, everyone, user, now, guest_ids, span, seen))
   proof_only(identical(in_a, in_b))
 }
 

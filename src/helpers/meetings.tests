@@ -2,11 +2,12 @@
 import calls { Seen }
 import server/scenarios { TestClient }
 import ../../share/meeting_state { Answer }
+import ../agendas { Agenda }
 import ../costs { Shortfall }
 import ../finder { Search }
 import ../meeting { GuestIds, Meeting }
 import ../my_meetings { ListedMeeting, Terms }
-import ../organizing { Agenda, Occasion }
+import ../organizing { Occasion }
 import ../slots { Span }
 import ../state { State }
 import ./times { span_at }

@@ -1,11 +1,12 @@
 // Books and changes series, and reads their dates back.
 import calls { Edit, Seen }
 import server/scenarios { TestClient }
+import ../agendas { Agenda }
 import ../costs { Shortfall }
 import ../my_meetings { ListedMeeting }
 import ../my_series
 import ../new_series { Preview }
-import ../organizing { Agenda, Occasion }
+import ../organizing { Occasion }
 import ../repeats { Pattern, Repeat }
 import ../slots
 import ../zones { WallSpan }

@@ -163,42 +163,6 @@ proof fn overlaps_look_alike(a: State, b: State, user: User, span: Span, without
   }
 }
 
-proof fn availability_looks_alike(
-  a: State,
-  b: State,
-  user: User,
-  guest_id: Str,
-  now: Moment,
-  span: Span,
-  without: Text?,
-) {
-  about look_alike(a, b, user), organizing.availability_of(a, guest_id, now, span, without)
-  claim if look_alike(a, b, user)
-      and organizing.availability_of(a, guest_id, now, span, without) returns in_a
-      and organizing.availability_of(b, guest_id, now, span, without) returns in_b {
-    in_a == in_b
-  }
-
-  calendars_look_alike(a, b, user, guest_id, now, without)
-}
-
-proof fn guests_look_alike(
-  a: State,
-  b: State,
-  user: User,
-  now: Moment,
-  guests: Map<Text, Answer>,
-  span: Span,
-  without: Text?,
-) {
-  about look_alike(a, b, user), organizing.look_up_guests(a, now, guests, span, without)
-  claim if look_alike(a, b, user)
-      and organizing.look_up_guests(a, now, guests, span, without) returns in_a
-      and organizing.look_up_guests(b, now, guests, span, without) returns in_b {
-    identical(in_a, in_b)
-  }
-}
-
 proof fn task_lists_look_alike(a: State, b: State, user: User, now: Moment) {
   claim if look_alike(a, b, user)
       and my_tasks.describe_all(a, user, now) returns in_a
