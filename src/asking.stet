@@ -63,25 +63,36 @@ pub fn answers_after_move(
   claim if succeeds {
     every guest_id, given in saved.answers {
       guest_id == user.id
-        or result.get(guest_id) == if may_include(everyone, user, guest_id) {
-          answer_for_guest(db, guest_id, now, span, id, given)
-        } else {
-          Answer.asked_again
-        }
+        or result.get(guest_id)
+          == if may_include(everyone, user, guest_id) {
+            answer_for_guest(db, guest_id, now, span, id, given)
+          } else {
+            Answer.asked_again
+          }
     }
   }
 
   costs.check_bookable(span, now)
   own_answer = answer_for_self(db, user, now, span, seen, without: id)
   asked = ask_guests(db, user, now, guests_still_in(everyone, user, saved), span, without: id)
+  var answers = in_saved_order(user, saved, asked)
+  answers[user.id] = own_answer
+  answers
+}
 
-  // Those who weren't asked keep their place in the list, and are only invited to think again.
-  var answers = Map<Text, Answer>()
-  for guest_id, _ in saved.answers {
-    if guest_id != user.id { answers[guest_id] = asked.get(guest_id) else :asked_again }
+// The guests who weren't asked keep their places, and are only invited to think again.
+fn in_saved_order(organizer: User, saved: Meeting, asked: Map<Text, Answer>) -> Map<Text, Answer> {
+  claim every id, answer in result {
+    saved.answers.has(id) and answer == (asked.get(id) else Answer.asked_again)
   }
 
-  answers[user.id] = own_answer
+  claim every id, _ in saved.answers { id == organizer.id or result.has(id) }
+
+  var answers = Map<Text, Answer>()
+  for id, _ in saved.answers {
+    if id != organizer.id { answers[id] = asked.get(id) else :asked_again }
+  }
+
   answers
 }
 

@@ -114,19 +114,6 @@ export mutation book(
   proposal.save(edit db, user, ids, series, agenda)
   proof saving_is_fair(proposal, old db, db, user, tx.now, ids, series)
   proof saving_keeps_replies(proposal, old db, db, user, tx.now, guest_ids, ids, series)
-  prove proposal.includes(user.id) and every id in guest_ids { proposal.includes(id) }
-  prove every party in proposal.parties { proposal.includes(party.id) }
-  prove every party in proposal.parties { may_include(old tx.members, user, party.id) }
-
-  prove every turn in 0..ids.size {
-    db.meetings.row(ids[turn]) is some(saved)
-      and every id, _ in saved.answers { proposal.includes(id) }
-  }
-
-  prove every id: Text {
-    if proposal.includes(id) { books_fairly(old db, db, id, id == user.id, old tx.now) }
-  }
-
   series.id
 }
 
@@ -202,8 +189,12 @@ pub fn draw_up(
   limits.check_may_organize(db, user.id, now, spans.size)
   terms = SeriesTerms { spans, shortfalls: costs.of_dates(db, user, now, spans) }
   parties = load_parties(db, user, now, ids)
-  replies = parties.map(it => it.calendar.answer_in_turn(spans, is_own_choice: it.is_you).dates)
+  replies = replies_from(parties, spans)
   Proposal { candidates, terms, parties, replies }
+}
+
+fn replies_from(parties: [Party], spans: [Span]) -> List<List<Reply>> {
+  parties.map(party => party.calendar.answer_in_turn(spans, is_own_choice: party.is_you).dates)
 }
 
 fn candidates_in(calendar: Calendar, pattern: Pattern) -> List<Candidate> {

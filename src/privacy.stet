@@ -248,6 +248,7 @@ pub fn series_agrees(
   claim result
 
   proof calendars_look_alike(a, b, user, user.id, now, none)
+  proof parties_look_alike(a, b, user, now, access.listed_once(user, guest_ids), none)
   in_a = outcome(() => new_series.draw_up(a, everyone, user, now, guest_ids, pattern))
   in_b = outcome(() => new_series.draw_up(b, everyone, user, now, guest_ids, pattern))
   proof_only(identical(in_a, in_b))

@@ -60,8 +60,9 @@ proof fn saving_is_fair(
 ) {
   require proposal.is_drawn_from(before, user, now)
   require proposal.has_saved(ids.size, before, after, user, ids, series)
-  claim every party in proposal.parties {
-    books_fairly(before, after, party.id, party.id == user.id, now)
+  claim every turn in 0..ids.size {
+    after.meetings.row(ids[turn]) is some(saved)
+      and every id, _ in saved.answers { books_fairly(before, after, id, id == user.id, now) }
   }
 
   claim every i, party in proposal.parties {
@@ -112,6 +113,12 @@ proof fn saving_keeps_replies(
       and are_replies(saved.answers, before, user, now, guest_ids, proposal.terms.spans, turn)
   }
 
-  prove proposal.includes(user.id) and every id in guest_ids { proposal.includes(id) }
+  // These say less than the above, but `book` needs them, since it can't see inside `are_replies`.
+  claim proposal.includes(user.id) and every id in guest_ids { proposal.includes(id) }
+  claim every turn in 0..ids.size {
+    after.meetings.row(ids[turn]) is some(saved)
+      and every id, _ in saved.answers { id == user.id or guest_ids.has(id) }
+  }
+
   prove every party in proposal.parties { proposal.includes(party.id) }
 }
