@@ -89,8 +89,10 @@ pub fn unfinished_work(db: State, person_id: Str) -> List<(Text, Work)> {
     work_left(db, person_id, id) is none or any found in result { found.0 == id }
   }
 
-  claim result.all_distinct(found => found.0)
   claim result.strictly_sorted((x, y) => x.0 < y.0)
+
+  // This follows from their order, but the proof of `Calendar.new` needs it said.
+  claim result.all_distinct(found => found.0)
 
   all_work = stored_tasks(db, person_id).map(((id, stored)) => (id, work_in(stored)))
   prove all_work.strictly_sorted((x, y) => x.0 < y.0)

@@ -118,10 +118,6 @@ fn booked_spans(db: State, person_id: Str, first_open: Slot, without: Text?) -> 
 }
 
 fn clear_of(booked: [Span], worked: [Slot]) -> List<Slot> {
-  claim every slot in result {
-    every span in booked { not span.covers(slot) }
-  }
-
   claim every slot: Slot {
     result.has(slot) == (worked.has(slot) and not is_covered(booked, slot))
   }
