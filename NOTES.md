@@ -22,7 +22,7 @@ None.
 **Who sees and does what**
 
 11. Only I can see the names of my tasks, or change my tasks and my working hours.
-12. A colleague sees my name, and at which times I could meet, am in another meeting, am not working, or have too much work. They may work out my spare time and my deadlines from that. Everyone with an account is a colleague.
+12. A colleague sees my name, and at which times I could meet, am in another meeting, am not working, or have too much work. Everyone with an account is a colleague.
 13. Only the people in a meeting see its title, its note and who's in it.
 14. A visitor sees nothing, and can only join or sign in.
 15. Staff also invite and disable people, and admins give roles. Neither sees more of anyone's calendar.
@@ -47,7 +47,7 @@ None.
 **Tasks and hours**
 - A half hour that has begun can't be planned or booked, so the plan starts at the next one.
 - Time only counts as finished once you record it. Work that you haven't recorded slides forward, and nobody drags a block.
-- A task that can't be finished in time still gets what time there is. Once it's overdue, the rest is unplaced and stops no meeting.
+- Once a task is overdue, the rest of it is unplaced and stops no meeting.
 - You can always add work, shorten your hours or take time off. Your meetings stay, and tasks may then fall short.
 - A task takes from half an hour to 1,000 hours. A new deadline or meeting is within the next two years, and so is the first day of time off.
 - You start with 9 to 5 on weekdays and lunch at noon, in the time zone of the first device that you use, and in UTC until then. Changing your zone moves your working hours, but not the moments of your deadlines and meetings.
