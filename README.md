@@ -43,7 +43,7 @@ These things are only tested:
 - Only tests show that outsiders can't read a meeting's title, note or guests, that others can't tell that you forced it, and that the remaining routes give no task's name away.
 - Only tests show that forcing, accepting and booking a series succeed when they should, and that a crash saves all of a change or none of it.
 
-The broadest test, src/office.tests, has three people take generated steps, and compares the server with a plain model. Others run the real page, race requests, and book the largest series that's allowed. src/readme.tests runs the example above on each day of the week.
+The broadest test, src/office.tests, has three people take generated steps, and compares the server with a plain model. Others run the real page, race requests, and book the largest series that's allowed. src/readme.tests runs the example above on each day of the week. src/access.tests prints three "Not tested" notes, since the list of time zones has nobody's data to leak, and a search or a cost has too many inputs to try every combination.
 
 ## Known limits
 - A stranger who joins can fill your calendar, since it accepts whatever fits. Disabling them doesn't free the time, so you have to decline each meeting or series.
